@@ -1,0 +1,7 @@
+type Digits = Int where 1 <= it <= 999_999
+type Exponent = Int where -140 <= it <= 140
+
+// A number that can be multiplied by another one directly, as a float.
+pub data Ordinary { digits: Digits, exponent: Exponent }
+
+pub fn Ordinary.float(self) -> F64 { F64.from_decimal(@digits, @exponent) }
