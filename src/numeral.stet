@@ -1,0 +1,105 @@
+// Reads numbers that are written in digits, such as 7, 1,000,000, 0.25 and 6.02e23. They may have
+// any number of digits.
+import ./bracket { Bracket, around, ten }
+import ./rounding { Rounding, from_float }
+import ./word { TooTall }
+
+// `is_whole` means that the number is known to be whole, which a bracket alone can't show.
+pub data Amount { value: Bracket, is_whole: Bool }
+
+pub data Zero {}
+
+const digits = ascii_set("0123456789")
+
+// The number is `kept` times 10^`scale`, and a little more if `is_cut`. Its last digit that
+// isn't a zero counts 10^`last_place`.
+data Decimals { kept: Int = 0, scale: Int = 0, is_cut: Bool = false, last_place: Int = 0 }
+
+// Reads the number that starts with the digit at `at`, and moves `at` past it.
+pub fn read(text: [u8], edit at: Size) -> Amount fails Zero | TooTall {
+  var number = Decimals {}
+  number.add_whole(digit_run(text, edit at))
+  while text.get(at) == ',' and text.skip(at + 1, digits) == at + 4 {
+    at += 1
+    number.add_whole(digit_run(text, edit at))
+  }
+
+  if text.get(at) == '.' and is_digit_at(text, at + 1) {
+    at += 1
+    number.add_fraction(digit_run(text, edit at))
+  }
+
+  if number.kept == 0 { fail Zero {} }
+
+  is_negative = text.get(at + 1) == '-'
+  exponent_at = at + 1 + Int(is_negative)
+  if text.get(at) is not some('e' | 'E') or not is_digit_at(text, exponent_at) {
+    return number.amount(0)
+  }
+
+  at = exponent_at
+  var exponent = Decimals {}
+  exponent.add_whole(digit_run(text, edit at))
+  if exponent.scale == 0 {
+    return number.amount(if is_negative { -exponent.kept } else { exponent.kept })
+  }
+
+  // The exponent is itself too long for an Int.
+  shift = ten.to_the(exponent.amount(0).value)
+  Amount {
+    value: number.amount(0).value.times(if is_negative { shift.reciprocal() } else { shift }),
+    is_whole: not is_negative,
+  }
+}
+
+fn is_digit_at(text: [u8], at: Int) -> Bool { text.get(at) is some('0'..='9') }
+
+fn digit_run(text: [u8], edit at: Size) -> [u8] {
+  start = at
+  at = text.skip(at, digits)
+  text[start..at]
+}
+
+// Keeps the first 18 digits that count, which is more than a word can tell apart.
+fn Decimals.add_digit(edit self, digit: u8) {
+  if @kept < 100_000_000_000_000_000 {
+    @kept = @kept * 10 + Int(digit - '0')
+  } else {
+    @scale += 1
+    if digit != '0' { @is_cut = true }
+  }
+
+  @last_place = if digit == '0' { @last_place + 1 } else { 0 }
+}
+
+fn Decimals.add_whole(edit self, run: [u8]) {
+  for digit in run { @add_digit(digit) }
+}
+
+fn Decimals.add_fraction(edit self, run: [u8]) {
+  @add_whole(run)
+  @scale -= run.size
+  @last_place -= run.size
+}
+
+// The number times 10^`exponent`.
+fn Decimals.amount(self, exponent: Int) -> Amount fails TooTall {
+  scale = @scale + exponent
+  value = if scale.abs() <= 280 {
+    @scaled_as_float(scale)
+  } else {
+    shift = ten.to_the(Decimals { kept: scale.abs() }.scaled_as_float(0))
+    @scaled_as_float(0).times(if scale < 0 { shift.reciprocal() } else { shift })
+  }
+
+  Amount { value, is_whole: @last_place + exponent >= 0 }
+}
+
+fn Decimals.scaled_as_float(self, scale: Int) -> Bracket {
+  // One has a word of its own, and has to get it, so that all of its powers are one.
+  if not @is_cut and -18 < scale <= 0 and @kept == 10.pow(-scale) { return around(1.0) }
+
+  low = Rounding.down.bound(F64.from_decimal(@kept, scale))
+  high = Rounding.up.bound(F64.from_decimal(@kept + Int(@is_cut), scale))
+  Bracket { low: from_float(low, :down), high: from_float(high, :up) }
+}

@@ -1,0 +1,53 @@
+import ./helpers { Ordinary }
+import ./rounding { to_float }
+import ./word { one }
+
+fn amount_of(text: Str) -> Amount {
+  var at: Size = 0
+  amount = read(text, edit at)
+  expect at == text.size
+  amount
+}
+
+fn size_read(text: Str) -> Size {
+  var at: Size = 0
+  _ = read(text, edit at)
+  at
+}
+
+test "a numeral's bracket holds its float" (number: Ordinary) {
+  x = number.float()
+  value = amount_of(each("{number.digits}e{number.exponent}", x.without_exponent())).value
+  expect x * (1.0 - 1e-10) <= to_float(value.low, :down) <= x
+  expect x <= to_float(value.high, :up) <= x * (1.0 + 1e-10)
+}
+
+test "one is exact however it's written" {
+  text = each("1", "001", "1.0", "10e-1", "0.001e3", "1." + "0".repeat(40))
+  expect amount_of(text) == Amount { value: bracket.exactly(one), is_whole: true }
+  expect amount_of("1." + "0".repeat(40) + "1").value.high > one
+}
+
+test "numerals go far past the range of floats" {
+  expected = ten.to_the(around(5000.0))
+  expect amount_of(each("1e5000", "1" + "0".repeat(5000))).value.is_too_close_to(expected)
+  expect amount_of("0." + "0".repeat(4999) + "1").value.is_too_close_to(expected.reciprocal())
+  expect amount_of("1.000001e5000").value.beats(expected)
+
+  googolplex = ten.to_the(around(1e100))
+  expect amount_of("1e1" + "0".repeat(100)).value.is_too_close_to(googolplex)
+  expect amount_of("1e-1" + "0".repeat(100)).value.is_too_close_to(googolplex.reciprocal())
+}
+
+test "whole numbers are recognized" {
+  for text in ["7", "7.00", "1.5e1", "1200e-2", "1,000"] { expect amount_of(text).is_whole }
+  for text in ["7.01", "1.55e1", "1200e-3"] { expect not amount_of(text).is_whole }
+  expect not amount_of("1" + "0".repeat(30) + ".5").is_whole
+}
+
+test "a numeral ends where it stops making sense" {
+  expect size_read("1,234,567 ") == 9
+  expect size_read(each("1,5", "1,2345", "1.", "1e", "1e-", "1eight")) == 1
+}
+
+test "zero is refused" { expect amount_of(each("0", "0.000", "0e5")) fails Zero {} }
