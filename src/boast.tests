@@ -1,0 +1,92 @@
+import ./bracket { Bracket }
+import ./rounding { to_float }
+
+fn worth(text: Str) -> Bracket { evaluate(text, none).value }
+
+fn expect_worth(text: Str, x: F64) {
+  value = worth(text)
+  expect x * (1.0 - 1e-9) <= to_float(value.low, :down) <= x * (1.0 + 1e-13)
+  expect x * (1.0 - 1e-13) <= to_float(value.high, :up) <= x * (1.0 + 1e-9)
+}
+
+test "operators bind in the usual order" {
+  expect_worth("2 + 3 * 4", 14.0)
+  expect_worth("2 * 3 + 4", 10.0)
+  expect_worth("(2 + 3) × 4", 20.0)
+  expect_worth("2 * 3 ^ 2 * 5", 90.0)
+  expect_worth("2 ^ 3 ^ 2", 512.0)
+  expect_worth("(2 ^ 3) ^ 2", 64.0)
+  expect_worth("2 ^^ 2 ^ 2", 65536.0)
+  expect_worth("2 ^ 2 ^^ 2 + 1", 17.0)
+  expect_worth("2 ^^ (1 + two)", 16.0)
+}
+
+test "the playground's words" {
+  expect_worth("A Million plus one", 1000001.0)
+  expect_worth("three hundred thousand", 3e5)
+  expect_worth("2.5 billion times ten", 2.5e10)
+  expect_worth("two to the power of ten", 1024.0)
+  expect_worth("2 to the 2 hundred", 2.0.pow(200.0))
+  expect_worth("a googol squared", 1e200)
+  expect_worth("1 + 2 ^ 3 doubled", 17.0)
+  expect_worth("5 * 2 ^ 3 squared", 320.0)
+  expect_worth("two cubed tripled", 24.0)
+  expect worth("googolplexian").is_too_close_to(worth("10^10^10^100"))
+  expect worth("10^^5").beats(worth("googolplexian"))
+}
+
+test "that is the boast before" {
+  expect evaluate("that times that", evaluate("7", none)).value.is_too_close_to(worth("49"))
+}
+
+test "each refusal" {
+  expect worth(each("10^^2046", "2^^googol", "10^".repeat(3000) + "10")) fails :too_tall
+  expect worth("1.44466786^^billion") fails :unsettled
+  expect worth("2^^2.5") fails :broken_storey
+  expect worth("5 + 0") fails :zero
+  expect worth("Infinity plus one") fails :infinity
+  expect worth("a zillion") fails :unknown("zillion")
+  expect worth("-1") fails :unknown("-")
+  expect worth("2 to 3") fails :unknown("to")
+  expect worth("∞") fails :unknown("∞")
+  expect worth("1 2") fails :misplaced("2")
+  expect worth("3^^^3") fails :misplaced("^")
+  expect worth("(1))") fails :misplaced(")")
+  expect worth("2 squared million") fails :misplaced("million")
+  expect worth(each("", "1 +", "a")) fails :unfinished
+  expect worth("(1") fails :unclosed
+  expect worth("that plus one") fails :nothing_before
+}
+
+test "nesting has no limit" {
+  expect_worth("(".repeat(100_000) + "7" + ")".repeat(100_000), 7.0)
+}
+
+type Tenths = Int where 1 <= it <= 999
+type Step = add(Tenths) | multiply(Tenths) | raise(Tenths) | square
+
+test "small boasts agree with floats" (first: Tenths, steps: List<Step>) {
+  var x = F64(first) / 10.0, text = "{x}"
+  for step in steps.first_items(4) {
+    (next, next_text) = match step {
+      :add(n) => (x + F64(n) / 10.0, "{text} + {n}e-1")
+      :multiply(n) => (x * F64(n) / 10.0, "{n}e-1 * ({text})")
+      :raise(n) => (x.pow(F64(n) / 400.0), "({text}) ^ {F64(n) / 400.0}")
+      :square => (x * x, "({text}) squared")
+    }
+
+    (x, text) = (next, next_text)
+    expect_worth(text, x)
+  }
+}
+
+const pieces: List<Text> = [
+  "(", ")", "+", "*", "^", "^^", "^^", " ", "1", "2", "0.5", "0", "9e", "-", ".", ",", "é",
+  " googol ", " squared ", " that ", " to the ", "10^^2044", "0.1^10^^2043",
+  "1.0000000000000000001",
+]
+
+test "any jumble is either worked out or refused" (picks: List<u8>) {
+  text = picks.map(pick => pieces[Int(pick) % pieces.size]).join("")
+  _ = evaluate(text, evaluate("googolplex", none)) catch _ { return }
+}
