@@ -1,6 +1,6 @@
 // A number that's only known to be between two words. The true value never leaves its bracket,
 // because every operation rounds the low end down and the high end up.
-import ./arithmetic { power, product, sum }
+import ./arithmetic { log, power, product, sum }
 import ./rounding { from_float }
 import ./word { TooTall, Word, one }
 
@@ -29,6 +29,13 @@ pub fn Bracket.to_the(self, exponent: Bracket) -> Bracket fails TooTall {
     low: power(@low, if @low >= one { exponent.low } else { exponent.high }, :down),
     high: power(@high, if @high >= one { exponent.high } else { exponent.low }, :up),
   }
+}
+
+// The natural logarithm.
+pub fn Bracket.log(self) -> Bracket {
+  require @low > one
+
+  Bracket { low: log(@low, :down), high: log(@high, :up) }
 }
 
 pub fn Bracket.reciprocal(self) -> Bracket {

@@ -1,0 +1,50 @@
+import ./boast
+import ./helpers { Ordinary }
+import ./word { Altitude }
+
+fn said(text: Str) -> Text { describe(boast.evaluate(text, none).value) }
+
+test "everyday numbers" {
+  expect said("1^googol") == "exactly 1"
+  expect said("2 + 2") == "about 4"
+  expect said("2^^4") == "about 65,536"
+  expect said("a million plus one") == "about 1,000,001"
+  expect said("1234.5") == "about 1,234.5"
+  expect said("0.5^10") == "about 0.0009765625"
+  expect said("0.5^20") == "about 9.536743164e-7"
+  expect said("9.99999999999") == "about 10"
+  expect said("3^^3") == "about 7.625597485e12"
+}
+
+// The digits of these are well known.
+test "famous big numbers" {
+  expect said("googol") == "about 1e100"
+  expect said("2^^5") == "about 2.0035299e19728"
+  expect said("9^9^9") == "about 10^369,693,099.6"
+  expect said("googolplex") == "about 10^1e100"
+  expect said("10^10^10^34") == "about 10^10^1e34"
+  expect said("10^^6") == "about 10^10^10^10^1e10"
+  expect said("10^^2045") == "about a tower of 2043 tens topped by 1e10"
+}
+
+test "tiny numbers" {
+  expect said("0.1^1000") == "about 1e-1000"
+  expect said("0.1^googol") == "about 1/10^1e100"
+  expect said("0.1^10^^99") == "about one over a tower of 98 tens topped by 1e10"
+}
+
+test "a wide bracket isn't passed off as one number" {
+  expect said("0.0625^^googol") == "somewhere between 0.25 and 0.5"
+  expect said("googolplex * 0.1^googol").starts_with("somewhere between 1/10^")
+}
+
+test "a figure reads back as nearly the same float" (number: Ordinary) {
+  x = number.float()
+  figure = precisely(around(x)) else panic("a float's bracket is narrow")
+  expect figure.replace(",", "").to_float() == x
+}
+
+test "every bracket can be described" (a: Altitude, b: Altitude) {
+  expect not describe(exactly(Word.at(a)).joined(exactly(Word.at(b)))).is_empty()
+  expect precisely(exactly(Word.at(a))) is not none
+}
