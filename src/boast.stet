@@ -1,6 +1,7 @@
 // Works out what a boast is worth. README.md has the grammar.
 //
 // Operators wait on a stack until their turn comes, so a boast can nest as deep as it likes.
+import ./lost { LostStep, lost_step }
 import ./numeral { Amount }
 import ./tokens { Operator, Token, Tokens, Unreadable, whole }
 import ./tower
@@ -36,8 +37,11 @@ Refusal is Shown {
   }
 }
 
-// `that` is the worth of the boast before this one, if there was one and it was accepted.
-pub fn evaluate(text: Str, that: Amount?) -> Amount fails Refusal {
+// `lost` lists the steps that were too small to show, in the order that they were carried out.
+pub data Worth { amount: Amount, lost: List<LostStep> }
+
+// `that` is the amount of the boast before this one, if there was one and it was accepted.
+pub fn evaluate(text: Str, that: Amount?) -> Worth fails Refusal {
   read(text, that) catch e {
     fail match e {
       Refusal(refusal) => refusal
@@ -53,9 +57,9 @@ pub fn evaluate(text: Str, that: Amount?) -> Amount fails Refusal {
 // What's waiting for the number that's being read.
 type Pending = parenthesis | operation(Amount, Operator)
 
-type Reader { tokens: Tokens, pending: List<Pending> = [] }
+type Reader { tokens: Tokens, pending: List<Pending> = [], lost: List<LostStep> = [] }
 
-fn read(text: Str, that: Amount?) -> Amount {
+fn read(text: Str, that: Amount?) -> Worth {
   var reader = Reader { tokens: Tokens(text) }
   var latest = reader.operand(that)
   var takes_scale = true
@@ -80,7 +84,7 @@ fn read(text: Str, that: Amount?) -> Amount {
       :end => {
         latest = reader.finish(latest, Operator.plus.precedence)
         if not reader.pending.is_empty() { fail Refusal.unclosed }
-        return latest
+        return Worth { amount: latest, lost: take reader.lost }
       }
       else => fail Refusal.misplaced(reader.tokens.spelling())
     }
@@ -114,7 +118,7 @@ fn Reader.finish(edit self, latest: Amount, precedence: Int) -> Amount {
   right
 }
 
-fn Reader.apply(self, left: Amount, operator: Operator, right: Amount) -> Amount {
+fn Reader.apply(edit self, left: Amount, operator: Operator, right: Amount) -> Amount {
   value = match operator {
     :plus => left.value.plus(right.value)
     :times => left.value.times(right.value)
@@ -125,5 +129,6 @@ fn Reader.apply(self, left: Amount, operator: Operator, right: Amount) -> Amount
     }
   }
 
+  if lost_step(left.value, operator, right.value, value) is some(step) { @lost.push(step) }
   Amount { value, is_whole: left.is_whole and right.is_whole }
 }

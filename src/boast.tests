@@ -1,7 +1,7 @@
 import ./bracket { Bracket }
 import ./rounding { to_float }
 
-fn worth(text: Str) -> Bracket { evaluate(text, none).value }
+fn worth(text: Str) -> Bracket { evaluate(text, none).amount.value }
 
 fn expect_worth(text: Str, x: F64) {
   value = worth(text)
@@ -36,7 +36,8 @@ test "the playground's words" {
 }
 
 test "that is the boast before" {
-  expect evaluate("that times that", evaluate("7", none)).value.is_too_close_to(worth("49"))
+  expect evaluate("that times that", evaluate("7", none).amount).amount.value
+    .is_too_close_to(worth("49"))
 }
 
 test "each refusal" {
@@ -88,5 +89,5 @@ const pieces: List<Text> = [
 
 test "any jumble is either worked out or refused" (picks: List<u8>) {
   text = picks.map(pick => pieces[Int(pick) % pieces.size]).join("")
-  _ = evaluate(text, evaluate("googolplex", none)) catch _ { return }
+  _ = evaluate(text, evaluate("googolplex", none).amount) catch _ { return }
 }

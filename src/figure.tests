@@ -2,7 +2,7 @@ import ./boast
 import ./helpers { Ordinary }
 import ./word { Altitude }
 
-fn said(text: Str) -> Text { describe(boast.evaluate(text, none).value) }
+fn said(text: Str) -> Text { describe(boast.evaluate(text, none).amount.value) }
 
 test "everyday numbers" {
   expect said("1^googol") == "exactly 1"

@@ -1,0 +1,44 @@
+// What the referee says about a number.
+import ./arithmetic { product }
+import ./bracket { Bracket, around }
+import ./figure { precisely, roughly }
+import ./lost { LostStep }
+import ./rounding { from_float, ln }
+import ./word { one }
+
+const two = around(2.0)
+
+pub fn remark(step: LostStep) -> Text {
+  amount = precisely(step.operand) else roughly(step.operand.middle())
+  is_two = amount == "2"
+  action = match step.operator {
+    :plus => "Adding {amount}"
+    :times => if is_two { "Doubling" } else { "Multiplying by {amount}" }
+    :power => if is_two { "Squaring" } else { "Raising to the power {amount}" }
+    :tower => "Building {amount} storeys"
+  }
+
+  "{action} is too small to show: {blur(step.outcome)}."
+}
+
+// Explains how much can go unseen between the two ends of a bracket.
+pub fn blur(value: Bracket) -> Text {
+  require value.low < value.high
+
+  "on level {value.middle().level()}, rounding can hide {hidden_change(value)}"
+}
+
+fn hidden_change(value: Bracket) -> Text {
+  // The ratio is refused only if it's past the last level, which is far more than a squaring.
+  squaring = "even a squaring"
+  ratio = product(value.high, value.low.reciprocal(), :up) catch _ { return squaring }
+  if ratio < two.low {
+    excess = from_float(ln(ratio, :up).expm1(), :up)
+    gap = product(value.low, excess, :up) catch _ { panic("a narrow bracket is on a low level") }
+    return "an added {roughly(gap)}"
+  }
+
+  // Squaring multiplies a number by itself.
+  nearer = if value.low >= one { value.low } else { value.high.reciprocal() }
+  if ratio < nearer { "a factor of {roughly(ratio)}" } else { squaring }
+}
