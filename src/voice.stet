@@ -1,12 +1,24 @@
 // What the referee says about a number.
 import ./arithmetic { product }
-import ./bracket { Bracket, around }
-import ./figure { precisely, roughly }
+import ./bracket { Bracket, around, exactly }
+import ./figure { describe, precisely, roughly }
 import ./lost { LostStep }
 import ./rounding { from_float, ln }
 import ./word { one }
 
 const two = around(2.0)
+
+// The number, with its level and residue.
+pub fn measurement(value: Bracket) -> Text {
+  digits = precisely(value) else return describe(value)
+  figure = if value == exactly(one) { "exactly 1" } else { "about {digits}" }
+  middle = value.middle()
+  if middle.level() == 0 { return "{figure}: level 0, so it's its own residue" }
+
+  // The residue is cut short and not rounded, so that it never shows as 1.
+  millionths = Int(u64(middle.residue()).mul_high(1_000_000 << (64 - word.residue_bits)))
+  "{figure}: level {middle.level()}, residue 0.{millionths.zero_pad(6)}"
+}
 
 pub fn remark(step: LostStep) -> Text {
   amount = precisely(step.operand) else roughly(step.operand.middle())
