@@ -4,17 +4,37 @@ import cli
 import io
 import printf
 import ./boast
+import ./contest { Contest }
 import ./explanation
+import ./report
 
 // Judges biggest-number boasts.
 data Options { command: Command }
 
 type Command =
+  | rank(file: cli.File?, Rank)  // rank the boasts in a file, or on standard input
   | explain(boast: cli.AnyText)  // look closely at one boast
 
+data Rank {
+  top: Size?,  // list only the first N contestants and the first N refusals
+}
+
 Options is cli.Cli { command as "COMMAND" }
+Rank is cli.Cli { top as "--top N" }
 
 type Verdicts = all_judged | some_refused
+
+fn hear(file: cli.File?) -> Contest {
+  var contest = Contest()
+  io.reader_or_stdin(file?.path()).each_line(line => contest.hear(line))
+  contest
+}
+
+fn rank(contest: Contest, options: Rank, add: fn([u8]) fails io.Error) -> Verdicts {
+  top = options.top else max(contest.contestants.size, contest.refused.size)
+  report.announce(contest, top, add)
+  if contest.refused.is_empty() { :all_judged } else { :some_refused }
+}
 
 fn explain(text: Str, add: fn([u8]) fails io.Error) -> Verdicts {
   worth = boast.evaluate(text, none) catch refusal {
@@ -39,6 +59,10 @@ fn print_with(command: fn(fn([u8]) fails io.Error) -> Verdicts fails io.Error) -
 fn main() -> u8 {
   options = cli.read<Options>("referee") catch e { return cli.report(e) }
   match options.command {
+    :rank(file, choices) => {
+      contest = hear(file) catch e { return io.report(2, "referee: {e}") }
+      print_with(add => rank(contest, choices, add))
+    }
     :explain(text) => print_with(add => explain(text.text(), add))
   }
 }

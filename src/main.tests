@@ -1,7 +1,9 @@
 // These tests run the real main on a simulated machine.
-import server/scenarios { CommandResult, run_command }
+import server/scenarios { CommandResult, run_command, start_command }
 
-fn with_tool(scene: fn()) { scenarios.run(main, autostart: false, scene) }
+fn with_tool(scene: fn()) {
+  scenarios.run(main, autostart: false, files: [("boasts", "Ann: 2\r\nBob: 3\r\n")], scene)
+}
 
 test "explain gives its reason for a refusal" with scenarios {
   with_tool(() => {
@@ -9,5 +11,70 @@ test "explain gives its reason for a refusal" with scenarios {
       exit_code: 1,
       stdout: "Refused. That tower is too tall for my word, which stops at level 2047.\n",
     }
+  })
+}
+
+test "a contest, in full" with scenarios {
+  input = "Ann: a googolplex\nBob: that plus one\nCal: infinity\nDee: 9^9^9^9\nEve: 0.5"
+  stdout = """
+    Dee wins!
+
+    1. Dee: 9^9^9^9
+       That's about 10^10^369,693,099.6: level 6, residue 0.101111.
+       Beats Ann, level 6 to level 5.
+
+    2-3. Ann: a googolplex
+       That's about 10^1e100: level 5, residue 0.527267.
+       Too close to call against Bob: on level 5, rounding can hide a factor of 10^1.16e89.
+
+    2-3. Bob: that plus one
+       That's about 10^1e100: level 5, residue 0.527267.
+       Adding 1 is too small to show: on level 5, rounding can hide a factor of 10^1.16e89.
+       Beats Eve, level 5 to level 0.
+
+    4. Eve: 0.5
+       That's about 0.5: level 0, so it's its own residue.
+
+    Refused, on line 3. Cal: infinity
+       Infinity isn't a number. Nice try.
+
+    """
+  with_tool(() => {
+    expect run_command("rank", input: input) == CommandResult { exit_code: 1, stdout }
+  })
+}
+
+test "--top shortens the lists but not the ruling" with scenarios {
+  stdout = """
+    Too close to call! Any of 2 boasts could be the biggest.
+
+    ...and 3 more ranked.
+
+    ...and 1 more refused.
+
+    """
+  with_tool(() => {
+    expect run_command("rank --top 0", input: "2+2\n4\n3\n0")
+      == CommandResult { exit_code: 1, stdout }
+  })
+}
+
+test "files, empty input and wrong options" with scenarios {
+  with_tool(() => {
+    ranked = run_command("rank boasts")
+    expect ranked.exit_code == 0 and ranked.stdout.starts_with("Bob wins!\n")
+    expect run_command("rank")
+      == CommandResult { stdout: "Nobody made a boast that I can judge.\n" }
+    expect run_command("rank x")
+      == CommandResult { exit_code: 2, stderr: "referee: \"x\": no such file or folder\n" }
+    expect run_command("rank --top -1").exit_code == 2
+  })
+}
+
+test "a reader that goes away ends the tool with 141" with scenarios {
+  with_tool(() => {
+    process = start_command("rank boasts")
+    process.close_output()
+    expect process.wait_for_exit(1m) == 141
   })
 }

@@ -53,3 +53,18 @@ pub fn Field.places(self, value: Bracket) -> Places {
 
   Places { best: 1 + losses, worst: @values.size - wins }
 }
+
+// The positions of the values that nobody beats.
+pub fn Field.leaders(self) -> List<Int> {
+  claim every entry, value in @values {
+    result.has(entry) == not @values.any(other => other.beats(value))
+  }
+
+  // A lone leader is announced as the winner, so it has to beat everyone else.
+  claim if result.size == 1 {
+    every entry, value in @values { entry == result[0] or @values[result[0]].beats(value) }
+  }
+
+  strongest = @values.max_by(value => value.low.bits) else return []
+  List.filled_by(@values.size, entry => entry).filter(entry => not strongest.beats(@values[entry]))
+}

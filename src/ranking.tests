@@ -13,6 +13,12 @@ test "a chain of close calls doesn't become one big tie" {
   ]
 }
 
+test "the leaders are those that nobody beats" {
+  expect Field([between(0, 2), between(4, 6), between(2, 4)]).leaders() == [1, 2]
+  expect Field([between(0, 3), between(4, 6)]).leaders() == [1]
+  expect Field([]).leaders().is_empty()
+}
+
 test "equal boasts stay in the order that they were made" {
   expect order([between(1, 3); 3]) == [0, 1, 2]
   expect order([]).is_empty()

@@ -20,6 +20,34 @@ pub fn measurement(value: Bracket) -> Text {
   "{figure}: level {middle.level()}, residue 0.{millionths.zero_pad(6)}"
 }
 
+// Rules on a number against its rival, which doesn't beat it.
+pub fn verdict(value: Bracket, rival: Bracket, rival_name: Str) -> Text {
+  require not rival.beats(value)
+
+  if value.beats(rival) {
+    (level, rival_level) = (value.low.level(), rival.high.level())
+    reason = if level > rival_level {
+      "level {level} to level {rival_level}"
+    } else {
+      "with a bigger residue on level {level}"
+    }
+
+    return "Beats {rival_name}, {reason}{margin(value, rival)}."
+  }
+
+  both = value.joined(rival)
+  if both.low == both.high { return "A dead heat with {rival_name}." }
+  "Too close to call against {rival_name}: {blur(both)}."
+}
+
+// Says how many times bigger the winner is, unless that's vague or just repeats one of the two.
+fn margin(winner: Bracket, loser: Bracket) -> Text {
+  ratio = winner.times(loser.reciprocal()) catch _ { return "" }
+  if ratio.is_too_close_to(winner) or ratio.is_too_close_to(loser.reciprocal()) { return "" }
+  figure = precisely(ratio) else return ""
+  if figure == "1" { ", by a whisker" } else { ": about {figure} times as big" }
+}
+
 pub fn remark(step: LostStep) -> Text {
   amount = precisely(step.operand) else roughly(step.operand.middle())
   is_two = amount == "2"

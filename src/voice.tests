@@ -32,6 +32,23 @@ test "the reason grows with the height" {
     == ["Squaring is too small to show: on level 6, rounding can hide even a squaring."]
 }
 
+fn ruling(text: Str, rival: Str) -> Text {
+  verdict(boast.evaluate(text, none).amount.value, boast.evaluate(rival, none).amount.value, "Bob")
+}
+
+test "each kind of verdict" {
+  expect ruling("googolplex", "googol") == "Beats Bob, level 5 to level 4."
+  expect ruling("100", "10") == "Beats Bob, level 3 to level 2: about 10 times as big."
+  expect ruling("googol doubled", "googol")
+    == "Beats Bob, with a bigger residue on level 4: about 2 times as big."
+  expect ruling("trillion + 1", "trillion")
+    == "Beats Bob, with a bigger residue on level 4, by a whisker."
+  expect ruling("10^^100", "2^^102") == "Beats Bob, level 102 to level 101."
+  expect ruling("10^^7", "10^10^10^10^10^10^10")
+    == "Too close to call against Bob: on level 9, rounding can hide even a squaring."
+  expect ruling("1", "1^googol") == "A dead heat with Bob."
+}
+
 type Ticks = Int where 1 <= it <= 1 << 60
 
 test "every blur has an explanation" (start: word.Altitude, ticks: Ticks) {

@@ -24,5 +24,12 @@ expect_text out 'Adding 1 is too small to show'
 expect_exit 1 "$PROGRAM" explain '10^^9999'
 expect_text out 'too tall'
 
+printf 'Ann: a googol\nBob: that doubled\n' > boasts
+expect_exit 0 "$PROGRAM" rank boasts
+expect_text out 'Bob wins!'
+
+expect_exit 2 "$PROGRAM" rank missing
+expect_text err 'no such file or folder'
+
 expect_exit 0 "$PROGRAM" --help
 expect_text out usage
