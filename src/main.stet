@@ -17,6 +17,7 @@ type Command =
 
 data Rank {
   top: Size?,  // list only the first N contestants and the first N refusals
+  tsv: Bool,   // print tab-separated rows, with each boast's two words
 }
 
 Options is cli.Cli { command as "COMMAND" }
@@ -32,7 +33,7 @@ fn hear(file: cli.File?) -> Contest {
 
 fn rank(contest: Contest, options: Rank, add: fn([u8]) fails io.Error) -> Verdicts {
   top = options.top else max(contest.contestants.size, contest.refused.size)
-  report.announce(contest, top, add)
+  if options.tsv { report.tabulate(contest, top, add) } else { report.announce(contest, top, add) }
   if contest.refused.is_empty() { :all_judged } else { :some_refused }
 }
 

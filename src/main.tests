@@ -59,6 +59,16 @@ test "--top shortens the lists but not the ruling" with scenarios {
   })
 }
 
+test "--tsv prints a row for each boast" with scenarios {
+  stdout = "ranked\t3\tCal\t1\t1\t003a8acf9ac05e53\t003a8acf9ac05e58\n"
+    + "ranked\t1\tAnn\t2\t2\t0010000000000000\t0010000000000000\n"
+    + "refused\t2\tBob\tZero is nothing to boast about. Positive numbers only.\n"
+  with_tool(() => {
+    expect run_command("rank --tsv", input: "Ann: 1\nBob: 0\nCal: 1000\n")
+      == CommandResult { exit_code: 1, stdout }
+  })
+}
+
 test "files, empty input and wrong options" with scenarios {
   with_tool(() => {
     ranked = run_command("rank boasts")

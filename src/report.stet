@@ -1,5 +1,5 @@
 // Writes out a contest's results.
-import ./contest { Contest, Contestant }
+import ./contest { Contest, Contestant, Refused }
 import ./ranking { Field, Places }
 import ./voice
 
@@ -33,6 +33,21 @@ pub fn announce<E>(contest: Contest, top: Size, add: fn([u8]) fails E) {
 
   if contest.refused.size > top {
     add("\n...and {(contest.refused.size - top).with_commas()} more refused.\n")
+  }
+}
+
+// The same results for other programs to read, as tab-separated rows.
+pub fn tabulate<E>(contest: Contest, top: Size, add: fn([u8]) fails E) {
+  (field, order) = ranked(contest)
+  for position in order.first_items(top) {
+    Contestant { entry, value, .. } = contest.contestants[position]
+    Places { best, worst } = field.places(value)
+    words = "{value.low.hex()}\t{value.high.hex()}"
+    add("ranked\t{entry.line_number}\t{entry.name}\t{best}\t{worst}\t{words}\n")
+  }
+
+  for Refused { entry, refusal } in contest.refused.first_items(top) {
+    add("refused\t{entry.line_number}\t{entry.name}\t{refusal.text()}\n")
   }
 }
 
