@@ -6,6 +6,7 @@ import printf
 import ./boast
 import ./contest { Contest }
 import ./explanation
+import ./invention
 import ./report
 
 // Judges biggest-number boasts.
@@ -14,14 +15,20 @@ data Options { command: Command }
 type Command =
   | rank(file: cli.File?, Rank)  // rank the boasts in a file, or on standard input
   | explain(boast: cli.AnyText)  // look closely at one boast
+  | invent(count: Size, Invent)  // make up a tournament of boasts
 
 data Rank {
   top: Size?,  // list only the first N contestants and the first N refusals
   tsv: Bool,   // print tab-separated rows, with each boast's two words
 }
 
+data Invent {
+  seed: u64 = 1,  // each seed gives a different tournament
+}
+
 Options is cli.Cli { command as "COMMAND" }
 Rank is cli.Cli { top as "--top N" }
+Invent is cli.Cli { seed as "--seed N" }
 
 type Verdicts = all_judged | some_refused
 
@@ -65,5 +72,9 @@ fn main() -> u8 {
       print_with(add => rank(contest, choices, add))
     }
     :explain(text) => print_with(add => explain(text.text(), add))
+    :invent(count, choices) => print_with(add => {
+      invention.invent(count, choices.seed, add)
+      :all_judged
+    })
   }
 }
