@@ -12,3 +12,13 @@
 5. A tower that's too tall for the word is refused. It never wraps around or gets cut down to fit.
 6. Every boast is either ranked or refused with a reason, and one bad boast doesn't spoil the contest.
 7. When an added one or a doubling is too small to show, the referee says so, and it never says so of one that shows.
+
+## Other rules
+- Boasts that are truly equal, such as `2 + 2` and `4`, are too close to call. Only the number 1 is held exactly, so only it can be in a dead heat.
+- Among boasts that are too close to call, the order of listing isn't a ruling. It goes by the middle of each one's two words, and then by who spoke first.
+- `that` is refused on the first boast, and straight after a refused one.
+- A boast is refused as too tall if any of its steps might be past the last level, even if the whole wouldn't be, as in `1^10^^9999`. So is one whose reciprocal might be.
+- A tower on a base up to e^(1/e), about 1.44467, settles and can be any height. If the base is so near that value that the tower has neither settled nor taken off after 100,000 storeys, a taller one is refused.
+- A tower on a base below about 0.066 swings between two values. If its height is too big to be known as odd or even, or it hasn't settled after 100,000 storeys, it's "somewhere between" them.
+- `squared` and `cubed` apply to the whole power before them, so `2^3 squared` is 64. A name binds to the number before it, so `2^2 hundred` is 2^200.
+- A name ends at the line's last colon, and a boast with no name is called by its line. Control characters are printed as U+FFFD.
