@@ -11,10 +11,12 @@ pub fn lost_step(left: Bracket, operator: Operator, right: Bracket, outcome: Bra
   claim if result is not none { overlap(outcome, left) or overlap(outcome, right) }
 
   // Adding to a bigger number, or multiplying it by a smaller one, is reported whenever it's lost.
-  claim if left.low > right.high and overlap(outcome, left) {
-    if operator is :plus or (operator is :times and right.low > one) {
-      result == LostStep { operator, operand: right, outcome }
-    }
+  claim if must_be_reported(left, operator, right, outcome) {
+    result == LostStep { operator, operand: right, outcome }
+  }
+
+  claim if must_be_reported(right, operator, left, outcome) {
+    result == LostStep { operator, operand: left, outcome }
   }
 
   is_left_kept = match operator {
@@ -29,6 +31,16 @@ pub fn lost_step(left: Bracket, operator: Operator, right: Bracket, outcome: Bra
 
   (kept, operand) = if is_left_kept { (left, right) } else { (right, left) }
   if outcome.is_too_close_to(kept) { LostStep { operator, operand, outcome } } else { none }
+}
+
+spec fn must_be_reported(
+  big: Bracket,
+  operator: Operator,
+  small: Bracket,
+  outcome: Bracket,
+) -> Bool {
+  is_increase = operator is :plus or (operator is :times and small.low > one)
+  is_increase and big.low > small.high and overlap(outcome, big)
 }
 
 spec fn overlap(a: Bracket, b: Bracket) -> Bool {
