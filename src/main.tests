@@ -1,5 +1,7 @@
 // These tests run the real main on a simulated machine.
-import server/scenarios { CommandResult, run_command, start_command }
+import server/scenarios { CommandResult, run_command, start_command, write_file }
+import ./plain_contest { Results }
+import ./samples { any_contest }
 
 fn with_tool(scene: fn()) {
   scenarios.run(main, autostart: false, files: [("boasts", "Ann: 2\r\nBob: 3\r\n")], scene)
@@ -87,4 +89,29 @@ test "a reader that goes away ends the tool with 141" with scenarios {
     process.close_output()
     expect process.wait_for_exit(1m) == 141
   })
+}
+
+fn expect_plain_results(input: [u8]) {
+  plain = Results.of(input)
+  exit_code = Int(plain.is_any_refused())
+  write_file("contest", input)
+  for (options, stdout) in [
+    ("", plain.announced(input.size)),
+    ("--top 2", plain.announced(2)),
+    ("--tsv", plain.tabulated(input.size)),
+    ("--tsv --top 2", plain.tabulated(2)),
+  ] {
+    expect run_command("rank contest {options}") == CommandResult { exit_code, stdout }
+  }
+}
+
+test "any contest gets the plain referee's results" (lines: u8) with scenarios {
+  input = any_contest(lines % 32)
+  with_tool(() => expect_plain_results(input))
+}
+
+test "a made-up tournament gets the plain referee's results" with scenarios {
+  var input = List<u8>()
+  invention.invent(600, 1, line => input.extend(line))
+  with_tool(() => expect_plain_results(input))
 }

@@ -1,0 +1,73 @@
+// Generates boasts and contests. They favor what `invent` lacks: tiny numbers, words, odd spacing,
+// odd bytes and mistakes.
+import sim
+
+fn any_number() -> Text {
+  match Sim.below(10) {
+    0..=2 => "{1 + Sim.below(20)}"
+    3 => "{Sim.below(3)}.{1 + Sim.below(999)}"
+    4 => "{1 + Sim.below(9)}e{Sim.below(700) - 350}"
+    5 => "{2 + Sim.below(9)}^^{1 + Sim.below(9)}"
+    6 => "{sim.one_of(["10", "0.1"])}^{1 + Sim.below(9)}e{sim.one_of([5, 6, 15, 16, 100])}"
+    7 => sim.one_of(["1", "that", "That", "a googolplex", "two million", "googolplexian", "Ten"])
+    8 => "{2 + Sim.below(9)}^^{sim.one_of([40, 300, 2043, 2044, 2045, 2046])}"
+    else => sim.one_of([
+      "1,000,000", "1.0000000000000000001", "0.0625^^googol", "1.3^^50", "0.5^^7", "2million",
+      "123456789012345678901234", "1e1234567890123456789", "0.1^10^^2043", "(1 + 2)^^3",
+    ])
+  }
+}
+
+const operators: List<Text> = [
+  " + ", " * ", " ^ ", " + ", " * ", " ^ ", "+", "*", "^", " plus ", " times ", " × ", " to the ",
+  " to the power of ", "  +", "^ ",
+]
+
+const mistakes: List<Text> = [
+  "(", ")", " + ", "^^", "^^2.5", " 0 ", " million", " a ", " to ", "infinity", "é", "-", ",", ".",
+  "e", " that ", " squared", "7", "\t", ":", "10^^2045^",
+]
+
+fn any_expression(depth: Int) -> Text {
+  if depth == 0 { return any_number() }
+  (left, right) = (any_expression(Sim.below(depth)), any_expression(depth - 1))
+  both = "{left}{operators[Sim.below(operators.size)]}{right}"
+  match Sim.below(8) {
+    0..=3 => "({both})"
+    4 => "( {both} ) {sim.one_of(["doubled", "tripled", "squared", "cubed", "thousand"])}"
+    else => both
+  }
+}
+
+// About one in five has a mistake put in.
+pub fn any_boast() -> Text {
+  var boast = any_expression(Sim.below(4))
+  at = Sim.below(boast.size + 1)
+  if Sim.below(5) == 0 and boast.is_boundary(at) {
+    boast.insert(at, mistakes[Sim.below(mistakes.size)])
+  }
+
+  boast
+}
+
+fn any_line() -> List<u8> {
+  match Sim.below(20) {
+    0 => concat([sim.one_of(["", "  ", "# that: 7", " # a note", "Ann:", "\u{c}"])])
+    1 => concat([sim.one_of(["", ":", " Team: Zoë :\t", "\u{1b}[2J: ", "\u{feff}"]), any_boast()])
+    2 => concat([[u8(Sim.below(256))], "x: ", any_boast(), " "])
+    3..=5 => concat(["Bob: ", sim.one_of(["that plus one", "THAT squared", "ten to the that"])])
+    else => concat(["Ann {Sim.below(100)}: ", any_boast()])
+  }
+}
+
+pub fn any_contest(lines: Int) -> List<u8> {
+  var contest = concat([sim.one_of(["", "", "\u{feff}"])])
+  ending = sim.one_of(["\n", "\n", "\r\n"])
+  for _ in 0..lines {
+    contest.append(any_line())
+    contest.extend(ending)
+  }
+
+  if Sim.below(2) == 0 { contest.append(any_line()) }
+  contest
+}
