@@ -56,7 +56,7 @@ pub fn log(x: Word, rounding: Rounding) -> Word {
   from_float(F64(x.residue()) / F64(ticks_per_level), rounding)
 }
 
-fn exp(x: Word, rounding: Rounding) -> Word fails TooTall {
+pub fn exp(x: Word, rounding: Rounding) -> Word fails TooTall {
   if x >= one { return x.moved(ticks_per_level) }
   if is_sky_high(x) { return barely_above(one, rounding) }
 
@@ -81,7 +81,7 @@ fn tall_product(far: Word, near: Word, rounding: Rounding) -> Word fails TooTall
 }
 
 // Two different words of 1e16 or more have logarithms that are at least this far apart.
-const least_gap = 3e-14
+pub const least_gap = 3e-14
 
 // Subtracts a smaller number from one that's at least 1e16.
 fn tall_difference(large: Word, small: Word, rounding: Rounding) -> Word fails TooTall {

@@ -17,7 +17,7 @@ pub fn Rounding.bound(self, x: F64) -> F64 {
 
 // Level 5.25, where a number's logarithm is about 1.2e16. From there up, one tick multiplies a
 // number by over 1e190, so neither a sum nor a doubling can move it further than the next word.
-const sky = 4 * ticks_per_level + ticks_per_level / 4
+pub const sky = 4 * ticks_per_level + ticks_per_level / 4
 
 // Whether the number, or its reciprocal, is too high to be worked on through a float logarithm.
 pub fn is_sky_high(x: Word) -> Bool { x.altitude().abs() >= sky }

@@ -1,6 +1,18 @@
 // Generates boasts and contests. They favor what `invent` lacks: tiny numbers, words, odd spacing,
 // odd bytes and mistakes.
 import sim
+import ./bracket { Bracket }
+import ./word { Word, max_altitude, ticks_per_level }
+
+// Mostly from the levels where the methods change, and often right at a change.
+pub fn any_bracket() -> Bracket {
+  quarter = ticks_per_level / 4
+  quarters = if Sim.below(10) == 0 { 4 * 2047 - Sim.below(9) } else { Sim.below(32) }
+  low = quarters * quarter + if Sim.below(3) == 0 { Sim.below(5) - 2 } else { Sim.below(quarter) }
+  high = min(low, max_altitude - 3 * quarter) + sim.one_of([0, 1, 5, 30, 1 << 30, 3 * quarter])
+  value = bracket.exactly(Word.at(min(low, max_altitude))).joined(bracket.exactly(Word.at(high)))
+  if Sim.below(4) == 0 { value.reciprocal() } else { value }
+}
 
 fn any_number() -> Text {
   match Sim.below(10) {
