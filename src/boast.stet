@@ -1,11 +1,12 @@
-// Works out what a boast is worth. README.md has the grammar.
+// Works out what boasts are worth. README.md has the grammar.
 //
 // Operators wait on a stack until their turn comes, so a boast can nest as deep as it likes.
-import ./lost { LostStep, lost_step }
+import ./lost { LostStep }
 import ./numeral { Amount }
 import ./tokens { Operator, Token, Tokens, Unreadable, whole }
 import ./tower
 import ./word
+import ./worksheet { Operand, Worksheet }
 
 pub type Refusal =
   | too_tall
@@ -40,53 +41,142 @@ Refusal is Shown {
 // `lost` lists the steps that were too small to show, in the order that they were carried out.
 pub data Worth { amount: Amount, lost: List<LostStep> }
 
-// `that` is the amount of the boast before this one, if there was one and it was accepted.
+// Judges a single boast. `that` is the amount of the one before it, if that was accepted.
 pub fn evaluate(text: Str, that: Amount?) -> Worth fails Refusal {
-  read(text, that) catch e {
-    fail match e {
-      Refusal(refusal) => refusal
-      word.TooTall(_) => Refusal.too_tall
-      tower.Unsettled(_) => Refusal.unsettled
-      numeral.Zero(_) => Refusal.zero
-      Unreadable(:infinity) => Refusal.infinity
-      Unreadable(:unknown(spelling)) => Refusal.unknown(spelling)
-    }
+  var batch = Batch()
+  batch.restart(that)
+  batch.read(text)
+  batch.judge()
+  var lost = List<LostStep>()
+  batch.each_lost(0, step => lost.push(step))
+  match batch.ruling(0) {
+    :accepted(amount) => Worth { amount, lost }
+    :refused(refusal) => fail refusal
   }
 }
 
-// What's waiting for the number that's being read.
-type Pending = parenthesis | operation(Amount, Operator)
+pub type Ruling = accepted(Amount) | refused(Refusal)
 
-type Reader { tokens: Tokens, pending: List<Pending> = [], lost: List<LostStep> = [] }
+// A boast's steps are those from `first_step` up to `end_step`. If it says "that", the ones before
+// `that_step` are carried out first.
+data Boast { first_step: Size, end_step: Size, that_step: Size?, answer: Answer }
 
-fn read(text: Str, that: Amount?) -> Worth {
-  var reader = Reader { tokens: Tokens(text) }
-  var latest = reader.operand(that)
+type Answer = worth(Operand) | refused(Refusal)
+
+// An operation that's waiting for its second operand. Those inside more parentheses bind tighter.
+data Pending { left: Operand, operator: Operator, tightness: Int }
+
+// It's more than any operator's precedence.
+const parenthesis = 4
+
+// Boasts that were made one after another, and are judged together.
+pub type Batch {
+  sheet: Worksheet = Worksheet(),
+  boasts: List<Boast> = [],
+  pending: List<Pending> = [],
+  that: Operand? = none,
+  that_step: Size? = none,
+}
+
+pub fn Batch.new() -> Batch { Batch {} }
+
+// Empties the batch. `that` is the amount of the boast before the next, if that was accepted.
+pub fn Batch.restart(edit self, that: Amount?) {
+  @sheet.clear()
+  @boasts.clear()
+  @that = if that is some(amount) { @sheet.put(amount) } else { none }
+}
+
+// Adds a boast. They're numbered from 0.
+pub fn Batch.read(edit self, text: Str) {
+  first_step = @sheet.step_count()
+  @that_step = none
+  answer = Answer.worth(@parse(text)) catch e {
+    @pending.clear()
+    Answer.refused(match e {
+      Refusal(refusal) => refusal
+      word.TooTall(_) => Refusal.too_tall
+      numeral.Zero(_) => Refusal.zero
+      Unreadable(:infinity) => Refusal.infinity
+      Unreadable(:unknown(spelling)) => Refusal.unknown(spelling)
+    })
+  }
+
+  @that = if answer is :worth(operand) { operand } else { none }
+  @boasts.push(Boast { first_step, end_step: @sheet.step_count(), that_step: @that_step, answer })
+}
+
+// Works out the boasts. Each is refused for the first thing that goes wrong in it, so a step that
+// fails comes ahead of a mistake that was found in reading on.
+pub fn Batch.judge(edit self) {
+  failures = @sheet.work_out()
+  var next = 0, is_last_refused = false
+  for edit boast in @boasts {
+    var first_fault = boast.end_step
+    if failures.get(next) is some(failure) and failure.step < boast.end_step {
+      first_fault = failure.step
+      boast.answer = :refused(if failure.is_too_tall { :too_tall } else { :unsettled })
+      next += failures[next..].partition_point(later => later.step < boast.end_step)
+    }
+
+    if is_last_refused and boast.that_step is some(step) and step <= first_fault {
+      boast.answer = :refused(:nothing_before)
+    }
+
+    is_last_refused = boast.answer is :refused(_)
+  }
+}
+
+// The rest are for a batch that has been judged.
+
+pub inline fn Batch.ruling(self, boast: Int) -> Ruling {
+  match @boasts[boast].answer {
+    :worth(operand) => :accepted(@sheet.amount(operand))
+    :refused(refusal) => :refused(refusal)
+  }
+}
+
+// What "that" means in a boast that follows the batch.
+pub fn Batch.last_amount(self) -> Amount? {
+  if @boasts.last()?.answer is some(:refused(_)) { return none }
+  @sheet.amount(try @that)
+}
+
+pub inline fn Batch.each_lost(self, boast: Int, f: fn(LostStep)) {
+  @sheet.each_lost(@boasts[boast].first_step, @boasts[boast].end_step, f)
+}
+
+// Puts a boast's steps on the worksheet. `nesting` is `parenthesis` for each one that's open.
+fn Batch.parse(edit self, text: Str) -> Operand {
+  var tokens = Tokens(text), nesting = 0
+  var latest = @operand(edit tokens, edit nesting)
   var takes_scale = true
   loop {
-    token = reader.tokens.next()
+    token = tokens.next()
     match token {
-      :scale(scale) if takes_scale => latest = reader.apply(latest, :times, scale)
+      :scale(scale) if takes_scale => latest = @apply(latest, :times, @sheet.put(scale))
       :operator(operator) => {
         // Powers and towers group from the right, so one never finishes another.
-        if operator is :plus | :times { latest = reader.finish(latest, operator.precedence) }
-        reader.pending.push(:operation(latest, operator))
-        latest = reader.operand(that)
+        tightness = nesting + operator.precedence
+        if operator is :plus | :times { latest = @finish(latest, tightness) }
+        @pending.push(Pending { left: latest, operator, tightness })
+        latest = @operand(edit tokens, edit nesting)
       }
       :suffix(suffix) => {
-        latest = reader.finish(latest, suffix.operator.precedence)
-        latest = reader.apply(latest, suffix.operator, whole(suffix.operand))
+        latest = @finish(latest, nesting + suffix.operator.precedence)
+        latest = @apply(latest, suffix.operator, @sheet.put(whole(suffix.operand)))
       }
       :close => {
-        latest = reader.finish(latest, Operator.plus.precedence)
-        if reader.pending.pop() is none { fail Refusal.misplaced(")") }
+        latest = @finish(latest, nesting)
+        if nesting == 0 { fail Refusal.misplaced(")") }
+        nesting -= parenthesis
       }
       :end => {
-        latest = reader.finish(latest, Operator.plus.precedence)
-        if not reader.pending.is_empty() { fail Refusal.unclosed }
-        return Worth { amount: latest, lost: take reader.lost }
+        latest = @finish(latest, nesting)
+        if nesting > 0 { fail Refusal.unclosed }
+        return latest
       }
-      else => fail Refusal.misplaced(reader.tokens.spelling())
+      else => fail Refusal.misplaced(tokens.spelling())
     }
 
     takes_scale = token is not :suffix(_)
@@ -94,41 +184,34 @@ fn read(text: Str, that: Amount?) -> Worth {
 }
 
 // Reads any opening parentheses, and then a number.
-fn Reader.operand(edit self, that: Amount?) -> Amount {
+fn Batch.operand(edit self, edit tokens: Tokens, edit nesting: Int) -> Operand {
   loop {
-    match @tokens.next() {
-      :open => @pending.push(:parenthesis)
+    match tokens.next() {
+      :open => nesting += parenthesis
       :article => {}
-      :number(amount) | :scale(amount) => return amount
-      :that => return that else fail Refusal.nothing_before
+      :number(amount) | :scale(amount) => return @sheet.put(amount)
+      :that => {
+        @that_step = @that_step else @sheet.step_count()
+        return @that else fail Refusal.nothing_before
+      }
       :end => fail Refusal.unfinished
-      else => fail Refusal.misplaced(@tokens.spelling())
+      else => fail Refusal.misplaced(tokens.spelling())
     }
   }
 }
 
-// Carries out the waiting operations that bind at least this tightly, back to the last "(".
-fn Reader.finish(edit self, latest: Amount, precedence: Int) -> Amount {
+// Applies the waiting operations that bind at least this tightly.
+inline fn Batch.finish(edit self, latest: Operand, tightness: Int) -> Operand {
   var right = latest
-  while @pending.last() is some(:operation(left, operator)) and operator.precedence >= precedence {
-    right = @apply(left, operator, right)
+  while @pending.last() is some(waiting) and waiting.tightness >= tightness {
+    right = @apply(waiting.left, waiting.operator, right)
     _ = @pending.pop()
   }
 
   right
 }
 
-fn Reader.apply(edit self, left: Amount, operator: Operator, right: Amount) -> Amount {
-  value = match operator {
-    :plus => left.value.plus(right.value)
-    :times => left.value.times(right.value)
-    :power => left.value.to_the(right.value)
-    :tower => {
-      if not right.is_whole { fail Refusal.broken_storey }
-      tower.tower(left.value, right.value)
-    }
-  }
-
-  if lost_step(left.value, operator, right.value, value) is some(step) { @lost.push(step) }
-  Amount { value, is_whole: left.is_whole and right.is_whole }
+inline fn Batch.apply(edit self, left: Operand, operator: Operator, right: Operand) -> Operand {
+  if operator is :tower and not right.is_whole { fail Refusal.broken_storey }
+  @sheet.add_step(left, operator, right)
 }

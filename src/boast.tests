@@ -1,5 +1,7 @@
 import ./bracket { Bracket }
+import ./plain_boast
 import ./rounding { to_float }
+import ./samples { any_boast }
 
 fn worth(text: Str) -> Bracket { evaluate(text, none).amount.value }
 
@@ -87,7 +89,52 @@ const pieces: List<Text> = [
   "1.0000000000000000001",
 ]
 
+// Reads the boasts as one batch, and expects each to come out as it does when it's taken alone.
+fn expect_plain_rulings(boasts: [Text]) {
+  var batch = Batch()
+  var that: Amount? = evaluate("googolplex", none).amount
+  batch.restart(that)
+  for text in boasts { batch.read(text) }
+  batch.judge()
+  for number, text in boasts {
+    plain = plain_boast.evaluate(text, that) catch refusal {
+      expect batch.ruling(number) == :refused(refusal)
+      that = none
+      continue
+    }
+
+    var lost = List<LostStep>()
+    batch.each_lost(number, step => lost.push(step))
+    expect batch.ruling(number) == :accepted(plain.amount) and lost == plain.lost
+    that = plain.amount
+  }
+
+  expect batch.last_amount() == that
+}
+
 test "any jumble is either worked out or refused" (picks: List<u8>) {
-  text = picks.map(pick => pieces[Int(pick) % pieces.size]).join("")
-  _ = evaluate(text, evaluate("googolplex", none).amount) catch _ { return }
+  expect_plain_rulings([picks.map(pick => pieces[Int(pick) % pieces.size]).join("")])
+}
+
+test "a batch rules as if each boast were taken alone" (count: u8) {
+  expect_plain_rulings(List.filled_by(count % 40, _ => any_boast()))
+}
+
+test "a boast is refused for the first thing that goes wrong" {
+  (tall, slow) = ("10^(1 + 10^^2045)", "(1.44466786 * 1)^^billion")
+  expect_plain_rulings([
+    "{tall} + zillion",
+    "{tall} zillion",
+    "({tall}) zillion",
+    "({tall}",
+    "{tall})",
+    "{tall} + that",
+    "that + {tall}",
+    "{slow} + {tall}",
+    "{tall} + {slow}",
+    "{tall} + 2^^0.5",
+    "that",
+    "7",
+    "that",
+  ])
 }

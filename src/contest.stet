@@ -1,41 +1,56 @@
 // Hears a contest's boasts, one to a line, each as `Name: boast` or just `boast`.
 import printf
-import ./boast { Refusal }
+import ./boast { Batch, Refusal }
 import ./bracket { Bracket }
 import ./lost { LostStep }
-import ./numeral { Amount }
 
 pub data Entry { line_number: Int, name: Text, boast: Text }
 pub data Contestant { entry: Entry, value: Bracket, lost: List<LostStep> }
 pub data Refused { entry: Entry, refusal: Refusal }
 
+const boasts_per_batch = 2000
+
 pub type Contest {
   pub readonly contestants: List<Contestant> = [],
   pub readonly refused: List<Refused> = [],
   lines_heard: Int = 0,
-  that: Amount? = none,
+  batch: Batch = Batch(),
+  waiting: List<Entry> = [],
 }
 
 pub fn Contest.new() -> Contest { Contest {} }
 
 pub fn Contest.hear(edit self, line: [u8]) {
   @lines_heard += 1
-  if entry_in(line, @lines_heard) is some(entry) { @judge(entry) }
+  entry = entry_in(line, @lines_heard) else return
+  @batch.read(entry.boast)
+  @waiting.push(entry)
+  if @waiting.size == boasts_per_batch { @judge() }
 }
 
-fn Contest.judge(edit self, take entry: Entry) {
+// Rules on the boasts that have been heard since the last call.
+pub fn Contest.judge(edit self) {
   // Every boast is either ranked or refused, and it leaves the earlier ones as they were.
-  claim @contestants.size + @refused.size == old @contestants.size + old @refused.size + 1
-  claim @contestants.starts_with(old @contestants) and @refused.starts_with(old @refused)
+  tested claim @contestants.size + @refused.size
+    == old @contestants.size + old @refused.size + old @waiting.size
+  tested claim @contestants.starts_with(old @contestants) and @refused.starts_with(old @refused)
 
-  worth = boast.evaluate(entry.boast, @that) catch refusal {
-    @refused.push(Refused { entry, refusal })
-    @that = none
-    return
+  @batch.judge()
+  var number = 0
+  for entry in take @waiting.take() {
+    match @batch.ruling(number) {
+      :refused(refusal) => @refused.push(Refused { entry, refusal })
+      :accepted(amount) => {
+        var lost = List<LostStep>()
+        @batch.each_lost(number, step => lost.push(step))
+        @contestants.push(Contestant { entry, value: amount.value, lost })
+      }
+    }
+
+    number += 1
   }
 
-  @that = worth.amount
-  @contestants.push(Contestant { entry, value: worth.amount.value, lost: take worth.lost })
+  @batch.restart(@batch.last_amount())
 }
 
 // Returns none for a blank line or a comment. The entry's text is safe to print.

@@ -3,6 +3,7 @@ import ./figure { describe }
 fn heard(lines: [Str]) -> Contest {
   var contest = Contest()
   for line in lines { contest.hear(line) }
+  contest.judge()
   contest
 }
 
@@ -28,6 +29,7 @@ test "that is the boast just before, and a refusal spoils nothing else" {
 test "any bytes are heard" (line: List<u8>) {
   var contest = Contest()
   contest.hear(line)
+  contest.judge()
   is_skipped = line.trim().is_empty() or line.trim().starts_with("#")
   expect contest.contestants.size + contest.refused.size == Int(not is_skipped)
 }

@@ -14,6 +14,7 @@ test "a seed decides the tournament" {
 test "every made-up boast is well formed" (seed: u64) {
   var contest = Contest()
   invent(20, seed, line => contest.hear(line))
+  contest.judge()
   expect contest.contestants.size + contest.refused.size == 20
   expect contest.refused.all(one => one.refusal is :too_tall | :nothing_before)
 }

@@ -35,6 +35,7 @@ type Verdicts = all_judged | some_refused
 fn hear(file: cli.File?) -> Contest {
   var contest = Contest()
   io.reader_or_stdin(file?.path()).each_line(line => contest.hear(line))
+  contest.judge()
   contest
 }
 

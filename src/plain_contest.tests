@@ -1,10 +1,11 @@
 // A plain referee, which hears one line at a time and counts places one rival at a time. The tests
 // expect the real one to print the same bytes.
 import printf
-import ./boast { Refusal, evaluate }
+import ./boast { Refusal }
 import ./bracket { Bracket }
 import ./lost { LostStep }
 import ./numeral { Amount }
+import ./plain_boast { evaluate }
 import ./voice { measurement, remark, verdict }
 
 data Entry { line_number: Int, name: Text, boast: Text }

@@ -1,0 +1,100 @@
+// A plain way to work out a boast, which carries out each step as soon as it has been read.
+import ./boast { Refusal, Worth }
+import ./lost { LostStep, lost_step }
+import ./numeral { Amount }
+import ./tokens { Operator, Token, Tokens, Unreadable, whole }
+import ./tower
+import ./word
+
+// `that` is the amount of the boast before this one, if there was one and it was accepted.
+pub fn evaluate(text: Str, that: Amount?) -> Worth fails Refusal {
+  read(text, that) catch e {
+    fail match e {
+      Refusal(refusal) => refusal
+      word.TooTall(_) => Refusal.too_tall
+      tower.Unsettled(_) => Refusal.unsettled
+      numeral.Zero(_) => Refusal.zero
+      Unreadable(:infinity) => Refusal.infinity
+      Unreadable(:unknown(spelling)) => Refusal.unknown(spelling)
+    }
+  }
+}
+
+// What's waiting for the number that's being read.
+type Pending = parenthesis | operation(Amount, Operator)
+
+type Reader { tokens: Tokens, pending: List<Pending> = [], lost: List<LostStep> = [] }
+
+fn read(text: Str, that: Amount?) -> Worth {
+  var reader = Reader { tokens: Tokens(text) }
+  var latest = reader.operand(that)
+  var takes_scale = true
+  loop {
+    token = reader.tokens.next()
+    match token {
+      :scale(scale) if takes_scale => latest = reader.apply(latest, :times, scale)
+      :operator(operator) => {
+        // Powers and towers group from the right, so one never finishes another.
+        if operator is :plus | :times { latest = reader.finish(latest, operator.precedence) }
+        reader.pending.push(:operation(latest, operator))
+        latest = reader.operand(that)
+      }
+      :suffix(suffix) => {
+        latest = reader.finish(latest, suffix.operator.precedence)
+        latest = reader.apply(latest, suffix.operator, whole(suffix.operand))
+      }
+      :close => {
+        latest = reader.finish(latest, Operator.plus.precedence)
+        if reader.pending.pop() is none { fail Refusal.misplaced(")") }
+      }
+      :end => {
+        latest = reader.finish(latest, Operator.plus.precedence)
+        if not reader.pending.is_empty() { fail Refusal.unclosed }
+        return Worth { amount: latest, lost: take reader.lost }
+      }
+      else => fail Refusal.misplaced(reader.tokens.spelling())
+    }
+
+    takes_scale = token is not :suffix(_)
+  }
+}
+
+// Reads any opening parentheses, and then a number.
+fn Reader.operand(edit self, that: Amount?) -> Amount {
+  loop {
+    match @tokens.next() {
+      :open => @pending.push(:parenthesis)
+      :article => {}
+      :number(amount) | :scale(amount) => return amount
+      :that => return that else fail Refusal.nothing_before
+      :end => fail Refusal.unfinished
+      else => fail Refusal.misplaced(@tokens.spelling())
+    }
+  }
+}
+
+// Carries out the waiting operations that bind at least this tightly, back to the last "(".
+fn Reader.finish(edit self, latest: Amount, precedence: Int) -> Amount {
+  var right = latest
+  while @pending.last() is some(:operation(left, operator)) and operator.precedence >= precedence {
+    right = @apply(left, operator, right)
+    _ = @pending.pop()
+  }
+
+  right
+}
+
+fn Reader.apply(edit self, left: Amount, operator: Operator, right: Amount) -> Amount {
+  value = match operator {
+    :plus => left.value.plus(right.value)
+    :times => left.value.times(right.value)
+    :power => left.value.to_the(right.value)
+    :tower => {
+      if not right.is_whole { fail Refusal.broken_storey }
+      tower.tower(left.value, right.value)
+    }
+  }
+
+  if lost_step(left.value, operator, right.value, value) is some(step) { @lost.push(step) }
+  Amount { value, is_whole: left.is_whole and right.is_whole }
+}
