@@ -96,6 +96,7 @@ pub fn Batch.read(edit self, text: Str) {
     Answer.refused(match e {
       Refusal(refusal) => refusal
       word.TooTall(_) => Refusal.too_tall
+      tower.Unsettled(_) => Refusal.unsettled
       numeral.Zero(_) => Refusal.zero
       Unreadable(:infinity) => Refusal.infinity
       Unreadable(:unknown(spelling)) => Refusal.unknown(spelling)
@@ -212,6 +213,7 @@ inline fn Batch.finish(edit self, latest: Operand, tightness: Int) -> Operand {
 }
 
 inline fn Batch.apply(edit self, left: Operand, operator: Operator, right: Operand) -> Operand {
-  if operator is :tower and not right.is_whole { fail Refusal.broken_storey }
-  @sheet.add_step(left, operator, right)
+  if operator is not :tower { return @sheet.add_step(left, operator, right) }
+  if not right.is_whole { fail Refusal.broken_storey }
+  @sheet.add_tower(left, right)
 }

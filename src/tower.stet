@@ -9,11 +9,11 @@ pub data Unsettled {}
 pub const max_storeys = 100_000
 
 // A whole number that's at least `least`. A huge one isn't known exactly, even as odd or even.
-data Height { least: Int, is_exact: Bool }
+pub data Height { least: Int, is_exact: Bool }
 
 const countable = from_float(1e15, :down)
 
-fn height_in(whole: Bracket) -> Height {
+pub fn height_in(whole: Bracket) -> Height {
   least = to_float(min(whole.low, countable), :down).ceil()
   Height {
     least: least.to_int(low: 1) else panic("a whole number's bracket is above zero"),
@@ -27,7 +27,7 @@ pub fn tower(base: Bracket, storeys: Bracket) -> Bracket fails TooTall | Unsettl
   var below = bracket.exactly(one), top = base, built = 1
   while built < min(height.least, max_storeys) {
     left = height.least - built
-    if base.low > one and top.low > base.high and is_sky_high(top.low) {
+    if is_soaring(base, top) {
       soared = soar(top, left)
       if height.is_exact { return soared }
       fail Unsettled {}
@@ -51,9 +51,13 @@ pub fn tower(base: Bracket, storeys: Bracket) -> Bracket fails TooTall | Unsettl
   fail Unsettled {}
 }
 
+pub fn is_soaring(base: Bracket, top: Bracket) -> Bool {
+  base.low > one and top.low > base.high and is_sky_high(top.low)
+}
+
 // Once a tower dwarfs its base, each storey adds just one level. The base shifts the first of them
 // by a fraction of a tick, and the later ones by far less, so one tick covers them all.
-fn soar(top: Bracket, storeys: Int) -> Bracket fails TooTall {
+pub fn soar(top: Bracket, storeys: Int) -> Bracket fails TooTall {
   if storeys > max_level { fail TooTall {} }
   rise = storeys * ticks_per_level
   Bracket { low: top.low.moved(rise - 1), high: top.high.moved(rise + 1) }

@@ -5,7 +5,7 @@ import ./calculator { Calculator, Slot }
 import ./lost { LostStep, lost_step }
 import ./numeral { Amount }
 import ./tokens { Operator }
-import ./tower { Unsettled }
+import ./towers { Towers }
 import ./word { TooTall }
 
 // A number that will be in its slot after `wave` waves.
@@ -20,6 +20,7 @@ pub data Failure { step: Size, is_too_tall: Bool }
 
 pub type Worksheet {
   calculator: Calculator = Calculator(),
+  towers: Towers = Towers(),
   steps: List<Step> = [],
   latest_steps: List<[Int; 4]> = [],  // For each wave and operator.
 }
@@ -54,6 +55,13 @@ pub inline fn Worksheet.add_step(
   Operand { slot: outcome, wave: wave + 1, is_whole: left.is_whole & right.is_whole }
 }
 
+// A tower of numbers that are already known is built at once, since it's usually remembered.
+pub fn Worksheet.add_tower(edit self, base: Operand, storeys: Operand) -> Operand {
+  if max(base.wave, storeys.wave) > 0 { return @add_step(base, :tower, storeys) }
+  value = @towers.build(@calculator.bracket(base.slot), @calculator.bracket(storeys.slot))
+  @put(Amount { value, is_whole: base.is_whole & storeys.is_whole })
+}
+
 // Returns the steps that failed, in order. Later steps carry on from a one in their place.
 pub fn Worksheet.work_out(edit self) -> List<Failure> {
   var failures = List<Failure>()
@@ -86,7 +94,7 @@ inline fn Worksheet.start_all(
         :plus => @calculator.plus(left, right, step.outcome)
         :times => @calculator.times(left, right, step.outcome)
         :power => @calculator.to_the(left, right, step.outcome)
-        :tower => @calculator.set(step.outcome, tower.tower(left, right))
+        :tower => @calculator.set(step.outcome, @towers.build(left, right))
       }
     } catch e {
       @calculator.abandon(step.outcome)
