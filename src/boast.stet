@@ -2,8 +2,9 @@
 //
 // Operators wait on a stack until their turn comes, so a boast can nest as deep as it likes.
 import ./lost { LostStep }
+import ./memo { Memo }
 import ./numeral { Amount }
-import ./tokens { Operator, Token, Tokens, Unreadable, whole }
+import ./tokens { Lexicon, Operator, Token, Tokens, Unreadable, whole }
 import ./tower
 import ./word
 import ./worksheet { Operand, Worksheet }
@@ -45,7 +46,7 @@ pub data Worth { amount: Amount, lost: List<LostStep> }
 pub fn evaluate(text: Str, that: Amount?) -> Worth fails Refusal {
   var batch = Batch()
   batch.restart(that)
-  batch.read(text)
+  batch.read(Tokens(text))
   batch.judge()
   var lost = List<LostStep>()
   batch.each_lost(0, step => lost.push(step))
@@ -72,6 +73,7 @@ const parenthesis = 4
 // Boasts that were made one after another, and are judged together.
 pub type Batch {
   sheet: Worksheet = Worksheet(),
+  lexicon: Lexicon = Memo(),
   boasts: List<Boast> = [],
   pending: List<Pending> = [],
   that: Operand? = none,
@@ -88,10 +90,10 @@ pub fn Batch.restart(edit self, that: Amount?) {
 }
 
 // Adds a boast. They're numbered from 0.
-pub fn Batch.read(edit self, text: Str) {
+pub fn Batch.read(edit self, take tokens: Tokens) {
   first_step = @sheet.step_count()
   @that_step = none
-  answer = Answer.worth(@parse(text)) catch e {
+  answer = Answer.worth(@parse(edit tokens)) catch e {
     @pending.clear()
     Answer.refused(match e {
       Refusal(refusal) => refusal
@@ -148,21 +150,40 @@ pub inline fn Batch.each_lost(self, boast: Int, f: fn(LostStep)) {
 }
 
 // Puts a boast's steps on the worksheet. `nesting` is `parenthesis` for each one that's open.
-fn Batch.parse(edit self, text: Str) -> Operand {
-  var tokens = Tokens(text), nesting = 0
-  var latest = @operand(edit tokens, edit nesting)
+inline fn Batch.parse(edit self, edit tokens: Tokens) -> Operand {
+  var nesting = 0
+  loop {
+    var latest = @operand(edit tokens, edit nesting)
+
+    // What's inside these parentheses binds tighter than whatever comes next, so it can wait.
+    nesting -= parenthesis * tokens.skip_run(')', nesting / parenthesis)
+    if tokens.is_at_end() and nesting == 0 { return @finish(latest, 0) }
+    operator = tokens.spaced_operator() else {
+      latest = @finish(latest, nesting + parenthesis)
+      @follow(edit tokens, edit latest, edit nesting) else return latest
+    }
+
+    // Powers and towers group from the right, so one never finishes another.
+    tightness = nesting + operator.precedence
+    latest = @finish(latest, tightness + Int(operator is :power | :tower))
+    @pending.push(Pending { left: latest, operator, tightness })
+  }
+}
+
+// Reads what follows a number, and returns the next operator, or none at the end of the boast.
+inline fn Batch.follow(
+  edit self,
+  edit tokens: Tokens,
+  edit latest: Operand,
+  edit nesting: Int,
+) -> Operator? {
   var takes_scale = true
   loop {
-    token = tokens.next()
+    tokens.skip_spaces()
+    token = tokens.look_up(edit @lexicon)
     match token {
+      :operator(operator) => return operator
       :scale(scale) if takes_scale => latest = @apply(latest, :times, @sheet.put(scale))
-      :operator(operator) => {
-        // Powers and towers group from the right, so one never finishes another.
-        tightness = nesting + operator.precedence
-        if operator is :plus | :times { latest = @finish(latest, tightness) }
-        @pending.push(Pending { left: latest, operator, tightness })
-        latest = @operand(edit tokens, edit nesting)
-      }
       :suffix(suffix) => {
         latest = @finish(latest, nesting + suffix.operator.precedence)
         latest = @apply(latest, suffix.operator, @sheet.put(whole(suffix.operand)))
@@ -175,7 +196,7 @@ fn Batch.parse(edit self, text: Str) -> Operand {
       :end => {
         latest = @finish(latest, nesting)
         if nesting > 0 { fail Refusal.unclosed }
-        return latest
+        return none
       }
       else => fail Refusal.misplaced(tokens.spelling())
     }
@@ -185,9 +206,11 @@ fn Batch.parse(edit self, text: Str) -> Operand {
 }
 
 // Reads any opening parentheses, and then a number.
-fn Batch.operand(edit self, edit tokens: Tokens, edit nesting: Int) -> Operand {
+inline fn Batch.operand(edit self, edit tokens: Tokens, edit nesting: Int) -> Operand {
   loop {
-    match tokens.next() {
+    tokens.skip_spaces()
+    nesting += parenthesis * tokens.skip_run('(')
+    match tokens.look_up(edit @lexicon) {
       :open => nesting += parenthesis
       :article => {}
       :number(amount) | :scale(amount) => return @sheet.put(amount)

@@ -1,3 +1,4 @@
+import sim
 import ./bracket { Bracket }
 import ./plain_boast
 import ./rounding { to_float }
@@ -94,7 +95,12 @@ fn expect_plain_rulings(boasts: [Text]) {
   var batch = Batch()
   var that: Amount? = evaluate("googolplex", none).amount
   batch.restart(that)
-  for text in boasts { batch.read(text) }
+  for text in boasts {
+    // What follows a boast makes no difference to it.
+    after = sim.one_of(["", ")", "(", " ", "7", "^", "plex"]).repeat(16)
+    batch.read(Tokens.within("{text}{after}", 0, text.size))
+  }
+
   batch.judge()
   for number, text in boasts {
     plain = plain_boast.evaluate(text, that) catch refusal {

@@ -3,6 +3,7 @@ import printf
 import ./boast { Batch, Refusal }
 import ./bracket { Bracket }
 import ./lost { LostStep }
+import ./tokens { Tokens }
 
 pub data Entry { line_number: Int, name: Text, boast: Text }
 pub data Contestant { entry: Entry, value: Bracket, lost: List<LostStep> }
@@ -23,7 +24,7 @@ pub fn Contest.new() -> Contest { Contest {} }
 pub fn Contest.hear(edit self, line: [u8]) {
   @lines_heard += 1
   entry = entry_in(line, @lines_heard) else return
-  @batch.read(entry.boast)
+  @batch.read(Tokens.within("{entry.boast}{" ".repeat(16)}", 0, entry.boast.size))
   @waiting.push(entry)
   if @waiting.size == boasts_per_batch { @judge() }
 }

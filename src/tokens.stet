@@ -1,5 +1,7 @@
 // Splits a boast into numbers, operators and the playground's words for them.
+import masks
 import ./bracket { Bracket, around, ten }
+import ./memo { Key, Memo }
 import ./numeral { Amount }
 
 pub table Operator | precedence: Int {
@@ -56,25 +58,102 @@ fn ten_to_the(exponent: Bracket) -> Bracket {
 const spaces = ascii_set(" \t")
 const letters = ascii_set_where(c => c is 'a'..='z' | 'A'..='Z')
 
-pub type Tokens { text: Str, start: Size = 0, at: Size = 0 }
+// The numerals and words that have been read before, by their spelling.
+pub type Lexicon = Memo<Token>
 
-pub fn Tokens.new(text: Str) -> Tokens { Tokens { text } }
+const most_remembered = 1 << 14
+
+// The boast ends at `end`. Any text after that is never part of a token, but lets tokens near the
+// end be read several bytes at a time.
+pub type Tokens { text: [u8], start: Size, at: Size, end: Size }
+
+pub fn Tokens.new(text: [u8]) -> Tokens { Tokens.within(text, 0, text.size) }
+
+pub fn Tokens.within(text: [u8], start: Size, end: Size) -> Tokens {
+  Tokens { text, start, at: start, end }
+}
 
 // How the latest token was written.
-pub fn Tokens.spelling(self) -> Str { @text[@start..@at] }
+pub fn Tokens.spelling(self) -> Text { @text[@start..@at].utf8_lossy() }
+
+pub fn Tokens.is_at_end(self) -> Bool { @at == @end }
+
+// The next eight bytes, with the first one lowest, or zeros if the text doesn't have that many.
+inline fn Tokens.ahead(self) -> u64 { @text.le64(@at) else 0 }
+
+// Moves past some or all of a run of this symbol, but no more than `most`, and returns how many.
+pub inline fn Tokens.skip_run(edit self, symbol: u8, most: Int = 8) -> Int {
+  run = (@ahead() ^ (u64(symbol) * 0x0101_0101_0101_0101)).trailing_zeros() >> 3
+  count = min(run, min(most, @end - @at))
+  @at += count
+  count
+}
+
+const symbols: List<Operator?> = List.filled_by(256, byte => match byte {
+  0x2b => Operator.plus
+  0x2a => Operator.times
+  0x5e => Operator.power
+  else => none
+})
+
+// Reads the next token only if it's "+", "*" or "^" between two spaces, as most operators are.
+pub inline fn Tokens.spaced_operator(edit self) -> Operator? {
+  bytes = @ahead()
+  if (bytes & 0xff_00ff) != 0x20_0020 or @at + 3 > @end { return none }
+  operator = try symbols[Int(u8.wrap(bytes >> 8))]
+  @at += 3
+  operator
+}
+
+// For each size, the key with that many bytes of ones.
+const key_masks: List<Key> = List.filled_by(16, size => Key {
+  first: if size < 8 { (u64(1) << (8 * size)) - 1 } else { u64.max_value() },
+  second: (u64(1) << (8 * max(size - 8, 0))) - 1,
+})
+
+// Reads the next token, by looking it up if it can.
+pub inline fn Tokens.look_up(edit self, edit lexicon: Lexicon) -> Token {
+  window = @text.slice(@at, @at + 16) else return @next()
+
+  // No numeral or word goes on past a space or an operator, or depends on what follows one.
+  stops = masks.bitmask_x16(k => (window[k] < ',') | (window[k] == '^'))
+  size = min(stops.trailing_zeros(), @end - @at)
+  if size == 0 or size == 16 { return @next() }
+
+  mask = key_masks[size]
+  key = Key { first: window.load_le64(0) & mask.first, second: window.load_le64(8) & mask.second }
+  number = lexicon.find(key) else return @learn(key, size, edit lexicon)
+  (@start, @at) = (@at, @at + size)
+  lexicon.at(number)
+}
+
+fn Tokens.learn(edit self, key: Key, size: Int, edit lexicon: Lexicon) -> Token {
+  token = @next()
+  if @at == @start + size {
+    lexicon.forget_if_over(most_remembered)
+    _ = lexicon.add(key, token)
+  }
+
+  token
+}
+
+pub inline fn Tokens.skip_spaces(edit self) {
+  while @at < @end and spaces.has(@text[@at]) { @at += 1 }
+}
 
 pub fn Tokens.next(edit self) -> Token {
-  @at = @text.bytes.skip(@at, spaces)
+  @skip_spaces()
   @start = @at
-  first = @text.get(@at) else return :end
-  if first.is_digit() { return :number(numeral.read(@text, edit @at)) }
+  boast = @text[..@end]
+  first = boast.get(@at) else return :end
+  if first.is_digit() { return :number(numeral.read(boast, edit @at)) }
   if letters.has(first) { return @word() }
-  if @text[@at..].starts_with("^^") {
+  if boast[@at..].starts_with("^^") {
     @at += 2
     return :operator(:tower)
   }
 
-  (symbol, size) = @text.bytes.decode_char(@at) else panic("a Str is made of whole characters")
+  (symbol, size) = boast.decode_char(@at) else panic("a boast is made of whole characters")
   @at += size
   match symbol {
     '+' => :operator(:plus)
@@ -87,7 +166,7 @@ pub fn Tokens.next(edit self) -> Token {
 }
 
 fn Tokens.word(edit self) -> Token {
-  @at = @text.bytes.skip(@at, letters)
+  @at = @text[..@end].skip(@at, letters)
   name = @spelling().lower_ascii()
   if Scale.from_name(name) is some(scale) { return :scale(whole(scale.value)) }
   if Count.from_name(name) is some(count) { return :number(whole(counts[Int(count)])) }
@@ -108,8 +187,8 @@ fn Tokens.word(edit self) -> Token {
 
 // Moves past the next word if it's this one.
 fn Tokens.eat(edit self, expected: Str) -> Bool {
-  from = @text.bytes.skip(@at, spaces)
-  to = @text.bytes.skip(from, letters)
+  from = @text[..@end].skip(@at, spaces)
+  to = @text[..@end].skip(from, letters)
   is_next = @text[from..to].equals_no_case_ascii(expected)
   if is_next { @at = to }
   is_next
