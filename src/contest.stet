@@ -1,69 +1,100 @@
-// Hears a contest's boasts, one to a line, each as `Name: boast` or just `boast`.
-import printf
+// Hears a contest's boasts, a block of lines at a time.
 import ./boast { Batch, Refusal }
 import ./bracket { Bracket }
-import ./lost { LostStep }
+import ./lines { Lines, Said, Span }
+import ./page { Contestant, Page }
 import ./tokens { Tokens }
 
-pub data Entry { line_number: Int, name: Text, boast: Text }
-pub data Contestant { entry: Entry, value: Bracket, lost: List<LostStep> }
-pub data Refused { entry: Entry, refusal: Refusal }
+// The name is empty if the line has none.
+pub data Refused { line: Int, name: Text, boast: Text, refusal: Refusal }
 
-const boasts_per_batch = 2000
+// Where a contestant is kept: its page's number, and then 16 bits for its start in that page.
+// Those who spoke earlier have lower seats.
+pub type Seat = Size
 
 pub type Contest {
-  pub readonly contestants: List<Contestant> = [],
+  pub readonly pages: List<Page> = [],
   pub readonly refused: List<Refused> = [],
-  lines_heard: Int = 0,
-  batch: Batch = Batch(),
-  waiting: List<Entry> = [],
+  pub readonly ranked_count: Size = 0,
+  line_count: Size = 0,
 }
 
 pub fn Contest.new() -> Contest { Contest {} }
 
-pub fn Contest.hear(edit self, line: [u8]) {
-  @lines_heard += 1
-  entry = entry_in(line, @lines_heard) else return
-  @batch.read(Tokens.within("{entry.boast}{" ".repeat(16)}", 0, entry.boast.size))
-  @waiting.push(entry)
-  if @waiting.size == boasts_per_batch { @judge() }
+// Adds the contest that was heard in the lines after this one's.
+pub fn Contest.append(edit self, take later: Contest) {
+  for edit page in later.pages { page.first_line += @line_count }
+  for edit refused in later.refused { refused.line += @line_count }
+  @pages.append(take later.pages)
+  @refused.append(take later.refused)
+  @ranked_count += later.ranked_count
+  @line_count += later.line_count
 }
 
-// Rules on the boasts that have been heard since the last call.
-pub fn Contest.judge(edit self) {
-  // Every boast is either ranked or refused, and it leaves the earlier ones as they were.
-  tested claim @contestants.size + @refused.size
-    == old @contestants.size + old @refused.size + old @waiting.size
-  tested claim @contestants.starts_with(old @contestants) and @refused.starts_with(old @refused)
+pub fn seat(page_number: Size, start: u16) -> Seat { (page_number << 16) + start }
 
-  @batch.judge()
-  var number = 0
-  for entry in take @waiting.take() {
-    match @batch.ruling(number) {
-      :refused(refusal) => @refused.push(Refused { entry, refusal })
-      :accepted(amount) => {
-        var lost = List<LostStep>()
-        @batch.each_lost(number, step => lost.push(step))
-        @contestants.push(Contestant { entry, value: amount.value, lost })
-      }
-    }
+pub inline fn Contest.page(self, seat: Seat) -> read Page { @pages[seat >> 16] }
 
-    number += 1
+pub inline fn Contest.value(self, seat: Seat) -> Bracket { @page(seat).value(u16.wrap(seat)) }
+
+pub inline fn Contest.contestant(self, seat: Seat) -> Contestant {
+  @page(seat).contestant(u16.wrap(seat))
+}
+
+pub fn Contest.seats(self) -> List<Seat> {
+  var seats = List<Seat>()
+  for number, page in @pages {
+    for start in page.starts { seats.push(seat(number, start)) }
   }
 
+  seats
+}
+
+const boasts_per_batch = 4096
+
+// Keeps what it has learned, and its scratch space, from one block to the next.
+pub type Listener { batch: Batch = Batch(), waiting: List<(Int, Said)> = [], page: Page = Page {} }
+
+pub fn Listener.new() -> Listener { Listener {} }
+
+// Hears the lines as a contest of their own.
+pub fn Listener.hear(edit self, lines: Lines) -> Contest {
+  // Every boast is either ranked or refused.
+  tested claim result.ranked_count + result.refused.size
+    == lines.all.count(line => lines.said(line) is not none)
+
+  var contest = Contest { line_count: lines.all.size }
+  @batch.restart(none)
+  for index, line in lines.all {
+    said = lines.said(line) else continue
+    @batch.read(Tokens.within(lines.text, said.boast.start, said.boast.end))
+    @waiting.push((index + 1, said))
+    if @waiting.size == boasts_per_batch { @judge(lines.text, edit contest) }
+  }
+
+  @judge(lines.text, edit contest)
+  if not @page.starts.is_empty() { contest.pages.push(@page.turn()) }
+  contest
+}
+
+fn Listener.judge(edit self, text: [u8], edit contest: Contest) {
+  @batch.judge()
+  for number, (line, said) in @waiting {
+    match @batch.ruling(number) {
+      :accepted(amount) => {
+        if not @page.has_room(line) { contest.pages.push(@page.turn()) }
+        @page.add(line, text, said, amount.value, add => @batch.each_lost(number, add))
+        contest.ranked_count += 1
+      }
+      :refused(refusal) => {
+        (name, boast) = (text_of(text, said.name), text_of(text, said.boast))
+        contest.refused.push(Refused { line, name, boast, refusal })
+      }
+    }
+  }
+
+  @waiting.clear()
   @batch.restart(@batch.last_amount())
 }
 
-// Returns none for a blank line or a comment. The entry's text is safe to print.
-fn entry_in(line: [u8], line_number: Int) -> Entry? {
-  text = printf.replace_control_chars(line.trim().utf8_lossy().replace("\t", " "))
-  if text.is_empty() or text.starts_with("#") { return none }
-
-  (name, boast) = if text.cut_last(':') is (before, some(after)) {
-    (before.trim(), after.trim())
-  } else {
-    ("", text[..])
-  }
-
-  Entry { line_number, name: if name.is_empty() { "Line {line_number}" } else { "{name}" }, boast }
-}
+pub fn text_of(text: [u8], span: Span) -> Text { text[span.start..span.end].utf8_lossy() }

@@ -1,23 +1,34 @@
 import ./figure { describe }
+import ./helpers { contest_in }
 
-fn heard(lines: [Str]) -> Contest {
-  var contest = Contest()
-  for line in lines { contest.hear(line) }
-  contest.judge()
-  contest
+fn heard(lines: [Str]) -> Contest { contest_in(lines.join("\n")) }
+
+fn values(contest: Contest) -> List<Text> {
+  contest.seats().map(seat => describe(contest.value(seat)))
 }
 
-fn values(contest: Contest) -> List<Text> { contest.contestants.map(one => describe(one.value)) }
+fn entries(contest: Contest) -> List<(Int, Text, Text)> {
+  contest.seats().map(seat => {
+    (text, contestant) = (contest.page(seat).bytes[..], contest.contestant(seat))
+    (contestant.line, text_of(text, contestant.said.name), text_of(text, contestant.said.boast))
+  })
+}
 
 test "names, comments and blank lines" {
   contest = heard(["# Round one", " Ann :\t7 ", "", "8", "Team: Bob: 9", ": 1", "\u{1b}[2J: 2"])
-  expect contest.contestants.map(one => one.entry) == [
-    Entry { line_number: 2, name: "Ann", boast: "7" },
-    Entry { line_number: 4, name: "Line 4", boast: "8" },
-    Entry { line_number: 5, name: "Team: Bob", boast: "9" },
-    Entry { line_number: 6, name: "Line 6", boast: "1" },
-    Entry { line_number: 7, name: "\u{fffd}[2J", boast: "2" },
-  ]
+  expect entries(contest)
+    == [(2, "Ann", "7"), (4, "", "8"), (5, "Team: Bob", "9"), (6, "", "1"), (7, "\u{fffd}[2J", "2")]
+}
+
+test "a page is turned before its lines or its bytes run out" {
+  name = "x".repeat(70_000)
+  expect entries(heard(["1", "\n".repeat(70_000), "{name}: 2", "3"]))
+    == [(1, "", "1"), (70_003, name, "2"), (70_004, "", "3")]
+}
+
+test "that carries over from one batch to the next" {
+  contest = contest_in("1" + "\nthat + 1".repeat(boasts_per_batch + 1))
+  expect describe(contest.value(contest.seats()[boasts_per_batch + 1])) == "about 4,098"
 }
 
 test "that is the boast just before, and a refusal spoils nothing else" {
@@ -26,10 +37,9 @@ test "that is the boast just before, and a refusal spoils nothing else" {
   expect contest.refused.map(one => one.refusal) == [:infinity, :nothing_before]
 }
 
-test "any bytes are heard" (line: List<u8>) {
-  var contest = Contest()
-  contest.hear(line)
-  contest.judge()
-  is_skipped = line.trim().is_empty() or line.trim().starts_with("#")
-  expect contest.contestants.size + contest.refused.size == Int(not is_skipped)
+test "any bytes are heard" (text: List<u8>) {
+  contest = contest_in(text)
+  boasts =
+    text.lines().count(line => not line.trim().is_empty() and not line.trim().starts_with("#"))
+  expect contest.ranked_count + contest.refused.size == boasts
 }

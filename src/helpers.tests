@@ -1,3 +1,6 @@
+import ./contest { Contest, Listener }
+import ./lines { Lines }
+
 type Digits = Int where 1 <= it <= 999_999
 type Exponent = Int where -140 <= it <= 140
 
@@ -5,3 +8,10 @@ type Exponent = Int where -140 <= it <= 140
 pub data Ordinary { digits: Digits, exponent: Exponent }
 
 pub fn Ordinary.float(self) -> F64 { F64.from_decimal(@digits, @exponent) }
+
+// Hears the text as one block.
+pub fn contest_in(text: [u8]) -> Contest {
+  var lines = Lines(), listener = Listener()
+  lines.load((edit block) => block.extend(text))
+  listener.hear(lines)
+}

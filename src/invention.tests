@@ -1,4 +1,4 @@
-import ./contest { Contest }
+import ./helpers { contest_in }
 
 fn invented(count: Size, seed: u64) -> List<u8> {
   var out = List<u8>()
@@ -12,9 +12,7 @@ test "a seed decides the tournament" {
 }
 
 test "every made-up boast is well formed" (seed: u64) {
-  var contest = Contest()
-  invent(20, seed, line => contest.hear(line))
-  contest.judge()
-  expect contest.contestants.size + contest.refused.size == 20
+  contest = contest_in(invented(20, seed))
+  expect contest.ranked_count + contest.refused.size == 20
   expect contest.refused.all(one => one.refusal is :too_tall | :nothing_before)
 }

@@ -4,9 +4,10 @@ import cli
 import io
 import printf
 import ./boast
-import ./contest { Contest }
+import ./contest { Contest, Listener }
 import ./explanation
 import ./invention
+import ./lines { Lines }
 import ./report
 
 // Judges biggest-number boasts.
@@ -33,14 +34,17 @@ Invent is cli.Cli { seed as "--seed N" }
 type Verdicts = all_judged | some_refused
 
 fn hear(file: cli.File?) -> Contest {
-  var contest = Contest()
-  io.reader_or_stdin(file?.path()).each_line(line => contest.hear(line))
-  contest.judge()
-  contest
+  var lines = Lines(), listener = Listener()
+  lines.load((edit text) => {
+    text = io.reader_or_stdin(file?.path()).read_all()
+    if text.starts_with("\u{feff}") { text.remove_range(0, 3) }
+  })
+
+  listener.hear(lines)
 }
 
 fn rank(contest: Contest, options: Rank, add: fn([u8]) fails io.Error) -> Verdicts {
-  top = options.top else max(contest.contestants.size, contest.refused.size)
+  top = options.top else max(contest.ranked_count, contest.refused.size)
   if options.tsv { report.tabulate(contest, top, add) } else { report.announce(contest, top, add) }
   if contest.refused.is_empty() { :all_judged } else { :some_refused }
 }

@@ -1,21 +1,21 @@
 // Writes out a contest's results.
-import ./contest { Contest, Contestant, Refused }
+import ./contest { Contest, Seat, text_of }
 import ./ranking { Field, Places }
 import ./voice
 
 // Lists the first `top` contestants with their verdicts, and then the first `top` refusals.
 pub fn announce<E>(contest: Contest, top: Size, add: fn([u8]) fails E) {
   (field, order) = ranked(contest)
-  add("{headline(contest.contestants, field)}\n")
-  for position, entry in order.first_items(top) {
-    contestant = contest.contestants[entry]
+  add("{headline(contest, field, order)}\n")
+  for position, seat in order.first_items(top) {
+    (page, contestant) = (contest.page(seat), contest.contestant(seat))
     var out = "\n{place_text(field.places(contestant.value))}. "
-    out.add("{contestant.entry.name}: {contestant.entry.boast}\n")
+    out.add("{name_at(contest, seat)}: {text_of(page.bytes, contestant.said.boast)}\n")
     out.add("   That's {voice.measurement(contestant.value)}.\n")
-    for step in contestant.lost { out.add("   {voice.remark(step)}\n") }
+    page.each_lost(contestant, step => out.add("   {voice.remark(step)}\n"))
     if order.get(position + 1) is some(next) {
-      rival = contest.contestants[next]
-      out.add("   {voice.verdict(contestant.value, rival.value, rival.entry.name)}\n")
+      rival = name_at(contest, next)
+      out.add("   {voice.verdict(contestant.value, contest.value(next), rival)}\n")
     }
 
     add(out)
@@ -26,8 +26,8 @@ pub fn announce<E>(contest: Contest, top: Size, add: fn([u8]) fails E) {
   }
 
   for refused in contest.refused.first_items(top) {
-    entry = refused.entry
-    add("\nRefused, on line {entry.line_number}. {entry.name}: {entry.boast}\n")
+    name = called(refused.name, refused.line)
+    add("\nRefused, on line {refused.line}. {name}: {refused.boast}\n")
     add("   {refused.refusal.text()}\n")
   }
 
@@ -39,28 +39,39 @@ pub fn announce<E>(contest: Contest, top: Size, add: fn([u8]) fails E) {
 // The same results for other programs to read, as tab-separated rows.
 pub fn tabulate<E>(contest: Contest, top: Size, add: fn([u8]) fails E) {
   (field, order) = ranked(contest)
-  for position in order.first_items(top) {
-    Contestant { entry, value, .. } = contest.contestants[position]
-    Places { best, worst } = field.places(value)
-    words = "{value.low.hex()}\t{value.high.hex()}"
-    add("ranked\t{entry.line_number}\t{entry.name}\t{best}\t{worst}\t{words}\n")
+  for seat in order.first_items(top) {
+    contestant = contest.contestant(seat)
+    Places { best, worst } = field.places(contestant.value)
+    words = "{contestant.value.low.hex()}\t{contestant.value.high.hex()}"
+    add("ranked\t{contestant.line}\t{name_at(contest, seat)}\t{best}\t{worst}\t{words}\n")
   }
 
-  for Refused { entry, refusal } in contest.refused.first_items(top) {
-    add("refused\t{entry.line_number}\t{entry.name}\t{refusal.text()}\n")
+  for refused in contest.refused.first_items(top) {
+    name = called(refused.name, refused.line)
+    add("refused\t{refused.line}\t{name}\t{refused.refusal.text()}\n")
   }
 }
 
-fn ranked(contest: Contest) -> (Field, List<Int>) {
-  field = Field(contest.contestants.map(contestant => contestant.value))
-  order = ranking.order(field.values)
+fn ranked(contest: Contest) -> (Field, List<Seat>) {
+  seats = contest.seats()
+  field = Field(seats.map(seat => contest.value(seat)))
+  order = ranking.order(field.values).map(entry => seats[entry])
   (field, order)
 }
 
-fn headline(contestants: [Contestant], field: Field) -> Text {
+fn called(name: Str, line: Int) -> Text {
+  if name.is_empty() { "Line {line}" } else { name }
+}
+
+fn name_at(contest: Contest, seat: Seat) -> Text {
+  contestant = contest.contestant(seat)
+  called(text_of(contest.page(seat).bytes, contestant.said.name), contestant.line)
+}
+
+fn headline(contest: Contest, field: Field, order: [Seat]) -> Text {
   match field.leaders() {
     [] => "Nobody made a boast that I can judge."
-    [winner] => "{contestants[winner].entry.name} wins!"
+    [_] => "{name_at(contest, order[0])} wins!"
     leaders => "Too close to call! Any of {leaders.size.with_commas()} boasts could be the biggest."
   }
 }

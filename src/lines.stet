@@ -1,0 +1,111 @@
+// Splits a block of input into lines, each with `Name: boast` or just `boast`.
+import masks
+import printf
+
+// This many bytes follow a text's last line, so that it can be read and copied in whole vectors.
+pub const margin = 64
+
+// `colon` is where the line's last colon is, or before `start` if it has none.
+pub data Line { start: Size, colon: Int, end: Size }
+
+pub data Span { start: Size, end: Size }
+
+// The name is empty if there's none.
+pub data Said { name: Span, boast: Span }
+
+// Every line of `text` ends with a line feed and is safe to print.
+pub type Lines { pub readonly text: List<u8> = [], pub readonly all: List<Line> = [] }
+
+pub fn Lines.new() -> Lines { Lines {} }
+
+// Replaces the lines with those of the block that `fill` puts in an empty list.
+pub fn Lines.load<E>(edit self, fill: fn(edit List<u8>) fails E) {
+  @text.clear()
+  fill(edit @text)
+  if @text.last() is some(last) and last != '\n' { @text.push('\n') }
+  size = @text.size
+  @text.grow_by(margin, ' ')
+  if not find_lines(@text, edit @all) {
+    @text = made_safe(@text[..size])
+    @text.grow_by(margin, ' ')
+    _ = find_lines(@text, edit @all)
+  }
+}
+
+inline fn is_plain(byte: u8) -> Bool { (' ' <= byte) & (byte <= '~') }
+
+// Returns whether the text has nothing but line feeds and printable ASCII.
+simd fn find_lines(text: [u8], edit lines: List<Line>) -> Bool {
+  lines.clear()
+  var start: Size = 0, colon = -1, odd_bytes: u64 = 0
+  for at in 0..text.size - 63 by 64 {
+    window = text[at..at + 64]
+    feeds = masks.bitmask_x64(k => window[k] == '\n')
+    odd_bytes |= ~(feeds | masks.bitmask_x64(k => is_plain(window[k])))
+    var marks = feeds | masks.bitmask_x64(k => window[k] == ':')
+    while marks != 0 {
+      mark = at + masks.first_set_bit(marks)
+      if text[mark] == ':' {
+        colon = mark
+      } else {
+        lines.push(Line { start, colon, end: mark })
+        start = mark + 1
+      }
+
+      marks = masks.clear_first_set_bit(marks)
+    }
+  }
+
+  odd_bytes == 0
+}
+
+fn made_safe(text: [u8]) -> List<u8> {
+  var safe = List<u8>()
+  safe.reserve(text.size + margin)
+  for line in text[..text.size - 1].split('\n') {
+    trimmed = line.trim()
+    if trimmed.count(byte => not is_plain(byte)) == 0 {
+      safe.extend(trimmed)
+    } else {
+      safe.extend(printf.replace_control_chars(trimmed.utf8_lossy().replace("\t", " ")))
+    }
+
+    safe.push('\n')
+  }
+
+  safe
+}
+
+// Returns none for a blank line or a comment.
+pub inline fn Lines.said(self, line: Line) -> Said? {
+  whole = @trimmed(line.start, line.end)
+  if whole.start == whole.end or @text[whole.start] == '#' { return none }
+  if line.colon < line.start {
+    return Said { name: Span { start: 0, end: 0 }, boast: whole }
+  }
+
+  Said { name: @trimmed(whole.start, line.colon), boast: @trimmed(line.colon + 1, whole.end) }
+}
+
+inline fn Lines.trimmed(self, start: Size, end: Size) -> Span {
+  var from = start, to = end
+  while from < to and @text[from] == ' ' { from += 1 }
+  while from < to and @text[to - 1] == ' ' { to -= 1 }
+  Span { start: from, end: to }
+}
+
+pub fn Span.size(self) -> Size { @end - @start }
+
+// Adds part of a text that has a margin. Copying too much and dropping the rest saves finding out
+// how to copy just enough.
+pub inline fn add_span(edit out: List<u8>, text: [u8], span: Span) {
+  end = out.size + span.size()
+  var at = span.start
+  loop {
+    out.extend(text[at..at + margin])
+    at += margin
+    if at >= span.end { break }
+  }
+
+  out.truncate(end)
+}
