@@ -4,10 +4,11 @@ import cli
 import io
 import printf
 import ./boast
-import ./contest { Contest, Listener }
+import ./contest { Contest }
 import ./explanation
+import ./hearing
+import ./input { Input }
 import ./invention
-import ./lines { Lines }
 import ./report
 
 // Judges biggest-number boasts.
@@ -32,16 +33,6 @@ Rank is cli.Cli { top as "--top N" }
 Invent is cli.Cli { seed as "--seed N" }
 
 type Verdicts = all_judged | some_refused
-
-fn hear(file: cli.File?) -> Contest {
-  var lines = Lines(), listener = Listener()
-  lines.load((edit text) => {
-    text = io.reader_or_stdin(file?.path()).read_all()
-    if text.starts_with("\u{feff}") { text.remove_range(0, 3) }
-  })
-
-  listener.hear(lines)
-}
 
 fn rank(contest: Contest, options: Rank, add: fn([u8]) fails io.Error) -> Verdicts {
   top = options.top else max(contest.ranked_count, contest.refused.size)
@@ -73,7 +64,10 @@ fn main() -> u8 {
   options = cli.read<Options>("referee") catch e { return cli.report(e) }
   match options.command {
     :rank(file, choices) => {
-      contest = hear(file) catch e { return io.report(2, "referee: {e}") }
+      contest = hearing.hear(Input.open(file?.path())) catch e {
+        return io.report(2, "referee: {e}")
+      }
+
       print_with(add => rank(contest, choices, add))
     }
     :explain(text) => print_with(add => explain(text.text(), add))

@@ -1,0 +1,36 @@
+import system { FakeDisk }
+import ./samples { any_contest }
+
+with Fs, Disk, FileInfo, FileControl = FakeDisk.new()
+
+fn blocks(input: Input) -> List<List<u8>> {
+  List.filled_by(input.block_count(), number => {
+    var text = List<u8>()
+    input.read_block(number, edit text)
+    text
+  })
+}
+
+test "the blocks make up the input, and each starts afresh" (lines: u8, block_size: u8) {
+  text = any_contest(lines % 32)
+  all = blocks(Input.of(text, Int(block_size) + 1)).filter(block => not block.is_empty())
+  expect all.flatten() == (text.strip_prefix(byte_order_mark) else text)
+  for i in 1..all.size {
+    expect all[i - 1].ends_with("\n") and is_fresh_start(all[i].cut('\n').0)
+  }
+}
+
+test "a block runs on past long lines, comments and comebacks" {
+  first = "{"1".repeat(3000)}\n# 2\n \n{" ".repeat(3000)}THAT\n"
+  expect blocks(Input.of(concat([first, "3"]), 100)).filter(block => not block.is_empty())
+    == [concat([first]), concat(["3"])]
+}
+
+test "a file that shrinks isn't taken for a shorter contest" {
+  io.save("contest", "1\n2\n3\n4\n")
+  input = Input.open("contest", 4)
+  expect blocks(input) == [concat(["1\n2\n"]), concat(["3\n4\n"])]
+
+  io.open_to_write("contest").resize(6)
+  expect blocks(input) fails io.Error { reason: :busy, .. }
+}
