@@ -13,7 +13,8 @@ pub data Refused { line: Int, name: Text, boast: Text, refusal: Refusal }
 pub type Seat = Size
 
 pub type Contest {
-  pub readonly pages: List<Page> = [],
+  pages: List<Page> = [],
+  counts_before: List<Size> = [],  // For each page, how many contestants are in the earlier ones.
   pub readonly refused: List<Refused> = [],
   pub readonly ranked_count: Size = 0,
   line_count: Size = 0,
@@ -21,17 +22,26 @@ pub type Contest {
 
 pub fn Contest.new() -> Contest { Contest {} }
 
+pub fn Contest.add_page(edit self, take page: Page) {
+  if page.starts.is_empty() { return }
+  @counts_before.push(@ranked_count)
+  @ranked_count += page.starts.size
+  @pages.push(page)
+}
+
 // Adds the contest that was heard in the lines after this one's.
 pub fn Contest.append(edit self, take later: Contest) {
-  for edit page in later.pages { page.first_line += @line_count }
+  for page in take later.pages {
+    @add_page(Page { ..page, first_line: page.first_line + @line_count })
+  }
+
   for edit refused in later.refused { refused.line += @line_count }
-  @pages.append(take later.pages)
   @refused.append(take later.refused)
-  @ranked_count += later.ranked_count
   @line_count += later.line_count
 }
 
-pub fn seat(page_number: Size, start: u16) -> Seat { (page_number << 16) + start }
+// Every seat is below this.
+pub fn Contest.seat_limit(self) -> Size { @pages.size << 16 }
 
 pub inline fn Contest.page(self, seat: Seat) -> read Page { @pages[seat >> 16] }
 
@@ -41,13 +51,25 @@ pub inline fn Contest.contestant(self, seat: Seat) -> Contestant {
   @page(seat).contestant(u16.wrap(seat))
 }
 
-pub fn Contest.seats(self) -> List<Seat> {
-  var seats = List<Seat>()
-  for number, page in @pages {
-    for start in page.starts { seats.push(seat(number, start)) }
-  }
+pub inline fn Contest.prefetch(self, seat: Seat, offset: Int = 0) {
+  @page(seat).bytes.prefetch(Int(u16.wrap(seat)) + offset)
+}
 
-  seats
+// Visits `count` contestants in the order that they spoke, after skipping `skipped`. `f` gets a
+// number that counts from 0.
+pub inline fn Contest.each_value(self, skipped: Size, count: Size, f: fn(Int, Seat, Bracket)) {
+  var number = @counts_before.partition_point(before => before <= skipped) - 1, visited = 0
+  while visited < count {
+    page = @pages[number]
+    for start in page.starts[skipped + visited - @counts_before[number]..].first_items(
+      count - visited
+    ) {
+      f(visited, (number << 16) + start, page.value(start))
+      visited += 1
+    }
+
+    number += 1
+  }
 }
 
 const boasts_per_batch = 4096
@@ -65,6 +87,8 @@ pub fn Listener.hear(edit self, lines: Lines) -> Contest {
 
   var contest = Contest { line_count: lines.all.size }
   @batch.restart(none)
+  @waiting.clear()
+  @page.clear()
   for index, line in lines.all {
     said = lines.said(line) else continue
     @batch.read(Tokens.within(lines.text, said.boast.start, said.boast.end))
@@ -73,7 +97,7 @@ pub fn Listener.hear(edit self, lines: Lines) -> Contest {
   }
 
   @judge(lines.text, edit contest)
-  if not @page.starts.is_empty() { contest.pages.push(@page.turn()) }
+  contest.add_page(@page.turn())
   contest
 }
 
@@ -82,9 +106,8 @@ fn Listener.judge(edit self, text: [u8], edit contest: Contest) {
   for number, (line, said) in @waiting {
     match @batch.ruling(number) {
       :accepted(amount) => {
-        if not @page.has_room(line) { contest.pages.push(@page.turn()) }
+        if not @page.has_room(line) { contest.add_page(@page.turn()) }
         @page.add(line, text, said, amount.value, add => @batch.each_lost(number, add))
-        contest.ranked_count += 1
       }
       :refused(refusal) => {
         (name, boast) = (text_of(text, said.name), text_of(text, said.boast))

@@ -3,6 +3,12 @@ import ./helpers { contest_in }
 
 fn heard(lines: [Str]) -> Contest { contest_in(lines.join("\n")) }
 
+fn Contest.seats(self) -> List<Seat> {
+  var seats = List<Seat>()
+  @each_value(0, @ranked_count, (_, seat, _) => seats.push(seat))
+  seats
+}
+
 fn values(contest: Contest) -> List<Text> {
   contest.seats().map(seat => describe(contest.value(seat)))
 }

@@ -49,9 +49,13 @@ pub inline fn Page.add(
 pub fn Page.turn(edit self) -> Page {
   @bytes.grow_by(margin, 0)
   full = Page { first_line: @first_line, starts: copy @starts[..], bytes: copy @bytes[..] }
+  @clear()
+  full
+}
+
+pub fn Page.clear(edit self) {
   @starts.clear()
   @bytes.clear()
-  full
 }
 
 // The spans are in the page's bytes, and the lost steps come straight after the boast.

@@ -1,19 +1,23 @@
 // Writes out a contest's results.
 import ./contest { Contest, Seat, text_of }
-import ./ranking { Field, Places }
+import ./ranking { Places, Ranking }
 import ./voice
 
 // Lists the first `top` contestants with their verdicts, and then the first `top` refusals.
 pub fn announce<E>(contest: Contest, top: Size, add: fn([u8]) fails E) {
-  (field, order) = ranked(contest)
-  add("{headline(contest, field, order)}\n")
-  for position, seat in order.first_items(top) {
+  ranking = Ranking(contest)
+  var places = Places { best: 1, worst: 1 }
+  add("{headline(contest, ranking)}\n")
+  for position in 0..min(top, ranking.size()) {
+    seat = ranking.seat(position)
     (page, contestant) = (contest.page(seat), contest.contestant(seat))
-    var out = "\n{place_text(field.places(contestant.value))}. "
+    places = ranking.field.places(contestant.value, places)
+    var out = "\n{place_text(places)}. "
     out.add("{name_at(contest, seat)}: {text_of(page.bytes, contestant.said.boast)}\n")
     out.add("   That's {voice.measurement(contestant.value)}.\n")
     page.each_lost(contestant, step => out.add("   {voice.remark(step)}\n"))
-    if order.get(position + 1) is some(next) {
+    if position + 1 < ranking.size() {
+      next = ranking.seat(position + 1)
       rival = name_at(contest, next)
       out.add("   {voice.verdict(contestant.value, contest.value(next), rival)}\n")
     }
@@ -21,8 +25,8 @@ pub fn announce<E>(contest: Contest, top: Size, add: fn([u8]) fails E) {
     add(out)
   }
 
-  if order.size > top {
-    add("\n...and {(order.size - top).with_commas()} more ranked.\n")
+  if ranking.size() > top {
+    add("\n...and {(ranking.size() - top).with_commas()} more ranked.\n")
   }
 
   for refused in contest.refused.first_items(top) {
@@ -38,10 +42,13 @@ pub fn announce<E>(contest: Contest, top: Size, add: fn([u8]) fails E) {
 
 // The same results for other programs to read, as tab-separated rows.
 pub fn tabulate<E>(contest: Contest, top: Size, add: fn([u8]) fails E) {
-  (field, order) = ranked(contest)
-  for seat in order.first_items(top) {
+  ranking = Ranking(contest)
+  var places = Places { best: 1, worst: 1 }
+  for position in 0..min(top, ranking.size()) {
+    seat = ranking.seat(position)
     contestant = contest.contestant(seat)
-    Places { best, worst } = field.places(contestant.value)
+    places = ranking.field.places(contestant.value, places)
+    Places { best, worst } = places
     words = "{contestant.value.low.hex()}\t{contestant.value.high.hex()}"
     add("ranked\t{contestant.line}\t{name_at(contest, seat)}\t{best}\t{worst}\t{words}\n")
   }
@@ -50,13 +57,6 @@ pub fn tabulate<E>(contest: Contest, top: Size, add: fn([u8]) fails E) {
     name = called(refused.name, refused.line)
     add("refused\t{refused.line}\t{name}\t{refused.refusal.text()}\n")
   }
-}
-
-fn ranked(contest: Contest) -> (Field, List<Seat>) {
-  seats = contest.seats()
-  field = Field(seats.map(seat => contest.value(seat)))
-  order = ranking.order(field.values).map(entry => seats[entry])
-  (field, order)
 }
 
 fn called(name: Str, line: Int) -> Text {
@@ -68,11 +68,11 @@ fn name_at(contest: Contest, seat: Seat) -> Text {
   called(text_of(contest.page(seat).bytes, contestant.said.name), contestant.line)
 }
 
-fn headline(contest: Contest, field: Field, order: [Seat]) -> Text {
-  match field.leaders() {
-    [] => "Nobody made a boast that I can judge."
-    [_] => "{name_at(contest, order[0])} wins!"
-    leaders => "Too close to call! Any of {leaders.size.with_commas()} boasts could be the biggest."
+fn headline(contest: Contest, ranking: Ranking) -> Text {
+  match ranking.field.leader_count() {
+    0 => "Nobody made a boast that I can judge."
+    1 => "{name_at(contest, ranking.seat(0))} wins!"
+    leaders => "Too close to call! Any of {leaders.with_commas()} boasts could be the biggest."
   }
 }
 
