@@ -1,7 +1,7 @@
 // Hears a contest's boasts, a block of lines at a time.
 import ./boast { Batch, Refusal }
 import ./bracket { Bracket }
-import ./lines { Lines, Said, Span }
+import ./lines { Lines, Said, text_of }
 import ./page { Contestant, Page }
 import ./tokens { Tokens }
 
@@ -119,5 +119,3 @@ fn Listener.judge(edit self, text: [u8], edit contest: Contest) {
   @waiting.clear()
   @batch.restart(@batch.last_amount())
 }
-
-pub fn text_of(text: [u8], span: Span) -> Text { text[span.start..span.end].utf8_lossy() }

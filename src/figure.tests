@@ -1,5 +1,7 @@
 import ./boast
 import ./helpers { Ordinary }
+import ./plain_figure
+import ./samples { any_bracket }
 import ./word { Altitude }
 
 fn said(text: Str) -> Text { describe(boast.evaluate(text, none).amount.value) }
@@ -47,4 +49,35 @@ test "a figure reads back as nearly the same float" (number: Ordinary) {
 test "every bracket can be described" (a: Altitude, b: Altitude) {
   expect not describe(exactly(Word.at(a)).joined(exactly(Word.at(b)))).is_empty()
   expect precisely(exactly(Word.at(a))) is not none
+}
+
+fn written(values: [Bracket], manner: Manner) -> List<Text> {
+  var text = List<u8>()
+  write_all(values, manner, edit text).map(span => text_of(text, span))
+}
+
+fn expect_plain_figures(values: [Bracket]) {
+  expect written(values, :precisely) == values.map(value => plain_figure.precisely(value) else "")
+  expect written(values.map(value => exactly(value.low)), :roughly)
+    == values.map(value => plain_figure.roughly(value.low))
+}
+
+test "a row of figures is what they'd be one by one" (count: u8) {
+  expect_plain_figures(List.filled_by(count, _ => any_bracket()))
+}
+
+test "points, commas and zeros go where they did" {
+  mantissa = each(1.0, 1.2, 1.02, 1.234567891, 1.000000001, 9.9996, 9.99999999996, 5.05)
+  spread = each(1.0, 1.0 + 1e-7, 1.0 + 1e-4)
+  expect_plain_figures(List.filled_by(20, i => {
+    x = mantissa * 10.0.powi(i - 7)
+    around(x).joined(around(x * spread))
+  }))
+}
+
+test "eight digits are split off together" {
+  for half in 0..10_000 {
+    number = u64(half * 10_000 + 9999 - half)
+    expect (eight_digits(number) | 0x3030_3030_3030_3030).le_bytes()[..] == number.zero_pad(8).bytes
+  }
 }

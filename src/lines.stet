@@ -96,6 +96,8 @@ inline fn Lines.trimmed(self, start: Size, end: Size) -> Span {
 
 pub fn Span.size(self) -> Size { @end - @start }
 
+pub fn text_of(text: [u8], span: Span) -> Text { text[span.start..span.end].utf8_lossy() }
+
 // Adds part of a text that has a margin. Copying too much and dropping the rest saves finding out
 // how to copy just enough.
 pub inline fn add_span(edit out: List<u8>, text: [u8], span: Span) {

@@ -1,5 +1,6 @@
 // Writes out a contest's results.
-import ./contest { Contest, Seat, text_of }
+import ./contest { Contest, Seat }
+import ./lines { text_of }
 import ./ranking { Places, Ranking }
 import ./voice
 

@@ -21,6 +21,10 @@ pub fn slack(rounding: Rounding) -> F64 {
   if rounding is :down { -F64.epsilon() } else { F64.epsilon() }
 }
 
+pub inline fn Ways.all(rounding: Rounding, count: Int) -> Ways {
+  Ways { count, slack: [slack(rounding); lanes] }
+}
+
 pub inline fn bound(x: F64, slack: F64) -> F64 { x + x.abs() * slack }
 
 pub inline fn Ways.each_lane(self, f: fn(Lane)) {
