@@ -224,7 +224,7 @@ inline fn Digits.of(number: Int) -> Digits {
 
 // Returns one digit in each byte, with the first lowest. It splits the number into halves, quarters
 // and eighths, and divides all the parts at once by multiplying.
-inline fn eight_digits(number: u64) -> u64 {
+pub inline fn eight_digits(number: u64) -> u64 {
   halves = (number / 10_000) | ((number % 10_000) << 32)
   hundreds = ((halves *% 10_486) >> 20) & 0x7f_0000_007f
   quarters = hundreds | ((halves -% hundreds *% 100) <<% 16)

@@ -6,7 +6,7 @@ import ./bracket { Bracket }
 import ./lost { LostStep }
 import ./numeral { Amount }
 import ./plain_boast { evaluate }
-import ./voice { measurement, remark, verdict }
+import ./plain_voice { measurement, remark, verdict }
 
 data Entry { line_number: Int, name: Text, boast: Text }
 data Contestant { entry: Entry, value: Bracket, lost: List<LostStep> }

@@ -136,3 +136,12 @@ simd fn add_ln_of_one_plus(shares: Floats, ways: Ways, edit logs: Floats) {
     logs[k] = bound(logs[k] + gain, ways.slack[k])
   })
 }
+
+// Subtracts one from words that are above one.
+pub simd fn less_one(words: Altitudes, ways: Ways) -> Altitudes {
+  var logs = [0.0; lanes], answers = [0; lanes]
+  lns(words, ways, edit logs)
+  ways.each_lane(k => logs[k] = bound(logs[k].expm1().ln(), ways.slack[k]))
+  from_lns(logs, ways, edit answers)
+  answers
+}

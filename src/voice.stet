@@ -1,84 +1,180 @@
-// What the referee says about a number.
-import ./arithmetic { product }
-import ./bracket { Bracket, around, exactly }
-import ./figure { describe, precisely, roughly }
+// What the referee says about a number. Each kind of sentence is first prepared, which asks a
+// phrasebook for its figures, and can be said once the phrasebook has worked them out.
+import ./bracket { Bracket, exactly }
+import ./figure { describe, eight_digits, roughly }
+import ./lines { Span, add_span }
 import ./lost { LostStep }
-import ./rounding { from_float, ln }
-import ./word { one }
+import ./phrasebook { Phrasebook }
+import ./tokens { Operator }
+import ./word { Level, one }
 
-const two = around(2.0)
+// A number, with its level and residue.
+pub data Measurement { value: Bracket, figure: Size }
 
-// The number, with its level and residue.
-pub fn measurement(value: Bracket) -> Text {
-  digits = precisely(value) else return describe(value)
-  figure = if value == exactly(one) { "exactly 1" } else { "about {digits}" }
-  middle = value.middle()
-  if middle.level() == 0 { return "{figure}: level 0, so it's its own residue" }
-
-  // The residue is cut short and not rounded, so that it never shows as 1.
-  millionths = Int(u64(middle.residue()).mul_high(1_000_000 << (64 - word.residue_bits)))
-  "{figure}: level {middle.level()}, residue 0.{millionths.zero_pad(6)}"
+pub inline fn Measurement.prepare(value: Bracket, edit book: Phrasebook) -> Measurement {
+  Measurement { value, figure: book.ask_figure(value) }
 }
 
-// Rules on a number against its rival, which doesn't beat it.
-pub fn verdict(value: Bracket, rival: Bracket, rival_name: Str) -> Text {
+pub inline fn Measurement.say(self, book: Phrasebook, edit out: List<u8>) {
+  figure = book.figure(@figure)
+  if figure.size() == 0 { return out.extend(describe(@value)) }
+  if @value == exactly(one) {
+    out.extend("exactly 1")
+  } else {
+    out.extend("about ")
+    add_span(edit out, book.text, figure)
+  }
+
+  middle = @value.middle()
+  if middle.level() == 0 { return out.extend(": level 0, so it's its own residue") }
+  out.extend(": level ")
+  say_level(middle.level(), edit out)
+
+  // The residue is cut short and not rounded, so that it never shows as 1.
+  millionths = u64(middle.residue()).mul_high(1_000_000 << (64 - word.residue_bits))
+  out.extend(", residue ")
+  out.put_le64(eight_digits(millionths) ^ "0.000000".bytes.load_le64(0))
+}
+
+inline fn say_level(level: Level, edit out: List<u8>) {
+  if level < 10 { out.push('0' + u8(level)) } else { out.extend_number(level, 10) }
+}
+
+// How much can go unseen between the two ends of a bracket.
+pub data Blur { level: Level, hidden_change: Size }
+
+pub inline fn Blur.prepare(value: Bracket, edit book: Phrasebook) -> Blur {
+  Blur { level: value.middle().level(), hidden_change: book.ask_hidden_change(value) }
+}
+
+pub inline fn Blur.say(self, book: Phrasebook, edit out: List<u8>) {
+  out.extend("on level ")
+  say_level(@level, edit out)
+  out.extend(", rounding can hide ")
+  add_span(edit out, book.text, book.hidden_change(@hidden_change))
+}
+
+// That a step is too small to show.
+pub data Remark { operator: Operator, operand: Size, blur: Blur }
+
+pub inline fn Remark.prepare(step: LostStep, edit book: Phrasebook) -> Remark {
+  operand = book.ask_common_figure(step.operand)
+  Remark { operator: step.operator, operand, blur: Blur.prepare(step.outcome, edit book) }
+}
+
+pub inline fn Remark.say(self, book: Phrasebook, edit out: List<u8>) {
+  figure = book.figure(@operand)
+  if figure.size() > 0 {
+    say_action(@operator, book.text, figure, edit out)
+  } else {
+    rough = roughly(book.value(@operand).middle())
+    padded = rough.pad_end(rough.size + lines.margin)
+    say_action(@operator, padded, Span { start: 0, end: rough.size }, edit out)
+  }
+
+  out.extend(" is too small to show: ")
+  @blur.say(book, edit out)
+  out.push('.')
+}
+
+inline fn say_action(operator: Operator, text: [u8], amount: Span, edit out: List<u8>) {
+  is_two = (amount.size() == 1) & (text[amount.start] == '2')
+  match operator {
+    :times if is_two => return out.extend("Doubling")
+    :power if is_two => return out.extend("Squaring")
+    :plus => out.extend("Adding ")
+    :times => out.extend("Multiplying by ")
+    :power => out.extend("Raising to the power ")
+    :tower => out.extend("Building ")
+  }
+
+  add_span(edit out, text, amount)
+  if operator is :tower { out.extend(" storeys") }
+}
+
+// A ruling on a number against its rival.
+pub type Verdict = beats(Win) | dead_heat | too_close(Blur)
+
+pub data Win { level: Level, rival_level: Level, margin: Size }
+
+pub inline fn Verdict.prepare(value: Bracket, rival: Bracket, edit book: Phrasebook) -> Verdict {
   require not rival.beats(value)
 
   if value.beats(rival) {
-    (level, rival_level) = (value.low.level(), rival.high.level())
-    reason = if level > rival_level {
-      "level {level} to level {rival_level}"
-    } else {
-      "with a bigger residue on level {level}"
-    }
-
-    return "Beats {rival_name}, {reason}{margin(value, rival)}."
+    margin = book.ask_margin(value, rival)
+    return :beats(Win { level: value.low.level(), rival_level: rival.high.level(), margin })
   }
 
   both = value.joined(rival)
-  if both.low == both.high { return "A dead heat with {rival_name}." }
-  "Too close to call against {rival_name}: {blur(both)}."
+  if both.low == both.high { :dead_heat } else { :too_close(Blur.prepare(both, edit book)) }
 }
 
-// Says how many times bigger the winner is, unless that's vague or just repeats one of the two.
-fn margin(winner: Bracket, loser: Bracket) -> Text {
-  ratio = winner.times(loser.reciprocal()) catch _ { return "" }
-  if ratio.is_too_close_to(winner) or ratio.is_too_close_to(loser.reciprocal()) { return "" }
-  figure = precisely(ratio) else return ""
-  if figure == "1" { ", by a whisker" } else { ": about {figure} times as big" }
+pub inline fn Verdict.say(
+  self,
+  book: Phrasebook,
+  edit out: List<u8>,
+  say_rival: fn(edit List<u8>),
+) {
+  match self {
+    :beats(win) => {
+      out.extend("Beats ")
+      say_rival(edit out)
+      win.say(book, edit out)
+    }
+    :dead_heat => {
+      out.extend("A dead heat with ")
+      say_rival(edit out)
+    }
+    :too_close(blur) => {
+      out.extend("Too close to call against ")
+      say_rival(edit out)
+      out.extend(": ")
+      blur.say(book, edit out)
+    }
+  }
+
+  out.push('.')
+}
+
+inline fn Win.say(self, book: Phrasebook, edit out: List<u8>) {
+  if @level > @rival_level {
+    out.extend(", level {@level} to level {@rival_level}")
+  } else {
+    out.extend(", with a bigger residue on level ")
+    say_level(@level, edit out)
+  }
+
+  margin = book.margin(@margin)
+  if margin.size() == 1 and book.text[margin.start] == '1' {
+    out.extend(", by a whisker")
+  } else if margin.size() > 0 {
+    out.extend(": about ")
+    add_span(edit out, book.text, margin)
+    out.extend(" times as big")
+  }
+}
+
+// These are for a sentence that's wanted by itself.
+
+pub fn measurement(value: Bracket) -> Text {
+  alone((edit book) => Measurement.prepare(value, edit book), Measurement.say)
 }
 
 pub fn remark(step: LostStep) -> Text {
-  amount = precisely(step.operand) else roughly(step.operand.middle())
-  is_two = amount == "2"
-  action = match step.operator {
-    :plus => "Adding {amount}"
-    :times => if is_two { "Doubling" } else { "Multiplying by {amount}" }
-    :power => if is_two { "Squaring" } else { "Raising to the power {amount}" }
-    :tower => "Building {amount} storeys"
-  }
-
-  "{action} is too small to show: {blur(step.outcome)}."
+  alone((edit book) => Remark.prepare(step, edit book), Remark.say)
 }
 
-// Explains how much can go unseen between the two ends of a bracket.
 pub fn blur(value: Bracket) -> Text {
-  require value.low < value.high
-
-  "on level {value.middle().level()}, rounding can hide {hidden_change(value)}"
+  alone((edit book) => Blur.prepare(value, edit book), Blur.say)
 }
 
-fn hidden_change(value: Bracket) -> Text {
-  // The ratio is refused only if it's past the last level, which is far more than a squaring.
-  squaring = "even a squaring"
-  ratio = product(value.high, value.low.reciprocal(), :up) catch _ { return squaring }
-  if ratio < two.low {
-    excess = from_float(ln(ratio, :up).expm1(), :up)
-    gap = product(value.low, excess, :up) catch _ { panic("a narrow bracket is on a low level") }
-    return "an added {roughly(gap)}"
-  }
-
-  // Squaring multiplies a number by itself.
-  nearer = if value.low >= one { value.low } else { value.high.reciprocal() }
-  if ratio < nearer { "a factor of {roughly(ratio)}" } else { squaring }
+fn alone<T: Plain>(
+  prepare: fn(edit Phrasebook) -> T,
+  say: fn(T, Phrasebook, edit List<u8>),
+) -> Text {
+  var book = Phrasebook(), out = List<u8>()
+  sentence = prepare(edit book)
+  book.work_out()
+  say(sentence, book, edit out)
+  out.into_text_lossy()
 }

@@ -1,4 +1,6 @@
 import ./boast
+import ./plain_voice
+import ./samples { any_bracket }
 import ./word
 
 fn remarks(text: Str) -> List<Text> { boast.evaluate(text, none).lost.map(step => remark(step)) }
@@ -32,6 +34,13 @@ test "the reason grows with the height" {
     == ["Squaring is too small to show: on level 6, rounding can hide even a squaring."]
 }
 
+fn verdict(value: Bracket, rival: Bracket, rival_name: Str) -> Text {
+  alone(
+    (edit book) => Verdict.prepare(value, rival, edit book),
+    (sentence, book, edit out) => sentence.say(book, edit out, (edit to) => to.extend(rival_name)),
+  )
+}
+
 fn ruling(text: Str, rival: Str) -> Text {
   verdict(boast.evaluate(text, none).amount.value, boast.evaluate(rival, none).amount.value, "Bob")
 }
@@ -55,4 +64,17 @@ test "every blur has an explanation" (start: word.Altitude, ticks: Ticks) {
   low = word.Word.at(start / each(1, 300, 500))
   high = low.moved(ticks) catch _ { return }
   expect blur(Bracket { low, high }).contains("rounding can hide")
+}
+
+test "every sentence is the plain voice's" (_run: u8) {
+  (a, b) = (any_bracket(), any_bracket())
+  expect measurement(a) == plain_voice.measurement(a)
+  if not b.beats(a) {
+    expect verdict(a, b, "Bob") == plain_voice.verdict(a, b, "Bob")
+  }
+
+  if b.low < b.high {
+    step = LostStep { operator: each(Operator.all), operand: a, outcome: b }
+    expect remark(step) == plain_voice.remark(step)
+  }
 }
