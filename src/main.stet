@@ -1,6 +1,7 @@
 // The command line. It exits with 1 if a boast was refused, with 2 for a wrong option or input that
 // can't be read, and with 3 if output was lost.
 import cli
+import cores
 import io
 import printf
 import ./boast
@@ -9,7 +10,7 @@ import ./explanation
 import ./hearing
 import ./input { Input }
 import ./invention
-import ./report
+import ./report { Report }
 
 // Judges biggest-number boasts.
 data Options { command: Command }
@@ -32,12 +33,31 @@ Options is cli.Cli { command as "COMMAND" }
 Rank is cli.Cli { top as "--top N" }
 Invent is cli.Cli { seed as "--seed N" }
 
-type Verdicts = all_judged | some_refused
+table Verdicts | exit_code: u8 {
+  all_judged   | 0
+  some_refused | 1
+}
 
-fn rank(contest: Contest, options: Rank, add: fn([u8]) fails io.Error) -> Verdicts {
+fn rank(file: cli.File?, options: Rank) -> u8 {
+  contest = hearing.hear(Input.open(file?.path())) catch e { return io.report(2, "referee: {e}") }
+  verdicts = if contest.refused.is_empty() { Verdicts.all_judged } else { Verdicts.some_refused }
   top = options.top else max(contest.ranked_count, contest.refused.size)
-  if options.tsv { report.tabulate(contest, top, add) } else { report.announce(contest, top, add) }
-  if contest.refused.is_empty() { :all_judged } else { :some_refused }
+  print_report(Report(contest, top, if options.tsv { :rows } else { :prose })) catch e {
+    return lost_output(e)
+  }
+
+  verdicts.exit_code
+}
+
+// All cores write pieces, and take turns to print them in order.
+fn print_report(report: Report) {
+  _ = cores.fold(
+    report.pieces,
+    :in_order,
+    0,
+    piece => report.write(piece),
+    (_, take text) => { io.with_stdout(add => add(text)) },
+  )
 }
 
 fn explain(text: Str, add: fn([u8]) fails io.Error) -> Verdicts {
@@ -53,23 +73,16 @@ fn explain(text: Str, add: fn([u8]) fails io.Error) -> Verdicts {
 // Runs a command that prints, and returns its exit code.
 fn print_with(command: fn(fn([u8]) fails io.Error) -> Verdicts fails io.Error) -> u8 {
   var verdicts = Verdicts.all_judged
-  io.with_stdout(add => verdicts = command(add)) catch e {
-    return io.report(3, "referee: the output is incomplete: {e}")
-  }
-
-  if verdicts is :all_judged { 0 } else { 1 }
+  io.with_stdout(add => verdicts = command(add)) catch e { return lost_output(e) }
+  verdicts.exit_code
 }
+
+fn lost_output(e: io.Error) -> u8 { io.report(3, "referee: the output is incomplete: {e}") }
 
 fn main() -> u8 {
   options = cli.read<Options>("referee") catch e { return cli.report(e) }
   match options.command {
-    :rank(file, choices) => {
-      contest = hearing.hear(Input.open(file?.path())) catch e {
-        return io.report(2, "referee: {e}")
-      }
-
-      print_with(add => rank(contest, choices, add))
-    }
+    :rank(file, choices) => rank(file, choices)
     :explain(text) => print_with(add => explain(text.text(), add))
     :invent(count, choices) => print_with(add => {
       invention.invent(count, choices.seed, add)
