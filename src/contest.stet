@@ -1,9 +1,11 @@
 // Hears a contest's boasts, a block of lines at a time.
 import ./boast { Batch, Refusal }
 import ./bracket { Bracket }
+import ./cutoff { Cutoff }
 import ./lines { Lines, Said, text_of }
 import ./page { Contestant, Page }
 import ./tokens { Tokens }
+import ./word { Level }
 
 // The name is empty if the line has none.
 pub data Refused { line: Int, name: Text, boast: Text, refusal: Refusal }
@@ -16,16 +18,22 @@ pub type Contest {
   pages: List<Page> = [],
   counts_before: List<Size> = [],  // For each page, how many contestants are in the earlier ones.
   pub readonly refused: List<Refused> = [],
-  pub readonly ranked_count: Size = 0,
+  pub readonly seated_count: Size = 0,
+
+  // These boasts were accepted, but weren't kept, since they're all below the cutoff level.
+  pub readonly outranked_count: Size = 0,
+  pub readonly cutoff_level: Level = 0,
   line_count: Size = 0,
 }
 
 pub fn Contest.new() -> Contest { Contest {} }
 
+pub fn Contest.ranked_count(self) -> Int { @seated_count + @outranked_count }
+
 pub fn Contest.add_page(edit self, take page: Page) {
   if page.starts.is_empty() { return }
-  @counts_before.push(@ranked_count)
-  @ranked_count += page.starts.size
+  @counts_before.push(@seated_count)
+  @seated_count += page.starts.size
   @pages.push(page)
 }
 
@@ -37,6 +45,8 @@ pub fn Contest.append(edit self, take later: Contest) {
 
   for edit refused in later.refused { refused.line += @line_count }
   @refused.append(take later.refused)
+  @outranked_count += later.outranked_count
+  @cutoff_level = max(@cutoff_level, later.cutoff_level)
   @line_count += later.line_count
 }
 
@@ -75,17 +85,23 @@ pub inline fn Contest.each_value(self, skipped: Size, count: Size, f: fn(Int, Se
 const boasts_per_batch = 4096
 
 // Keeps what it has learned, and its scratch space, from one block to the next.
-pub type Listener { batch: Batch = Batch(), waiting: List<(Int, Said)> = [], page: Page = Page {} }
+pub type Listener {
+  cutoff: Cutoff,
+  batch: Batch = Batch(),
+  waiting: List<(Int, Said)> = [],
+  page: Page = Page {},
+}
 
-pub fn Listener.new() -> Listener { Listener {} }
+// If there's a `top`, it only has to keep those who might be listed in the first `top` places.
+pub fn Listener.new(top: Size? = none) -> Listener { Listener { cutoff: Cutoff(top) } }
 
 // Hears the lines as a contest of their own.
 pub fn Listener.hear(edit self, lines: Lines) -> Contest {
   // Every boast is either ranked or refused.
-  tested claim result.ranked_count + result.refused.size
+  tested claim result.ranked_count() + result.refused.size
     == lines.all.count(line => lines.said(line) is not none)
 
-  var contest = Contest { line_count: lines.all.size }
+  var contest = Contest { line_count: lines.all.size, cutoff_level: @cutoff.level }
   @batch.restart(none)
   @waiting.clear()
   @page.clear()
@@ -98,6 +114,7 @@ pub fn Listener.hear(edit self, lines: Lines) -> Contest {
 
   @judge(lines.text, edit contest)
   contest.add_page(@page.turn())
+  @cutoff.raise()
   contest
 }
 
@@ -105,7 +122,9 @@ fn Listener.judge(edit self, text: [u8], edit contest: Contest) {
   @batch.judge()
   for number, (line, said) in @waiting {
     match @batch.ruling(number) {
+      :accepted(amount) if @cutoff.excludes(amount.value) => contest.outranked_count += 1
       :accepted(amount) => {
+        @cutoff.count(amount.value)
         if not @page.has_room(line) { contest.add_page(@page.turn()) }
         @page.add(line, text, said, amount.value, add => @batch.each_lost(number, add))
       }

@@ -5,7 +5,7 @@ fn heard(lines: [Str]) -> Contest { contest_in(lines.join("\n")) }
 
 fn Contest.seats(self) -> List<Seat> {
   var seats = List<Seat>()
-  @each_value(0, @ranked_count, (_, seat, _) => seats.push(seat))
+  @each_value(0, @seated_count, (_, seat, _) => seats.push(seat))
   seats
 }
 
@@ -47,5 +47,5 @@ test "any bytes are heard" (text: List<u8>) {
   contest = contest_in(text)
   boasts =
     text.lines().count(line => not line.trim().is_empty() and not line.trim().starts_with("#"))
-  expect contest.ranked_count + contest.refused.size == boasts
+  expect contest.ranked_count() + contest.refused.size == boasts
 }

@@ -1,5 +1,5 @@
 import sim
-import ./plain_contest { Results }
+import ./plain_contest
 import ./report { Report }
 import ./samples { any_contest }
 
@@ -7,13 +7,33 @@ fn printed(report: Report) -> Text {
   report.pieces.flat_map(piece => report.write(piece)).into_text_lossy()
 }
 
+fn expect_plain_results(text: [u8], results: Results, top: Size) {
+  (plain, stretch) = (plain_contest.Results.of(text), 1 + Sim.below(5))
+  expect printed(Report(results, top, :prose, stretch)) == plain.announced(top)
+  expect printed(Report(results, top, :rows, stretch)) == plain.tabulated(top)
+}
+
 test "cores that share out the blocks get the plain results" (lines: u8, block_size: u8) {
   text = any_contest(lines % 24)
-  (top, stretch) = (sim.one_of([0, 1, 3, 99]), 1 + Sim.below(5))
-  var contest = Contest()
-  simulate(() => contest = hear(Input.of(text, Int(block_size) + 1)))
+  top: Size? = sim.one_of([none, 0, 1, 3])
+  simulate(() => {
+    expect_plain_results(text, judge(Input.of(text, Int(block_size) + 1), top), top else text.size)
+  })
+}
 
-  plain = Results.of(text)
-  expect printed(Report(contest, top, :prose, stretch)) == plain.announced(top)
-  expect printed(Report(contest, top, :rows, stretch)) == plain.tabulated(top)
+test "those who can't make the top are only counted" {
+  text = concat(["10^^900\n10^^901\n10^^902\n".repeat(9), "10^^5 + 1\n".repeat(50)])
+  results = judge(Input.of(text, 16), 2)
+  expect results.contest.outranked_count > 0
+  expect_plain_results(text, results, 2)
+}
+
+test "a wide bracket at the top is placed against everyone" {
+  wide = "10^(10^^2000 * 0.1^10^^1999)"
+  text = concat(["10^^90\n".repeat(30), "7\n".repeat(100), wide])
+  expect hear(Input.of(text, 16), 2).outranked_count > 0
+
+  results = judge(Input.of(text, 16), 2)
+  expect results.contest.outranked_count == 0
+  expect_plain_results(text, results, 2)
 }

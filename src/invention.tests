@@ -13,6 +13,6 @@ test "a seed decides the tournament" {
 
 test "every made-up boast is well formed" (seed: u64) {
   contest = contest_in(invented(20, seed))
-  expect contest.ranked_count + contest.refused.size == 20
+  expect contest.ranked_count() + contest.refused.size == 20
   expect contest.refused.all(one => one.refusal is :too_tall | :nothing_before)
 }

@@ -5,7 +5,6 @@ import cores
 import io
 import printf
 import ./boast
-import ./contest { Contest }
 import ./explanation
 import ./hearing
 import ./input { Input }
@@ -39,10 +38,14 @@ table Verdicts | exit_code: u8 {
 }
 
 fn rank(file: cli.File?, options: Rank) -> u8 {
-  contest = hearing.hear(Input.open(file?.path())) catch e { return io.report(2, "referee: {e}") }
-  verdicts = if contest.refused.is_empty() { Verdicts.all_judged } else { Verdicts.some_refused }
-  top = options.top else max(contest.ranked_count, contest.refused.size)
-  print_report(Report(contest, top, if options.tsv { :rows } else { :prose })) catch e {
+  results = hearing.judge(Input.open(file?.path()), options.top) catch e {
+    return io.report(2, "referee: {e}")
+  }
+
+  (ranked, refused) = (results.contest.ranked_count(), results.contest.refused.size)
+  verdicts = if refused == 0 { Verdicts.all_judged } else { Verdicts.some_refused }
+  top = options.top else max(ranked, refused)
+  print_report(Report(results, top, if options.tsv { :rows } else { :prose })) catch e {
     return lost_output(e)
   }
 

@@ -11,7 +11,7 @@ import ./word { max_altitude }
 // Places count from 1.
 pub data Places { best: Int, worst: Int }
 
-// The ends of all the contestants' brackets, sorted so that places can be found by searching.
+// The ends of the seated contestants' brackets, sorted so that places can be found by searching.
 pub type Field { pub readonly lows: List<Int>, pub readonly highs: List<Int> }
   tested claim @lows.is_sorted() and @highs.is_sorted()
 
@@ -24,7 +24,7 @@ type SeatBits = Int where 0 <= it <= 57
 const share = 1 << 14
 
 pub fn Ranking.new(contest: Contest) -> Ranking {
-  count = contest.ranked_count
+  count = contest.seated_count
   seat_bits: SeatBits = contest.seat_limit().bit_width()
   var lows = List.filled(count, 0), highs = List.filled(count, 0)
   var entries = List.filled(count, u64(0))

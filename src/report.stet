@@ -1,5 +1,6 @@
 // Writes out a contest's results, in pieces that different cores can work on.
 import ./contest { Contest, Refused }
+import ./hearing { Results }
 import ./ranking { Places, Ranking }
 import ./verdicts { say_name, verdicts }
 
@@ -23,17 +24,17 @@ pub type Report {
 
 // Lists the first `top` contestants, and then the first `top` refusals.
 pub fn Report.new(
-  take contest: Contest,
+  take results: Results,
   top: Size,
   format: Format,
   stretch: Size = usual_stretch,
 ) -> Report {
-  ranking = Ranking(contest)
+  Results { contest, ranking } = take results
   var pieces = List<Piece>()
   if format is :prose { pieces.push(:text("{headline(contest, ranking)}\n")) }
-  each_stretch(min(top, contest.ranked_count), stretch, part => pieces.push(:ranked(part)))
+  each_stretch(min(top, contest.ranked_count()), stretch, part => pieces.push(:ranked(part)))
   if format is :prose {
-    pieces.push(:text(rest(contest.ranked_count - top, "ranked")))
+    pieces.push(:text(rest(contest.ranked_count() - top, "ranked")))
   }
 
   each_stretch(min(top, contest.refused.size), stretch, part => pieces.push(:refused(part)))
