@@ -35,7 +35,7 @@ pub type Unreadable = infinity | unknown(Text)
 const googol = ten_to_the(around(100.0))
 const googolplex = ten_to_the(googol)
 
-table Scale     | value: Bracket {
+pub table Scale | value: Bracket {
   hundred       | around(1e2)
   thousand      | around(1e3)
   million       | around(1e6)
@@ -47,7 +47,7 @@ table Scale     | value: Bracket {
   googolplexian | ten_to_the(googolplex)
 }
 
-type Count = one | two | three | four | five | six | seven | eight | nine | ten
+pub type Count = one | two | three | four | five | six | seven | eight | nine | ten
 
 const counts: List<Bracket> = List.filled_by(10, i => around(F64(i + 1)))
 
