@@ -4,6 +4,7 @@ import ./bracket { Bracket }
 import ./cutoff { Cutoff }
 import ./lines { Lines, Said, text_of }
 import ./page { Contestant, Page }
+import ./shortlist { Shortlist }
 import ./tokens { Tokens }
 import ./word { Level }
 
@@ -87,6 +88,7 @@ const boasts_per_batch = 4096
 // Keeps what it has learned, and its scratch space, from one block to the next.
 pub type Listener {
   cutoff: Cutoff,
+  shortlist: Shortlist = Shortlist(),
   batch: Batch = Batch(),
   waiting: List<(Int, Said)> = [],
   page: Page = Page {},
@@ -105,8 +107,10 @@ pub fn Listener.hear(edit self, lines: Lines) -> Contest {
   @batch.restart(none)
   @waiting.clear()
   @page.clear()
-  for index, line in lines.all {
-    said = lines.said(line) else continue
+  contest.outranked_count = @shortlist.make(lines, @cutoff.level)
+  for i in 0..@shortlist.indexes.size {
+    index = @shortlist.indexes[i]
+    said = lines.said(lines.all[index]) else continue
     @batch.read(Tokens.within(lines.text, said.boast.start, said.boast.end))
     @waiting.push((index + 1, said))
     if @waiting.size == boasts_per_batch { @judge(lines.text, edit contest) }

@@ -37,3 +37,8 @@ test "a wide bracket at the top is placed against everyone" {
   expect results.contest.outranked_count == 0
   expect_plain_results(text, results, 2)
 }
+
+test "skimming under a tall top changes nothing" (lines: u8) {
+  text = concat(["10^^2040\n".repeat(200), any_contest(lines % 32)])
+  expect_plain_results(text, judge(Input.of(text, 300), 2), 2)
+}

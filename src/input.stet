@@ -2,6 +2,7 @@
 //
 // A block begins at a boast that doesn't say "that", so none depends on the block before it.
 import io
+import ./lines { might_say_that }
 
 // A long file is read as it's needed. Anything else, such as a pipe, has to be read in first.
 type Source = file(io.File) | memory(List<u8>)
@@ -70,8 +71,6 @@ fn Input.first_fresh_start(self, from: Size, until: Size) -> Size? {
 fn is_fresh_start(line: [u8]) -> Bool {
   line.trim().first() is some(first) and first != '#' and not might_say_that(line)
 }
-
-pub fn might_say_that(text: [u8]) -> Bool { text.lower_ascii().contains("that") }
 
 // Replaces what's in the list.
 fn Input.read(self, start: Size, end: Size, edit text: List<u8>) {

@@ -94,6 +94,15 @@ inline fn Lines.trimmed(self, start: Size, end: Size) -> Span {
   Span { start: from, end: to }
 }
 
+// Whether it has those four letters in a row, in either case.
+pub fn might_say_that(text: [u8]) -> Bool {
+  for at in 0..text.size - 3 {
+    if (text.load_le32(at) | 0x2020_2020) == "that".bytes.load_le32(0) { return true }
+  }
+
+  false
+}
+
 pub fn Span.size(self) -> Size { @end - @start }
 
 pub fn text_of(text: [u8], span: Span) -> Text { text[span.start..span.end].utf8_lossy() }
