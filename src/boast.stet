@@ -59,10 +59,14 @@ pub fn evaluate(text: Str, that: Amount?) -> Worth fails Refusal {
 pub type Ruling = accepted(Amount) | refused(Refusal)
 
 // A boast's steps are those from `first_step` up to `end_step`. If it says "that", the ones before
-// `that_step` are carried out first.
-data Boast { first_step: Size, end_step: Size, that_step: Size?, answer: Answer }
-
-type Answer = worth(Operand) | refused(Refusal)
+// `that_step` are carried out first. It has an answer unless it was refused as it was read.
+data Boast {
+  first_step: Size,
+  end_step: Size,
+  that_step: Size?,
+  answer: Operand?,
+  refusal: Refusal? = none,
+}
 
 // An operation that's waiting for its second operand. Those inside more parentheses bind tighter.
 data Pending { left: Operand, operator: Operator, tightness: Int }
@@ -93,9 +97,8 @@ pub fn Batch.restart(edit self, that: Amount?) {
 pub fn Batch.read(edit self, take tokens: Tokens) {
   first_step = @sheet.step_count()
   @that_step = none
-  answer = Answer.worth(@parse(edit tokens)) catch e {
-    @pending.clear()
-    Answer.refused(match e {
+  answer = @parse(edit tokens) catch e {
+    @refuse(first_step, match e {
       Refusal(refusal) => refusal
       word.TooTall(_) => Refusal.too_tall
       tower.Unsettled(_) => Refusal.unsettled
@@ -103,10 +106,19 @@ pub fn Batch.read(edit self, take tokens: Tokens) {
       Unreadable(:infinity) => Refusal.infinity
       Unreadable(:unknown(spelling)) => Refusal.unknown(spelling)
     })
+
+    return
   }
 
-  @that = if answer is :worth(operand) { operand } else { none }
+  @that = answer
   @boasts.push(Boast { first_step, end_step: @sheet.step_count(), that_step: @that_step, answer })
+}
+
+fn Batch.refuse(edit self, first_step: Size, take refusal: Refusal) {
+  @pending.clear()
+  @that = none
+  end_step = @sheet.step_count()
+  @boasts.push(Boast { first_step, end_step, that_step: @that_step, answer: none, refusal })
 }
 
 // Works out the boasts. Each is refused for the first thing that goes wrong in it, so a step that
@@ -118,30 +130,28 @@ pub fn Batch.judge(edit self) {
     var first_fault = boast.end_step
     if failures.get(next) is some(failure) and failure.step < boast.end_step {
       first_fault = failure.step
-      boast.answer = :refused(if failure.is_too_tall { :too_tall } else { :unsettled })
+      boast.refusal = if failure.is_too_tall { Refusal.too_tall } else { Refusal.unsettled }
       next += failures[next..].partition_point(later => later.step < boast.end_step)
     }
 
     if is_last_refused and boast.that_step is some(step) and step <= first_fault {
-      boast.answer = :refused(:nothing_before)
+      boast.refusal = Refusal.nothing_before
     }
 
-    is_last_refused = boast.answer is :refused(_)
+    is_last_refused = boast.refusal is not none
   }
 }
 
 // The rest are for a batch that has been judged.
 
 pub inline fn Batch.ruling(self, boast: Int) -> Ruling {
-  match @boasts[boast].answer {
-    :worth(operand) => :accepted(@sheet.amount(operand))
-    :refused(refusal) => :refused(refusal)
-  }
+  if @boasts[boast].refusal is some(refusal) { return :refused(refusal) }
+  :accepted(@sheet.amount(@boasts[boast].answer else panic("a boast is refused or has an answer")))
 }
 
 // What "that" means in a boast that follows the batch.
 pub fn Batch.last_amount(self) -> Amount? {
-  if @boasts.last()?.answer is some(:refused(_)) { return none }
+  if @boasts.last() is some(last) and last.refusal is not none { return none }
   @sheet.amount(try @that)
 }
 
@@ -183,7 +193,9 @@ inline fn Batch.follow(
     token = tokens.look_up(edit @lexicon)
     match token {
       :operator(operator) => return operator
-      :scale(scale) if takes_scale => latest = @apply(latest, :times, @sheet.put(scale))
+      :number(scale) if scale.is_scale and takes_scale => {
+        latest = @apply(latest, :times, @sheet.put(scale.amount))
+      }
       :suffix(suffix) => {
         latest = @finish(latest, nesting + suffix.operator.precedence)
         latest = @apply(latest, suffix.operator, @sheet.put(whole(suffix.operand)))
@@ -210,10 +222,11 @@ inline fn Batch.operand(edit self, edit tokens: Tokens, edit nesting: Int) -> Op
   loop {
     tokens.skip_spaces()
     nesting += parenthesis * tokens.skip_run('(')
-    match tokens.look_up(edit @lexicon) {
+    token = tokens.look_up(edit @lexicon)
+    if token is :number(number) { return @sheet.put(number.amount) }
+    match token {
       :open => nesting += parenthesis
       :article => {}
-      :number(amount) | :scale(amount) => return @sheet.put(amount)
       :that => {
         @that_step = @that_step else @sheet.step_count()
         return @that else fail Refusal.nothing_before

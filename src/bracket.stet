@@ -54,10 +54,13 @@ pub fn Bracket.joined(self, other: Bracket) -> Bracket {
 }
 
 // The one word that stands for the number where only one can be shown.
-pub fn Bracket.middle(self) -> Word {
+pub inline fn Bracket.middle(self) -> Word {
   claim @holds(result)
 
-  Word.at(Int((i128(@low.altitude()) + i128(@high.altitude())) / 2))
+  // This is half their sum, rounded toward zero, but can't overflow.
+  (low, high) = (@low.altitude(), @high.altitude())
+  (halves, odd_ones) = ((low >> 1) + (high >> 1), (low & 1) + (high & 1))
+  Word.at(halves + ((odd_ones + Int(halves < 0)) >> 1))
 }
 
 // Whether this number is sure to be the bigger one.

@@ -39,3 +39,10 @@ test "a doubling shows on a googol but not on a googolplex" {
   expect googolplex.times(around(2.0)).is_too_close_to(googolplex)
   expect googolplex.times(googolplex).beats(googolplex)
 }
+
+test "the middle is half the sum of the ends" (a: word.Altitude, b: word.Altitude) {
+  for (x, y) in [(a, b), (a % 4, b % 4)] {
+    middle = exactly(Word.at(x)).joined(exactly(Word.at(y))).middle()
+    expect middle.altitude() == Int((i128(x) + i128(y)) / 2)
+  }
+}

@@ -31,11 +31,12 @@ pub fn Calculator.clear(edit self) { @words.clear() }
 
 pub inline fn Calculator.put(edit self, value: Bracket) -> Slot {
   slot = @words.size
-  @words.extend([value.low, value.high])
+  @words.push(value.low)
+  @words.push(value.high)
   slot
 }
 
-pub fn Calculator.new_slot(edit self) -> Slot { @put(bracket.exactly(one)) }
+pub inline fn Calculator.new_slot(edit self) -> Slot { @put(bracket.exactly(one)) }
 
 pub fn Calculator.set(edit self, slot: Slot, value: Bracket) {
   (@words[slot], @words[slot + 1]) = (value.low, value.high)

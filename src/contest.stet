@@ -62,8 +62,14 @@ pub inline fn Contest.contestant(self, seat: Seat) -> Contestant {
   @page(seat).contestant(u16.wrap(seat))
 }
 
-pub inline fn Contest.prefetch(self, seat: Seat, offset: Int = 0) {
-  @page(seat).bytes.prefetch(Int(u16.wrap(seat)) + offset)
+pub inline fn Contest.prefetch_value(self, seat: Seat) {
+  @page(seat).bytes.prefetch(u16.wrap(seat))
+}
+
+// Most records are within three cache lines.
+pub inline fn Contest.prefetch_record(self, seat: Seat) {
+  (bytes, start) = (@page(seat).bytes[..], Int(u16.wrap(seat)))
+  for line in 0..3 { bytes.prefetch(start + 64 * line) }
 }
 
 // Visits `count` contestants in the order that they spoke, after skipping `skipped`. `f` gets a
@@ -75,6 +81,7 @@ pub inline fn Contest.each_value(self, skipped: Size, count: Size, f: fn(Int, Se
     for start in page.starts[skipped + visited - @counts_before[number]..].first_items(
       count - visited
     ) {
+      page.bytes.prefetch(Int(start) + 2048)
       f(visited, (number << 16) + start, page.value(start))
       visited += 1
     }

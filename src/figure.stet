@@ -190,7 +190,7 @@ inline fn write_decimal(mantissa: Int, digits: Int, rounded_exponent: Int, edit 
   )
 
   if not (-4 <= exponent < digits) {
-    text.push(spelled.bytes[0])
+    spelled.write(0, 1, edit text)
     spelled.write_fraction(1, edit text)
     text.push('e')
     text.extend_number(exponent, 10)
@@ -209,16 +209,14 @@ inline fn write_decimal(mantissa: Int, digits: Int, rounded_exponent: Int, edit 
   }
 }
 
-// Ten digits, with room to copy 16 bytes from any of them. After the first `significant`, they're
-// all zeros.
-data Digits { bytes: [u8; 32], significant: Int }
+// Ten digits in ASCII, with the first lowest. After the first `significant`, they're all zeros.
+data Digits { bytes: i128, significant: Int }
 
 inline fn Digits.of(number: Int) -> Digits {
-  (first_two, last_eight) = (number / 100_000_000, eight_digits(u64(number % 100_000_000)))
-  var bytes = [u8(0); 32]
-  (bytes[0], bytes[1]) = ('0' + u8(first_two / 10), '0' + u8(first_two % 10))
-  bytes.store_le64(2, last_eight | 0x3030_3030_3030_3030)
-  zeros = last_eight.leading_zeros() / 8 + Int((last_eight == 0) & (first_two % 10 == 0))
+  (first_two, last_eight) = (u64(number) / 100_000_000, eight_digits(u64(number) % 100_000_000))
+  (first, second) = (first_two / 10, first_two % 10)
+  zeros = last_eight.leading_zeros() / 8 + Int((last_eight == 0) & (second == 0))
+  bytes = i128(first | (second << 8) | 0x3030) | (i128(last_eight | 0x3030_3030_3030_3030) << 16)
   Digits { bytes, significant: most_digits - zeros }
 }
 
@@ -234,7 +232,9 @@ pub inline fn eight_digits(number: u64) -> u64 {
 
 inline fn Digits.write(self, from: Int, to: Int, edit text: List<u8>) {
   end = text.size + to - from
-  text.extend(@bytes[from..from + 16])
+  rest = @bytes >> (8 * from)
+  text.extend(u64.wrap(rest).le_bytes())
+  text.extend(u16.wrap(rest >> 64).le_bytes())
   text.truncate(end)
 }
 
@@ -242,6 +242,6 @@ inline fn Digits.write(self, from: Int, to: Int, edit text: List<u8>) {
 inline fn Digits.write_fraction(self, from: Int, edit text: List<u8>) {
   end = text.size + if @significant > from { 1 + @significant - from } else { 0 }
   text.push('.')
-  text.extend(@bytes[from..from + 16])
+  @write(from, most_digits, edit text)
   text.truncate(end)
 }

@@ -12,6 +12,8 @@ fn Counter.take_number(edit self) -> Size { replace(edit @next, @next + 1) }
 
 locked port Blocks = Counter { take_number }
 
+const huge_input = 16 << 20
+
 pub data Results { contest: Contest, ranking: Ranking }
 
 // If there's a `top`, only that many places are sure to be right.
@@ -32,6 +34,9 @@ pub fn judge(input: Input, top: Size?) -> Results {
 }
 
 fn hear(input: Input, top: Size?) -> Contest {
+  // Everyone's record is read again in the order of the ranking, which is all over memory.
+  if top is none and input.size > huge_input { cores.use_huge_pages() }
+
   listeners = List.filled(min(cores.count(), input.block_count()), 0)
   shares = with Blocks = Counter {} { cores.map(listeners, _ => hear_some(input, top)) }
 

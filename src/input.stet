@@ -10,7 +10,7 @@ type Source = file(io.File) | memory(List<u8>)
 pub type Input { source: Source, pub readonly size: Size, block_size: Size where it > 0 }
 
 // A block's text, and all that's made from it, should fit in a core's own cache.
-const usual_block_size = 1 << 16
+const usual_block_size = 1 << 15
 
 // Opens standard input if there's no path.
 pub fn Input.open(path: Path?, block_size: Size = usual_block_size) -> Input {

@@ -108,13 +108,13 @@ pub fn Span.size(self) -> Size { @end - @start }
 pub fn text_of(text: [u8], span: Span) -> Text { text[span.start..span.end].utf8_lossy() }
 
 // Adds part of a text that has a margin. Copying too much and dropping the rest saves finding out
-// how to copy just enough.
-pub inline fn add_span(edit out: List<u8>, text: [u8], span: Span) {
+// how to copy just enough. `stride` is how much to copy at a time, up to the margin.
+pub inline fn add_span(edit out: List<u8>, text: [u8], span: Span, stride: Size = 32) {
   end = out.size + span.size()
   var at = span.start
   loop {
-    out.extend(text[at..at + margin])
-    at += margin
+    out.extend(text[at..at + stride])
+    at += stride
     if at >= span.end { break }
   }
 

@@ -6,7 +6,12 @@ import ./word { one }
 // Applying `operator` with `operand` gave `outcome`, which can't be told from what it started with.
 pub data LostStep { operator: Operator, operand: Bracket, outcome: Bracket }
 
-pub fn lost_step(left: Bracket, operator: Operator, right: Bracket, outcome: Bracket) -> LostStep? {
+pub inline fn lost_step(
+  left: Bracket,
+  operator: Operator,
+  right: Bracket,
+  outcome: Bracket,
+) -> LostStep? {
   // A step that shows is never called lost.
   claim if result is not none { overlap(outcome, left) or overlap(outcome, right) }
 

@@ -35,7 +35,7 @@ pub inline fn Page.add(
   put_number(edit out, u64(said.name.size()))
   put_number(edit out, u64(said.boast.size()))
   add_span(edit out, text, said.name)
-  add_span(edit out, text, said.boast)
+  add_span(edit out, text, said.boast, margin)
   each_lost(step => {
     out.push(u8(Int(step.operator)))
     put_bracket(edit out, step.operand)

@@ -32,7 +32,9 @@ fn read(text: Str, that: Amount?) -> Worth {
   loop {
     token = reader.tokens.next()
     match token {
-      :scale(scale) if takes_scale => latest = reader.apply(latest, :times, scale)
+      :number(scale) if scale.is_scale and takes_scale => {
+        latest = reader.apply(latest, :times, scale.amount)
+      }
       :operator(operator) => {
         // Powers and towers group from the right, so one never finishes another.
         if operator is :plus | :times { latest = reader.finish(latest, operator.precedence) }
@@ -65,7 +67,7 @@ fn Reader.operand(edit self, that: Amount?) -> Amount {
     match @tokens.next() {
       :open => @pending.push(:parenthesis)
       :article => {}
-      :number(amount) | :scale(amount) => return amount
+      :number(number) => return number.amount
       :that => return that else fail Refusal.nothing_before
       :end => fail Refusal.unfinished
       else => fail Refusal.misplaced(@tokens.spelling())

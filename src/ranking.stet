@@ -90,7 +90,10 @@ fn break_ties(contest: Contest, edit entries: [u64], seat_bits: SeatBits, sorted
     var end = start
     tie = entries[start] >> seat_bits
     while end < entries.size and (entries[end] >> seat_bits) == tie {
-      if entries.get(end + lookahead) is some(later) { contest.prefetch(seat_in(later, seat_bits)) }
+      if entries.get(end + lookahead) is some(later) {
+        contest.prefetch_value(seat_in(later, seat_bits))
+      }
+
       seat = seat_in(entries[end], seat_bits)
       entries[end] = entry(contest.value(seat), seat, seat_bits, now_sorted)
       end += 1

@@ -13,7 +13,7 @@ pub data Stretch { first: Size, end: Size }
 pub type Piece = text(Text) | ranked(Stretch) | refused(Stretch)
 
 // A longer stretch repeats fewer figures, but has to fit in a core's own cache.
-const usual_stretch = 1024
+const usual_stretch = 512
 
 pub type Report {
   contest: Contest,

@@ -19,9 +19,11 @@ pub table Suffix | operator: Operator | operand: Bracket {
   cubed          | :power             | around(3.0)
 }
 
+// A scale is a name such as "million", which multiplies a number that it follows.
+pub data Number { amount: Amount, is_scale: Bool = false }
+
 pub type Token =
-  | number(Amount)
-  | scale(Amount)  // A name such as "million", which multiplies a number that it follows.
+  | number(Number)
   | operator(Operator)
   | suffix(Suffix)
   | article
@@ -138,7 +140,7 @@ fn Tokens.learn(edit self, key: Key, size: Int, edit lexicon: Lexicon) -> Token 
 }
 
 pub inline fn Tokens.skip_spaces(edit self) {
-  while @at < @end and spaces.has(@text[@at]) { @at += 1 }
+  while @at < @end and @text[@at] is ' ' | '\t' { @at += 1 }
 }
 
 pub fn Tokens.next(edit self) -> Token {
@@ -146,7 +148,10 @@ pub fn Tokens.next(edit self) -> Token {
   @start = @at
   boast = @text[..@end]
   first = boast.get(@at) else return :end
-  if first.is_digit() { return :number(numeral.read(boast, edit @at)) }
+  if first.is_digit() {
+    return :number(Number { amount: numeral.read(boast, edit @at) })
+  }
+
   if letters.has(first) { return @word() }
   if boast[@at..].starts_with("^^") {
     @at += 2
@@ -168,8 +173,14 @@ pub fn Tokens.next(edit self) -> Token {
 fn Tokens.word(edit self) -> Token {
   @at = @text[..@end].skip(@at, letters)
   name = @spelling().lower_ascii()
-  if Scale.from_name(name) is some(scale) { return :scale(whole(scale.value)) }
-  if Count.from_name(name) is some(count) { return :number(whole(counts[Int(count)])) }
+  if Scale.from_name(name) is some(scale) {
+    return :number(Number { amount: whole(scale.value), is_scale: true })
+  }
+
+  if Count.from_name(name) is some(count) {
+    return :number(Number { amount: whole(counts[Int(count)]) })
+  }
+
   if Suffix.from_name(name) is some(suffix) { return :suffix(suffix) }
   match name {
     "a" => :article

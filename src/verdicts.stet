@@ -1,6 +1,6 @@
 // Writes a stretch of the ranking, with what the referee has to say about each contestant.
 import ./contest { Contest, Seat }
-import ./lines { add_span }
+import ./lines { add_span, margin }
 import ./page { Contestant }
 import ./phrasebook { Phrasebook }
 import ./ranking { Places, Ranking }
@@ -28,13 +28,14 @@ pub fn verdicts(contest: Contest, ranking: Ranking, first: Size, end: Size) -> L
   var out = List<u8>(), remarks_said: Size = 0
   out.reserve(256 * (end - first) + 128 * remarks.size)
   for i in 0..end - first {
+    if paragraphs.get(i + 4) is some(later) { contest.prefetch_record(later.seat) }
     paragraph = paragraphs[i]
     out.push('\n')
     say_places(paragraph.places, edit out)
     out.extend(". ")
     say_name(contest, paragraph.seat, paragraph.contestant, edit out)
     out.extend(": ")
-    add_span(edit out, contest.page(paragraph.seat).bytes, paragraph.contestant.said.boast)
+    add_span(edit out, contest.page(paragraph.seat).bytes, paragraph.contestant.said.boast, margin)
     out.extend("\n   That's ")
     paragraph.measurement.say(book, edit out)
     out.push('.')
@@ -74,7 +75,7 @@ fn prepare(
   var places = Places { best: first + 1, worst: first + 1 }
   for position in first..min(end + 1, ranking.size()) {
     if position + lookahead < ranking.size() {
-      for offset in [0, 64, 128] { contest.prefetch(ranking.seat(position + lookahead), offset) }
+      contest.prefetch_record(ranking.seat(position + lookahead))
     }
 
     seat = ranking.seat(position)

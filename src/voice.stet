@@ -33,7 +33,7 @@ pub inline fn Measurement.say(self, book: Phrasebook, edit out: List<u8>) {
   // The residue is cut short and not rounded, so that it never shows as 1.
   millionths = u64(middle.residue()).mul_high(1_000_000 << (64 - word.residue_bits))
   out.extend(", residue ")
-  out.put_le64(eight_digits(millionths) ^ "0.000000".bytes.load_le64(0))
+  out.extend((eight_digits(millionths) ^ "0.000000".bytes.load_le64(0)).le_bytes())
 }
 
 inline fn say_level(level: Level, edit out: List<u8>) {

@@ -1,5 +1,6 @@
 // Holds the steps of many boasts, and works them out in waves. A step's wave comes after those of
 // its operands, so all the steps in one wave can be worked out side by side.
+import masks
 import ./bracket { Bracket }
 import ./calculator { Calculator, Slot }
 import ./lost { LostStep, lost_step }
@@ -111,10 +112,28 @@ pub fn Worksheet.amount(self, operand: Operand) -> Amount {
 
 // Passes on the steps from `first` up to `end` that were too small to show.
 pub inline fn Worksheet.each_lost(self, first: Size, end: Size, f: fn(LostStep)) {
-  for step in @steps[first..end] {
-    (left, right) = (@calculator.bracket(step.left), @calculator.bracket(step.right))
-    if lost_step(left, step.operator, right, @calculator.bracket(step.outcome)) is some(lost) {
-      f(lost)
+  for from in first..end by 64 {
+    // A lost step's outcome overlaps an operand. Which ones do is hard to predict, so they're
+    // picked out without a branch.
+    steps = @steps[from..min(from + 64, end)]
+    var suspects: u64 = 0
+    for i, step in steps {
+      suspects |= u64(@overlap(step.outcome, step.left) | @overlap(step.outcome, step.right)) << i
+    }
+
+    while suspects != 0 {
+      step = steps[masks.first_set_bit(suspects)]
+      (left, right) = (@calculator.bracket(step.left), @calculator.bracket(step.right))
+      if lost_step(left, step.operator, right, @calculator.bracket(step.outcome)) is some(lost) {
+        f(lost)
+      }
+
+      suspects = masks.clear_first_set_bit(suspects)
     }
   }
+}
+
+inline fn Worksheet.overlap(self, a: Slot, b: Slot) -> Bool {
+  (@calculator.word(a) <= @calculator.word(b + 1))
+    & (@calculator.word(b) <= @calculator.word(a + 1))
 }
