@@ -14,7 +14,11 @@ pub data Span { start: Size, end: Size }
 pub data Said { name: Span, boast: Span }
 
 // Every line of `text` ends with a line feed and is safe to print.
-pub type Lines { pub readonly text: List<u8> = [], pub readonly all: List<Line> = [] }
+pub type Lines {
+  pub readonly text: List<u8> = [],
+  pub readonly all: List<Line> = [],
+  marks: List<Int> = [],
+}
 
 pub fn Lines.new() -> Lines { Lines {} }
 
@@ -25,38 +29,58 @@ pub fn Lines.load<E>(edit self, fill: fn(edit List<u8>) fails E) {
   if @text.last() is some(last) and last != '\n' { @text.push('\n') }
   size = @text.size
   @text.grow_by(margin, ' ')
-  if not find_lines(@text, edit @all) {
+  if not find_lines(@text, edit @marks, edit @all) {
     @text = made_safe(@text[..size])
     @text.grow_by(margin, ' ')
-    _ = find_lines(@text, edit @all)
+    _ = find_lines(@text, edit @marks, edit @all)
   }
 }
 
 inline fn is_plain(byte: u8) -> Bool { (' ' <= byte) & (byte <= '~') }
 
 // Returns whether the text has nothing but line feeds and printable ASCII.
-simd fn find_lines(text: [u8], edit lines: List<Line>) -> Bool {
+simd fn find_lines(text: [u8], edit marks: List<Int>, edit lines: List<Line>) -> Bool {
   lines.clear()
+  marks.grow_to(marked_stretch + 64, 0)
   var start: Size = 0, colon = -1, odd_bytes: u64 = 0
-  for at in 0..text.size - 63 by 64 {
-    window = text[at..at + 64]
-    feeds = masks.bitmask_x64(k => window[k] == '\n')
-    odd_bytes |= ~(feeds | masks.bitmask_x64(k => is_plain(window[k])))
-    var marks = feeds | masks.bitmask_x64(k => window[k] == ':')
-    while marks != 0 {
-      mark = at + masks.first_set_bit(marks)
+  for from in 0..text.size by marked_stretch {
+    var count = 0
+    for at in from..min(from + marked_stretch, text.size - 63) by 64 {
+      window = text[at..at + 64]
+      feeds = masks.bitmask_x64(k => window[k] == '\n')
+      odd_bytes |= ~(feeds | masks.bitmask_x64(k => is_plain(window[k])))
+      count += list_bits(feeds | masks.bitmask_x64(k => window[k] == ':'), at, edit marks[count..])
+    }
+
+    for mark in marks[..count] {
       if text[mark] == ':' {
         colon = mark
       } else {
         lines.push(Line { start, colon, end: mark })
         start = mark + 1
       }
-
-      marks = masks.clear_first_set_bit(marks)
     }
   }
 
   odd_bytes == 0
+}
+
+// The colons and line feeds in this many bytes are listed together.
+const marked_stretch = 2048
+
+// Lists the positions of a mask's bits, and returns how many there are. Writing a few too many
+// saves a branch that's hard to predict.
+inline fn list_bits(mask: u64, offset: Int, edit positions: [Int]) -> Int {
+  var left = mask, at = 0
+  loop {
+    for edit position in positions[at..at + 4] {
+      position = offset + masks.first_set_bit(left)
+      left = masks.clear_first_set_bit(left)
+    }
+
+    if left == 0 { return mask.count_ones() }
+    at += 4
+  }
 }
 
 fn made_safe(text: [u8]) -> List<u8> {

@@ -4,7 +4,7 @@
 // A chain is a boast with the comebacks that follow it. It's left out only as a whole, since each
 // of its boasts needs the one before.
 import ./lines { Lines, might_say_that }
-import ./skim { Skim, level_limit }
+import ./skim { Skim, extra_levels, level_limit }
 import ./word { Level }
 
 // Under this cutoff, too few lines could be left out to pay for skimming.
@@ -25,6 +25,7 @@ pub fn Shortlist.make(edit self, lines: Lines, cutoff: Level) -> Size {
 
   @skim.read(lines.text)
   var left_out: Size = 0, first: Size = 0, boasts: Size = 0, is_all_sure = false
+  var room = 0
   for index, line in lines.all {
     // A comment begins with a space or a "#", and they're both below any name or number.
     glance = if lines.text[line.start] > '#' { @skim.glance(line) } else { :unsure }
@@ -32,15 +33,21 @@ pub fn Shortlist.make(edit self, lines: Lines, cutoff: Level) -> Size {
       said = lines.said(line) else continue
       not might_say_that(lines.text[said.boast.start..said.boast.end])
     } else {
-      glance is :fresh
+      glance is not :comeback
     }
 
     if is_fresh {
       left_out += @end_chain(first, index, boasts, is_all_sure)
       (first, boasts, is_all_sure) = (index, 0, true)
+      room = cutoff
+        - if glance is :tall {
+          extra_levels(lines.text[max(line.start, line.colon)..line.end])
+        } else {
+          0
+        }
     }
 
-    is_low = level_limit(line.end - lines.all[first].start) <= cutoff
+    is_low = level_limit(line.end - lines.all[first].start) <= room
     is_all_sure = is_all_sure & (glance is not :unsure) & is_low
     boasts += 1
   }

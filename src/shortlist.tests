@@ -1,14 +1,13 @@
 fn shortlisted(boasts: [Str], cutoff: Level) -> (List<Size>, Size) {
   var lines = Lines(), shortlist = Shortlist()
-
-  // The blank lines keep the boasts in the skim's first part.
-  lines.load((edit text) => text.extend(boasts.join("\n") + "\n".repeat(2000)))
+  lines.load((edit text) => text.extend(boasts.join("\n")))
   left_out = shortlist.make(lines, cutoff)
-  (shortlist.indexes.filter(index => index < boasts.size), left_out)
+  (shortlist.indexes, left_out)
 }
 
 test "a chain is left out only as a whole" {
   expect shortlisted(["7", "that + 1", "10^^999", "that + 1", "8"], 500) == ([2, 3], 3)
+  expect shortlisted(["10^^400", "that + 1", "10^^300 * 2^^300"], 500) == ([2], 2)
   expect shortlisted(["7", "# a pause: 9", "", "10^^that", "8"], 500) == ([0, 1, 2, 3], 1)
   expect shortlisted(["that + 1", "7", " # a note: 9"], 500) == ([0], 1)
 }

@@ -2,16 +2,34 @@
 //
 // A state machine reads a byte at a time. It knows only the commonest part of the grammar, in which
 // nothing can go wrong but for growing too tall, and it's unsure of everything else.
+import arrays
 import ./lines { Line }
 import ./tokens { Count, Scale, Suffix }
+import ./word { max_level }
 
-// A comeback says "that", so it's accepted only if the boast before it was.
-pub type Glance = fresh | comeback | unsure
+// A comeback says "that", so it's accepted only if the boast before it was. A tall boast is a fresh
+// one with a tower whose height has more than one digit.
+pub type Glance = fresh | tall | comeback | unsure
 
 // A run of sure boasts that takes this many bytes is below this level, as are all their steps and
-// those steps' reciprocals. No written number is past level 7. A power adds a level and a few
-// ticks in at least two bytes, and a tower, which has at most nine storeys, adds eight in three.
+// those steps' reciprocals, once the `extra_levels` of a tall one are added. No written number is
+// past level 7. A power adds a level and a few ticks in at least two bytes, and a tower of up to
+// nine storeys adds eight in three.
 pub fn level_limit(bytes: Size) -> Int { 8 + 3 * bytes }
+
+// Each storey adds at most a level and a few ticks. A height that's past the last level is counted
+// as just that, since the boast then has to be worked out anyway.
+pub fn extra_levels(boast: [u8]) -> Int {
+  var levels = 0, rest = boast
+  while rest.find_bytes("^^") is some(at) {
+    rest = rest[at + 2..]
+    levels += rest.span(digits).parse_digits_max(10, max_level) else max_level
+  }
+
+  levels
+}
+
+const digits = ascii_set("0123456789")
 
 const deepest = 4
 
@@ -21,6 +39,7 @@ type Place =
   | operand
   | article
   | caret
+  | before_height
   | height
   | after_height
   | after_operand
@@ -35,7 +54,7 @@ type Place =
   | operand_word(Text)
   | operator_word(Text)
 
-data State { place: Place, depth: Int = 0, says_that: Bool = false }
+data State { place: Place, depth: Int = 0, kind: Glance = :fresh }
 
 const numbers: List<Text> =
   Scale.all.map(scale => "{scale.name}") + Count.all.map(count => "{count.name}")
@@ -44,6 +63,11 @@ const suffixes: List<Text> = Suffix.all.map(suffix => "{suffix.name}")
 const operators: List<Text> = ["plus", "times", "to the"]
 
 fn State.at(self, take place: Place) -> State { State { ..self, place } }
+
+// A boast that's both tall and a comeback is too rare to have states of its own.
+fn State.marked(self, kind: Glance) -> State? {
+  if @kind is :fresh or @kind == kind { State { ..self, kind } } else { none }
+}
 
 // Returns none if the machine is unsure from here on. A letter has to be in lower case.
 fn State.after(self, byte: u8) -> State? {
@@ -59,8 +83,9 @@ fn State.after(self, byte: u8) -> State? {
       else => none
     }
     :article => if byte == ' ' { @at(:operand) } else { none }
-    :caret => if byte == '^' { @at(:height) } else { @at(:operand).after(byte) }
-    :height => if byte is '1'..='9' { @at(:after_height) } else { none }
+    :caret => if byte == '^' { @at(:before_height) } else { @at(:operand).after(byte) }
+    :before_height => if byte is '1'..='9' { @at(:height) } else { none }
+    :height => if is_digit { @marked(:tall) } else { @at(:after_height).after(byte) }
     :after_height => match byte {
       ' ' => self
       ')' | '+' | '*' => @at(:after_operand).after(byte)
@@ -87,7 +112,7 @@ fn State.after(self, byte: u8) -> State? {
     :operand_word(word) => {
       if longer(word, byte, numbers + ["that"]) is some(more) { return @at(:operand_word(more)) }
       if byte.is_letter() or not (word == "that" or numbers.has(word)) { return none }
-      State { ..self, place: :after_operand, says_that: @says_that or word == "that" }.after(byte)
+      (if word == "that" { try @marked(:comeback) } else { self }).at(:after_operand).after(byte)
     }
     :operator_word(word) => {
       if longer(word, byte, operators + suffixes) is some(more) { return @at(:operator_word(more)) }
@@ -108,86 +133,119 @@ fn longer(word: Str, byte: u8, words: [Text]) -> Text? {
 fn State.glance(self) -> Glance {
   end = @after(' ') else return :unsure
   if end.place is not :after_operand | :after_height or end.depth > 0 { return :unsure }
-  if end.says_that { :comeback } else { :fresh }
+  end.kind
 }
 
 // The bytes that the machine tells apart. The first stands for all the others, and the second for
 // the two that start it afresh, since a boast comes after the last colon in its line.
-const symbols = "?\n ()+*^.-01abcdefghijklmnopqrstuvwxyz"
+const symbols = "?: ()+*^.-01abcdefghijklmnopqrstuvwxyz??"
 
-fn symbol_for(byte: u8) -> Int {
-  like = match byte {
-    ':' => '\n'
-    '1'..='9' => '1'
-    else => byte.lower_ascii()
-  }
+type Symbol = u8 where it < 40
 
-  symbols.bytes.find(like) else 0
+// Has the symbols of the 32 bytes from the space up, and then of the 32 that include the capitals.
+const symbol_table: [Symbol; 64] = arrays.filled_by(i => {
+  byte = u8(' ' + i)
+  Symbol(symbols.bytes.find(if byte is '1'..='9' { '1' } else { byte.lower_ascii() }) else 0)
+})
+
+inline fn symbol_for(byte: u8) -> Symbol {
+  upper = if byte -% 'a' < 26 { byte -% 32 } else { byte }
+  index = (if byte == '\n' { ':' } else { upper }) -% ' '
+  symbol_table[Int(min(index, 63))]
 }
 
-// States are numbered, and 0 is unsure. `next` has a column of states for each symbol, and
-// `columns` says where each byte's column starts.
-data Machine { columns: List<u32>, next: List<u16>, glances: List<Glance> }
+// `next` has a row for each state, with the state that each symbol leads to. A state is known by
+// where its row starts, in units that one instruction can scale by. State 0 is unsure.
+data Machine { next: [Row; table_size], glances: List<Glance> }
 
-const start: u16 = 1
+// The table has room for any Row, so that looking one up needs no test.
+type Row = u16 where it < row_limit
+
+const row_limit = 12_000
+const table_size = row_limit * unit + 40
+const unit = 8
+const units_per_row = symbols.size / unit
+const start = Row(units_per_row)
 const machine = build_machine()
 
 fn build_machine() -> Machine {
-  var states = [State { place: :operand }].list(), numbering = Map<State, u16>()
-  var moves = List.filled(symbols.size, [u16(0)].list()), explored = 0
-  numbering[states[0]] = start
-  moves[1][0] = start
+  var states = [State { place: :operand }].list(), rows = Map.of_pairs([(states[0], start)])
+  var next = symbols.bytes.map(symbol => if symbol == ':' { start } else { Row(0) }), explored = 0
   while explored < states.size {
-    for column, symbol in symbols.bytes {
-      next = if symbol == '\n' { some(states[0]) } else { states[explored].after(symbol) }
-      if next is some(state) and not numbering.has(state) {
+    for symbol in symbols.bytes {
+      reached = if symbol == ':' { some(states[0]) } else { states[explored].after(symbol) }
+      if reached is some(state) and not rows.has(state) {
         states.push(state)
-        numbering[state] = u16(states.size)
+        rows[state] = Row(states.size * units_per_row)
       }
 
-      moves[column].push(if next is some(state) { numbering[state] } else { 0 })
+      next.push(if reached is some(state) { rows[state] } else { 0 })
     }
 
     explored += 1
   }
 
+  next.grow_to(table_size, 0)
   Machine {
-    columns: List.filled_by(256, byte => u32(symbol_for(u8(byte)) * (1 + states.size))),
-    next: moves.flatten(),
+    next: arrays.filled_by(i => next[i]),
     glances: [Glance.unsure].list() + states.map(state => state.glance()),
   }
 }
 
-// Each step waits for the last, so this many parts of a text are read side by side.
-const parts = 6
+inline fn step(state: Row, symbol: Symbol) -> Row { machine.next[Int(state) * unit + symbol] }
+
+inline fn glance_after(state: Row) -> Glance { machine.glances[Int(state) / units_per_row] }
+
+// Each step waits for the last, so several parts of a text are read side by side. A part begins
+// unsure, so the one before it reads on for a little, to finish the line that they share.
+const parts = 8
+const part_size = 4160
+const overlap = 96
+const round_size = parts * part_size
 
 // Has the machine's state after each byte of a text.
-pub type Skim { states: List<u16> = [] }
+pub type Skim { symbols: List<Symbol> = [], states: List<Row> = [] }
 
 pub fn Skim.new() -> Skim { Skim {} }
 
-// All parts but the first begin unsure, and so are unsure of their first line.
 pub fn Skim.read(edit self, text: [u8]) {
-  @states.grow_to(text.size, 0)
-  size = text.size / parts
-  edit states = @states[..text.size]
-  var latest = [u16(0); parts]
-  latest[0] = start
-  for at in 0..size {
-    for part in 0..parts {
-      latest[part] = step(latest[part], text[part * size + at])
-      states[part * size + at] = latest[part]
-    }
-  }
+  size = text.size.round_up(round_size) + overlap
+  @symbols.grow_to(size, 0)
+  @states.grow_to(size, 0)
+  translate(text, edit @symbols[..text.size])
 
-  states[parts * size..].fill(0)
+  // The rounds go backward, so that there too a line's end is last read from its start.
+  for round in reverse 0..size / round_size {
+    (from, to) = (round * round_size, (round + 1) * round_size + overlap)
+    read_round(@symbols[from..to], if round == 0 { start } else { 0 }, edit @states[from..to])
+  }
 }
 
-inline fn step(state: u16, byte: u8) -> u16 {
-  machine.next[Int(machine.columns[Int(byte)]) + state]
+// It may leave out the last few bytes, which are in the text's margin.
+simd fn translate(text: [u8], edit translated: [Symbol]) {
+  require translated.size == text.size
+
+  for at in 0..text.size - 63 by 64 {
+    var row: [Symbol; 64] = [0; 64]
+    for k in 0..64 { row[k] = symbol_for(text[at + k]) }
+    translated[at..at + 64].copy_from(row)
+  }
+}
+
+fn read_round(text: [Symbol], first: Row, edit states: [Row]) {
+  require text.size == round_size + overlap, states.size == text.size
+
+  var latest = [Row(0); parts]
+  latest[0] = first
+  for at in 0..part_size + overlap {
+    for part in 0..parts {
+      latest[part] = step(latest[part], text[part * part_size + at])
+      states[part * part_size + at] = latest[part]
+    }
+  }
 }
 
 // The line may still be a comment.
 pub inline fn Skim.glance(self, line: Line) -> Glance {
-  if line.end == line.start { :unsure } else { machine.glances[Int(@states[line.end - 1])] }
+  if line.end == line.start { :unsure } else { glance_after(@states[line.end - 1]) }
 }
