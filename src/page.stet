@@ -1,7 +1,9 @@
 // Packs contestants into bytes, so that each takes little room and can be read from one place.
 //
 // A record has the bracket, the line, the sizes of the name and the boast, their text, and then
-// each lost step after its operator's byte. A bracket is its low word and then its width.
+// the lost steps. A bracket is its low word and then its width. A step has a byte for its operator,
+// and then its operand and its outcome. The outcome's low word is counted from the contestant's,
+// and takes just one byte if it's that near.
 import ./bracket { Bracket }
 import ./lines { Said, Span, add_span, margin }
 import ./lost { LostStep }
@@ -36,12 +38,7 @@ pub inline fn Page.add(
   put_number(edit out, u64(said.boast.size()))
   add_span(edit out, text, said.name)
   add_span(edit out, text, said.boast, margin)
-  each_lost(step => {
-    out.push(u8(Int(step.operator)))
-    put_bracket(edit out, step.operand)
-    put_bracket(edit out, step.outcome)
-  })
-
+  each_lost(step => put_step(edit out, step, value))
   out.push(no_more_steps)
 }
 
@@ -80,23 +77,47 @@ pub inline fn Page.contestant(self, start: u16) -> Contestant {
 
 pub inline fn Page.each_lost(self, contestant: Contestant, f: fn(LostStep)) {
   var at = contestant.said.boast.end
-  while @bytes[at] != no_more_steps {
-    operator = Operator.all[Int(@bytes[at])]
-    at += 1
-    operand = read_bracket(@bytes, edit at)
-    f(LostStep { operator, operand, outcome: read_bracket(@bytes, edit at) })
-  }
+  while @bytes[at] != no_more_steps { f(read_step(@bytes, edit at, contestant.value)) }
 }
 
-// The widest brackets are too wide for an Int, so widths wrap.
+// Two words can be too far apart for an Int, so the distances between them wrap.
+
+inline fn put_step(edit out: List<u8>, step: LostStep, value: Bracket) {
+  offset = step.outcome.low.bits -% value.low.bits
+  is_near = offset == i8.wrap(offset)
+  out.push(u8(2 * Int(step.operator) + Int(is_near)))
+  put_bracket(edit out, step.operand)
+  out.put_le_i64(offset)
+  out.truncate(out.size - 7 * Int(is_near))
+  put_width(edit out, step.outcome)
+}
+
+inline fn read_step(bytes: [u8], edit at: Size, value: Bracket) -> LostStep {
+  (operator, is_near) = (Operator.all[Int(bytes[at]) / 2], bytes[at] % 2 == 1)
+  at += 1
+  operand = read_bracket(bytes, edit at)
+  eight_bytes = Int.wrap(bytes.load_le64(at))
+  offset = if is_near { Int(i8.wrap(eight_bytes)) } else { eight_bytes }
+  at += 8 - 7 * Int(is_near)
+  LostStep { operator, operand, outcome: read_width(bytes, edit at, value.low.bits +% offset) }
+}
+
 inline fn put_bracket(edit out: List<u8>, value: Bracket) {
   out.put_le_i64(value.low.bits)
-  put_number(edit out, u64.wrap(value.high.bits -% value.low.bits))
+  put_width(edit out, value)
 }
 
 inline fn read_bracket(bytes: [u8], edit at: Size) -> Bracket {
   low = Int.wrap(bytes.load_le64(at))
   at += 8
+  read_width(bytes, edit at, low)
+}
+
+inline fn put_width(edit out: List<u8>, value: Bracket) {
+  put_number(edit out, u64.wrap(value.high.bits -% value.low.bits))
+}
+
+inline fn read_width(bytes: [u8], edit at: Size, low: Int) -> Bracket {
   high = low +% Int.wrap(read_number(bytes, edit at))
   Bracket { low: Word.at(low - ticks_per_level), high: Word.at(high - ticks_per_level) }
 }

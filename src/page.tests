@@ -4,8 +4,9 @@ import ./word { max_altitude }
 
 fn any_width() -> Bracket {
   widest = Bracket { low: Word.at(-max_altitude), high: Word.at(max_altitude) }
-  narrow = Bracket { low: Word.at(0), high: Word.at(253 + Sim.below(4)) }
-  sim.one_of([any_bracket(), widest, narrow])
+  low = sim.one_of([-129, -128, 0, 127, 128])
+  narrow = Bracket { low: Word.at(low), high: Word.at(low + 253 + Sim.below(4)) }
+  sim.one_of([any_bracket(), widest, narrow, narrow])
 }
 
 test "a record reads back as it was written" (name: List<u8>, boast_size: u16, steps: u8) {
