@@ -54,6 +54,8 @@ fn rank(file: cli.File?, options: Rank) -> u8 {
 
 // All cores write pieces, and take turns to print them in order.
 fn print_report(report: Report) {
+  // Starting them takes longer than a short report does.
+  if report.is_short() { cores.at_most(1) }
   _ = cores.fold(
     report.pieces,
     :in_order,

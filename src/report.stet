@@ -67,6 +67,8 @@ fn rest(count: Int, kind: Str) -> Text {
   if count > 0 { "\n...and {count.with_commas()} more {kind}.\n" } else { "" }
 }
 
+pub fn Report.is_short(self) -> Bool { @pieces.count(piece => piece is not :text(_)) <= 2 }
+
 pub fn Report.write(self, piece: Piece) -> List<u8> {
   match piece {
     :text(text) => copy text.bytes
