@@ -13,7 +13,7 @@ pub data Places { best: Int, worst: Int }
 
 // The ends of the seated contestants' brackets, sorted so that places can be found by searching.
 pub type Field { pub readonly lows: List<Int>, pub readonly highs: List<Int> }
-  tested claim @lows.is_sorted() and @highs.is_sorted()
+  claim @lows.is_sorted() and @highs.is_sorted()
 
 // `entries` is in order, from the biggest value down. Each has a seat in its low `seat_bits` bits.
 pub type Ranking { pub readonly field: Field, entries: List<u64>, seat_bits: SeatBits }
@@ -114,8 +114,8 @@ pub inline fn Ranking.seat(self, position: Int) -> Seat { seat_in(@entries[posit
 // The range of places for one of the field's values. It's quickest to find if it's near `guess`.
 pub fn Field.places(self, value: Bracket, guess: Places) -> Places {
   // Only sure losses and sure wins narrow the range.
-  tested claim result.best == 1 + @lows.count(low => low > value.high.bits)
-  tested claim result.worst == @highs.size - @highs.count(high => high < value.low.bits)
+  claim result.best == 1 + @lows.count(low => low > value.high.bits)
+  claim result.worst == @highs.size - @highs.count(high => high < value.low.bits)
 
   losses = @lows.size - count_up_to(@lows, value.high.bits, @lows.size + 1 - guess.best)
   wins = count_up_to(@highs, value.low.bits - 1, @highs.size - guess.worst)
@@ -124,6 +124,8 @@ pub fn Field.places(self, value: Bracket, guess: Places) -> Places {
 
 // How many values nobody beats. A lone leader beats everyone else, so it's listed first.
 pub fn Field.leader_count(self) -> Size {
+  claim if @lows.last() is some(top) { result == @highs.count(high => high >= top) }
+
   strongest = @lows.last() else return 0
   @highs.size - @highs.partition_point(high => high < strongest)
 }
