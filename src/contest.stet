@@ -78,9 +78,8 @@ pub inline fn Contest.each_value(self, skipped: Size, count: Size, f: fn(Int, Se
   var number = @counts_before.partition_point(before => before <= skipped) - 1, visited = 0
   while visited < count {
     page = @pages[number]
-    for start in page.starts[skipped + visited - @counts_before[number]..].first_items(
-      count - visited
-    ) {
+    unvisited = page.starts[skipped + visited - @counts_before[number]..]
+    for start in unvisited.first_items(count - visited) {
       page.bytes.prefetch(Int(start) + 2048)
       f(visited, (number << 16) + start, page.value(start))
       visited += 1

@@ -3,8 +3,7 @@
 import ./bracket { Bracket }
 import ./word { Level, max_level }
 
-// `counts` has how many contestants have their low word on each level. It's empty if all are
-// wanted.
+// `counts` has how many contestants have their low word on each level, or is empty with no `top`.
 pub type Cutoff { pub readonly level: Level = 0, top: Size, counts: List<Size> }
 
 pub fn Cutoff.new(top: Size?) -> Cutoff {

@@ -56,14 +56,10 @@ fn rank(file: cli.File?, options: Rank) -> u8 {
 fn print_report(report: Report) {
   // Starting them takes longer than a short report does.
   if report.is_short() { cores.at_most(1) }
-  _ = cores.fold(
-    report.pieces,
-    :in_order,
-    0,
-    piece => report.write(piece),
-    (_, take text) => { io.with_stdout(add => add(text)) },
-  )
+  _ = cores.fold(report.pieces, :in_order, 0, piece => report.write(piece), print_piece)
 }
+
+fn print_piece(edit _total: Int, take text: List<u8>) { io.with_stdout(add => add(text)) }
 
 fn explain(text: Str, add: fn([u8]) fails io.Error) -> Verdicts {
   worth = boast.evaluate(text, none) catch refusal {

@@ -24,7 +24,7 @@ pub type Phrasebook {
   // What has been asked for, and the number of each request that's likely to be repeated.
   values: List<Bracket> = [],
   blurs: List<Bracket> = [],
-  contests: List<(Bracket, Bracket)> = [],
+  wins: List<(Bracket, Bracket)> = [],
   known_values: Memo<Size>,
   known_blurs: Memo<Size>,
 
@@ -56,8 +56,7 @@ pub fn Phrasebook.figure(self, number: Size) -> Span { @figures[number] }
 
 pub fn Phrasebook.value(self, number: Size) -> Bracket { @values[number] }
 
-// The first hidden change is a squaring, which is what every bracket hides from a level above the
-// sky.
+// Number 0 is a squaring, which every bracket hides from a level above the sky.
 pub inline fn Phrasebook.ask_hidden_change(edit self, value: Bracket) -> Size {
   require value.low < value.high
 
@@ -71,8 +70,8 @@ pub inline fn Phrasebook.ask_hidden_change(edit self, value: Bracket) -> Size {
 pub fn Phrasebook.hidden_change(self, number: Size) -> Span { @hidden_changes[number] }
 
 pub inline fn Phrasebook.ask_margin(edit self, winner: Bracket, loser: Bracket) -> Size {
-  @contests.push((winner, loser))
-  @contests.size - 1
+  @wins.push((winner, loser))
+  @wins.size - 1
 }
 
 // How many times bigger the winner is. It's empty if that's vague or just repeats one of the two.
@@ -88,7 +87,7 @@ pub fn Phrasebook.work_out(edit self) {
 }
 
 fn Phrasebook.work_out_margins(edit self) {
-  ratios = @contests.map(((winner, loser)) => {
+  ratios = @wins.map(((winner, loser)) => {
     slot = @calculator.new_slot()
     @calculator.times(winner, loser.reciprocal(), slot) catch _ { return none }
     some(slot)
@@ -96,7 +95,7 @@ fn Phrasebook.work_out_margins(edit self) {
 
   @calculator.finish()
   @margins = List.filled_by(ratios.size, i => {
-    (winner, loser) = @contests[i]
+    (winner, loser) = @wins[i]
     ratio = @calculator.bracket(try ratios[i])
     if ratio.is_too_close_to(winner) or ratio.is_too_close_to(loser.reciprocal()) { return none }
     some(@ask_figure(ratio))

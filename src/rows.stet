@@ -1,7 +1,5 @@
 // The float work of rounding.stet and arithmetic.stet, done for a whole row of numbers at once with
-// vector instructions. Each lane takes the same steps as those modules do, so it gets the same
-// bits.
-import arrays
+// vector instructions. Each lane takes the same steps as they do, so it gets the same bits.
 import ./arithmetic { least_gap }
 import ./rounding { Rounding }
 import ./word { ticks_per_level }
@@ -115,7 +113,8 @@ pub simd fn work_out(method: Method, a: Altitudes, b: Altitudes, ways: Ways) -> 
       ways.each_lane(k => answers[k] = max(answers[k], max(a[k], b[k])))
     }
     :difference => {
-      against = Ways { count: ways.count, slack: arrays.map(ways.slack, slack => -slack) }
+      var against = Ways { count: ways.count }
+      ways.each_lane(k => against.slack[k] = -ways.slack[k])
       lns(b, against, edit second)
       ways.each_lane(k => {
         gap = min(bound(second[k] - first[k], against.slack[k]), -least_gap)

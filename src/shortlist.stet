@@ -1,5 +1,4 @@
-// Picks out the lines that have to be worked out, when only those from a cutoff level up are
-// wanted.
+// Picks out the lines that have to be worked out, when those below a cutoff level aren't wanted.
 //
 // A chain is a boast with the comebacks that follow it. It's left out only as a whole, since each
 // of its boasts needs the one before.
@@ -24,8 +23,9 @@ pub fn Shortlist.make(edit self, lines: Lines, cutoff: Level) -> Size {
   }
 
   @skim.read(lines.text)
-  var left_out: Size = 0, first: Size = 0, boasts: Size = 0, is_all_sure = false
-  var room = 0
+
+  // The latest chain starts at `first`, and its bytes may account for `room` levels.
+  var left_out: Size = 0, first: Size = 0, boasts: Size = 0, is_all_sure = false, room = 0
   for index, line in lines.all {
     // A comment begins with a space or a "#", and they're both below any name or number.
     glance = if lines.text[line.start] > '#' { @skim.glance(line) } else { :unsure }
@@ -38,13 +38,10 @@ pub fn Shortlist.make(edit self, lines: Lines, cutoff: Level) -> Size {
 
     if is_fresh {
       left_out += @end_chain(first, index, boasts, is_all_sure)
-      (first, boasts, is_all_sure) = (index, 0, true)
-      room = cutoff
-        - if glance is :tall {
-          extra_levels(lines.text[max(line.start, line.colon)..line.end])
-        } else {
-          0
-        }
+      (first, boasts, is_all_sure, room) = (index, 0, true, cutoff)
+      if glance is :tall {
+        room -= extra_levels(lines.text[max(line.start, line.colon)..line.end])
+      }
     }
 
     is_low = level_limit(line.end - lines.all[first].start) <= room

@@ -2,7 +2,6 @@
 //
 // A state machine reads a byte at a time. It knows only the commonest part of the grammar, in which
 // nothing can go wrong but for growing too tall, and it's unsure of everything else.
-import arrays
 import ./lines { Line }
 import ./tokens { Count, Scale, Suffix }
 import ./word { max_level }
@@ -137,16 +136,25 @@ fn State.glance(self) -> Glance {
 }
 
 // The bytes that the machine tells apart. The first stands for all the others, and the second for
-// the two that start it afresh, since a boast comes after the last colon in its line.
+// the two that start it afresh, since a boast comes after the last colon in its line. The last two
+// only fill out a row of the table.
 const symbols = "?: ()+*^.-01abcdefghijklmnopqrstuvwxyz??"
 
-type Symbol = u8 where it < 40
+type Symbol = u8 where it < symbols.size
 
 // Has the symbols of the 32 bytes from the space up, and then of the 32 that include the capitals.
-const symbol_table: [Symbol; 64] = arrays.filled_by(i => {
-  byte = u8(' ' + i)
-  Symbol(symbols.bytes.find(if byte is '1'..='9' { '1' } else { byte.lower_ascii() }) else 0)
-})
+const symbol_table = build_symbol_table()
+
+fn build_symbol_table() -> [Symbol; 64] {
+  var found: [Symbol; 64] = [0; 64]
+  for i in 0..64 {
+    byte = u8(' ' + i)
+    found[i] =
+      Symbol(symbols.bytes.find(if byte is '1'..='9' { '1' } else { byte.lower_ascii() }) else 0)
+  }
+
+  found
+}
 
 inline fn symbol_for(byte: u8) -> Symbol {
   upper = if byte -% 'a' < 26 { byte -% 32 } else { byte }
@@ -162,7 +170,7 @@ data Machine { next: [Row; table_size], glances: List<Glance> }
 type Row = u16 where it < row_limit
 
 const row_limit = 12_000
-const table_size = row_limit * unit + 40
+const table_size = row_limit * unit + symbols.size
 const unit = 8
 const units_per_row = symbols.size / unit
 const start = Row(units_per_row)
@@ -185,11 +193,9 @@ fn build_machine() -> Machine {
     explored += 1
   }
 
-  next.grow_to(table_size, 0)
-  Machine {
-    next: arrays.filled_by(i => next[i]),
-    glances: [Glance.unsure].list() + states.map(state => state.glance()),
-  }
+  var padded = [Row(0); table_size]
+  padded[..next.size].copy_from(next)
+  Machine { next: padded, glances: [Glance.unsure].list() + states.map(state => state.glance()) }
 }
 
 inline fn step(state: Row, symbol: Symbol) -> Row { machine.next[Int(state) * unit + symbol] }

@@ -1,14 +1,30 @@
 #!/bin/sh
-# Judges a made-up tournament of 300,000 boasts, and a few outsized single boasts.
+# Judges a made-up tournament of 1,000,000 boasts, and a few outsized single boasts.
 set -eu
 
-"$PROGRAM" invent 300000 > boasts
+"$PROGRAM" invent 1000000 > boasts
 
 # Some of the towers are too tall, so the exit code is 1.
-code=0
-timeout 30 "$PROGRAM" rank boasts > out || code=$?
-[ "$code" = 1 ]
-[ "$(grep -cE '^([0-9]+(-[0-9]+)?\.|Refused,) ' out)" = 300000 ]
+rank() {
+  code=0
+  timeout 30 "$PROGRAM" rank "$@" || code=$?
+  [ "$code" = 1 ] || echo "exit code $code"
+}
+
+# These are the sums of what the referee printed before it was tuned.
+expect_sum() {
+  sum=$(cksum)
+  [ "$sum" = "$2" ] || { echo "$1: expected the sum $2, but got $sum"; exit 1; }
+}
+
+rank boasts | expect_sum 'every verdict' '2758972331 358518755'
+rank --tsv boasts | expect_sum 'rows' '3426997149 73249398'
+rank --top 10 boasts | expect_sum 'the top ten' '3860318360 6302'
+cat boasts | rank --top 10 | expect_sum 'the top ten from a pipe' '3860318360 6302'
+(export STET_CORES=1; rank --top 10 < boasts) | expect_sum 'the top ten on one core' '3860318360 6302'
+
+head -n 300000 boasts > fewer
+[ "$(rank fewer | grep -cE '^([0-9]+(-[0-9]+)?\.|Refused,) ')" = 300000 ]
 
 repeat() { yes "$1" | head -n "$2" | tr -d '\n'; }
 
