@@ -29,6 +29,7 @@ test "it's unsure of whatever might be refused, or is hard to bound" {
     "1.",
     "1e",
     "that^^10",
+    "googol^^90 + that",
     "2^^09",
     "2^^9^9",
     "2^^9 hundred",
@@ -67,6 +68,9 @@ test "so is every sure boast that a walk through the machine finds" (_run: u8) {
     choices = "()+*^.-09 abcdefghijklmnopqrstuvwxyz".bytes.filter(
       byte => step(state, symbol_for(byte)) != 0
     )
+
+    // Once a tall boast has said "that", every byte makes the machine unsure.
+    if choices.is_empty() { return }
     byte = choices[Sim.below(choices.size)]
     text.push_char(Char(byte))
     state = step(state, symbol_for(byte))
