@@ -12,6 +12,7 @@
 5. A tower that's too tall for the word is refused. It never wraps around or gets cut down to fit.
 6. Every boast is either ranked or refused with a reason, and one bad boast doesn't spoil the contest.
 7. When an added one or a doubling is too small to show, the referee says so, and it never says so of one that shows.
+8. The output doesn't depend on the number of cores or on the processor, and `--top` changes nothing about the contestants that it lists.
 
 ## Other rules
 - Boasts that are truly equal, such as `2 + 2` and `4`, are too close to call. Only the number 1 is held exactly, so only it can be in a dead heat.
