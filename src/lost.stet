@@ -12,15 +12,28 @@ pub inline fn lost_step(
   right: Bracket,
   outcome: Bracket,
 ) -> LostStep? {
-  // A step that shows is never called lost.
-  claim if result is not none { overlap(outcome, left) or overlap(outcome, right) }
+  // A step that shows is never called lost: its outcome can't be told from the number that it
+  // started with, and the operand that's blamed is the other one.
+  claim if result is some(step) {
+    step.operator == operator
+      and step.outcome == outcome
+      and ((step.operand == right and is_lost_on(left, operator, right, outcome))
+        or (step.operand == left
+          and operator is not :power
+          and is_lost_on(right, operator, left, outcome)))
+  }
+
+  // Where one number is plainly the bigger, a step that moves it is never called lost, even if
+  // the outcome can't be told from the smaller one.
+  claim if is_increase(left, operator, right) and not overlap(outcome, left) { result is none }
+  claim if is_increase(right, operator, left) and not overlap(outcome, right) { result is none }
 
   // Adding to a bigger number, or multiplying it by a smaller one, is reported whenever it's lost.
-  claim if must_be_reported(left, operator, right, outcome) {
+  claim if is_increase(left, operator, right) and overlap(outcome, left) {
     result == LostStep { operator, operand: right, outcome }
   }
 
-  claim if must_be_reported(right, operator, left, outcome) {
+  claim if is_increase(right, operator, left) and overlap(outcome, right) {
     result == LostStep { operator, operand: left, outcome }
   }
 
@@ -38,14 +51,23 @@ pub inline fn lost_step(
   if outcome.is_too_close_to(kept) { LostStep { operator, operand, outcome } } else { none }
 }
 
-spec fn must_be_reported(
-  big: Bracket,
-  operator: Operator,
-  small: Bracket,
-  outcome: Bracket,
-) -> Bool {
-  is_increase = operator is :plus or (operator is :times and small.low > one)
-  is_increase and big.low > small.high and overlap(outcome, big)
+// Whether it adds `small` to a bigger number, or multiplies a bigger number by one above one.
+spec fn is_increase(big: Bracket, operator: Operator, small: Bracket) -> Bool {
+  (operator is :plus or (operator is :times and small.low > one)) and big.low > small.high
+}
+
+// Whether applying `operand` left `kept` looking the same. In a sum the operand mustn't be surely
+// the bigger of the two, and in a product it mustn't be surely the further from one.
+spec fn is_lost_on(kept: Bracket, operator: Operator, operand: Bracket, outcome: Bracket) -> Bool {
+  overlap(outcome, kept) and match operator {
+    :plus => operand.low <= kept.high
+    :times => {
+      nearest = max(operand.low.altitude(), -operand.high.altitude())
+      nearest <= max(kept.high.altitude(), -kept.low.altitude())
+    }
+    :power => true
+    :tower => false
+  }
 }
 
 spec fn overlap(a: Bracket, b: Bracket) -> Bool {
