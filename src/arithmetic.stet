@@ -52,11 +52,17 @@ fn rising_power(base: Word, exponent: Word, rounding: Rounding) -> Word fails To
 pub fn log(x: Word, rounding: Rounding) -> Word {
   require x > one
 
+  claim if x.level() >= 2 { result.bits == x.bits - (1 << 52) }
+
   if x.level() >= 2 { return Word.pack(x.level() - 1, x.residue()) }
   from_float(F64(x.residue()) / F64(ticks_per_level), rounding)
 }
 
 pub fn exp(x: Word, rounding: Rounding) -> Word fails TooTall {
+  // From one up it adds exactly a level, and is refused only from the last.
+  claim fails == (x.level() == 2047)
+  claim if succeeds and x >= one { result.bits == x.bits + (1 << 52) }
+
   if x >= one { return x.moved(ticks_per_level) }
   if is_sky_high(x) { return barely_above(one, rounding) }
 

@@ -160,6 +160,13 @@ inline fn Calculator.deliver(edit self, answer: Word, rounding: Rounding, to: De
 }
 
 inline fn Destination.word_for(self, answer: Word, rounding: Rounding) -> Word fails TooTall {
+  // From one up, each exponential adds exactly a level, and it's refused if there are too few left.
+  claim if answer >= one { fails == (answer.level() + @exps > 2047) }
+  claim if answer >= one and succeeds {
+    result.altitude()
+      == (answer.altitude() + @exps * (1 << 52)) * if @is_reciprocal { -1 } else { 1 }
+  }
+
   raised = if answer >= one {
     answer.moved(Int(@exps) * ticks_per_level)
   } else {

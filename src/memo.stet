@@ -14,7 +14,7 @@ fn Key.hash(self) -> Int {
 
 // Each bucket has an entry's number plus one, or zero if it's free. There's a power of two of them,
 // and most are free, so that a search nearly always ends at the first.
-pub type Memo<V> { entries: List<(Key, V)> = [], buckets: List<u32> = [0, 0, 0, 0] }
+pub type Memo<V> { pub readonly entries: List<(Key, V)> = [], buckets: List<u32> = [0, 0, 0, 0] }
 
 const buckets_per_entry = 4
 
@@ -30,6 +30,8 @@ pub fn Memo.with_room<V>(count: Size) -> Memo<V> {
 }
 
 pub inline fn Memo.find<V>(self, key: Key) -> Size? {
+  claim if result is some(number) { number < @entries.size and @entries[number].0 == key }
+
   var bucket = key.hash()
   loop {
     number = try Size.of(Int(@buckets[bucket & (@buckets.size - 1)]) - 1)
@@ -42,6 +44,8 @@ pub fn Memo.at<V>(self, number: Size) -> edit V { @entries[number].1 }
 
 // The key has to be new. Returns its number.
 pub inline fn Memo.add<V>(edit self, key: Key, take value: V) -> Size {
+  claim result == old @entries.size and identical(@entries, old @entries + [(key, old value)])
+
   if @entries.size * buckets_per_entry == @buckets.size { @grow() }
   @entries.push((key, value))
   @link(@entries.size - 1)
@@ -50,6 +54,8 @@ pub inline fn Memo.add<V>(edit self, key: Key, take value: V) -> Size {
 
 // Keeps a memo that's only there for speed from growing with the input.
 pub fn Memo.forget_if_over<V>(edit self, count: Size) {
+  claim @entries.is_empty() or identical(@entries, old @entries)
+
   if @entries.size > count {
     @entries.clear()
     @buckets.fill(0)

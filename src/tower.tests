@@ -52,3 +52,10 @@ test "a tower that's slow to settle is refused or given a wide bracket" {
   expect tower(around(1.44466786), around(1e9)) fails Unsettled {}
   expect tower(around(0.066), around(1e9)).holds(around(0.3679).low)
 }
+
+test "every storey of tens is one more level, all the way up" {
+  for storeys in 5..=2045 {
+    value = tower(ten, around(F64(storeys)))
+    expect value.low.level() == storeys + 2 and value.high.level() == storeys + 2
+  }
+}
