@@ -40,9 +40,8 @@ pub fn Contest.add_page(edit self, take page: Page) {
 
 // Adds the contest that was heard in the lines after this one's.
 pub fn Contest.append(edit self, take later: Contest) {
-  for page in take later.pages {
-    @add_page(Page { ..page, first_line: page.first_line + @line_count })
-  }
+  for edit page in later.pages { page.move_down(@line_count) }
+  for page in take later.pages { @add_page(page) }
 
   for edit refused in later.refused { refused.line += @line_count }
   @refused.append(take later.refused)
@@ -97,7 +96,7 @@ pub type Listener {
   shortlist: Shortlist = Shortlist(),
   batch: Batch = Batch(),
   waiting: List<(Int, Said)> = [],
-  page: Page = Page {},
+  page: Page = Page(),
 }
 
 // If there's a `top`, it only has to keep those who might be listed in the first `top` places.
@@ -136,7 +135,8 @@ fn Listener.judge(edit self, text: [u8], edit contest: Contest) {
       :accepted(amount) => {
         @cutoff.count(amount.value)
         if not @page.has_room(line) { contest.add_page(@page.turn()) }
-        @page.add(line, text, said, amount.value, add => @batch.each_lost(number, add))
+        @page.add(line, text, said, amount.value)
+        @batch.each_lost(number, step => @page.add_lost(step, amount.value))
       }
       :refused(refusal) => {
         (name, boast) = (text_of(text, said.name), text_of(text, said.boast))

@@ -24,7 +24,8 @@ test "a record reads back as it was written" (name: List<u8>, boast_size: u16, s
 
   var draft = Page {}
   for line in [7, 9] {
-    draft.add(line, text, said, value, add => for step in lost { add(step) })
+    draft.add(line, text, said, value)
+    for step in lost { draft.add_lost(step, value) }
   }
 
   page = draft.turn()

@@ -8,11 +8,11 @@ fn between(low: Int, high: Int) -> Bracket { Bracket { low: Word.at(low), high: 
 
 // Each contestant's line is its position in the list.
 fn contest_of(values: [Bracket]) -> Contest {
-  var contest = Contest(), page = Page {}
+  var contest = Contest(), page = Page()
   nothing = Span { start: 0, end: 0 }
   for line, value in values {
     if line % 1000 == 3 { contest.add_page(page.turn()) }
-    page.add(line, [u8(0); margin], Said { name: nothing, boast: nothing }, value, _ => {})
+    page.add(line, [u8(0); margin], Said { name: nothing, boast: nothing }, value)
   }
 
   contest.add_page(page.turn())
