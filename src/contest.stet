@@ -3,7 +3,7 @@ import ./boast { Batch, Refusal }
 import ./bracket { Bracket }
 import ./cutoff { Cutoff }
 import ./lines { Lines, Said, text_of }
-import ./page { Contestant, Page }
+import ./page { Contestant, Page, Record }
 import ./shortlist { Shortlist }
 import ./tokens { Tokens }
 import ./word { Level }
@@ -24,15 +24,53 @@ pub type Contest {
   // These boasts were accepted, but weren't kept, since they're all below the cutoff level.
   pub readonly outranked_count: Size = 0,
   pub readonly cutoff_level: Level = 0,
-  line_count: Size = 0,
+  pub readonly line_count: Size = 0,
+
+  // Everyone's seat, in the order that they spoke.
+  pub readonly seats: ProofOnly<List<Seat>> = proof_only([]),
+
+  // Those of the outranked boasts that were worked out, and not just skimmed.
+  pub readonly outranked: ProofOnly<List<Record>> = proof_only([]),
 }
+  claim @seats.size == @seated_count and are_seats_of(@pages, @counts_before, @seats)
+  claim every j in 0..@seats.size, i in 0..j { @seats[i] < @seats[j] }
+  claim every seat in @seats { seat < @pages.size * 65_536 }
+  claim @outranked.size <= @outranked_count
+  claim every record in @outranked { record.value.high.level() < @cutoff_level }
+
+spec fn are_seats_of(pages: [Page], counts_before: [Size], seats: [Seat]) -> Bool {
+  counts_before.size == pages.size
+    and (counts_before.first() else seats.size) == 0
+    and every number in 0..pages.size {
+      (starts, before) = (pages[number].starts, counts_before[number])
+      starts.size > 0
+        and before + starts.size <= seats.size
+        and before + starts.size == (counts_before.get(number + 1) else seats.size)
+        and every k in 0..starts.size { seats[before + k] == number * 65_536 + starts[k] }
+    }
+}
+
+pub spec fn Contest.record(self, seat: Seat) -> Record { record_in(@pages, seat) }
+
+spec fn record_in(pages: [Page], seat: Seat) -> Record {
+  if seat / 65_536 < pages.size { return pages[seat / 65_536].record(u16(seat % 65_536)) }
+  Record { value: bracket.exactly(word.one), line: 0, name: [], boast: [] }
+}
+
+// The seated contestants, in the order that they spoke.
+pub spec fn Contest.records(self) -> [Record] { @seats.map(seat => @record(seat)) }
 
 pub fn Contest.new() -> Contest { Contest {} }
 
 pub fn Contest.ranked_count(self) -> Int { @seated_count + @outranked_count }
 
 pub fn Contest.add_page(edit self, take page: Page) {
+  require @pages.size < 1 << 40  // Its seats have to fit in a Seat.
+
+  claim @records() == (old self).records() + (old page).records()
+
   if page.starts.is_empty() { return }
+  @seats = proof_only(@seats + page.starts.map(start => Seat(@pages.size * 65_536 + start)))
   @counts_before.push(@seated_count)
   @seated_count += page.starts.size
   @pages.push(page)
@@ -40,25 +78,67 @@ pub fn Contest.add_page(edit self, take page: Page) {
 
 // Adds the contest that was heard in the lines after this one's.
 pub fn Contest.append(edit self, take later: Contest) {
-  for edit page in later.pages { page.move_down(@line_count) }
-  for page in take later.pages { @add_page(page) }
+  // Everyone in both is kept, and only the later one's line numbers change.
+  claim @records() == (old self).records() + moved_down((old later).records(), old @line_count)
+  claim @outranked == old @outranked + moved_down(old later.outranked, old @line_count)
+  claim @outranked_count == old @outranked_count + old later.outranked_count
+  claim @refused.size == old @refused.size + old later.refused.size
+  claim @refused.starts_with(old @refused)
+  claim every i, was in old later.refused {
+    now = @refused[old @refused.size + i]
+    now.line == was.line + old @line_count and now == Refused { ..was, line: now.line }
+  }
+
+  claim @line_count == old @line_count + old later.line_count
+
+  spec (earlier, added) = (@records(), moved_down(later.records(), @line_count))
+  spec outranked = @outranked + moved_down(later.outranked, @line_count)
+  spec counts = later.counts_before + [later.seated_count]
+  for number, page in take later.pages {
+    invariant @records() == earlier + added[..counts[number]]
+
+    var moved = page
+    moved.move_down(@line_count)
+    prove moved.records() == added[counts[number]..counts[number + 1]]
+    @add_page(moved)
+  }
 
   for edit refused in later.refused { refused.line += @line_count }
   @refused.append(take later.refused)
   @outranked_count += later.outranked_count
   @cutoff_level = max(@cutoff_level, later.cutoff_level)
+  @outranked = proof_only(outranked)
   @line_count += later.line_count
 }
 
+pub spec fn moved_down(records: [Record], lines: Int) -> [Record] {
+  records.map(record => record.moved_down(lines))
+}
+
 // Every seat is below this.
-pub fn Contest.seat_limit(self) -> Size { @pages.size << 16 }
+pub fn Contest.seat_limit(self) -> Size {
+  claim every seat in @seats { seat < result }
+
+  @pages.size << 16
+}
 
 pub inline fn Contest.page(self, seat: Seat) -> read Page { @pages[seat >> 16] }
 
-pub inline fn Contest.value(self, seat: Seat) -> Bracket { @page(seat).value(u16.wrap(seat)) }
+pub inline fn Contest.value(self, seat: Seat) -> Bracket {
+  claim result == @record(seat).value
+
+  @page(seat).value(u16.wrap(seat))
+}
 
 pub inline fn Contest.contestant(self, seat: Seat) -> Contestant {
+  claim @is_described_by(seat, result)
+
   @page(seat).contestant(u16.wrap(seat))
+}
+
+pub spec fn Contest.is_described_by(self, seat: Seat, contestant: Contestant) -> Bool {
+  seat / 65_536 < @pages.size
+    and @pages[seat / 65_536].is_described_by(u16(seat % 65_536), contestant)
 }
 
 pub inline fn Contest.prefetch_value(self, seat: Seat) {

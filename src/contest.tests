@@ -3,18 +3,18 @@ import ./helpers { contest_in }
 
 fn heard(lines: [Str]) -> Contest { contest_in(lines.join("\n")) }
 
-fn Contest.seats(self) -> List<Seat> {
+fn Contest.all_seats(self) -> List<Seat> {
   var seats = List<Seat>()
   @each_value(0, @seated_count, (_, seat, _) => seats.push(seat))
   seats
 }
 
 fn values(contest: Contest) -> List<Text> {
-  contest.seats().map(seat => describe(contest.value(seat)))
+  contest.all_seats().map(seat => describe(contest.value(seat)))
 }
 
 fn entries(contest: Contest) -> List<(Int, Text, Text)> {
-  contest.seats().map(seat => {
+  contest.all_seats().map(seat => {
     (text, contestant) = (contest.page(seat).bytes[..], contest.contestant(seat))
     (contestant.line, text_of(text, contestant.said.name), text_of(text, contestant.said.boast))
   })
@@ -34,7 +34,7 @@ test "a page is turned before its lines or its bytes run out" {
 
 test "that carries over from one batch to the next" {
   contest = contest_in("1" + "\nthat + 1".repeat(boasts_per_batch + 1))
-  expect describe(contest.value(contest.seats()[boasts_per_batch + 1])) == "about 4,098"
+  expect describe(contest.value(contest.all_seats()[boasts_per_batch + 1])) == "about 4,098"
 }
 
 test "that is the boast just before, and a refusal spoils nothing else" {
