@@ -6,7 +6,7 @@ import printf
 pub const margin = 64
 
 // `colon` is where the line's last colon is, or before `start` if it has none.
-pub data Line { start: Size, colon: Int, end: Size }
+pub data Line { start: Size, colon: Int, end: Size } where start <= end
 
 pub data Span { start: Size, end: Size }
 
@@ -100,8 +100,33 @@ fn made_safe(text: [u8]) -> List<u8> {
   safe
 }
 
+// Whether the line has anything but spaces, and the first such thing isn't a "#".
+pub spec fn has_boast(text: [u8], line: Line) -> Bool {
+  any first in line.start..line.end {
+    first < text.size
+      and text[first] != ' '
+      and text[first] != '#'
+      and every at in line.start..first { text[at] == ' ' }
+  }
+}
+
+spec fn is_at(text: [u8], at: Int, byte: u8) -> Bool { 0 <= at < text.size and text[at] == byte }
+
+pub spec fn Lines.is_boast(self, index: Int) -> Bool {
+  0 <= index < @all.size and has_boast(@text, @all[index])
+}
+
+// How many of the lines at these indexes have a boast.
+pub spec fn Lines.boasts_among(self, indexes: [Int]) -> Int {
+  indexes.count(index => @is_boast(index))
+}
+
+pub spec fn Lines.boast_count(self) -> Int { @boasts_among(range_list(0, @all.size)) }
+
 // Returns none for a blank line or a comment.
 pub inline fn Lines.said(self, line: Line) -> Said? {
+  claim (result is not none) == has_boast(@text, line)
+
   whole = @trimmed(line.start, line.end)
   if whole.start == whole.end or @text[whole.start] == '#' { return none }
   if line.colon < line.start {
@@ -112,6 +137,12 @@ pub inline fn Lines.said(self, line: Line) -> Said? {
 }
 
 inline fn Lines.trimmed(self, start: Size, end: Size) -> Span {
+  claim if start <= end { start <= result.start <= result.end <= end }
+  claim every at in start..result.start { is_at(@text, at, ' ') }
+  claim every at in result.end..end { is_at(@text, at, ' ') }
+  claim if result.start < result.end { result.start < @text.size and @text[result.start] != ' ' }
+  claim if result.start == result.end { result.start >= end }
+
   var from = start, to = end
   while from < to and @text[from] == ' ' { from += 1 }
   while from < to and @text[to - 1] == ' ' { to -= 1 }
@@ -145,7 +176,7 @@ pub inline fn add_span(edit out: List<u8>, text: [u8], span: Span, stride: Size 
   end = out.size + span.size()
   var at = span.start
   loop {
-    invariant span.start <= at and out == old out + text[span.start..at]
+    invariant span.start <= at and out == old out + bytes_in(text, span.start, at)
 
     out.extend(text[at..at + stride])
     at += stride

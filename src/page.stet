@@ -26,6 +26,10 @@ pub type Page {
 // What a page says of a contestant, apart from its lost steps.
 pub spec data Record { value: Bracket, line: Int, name: List<u8>, boast: List<u8> }
 
+pub spec fn record_of(value: Bracket, line: Int, text: [u8], said: Said) -> Record {
+  Record { value, line, name: said.name.bytes_of(text), boast: said.boast.bytes_of(text) }
+}
+
 pub spec fn Page.record(self, start: u16) -> Record {
   opaque
 

@@ -1,4 +1,4 @@
-fn shortlisted(boasts: [Str], cutoff: Level) -> (List<Size>, Size) {
+fn shortlisted(boasts: [Str], cutoff: Level) -> (List<Int>, Size) {
   var lines = Lines(), shortlist = Shortlist()
   lines.load((edit text) => text.extend(boasts.join("\n")))
   left_out = shortlist.make(lines, cutoff)

@@ -253,5 +253,7 @@ fn read_round(text: [Symbol], first: Row, edit states: [Row]) {
 
 // The line may still be a comment.
 pub inline fn Skim.glance(self, line: Line) -> Glance {
+  claim if line.start == line.end { result is :unsure }
+
   if line.end == line.start { :unsure } else { glance_after(@states[line.end - 1]) }
 }
