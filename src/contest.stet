@@ -27,18 +27,18 @@ pub type Contest {
   pub readonly line_count: Size = 0,
 
   // Everyone's seat, in the order that they spoke.
-  pub readonly seats: ProofOnly<List<Seat>> = proof_only([]),
+  pub readonly seats: ProofOnly<List<Int>> = proof_only([]),
 
   // Those of the outranked boasts that were worked out, and not just skimmed.
   pub readonly outranked: ProofOnly<List<Record>> = proof_only([]),
 }
   claim @seats.size == @seated_count and are_seats_of(@pages, @counts_before, @seats)
   claim every j in 0..@seats.size, i in 0..j { @seats[i] < @seats[j] }
-  claim every seat in @seats { seat < @pages.size * 65_536 }
+  claim every seat in @seats { 0 <= seat < @pages.size * 65_536 }
   claim @outranked.size <= @outranked_count
   claim every record in @outranked { record.value.high.level() < @cutoff_level }
 
-spec fn are_seats_of(pages: [Page], counts_before: [Size], seats: [Seat]) -> Bool {
+spec fn are_seats_of(pages: [Page], counts_before: [Size], seats: [Int]) -> Bool {
   counts_before.size == pages.size
     and (counts_before.first() else seats.size) == 0
     and every number in 0..pages.size {
@@ -50,15 +50,20 @@ spec fn are_seats_of(pages: [Page], counts_before: [Size], seats: [Seat]) -> Boo
     }
 }
 
-pub spec fn Contest.record(self, seat: Seat) -> Record { record_in(@pages, seat) }
+pub spec fn Contest.record(self, seat: Int) -> Record { record_in(@pages, seat) }
 
-spec fn record_in(pages: [Page], seat: Seat) -> Record {
-  if seat / 65_536 < pages.size { return pages[seat / 65_536].record(u16(seat % 65_536)) }
+spec fn record_in(pages: [Page], seat: Int) -> Record {
+  if 0 <= seat and seat / 65_536 < pages.size {
+    return pages[seat / 65_536].record(u16(seat % 65_536))
+  }
+
   Record { value: bracket.exactly(word.one), line: 0, name: [], boast: [] }
 }
 
 // The seated contestants, in the order that they spoke.
 pub spec fn Contest.records(self) -> [Record] { @seats.map(seat => @record(seat)) }
+
+pub spec fn Contest.values(self) -> [Bracket] { @seats.map(seat => @record(seat).value) }
 
 pub fn Contest.new() -> Contest { Contest {} }
 
@@ -154,11 +159,23 @@ pub inline fn Contest.prefetch_record(self, seat: Seat) {
 // Visits `count` contestants in the order that they spoke, after skipping `skipped`. `f` gets a
 // number that counts from 0.
 pub inline fn Contest.each_value(self, skipped: Size, count: Size, f: fn(Int, Seat, Bracket)) {
+  proved require skipped + count <= @seats.size
+
   var number = @counts_before.partition_point(before => before <= skipped) - 1, visited = 0
   while visited < count {
+    invariant 0 <= visited
+    invariant if 0 <= number < @pages.size and visited < count {
+      0 <= skipped + visited - @counts_before[number] <= @pages[number].starts.size
+    }
+
     page = @pages[number]
     unvisited = page.starts[skipped + visited - @counts_before[number]..]
-    for start in unvisited.first_items(count - visited) {
+    spec before = visited
+    for k, start in unvisited.first_items(count - visited) {
+      invariant visited == before + k
+
+      prove skipped + visited < @seats.size and @seats[skipped + visited] == (number << 16) + start
+      prove page.record(start) == @record(@seats[skipped + visited])
       page.bytes.prefetch(Int(start) + 2048)
       f(visited, (number << 16) + start, page.value(start))
       visited += 1

@@ -2,6 +2,8 @@
 //
 // "Too close to call" doesn't chain: A may be too close to B, and B to C, while A still beats C. So
 // instead of sharing out ties, each contestant gets the range of places that it could truly be in.
+part proofs/ranking
+
 import parallel
 import sorted/numbers
 import ./bracket { Bracket }
@@ -12,8 +14,9 @@ import ./word { max_altitude }
 pub data Places { best: Int, worst: Int }
 
 // The ends of the seated contestants' brackets, sorted so that places can be found by searching.
-pub type Field { pub readonly lows: List<Int>, pub readonly highs: List<Int> }
-  claim @lows.is_sorted() and @highs.is_sorted()
+pub type Field { lows: List<Int>, highs: List<Int>, pub readonly values: ProofOnly<List<Bracket>> }
+  claim @lows.is_sorted() and is_permutation(@lows, @values.map(value => value.low.bits))
+  claim @highs.is_sorted() and is_permutation(@highs, @values.map(value => value.high.bits))
 
 // `entries` is in order, from the biggest value down. Each has a seat in its low `seat_bits` bits.
 pub type Ranking { pub readonly field: Field, entries: List<u64>, seat_bits: SeatBits }
@@ -24,20 +27,26 @@ type SeatBits = Int where 0 <= it <= 57
 const share = 1 << 14
 
 pub fn Ranking.new(contest: Contest) -> Ranking {
+  claim result.field.values == contest.values()
+
   count = contest.seated_count
   seat_bits: SeatBits = contest.seat_limit().bit_width()
   var lows = List.filled(count, 0), highs = List.filled(count, 0)
   var entries = List.filled(count, u64(0))
   parallel.each_index(count.ceil_div(share), k => {
+    invariant lows.size == count and highs.size == count and entries.size == count
+    invariant every i in 0..min(k * share, count) {
+      is_entered(contest, contest.seats[i], lows[i], highs[i])
+    }
+
     edit some_lows = lows.chunk_up_to(k, share)
     edit some_highs = highs.chunk_up_to(k, share)
     edit some_entries = entries.chunk_up_to(k, share)
-    contest.each_value(k * share, some_entries.size, (i, seat, value) => {
-      (some_lows[i], some_highs[i]) = (value.low.bits, value.high.bits)
-      some_entries[i] = entry(value, seat, seat_bits, 0)
-    })
+    enter(contest, k * share, seat_bits, edit some_lows, edit some_highs, edit some_entries)
   })
 
+  prove lows == contest.values().map(value => value.low.bits)
+  prove highs == contest.values().map(value => value.high.bits)
   _ = parallel.both_complete(
     () => numbers.sort_u64s(edit entries),
     () => parallel.both_complete(
@@ -52,7 +61,36 @@ pub fn Ranking.new(contest: Contest) -> Ranking {
     bounds,
     (_, edit part) => break_ties(contest, edit part, seat_bits, 0),
   )
-  Ranking { field: Field { lows, highs }, entries, seat_bits }
+  Ranking { field: Field { lows, highs, values: proof_only(contest.values()) }, entries, seat_bits }
+}
+
+// Fills in the lists for as many contestants as they have room for, after skipping `skipped`.
+inline fn enter(
+  contest: Contest,
+  skipped: Size,
+  seat_bits: SeatBits,
+  edit lows: [Int],
+  edit highs: [Int],
+  edit entries: [u64],
+) {
+  proved require lows.size == entries.size and highs.size == entries.size
+  proved require skipped + entries.size <= contest.seats.size
+
+  claim every i in 0..entries.size {
+    is_entered(contest, contest.seats[skipped + i], lows[i], highs[i])
+  }
+
+  spec var done = 0
+  contest.each_value(skipped, entries.size, (i, seat, value) => {
+    invariant 0 <= done <= entries.size and every k in 0..done {
+      is_entered(contest, contest.seats[skipped + k], lows[k], highs[k])
+    }
+
+    prove i == done
+    (lows[i], highs[i]) = (value.low.bits, value.high.bits)
+    entries[i] = entry(value, seat, seat_bits, 0)
+    spec done += 1
+  })
 }
 
 // Plain numbers sort fastest, so a contestant's entry is one: as many bits of its value's middle as
@@ -114,24 +152,52 @@ pub inline fn Ranking.seat(self, position: Int) -> Seat { seat_in(@entries[posit
 // The range of places for one of the field's values. It's quickest to find if it's near `guess`.
 pub fn Field.places(self, value: Bracket, guess: Places) -> Places {
   // Only sure losses and sure wins narrow the range.
-  claim result.best == 1 + @lows.count(low => low > value.high.bits)
-  claim result.worst == @highs.size - @highs.count(high => high < value.low.bits)
+  claim result.best == 1 + @values.count(other => other.beats(value))
+  claim result.worst == @values.size - @values.count(other => value.beats(other))
 
   losses = @lows.size - count_up_to(@lows, value.high.bits, @lows.size + 1 - guess.best)
+  prove losses == @lows.count(low => low > value.high.bits)
+  prove losses == @values.map(other => other.low.bits).count(low => low > value.high.bits)
+
   wins = count_up_to(@highs, value.low.bits - 1, @highs.size - guess.worst)
+  prove wins == @highs.count(high => high < value.low.bits)
+  prove wins == @values.map(other => other.high.bits).count(high => high < value.low.bits)
+
   Places { best: 1 + losses, worst: @highs.size - wins }
+}
+
+pub spec fn is_unbeaten(values: [Bracket], value: Bracket) -> Bool {
+  every other in values { not other.beats(value) }
 }
 
 // How many values nobody beats. A lone leader beats everyone else, so it's listed first.
 pub fn Field.leader_count(self) -> Size {
-  claim if @lows.last() is some(top) { result == @highs.count(high => high >= top) }
+  claim result == @values.count(value => is_unbeaten(@values, value))
+  claim (result == 0) == @values.is_empty()
+
+  // A lone leader is announced as the winner, so it has to beat everyone else.
+  claim if result == 1 {
+    any i, leader in @values {
+      every j, other in @values { i == j or leader.beats(other) }
+    }
+  }
 
   strongest = @lows.last() else return 0
-  @highs.size - @highs.partition_point(high => high < strongest)
+  leaders = @highs.size - @highs.partition_point(high => high < strongest)
+  prove leaders == @highs.count(high => high >= strongest)
+  prove leaders == @values.map(value => value.high.bits).count(high => high >= strongest)
+  prove @values.map(value => value.low.bits).has(strongest)
+  prove every low in @values.map(value => value.low.bits) { low <= strongest }
+  proof leaders_reach_the_strongest(@values, strongest)
+  leaders
 }
 
 // Counts the sorted numbers that are at most `limit`, by searching outward from a guess.
 fn count_up_to(sorted: [Int], limit: Int, guess: Int) -> Size {
+  proved require sorted.is_sorted()
+
+  claim result <= sorted.size and every i, number in sorted { (i < result) == (number <= limit) }
+
   var reach = 2
   loop {
     from = (guess - reach).clamp(0, sorted.size)
