@@ -26,8 +26,41 @@ type SeatBits = Int where 0 <= it <= 57
 // How many contestants a core takes at a time.
 const share = 1 << 14
 
+// The seats, from the first that's listed to the last.
+pub spec fn Ranking.order(self) -> [Int] { seats_in(@entries, @seat_bits) }
+
+pub spec fn Ranking.is_of(self, contest: Contest) -> Bool {
+  @field.values == contest.values()
+    and is_permutation(@order(), contest.seats)
+    and is_in_order(contest, @order())
+}
+
+// It goes by the middle of each bracket, and then by who spoke first.
+pub spec fn is_in_order(contest: Contest, seats: [Int]) -> Bool {
+  every j in 0..seats.size, i in 0..j {
+    (upper, lower) = (depth(contest, seats[i]), depth(contest, seats[j]))
+    upper < lower or (upper == lower and seats[i] <= seats[j])
+  }
+}
+
+// How far a contestant's middle is below the last word.
+pub spec fn depth(contest: Contest, seat: Int) -> u64 {
+  opaque
+
+  u64(max_altitude - contest.record(seat).value.middle().altitude())
+}
+
 pub fn Ranking.new(contest: Contest) -> Ranking {
-  claim result.field.values == contest.values()
+  claim result.is_of(contest)
+
+  // Everyone is listed exactly once.
+  claim result.order().size == contest.seated_count
+  claim every seat in contest.seats { result.order().count_of(seat) == 1 }
+
+  // Nobody is listed below a contestant that they beat.
+  claim every j in 0..result.order().size, i in 0..j {
+    not contest.record(result.order()[j]).value.beats(contest.record(result.order()[i]).value)
+  }
 
   count = contest.seated_count
   seat_bits: SeatBits = contest.seat_limit().bit_width()
@@ -36,7 +69,7 @@ pub fn Ranking.new(contest: Contest) -> Ranking {
   parallel.each_index(count.ceil_div(share), k => {
     invariant lows.size == count and highs.size == count and entries.size == count
     invariant every i in 0..min(k * share, count) {
-      is_entered(contest, contest.seats[i], lows[i], highs[i])
+      is_entered(contest, contest.seats[i], seat_bits, lows[i], highs[i], entries[i])
     }
 
     edit some_lows = lows.chunk_up_to(k, share)
@@ -47,6 +80,8 @@ pub fn Ranking.new(contest: Contest) -> Ranking {
 
   prove lows == contest.values().map(value => value.low.bits)
   prove highs == contest.values().map(value => value.high.bits)
+  prove seats_in(entries, seat_bits) == contest.seats
+  spec unsorted = entries
   _ = parallel.both_complete(
     () => numbers.sort_u64s(edit entries),
     () => parallel.both_complete(
@@ -55,12 +90,9 @@ pub fn Ranking.new(contest: Contest) -> Ranking {
     ),
   )
 
-  bounds = bounds_between_ties(entries, seat_bits)
-  parallel.parts(
-    edit entries,
-    bounds,
-    (_, edit part) => break_ties(contest, edit part, seat_bits, 0),
-  )
+  proof sorting_is_a_rough_order(contest, unsorted, entries, seat_bits, 0)
+  break_all_ties(contest, edit entries, seat_bits)
+  proof an_ordering_is_fair(contest, seats_in(entries, seat_bits))
   Ranking { field: Field { lows, highs, values: proof_only(contest.values()) }, entries, seat_bits }
 }
 
@@ -75,15 +107,16 @@ inline fn enter(
 ) {
   proved require lows.size == entries.size and highs.size == entries.size
   proved require skipped + entries.size <= contest.seats.size
+  proved require every seat in contest.seats { seat < 1 << seat_bits }
 
   claim every i in 0..entries.size {
-    is_entered(contest, contest.seats[skipped + i], lows[i], highs[i])
+    is_entered(contest, contest.seats[skipped + i], seat_bits, lows[i], highs[i], entries[i])
   }
 
   spec var done = 0
   contest.each_value(skipped, entries.size, (i, seat, value) => {
     invariant 0 <= done <= entries.size and every k in 0..done {
-      is_entered(contest, contest.seats[skipped + k], lows[k], highs[k])
+      is_entered(contest, contest.seats[skipped + k], seat_bits, lows[k], highs[k], entries[k])
     }
 
     prove i == done
@@ -93,19 +126,50 @@ inline fn enter(
   })
 }
 
+fn break_all_ties(contest: Contest, edit entries: [u64], seat_bits: SeatBits) {
+  proved require is_rough_order(contest, entries, seat_bits, 64 - seat_bits)
+
+  claim is_ordering(contest, seats_in(entries, seat_bits), seats_in(old entries, seat_bits))
+
+  bounds = bounds_between_ties(entries, seat_bits)
+  spec rough = entries
+  spec var settled = entries
+  parallel.parts(edit entries, bounds, (k, edit part) => {
+    invariant entries == settled and is_settled(contest, rough, settled, seat_bits, bounds[k])
+
+    spec (from, to) = (bounds[k], bounds[k + 1])
+    proof part_is_a_rough_order(contest, rough, seat_bits, 64 - seat_bits, from, to)
+    break_ties(contest, edit part, seat_bits, 0)
+    proof settles_more(contest, rough, settled, part, seat_bits, 64 - seat_bits, from, to)
+    spec settled = settled[..from] + part + settled[to..]
+  })
+}
+
 // Plain numbers sort fastest, so a contestant's entry is one: as many bits of its value's middle as
 // fit, after the first `sorted_bits`, and then its seat.
 inline fn entry(value: Bracket, seat: Seat, seat_bits: SeatBits, sorted_bits: Int) -> u64 {
+  proved require seat < 1 << seat_bits and 0 <= sorted_bits < 64
+
+  claim seat_part(result, seat_bits) == seat
+  claim has_depth(result, u64(max_altitude - value.middle().altitude()), seat_bits, sorted_bits)
+
   descending = u64.wrap(max_altitude -% value.middle().altitude())
   (((descending <<% sorted_bits) >> seat_bits) << seat_bits) | u64(seat)
 }
 
 inline fn seat_in(entry: u64, seat_bits: SeatBits) -> Seat {
+  claim result == seat_part(entry, seat_bits) and result < 1 << seat_bits
+
   Seat(entry & ((u64(1) << seat_bits) - 1))
 }
 
 // Cuts sorted entries into shares, but never between two that only their seats tell apart.
 fn bounds_between_ties(entries: [u64], seat_bits: SeatBits) -> List<Int> {
+  proved require are_ties_together(entries, seat_bits)
+
+  claim result.first() == 0 and result.last() == entries.size
+  claim every bound in result { is_between_ties(entries, seat_bits, bound) }
+
   var bounds: List<Int> = [0]
   for at in share..entries.size by share {
     bounds.push(entries.partition_point(entry => (entry >> seat_bits) < (entries[at] >> seat_bits)))
@@ -120,14 +184,31 @@ const lookahead = 24
 
 // Takes entries that were made with `sorted_bits` and sorted, and sorts each tie by its next bits.
 fn break_ties(contest: Contest, edit entries: [u64], seat_bits: SeatBits, sorted_bits: Int) {
+  proved require 0 <= sorted_bits < 64
+  proved require is_rough_order(contest, entries, seat_bits, sorted_bits + 64 - seat_bits)
+
+  claim is_ordering(contest, seats_in(entries, seat_bits), seats_in(old entries, seat_bits))
+
   now_sorted = sorted_bits + 64 - seat_bits
   if now_sorted >= 64 { return }
 
   var start: Size = 0
   while start < entries.size {
+    invariant is_settled(contest, old entries, entries, seat_bits, start)
+    invariant is_between_ties(old entries, seat_bits, start)
+
+    spec settled = entries
     var end = start
     tie = entries[start] >> seat_bits
     while end < entries.size and (entries[end] >> seat_bits) == tie {
+      invariant start <= end <= entries.size
+      invariant entries[..start] == settled[..start] and entries[end..] == settled[end..]
+      invariant every i in start..end {
+        (old entries)[i] >> seat_bits == tie
+          and seat_part(entries[i], seat_bits) == seat_part((old entries)[i], seat_bits)
+          and is_entry(contest, entries[i], seat_bits, now_sorted)
+      }
+
       if entries.get(end + lookahead) is some(later) {
         contest.prefetch_value(seat_in(later, seat_bits))
       }
@@ -138,16 +219,29 @@ fn break_ties(contest: Contest, edit entries: [u64], seat_bits: SeatBits, sorted
     }
 
     edit tied = entries[start..end]
+    spec unsorted = tied
+    prove seats_in(tied, seat_bits) == seats_in((old entries)[start..end], seat_bits)
     if not tied.is_sorted() { numbers.sort_u64s(edit tied) }
+    proof sorting_is_a_rough_order(contest, unsorted, tied, seat_bits, now_sorted)
+    proof all_bits_leave_no_ties(contest, tied, seat_bits, now_sorted + 64 - seat_bits)
     if now_sorted + 64 - seat_bits < 64 { break_ties(contest, edit tied, seat_bits, now_sorted) }
+    proof settles_more(contest, old entries, settled, tied, seat_bits, now_sorted, start, end)
     start = end
   }
 }
 
-pub fn Ranking.size(self) -> Size { @entries.size }
+pub fn Ranking.size(self) -> Size {
+  claim result == @order().size
+
+  @entries.size
+}
 
 // Who's listed at this position, counting from 0.
-pub inline fn Ranking.seat(self, position: Int) -> Seat { seat_in(@entries[position], @seat_bits) }
+pub inline fn Ranking.seat(self, position: Int) -> Seat {
+  claim 0 <= position < @order().size and result == @order()[position]
+
+  seat_in(@entries[position], @seat_bits)
+}
 
 // The range of places for one of the field's values. It's quickest to find if it's near `guess`.
 pub fn Field.places(self, value: Bracket, guess: Places) -> Places {
