@@ -3,6 +3,7 @@ import cores
 import ./contest { Contest, Listener }
 import ./input { Input }
 import ./lines { Lines }
+import ./page { Record }
 import ./ranking { Ranking }
 
 // Hands out block numbers, so that a core that's held up just hears fewer blocks.
@@ -14,19 +15,40 @@ locked port Blocks = Counter { take_number }
 
 const huge_input = 16 << 20
 
-pub data Results { contest: Contest, ranking: Ranking }
+pub type Results { pub readonly contest: Contest, pub readonly ranking: Ranking }
+  claim @ranking.is_of(@contest)
+
+// Whoever is listed at this position, counting from 0.
+pub spec fn Results.listed(self, position: Int) -> Record {
+  @contest.record(@ranking.order().get(position) else -1)
+}
 
 // If there's a `top`, only that many places are sure to be right.
 pub fn judge(input: Input, top: Size?) -> Results {
+  claim if succeeds and top is none { result.contest.outranked_count == 0 }
+
+  // Boasts are left out only if they lose to everyone who's listed, and to the last one's rival.
+  claim if succeeds and top is some(count) and result.contest.outranked_count > 0 {
+    count < result.ranking.order().size and every position in 0..count + 1 {
+      value = result.listed(position).value
+      value.low.level() >= result.contest.cutoff_level
+        and every record in result.contest.outranked { value.beats(record.value) }
+    }
+  }
+
   contest = hear(input, top)
   ranking = Ranking(contest)
 
   // A bracket that reaches below the cutoff may be too close to call against some who weren't kept.
   if top is some(count) and contest.outranked_count > 0 {
-    for position in 0..count {
-      if contest.value(ranking.seat(position)).low.level() < contest.cutoff_level {
-        return judge(input, none)
+    for position in 0..count + 1 {
+      invariant position <= ranking.order().size and every above in 0..position {
+        contest.record(ranking.order()[above]).value.low.level() >= contest.cutoff_level
       }
+
+      is_clear = position < ranking.size()
+        and contest.value(ranking.seat(position)).low.level() >= contest.cutoff_level
+      if not is_clear { return judge(input, none) }
     }
   }
 
@@ -34,26 +56,65 @@ pub fn judge(input: Input, top: Size?) -> Results {
 }
 
 fn hear(input: Input, top: Size?) -> Contest {
+  claim if succeeds and top is none { result.outranked_count == 0 }
+
   // Everyone's record is read again in the order of the ranking, which is all over memory.
   if top is none and input.size > huge_input { cores.use_huge_pages() }
 
   listeners = List.filled(min(cores.count(), input.block_count()), 0)
   shares = with Blocks = Counter {} { cores.map(listeners, _ => hear_some(input, top)) }
 
-  var heard = List<(Size, Contest)>(), contest = Contest()
-  for share in take shares { heard.append(share) }
+  var heard = List<(Size, Contest)>()
+  prove if top is none {
+    every share in shares { are_all_kept(share) }
+  }
+
+  for share in take shares {
+    invariant if top is none { are_all_kept(heard) }
+
+    heard.append(share)
+  }
+
   heard.sort_by_int(((number, _)) => number)
-  for (_, block) in take heard { contest.append(block) }
+  prove if top is none { are_all_kept(heard) }
+  join(heard, input.block_count())
+}
+
+// Makes one contest of the blocks.
+fn join(take heard: List<(Size, Contest)>, block_count: Size) -> Contest {
+  require heard.size == block_count, every i, block in heard { block.0 == i }
+
+  claim result.seated_count == (old heard).sum(block => block.1.seated_count)
+  claim result.outranked_count == (old heard).sum(block => block.1.outranked_count)
+  claim result.refused.size == (old heard).sum(block => block.1.refused.size)
+
+  var contest = Contest()
+  for i, (_, block) in take heard {
+    invariant contest.seated_count == (old heard)[..i].sum(one => one.1.seated_count)
+    invariant contest.outranked_count == (old heard)[..i].sum(one => one.1.outranked_count)
+    invariant contest.refused.size == (old heard)[..i].sum(one => one.1.refused.size)
+
+    contest.append(block)
+  }
+
   contest
 }
 
 // Hears blocks until there are none left, and returns each with its number.
 fn hear_some(input: Input, top: Size?) -> List<(Size, Contest)> {
+  claim if succeeds and top is none { are_all_kept(result) }
+
   var heard = List<(Size, Contest)>(), lines = Lines(), listener = Listener(top)
   loop {
+    invariant if top is none { listener.keeps_everyone() and are_all_kept(heard) }
+
     number = Blocks.take_number()
     if number >= input.block_count() { return heard }
     lines.load((edit text) => input.read_block(number, edit text))
     heard.push((number, listener.hear(lines)))
   }
+}
+
+spec fn are_all_kept(heard: [(Size, Contest)]) -> Bool {
+  every block in heard { block.1.outranked_count == 0 }
 }

@@ -42,3 +42,15 @@ test "skimming under a tall top changes nothing" (lines: u8) {
   text = concat(["10^^2040\n".repeat(200), any_contest(lines % 32)])
   expect_plain_results(text, judge(Input.of(text, 300), 2), 2)
 }
+
+test "a wide bracket that's only the last one's rival is placed against everyone too" {
+  wide = "10^(10^^2000 * 0.1^10^^1999)"
+  text = concat(["10^^2040\n10^^2041\n", "10^^90\n".repeat(30), "7\n".repeat(100), wide])
+  expect_plain_results(text, judge(Input.of(text, 16), 2), 2)
+}
+
+test "boasts on the levels around the cutoff are listed as they would be" (levels: List<u8>) {
+  text = concat([levels.first_items(24).map(level => "10^^{200 + level % 5}\n").join("")])
+  top = Sim.below(5)
+  expect_plain_results(text, judge(Input.of(text, 8), top), top)
+}

@@ -243,11 +243,18 @@ pub inline fn Ranking.seat(self, position: Int) -> Seat {
   seat_in(@entries[position], @seat_bits)
 }
 
+// Only sure losses and sure wins narrow a range of places.
+pub spec fn best_place(values: [Bracket], value: Bracket) -> Int {
+  1 + values.count(other => other.beats(value))
+}
+
+pub spec fn worst_place(values: [Bracket], value: Bracket) -> Int {
+  values.size - values.count(other => value.beats(other))
+}
+
 // The range of places for one of the field's values. It's quickest to find if it's near `guess`.
 pub fn Field.places(self, value: Bracket, guess: Places) -> Places {
-  // Only sure losses and sure wins narrow the range.
-  claim result.best == 1 + @values.count(other => other.beats(value))
-  claim result.worst == @values.size - @values.count(other => value.beats(other))
+  claim result.best == best_place(@values, value) and result.worst == worst_place(@values, value)
 
   losses = @lows.size - count_up_to(@lows, value.high.bits, @lows.size + 1 - guess.best)
   prove losses == @lows.count(low => low > value.high.bits)
@@ -264,9 +271,13 @@ pub spec fn is_unbeaten(values: [Bracket], value: Bracket) -> Bool {
   every other in values { not other.beats(value) }
 }
 
+pub spec fn leaders_among(values: [Bracket]) -> Int {
+  values.count(value => is_unbeaten(values, value))
+}
+
 // How many values nobody beats. A lone leader beats everyone else, so it's listed first.
 pub fn Field.leader_count(self) -> Size {
-  claim result == @values.count(value => is_unbeaten(@values, value))
+  claim result == leaders_among(@values)
   claim (result == 0) == @values.is_empty()
 
   // A lone leader is announced as the winner, so it has to beat everyone else.
@@ -302,4 +313,20 @@ fn count_up_to(sorted: [Int], limit: Int, guess: Int) -> Size {
 
     reach *= 8
   }
+}
+
+// So the places and the headline are the same without boasts that a contestant beats.
+pub proof fn the_beaten_can_be_left_out(kept: [Bracket], left_out: [Bracket], value: Bracket) {
+  require kept.has(value), every other in left_out { value.beats(other) }
+
+  claim best_place(kept + left_out, value) == best_place(kept, value)
+  claim worst_place(kept + left_out, value) == worst_place(kept, value)
+  claim leaders_among(kept + left_out) == leaders_among(kept)
+
+  spec all = kept + left_out
+  prove left_out.count(other => other.beats(value)) == 0
+  prove left_out.count(other => value.beats(other)) == left_out.size
+  prove left_out.count(other => is_unbeaten(all, other)) == 0
+  prove every one in kept { is_unbeaten(all, one) == is_unbeaten(kept, one) }
+  count_same(kept, one => is_unbeaten(all, one), one => is_unbeaten(kept, one))
 }

@@ -1,7 +1,7 @@
 // Writes out a contest's results, in pieces that different cores can work on.
-import ./contest { Contest, Refused }
+import ./contest { Refused }
 import ./hearing { Results }
-import ./ranking { Places, Ranking }
+import ./ranking { Places }
 import ./verdicts { say_name, verdicts }
 
 // Rows are tab-separated, for other programs to read.
@@ -15,12 +15,7 @@ pub type Piece = text(Text) | ranked(Stretch) | refused(Stretch)
 // A longer stretch repeats fewer figures, but has to fit in a core's own cache.
 const usual_stretch = 512
 
-pub type Report {
-  contest: Contest,
-  ranking: Ranking,
-  format: Format,
-  pub readonly pieces: List<Piece>,
-}
+pub type Report { results: Results, format: Format, pub readonly pieces: List<Piece> }
 
 // Lists the first `top` contestants, and then the first `top` refusals.
 pub fn Report.new(
@@ -29,9 +24,9 @@ pub fn Report.new(
   format: Format,
   stretch: Size = usual_stretch,
 ) -> Report {
-  Results { contest, ranking } = take results
+  contest = results.contest
   var pieces = List<Piece>()
-  if format is :prose { pieces.push(:text("{headline(contest, ranking)}\n")) }
+  if format is :prose { pieces.push(:text("{headline(results)}\n")) }
   each_stretch(min(top, contest.ranked_count()), stretch, part => pieces.push(:ranked(part)))
   if format is :prose {
     pieces.push(:text(rest(contest.ranked_count() - top, "ranked")))
@@ -42,7 +37,7 @@ pub fn Report.new(
     pieces.push(:text(rest(contest.refused.size - top, "refused")))
   }
 
-  Report { contest, ranking, format, pieces }
+  Report { results, format, pieces }
 }
 
 fn each_stretch(count: Size, size: Size, f: fn(Stretch)) {
@@ -51,7 +46,8 @@ fn each_stretch(count: Size, size: Size, f: fn(Stretch)) {
   for first in 0..count by size { f(Stretch { first, end: min(first + size, count) }) }
 }
 
-fn headline(contest: Contest, ranking: Ranking) -> Text {
+fn headline(results: Results) -> Text {
+  (contest, ranking) = (results.contest, results.ranking)
   match ranking.field.leader_count() {
     0 => "Nobody made a boast that I can judge."
     1 => {
@@ -72,11 +68,11 @@ pub fn Report.is_short(self) -> Bool { @pieces.count(piece => piece is not :text
 pub fn Report.write(self, piece: Piece) -> List<u8> {
   match piece {
     :text(text) => copy text.bytes
-    :ranked(part) if @format is :prose => verdicts(@contest, @ranking, part.first, part.end)
+    :ranked(part) if @format is :prose => verdicts(@results, part.first, part.end)
     :ranked(part) => @ranked_rows(part)
     :refused(part) => {
       var out = ""
-      for refused in @contest.refused[part.first..part.end] { out.add(@refusal(refused)) }
+      for refused in @results.contest.refused[part.first..part.end] { out.add(@refusal(refused)) }
       out.into_bytes()
     }
   }
@@ -85,12 +81,12 @@ pub fn Report.write(self, piece: Piece) -> List<u8> {
 fn Report.ranked_rows(self, part: Stretch) -> List<u8> {
   var out = List<u8>(), places = Places { best: part.first + 1, worst: part.first + 1 }
   for position in part.first..part.end {
-    seat = @ranking.seat(position)
-    contestant = @contest.contestant(seat)
+    seat = @results.ranking.seat(position)
+    contestant = @results.contest.contestant(seat)
     value = contestant.value
-    places = @ranking.field.places(value, places)
+    places = @results.ranking.field.places(value, places)
     out.extend("ranked\t{contestant.line}\t")
-    say_name(@contest, seat, contestant, edit out)
+    say_name(@results.contest, seat, contestant, edit out)
     out.extend("\t{places.best}\t{places.worst}\t{value.low.hex()}\t{value.high.hex()}\n")
   }
 

@@ -1,9 +1,10 @@
 // Writes a stretch of the ranking, with what the referee has to say about each contestant.
 import ./contest { Contest, Seat }
+import ./hearing { Results }
 import ./lines { add_span, margin }
 import ./page { Contestant }
 import ./phrasebook { Phrasebook }
-import ./ranking { Places, Ranking }
+import ./ranking { Places }
 import ./voice { Measurement, Remark, Verdict }
 
 // How far ahead to ask for a contestant's record, so that it's in the cache by the time it's read.
@@ -20,9 +21,10 @@ data Paragraph {
 }
 
 // The contestants at these positions in the ranking, with their verdicts.
-pub fn verdicts(contest: Contest, ranking: Ranking, first: Size, end: Size) -> List<u8> {
+pub fn verdicts(results: Results, first: Size, end: Size) -> List<u8> {
+  contest = results.contest
   var book = Phrasebook(end - first), remarks = List<Remark>()
-  paragraphs = prepare(contest, ranking, first, end, edit book, edit remarks)
+  paragraphs = prepare(results, first, end, edit book, edit remarks)
   book.work_out()
 
   var out = List<u8>(), remarks_said: Size = 0
@@ -63,13 +65,13 @@ pub fn verdicts(contest: Contest, ranking: Ranking, first: Size, end: Size) -> L
 
 // Returns a paragraph for each position, and one more for the last one's rival if it has one.
 fn prepare(
-  contest: Contest,
-  ranking: Ranking,
+  results: Results,
   first: Size,
   end: Size,
   edit book: Phrasebook,
   edit remarks: List<Remark>,
 ) -> List<Paragraph> {
+  (contest, ranking) = (results.contest, results.ranking)
   var paragraphs = List<Paragraph>()
   paragraphs.reserve(end - first + 1)
   var places = Places { best: first + 1, worst: first + 1 }
