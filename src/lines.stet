@@ -151,11 +151,34 @@ inline fn Lines.trimmed(self, start: Size, end: Size) -> Span {
 
 // Whether it has those four letters in a row, in either case.
 pub fn might_say_that(text: [u8]) -> Bool {
+  claim result == has_that(text)
+
   for at in 0..text.size - 3 {
+    invariant every before in 0..at { not is_that_at(text, before) }
+
+    proof is_that_in_either_case(text, at)
     if (text.load_le32(at) | 0x2020_2020) == "that".bytes.load_le32(0) { return true }
   }
 
   false
+}
+
+pub spec fn has_that(text: [u8]) -> Bool {
+  any at in 0..text.size { is_that_at(text, at) }
+}
+
+pub spec fn is_that_at(text: [u8], at: Int) -> Bool {
+  0 <= at <= text.size - 4
+    and text[at] is 't' | 'T'
+    and text[at + 1] is 'h' | 'H'
+    and text[at + 2] is 'a' | 'A'
+    and text[at + 3] is 't' | 'T'
+}
+
+proof fn is_that_in_either_case(text: [u8], at: Int) {
+  require 0 <= at <= text.size - 4
+
+  claim is_that_at(text, at) == ((text.load_le32(at) | 0x2020_2020) == "that".bytes.load_le32(0))
 }
 
 pub fn Span.size(self) -> Size { @end - @start }

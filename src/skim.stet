@@ -253,7 +253,15 @@ fn read_round(text: [Symbol], first: Row, edit states: [Row]) {
 
 // The line may still be a comment.
 pub inline fn Skim.glance(self, line: Line) -> Glance {
-  claim if line.start == line.end { result is :unsure }
+  claim result == @glance_at(line)
 
   if line.end == line.start { :unsure } else { glance_after(@states[line.end - 1]) }
+}
+
+pub spec fn Skim.glance_at(self, line: Line) -> Glance {
+  claim if line.start == line.end { result is :unsure }
+
+  if line.end == line.start { return :unsure }
+  state = @states.get(line.end - 1) else return :unsure
+  machine.glances.get(Int(state) / units_per_row) else :unsure
 }
