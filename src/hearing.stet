@@ -4,7 +4,7 @@ import ./contest { Contest, Listener }
 import ./input { Input }
 import ./lines { Lines }
 import ./page { Record }
-import ./ranking { Ranking }
+import ./ranking { Ranking, a_lone_leader_comes_first, leaders_among }
 
 // Hands out block numbers, so that a core that's held up just hears fewer blocks.
 type Counter { next: Size = 0 }
@@ -117,4 +117,16 @@ fn hear_some(input: Input, top: Size?) -> List<(Size, Contest)> {
 
 spec fn are_all_kept(heard: [(Size, Contest)]) -> Bool {
   every block in heard { block.1.outranked_count == 0 }
+}
+
+pub proof fn a_lone_leader_is_listed_first(results: Results) {
+  claim if leaders_among(results.contest.values()) == 1 {
+    every position in 1..results.contest.seated_count {
+      results.listed(0).value.beats(results.listed(position).value)
+    }
+  }
+
+  if leaders_among(results.contest.values()) == 1 {
+    a_lone_leader_comes_first(results.contest, results.ranking.order())
+  }
 }

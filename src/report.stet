@@ -1,11 +1,9 @@
 // Writes out a contest's results, in pieces that different cores can work on.
 import ./contest { Refused }
 import ./hearing { Results }
-import ./ranking { Places }
+import ./ranking { Places, leaders_among }
 import ./verdicts { say_name, verdicts }
-
-// Rows are tab-separated, for other programs to read.
-pub type Format = prose | rows
+import ./wording { Format, headline_for, is_listing, listing_grows, name_of, row_start }
 
 // The contestants or the refusals from `first` up to `end`.
 pub data Stretch { first: Size, end: Size }
@@ -47,6 +45,17 @@ fn each_stretch(count: Size, size: Size, f: fn(Stretch)) {
 }
 
 fn headline(results: Results) -> Text {
+  // A name is always valid text, but that's only tested.
+  claim if is_utf8(name_of(results.listed(0))) { result.bytes == headline_for(results) }
+
+  // Whoever is announced as the winner beats everyone else.
+  claim if leaders_among(results.contest.values()) == 1 {
+    every position in 1..results.contest.seated_count {
+      results.listed(0).value.beats(results.listed(position).value)
+    }
+  }
+
+  proof hearing.a_lone_leader_is_listed_first(results)
   (contest, ranking) = (results.contest, results.ranking)
   match ranking.field.leader_count() {
     0 => "Nobody made a boast that I can judge."
@@ -66,6 +75,9 @@ fn rest(count: Int, kind: Str) -> Text {
 pub fn Report.is_short(self) -> Bool { @pieces.count(piece => piece is not :text(_)) <= 2 }
 
 pub fn Report.write(self, piece: Piece) -> List<u8> {
+  claim if piece is :text(text) { result == text.bytes }
+  claim if piece is :ranked(part) { is_listing(result, @format, @results, part.first, part.end) }
+
   match piece {
     :text(text) => copy text.bytes
     :ranked(part) if @format is :prose => verdicts(@results, part.first, part.end)
@@ -79,8 +91,13 @@ pub fn Report.write(self, piece: Piece) -> List<u8> {
 }
 
 fn Report.ranked_rows(self, part: Stretch) -> List<u8> {
+  claim is_listing(result, :rows, @results, part.first, part.end)
+
   var out = List<u8>(), places = Places { best: part.first + 1, worst: part.first + 1 }
   for position in part.first..part.end {
+    invariant is_listing(out, :rows, @results, part.first, position)
+
+    spec earlier = out
     seat = @results.ranking.seat(position)
     contestant = @results.contest.contestant(seat)
     value = contestant.value
@@ -88,6 +105,8 @@ fn Report.ranked_rows(self, part: Stretch) -> List<u8> {
     out.extend("ranked\t{contestant.line}\t")
     say_name(@results.contest, seat, contestant, edit out)
     out.extend("\t{places.best}\t{places.worst}\t{value.low.hex()}\t{value.high.hex()}\n")
+    prove (earlier + row_start(@results, position)).is_prefix_of(out)
+    proof listing_grows(earlier, out, :rows, @results, part.first, position)
   }
 
   out

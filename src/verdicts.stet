@@ -4,8 +4,10 @@ import ./hearing { Results }
 import ./lines { add_span, margin }
 import ./page { Contestant }
 import ./phrasebook { Phrasebook }
-import ./ranking { Places }
+import ./ranking { Places, best_place, worst_place }
 import ./voice { Measurement, Remark, Verdict }
+import ./wording { heading, is_entry, is_listing, listing_grows, name_of, range_of, verdict_start }
+import ./bracket
 
 // How far ahead to ask for a contestant's record, so that it's in the cache by the time it's read.
 const lookahead = 12
@@ -20,9 +22,32 @@ data Paragraph {
   verdict: Verdict? = none,
 }
 
+spec fn Paragraph.is_for(self, results: Results, position: Int) -> Bool {
+  (value, values) = (results.listed(position).value, results.contest.values())
+  results.ranking.order().get(position) == @seat
+    and @contestant.value == value
+    and results.contest.is_described_by(@seat, @contestant)
+    and @places.best == best_place(values, value)
+    and @places.worst == worst_place(values, value)
+}
+
+// Each but the last has its verdict against the next.
+spec fn are_paragraphs_for(paragraphs: [Paragraph], results: Results, first: Int) -> Bool {
+  every i, paragraph in paragraphs {
+    paragraph.is_for(results, first + i)
+      and if paragraphs.get(i + 1) is some(rival) {
+        paragraph.verdict is some(verdict)
+          and verdict.is_on(paragraph.contestant.value, rival.contestant.value)
+      } else {
+        paragraph.verdict is none
+      }
+  }
+}
+
 // The contestants at these positions in the ranking, with their verdicts.
 pub fn verdicts(results: Results, first: Size, end: Size) -> List<u8> {
-  contest = results.contest
+  claim is_listing(result, :prose, results, first, end)
+
   var book = Phrasebook(end - first), remarks = List<Remark>()
   paragraphs = prepare(results, first, end, edit book, edit remarks)
   book.work_out()
@@ -30,37 +55,81 @@ pub fn verdicts(results: Results, first: Size, end: Size) -> List<u8> {
   var out = List<u8>(), remarks_said: Size = 0
   out.reserve(256 * (end - first) + 128 * remarks.size)
   for i in 0..end - first {
-    if paragraphs.get(i + 4) is some(later) { contest.prefetch_record(later.seat) }
+    invariant is_listing(out, :prose, results, first, first + i)
+
+    if paragraphs.get(i + 4) is some(later) { results.contest.prefetch_record(later.seat) }
     paragraph = paragraphs[i]
-    out.push('\n')
-    say_places(paragraph.places, edit out)
-    out.extend(". ")
-    say_name(contest, paragraph.seat, paragraph.contestant, edit out)
-    out.extend(": ")
-    add_span(edit out, contest.page(paragraph.seat).bytes, paragraph.contestant.said.boast, margin)
-    out.extend("\n   That's ")
-    paragraph.measurement.say(book, edit out)
-    out.push('.')
-    for remark in remarks[remarks_said..paragraph.remarks_end] {
-      out.extend("\n   ")
-      remark.say(book, edit out)
-    }
-
+    spec earlier = out
+    paragraph.say_heading(results.contest, edit out)
+    spec headed = out
+    prove headed == earlier + heading(results, first + i)
+    paragraph.say_value(remarks[remarks_said..paragraph.remarks_end], book, edit out)
     remarks_said = paragraph.remarks_end
+    spec described = out
     if paragraph.verdict is some(verdict) {
-      rival = paragraphs[i + 1]
-      out.extend("\n   ")
-      verdict.say(
-        book,
-        edit out,
-        (edit to) => say_name(contest, rival.seat, rival.contestant, edit to),
-      )
+      say_verdict(verdict, paragraphs[i + 1], results.contest, book, edit out)
+      prove (described + verdict_start(results, first + i)).is_prefix_of(out)
     }
 
     out.push('\n')
+    proof wording.makes_an_entry(earlier, described, out, results, first + i)
+    proof listing_grows(earlier, out, :prose, results, first, first + i)
   }
 
   out
+}
+
+inline fn Paragraph.say_heading(self, contest: Contest, edit out: List<u8>) {
+  proved require contest.is_described_by(@seat, @contestant)
+
+  claim out
+    == old out
+      + "\n".bytes
+      + range_of(@places.best, @places.worst)
+      + ". ".bytes
+      + name_of(contest.record(@seat))
+      + ": ".bytes
+      + contest.record(@seat).boast
+      + "\n   That's ".bytes
+
+  out.push('\n')
+  say_places(@places, edit out)
+  out.extend(". ")
+  say_name(contest, @seat, @contestant, edit out)
+  out.extend(": ")
+  add_span(edit out, contest.page(@seat).bytes, @contestant.said.boast, margin)
+  out.extend("\n   That's ")
+}
+
+inline fn Paragraph.say_value(self, remarks: [Remark], book: Phrasebook, edit out: List<u8>) {
+  claim (old out).is_prefix_of(out)
+
+  @measurement.say(book, edit out)
+  out.push('.')
+  for remark in remarks {
+    out.extend("\n   ")
+    remark.say(book, edit out)
+  }
+}
+
+inline fn say_verdict(
+  verdict: Verdict,
+  rival: Paragraph,
+  contest: Contest,
+  book: Phrasebook,
+  edit out: List<u8>,
+) {
+  proved require contest.is_described_by(rival.seat, rival.contestant)
+
+  claim every value: bracket.Bracket {
+    if verdict.is_on(value, rival.contestant.value) {
+      words = voice.ruling_words(value, rival.contestant.value, name_of(contest.record(rival.seat)))
+      (old out + "\n   ".bytes + words).is_prefix_of(out)
+    }
+  }
+
+  out.extend("\n   ")
+  verdict.say(book, edit out, (edit to) => say_name(contest, rival.seat, rival.contestant, edit to))
 }
 
 // Returns a paragraph for each position, and one more for the last one's rival if it has one.
@@ -71,11 +140,17 @@ fn prepare(
   edit book: Phrasebook,
   edit remarks: List<Remark>,
 ) -> List<Paragraph> {
+  claim result.size == max(min(end + 1, results.contest.seated_count) - first, 0)
+  claim are_paragraphs_for(result, results, first)
+
   (contest, ranking) = (results.contest, results.ranking)
   var paragraphs = List<Paragraph>()
   paragraphs.reserve(end - first + 1)
   var places = Places { best: first + 1, worst: first + 1 }
   for position in first..min(end + 1, ranking.size()) {
+    invariant paragraphs.size == position - first and are_paragraphs_for(paragraphs, results, first)
+    invariant if paragraphs.last() is some(above) { above.places == places }
+
     if position + lookahead < ranking.size() {
       contest.prefetch_record(ranking.seat(position + lookahead))
     }
@@ -108,6 +183,8 @@ fn prepare(
 }
 
 inline fn say_places(places: Places, edit out: List<u8>) {
+  claim out == old out + range_of(places.best, places.worst)
+
   out.extend_number(places.best, 10)
   if places.worst != places.best {
     out.push('-')
@@ -116,6 +193,10 @@ inline fn say_places(places: Places, edit out: List<u8>) {
 }
 
 pub inline fn say_name(contest: Contest, seat: Seat, contestant: Contestant, edit out: List<u8>) {
+  proved require contest.is_described_by(seat, contestant)
+
+  claim out == old out + name_of(contest.record(seat))
+
   if contestant.said.name.size() > 0 {
     add_span(edit out, contest.page(seat).bytes, contestant.said.name)
   } else {

@@ -16,6 +16,8 @@ pub inline fn Measurement.prepare(value: Bracket, edit book: Phrasebook) -> Meas
 }
 
 pub inline fn Measurement.say(self, book: Phrasebook, edit out: List<u8>) {
+  claim (old out).is_prefix_of(out)
+
   figure = book.figure(@figure)
   if figure.size() == 0 { return out.extend(describe(@value)) }
   if @value == exactly(one) {
@@ -37,6 +39,8 @@ pub inline fn Measurement.say(self, book: Phrasebook, edit out: List<u8>) {
 }
 
 inline fn say_level(level: Level, edit out: List<u8>) {
+  claim out == old out + signed_decimal(level)
+
   if level < 10 { out.push('0' + u8(level)) } else { out.extend_number(level, 10) }
 }
 
@@ -48,6 +52,8 @@ pub inline fn Blur.prepare(value: Bracket, edit book: Phrasebook) -> Blur {
 }
 
 pub inline fn Blur.say(self, book: Phrasebook, edit out: List<u8>) {
+  claim (old out).is_prefix_of(out)
+
   out.extend("on level ")
   say_level(@level, edit out)
   out.extend(", rounding can hide ")
@@ -63,6 +69,8 @@ pub inline fn Remark.prepare(step: LostStep, edit book: Phrasebook) -> Remark {
 }
 
 pub inline fn Remark.say(self, book: Phrasebook, edit out: List<u8>) {
+  claim (old out).is_prefix_of(out)
+
   figure = book.figure(@operand)
   if figure.size() > 0 {
     say_action(@operator, book.text, figure, edit out)
@@ -78,6 +86,8 @@ pub inline fn Remark.say(self, book: Phrasebook, edit out: List<u8>) {
 }
 
 inline fn say_action(operator: Operator, text: [u8], amount: Span, edit out: List<u8>) {
+  claim (old out).is_prefix_of(out)
+
   is_two = (amount.size() == 1) & (text[amount.start] == '2')
   match operator {
     :times if is_two => return out.extend("Doubling")
@@ -97,8 +107,45 @@ pub type Verdict = beats(Win) | dead_heat | too_close(Blur)
 
 pub data Win { level: Level, rival_level: Level, margin: Size }
 
+pub spec fn Verdict.is_on(self, value: Bracket, rival: Bracket) -> Bool {
+  match self {
+    :beats(win) => {
+      value.beats(rival)
+        and win.level == value.low.level()
+        and win.rival_level == rival.high.level()
+    }
+    :dead_heat => is_dead_heat(value, rival)
+    :too_close(_) => value.is_too_close_to(rival) and not is_dead_heat(value, rival)
+  }
+}
+
+// Both are known exactly, and are the same.
+spec fn is_dead_heat(value: Bracket, rival: Bracket) -> Bool {
+  value == rival and value.low == value.high
+}
+
+// What a verdict has to begin with.
+pub spec fn ruling_words(value: Bracket, rival: Bracket, name: [u8]) -> [u8] {
+  if value.beats(rival) {
+    return "Beats ".bytes + name + reason(value.low.level(), rival.high.level())
+  }
+
+  if is_dead_heat(value, rival) { return "A dead heat with ".bytes + name + ".".bytes }
+  "Too close to call against ".bytes + name + ": ".bytes
+}
+
+pub spec fn reason(level: Int, rival_level: Int) -> [u8] {
+  if level <= rival_level {
+    return ", with a bigger residue on level ".bytes + signed_decimal(level)
+  }
+
+  ", level ".bytes + signed_decimal(level) + " to level ".bytes + signed_decimal(rival_level)
+}
+
 pub inline fn Verdict.prepare(value: Bracket, rival: Bracket, edit book: Phrasebook) -> Verdict {
   require not rival.beats(value)
+
+  claim result.is_on(value, rival)
 
   if value.beats(rival) {
     margin = book.ask_margin(value, rival)
@@ -137,6 +184,8 @@ pub inline fn Verdict.say(
 }
 
 inline fn Win.say(self, book: Phrasebook, edit out: List<u8>) {
+  claim (old out + reason(@level, @rival_level)).is_prefix_of(out)
+
   if @level > @rival_level {
     out.extend(", level {@level} to level {@rival_level}")
   } else {

@@ -168,7 +168,7 @@ proof fn an_ordering_is_fair(contest: Contest, order: [Int]) {
   }
 }
 
-pub proof fn depth_is_inside(contest: Contest, seat: Int) {
+proof fn depth_is_inside(contest: Contest, seat: Int) {
   claim contest.record(seat).value.low.altitude() <= max_altitude - depth(contest, seat)
   claim contest.record(seat).value.high.altitude() >= max_altitude - depth(contest, seat)
 }
@@ -280,4 +280,25 @@ proof fn leaders_reach_the_strongest(values: [Bracket], strongest: Int) {
   }
 
   count_same(values, value => is_unbeaten(values, value), value => value.high.bits >= strongest)
+}
+
+pub proof fn a_lone_leader_comes_first(contest: Contest, order: [Int]) {
+  require is_permutation(order, contest.seats), is_in_order(contest, order)
+  require leaders_among(contest.values()) == 1
+
+  claim every position in 1..order.size {
+    contest.record(order[0]).value.beats(contest.record(order[position]).value)
+  }
+
+  spec (values, listed) = (contest.values(), order.map(seat => contest.record(seat).value))
+  an_ordering_is_fair(contest, order)
+  prove is_permutation(listed, values)
+  prove every value in listed { is_unbeaten(listed, value) == is_unbeaten(values, value) }
+  count_same(listed, value => is_unbeaten(listed, value), value => is_unbeaten(values, value))
+  prove leaders_among(listed) == 1
+  spec strongest = listed.map(value => value.low.bits).max() else 0
+  leaders_reach_the_strongest(listed, strongest)
+  prove every i, leader in listed {
+    if every j, other in listed { i == j or leader.beats(other) } { i == 0 }
+  }
 }

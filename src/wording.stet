@@ -1,0 +1,112 @@
+// What the report has to say, given the contestants' values. It's only for claims, and leaves out
+// the figures.
+import ./hearing { Results }
+import ./page { Record }
+import ./ranking { best_place, leaders_among, worst_place }
+import ./voice { ruling_words }
+
+pub spec fn name_of(record: Record) -> [u8] {
+  if record.name.size > 0 { record.name } else { "Line ".bytes + signed_decimal(record.line) }
+}
+
+pub spec fn headline_for(results: Results) -> [u8] {
+  leaders = leaders_among(results.contest.values())
+  if results.contest.seated_count == 0 { return "Nobody made a boast that I can judge.".bytes }
+  if leaders == 1 { return name_of(results.listed(0)) + " wins!".bytes }
+  "Too close to call! Any of ".bytes
+    + decimal_with_commas(leaders)
+    + " boasts could be the biggest.".bytes
+}
+
+// Rows are tab-separated, for other programs to read.
+pub type Format = prose | rows
+
+// The text is made of an entry for each of these positions, in order.
+pub spec fn is_listing(text: [u8], format: Format, results: Results, first: Int, end: Int) -> Bool {
+  decreases end - first
+
+  if end <= first { return text.size == 0 }
+  any cut in 0..text.size + 1 {
+    is_listing(text[..cut], format, results, first, end - 1)
+      and is_entry(text[cut..], format, results, end - 1)
+  }
+}
+
+pub spec fn is_entry(text: [u8], format: Format, results: Results, position: Int) -> Bool {
+  if format is :rows { return row_start(results, position).is_prefix_of(text) }
+  heading(results, position).is_prefix_of(text)
+    and if position + 1 < results.contest.seated_count {
+      any at in 0..text.size + 1 { verdict_start(results, position).is_prefix_of(text[at..]) }
+    }
+}
+
+pub spec fn heading(results: Results, position: Int) -> [u8] {
+  (record, values) = (results.listed(position), results.contest.values())
+  "\n".bytes
+    + range_of(best_place(values, record.value), worst_place(values, record.value))
+    + ". ".bytes
+    + name_of(record)
+    + ": ".bytes
+    + record.boast
+    + "\n   That's ".bytes
+}
+
+pub spec fn range_of(best: Int, worst: Int) -> [u8] {
+  signed_decimal(best) + if worst == best { [] } else { "-".bytes + signed_decimal(worst) }
+}
+
+pub spec fn verdict_start(results: Results, position: Int) -> [u8] {
+  rival = results.listed(position + 1)
+  "\n   ".bytes + ruling_words(results.listed(position).value, rival.value, name_of(rival))
+}
+
+pub spec fn row_start(results: Results, position: Int) -> [u8] {
+  (record, values) = (results.listed(position), results.contest.values())
+  "ranked\t".bytes
+    + signed_decimal(record.line)
+    + "\t".bytes
+    + name_of(record)
+    + "\t".bytes
+    + signed_decimal(best_place(values, record.value))
+    + "\t".bytes
+    + signed_decimal(worst_place(values, record.value))
+    + "\t".bytes
+}
+
+pub proof fn listing_grows(
+  text: [u8],
+  longer: [u8],
+  format: Format,
+  results: Results,
+  first: Int,
+  end: Int,
+) {
+  require first <= end, is_listing(text, format, results, first, end), text.is_prefix_of(longer)
+  require is_entry(longer[text.size..], format, results, end)
+
+  claim is_listing(longer, format, results, first, end + 1)
+
+  prove longer[..text.size] == text
+}
+
+pub proof fn makes_an_entry(
+  earlier: [u8],
+  described: [u8],
+  text: [u8],
+  results: Results,
+  position: Int,
+) {
+  require (earlier + heading(results, position)).is_prefix_of(described),
+    described.is_prefix_of(text)
+  require if position + 1 < results.contest.seated_count {
+    (described + verdict_start(results, position)).is_prefix_of(text)
+  }
+
+  claim earlier.is_prefix_of(text) and is_entry(text[earlier.size..], :prose, results, position)
+
+  spec entry = text[earlier.size..]
+  prove heading(results, position).is_prefix_of(entry)
+  prove if position + 1 < results.contest.seated_count {
+    verdict_start(results, position).is_prefix_of(entry[described.size - earlier.size..])
+  }
+}
