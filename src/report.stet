@@ -22,15 +22,25 @@ pub fn Report.new(
   format: Format,
   stretch: Size = usual_stretch,
 ) -> Report {
+  // The pieces list each of those once, in order.
+  claim result.pieces.flat_map(ranked_in)
+    == range_list(0, min(top, (old results).contest.ranked_count()))
+  claim result.pieces.flat_map(refused_in)
+    == range_list(0, min(top, (old results).contest.refused.size))
+  claim if format is :prose and is_utf8(name_of((old results).listed(0))) {
+    result.pieces.first() is some(:text(text))
+      and text.bytes == headline_for(old results) + "\n".bytes
+  }
+
   contest = results.contest
   var pieces = List<Piece>()
   if format is :prose { pieces.push(:text("{headline(results)}\n")) }
-  each_stretch(min(top, contest.ranked_count()), stretch, part => pieces.push(:ranked(part)))
+  add_stretches(edit pieces, min(top, contest.ranked_count()), stretch, :ranked)
   if format is :prose {
     pieces.push(:text(rest(contest.ranked_count() - top, "ranked")))
   }
 
-  each_stretch(min(top, contest.refused.size), stretch, part => pieces.push(:refused(part)))
+  add_stretches(edit pieces, min(top, contest.refused.size), stretch, :refused)
   if format is :prose {
     pieces.push(:text(rest(contest.refused.size - top, "refused")))
   }
@@ -38,10 +48,38 @@ pub fn Report.new(
   Report { results, format, pieces }
 }
 
-fn each_stretch(count: Size, size: Size, f: fn(Stretch)) {
+type Section = ranked | refused
+
+fn add_stretches(edit pieces: List<Piece>, count: Size, size: Size, section: Section) {
   require size > 0
 
-  for first in 0..count by size { f(Stretch { first, end: min(first + size, count) }) }
+  claim goes_on_to(pieces, old pieces, section, count)
+
+  var first: Size = 0
+  while first < count {
+    invariant first <= count and goes_on_to(pieces, old pieces, section, first)
+
+    part = Stretch { first, end: min(first + size, count) }
+    prove range_list(0, part.end) == range_list(0, first) + range_list(first, part.end)
+    pieces.push(if section is :ranked { :ranked(part) } else { :refused(part) })
+    first = part.end
+  }
+}
+
+// The pieces that come after the earlier ones list the first `count` of one section.
+spec fn goes_on_to(pieces: [Piece], earlier: [Piece], section: Section, count: Int) -> Bool {
+  (ranked, refused) = if section is :ranked { (count, 0) } else { (0, count) }
+  earlier.is_prefix_of(pieces)
+    and pieces.flat_map(ranked_in) == earlier.flat_map(ranked_in) + range_list(0, ranked)
+    and pieces.flat_map(refused_in) == earlier.flat_map(refused_in) + range_list(0, refused)
+}
+
+spec fn ranked_in(piece: Piece) -> [Int] {
+  if piece is :ranked(part) { range_list(part.first, part.end) } else { [] }
+}
+
+spec fn refused_in(piece: Piece) -> [Int] {
+  if piece is :refused(part) { range_list(part.first, part.end) } else { [] }
 }
 
 fn headline(results: Results) -> Text {
