@@ -90,6 +90,11 @@ pub type Method = sum | product | difference
 
 // Works out each lane's `a` with its `b`, as arithmetic.stet does for words that are under the sky.
 pub simd fn work_out(method: Method, a: Altitudes, b: Altitudes, ways: Ways) -> Altitudes {
+  // Adding never makes a number smaller.
+  claim if method is :sum {
+    every k in 0..ways.count { result[k] >= a[k] and result[k] >= b[k] }
+  }
+
   var first = [0.0; lanes], second = [0.0; lanes], answers = [0; lanes]
   lns(a, ways, edit first)
   match method {
