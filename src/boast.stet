@@ -83,18 +83,30 @@ pub type Batch {
   that: Operand? = none,
   that_step: Size? = none,
 }
+  claim every waiting in @pending { @sheet.has(waiting.left) }
+  claim if @that is some(operand) { @sheet.has(operand) }
+
+// Whether the boasts that had been read by then, and their steps and numbers, are as they were.
+spec fn Batch.carries_on_from(self, before: Batch) -> Bool {
+  @sheet.extends(before.sheet) and @boasts == before.boasts
+}
 
 pub fn Batch.new() -> Batch { Batch {} }
 
 // Empties the batch. `that` is the amount of the boast before the next, if that was accepted.
 pub fn Batch.restart(edit self, that: Amount?) {
   @sheet.clear()
+  @pending.clear()
   @boasts.clear()
   @that = if that is some(amount) { @sheet.put(amount) } else { none }
 }
 
 // Adds a boast. They're numbered from 0.
 pub fn Batch.read(edit self, take tokens: Tokens) {
+  // It leaves the earlier boasts as they were.
+  claim @sheet.extends(old @sheet)
+  claim @boasts.size == old @boasts.size + 1 and @boasts.starts_with(old @boasts)
+
   first_step = @sheet.step_count()
   @that_step = none
   answer = @parse(edit tokens) catch e {
@@ -161,8 +173,12 @@ pub inline fn Batch.each_lost(self, boast: Int, f: fn(LostStep)) {
 
 // Puts a boast's steps on the worksheet. `nesting` is `parenthesis` for each one that's open.
 inline fn Batch.parse(edit self, edit tokens: Tokens) -> Operand {
+  claim @carries_on_from(old self) and if succeeds { @sheet.has(result) }
+
   var nesting = 0
   loop {
+    invariant @carries_on_from(old self)
+
     var latest = @operand(edit tokens, edit nesting)
 
     // What's inside these parentheses binds tighter than whatever comes next, so it can wait.
@@ -187,8 +203,14 @@ inline fn Batch.follow(
   edit latest: Operand,
   edit nesting: Int,
 ) -> Operator? {
+  proved require @sheet.has(latest)
+
+  claim @carries_on_from(old self) and @sheet.has(latest)
+
   var takes_scale = true
   loop {
+    invariant @carries_on_from(old self) and @sheet.has(latest)
+
     tokens.skip_spaces()
     token = tokens.look_up(edit @lexicon)
     match token {
@@ -219,7 +241,11 @@ inline fn Batch.follow(
 
 // Reads any opening parentheses, and then a number.
 inline fn Batch.operand(edit self, edit tokens: Tokens, edit nesting: Int) -> Operand {
+  claim @carries_on_from(old self) and if succeeds { @sheet.has(result) }
+
   loop {
+    invariant @carries_on_from(old self)
+
     tokens.skip_spaces()
     nesting += parenthesis * tokens.skip_run('(')
     token = tokens.look_up(edit @lexicon)
@@ -239,8 +265,14 @@ inline fn Batch.operand(edit self, edit tokens: Tokens, edit nesting: Int) -> Op
 
 // Applies the waiting operations that bind at least this tightly.
 inline fn Batch.finish(edit self, latest: Operand, tightness: Int) -> Operand {
+  proved require @sheet.has(latest)
+
+  claim @carries_on_from(old self) and if succeeds { @sheet.has(result) }
+
   var right = latest
   while @pending.last() is some(waiting) and waiting.tightness >= tightness {
+    invariant @carries_on_from(old self) and @sheet.has(right)
+
     right = @apply(waiting.left, waiting.operator, right)
     _ = @pending.pop()
   }
@@ -249,6 +281,11 @@ inline fn Batch.finish(edit self, latest: Operand, tightness: Int) -> Operand {
 }
 
 inline fn Batch.apply(edit self, left: Operand, operator: Operator, right: Operand) -> Operand {
+  proved require @sheet.has(left) and @sheet.has(right)
+
+  claim @carries_on_from(old self) and if succeeds { @sheet.has(result) }
+  claim @pending == old @pending
+
   if operator is not :tower { return @sheet.add_step(left, operator, right) }
   if not right.is_whole { fail Refusal.broken_storey }
   @sheet.add_tower(left, right)
