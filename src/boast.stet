@@ -7,7 +7,7 @@ import ./numeral { Amount }
 import ./tokens { Lexicon, Operator, Token, Tokens, Unreadable, whole }
 import ./tower
 import ./word
-import ./worksheet { Operand, Worksheet }
+import ./worksheet { Failure, Operand, Worksheet, is_at_least_its_operands }
 
 pub type Refusal =
   | too_tall
@@ -85,6 +85,11 @@ pub type Batch {
 }
   claim every waiting in @pending { @sheet.has(waiting.left) }
   claim if @that is some(operand) { @sheet.has(operand) }
+  claim are_in_turn(@boasts) and every boast in @boasts { boast.end_step <= @sheet.steps.size }
+
+spec fn are_in_turn(boasts: [Boast]) -> Bool {
+  every j in 0..boasts.size, i in 0..j { boasts[i].end_step <= boasts[j].end_step }
+}
 
 // Whether the boasts that had been read by then, and their steps and numbers, are as they were.
 spec fn Batch.carries_on_from(self, before: Batch) -> Bool {
@@ -106,6 +111,9 @@ pub fn Batch.read(edit self, take tokens: Tokens) {
   // It leaves the earlier boasts as they were.
   claim @sheet.extends(old @sheet)
   claim @boasts.size == old @boasts.size + 1 and @boasts.starts_with(old @boasts)
+  claim @boasts.last() is some(boast)
+    and boast.first_step == old @sheet.steps.size
+    and boast.end_step == @sheet.steps.size
 
   first_step = @sheet.step_count()
   @that_step = none
@@ -136,9 +144,54 @@ fn Batch.refuse(edit self, first_step: Size, take refusal: Refusal) {
 // Works out the boasts. Each is refused for the first thing that goes wrong in it, so a step that
 // fails comes ahead of a mistake that was found in reading on.
 pub fn Batch.judge(edit self) {
-  failures = @sheet.work_out()
+  // Each sum in a boast that's accepted is at least as big as its operands.
+  claim every number, boast in @boasts, at in steps_before(@boasts, number)..boast.end_step {
+    if boast.refusal is none and @sheet.steps[at].operator is :plus {
+      is_at_least_its_operands(@sheet.steps[at], @sheet.calculator.words)
+    }
+  }
+
+  refuse_failures(edit @boasts, @sheet.work_out())
+}
+
+spec fn steps_before(boasts: [Boast], number: Int) -> Int {
+  boasts.get(number - 1)?.end_step else 0
+}
+
+// A boast is refused only for a mistake or a failed step of its own, or for saying "that" straight
+// after a refusal. So a bad boast spoils no earlier one, and no later one but its comebacks.
+spec fn is_ruled_on(read: [Boast], ruled: [Boast], failures: [Failure], number: Int) -> Bool {
+  0 <= number < min(read.size, ruled.size) and {
+    (was, now) = (read[number], ruled[number])
+    has_failed = any failure in failures {
+      steps_before(read, number) <= failure.step < was.end_step
+    }
+
+    is_orphan = was.that_step is some(step)
+      and step <= was.end_step
+      and ruled.get(number - 1) is some(before)
+      and before.refusal is not none
+    now == Boast { ..was, refusal: now.refusal }
+      and (now.refusal is not none) == (was.refusal is not none or has_failed or is_orphan)
+  }
+}
+
+fn refuse_failures(edit boasts: [Boast], failures: [Failure]) {
+  proved require are_in_turn(boasts)
+  proved require every j in 0..failures.size, i in 0..j { failures[i].step <= failures[j].step }
+
+  claim every number in 0..boasts.size { is_ruled_on(old boasts, boasts, failures, number) }
+
   var next = 0, is_last_refused = false
-  for edit boast in @boasts {
+  for number in 0..boasts.size {
+    invariant boasts.size == old boasts.size and boasts[number..] == (old boasts)[number..]
+    invariant every done in 0..number { is_ruled_on(old boasts, boasts, failures, done) }
+    invariant is_last_refused == (number > 0 and boasts[number - 1].refusal is not none)
+    invariant 0 <= next <= failures.size and every i, failure in failures {
+      (i < next) == (failure.step < steps_before(old boasts, number))
+    }
+
+    edit boast = boasts[number]
     var first_fault = boast.end_step
     if failures.get(next) is some(failure) and failure.step < boast.end_step {
       first_fault = failure.step

@@ -294,14 +294,8 @@ pub fn Worksheet.amount(self, operand: Operand) -> Amount {
 // Passes on the steps from `first` up to `end` that were too small to show.
 pub inline fn Worksheet.each_lost(self, first: Size, end: Size, f: fn(LostStep)) {
   for from in first..end by 64 {
-    // A lost step's outcome overlaps an operand. Which ones do is hard to predict, so they're
-    // picked out without a branch.
     steps = @steps[from..min(from + 64, end)]
-    var suspects: u64 = 0
-    for i, step in steps {
-      suspects |= u64(@overlap(step.outcome, step.left) | @overlap(step.outcome, step.right)) << i
-    }
-
+    var suspects = @suspects_among(steps)
     while suspects != 0 {
       step = steps[masks.first_set_bit(suspects)]
       (left, right) = (@calculator.bracket(step.left), @calculator.bracket(step.right))
@@ -312,6 +306,43 @@ pub inline fn Worksheet.each_lost(self, first: Size, end: Size, f: fn(LostStep))
       suspects = masks.clear_first_set_bit(suspects)
     }
   }
+}
+
+// A lost step's outcome overlaps an operand. Which ones do is hard to predict, so they're picked
+// out without a branch.
+inline fn Worksheet.suspects_among(self, steps: [Step]) -> u64 {
+  proved require steps.size <= 64
+
+  // No lost step is passed over.
+  claim every i, step in steps {
+    if @is_lost(step) { has_bit(result, i) }
+  }
+
+  var suspects: u64 = 0
+  for i, step in steps {
+    invariant every k in 0..i {
+      if @is_lost(steps[k]) { has_bit(suspects, k) }
+    }
+
+    is_suspect = @overlap(step.outcome, step.left) | @overlap(step.outcome, step.right)
+    prove if @is_lost(step) { is_suspect }
+    proof set_bit_if(suspects, i, is_suspect)
+    suspects |= u64(is_suspect) << i
+  }
+
+  suspects
+}
+
+spec fn Worksheet.is_lost(self, step: Step) -> Bool {
+  left = @bracket_in(step.left) else return false
+  right = @bracket_in(step.right) else return false
+  outcome = @bracket_in(step.outcome) else return false
+  lost_step(left, step.operator, right, outcome) is not none
+}
+
+spec fn Worksheet.bracket_in(self, slot: Slot) -> Bracket? {
+  (low, high) = (try @calculator.words.get(slot), try @calculator.words.get(slot + 1))
+  if low <= high { Bracket { low, high } } else { none }
 }
 
 inline fn Worksheet.overlap(self, a: Slot, b: Slot) -> Bool {
