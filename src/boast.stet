@@ -4,7 +4,7 @@
 import ./lost { LostStep }
 import ./memo { Memo }
 import ./numeral { Amount }
-import ./tokens { Lexicon, Operator, Token, Tokens, Unreadable, whole }
+import ./tokens { Lexicon, Operator, Token, Tokens, Unreadable, is_sound, whole }
 import ./tower
 import ./word
 import ./worksheet { Failure, Operand, Worksheet, is_at_least_its_operands }
@@ -85,6 +85,7 @@ pub type Batch {
 }
   claim every waiting in @pending { @sheet.has(waiting.left) }
   claim if @that is some(operand) { @sheet.has(operand) }
+  claim is_sound(@lexicon)
   claim are_in_turn(@boasts) and every boast in @boasts { boast.end_step <= @sheet.steps.size }
 
 spec fn are_in_turn(boasts: [Boast]) -> Bool {
@@ -114,6 +115,11 @@ pub fn Batch.read(edit self, take tokens: Tokens) {
   claim @boasts.last() is some(boast)
     and boast.first_step == old @sheet.steps.size
     and boast.end_step == @sheet.steps.size
+
+  // Without those four letters, it doesn't refer to the boast before it.
+  claim if not (old tokens).may_say_that() {
+    @boasts.last() is some(boast) and boast.that_step is none
+  }
 
   first_step = @sheet.step_count()
   @that_step = none
@@ -227,10 +233,12 @@ pub inline fn Batch.each_lost(self, boast: Int, f: fn(LostStep)) {
 // Puts a boast's steps on the worksheet. `nesting` is `parenthesis` for each one that's open.
 inline fn Batch.parse(edit self, edit tokens: Tokens) -> Operand {
   claim @carries_on_from(old self) and if succeeds { @sheet.has(result) }
+  claim @that_step == old @that_step or (old tokens).may_say_that()
 
   var nesting = 0
   loop {
-    invariant @carries_on_from(old self)
+    invariant @carries_on_from(old self) and tokens.follows(old tokens)
+    invariant @that_step == old @that_step or (old tokens).may_say_that()
 
     var latest = @operand(edit tokens, edit nesting)
 
@@ -259,10 +267,12 @@ inline fn Batch.follow(
   proved require @sheet.has(latest)
 
   claim @carries_on_from(old self) and @sheet.has(latest)
+  claim tokens.follows(old tokens) and @that_step == old @that_step
 
   var takes_scale = true
   loop {
     invariant @carries_on_from(old self) and @sheet.has(latest)
+    invariant tokens.follows(old tokens) and @that_step == old @that_step
 
     tokens.skip_spaces()
     token = tokens.look_up(edit @lexicon)
@@ -295,9 +305,16 @@ inline fn Batch.follow(
 // Reads any opening parentheses, and then a number.
 inline fn Batch.operand(edit self, edit tokens: Tokens, edit nesting: Int) -> Operand {
   claim @carries_on_from(old self) and if succeeds { @sheet.has(result) }
+  claim tokens.follows(old tokens)
+
+  // It's a new number, unless the boast says "that" and is marked as saying so.
+  claim if succeeds and result.slot < old @sheet.calculator.words.size { @that_step is not none }
+  claim @that_step == old @that_step or (old tokens).may_say_that()
 
   loop {
     invariant @carries_on_from(old self)
+      and tokens.follows(old tokens)
+      and @that_step == old @that_step
 
     tokens.skip_spaces()
     nesting += parenthesis * tokens.skip_run('(')

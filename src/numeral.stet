@@ -17,6 +17,8 @@ data Decimals { kept: Int = 0, scale: Int = 0, is_cut: Bool = false, last_place:
 
 // Reads the number that starts with the digit at `at`, and moves `at` past it.
 pub fn read(text: [u8], edit at: Size) -> Amount fails Zero | TooTall {
+  claim at >= old at
+
   var number = Decimals {}
   number.add_whole(digit_run(text, edit at))
   while text.get(at) == ',' and text.skip(at + 1, digits) == at + 4 {

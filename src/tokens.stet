@@ -1,6 +1,7 @@
 // Splits a boast into numbers, operators and the playground's words for them.
 import masks
 import ./bracket { Bracket, around, ten }
+import ./lines { has_that, is_that_at }
 import ./memo { Key, Memo }
 import ./numeral { Amount }
 
@@ -65,13 +66,37 @@ pub type Lexicon = Memo<Token>
 
 const most_remembered = 1 << 14
 
+// The only spelling that it has for "that" is those four letters, in either case.
+pub spec fn is_sound(lexicon: Lexicon) -> Bool {
+  every (key, token) in lexicon.entries {
+    if token is :that { begins_with_that(key) }
+  }
+}
+
+spec fn begins_with_that(key: Key) -> Bool { u32.wrap(key.first) | 0x2020_2020 == 0x7461_6874 }
+
 // The boast ends at `end`. Any text after that is never part of a token, but lets tokens near the
 // end be read several bytes at a time.
 pub type Tokens { text: [u8], start: Size, at: Size, end: Size }
 
+// Whether what's left of the boast has those four letters in a row.
+pub spec fn Tokens.may_say_that(self) -> Bool {
+  any at in @at..@end - 3 { is_that_at(@text, at) }
+}
+
+pub spec fn Tokens.follows(self, before: Tokens) -> Bool {
+  @text == before.text and @end == before.end and @at >= before.at
+}
+
 pub fn Tokens.new(text: [u8]) -> Tokens { Tokens.within(text, 0, text.size) }
 
 pub fn Tokens.within(text: [u8], start: Size, end: Size) -> Tokens {
+  claim if end <= text.size and result.may_say_that() { has_that(lines.bytes_in(text, start, end)) }
+
+  prove every at in start..end - 3 {
+    if end <= text.size and is_that_at(text, at) { is_that_at(text[start..end], at - start) }
+  }
+
   Tokens { text, start, at: start, end }
 }
 
@@ -84,9 +109,11 @@ pub fn Tokens.is_at_end(self) -> Bool { @at == @end }
 inline fn Tokens.ahead(self) -> u64 { @text.le64(@at) else 0 }
 
 // Moves past some or all of a run of this symbol, but no more than `most`, and returns how many.
-pub inline fn Tokens.skip_run(edit self, symbol: u8, most: Int = 8) -> Int {
+pub inline fn Tokens.skip_run(edit self, symbol: u8, most: Size = 8) -> Int {
+  claim @follows(old self)
+
   run = (@ahead() ^ (u64(symbol) * 0x0101_0101_0101_0101)).trailing_zeros() >> 3
-  count = min(run, min(most, @end - @at))
+  count = Size(min(run, min(most, @end - @at)))
   @at += count
   count
 }
@@ -115,6 +142,11 @@ const key_masks: List<Key> = List.filled_by(16, size => Key {
 
 // Reads the next token, by looking it up if it can.
 pub inline fn Tokens.look_up(edit self, edit lexicon: Lexicon) -> Token {
+  proved require is_sound(lexicon)
+
+  claim is_sound(lexicon) and @follows(old self)
+  claim if succeeds and result is :that { (old self).may_say_that() }
+
   window = @text.slice(@at, @at + 16) else return @next()
 
   // No numeral or word goes on past a space or an operator, or depends on what follows one.
@@ -124,12 +156,36 @@ pub inline fn Tokens.look_up(edit self, edit lexicon: Lexicon) -> Token {
 
   mask = key_masks[size]
   key = Key { first: window.load_le64(0) & mask.first, second: window.load_le64(8) & mask.second }
+  prove if size >= 4 { u32.wrap(mask.first) == 0xffff_ffff } else { mask.first < 1 << 24 } by {
+    cases size
+  }
+
+  proof key_begins_as_its_text_does(window, mask.first)
+  prove begins_with_that(key) == (size >= 4 and is_that_at(@text, @at))
   number = lexicon.find(key) else return @learn(key, size, edit lexicon)
   (@start, @at) = (@at, @at + size)
   lexicon.at(number)
 }
 
+proof fn key_begins_as_its_text_does(window: [u8], mask: u64) {
+  require window.size == 16
+
+  claim if u32.wrap(mask) == 0xffff_ffff {
+    begins_with_that(Key { first: window.load_le64(0) & mask, second: 0 }) == is_that_at(window, 0)
+  }
+
+  claim if mask < 1 << 24 {
+    not begins_with_that(Key { first: window.load_le64(0) & mask, second: 0 })
+  }
+}
+
 fn Tokens.learn(edit self, key: Key, size: Int, edit lexicon: Lexicon) -> Token {
+  proved require is_sound(lexicon) and @text.get(@at) is not some(' ' | '\t')
+  proved require if size >= 4 and is_that_at(@text, @at) { begins_with_that(key) }
+
+  claim is_sound(lexicon) and @follows(old self)
+  claim if succeeds and result is :that { (old self).may_say_that() }
+
   token = @next()
   if @at == @start + size {
     lexicon.forget_if_over(most_remembered)
@@ -144,6 +200,13 @@ pub inline fn Tokens.skip_spaces(edit self) {
 }
 
 pub fn Tokens.next(edit self) -> Token {
+  claim @follows(old self)
+  claim if succeeds and result is :that {
+    old @at <= @start and @at == @start + 4 and @at <= @end and is_that_at(@text, @start)
+  }
+
+  claim if @text.get(old @at) is not some(' ' | '\t') { @start == old @at }
+
   @skip_spaces()
   @start = @at
   boast = @text[..@end]
@@ -171,6 +234,13 @@ pub fn Tokens.next(edit self) -> Token {
 }
 
 fn Tokens.word(edit self) -> Token {
+  proved require @start == @at
+
+  claim @follows(old self) and @start == old @start
+  claim if succeeds and result is :that {
+    @at == @start + 4 and @at <= @end and is_that_at(@text, @start)
+  }
+
   @at = @text[..@end].skip(@at, letters)
   name = @spelling().lower_ascii()
   if Scale.from_name(name) is some(scale) {
