@@ -1,4 +1,6 @@
 // Splits a block of input into lines, each with `Name: boast` or just `boast`.
+part proofs/lines
+
 import masks
 import printf
 
@@ -20,10 +22,30 @@ pub type Lines {
   marks: List<Int> = [],
 }
 
+// They're the first lines of the text, and include all that end before `reach`.
+pub spec fn are_lines_of(lines: [Line], text: [u8], reach: Int) -> Bool {
+  (every i, line in lines {
+    line.start == end_of(lines[..i])
+      and is_at(text, line.end, '\n')
+      and has_no_feed(text, line.start, line.end)
+  }) and has_no_feed(text, end_of(lines), reach)
+}
+
+spec fn end_of(lines: [Line]) -> Int {
+  if lines.last() is some(last) { last.end + 1 } else { 0 }
+}
+
+spec fn has_no_feed(text: [u8], start: Int, end: Int) -> Bool {
+  every at in start..end { not is_at(text, at, '\n') }
+}
+
 pub fn Lines.new() -> Lines { Lines {} }
 
 // Replaces the lines with those of the block that `fill` puts in an empty list.
 pub fn Lines.load<E>(edit self, fill: fn(edit List<u8>) fails E) {
+  // Each line feed ends one line, and each line starts where the last one ended.
+  claim if succeeds { are_lines_of(@all, @text, @text.size - margin) }
+
   @text.clear()
   fill(edit @text)
   if @text.last() is some(last) and last != '\n' { @text.push('\n') }
@@ -40,19 +62,38 @@ inline fn is_plain(byte: u8) -> Bool { (' ' <= byte) & (byte <= '~') }
 
 // Returns whether the text has nothing but line feeds and printable ASCII.
 simd fn find_lines(text: [u8], edit marks: List<Int>, edit lines: List<Line>) -> Bool {
+  claim are_lines_of(lines, text, text.size - 64)
+
   lines.clear()
   marks.grow_to(marked_stretch + 64, 0)
   var start: Size = 0, colon = -1, odd_bytes: u64 = 0
   for from in 0..text.size by marked_stretch {
+    invariant start == end_of(lines) and start <= from and from % 64 == 0
+    invariant are_lines_of(lines, text, min(from, text.size - text.size % 64))
+
     var count = 0
+    spec end = min(from + marked_stretch, text.size - text.size % 64)
     for at in from..min(from + marked_stretch, text.size - 63) by 64 {
+      invariant at % 64 == 0
+        and 0 <= count <= marks.size
+        and are_marks_of(marks[..count], text, from, at)
+
+      spec earlier = marks[..count]
       window = text[at..at + 64]
       feeds = masks.bitmask_x64(k => window[k] == '\n')
       odd_bytes |= ~(feeds | masks.bitmask_x64(k => is_plain(window[k])))
-      count += list_bits(feeds | masks.bitmask_x64(k => window[k] == ':'), at, edit marks[count..])
+      marked = feeds | masks.bitmask_x64(k => window[k] == ':')
+      prove every k in 0..64 { has_bit(marked, k) == is_mark(text, at + k) }
+      count += list_bits(marked, at, edit marks[count..])
+      prove marks[..count] == earlier + marks[earlier.size..count]
+      proof more_marks(earlier, marks[earlier.size..count], marked, text, from, at)
     }
 
-    for mark in marks[..count] {
+    prove are_marks_of(marks[..count], text, from, end)
+    for i, mark in marks[..count] {
+      invariant start == end_of(lines) and start <= (if i == 0 { from } else { marks[i - 1] + 1 })
+      invariant are_lines_of(lines, text, if i < count { marks[i] } else { end })
+
       if text[mark] == ':' {
         colon = mark
       } else {
@@ -71,10 +112,23 @@ const marked_stretch = 2048
 // Lists the positions of a mask's bits, and returns how many there are. Writing a few too many
 // saves a branch that's hard to predict.
 inline fn list_bits(mask: u64, offset: Int, edit positions: [Int]) -> Int {
+  claim 0 <= result <= positions.size and are_bits_of(positions[..result], mask, offset, 0)
+
   var left = mask, at = 0
+  spec var listed: [Int] = []
   loop {
-    for edit position in positions[at..at + 4] {
-      position = offset + masks.first_set_bit(left)
+    invariant listed.size == at and at <= positions.size and positions[..at] == listed
+    invariant are_bits_of(listed, mask, offset, left)
+      and listed.size + left.count_ones() == mask.count_ones()
+
+    for k in at..at + 4 {
+      invariant listed.size <= k <= positions.size and (left == 0 or listed.size == k)
+      invariant positions[..listed.size] == listed and are_bits_of(listed, mask, offset, left)
+      invariant listed.size + left.count_ones() == mask.count_ones()
+
+      positions[k] = offset + masks.first_set_bit(left)
+      proof one_more_bit(listed, mask, offset, left)
+      spec listed = if left == 0 { listed } else { listed + [positions[k]] }
       left = masks.clear_first_set_bit(left)
     }
 
