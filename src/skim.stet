@@ -2,6 +2,8 @@
 //
 // A state machine reads a byte at a time. It knows only the commonest part of the grammar, in which
 // nothing can go wrong but for growing too tall, and it's unsure of everything else.
+part proofs/skim
+
 import ./lines { Line }
 import ./tokens { Count, Scale, Suffix }
 import ./word { max_level }
@@ -215,6 +217,11 @@ pub type Skim { symbols: List<Symbol> = [], states: List<Row> = [] }
 pub fn Skim.new() -> Skim { Skim {} }
 
 pub fn Skim.read(edit self, text: [u8]) {
+  // Wherever it isn't unsure, it has the state that reading a byte at a time would give. That rests
+  // on a fact about the machine's table, which a test checks for every entry.
+  claim every at in 0..text.size - 64 { @symbols[at] == symbol_for(text[at]) }
+  claim every at in 0..text.size { is_safe(@states[at], @symbols, at + 1) }
+
   size = text.size.round_up(round_size) + overlap
   @symbols.grow_to(size, 0)
   @states.grow_to(size, 0)
@@ -222,8 +229,20 @@ pub fn Skim.read(edit self, text: [u8]) {
 
   // The rounds go backward, so that there too a line's end is last read from its start.
   for round in reverse 0..size / round_size {
+    invariant @states.size >= size and @symbols.size >= size
+    invariant if round < size / round_size {
+      every at in round * round_size..size { is_safe(@states[at], @symbols, at + 1) }
+    }
+
     (from, to) = (round * round_size, (round + 1) * round_size + overlap)
-    read_round(@symbols[from..to], if round == 0 { start } else { 0 }, edit @states[from..to])
+    first = if round == 0 { start } else { 0 }
+    read_round(
+      @symbols[from..to],
+      first,
+      edit @states[from..to],
+      proof_only(@symbols),
+      proof_only(from),
+    )
   }
 }
 
@@ -231,20 +250,51 @@ pub fn Skim.read(edit self, text: [u8]) {
 simd fn translate(text: [u8], edit translated: [Symbol]) {
   require translated.size == text.size
 
+  claim every at in 0..text.size - 64 { translated[at] == symbol_for(text[at]) }
+
   for at in 0..text.size - 63 by 64 {
+    invariant at % 64 == 0
+      and every done in 0..min(at, text.size) { translated[done] == symbol_for(text[done]) }
+
     var row: [Symbol; 64] = [0; 64]
     for k in 0..64 { row[k] = symbol_for(text[at + k]) }
     translated[at..at + 64].copy_from(row)
   }
 }
 
-fn read_round(text: [Symbol], first: Row, edit states: [Row]) {
+// `text` is the part of `whole` that begins at `from`.
+fn read_round(
+  text: [Symbol],
+  first: Row,
+  edit states: [Row],
+  whole: ProofOnly<List<Symbol>>,
+  from: ProofOnly<Size>,
+) {
   require text.size == round_size + overlap, states.size == text.size
+  proved require from + text.size <= whole.size and whole[from..from + text.size] == text
+  proved require is_safe(first, whole, from)
+
+  claim every at in 0..states.size { is_safe(states[at], whole, from + at + 1) }
 
   var latest = [Row(0); parts]
   latest[0] = first
   for at in 0..part_size + overlap {
+    invariant every part in 0..parts { is_safe(latest[part], whole, from + part * part_size + at) }
+    invariant every part in 0..parts, done in part * part_size..part * part_size + at {
+      is_safe(states[done], whole, from + done + 1)
+    }
+
     for part in 0..parts {
+      invariant every other in 0..parts {
+        is_safe(latest[other], whole, from + other * part_size + at + Int(other < part))
+      }
+
+      invariant every other in 0..parts, done in other * part_size
+          ..other * part_size + at + Int(other < part) {
+        is_safe(states[done], whole, from + done + 1)
+      }
+
+      proof a_step_is_safe(latest[part], whole, from + part * part_size + at)
       latest[part] = step(latest[part], text[part * part_size + at])
       states[part * part_size + at] = latest[part]
     }

@@ -97,3 +97,12 @@ test "a line is read whole wherever a part or a round begins" {
   skim.read(lines.text)
   expect lines.all.all(line => skim.glance(line) is :comeback)
 }
+
+test "the whole table is as the proof of `Skim.read` supposes" {
+  expect is_a_state(machine.next, 0) and is_a_state(machine.next, start)
+  for state in 0..row_limit {
+    for symbol in 0..symbols.size {
+      expect is_sound_step(machine.next, Row(state), Symbol(symbol))
+    }
+  }
+}
