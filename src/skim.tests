@@ -1,9 +1,10 @@
 import sim
 import ./boast
+import ./bracket { Bracket }
 import ./lines { Lines }
 import ./numeral { Amount }
-import ./samples { any_boast }
-import ./word { max_level }
+import ./samples { any_boast, any_bracket }
+import ./word { max_level, ticks_per_level }
 
 fn glance_at(text: Str) -> Glance {
   var lines = Lines(), skim = Skim()
@@ -40,7 +41,10 @@ test "it's unsure of whatever might be refused, or is hard to bound" {
 
 // Returns the boast's amount, if it's sure.
 fn expect_sound(text: Str, that: Amount?, bytes_before: Size) -> Amount? {
-  glance = glance_at(text)
+  expect_glance_sound(glance_at(text), text, that, bytes_before)
+}
+
+fn expect_glance_sound(glance: Glance, text: Str, that: Amount?, bytes_before: Size) -> Amount? {
   limit = level_limit(bytes_before + text.size) + extra_levels(text)
   if glance is :unsure or limit > max_level or text.has(':') { return none }
   if glance is :comeback and that is none {
@@ -77,6 +81,88 @@ test "so is every sure boast that a walk through the machine finds" (_run: u8) {
     if glance_after(state) is not :unsure {
       _ = expect_sound(text, boast.evaluate("7", none).amount, 1)
     }
+  }
+}
+
+// One byte for each symbol that a boast can have. Nine is the digit that grows fastest.
+const sample_bytes = "()+*^.-09 abcdefghijklmnopqrstuvwxyz"
+
+// For each state, a shortest text that leads there, and one that leads on to a sure boast.
+fn ways_through() -> (Map<Row, Text>, Map<Row, Text>) {
+  var ways_in: Map<Row, Text> = Map.of_pairs([(start, "")])
+  var reached = [start].list(), explored = 0
+  var sources = Map<Row, List<(Row, u8)>>()
+  while reached.get(explored) is some(state) {
+    for byte in sample_bytes.bytes {
+      next = step(state, symbol_for(byte))
+      if next == 0 { continue }
+      sources.get_or_insert(next, []).push((state, byte))
+      if ways_in.has(next) { continue }
+      ways_in[next] = "{ways_in[state]}{Char(byte)}"
+      reached.push(next)
+    }
+
+    explored += 1
+  }
+
+  var ends = reached.filter(state => glance_after(state) is not :unsure), followed = 0
+  var ways_out: Map<Row, Text> = Map.of(ends, state => (state, ""))
+  while ends.get(followed) is some(state) {
+    for (source, byte) in sources.get_or_insert(state, []) {
+      if ways_out.has(source) { continue }
+      ways_out[source] = "{Char(byte)}{ways_out[state]}"
+      ends.push(source)
+    }
+
+    followed += 1
+  }
+
+  (ways_in, ways_out)
+}
+
+test "every step that the machine can take is part of a boast that's accepted" {
+  (ways_in, ways_out) = ways_through()
+  expect ways_in.size == machine.glances.size - 1
+
+  seven = boast.evaluate("7", none).amount
+  var tried = 0
+  for state, way_in in ways_in {
+    for byte in sample_bytes.bytes {
+      way_out = ways_out.get(step(state, symbol_for(byte))) else continue
+      text = "{way_in}{Char(byte)}{way_out}"
+      var last = start
+      for each_byte in text.bytes { last = step(last, symbol_for(each_byte)) }
+      expect (glance_after(last) is :comeback) == lines.might_say_that(text)
+      tried += Int(expect_glance_sound(glance_after(last), text, seven, 1) is not none)
+    }
+  }
+
+  expect tried > 5000
+}
+
+test "only a colon or a line feed starts the machine afresh, and other odd bytes make it unsure" {
+  for number in 0..256 {
+    byte = u8(number)
+    expected = match byte {
+      '\n' => ':'
+      '1'..='9' => '1'
+      else => if symbols.bytes.has(byte.lower_ascii()) { byte.lower_ascii() } else { '?' }
+    }
+
+    expect symbols[symbol_for(byte)] == expected
+  }
+}
+
+// How many ticks the number, or its reciprocal, may be above one.
+fn reach(value: Bracket) -> Int { max(value.high.altitude(), -value.low.altitude()) }
+
+test "past level 7, only a power adds a level, as `level_limit` supposes" (_run: u8) {
+  (a, b) = (any_bracket(), any_bracket())
+  most = max(max(reach(a), reach(b)), 6 * ticks_per_level)
+  if most >= (max_level - 2) * ticks_per_level { return }
+  for other in [a, b, b.reciprocal()] {
+    expect max(reach(a.plus(other)), reach(a.times(other))) <= most + 1
+    expect reach(a.to_the(other)) <= most + ticks_per_level + 1
   }
 }
 

@@ -1,0 +1,65 @@
+#!/usr/bin/env python3
+"""Checks that neither --top nor the number of cores changes a ruling, on contests of many blocks.
+
+They have what a made-up tournament lacks: typing mistakes, long chains of comebacks, lines that are
+longer than the skim's overlap, and winners who only overtake the leaders at the end of a chain.
+"""
+import os
+import random
+import subprocess
+
+PROGRAM = os.environ["PROGRAM"]
+TYPOS = list("()+*^.-,0e:# \t") + ["^^", " that ", " million", " squared", "é"]
+COMEBACKS = ["that^^9", "(that^^9)^^9", "9^9^9^THAT", "that squared", "0.1^that", "2^^that"]
+
+
+def run(*args, cores=None):
+    env = dict(os.environ, STET_CORES=cores) if cores else None
+    done = subprocess.run([PROGRAM, *args], capture_output=True, env=env, timeout=30)
+    assert done.returncode in (0, 1), done.stderr
+    return done.returncode, done.stdout.decode().splitlines()
+
+
+def contest(seed):
+    rng = random.Random(seed)
+    height = rng.randrange(150, 1500)
+    lines = []
+    for line in run("invent", "30000", "--seed", str(seed))[1]:
+        if "^^" in line and rng.random() < 0.9:
+            line = f"Tall: {rng.randint(2, 10)}^^{height - rng.randrange(40)}"
+        elif "^^" in line:
+            line = f"Under: (9^^{height - 50})^^{rng.randint(2, 9)}"
+        elif rng.random() < 0.02:
+            at = rng.randrange(len(line) + 1)
+            line = line[:at] + rng.choice(TYPOS) + line[at:]
+        elif rng.random() < 0.01:
+            line += " + 1" * rng.randrange(60)
+        lines.append(line)
+        if rng.random() < 0.001:
+            for _ in range(rng.randrange(height // 3)):
+                lines.append(rng.choice(COMEBACKS[: 3 + seed % 4] + ["", "# that: 7"]))
+    return lines
+
+
+for seed in range(8):
+    lines = contest(seed)
+    with open("contest", "w", encoding="utf-8") as file:
+        file.write("\n".join(lines))
+
+    code, rows = run("rank", "contest", "--tsv", cores="1")
+    assert run("rank", "contest", "--tsv") == (code, rows), f"seed {seed}: the cores disagree"
+
+    boasts = [n for n, line in enumerate(lines, 1) if line.strip()[:1] not in ("", "#")]
+    assert sorted(int(row.split("\t")[1]) for row in rows) == boasts, f"seed {seed}: a line is lost"
+
+    ranked = [row for row in rows if row.startswith("ranked")]
+    refused = [row for row in rows if row.startswith("refused")]
+    for top in (0, 1, 10, 100):
+        for cores in ("1", None):
+            listed = run("rank", "contest", "--tsv", "--top", str(top), cores=cores)
+            assert listed == (code, ranked[:top] + refused[:top]), f"seed {seed}, --top {top}"
+
+        prose = run("rank", "contest", "--top", str(top))[1]
+        for kind, some in (("ranked", ranked), ("refused", refused)):
+            rest = f"...and {len(some) - top:,} more {kind}."
+            assert (rest in prose) == (len(some) > top), f"seed {seed}, --top {top}: {rest}"
