@@ -144,3 +144,10 @@ test "a boast is refused for the first thing that goes wrong" {
     "that",
   ])
 }
+
+test "a long boast has all of its lost steps, in order" {
+  count = each(63, 64, 65, 200)
+  text = "googol" + List.filled_by(count, i => " + {i + 1}" + " * 2".repeat(i % 3)).join("")
+  expect evaluate(text, none).lost.size == count
+  expect_plain_rulings([text, "that + 1", text])
+}

@@ -178,6 +178,15 @@ inline fn Calculator.sum(edit self, a: Word, b: Word, rounding: Rounding, slot: 
 }
 
 inline fn Calculator.power(edit self, base: Word, exponent: Word, rounding: Rounding, slot: Slot) {
+  // A tower that's written out also rises a level for each power, or else is refused.
+  claim if base.level() >= 2 and exponent > base and exponent.altitude() >= sky {
+    if fails {
+      exponent.bits + (1 << 52) + 1 >= 2048 * (1 << 52)
+    } else {
+      0 <= @words[slot].bits - (exponent.bits + (1 << 52)) <= 1
+    }
+  }
+
   claim @changes_only(old self, slot, slot + 1)
 
   if base == one or exponent == one {
