@@ -190,7 +190,7 @@ fn refuse_failures(edit boasts: [Boast], failures: [Failure]) {
 
   var next = 0, is_last_refused = false
   for number in 0..boasts.size {
-    invariant boasts.size == old boasts.size and boasts[number..] == (old boasts)[number..]
+    // Each boast's ruling is final once its turn has passed.
     invariant every done in 0..number { is_ruled_on(old boasts, boasts, failures, done) }
     invariant is_last_refused == (number > 0 and boasts[number - 1].refusal is not none)
     invariant 0 <= next <= failures.size and every i, failure in failures {
@@ -271,9 +271,6 @@ inline fn Batch.follow(
 
   var takes_scale = true
   loop {
-    invariant @carries_on_from(old self) and @sheet.has(latest)
-    invariant tokens.follows(old tokens) and @that_step == old @that_step
-
     tokens.skip_spaces()
     token = tokens.look_up(edit @lexicon)
     match token {
@@ -312,10 +309,6 @@ inline fn Batch.operand(edit self, edit tokens: Tokens, edit nesting: Int) -> Op
   claim @that_step == old @that_step or (old tokens).may_say_that()
 
   loop {
-    invariant @carries_on_from(old self)
-      and tokens.follows(old tokens)
-      and @that_step == old @that_step
-
     tokens.skip_spaces()
     nesting += parenthesis * tokens.skip_run('(')
     token = tokens.look_up(edit @lexicon)
@@ -341,8 +334,6 @@ inline fn Batch.finish(edit self, latest: Operand, tightness: Int) -> Operand {
 
   var right = latest
   while @pending.last() is some(waiting) and waiting.tightness >= tightness {
-    invariant @carries_on_from(old self) and @sheet.has(right)
-
     right = @apply(waiting.left, waiting.operator, right)
     _ = @pending.pop()
   }

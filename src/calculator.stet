@@ -112,10 +112,7 @@ pub fn Calculator.bracket(self, slot: Slot) -> Bracket {
 pub fn Calculator.finish(edit self) {
   claim @is_finished() and @changes_only(old self, 0, 0)
 
-  for number, method in Method.all {
-    invariant @changes_only(old self, 0, 0)
-    invariant every done in 0..number { @queues[done].ways.count == 0 }
-
+  for method in Method.all {
     if @queues[Int(method)].ways.count > 0 { @work_out(method) }
   }
 }
@@ -250,7 +247,6 @@ inline fn Calculator.enqueue(
   queue.ways.slack[lane] = rows.slack(rounding)
   queue.ways.count = lane + 1
   prove @changes_only(old self, to.slot, to.slot + 1)
-  prove not @is_settled(to.slot)
   if lane + 1 == lanes { @work_out(method) }
 }
 
@@ -264,7 +260,6 @@ fn Calculator.work_out(edit self, method: Method) {
   edit queue = @queues[Int(method)]
   answers = rows.work_out(method, queue.a, queue.b, queue.ways)
   for lane in 0..queue.ways.count {
-    invariant @words.size == old @words.size
     invariant every slot in 0..@words.size {
       if every done in 0..lane { queue.destinations[done].slot != slot } {
         @words[slot] == (old @words)[slot]

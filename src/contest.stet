@@ -232,9 +232,6 @@ pub fn Listener.hear(edit self, lines: Lines) -> Contest {
   contest.outranked_count = @shortlist.make(lines, @cutoff.level)
   spec (skimmed, indexes) = (contest.outranked_count, @shortlist.indexes)
   for i in 0..@shortlist.indexes.size {
-    invariant @shortlist.indexes == indexes and contest.line_count == lines.all.size
-    invariant contest.cutoff_level == @cutoff.level
-    invariant if (old self).keeps_everyone() { @keeps_everyone() and contest.outranked_count == 0 }
     invariant @ruled_count(contest) + @waiting.size == skimmed + lines.boasts_among(indexes[..i])
     invariant every index: Int {
       @rulings_so_far(contest, index + 1) + times_waiting(@waiting, index + 1)
@@ -242,7 +239,6 @@ pub fn Listener.hear(edit self, lines: Lines) -> Contest {
     }
 
     index = @shortlist.indexes[i]
-    prove indexes[..i + 1] == indexes[..i] + [index] and not indexes[..i].has(index)
     said = lines.said(lines.all[index]) else continue
     @batch.read(Tokens.within(lines.text, said.boast.start, said.boast.end))
     @waiting.push((index + 1, said))

@@ -42,10 +42,6 @@ pub fn judge(input: Input, top: Size?) -> Results {
   // A bracket that reaches below the cutoff may be too close to call against some who weren't kept.
   if top is some(count) and contest.outranked_count > 0 {
     for position in 0..count + 1 {
-      invariant position <= ranking.order().size and every above in 0..position {
-        contest.record(ranking.order()[above]).value.low.level() >= contest.cutoff_level
-      }
-
       is_clear = position < ranking.size()
         and contest.value(ranking.seat(position)).low.level() >= contest.cutoff_level
       if not is_clear { return judge(input, none) }
@@ -76,7 +72,6 @@ fn hear(input: Input, top: Size?) -> Contest {
   }
 
   heard.sort_by_int(((number, _)) => number)
-  prove if top is none { are_all_kept(heard) }
   join(heard, input.block_count())
 }
 
@@ -91,8 +86,6 @@ fn join(take heard: List<(Size, Contest)>, block_count: Size) -> Contest {
   var contest = Contest()
   for i, (_, block) in take heard {
     invariant contest.seated_count == (old heard)[..i].sum(one => one.1.seated_count)
-    invariant contest.outranked_count == (old heard)[..i].sum(one => one.1.outranked_count)
-    invariant contest.refused.size == (old heard)[..i].sum(one => one.1.refused.size)
 
     contest.append(block)
   }

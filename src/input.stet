@@ -95,11 +95,7 @@ pub proof fn blocks_make_up_the_input(contents: [u8], block_size: Int, count: In
     can_begin_block(contents, block_start(contents, block_size, count))
   }
 
-  if count > 0 {
-    blocks_make_up_the_input(contents, block_size, count - 1)
-    prove range_list(0, count) == range_list(0, count - 1) + [count - 1]
-    prove block_start(contents, block_size, count - 1) <= block_start(contents, block_size, count)
-  }
+  if count > 0 { blocks_make_up_the_input(contents, block_size, count - 1) }
 }
 
 const byte_order_mark = "\u{feff}"

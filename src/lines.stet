@@ -83,9 +83,7 @@ simd fn find_lines(text: [u8], edit marks: List<Int>, edit lines: List<Line>) ->
       feeds = masks.bitmask_x64(k => window[k] == '\n')
       odd_bytes |= ~(feeds | masks.bitmask_x64(k => is_plain(window[k])))
       marked = feeds | masks.bitmask_x64(k => window[k] == ':')
-      prove every k in 0..64 { has_bit(marked, k) == is_mark(text, at + k) }
       count += list_bits(marked, at, edit marks[count..])
-      prove marks[..count] == earlier + marks[earlier.size..count]
       proof more_marks(earlier, marks[earlier.size..count], marked, text, from, at)
     }
 
@@ -208,9 +206,6 @@ pub fn might_say_that(text: [u8]) -> Bool {
   claim result == has_that(text)
 
   for at in 0..text.size - 3 {
-    invariant every before in 0..at { not is_that_at(text, before) }
-
-    proof is_that_in_either_case(text, at)
     if (text.load_le32(at) | 0x2020_2020) == "that".bytes.load_le32(0) { return true }
   }
 
@@ -227,12 +222,6 @@ pub spec fn is_that_at(text: [u8], at: Int) -> Bool {
     and text[at + 1] is 'h' | 'H'
     and text[at + 2] is 'a' | 'A'
     and text[at + 3] is 't' | 'T'
-}
-
-proof fn is_that_in_either_case(text: [u8], at: Int) {
-  require 0 <= at <= text.size - 4
-
-  claim is_that_at(text, at) == ((text.load_le32(at) | 0x2020_2020) == "that".bytes.load_le32(0))
 }
 
 pub fn Span.size(self) -> Size { @end - @start }

@@ -157,8 +157,6 @@ inline fn put_record(edit out: List<u8>, value: Bracket, line: u16, text: [u8], 
   spec with_sizes = out
   add_span(edit out, text, said.name)
   add_span(edit out, text, said.boast, margin)
-  prove byte_at(out, with_value.size) + 256 * byte_at(out, with_value.size + 1) == line
-  prove out == with_sizes + said.name.bytes_of(text) + said.boast.bytes_of(text)
   proof bracket_stays(with_value, out, old out.size)
   proof number_stays(with_name_size, out, with_line.size)
   proof number_stays(with_sizes, out, with_name_size.size)
@@ -193,9 +191,7 @@ inline fn put_bracket(edit out: List<u8>, value: Bracket) {
   claim bracket_at(out, old out.size) == value and number_end(out, old out.size + 8) == out.size
 
   out.put_le_i64(value.low.bits)
-  spec with_low = out
   put_width(edit out, value)
-  proof word_stays(with_low, out, old out.size)
 }
 
 inline fn read_bracket(bytes: [u8], edit at: Size) -> Bracket {

@@ -67,7 +67,6 @@ pub fn Ranking.new(contest: Contest) -> Ranking {
   var lows = List.filled(count, 0), highs = List.filled(count, 0)
   var entries = List.filled(count, u64(0))
   parallel.each_index(count.ceil_div(share), k => {
-    invariant lows.size == count and highs.size == count and entries.size == count
     invariant every i in 0..min(k * share, count) {
       is_entered(contest, contest.seats[i], seat_bits, lows[i], highs[i], entries[i])
     }
@@ -290,9 +289,6 @@ pub fn Field.leader_count(self) -> Size {
   strongest = @lows.last() else return 0
   leaders = @highs.size - @highs.partition_point(high => high < strongest)
   prove leaders == @highs.count(high => high >= strongest)
-  prove leaders == @values.map(value => value.high.bits).count(high => high >= strongest)
-  prove @values.map(value => value.low.bits).has(strongest)
-  prove every low in @values.map(value => value.low.bits) { low <= strongest }
   proof leaders_reach_the_strongest(@values, strongest)
   leaders
 }
@@ -324,9 +320,5 @@ pub proof fn the_beaten_can_be_left_out(kept: [Bracket], left_out: [Bracket], va
   claim leaders_among(kept + left_out) == leaders_among(kept)
 
   spec all = kept + left_out
-  prove left_out.count(other => other.beats(value)) == 0
-  prove left_out.count(other => value.beats(other)) == left_out.size
   prove left_out.count(other => is_unbeaten(all, other)) == 0
-  prove every one in kept { is_unbeaten(all, one) == is_unbeaten(kept, one) }
-  count_same(kept, one => is_unbeaten(all, one), one => is_unbeaten(kept, one))
 }

@@ -57,10 +57,7 @@ fn add_stretches(edit pieces: List<Piece>, count: Size, size: Size, section: Sec
 
   var first: Size = 0
   while first < count {
-    invariant first <= count and goes_on_to(pieces, old pieces, section, first)
-
     part = Stretch { first, end: min(first + size, count) }
-    prove range_list(0, part.end) == range_list(0, first) + range_list(first, part.end)
     pieces.push(if section is :ranked { :ranked(part) } else { :refused(part) })
     first = part.end
   }

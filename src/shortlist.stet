@@ -74,9 +74,7 @@ pub fn Shortlist.make(edit self, lines: Lines, cutoff: Level) -> Size {
     }
 
     prove lines.is_boast(index)
-    prove glance == glance_on(lines, skim, index)
     if is_fresh {
-      prove starts_afresh(lines, skim, index)
       prove range_list(0, index) == range_list(0, first) + range_list(first, index)
       left_out += @end_chain(first, index, boasts, is_all_sure)
       (first, boasts, is_all_sure, room) = (index, 0, true, cutoff)

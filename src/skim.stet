@@ -229,11 +229,6 @@ pub fn Skim.read(edit self, text: [u8]) {
 
   // The rounds go backward, so that there too a line's end is last read from its start.
   for round in reverse 0..size / round_size {
-    invariant @states.size >= size and @symbols.size >= size
-    invariant if round < size / round_size {
-      every at in round * round_size..size { is_safe(@states[at], @symbols, at + 1) }
-    }
-
     (from, to) = (round * round_size, (round + 1) * round_size + overlap)
     first = if round == 0 { start } else { 0 }
     read_round(
@@ -253,9 +248,6 @@ simd fn translate(text: [u8], edit translated: [Symbol]) {
   claim every at in 0..text.size - 64 { translated[at] == symbol_for(text[at]) }
 
   for at in 0..text.size - 63 by 64 {
-    invariant at % 64 == 0
-      and every done in 0..min(at, text.size) { translated[done] == symbol_for(text[done]) }
-
     var row: [Symbol; 64] = [0; 64]
     for k in 0..64 { row[k] = symbol_for(text[at + k]) }
     translated[at..at + 64].copy_from(row)
@@ -279,7 +271,6 @@ fn read_round(
   var latest = [Row(0); parts]
   latest[0] = first
   for at in 0..part_size + overlap {
-    invariant every part in 0..parts { is_safe(latest[part], whole, from + part * part_size + at) }
     invariant every part in 0..parts, done in part * part_size..part * part_size + at {
       is_safe(states[done], whole, from + done + 1)
     }

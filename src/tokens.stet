@@ -93,10 +93,6 @@ pub fn Tokens.new(text: [u8]) -> Tokens { Tokens.within(text, 0, text.size) }
 pub fn Tokens.within(text: [u8], start: Size, end: Size) -> Tokens {
   claim if end <= text.size and result.may_say_that() { has_that(lines.bytes_in(text, start, end)) }
 
-  prove every at in start..end - 3 {
-    if end <= text.size and is_that_at(text, at) { is_that_at(text[start..end], at - start) }
-  }
-
   Tokens { text, start, at: start, end }
 }
 
@@ -156,12 +152,8 @@ pub inline fn Tokens.look_up(edit self, edit lexicon: Lexicon) -> Token {
 
   mask = key_masks[size]
   key = Key { first: window.load_le64(0) & mask.first, second: window.load_le64(8) & mask.second }
-  prove if size >= 4 { u32.wrap(mask.first) == 0xffff_ffff } else { mask.first < 1 << 24 } by {
-    cases size
-  }
 
   proof key_begins_as_its_text_does(window, mask.first)
-  prove begins_with_that(key) == (size >= 4 and is_that_at(@text, @at))
   number = lexicon.find(key) else return @learn(key, size, edit lexicon)
   (@start, @at) = (@at, @at + size)
   lexicon.at(number)

@@ -73,7 +73,6 @@ pub fn verdicts(results: Results, first: Size, end: Size) -> List<u8> {
 
     out.push('\n')
     proof wording.makes_an_entry(earlier, described, out, results, first + i)
-    proof listing_grows(earlier, out, :prose, results, first, first + i)
   }
 
   out

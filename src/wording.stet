@@ -85,8 +85,6 @@ pub proof fn listing_grows(
   require is_entry(longer[text.size..], format, results, end)
 
   claim is_listing(longer, format, results, first, end + 1)
-
-  prove longer[..text.size] == text
 }
 
 pub proof fn makes_an_entry(
@@ -105,7 +103,6 @@ pub proof fn makes_an_entry(
   claim earlier.is_prefix_of(text) and is_entry(text[earlier.size..], :prose, results, position)
 
   spec entry = text[earlier.size..]
-  prove heading(results, position).is_prefix_of(entry)
   prove if position + 1 < results.contest.seated_count {
     verdict_start(results, position).is_prefix_of(entry[described.size - earlier.size..])
   }

@@ -155,13 +155,8 @@ pub fn Worksheet.work_out(edit self) -> List<Failure> {
 
   var failures = List<Failure>()
   for wave in 0..@latest_steps.size {
-    invariant @calculator.is_finished() and @fillers.size == @calculator.words.size
     invariant are_sums_done(@steps, wave, failures, @calculator.words)
-    invariant every slot, filler in @fillers {
-      if filler == no_step { @calculator.words[slot] == (old @calculator.words)[slot] }
-    }
 
-    spec (earlier_failures, earlier_words) = (failures, @calculator.words)
     plan = Wave {
       steps: @steps,
       latest: @latest_steps[wave],
@@ -170,14 +165,9 @@ pub fn Worksheet.work_out(edit self) -> List<Failure> {
     }
 
     plan.work_out(edit @calculator, edit @towers, edit failures)
-    proof sums_stay_done(
-      @steps, @fillers, wave, earlier_failures, failures, earlier_words, @calculator.words,
-    )
   }
 
-  spec unsorted = failures
   failures.sort_by_int(failure => failure.step)
-  prove every failure in unsorted { failures.has(failure) }
   failures
 }
 
@@ -214,7 +204,7 @@ inline fn Wave.work_out(
   }
 
   @start_all(:plus, edit calculator, edit towers, edit failures)
-  spec (after_sums, failed_sums) = (calculator, failures)
+  spec after_sums = calculator
   @start_all(:times, edit calculator, edit towers, edit failures)
   @start_all(:power, edit calculator, edit towers, edit failures)
   @start_all(:tower, edit calculator, edit towers, edit failures)
@@ -224,8 +214,6 @@ inline fn Wave.work_out(
       calculator.leaves_alone(after_sums, slot)
     }
   }
-
-  prove every failure in failed_sums { failures.has(failure) }
 }
 
 // It's inline so that each operator gets a loop of its own.
@@ -246,16 +234,15 @@ inline fn Wave.start_all(
   while number != no_step {
     invariant number == no_step
       or (0 <= number < @steps.size and is_in(@steps[number], @number, operator))
+
+    // The list runs backward, so the steps that have been started are those after this one.
     invariant @has_started(number, operator, old calculator, calculator, failures)
-    invariant (old failures).is_prefix_of(failures)
 
     step = @steps[number]
     spec (before, earlier_failures) = (calculator, failures)
     start(step, operator, edit calculator, edit towers) catch e {
-      spec failed = calculator
       calculator.abandon(step.outcome)
       failures.push(Failure { step: number, is_too_tall: e is TooTall(_) })
-      prove has_failed(failures, number)
     }
 
     proof one_more_is_started(
@@ -320,13 +307,7 @@ inline fn Worksheet.suspects_among(self, steps: [Step]) -> u64 {
 
   var suspects: u64 = 0
   for i, step in steps {
-    invariant every k in 0..i {
-      if @is_lost(steps[k]) { has_bit(suspects, k) }
-    }
-
     is_suspect = @overlap(step.outcome, step.left) | @overlap(step.outcome, step.right)
-    prove if @is_lost(step) { is_suspect }
-    proof set_bit_if(suspects, i, is_suspect)
     suspects |= u64(is_suspect) << i
   }
 

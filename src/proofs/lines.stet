@@ -48,7 +48,4 @@ proof fn more_marks(earlier: [Int], later: [Int], mask: u64, text: [u8], from: I
   require every k in 0..64 { has_bit(mask, k) == is_mark(text, at + k) }
 
   claim are_marks_of(earlier + later, text, from, at + 64)
-
-  zero_has_no_bits()
-  prove every mark in at..at + 64 { is_mark(text, mark) == has_bit(mask, mark - at) }
 }

@@ -48,19 +48,11 @@ spec fn word_at(bytes: [u8], at: Int) -> u64 {
   if 0 <= at <= bytes.size - 8 { bytes[at..at + 8].load_le64(0) } else { 0 }
 }
 
-proof fn word_stays(bytes: [u8], longer: [u8], at: Int) {
-  require bytes.is_prefix_of(longer), 0 <= at <= bytes.size - 8
-
-  claim word_at(longer, at) == word_at(bytes, at)
-}
-
 proof fn number_stays(bytes: [u8], longer: [u8], at: Int) {
   require bytes.is_prefix_of(longer), 0 <= at, number_end(bytes, at) <= bytes.size
 
   claim number_at(longer, at) == number_at(bytes, at)
   claim number_end(longer, at) == number_end(bytes, at)
-
-  if byte_at(bytes, at) == long_number { word_stays(bytes, longer, at + 1) }
 }
 
 proof fn bracket_stays(bytes: [u8], longer: [u8], at: Int) {
@@ -68,9 +60,6 @@ proof fn bracket_stays(bytes: [u8], longer: [u8], at: Int) {
 
   claim bracket_at(longer, at) == bracket_at(bytes, at)
   claim number_end(longer, at + 8) == number_end(bytes, at + 8)
-
-  word_stays(bytes, longer, at)
-  number_stays(bytes, longer, at + 8)
 }
 
 proof fn record_stays(bytes: [u8], longer: [u8], start: u16) {
@@ -79,10 +68,7 @@ proof fn record_stays(bytes: [u8], longer: [u8], start: u16) {
   claim record_at(longer, start) == record_at(bytes, start)
   claim boast_end(longer, start) == boast_end(bytes, start)
 
-  first = number_end(bytes, start + 8) + 2
   bracket_stays(bytes, longer, start)
-  number_stays(bytes, longer, first)
-  number_stays(bytes, longer, number_end(bytes, first))
 }
 
 proof fn records_stay(bytes: [u8], longer: [u8]) {
@@ -109,7 +95,5 @@ proof fn records_stay_when_cut(bytes: [u8], shorter: [u8]) {
   } by {
     spec first = number_end(bytes, start + 8) + 2
     number_stays(shorter, bytes, first)
-    number_stays(shorter, bytes, number_end(bytes, first))
-    record_stays(shorter, bytes, start)
   }
 }

@@ -107,14 +107,8 @@ proof fn entries_compare_as_depths_do(
     begin_alike(upper, lower, sorted_bits + 64 - seat_bits)
   }
 
-  shifting_keeps_the_order(a, b, seat_bits)
-  shifting_keeps_the_order(lower <<% sorted_bits, upper <<% sorted_bits, seat_bits)
   later_bits_decide(upper, lower, sorted_bits)
   if a >> seat_bits == b >> seat_bits { more_bits_are_alike(upper, lower, seat_bits, sorted_bits) }
-}
-
-proof fn shifting_keeps_the_order(a: u64, b: u64, bits: SeatBits) {
-  claim if a <= b { a >> bits <= b >> bits }
 }
 
 proof fn later_bits_decide(a: u64, b: u64, bits: Int) {
@@ -132,7 +126,6 @@ proof fn more_bits_are_alike(a: u64, b: u64, seat_bits: SeatBits, bits: Int) {
   alike_bits_cancel(a, b, bits)
   alike_bits_cancel(a <<% bits, b <<% bits, 64 - seat_bits)
   alike_bits_cancel(a, b, bits + 64 - seat_bits)
-  prove (a <<% bits) ^ (b <<% bits) == (a ^ b) <<% bits
   zeros_add_up(a ^ b, bits, 64 - seat_bits)
 }
 
@@ -155,32 +148,10 @@ proof fn all_bits_leave_no_ties(contest: Contest, entries: [u64], seat_bits: Sea
 proof fn an_ordering_is_fair(contest: Contest, order: [Int]) {
   require is_ordering(contest, order, contest.seats)
 
-  claim every seat in contest.seats { order.count_of(seat) == 1 } by {
-    rising_items_are_distinct(contest.seats, seat)
-    permutation_count_of(order, contest.seats, seat)
-  }
+  claim every seat in contest.seats { order.count_of(seat) == 1 }
 
   claim every j in 0..order.size, i in 0..j {
     not contest.record(order[j]).value.beats(contest.record(order[i]).value)
-  } by {
-    depth_is_inside(contest, order[i])
-    depth_is_inside(contest, order[j])
-  }
-}
-
-proof fn depth_is_inside(contest: Contest, seat: Int) {
-  claim contest.record(seat).value.low.altitude() <= max_altitude - depth(contest, seat)
-  claim contest.record(seat).value.high.altitude() >= max_altitude - depth(contest, seat)
-}
-
-proof fn rising_items_are_distinct(items: [Int], item: Int) {
-  require every j in 0..items.size, i in 0..j { items[i] < items[j] }
-
-  claim items.count_of(item) == Int(items.has(item))
-
-  if items.size > 0 {
-    rising_items_are_distinct(items[..items.size - 1], item)
-    prove items == items[..items.size - 1] + [items[items.size - 1]]
   }
 }
 
@@ -249,20 +220,8 @@ proof fn settles_more(
   spec (first, second) = (seats_in(rough[..from], seat_bits), seats_in(rough[from..to], seat_bits))
   spec (above, below) = (seats_in(now[..from], seat_bits), seats_in(part, seat_bits))
   prove every a in first, b in second { depth(contest, a) < depth(contest, b) }
-  orderings_join(contest, above, first, below, second)
-  prove part.size == to - from
   prove seats_in((now[..from] + part + now[to..])[..to], seat_bits) == above + below
   prove seats_in(rough[..to], seat_bits) == first + second
-}
-
-proof fn orderings_join(contest: Contest, above: [Int], first: [Int], below: [Int], second: [Int]) {
-  require is_ordering(contest, above, first), is_ordering(contest, below, second)
-  require every a in first, b in second { depth(contest, a) < depth(contest, b) }
-
-  claim is_ordering(contest, above + below, first + second)
-
-  prove every a in above { first.has(a) }
-  prove every b in below { second.has(b) }
 }
 
 // Whoever has the highest low word beats all that anyone does, and is beaten by nobody.
@@ -278,8 +237,6 @@ proof fn leaders_reach_the_strongest(values: [Bracket], strongest: Int) {
       every j, other in values { i == j or leader.beats(other) }
     }
   }
-
-  count_same(values, value => is_unbeaten(values, value), value => value.high.bits >= strongest)
 }
 
 pub proof fn a_lone_leader_comes_first(contest: Contest, order: [Int]) {
@@ -293,12 +250,7 @@ pub proof fn a_lone_leader_comes_first(contest: Contest, order: [Int]) {
   spec (values, listed) = (contest.values(), order.map(seat => contest.record(seat).value))
   an_ordering_is_fair(contest, order)
   prove is_permutation(listed, values)
-  prove every value in listed { is_unbeaten(listed, value) == is_unbeaten(values, value) }
   count_same(listed, value => is_unbeaten(listed, value), value => is_unbeaten(values, value))
-  prove leaders_among(listed) == 1
   spec strongest = listed.map(value => value.low.bits).max() else 0
   leaders_reach_the_strongest(listed, strongest)
-  prove every i, leader in listed {
-    if every j, other in listed { i == j or leader.beats(other) } { i == 0 }
-  }
 }

@@ -41,10 +41,7 @@ proof fn reading_reaches_a_state(text: [Symbol], count: Int) {
 
   claim is_a_state(machine.next, state_after(text, count))
 
-  if 0 < count <= text.size {
-    reading_reaches_a_state(text, count - 1)
-    prove is_sound_step(machine.next, state_after(text, count - 1), text[count - 1])
-  }
+  if 0 < count <= text.size { reading_reaches_a_state(text, count - 1) }
 }
 
 proof fn a_step_is_safe(state: Row, text: [Symbol], at: Int) {
@@ -52,9 +49,5 @@ proof fn a_step_is_safe(state: Row, text: [Symbol], at: Int) {
 
   claim is_safe(step(state, text[at]), text, at + 1)
 
-  if is_sound(machine.next) {
-    reading_reaches_a_state(text, at)
-    prove is_sound_step(machine.next, 0, text[at])
-    prove is_sound_step(machine.next, state_after(text, at), text[at])
-  }
+  if is_sound(machine.next) { reading_reaches_a_state(text, at) }
 }

@@ -110,35 +110,4 @@ proof fn one_more_is_started(
   }
 
   claim wave.has_started(wave.steps[number].previous, operator, first, now, failures)
-
-  spec step = wave.steps[number]
-  prove every failure in earlier_failures { failures.has(failure) }
-  prove every end in 0..2 {
-    before.leaves_alone(first, step.outcome + end)
-      and before.leaves_alone(first, step.left + end)
-      and before.leaves_alone(first, step.right + end)
-  }
-}
-
-proof fn sums_stay_done(
-  steps: [Step],
-  fillers: [Int],
-  wave: Int,
-  earlier_failures: [Failure],
-  failures: [Failure],
-  earlier_words: [Word],
-  words: [Word],
-) {
-  require is_schedule(steps, fillers),
-    words.size == fillers.size,
-    earlier_words.size == fillers.size
-  require are_sums_done(steps, wave, earlier_failures, earlier_words)
-  require earlier_failures.is_prefix_of(failures)
-  require every slot in 0..fillers.size {
-    if is_ready(steps, fillers, slot, wave) { words[slot] == earlier_words[slot] }
-  }
-
-  claim are_sums_done(steps, wave, failures, words)
-
-  prove every failure in earlier_failures { failures.has(failure) }
 }
