@@ -27,6 +27,9 @@ pub fn height_in(whole: Bracket) -> Height {
 pub fn tower(base: Bracket, storeys: Bracket) -> Bracket fails TooTall | Unsettled {
   claim if succeeds { is_tower(base, height_in(storeys), result) }
   claim if fails TooTall(_) { is_too_tall(base, height_in(storeys)) }
+  claim if fails Unsettled(_) {
+    not height_in(storeys).is_exact or height_in(storeys).least > 100_000
+  }
 
   height = height_in(storeys)
   var below = bracket.exactly(one), top = base, built = 1

@@ -32,6 +32,9 @@ pub fn Towers.build(edit self, base: Bracket, storeys: Bracket) -> Bracket
     fails TooTall | Unsettled {
   claim if succeeds { is_tower(base, height_in(storeys), result) }
   claim if fails TooTall(_) { is_too_tall(base, height_in(storeys)) }
+  claim if fails Unsettled(_) {
+    not height_in(storeys).is_exact or height_in(storeys).least > 100_000
+  }
 
   height = @height(storeys)
   if base.low <= one or not height.is_exact { return tower.tower(base, storeys) }
