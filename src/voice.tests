@@ -17,6 +17,12 @@ test "steps that change nothing get no remark" {
   expect remarks(each("googolplex * 1", "1 * googolplex", "googolplex ^ 1", "1 ^ 7")).is_empty()
 }
 
+test "a step that blurs the answer isn't called too small" {
+  expect actions("(1 + 1e-100) ^ googol") == ["Adding 1e-100"]
+  expect actions("0.5^googolplex * 2^googolplex").is_empty()
+  expect actions("10 ^ (googolplex * 0.1^googol)").is_empty()
+}
+
 test "each lost step is named, whichever side it's on" {
   expect actions(each("googol + 1", "1 + googol", "2 ^ (googol + 1)")) == ["Adding 1"]
   expect actions(each("googolplex doubled", "2 * googolplex", "0.1^googol * 2")) == ["Doubling"]
