@@ -59,7 +59,7 @@ spec fn is_increase(big: Bracket, operator: Operator, small: Bracket) -> Bool {
 // Whether applying `operand` left `kept` looking the same. In a sum the operand mustn't be surely
 // the bigger of the two, and in a product it mustn't be surely the further from one.
 spec fn is_lost_on(kept: Bracket, operator: Operator, operand: Bracket, outcome: Bracket) -> Bool {
-  overlap(outcome, kept) and match operator {
+  overlap(outcome, kept) and stays_near(outcome, kept) and match operator {
     :plus => operand.low <= kept.high
     :times => {
       nearest = max(operand.low.altitude(), -operand.high.altitude())
@@ -69,6 +69,14 @@ spec fn is_lost_on(kept: Bracket, operator: Operator, operand: Bracket, outcome:
     :tower => false
   }
 }
+
+// Wherever the outcome truly is, it's no further off than rounding could account for.
+spec fn stays_near(outcome: Bracket, kept: Bracket) -> Bool {
+  reach = 2 * width_of(kept) + 1024
+  kept.low.bits - reach <= outcome.low.bits and outcome.high.bits <= kept.high.bits + reach
+}
+
+spec fn width_of(value: Bracket) -> Int { value.high.bits - value.low.bits }
 
 spec fn overlap(a: Bracket, b: Bracket) -> Bool {
   a.low.bits <= b.high.bits and b.low.bits <= a.high.bits
