@@ -29,11 +29,11 @@ pub inline fn lost_step(
   claim if is_increase(right, operator, left) and not overlap(outcome, right) { result is none }
 
   // Adding to a bigger number, or multiplying it by a smaller one, is reported whenever it's lost.
-  claim if is_increase(left, operator, right) and overlap(outcome, left) {
+  claim if is_increase(left, operator, right) and is_unchanged(outcome, left) {
     result == LostStep { operator, operand: right, outcome }
   }
 
-  claim if is_increase(right, operator, left) and overlap(outcome, right) {
+  claim if is_increase(right, operator, left) and is_unchanged(outcome, right) {
     result == LostStep { operator, operand: left, outcome }
   }
 
@@ -48,8 +48,19 @@ pub inline fn lost_step(
   if operator is not :plus and (left == exactly(one) or right == exactly(one)) { return none }
 
   (kept, operand) = if is_left_kept { (left, right) } else { (right, left) }
-  if outcome.is_too_close_to(kept) { LostStep { operator, operand, outcome } } else { none }
+  if looks_like(outcome, kept) { LostStep { operator, operand, outcome } } else { none }
 }
+
+// Far more ticks than one step's own rounding adds to a bracket.
+const rounding_ticks = 1024
+
+// An outcome that's much vaguer than the number overlaps it too, but that step was big enough to
+// blur it. An added one or a doubling never makes a bracket twice as wide, apart from rounding.
+inline fn looks_like(outcome: Bracket, kept: Bracket) -> Bool {
+  outcome.is_too_close_to(kept) and width(outcome) <= 2 * width(kept) + rounding_ticks
+}
+
+inline fn width(value: Bracket) -> i128 { i128(value.high.bits) - value.low.bits }
 
 // Whether it adds `small` to a bigger number, or multiplies a bigger number by one above one.
 spec fn is_increase(big: Bracket, operator: Operator, small: Bracket) -> Bool {
@@ -74,6 +85,10 @@ spec fn is_lost_on(kept: Bracket, operator: Operator, operand: Bracket, outcome:
 spec fn stays_near(outcome: Bracket, kept: Bracket) -> Bool {
   reach = 2 * width_of(kept) + 1024
   kept.low.bits - reach <= outcome.low.bits and outcome.high.bits <= kept.high.bits + reach
+}
+
+spec fn is_unchanged(outcome: Bracket, kept: Bracket) -> Bool {
+  overlap(outcome, kept) and width_of(outcome) <= 2 * width_of(kept) + 1024
 }
 
 spec fn width_of(value: Bracket) -> Int { value.high.bits - value.low.bits }
