@@ -31,6 +31,13 @@ test "each lost step is named, whichever side it's on" {
   expect actions("1 + 1e-30") == ["Adding 1e-30"]
 }
 
+test "an added one or a doubling that a vague number hides is named" {
+  vague = "(googolplex * 0.1^googol)"
+  expect actions(each("{vague} doubled", "2 * {vague}")) == ["Doubling"]
+  expect actions("0.06^^googol * 2.5 * 2") == ["Multiplying by 2.5", "Doubling"]
+  expect actions("{vague} * 0.1^1e88 + 1").last() == "Adding 1"
+}
+
 test "the reason grows with the height" {
   expect remarks("googol + 1")
     == ["Adding 1 is too small to show: on level 4, rounding can hide an added 9.12e88."]
