@@ -71,7 +71,7 @@ The proofs are about the code that `rank` runs, and cover the runs that finish. 
 - **The order** lists every contestant exactly once, and nobody below a contestant that they beat. It goes by the middle of the two words, and then by who spoke first.
 - **Places and leaders.** A range of places counts exactly the sure wins and losses against the contestants. The leaders are exactly those whom nobody beats, and a lone leader beats everyone else and is listed first.
 - **The report.** The headline names the lone leader, or gives the number of leaders. The report's pieces list each wanted position once, in order. Each paragraph or row has that contestant's name and places, and a paragraph has the verdict that comparing it with the next one gives. This takes the winner's name to be valid text. The figures, the refusals' lines, the "...and 3 more" counts and printing the pieces in turn are only tested.
-- **Lost steps.** A step is called too small to show only if its result can't be told from the number that it started with, and is about as sharp. That number is a power's base, a sum's bigger operand, or the factor that's further from one, and where those two are too close to call it may be either. Adding to a bigger number, or multiplying it by a smaller one above one, is always called lost if its result is like that. Picking out the steps to try misses none. Going through those, storing them and wording them are only tested.
+- **Lost steps.** A step is called too small to show only if its result can't be told from the number that it started with, and is about as sharp. That number is a power's base, a sum's bigger operand, or a factor that's further from one or vaguer than the other. Where two operands are too close to call, it may be either. Adding to a bigger number, or multiplying it by a smaller one above one, is always called lost if its result is like that. Picking out the steps to try misses none. Going through those, storing them and wording them are only tested.
 - **Blocks.** The blocks make up the input, with nothing lost or repeated but a byte-order mark, so long as the file doesn't change while it's read. Each one after the first begins at a line that isn't blank or a comment and doesn't have the letters "that", and a boast without those letters never refers to the one before. Carrying `that` from one boast to the next inside a block is only tested.
 - **`--top`.** A boast that's worked out and then left out loses to everyone listed, and to the last one's rival. So it changes no place and no headline. A boast is left out without being worked out only if the skim is sure of it and of its chain so far, and puts their limit at or below the level of everyone listed. No comeback that's worked out is parted from the boast before it. Skimming in parts gives the state that reading a byte at a time would, or else is unsure, given a fact about the skim's table that a test checks for every entry. **That a boast which the skim is sure of really is accepted, and is below its limit, is only tested.**
 
@@ -79,6 +79,7 @@ The proofs are about the code that `rank` runs, and cover the runs that finish. 
 - That the truth is between a boast's two words, the tolerance, and the printed figures. test/oracle.py checks these on thousands of random boasts against 70-digit arithmetic. They rely on `exp` and `ln` being off by less than one unit in the last place.
 - That the skim agrees with the grammar and the arithmetic. The tests take every step that its machine can take on the way to a sure boast, and work that boast out. test/top.py compares `--top` with the full list on large contests that have mistakes and long chains, on one core and on all.
 - That the fast code gives a plain referee's answers, bit for bit. The plain referee is in src/plain_*.tests, and the two are compared on generated contests. test/tournament.sh checks the output for 1,000,000 boasts.
+- That an added one or a doubling is named exactly when it doesn't show, whatever it's applied to.
 - The grammar, the rest of the wording and the speed.
 
 ### Checked on every run

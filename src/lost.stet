@@ -48,7 +48,12 @@ pub inline fn lost_step(
   if operator is not :plus and (left == exactly(one) or right == exactly(one)) { return none }
 
   (kept, operand) = if is_left_kept { (left, right) } else { (right, left) }
-  if looks_like(outcome, kept) { LostStep { operator, operand, outcome } } else { none }
+  if looks_like(outcome, kept) { return LostStep { operator, operand, outcome } }
+
+  // A vague number's middle says little, and it can hide a step by one that's further out.
+  is_plainly_smaller = kept.beats(operand) and (operator is :plus or operand.low > one)
+  if operator is :power or is_plainly_smaller or width(operand) <= width(kept) { return none }
+  if looks_like(outcome, operand) { LostStep { operator, operand: kept, outcome } } else { none }
 }
 
 // Far more ticks than one step's own rounding adds to a bracket.
@@ -68,13 +73,15 @@ spec fn is_increase(big: Bracket, operator: Operator, small: Bracket) -> Bool {
 }
 
 // Whether applying `operand` left `kept` looking the same. In a sum the operand mustn't be surely
-// the bigger of the two, and in a product it mustn't be surely the further from one.
+// the bigger of the two. In a product it mustn't be surely the further from one, unless it's the
+// sharper of the two.
 spec fn is_lost_on(kept: Bracket, operator: Operator, operand: Bracket, outcome: Bracket) -> Bool {
   overlap(outcome, kept) and stays_near(outcome, kept) and match operator {
     :plus => operand.low <= kept.high
     :times => {
       nearest = max(operand.low.altitude(), -operand.high.altitude())
       nearest <= max(kept.high.altitude(), -kept.low.altitude())
+        or width_of(operand) < width_of(kept)
     }
     :power => true
     :tower => false
