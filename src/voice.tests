@@ -38,6 +38,14 @@ test "an added one or a doubling that a vague number hides is named" {
   expect actions("{vague} * 0.1^1e88 + 1").last() == "Adding 1"
 }
 
+test "a vague number's middle isn't passed off as its value or its level" {
+  thousand = "(1000 * googolplex * 0.1^googol)"
+  expect actions("googolplexian + {thousand}").last() is some(action)
+    and action.starts_with("Adding somewhere between 1/10^")
+  expect ruling(thousand, "1e100")
+    == "Too close to call against Bob: between levels 0 and 5, rounding can hide even a squaring."
+}
+
 test "the reason grows with the height" {
   expect remarks("googol + 1")
     == ["Adding 1 is too small to show: on level 4, rounding can hide an added 9.12e88."]
