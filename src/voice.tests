@@ -1,4 +1,5 @@
 import ./boast
+import ./figure
 import ./plain_voice
 import ./samples { any_bracket }
 import ./word
@@ -85,6 +86,17 @@ test "every blur has an explanation" (start: word.Altitude, ticks: Ticks) {
   low = word.Word.at(start / each(1, 300, 500))
   high = low.moved(ticks) catch _ { return }
   expect blur(Bracket { low, high }).contains("rounding can hide")
+}
+
+test "a remark gives one figure or one level only if the whole bracket has it" (_run: u8) {
+  (operand, outcome) = (any_bracket(), any_bracket().joined(any_bracket()))
+  if outcome.low == outcome.high { return }
+  sentence = remark(LostStep { operator: each(Operator.all), operand, outcome })
+  (action, some(why)) = sentence.cut_text(": ") else panic("a remark gives its reason")
+  expect action.contains("somewhere between") == (figure.precisely(operand) is none)
+
+  levels = why.cut(',').0.words().filter_map(part => part.to_int())
+  expect levels.first() == outcome.low.level() and levels.last() == outcome.high.level()
 }
 
 test "every sentence is the plain voice's" (_run: u8) {
