@@ -17,6 +17,7 @@
 ## Other rules
 - Boasts that are truly equal, such as `2 + 2` and `4`, are too close to call. Only the number 1 is held exactly, so only it can be in a dead heat.
 - Among boasts that are too close to call, the order of listing isn't a ruling. It goes by the middle of each one's two words, and then by who spoke first.
+- The level and residue after a figure are those of the middle word. A number that's too vague for a figure gets neither, and a reason that spans levels names both ends, as in "between levels 0 and 5".
 - A step that makes a number much vaguer, as the power does in `(1 + 1e-100)^googol`, isn't called too small to show. That means more than twice as many ticks between its words, with 1,024 to spare.
 - `that` is refused on the first boast, and straight after a refused one.
 - A boast is refused as too tall if any of its steps might be past the last level, even if the whole wouldn't be, as in `1^10^^9999`. So is one whose reciprocal might be.

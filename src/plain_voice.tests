@@ -49,7 +49,7 @@ fn margin(winner: Bracket, loser: Bracket) -> Text {
 }
 
 pub fn remark(step: LostStep) -> Text {
-  amount = precisely(step.operand) else roughly(step.operand.middle())
+  amount = precisely(step.operand) else describe(step.operand)
   is_two = amount == "2"
   action = match step.operator {
     :plus => "Adding {amount}"
@@ -65,7 +65,9 @@ pub fn remark(step: LostStep) -> Text {
 pub fn blur(value: Bracket) -> Text {
   require value.low < value.high
 
-  "on level {value.middle().level()}, rounding can hide {hidden_change(value)}"
+  (low, high) = (value.low.level(), value.high.level())
+  height = if low == high { "on level {low}" } else { "between levels {low} and {high}" }
+  "{height}, rounding can hide {hidden_change(value)}"
 }
 
 fn hidden_change(value: Bracket) -> Text {

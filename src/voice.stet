@@ -1,7 +1,7 @@
 // What the referee says about a number. Each kind of sentence is first prepared, which asks a
 // phrasebook for its figures, and can be said once the phrasebook has worked them out.
 import ./bracket { Bracket, exactly }
-import ./figure { describe, eight_digits, roughly }
+import ./figure { describe, eight_digits }
 import ./lines { Span, add_span }
 import ./lost { LostStep }
 import ./phrasebook { Phrasebook }
@@ -45,17 +45,23 @@ inline fn say_level(level: Level, edit out: List<u8>) {
 }
 
 // How much can go unseen between the two ends of a bracket.
-pub data Blur { level: Level, hidden_change: Size }
+pub data Blur { low_level: Level, high_level: Level, hidden_change: Size }
 
 pub inline fn Blur.prepare(value: Bracket, edit book: Phrasebook) -> Blur {
-  Blur { level: value.middle().level(), hidden_change: book.ask_hidden_change(value) }
+  hidden_change = book.ask_hidden_change(value)
+  Blur { low_level: value.low.level(), high_level: value.high.level(), hidden_change }
 }
 
 pub inline fn Blur.say(self, book: Phrasebook, edit out: List<u8>) {
   claim (old out).is_prefix_of(out)
 
-  out.extend("on level ")
-  say_level(@level, edit out)
+  if @low_level == @high_level {
+    out.extend("on level ")
+    say_level(@low_level, edit out)
+  } else {
+    out.extend("between levels {@low_level} and {@high_level}")
+  }
+
   out.extend(", rounding can hide ")
   add_span(edit out, book.text, book.hidden_change(@hidden_change))
 }
@@ -75,9 +81,9 @@ pub inline fn Remark.say(self, book: Phrasebook, edit out: List<u8>) {
   if figure.size() > 0 {
     say_action(@operator, book.text, figure, edit out)
   } else {
-    rough = roughly(book.value(@operand).middle())
-    padded = rough.pad_end(rough.size + lines.margin)
-    say_action(@operator, padded, Span { start: 0, end: rough.size }, edit out)
+    range = describe(book.value(@operand))
+    padded = range.pad_end(range.size + lines.margin)
+    say_action(@operator, padded, Span { start: 0, end: range.size }, edit out)
   }
 
   out.extend(" is too small to show: ")
