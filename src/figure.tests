@@ -40,6 +40,11 @@ test "a wide bracket isn't passed off as one number" {
   expect said("googolplex * 0.1^googol").starts_with("somewhere between 1/10^")
 }
 
+// A googol is even, so the truth is the higher of 0.01309 and 0.94149.
+test "a range doesn't stop short of the true value" {
+  expect said("0.01^^googol") == "somewhere between 0.013 and 0.942"
+}
+
 test "a figure reads back as nearly the same float" (number: Ordinary) {
   x = number.float()
   figure = precisely(around(x)) else panic("a float's bracket is narrow")
