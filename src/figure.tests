@@ -45,6 +45,29 @@ test "a range doesn't stop short of the true value" {
   expect said("0.01^^googol") == "somewhere between 0.013 and 0.942"
 }
 
+// Works a figure out again, as a boast.
+fn read_back(figure: Str) -> Bracket {
+  if (figure.strip_prefix("1/") else figure.strip_prefix("one over ")) is some(rest) {
+    return read_back(rest).reciprocal()
+  }
+
+  (tower, some(top)) =
+    figure.cut_text(" tens topped by ") else return boast.evaluate(figure, none).amount.value
+
+  tens = tower.trim_prefix("a tower of ").to_int() else panic("a tower's tens are counted")
+  read_back("10^".repeat(tens) + top)
+}
+
+test "a range reaches both ends of its bracket" (_run: u8) {
+  value = any_bracket().joined(any_bracket())
+  range = describe(value).strip_prefix("somewhere between ") else return
+  (low, some(high)) = range.cut_text(" and ") else panic("a range has two ends")
+
+  // An end that's written outside the last level can't be worked out, so its side is checked.
+  expect (read_back(low).low <= value.low) catch :too_tall { low.starts_with("one over ") }
+  expect (read_back(high).high >= value.high) catch :too_tall { high.starts_with("a tower ") }
+}
+
 test "a figure reads back as nearly the same float" (number: Ordinary) {
   x = number.float()
   figure = precisely(around(x)) else panic("a float's bracket is narrow")
