@@ -44,7 +44,7 @@ A number's *level* is how many natural logarithms bring it below one, and its *r
 
 The referee works out each boast twice, rounding down and rounding up, so the truth is between two words. One boast beats another only if its low word is above the other's high word. An added one stops showing at around 10^13, a doubling at around 10^(10^12), and a squaring at around 10^10^(10^12).
 
-**Tolerance.** A sum, product or power of two written numbers is within one part in 10^9 of the true answer, if they and the answer are between 1e-300 and 1e300 and a power's exponent is at most 10,000. In a longer boast the errors add up, and a power multiplies its base's error by the exponent. At any size, a figure after "about" is right to its last digit. If fewer than three digits are known, as in `googolplex * 0.1^googol`, the referee says "somewhere between".
+**Tolerance.** A sum, product or power of two written numbers is within one part in 10^9 of the true answer, if they and the answer are between 1e-300 and 1e300 and a power's exponent is at most 10,000. In a longer boast the errors add up, and a power multiplies its base's error by the exponent. At any size, a figure after "about" is right to its last digit. If fewer than three digits are known, as in `googolplex * 0.1^googol`, the referee says "somewhere between" two figures, which are rounded outward.
 
 ## Speed
 These are for the 54 MB file from `invent 1000000`, on a shared machine with four cores and AVX-512. Set `STET_CORES` to use fewer cores.

@@ -37,5 +37,5 @@ test "a tall tower's logarithms are counted but not all listed" {
 }
 
 test "a wide bracket is given no level" {
-  expect explained("0.0625^^googol").starts_with("That's somewhere between 0.25 and 0.5.\n")
+  expect explained("0.0625^^googol").starts_with("That's somewhere between 0.249 and 0.501.\n")
 }

@@ -3,7 +3,7 @@
 import ./bracket { Bracket, around, exactly, ten }
 import ./calculator { Calculator, Slot }
 import ./lines { Span, text_of }
-import ./rounding { is_sky_high }
+import ./rounding { Rounding, is_sky_high }
 import ./rows { Ways, lanes }
 import ./word { Word, one, ticks_per_level }
 
@@ -21,7 +21,7 @@ const high_level = 8
 pub fn describe(value: Bracket) -> Text {
   if value == exactly(one) { return "exactly 1" }
   if precisely(value) is some(figure) { return "about {figure}" }
-  "somewhere between {roughly(value.low)} and {roughly(value.high)}"
+  "somewhere between {limit(value.low, :down)} and {limit(value.high, :up)}"
 }
 
 // Returns none if the bracket is too wide for one figure to stand for it.
@@ -30,7 +30,16 @@ pub fn precisely(value: Bracket) -> Text? {
   if figure.is_empty() { none } else { figure }
 }
 
-pub fn roughly(x: Word) -> Text { write_one(exactly(x), :roughly) }
+// A figure that's no more than the word, or no less.
+fn limit(x: Word, rounding: Rounding) -> Text {
+  if x == one { return "1" }
+  way = if is_written_as_reciprocal(exactly(x)) { rounding.opposite() } else { rounding }
+  write_one(exactly(x), :rounded(way))
+}
+
+inline fn is_written_as_reciprocal(value: Bracket) -> Bool {
+  value.high <= long_number.reciprocal()
+}
 
 fn write_one(value: Bracket, manner: Manner) -> Text {
   var text = List<u8>()
@@ -38,8 +47,9 @@ fn write_one(value: Bracket, manner: Manner) -> Text {
   text_of(text, spans[0])
 }
 
-// A rough figure is for a bracket of one word, and has the fewest digits.
-pub type Manner = precisely | roughly
+// The last two are for a bracket of one word, and have the fewest digits. The number on top of the
+// stack goes to the nearest in a rough figure, and the stated way in a rounded one.
+pub type Manner = precisely | roughly | rounded(Rounding)
 
 // Adds a figure for each value to `text`, and returns where they are. A value that's too wide for
 // one gets an empty span.
@@ -57,11 +67,16 @@ pub fn write_all(values: [Bracket], manner: Manner, edit text: List<u8>) -> List
     }
 
     var tops = Tops {}
-    tops.measure(lows, highs, row.size, manner)
+    if manner is :rounded(way) {
+      tops.round(if way is :down { lows } else { highs }, row.size, way)
+    } else {
+      tops.measure(lows, highs, row.size, manner)
+    }
+
     for lane, stack in row {
       start = text.size
       if not is_short[lane] {
-        if manner is :roughly { panic("one word's logarithms stay close together") }
+        if manner is not :precisely { panic("one word's logarithms stay close together") }
       } else if tops.digits[lane] > 0.0 {
         stack.write(edit text)
         (mantissa, digits) = (whole(tops.mantissas[lane]), whole(tops.digits[lane]))
@@ -87,7 +102,7 @@ fn peel_tens(values: [Bracket], edit calculator: Calculator) -> List<Stack> fail
   var stacks = List<Stack>()
   stacks.reserve(values.size)
   for value in values {
-    is_reciprocal = value.high <= long_number.reciprocal()
+    is_reciprocal = is_written_as_reciprocal(value)
     var top = if is_reciprocal { value.reciprocal() } else { value }
     tens = max(top.low.level() - high_level, 0)
     if tens > 0 {
@@ -166,6 +181,21 @@ simd fn Tops.measure(
       @mantissas[k] = if is_known { mantissa } else { @mantissas[k] }
       @digits[k] = if is_known { F64(digits) } else { @digits[k] }
     })
+  }
+}
+
+fn Tops.round(edit self, words: rows.Altitudes, count: Int, way: Rounding) {
+  var logs = [0.0; lanes]
+  log10s(words, Ways.all(way, count), edit logs)
+  scale = F64(powers_of_ten[fewest_digits - 1])
+  for k in 0..count {
+    @exponents[k] = logs[k].floor()
+    scaled = way.bound(way.bound(10.0.pow(way.bound(logs[k] - @exponents[k]))) * scale)
+
+    // The bounds may overshoot, but ten to a fraction is really from one to ten.
+    mantissa = if way is :down { scaled.floor() } else { scaled.ceil() }
+    @mantissas[k] = mantissa.clamp(scale, 10.0 * scale)
+    @digits[k] = F64(fewest_digits)
   }
 }
 

@@ -36,7 +36,7 @@ test "tiny numbers" {
 }
 
 test "a wide bracket isn't passed off as one number" {
-  expect said("0.0625^^googol") == "somewhere between 0.25 and 0.5"
+  expect said("0.0625^^googol") == "somewhere between 0.249 and 0.501"
   expect said("googolplex * 0.1^googol").starts_with("somewhere between 1/10^")
 }
 

@@ -17,7 +17,18 @@ const high_level = 8
 pub fn describe(value: Bracket) -> Text {
   if value == exactly(one) { return "exactly 1" }
   if precisely(value) is some(figure) { return "about {figure}" }
-  "somewhere between {roughly(value.low)} and {roughly(value.high)}"
+  "somewhere between {limit(value.low, :down)} and {limit(value.high, :up)}"
+}
+
+fn limit(x: Word, rounding: Rounding) -> Text {
+  if x == one { return "1" }
+  figure = Figure.of(exactly(x)) else panic("one word's logarithms stay close together")
+  way = if figure.is_reciprocal { rounding.opposite() } else { rounding }
+  log = if way is :down { figure.low_log } else { figure.high_log }
+  scaled = way.bound(way.bound(10.0.pow(way.bound(log - log.floor()))) * 100.0)
+  mantissa = (if way is :down { scaled.floor() } else { scaled.ceil() }).to_int_clamped(100, 1000)
+  exponent = log.floor().to_int() else panic("below the sky, a logarithm fits in an Int")
+  figure.topped_by(decimal(mantissa, fewest_digits, exponent))
 }
 
 // Returns none if the bracket is too wide for one figure to stand for it.
@@ -35,8 +46,17 @@ pub fn roughly(x: Word) -> Text {
   figure.text(fewest_digits)
 }
 
-// A stack of tens, with a top that's between `low` and `high` times 10^`exponent`.
-data Figure { is_reciprocal: Bool, tens: Int, low: F64, high: F64, exponent: Int }
+// A stack of tens, with a top that's between `low` and `high` times 10^`exponent`. The top's
+// common logarithm is between `low_log` and `high_log`.
+data Figure {
+  is_reciprocal: Bool,
+  tens: Int,
+  low_log: F64,
+  high_log: F64,
+  low: F64,
+  high: F64,
+  exponent: Int,
+}
 
 fn Figure.of(value: Bracket) -> Figure? {
   is_reciprocal = value.high <= long_number.reciprocal()
@@ -50,6 +70,8 @@ fn Figure.of(value: Bracket) -> Figure? {
   Figure {
     is_reciprocal,
     tens,
+    low_log: low,
+    high_log: high,
     low: 10.0.pow(low - exponent),
     high: 10.0.pow(high - exponent),
     exponent: exponent.to_int() else panic("below the sky, a logarithm fits in an Int"),
@@ -81,7 +103,10 @@ fn rounded(mantissa: F64, digits: Int) -> Int {
 }
 
 fn Figure.text(self, digits: Int) -> Text {
-  top = decimal(rounded(@high, digits), digits, @exponent)
+  @topped_by(decimal(rounded(@high, digits), digits, @exponent))
+}
+
+fn Figure.topped_by(self, top: Str) -> Text {
   if @tens > most_tens_written_out {
     "{if @is_reciprocal { "one over " } else { "" }}a tower of {@tens} tens topped by {top}"
   } else {

@@ -17,7 +17,7 @@ expect_sum() {
   [ "$sum" = "$2" ] || { echo "$1: expected the sum $2, but got $sum"; exit 1; }
 }
 
-rank boasts | expect_sum 'every verdict' '2853170050 358509748'
+rank boasts | expect_sum 'every verdict' '2965389375 358509923'
 rank --tsv boasts | expect_sum 'rows' '3426997149 73249398'
 rank --top 10 boasts | expect_sum 'the top ten' '3860318360 6302'
 cat boasts | rank --top 10 | expect_sum 'the top ten from a pipe' '3860318360 6302'
