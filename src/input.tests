@@ -1,4 +1,6 @@
 import system { FakeDisk }
+import tasks
+import ./hearing
 import ./samples { any_contest }
 
 with Fs, Disk, FileInfo, FileControl = FakeDisk.new()
@@ -33,4 +35,19 @@ test "a file that shrinks isn't taken for a shorter contest" {
 
   io.open_to_write("contest").resize(6)
   expect blocks(input) fails io.Error { reason: :busy, .. }
+}
+
+// Writes over the file where it is, as `cp` or `>` does, a little after it was last written.
+fn rewrite(text: [u8]) {
+  _ = tasks.sleep(5s)
+  file = io.open_to_write("contest")
+  file.resize(0)
+  file.write_at(0, text)
+}
+
+test "a file that's rewritten while it's in use isn't judged" {
+  io.save("contest", "Ann: 1\nBob: 2\n")
+  input = Input.open("contest", 4)
+  rewrite("Ann: 10\nBob: 20\n")
+  expect hearing.judge(input, none) fails io.Error { reason: :changed, .. }
 }
