@@ -1,6 +1,8 @@
 import system { FakeDisk }
 import tasks
 import ./hearing
+import ./plain_contest
+import ./report { Report }
 import ./samples { any_contest }
 
 with Fs, Disk, FileInfo, FileControl = FakeDisk.new()
@@ -50,4 +52,23 @@ test "a file that's rewritten while it's in use isn't judged" {
   input = Input.open("contest", 4)
   rewrite("Ann: 10\nBob: 20\n")
   expect hearing.judge(input, none) fails io.Error { reason: :changed, .. }
+}
+
+test "a ruling is on the file as it was opened, or there's none" (lines: u8, block_size: u8) {
+  (text, other) = (any_contest(lines % 16), any_contest(lines / 16))
+  io.save("contest", text)
+  input = Input.open("contest", Int(block_size) + 1)
+  later = each(text, other, concat([text, other]), concat([other, text]), text.reversed())
+  if later != text { rewrite(later) }
+
+  top: Size? = each(none, 2)
+  results = hearing.judge(input, top) catch io.Error { reason: :changed | :busy, .. } {
+    expect later != text
+    return
+  }
+
+  count = top else text.size
+  rows = Report(results, count, :rows)
+  expect rows.pieces.flat_map(piece => rows.write(piece)).into_text_lossy()
+    == plain_contest.Results.of(text).tabulated(count)
 }
