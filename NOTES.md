@@ -25,3 +25,4 @@
 - A tower on a base below about 0.066 swings between two values. If its height is too big to be known as odd or even, or it hasn't settled after 100,000 storeys, it's "somewhere between" them.
 - `squared` and `cubed` apply to the whole power before them, so `2^3 squared` is 64. A name binds to the number before it, so `2^2 hundred` is 2^200.
 - A name ends at the line's last colon, and a boast with no name is called by its line. Control characters are printed as U+FFFD.
+- A file of over 32 KB that's written to while it's being read, even just added to, gets no ruling. A smaller one is read at once, and one that's replaced by a rename is judged as it was.

@@ -22,7 +22,7 @@ Part of the first ruling:
 
 `3-5` means that Bob could truly be anywhere from third to fifth. Each verdict is against the next contestant in the list.
 
-`rank --tsv` prints tab-separated rows instead: `ranked, line, name, best place, worst place, low word, high word`, or `refused, line, name, reason`. The exit code is 1 if a boast was refused, 2 for a wrong option or unreadable input, and 3 if output was lost.
+`rank --tsv` prints tab-separated rows instead: `ranked, line, name, best place, worst place, low word, high word`, or `refused, line, name, reason`. The exit code is 1 if a boast was refused, 2 for a wrong option, unreadable input or a file that changed while it was being read, and 3 if output was lost.
 
 ## Boasts
 A contest has one `Name: boast` on each line. The name is optional. Blank lines and those that begin with `#` are skipped, and capitals don't matter in a boast.
@@ -84,5 +84,6 @@ The proofs are about the code that `rank` runs, and cover the runs that finish. 
 
 ### Checked on every run
 - A low word is never above its high word. That's checked whenever a result is used.
+- A file that's read in blocks has the same size and modification time afterward as when it was opened.
 - The cores hand back each block exactly once.
 - With `--top`, everyone listed and the last one's rival are at or above the cutoff. If not, the whole input is heard again with nobody left out, so a badly chosen cutoff can only cost time.

@@ -59,6 +59,7 @@ fn hear(input: Input, top: Size?) -> Contest {
 
   listeners = List.filled(min(cores.count(), input.block_count()), 0)
   shares = with Blocks = Counter {} { cores.map(listeners, _ => hear_some(input, top)) }
+  input.check_unchanged()
 
   var heard = List<(Size, Contest)>()
   prove if top is none {

@@ -5,7 +5,7 @@ import io
 import ./lines { bytes_in, has_that, might_say_that }
 
 // A long file is read as it's needed. Anything else, such as a pipe, has to be read in first.
-type Source = file(io.File) | memory(List<u8>)
+type Source = file(io.File, opened_as: io.Stat) | memory(List<u8>)
 
 pub type Input { source: Source, pub readonly size: Size, block_size: Size where it > 0 }
 
@@ -22,7 +22,7 @@ pub fn Input.open(path: Path?, block_size: Size = usual_block_size) -> Input {
 
   stat = file.stat()
   if stat.kind is :file and stat.size > block_size {
-    return Input { source: :file(file), size: stat.size, block_size }
+    return Input { source: :file(file, stat), size: stat.size, block_size }
   }
 
   Input.of(file.into_reader().read_all(), block_size)
@@ -38,11 +38,17 @@ pub fn Input.block_count(self) -> Size {
   @size.ceil_div(@block_size)
 }
 
+// Blocks that were read from two versions of a file aren't any contest, so call this after the
+// last.
+pub fn Input.check_unchanged(self) {
+  if @source is :file(file, opened_as) and file.stat() != opened_as { fail file.error(:changed) }
+}
+
 // Whether these are the input's bytes. For a file, every read so far has to have agreed with them.
 pub spec fn Input.holds(self, contents: [u8]) -> Bool {
   contents.size == @size and match @source {
     :memory(all) => all == contents
-    :file(file) => io.holds(file.name, contents)
+    :file(file, _) => io.holds(file.name, contents)
   }
 }
 
@@ -200,7 +206,7 @@ fn Input.read(self, start: Size, end: Size, edit text: List<u8>) {
   text.clear()
   match @source {
     :memory(all) => text.extend(all[start..end])
-    :file(file) => {
+    :file(file, _) => {
       text.grow_by(end - start, 0)
 
       // As an io.Reader does, this takes a file that has shrunk to be in use.
