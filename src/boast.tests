@@ -2,7 +2,7 @@ import sim
 import ./bracket { Bracket }
 import ./plain_boast
 import ./rounding { to_float }
-import ./samples { any_boast }
+import ./samples { any_boast, any_numeral_with_commas }
 
 fn worth(text: Str) -> Bracket { evaluate(text, none).amount.value }
 
@@ -60,6 +60,39 @@ test "each refusal" {
   expect worth(each("", "1 +", "a")) fails :unfinished
   expect worth("(1") fails :unclosed
   expect worth("that plus one") fails :nothing_before
+}
+
+// Whether the commas in a numeral, which are all between digits, are as README.md allows.
+fn has_only_thousands(numeral: Str) -> Bool {
+  (whole_part, rest) = numeral.cut_in(ascii_set(".eE"))
+  if rest is some(later) and later.has(',') { return false }
+  (first, some(others)) = whole_part.cut(',') else return true
+  first.size <= 3 and not first.starts_with("0") and others.split(',').all(group => group.size == 3)
+}
+
+fn ruling_on(text: Str) -> Ruling {
+  :accepted(evaluate(text, none).amount catch refusal { return :refused(refusal) })
+}
+
+test "commas either separate thousands and change nothing, or get the boast refused" (_run: u8) {
+  for _ in 0..20 {
+    numeral = any_numeral_with_commas()
+    text = sim.one_of(["N", "N million", "2 * (N)", "N+1 + a googolplex", "1.1^^N", "2 to the N"])
+      .replace("N", numeral)
+    if has_only_thousands(numeral) {
+      expect ruling_on(text) == ruling_on(text.replace(",", ""))
+    } else {
+      expect ruling_on(text) is :refused(refusal)
+        and refusal.text() == "Commas only separate thousands, as in 1,000. A half is 0.5."
+    }
+  }
+}
+
+test "a comma that isn't between two digits is no part of a number" {
+  expect worth(
+    each("1,", ",5", "1, 000", "1 ,000", "1,,000", "1,000,", "0.5,e1", "1e3,")
+  ) fails :unknown(",")
+  expect worth("0, 5") fails :zero
 }
 
 test "nesting has no limit" {

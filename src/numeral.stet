@@ -15,9 +15,37 @@ const digits = ascii_set("0123456789")
 // isn't a zero counts 10^`last_place`.
 data Decimals { kept: Int = 0, scale: Int = 0, is_cut: Bool = false, last_place: Int = 0 }
 
+// A comma is between two digits here, but doesn't separate the thousands of the number at `start`.
+spec fn is_stray_comma(text: [u8], start: Int, comma: Int) -> Bool {
+  text.get(comma) == ','
+    and are_digits(text, comma - 1, comma)
+    and are_digits(text, comma + 1, comma + 2)
+    and not separates_thousands(text, start, comma)
+}
+
+// Exactly three digits follow it. Before it, every fourth byte is a comma and the rest are digits,
+// of which the first isn't 0.
+spec fn separates_thousands(text: [u8], start: Int, comma: Int) -> Bool {
+  are_digits(text, comma + 1, comma + 4)
+    and not are_digits(text, comma + 4, comma + 5)
+    and text.get(start) is some('1'..='9')
+    and every at in start..comma {
+      if (comma - at) % 4 == 0 { text.get(at) == ',' } else { are_digits(text, at, at + 1) }
+    }
+}
+
+spec fn are_digits(text: [u8], from: Int, to: Int) -> Bool {
+  every at in from..to { text.get(at) is some('0'..='9') }
+}
+
 // Reads the number that starts with the digit at `at`, and moves `at` past it.
 pub fn read(text: [u8], edit at: Size) -> Amount fails Zero | TooTall {
   claim at >= old at
+
+  // No number is read through a stray comma, or cut short at one.
+  claim if succeeds {
+    every comma in old at..=at { not is_stray_comma(text, old at, comma) }
+  }
 
   var number = Decimals {}
   number.add_whole(digit_run(text, edit at))

@@ -14,7 +14,29 @@ pub fn any_bracket() -> Bracket {
   if Sim.below(4) == 0 { value.reciprocal() } else { value }
 }
 
+// Most groups have three digits, and many of the digits are zeros.
+fn any_groups(count: Int) -> Text {
+  List
+    .filled_by(count, _ => {
+      size = sim.one_of([1, 2, 3, 3, 3, 3, 4])
+      List.filled_by(size, _ => "{sim.one_of([0, 0, 1, 5, 9])}").join("")
+    })
+    .join(",")
+}
+
+// It may have commas between any of its digits, even in its fraction or its exponent.
+pub fn any_numeral_with_commas() -> Text {
+  var numeral = any_groups(1 + Sim.below(3))
+  for mark in [".", sim.one_of(["e", "E", "e-"])] {
+    if Sim.below(3) == 0 { numeral.add("{mark}{any_groups(1 + Sim.below(2))}") }
+  }
+
+  numeral
+}
+
 fn any_number() -> Text {
+  // These are rare, since most of them are refused.
+  if Sim.below(40) == 39 { return any_numeral_with_commas() }
   match Sim.below(10) {
     0..=2 => "{1 + Sim.below(20)}"
     3 => "{Sim.below(3)}.{1 + Sim.below(999)}"

@@ -153,6 +153,12 @@ test "only a colon or a line feed starts the machine afresh, and other odd bytes
   }
 }
 
+test "a comma leaves it unsure in every state, so --top never just counts a boast with one" {
+  for state in 0..machine.glances.size {
+    expect step(Row(state * units_per_row), symbol_for(',')) == 0
+  }
+}
+
 // How many ticks the number, or its reciprocal, may be above one.
 fn reach(value: Bracket) -> Int { max(value.high.altitude(), -value.low.altitude()) }
 
