@@ -3,7 +3,6 @@
 ## Open questions
 - **Does "a googolplex plus one" beat "a googolplex"?** In truth it does, but the spec wants boasts that rounding could have swapped declared too close to call. The referee goes by the words alone, so it declares that, and says that the one was too small to show.
 - **How is a number below one held?** The spec makes it level 0, with itself as the residue. A fixed-point residue would turn `0.5^100` into zero, so the word holds such a number as the mirror image of its reciprocal. It's still reported as level 0.
-- **Should `0,001` be refused?** A comma before three digits always separates thousands, so it's read as 1 with no warning, though someone who writes decimal commas means a thousandth. The alternative is to refuse a first group that begins with 0 or has over three digits.
 - **Should a lone carriage return end a line?** Only a line feed does. So a file with just carriage returns is one line, and all but its last boast become that boast's name.
 - **Is a slow tower worth a shortcut?** A tall tower on a base that's very near a limit, such as 0.066 or 1.444667, is built for up to 100,000 storeys, which takes 5 to 35 ms each time that it's said. A contest of 300,000 towers on random bases below 2 takes under 2 s, but one with only such bases would take many minutes. The alternatives are to remember them, or to give up sooner.
 - **Is a vague answer good enough for a huge power of a number near one?** The word can't tell `1 + 1e-100` from 1, so `(1 + 1e-100)^googol`, which is about e, is "somewhere between" 1 and 10^1.93e84. The alternative is a word with more detail near one.
@@ -17,12 +16,14 @@
 6. Every boast is either ranked or refused with a reason, and one bad boast doesn't spoil the contest.
 7. When an added one or a doubling is too small to show, the referee says so, and it never says so of one that shows.
 8. The output doesn't depend on the number of cores or on the processor, and `--top` changes nothing about the contestants that it lists.
+9. A number whose commas can't be thousands separators is never ranked, or counted as ranked, with or without `--top`.
 
 ## Other rules
 - Boasts that are truly equal, such as `2 + 2` and `4`, are too close to call. Only the number 1 is held exactly, so only it can be in a dead heat.
 - Among boasts that are too close to call, the order of listing isn't a ruling. It goes by the middle of each one's two words, and then by who spoke first.
 - The level and residue after a figure are those of the middle word. A number that's too vague for a figure gets neither, and a reason that spans levels names both ends, as in "between levels 0 and 5".
 - A step that makes a number much vaguer, as the power does in `(1 + 1e-100)^googol`, isn't called too small to show. That means more than twice as many ticks between its words, with 1,024 to spare.
+- A boast with several mistakes is refused for the first, so `zillion + 0,5` is refused for "zillion". Within one number, a stray comma comes before being zero, as in `0e1,000`.
 - `that` is refused on the first boast, and straight after a refused one.
 - A boast is refused as too tall if any of its steps might be past the last level, even if the whole wouldn't be, as in `1^10^^9999`. So is one whose reciprocal might be.
 - A tower on a base up to e^(1/e), about 1.44467, settles and can be any height. If the base is so near that value that the tower has neither settled nor taken off after 100,000 storeys, a taller one is refused.

@@ -37,6 +37,8 @@ A contest has one `Name: boast` on each line. The name is optional. Blank lines 
 | Powers | `^`, `to the` or `to the power of`, and `squared` or `cubed` |
 | Towers | `3^^4`, which is `3^3^3^3`. The height can be any boast that's made of whole numbers |
 
+A comma between two digits can only separate thousands, in a number's whole part. The first group has one to three digits and doesn't begin with 0, and each later one has exactly three. So `1,500` is fifteen hundred, and `0,500`, `1,5`, `1234,567`, `0.123,456` and `1e1,000` are refused.
+
 Powers and towers bind tightest and group from the right. Then come products, and then sums. Parentheses work as usual.
 
 ## The word

@@ -13,6 +13,7 @@ pub type Refusal =
   | too_tall
   | unsettled
   | broken_storey
+  | stray_comma
   | zero
   | infinity
   | unknown(Text)
@@ -28,6 +29,7 @@ Refusal is Shown {
       :unsettled => "After {tower.max_storeys.with_commas()} storeys, that tower has neither "
         + "settled nor taken off."
       :broken_storey => "A tower's height has to be made of whole numbers."
+      :stray_comma => "Commas only separate thousands, as in 1,000. A half is 0.5."
       :zero => "Zero is nothing to boast about. Positive numbers only."
       :infinity => "Infinity isn't a number. Nice try."
       :unknown(spelling) => "I don't know what \"{spelling}\" means."
@@ -128,6 +130,7 @@ pub fn Batch.read(edit self, take tokens: Tokens) {
       Refusal(refusal) => refusal
       word.TooTall(_) => Refusal.too_tall
       tower.Unsettled(_) => Refusal.unsettled
+      numeral.StrayComma(_) => Refusal.stray_comma
       numeral.Zero(_) => Refusal.zero
       Unreadable(:infinity) => Refusal.infinity
       Unreadable(:unknown(spelling)) => Refusal.unknown(spelling)

@@ -47,6 +47,7 @@ test "each refusal" {
   expect worth(each("10^^2046", "2^^googol", "10^".repeat(3000) + "10")) fails :too_tall
   expect worth("1.44466786^^billion") fails :unsettled
   expect worth("2^^2.5") fails :broken_storey
+  expect worth("5 + 0,5") fails :stray_comma
   expect worth("5 + 0") fails :zero
   expect worth("Infinity plus one") fails :infinity
   expect worth("a zillion") fails :unknown("zillion")
@@ -82,8 +83,7 @@ test "commas either separate thousands and change nothing, or get the boast refu
     if has_only_thousands(numeral) {
       expect ruling_on(text) == ruling_on(text.replace(",", ""))
     } else {
-      expect ruling_on(text) is :refused(refusal)
-        and refusal.text() == "Commas only separate thousands, as in 1,000. A half is 0.5."
+      expect ruling_on(text) == :refused(:stray_comma)
     }
   }
 }

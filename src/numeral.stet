@@ -8,6 +8,7 @@ import ./word { TooTall }
 pub data Amount { value: Bracket, is_whole: Bool }
 
 pub data Zero {}
+pub data StrayComma {}
 
 const digits = ascii_set("0123456789")
 
@@ -18,38 +19,53 @@ data Decimals { kept: Int = 0, scale: Int = 0, is_cut: Bool = false, last_place:
 // A comma is between two digits here, but doesn't separate the thousands of the number at `start`.
 spec fn is_stray_comma(text: [u8], start: Int, comma: Int) -> Bool {
   text.get(comma) == ','
-    and are_digits(text, comma - 1, comma)
-    and are_digits(text, comma + 1, comma + 2)
+    and has_digit(text, comma - 1)
+    and has_digit(text, comma + 1)
     and not separates_thousands(text, start, comma)
 }
 
-// Exactly three digits follow it. Before it, every fourth byte is a comma and the rest are digits,
-// of which the first isn't 0.
 spec fn separates_thousands(text: [u8], start: Int, comma: Int) -> Bool {
-  are_digits(text, comma + 1, comma + 4)
-    and not are_digits(text, comma + 4, comma + 5)
-    and text.get(start) is some('1'..='9')
-    and every at in start..comma {
-      if (comma - at) % 4 == 0 { text.get(at) == ',' } else { are_digits(text, at, at + 1) }
-    }
+  is_grouped(text, start, comma)
+    and has_digit(text, comma + 1)
+    and has_digit(text, comma + 2)
+    and has_digit(text, comma + 3)
+    and not has_digit(text, comma + 4)
 }
 
-spec fn are_digits(text: [u8], from: Int, to: Int) -> Bool {
-  every at in from..to { text.get(at) is some('0'..='9') }
+// Counting back from the end, every fourth byte is a comma. The rest are digits, and the first
+// isn't 0.
+spec fn is_grouped(text: [u8], start: Int, end: Int) -> Bool {
+  text.get(start) is some('1'..='9') and every at in start..end {
+    if (end - at) % 4 == 0 { text.get(at) == ',' } else { has_digit(text, at) }
+  }
 }
+
+spec fn has_digit(text: [u8], at: Int) -> Bool { text.get(at) is some('0'..='9') }
 
 // Reads the number that starts with the digit at `at`, and moves `at` past it.
-pub fn read(text: [u8], edit at: Size) -> Amount fails Zero | TooTall {
-  claim at >= old at
+pub fn read(text: [u8], edit at: Size) -> Amount fails StrayComma | Zero | TooTall {
+  proved require has_digit(text, at)
+
+  claim at > old at and not has_digit(text, at)
 
   // No number is read through a stray comma, or cut short at one.
   claim if succeeds {
     every comma in old at..=at { not is_stray_comma(text, old at, comma) }
   }
 
+  // Nothing else is called a stray comma.
+  claim if fails StrayComma(_) { is_stray_comma(text, old at, at) }
+
   var number = Decimals {}
-  number.add_whole(digit_run(text, edit at))
-  while text.get(at) == ',' and text.skip(at + 1, digits) == at + 4 {
+  first_group = digit_run(text, edit at)
+  number.add_whole(first_group)
+  takes_commas = first_group.size <= 3 and first_group.first() is some('1'..='9')
+  while takes_commas and text.get(at) == ',' and text.skip(at + 1, digits) == at + 4 {
+    invariant old at < at
+      and has_digit(text, at - 1)
+      and takes_commas == is_grouped(text, old at, at)
+    invariant every comma in old at..at { not is_stray_comma(text, old at, comma) }
+
     at += 1
     number.add_whole(digit_run(text, edit at))
   }
@@ -59,17 +75,18 @@ pub fn read(text: [u8], edit at: Size) -> Amount fails Zero | TooTall {
     number.add_fraction(digit_run(text, edit at))
   }
 
-  if number.kept == 0 { fail Zero {} }
-
+  var exponent = Decimals {}
   is_negative = text.get(at + 1) == '-'
   exponent_at = at + 1 + Int(is_negative)
-  if text.get(at) is not some('e' | 'E') or not is_digit_at(text, exponent_at) {
-    return number.amount(0)
+  if text.get(at) is some('e' | 'E') and is_digit_at(text, exponent_at) {
+    at = exponent_at
+    exponent.add_whole(digit_run(text, edit at))
   }
 
-  at = exponent_at
-  var exponent = Decimals {}
-  exponent.add_whole(digit_run(text, edit at))
+  // The comma comes first, since 0,5 isn't zero.
+  if text.get(at) == ',' and is_digit_at(text, at + 1) { fail StrayComma {} }
+  if number.kept == 0 { fail Zero {} }
+
   if exponent.scale == 0 {
     return number.amount(if is_negative { -exponent.kept } else { exponent.kept })
   }

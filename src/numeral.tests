@@ -47,7 +47,21 @@ test "whole numbers are recognized" {
 
 test "a numeral ends where it stops making sense" {
   expect size_read("1,234,567 ") == 9
-  expect size_read(each("1,5", "1,2345", "1.", "1e", "1e-", "1eight")) == 1
+  expect size_read(each("1,", "1, 5", "1.", "1e", "1e-", "1eight")) == 1
+}
+
+test "a comma between digits is refused unless it separates thousands" {
+  for text in ["0,500", "0,5", "0,000", "012,345", "1234,567", "1,5", "1,2345", "1,000,00"] {
+    expect amount_of(text) fails StrayComma {}
+  }
+
+  for text in ["0.123,456", "0.0,5", "1e1,000", "1e-1,000", "0e1,000"] {
+    expect amount_of(text) fails StrayComma {}
+  }
+
+  for text in ["1,500", "1,000.5", "1,000e3", "999,000,001"] {
+    expect amount_of(text) == amount_of(text.replace(",", ""))
+  }
 }
 
 test "zero is refused" { expect amount_of(each("0", "0.000", "0e5")) fails Zero {} }

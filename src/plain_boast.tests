@@ -13,6 +13,7 @@ pub fn evaluate(text: Str, that: Amount?) -> Worth fails Refusal {
       Refusal(refusal) => refusal
       word.TooTall(_) => Refusal.too_tall
       tower.Unsettled(_) => Refusal.unsettled
+      numeral.StrayComma(_) => Refusal.stray_comma
       numeral.Zero(_) => Refusal.zero
       Unreadable(:infinity) => Refusal.infinity
       Unreadable(:unknown(spelling)) => Refusal.unknown(spelling)
