@@ -152,6 +152,49 @@ test "--top doesn't count a number with a stray comma as ranked" with scenarios 
   })
 }
 
+test "a carriage return ends a line" with scenarios {
+  input = "Ann: a googolplex\rBob: 7\r"
+  stdout = """
+    Ann wins!
+
+    1. Ann: a googolplex
+       That's about 10^1e100: level 5, residue 0.527267.
+       Beats Bob, level 5 to level 2.
+
+    2. Bob: 7
+       That's about 7: level 2, residue 0.665729.
+
+    """
+  with_tool(() => {
+    expect run_command("rank", input: input) == CommandResult { stdout }
+  })
+}
+
+test "a contest may mix its line endings" with scenarios {
+  input = "# Recess\rAnn: 5\r\n\rthat plus one\n\rCal: infinity\r\r\n4"
+  stdout = """
+    Line 4 wins!
+
+    1. Line 4: that plus one
+       That's about 6: level 2, residue 0.583198.
+       Beats Ann, with a bigger residue on level 2: about 1.2 times as big.
+
+    2. Ann: 5
+       That's about 5: level 2, residue 0.475884.
+       Beats Line 8, with a bigger residue on level 2: about 1.25 times as big.
+
+    3. Line 8: 4
+       That's about 4: level 2, residue 0.326634.
+
+    Refused, on line 6. Cal: infinity
+       Infinity isn't a number. Nice try.
+
+    """
+  with_tool(() => {
+    expect run_command("rank", input: input) == CommandResult { exit_code: 1, stdout }
+  })
+}
+
 test "files, empty input and wrong options" with scenarios {
   with_tool(() => {
     ranked = run_command("rank boasts")
