@@ -1,5 +1,6 @@
 import ./figure { describe }
 import ./helpers { contest_in }
+import ./plain_contest { with_line_feeds }
 
 fn heard(lines: [Str]) -> Contest { contest_in(lines.join("\n")) }
 
@@ -45,7 +46,8 @@ test "that is the boast just before, and a refusal spoils nothing else" {
 
 test "any bytes are heard" (text: List<u8>) {
   contest = contest_in(text)
-  boasts =
-    text.lines().count(line => not line.trim().is_empty() and not line.trim().starts_with("#"))
+  boasts = with_line_feeds(text)
+    .lines()
+    .count(line => not line.trim().is_empty() and not line.trim().starts_with("#"))
   expect contest.ranked_count() + contest.refused.size == boasts
 }

@@ -1,5 +1,5 @@
 import sim
-import ./plain_contest
+import ./plain_contest { with_line_feeds }
 import ./report { Report }
 import ./samples { any_contest }
 
@@ -19,6 +19,16 @@ test "cores that share out the blocks get the plain results" (lines: u8, block_s
   simulate(() => {
     expect_plain_results(text, judge(Input.of(text, Int(block_size) + 1), top), top else text.size)
   })
+}
+
+const scraps: List<Text> = ["\r", "\n", "\r\n", "\r", "Ann: 2", "7", "that", "#", " ", "é"]
+
+test "any line endings do as line feeds would, wherever a block ends" (picks: List<u8>) {
+  text = concat([picks.map(pick => scraps[Int(pick) % scraps.size]).join("")])
+  top: Size? = sim.one_of([none, 1])
+  results = judge(Input.of(text, 1 + Sim.below(8)), top)
+  expect_plain_results(with_line_feeds(text), results, top else text.size)
+  expect results.contest.line_count == with_line_feeds(text).lines().size
 }
 
 test "those who can't make the top are only counted" {

@@ -54,7 +54,16 @@ pub spec fn Input.holds(self, contents: [u8]) -> Bool {
 
 // A line starts here that isn't blank or a comment, and doesn't have "that" in it.
 pub spec fn can_begin_block(contents: [u8], at: Int) -> Bool {
-  0 < at < contents.size and contents[at - 1] == '\n' and is_fresh_line(contents[at..].cut('\n').0)
+  // So no block begins between a carriage return and its line feed.
+  claim if result { 0 < at < contents.size and contents[at] != '\n' }
+
+  0 < at < contents.size
+    and contents[at - 1] is '\n' | '\r'
+    and is_fresh_line(first_line(contents[at..]))
+}
+
+pub spec fn first_line(text: [u8]) -> [u8] {
+  text[..text.find_where(byte => byte is '\n' | '\r') else text.size]
 }
 
 pub spec fn is_fresh_line(line: [u8]) -> Bool {

@@ -20,12 +20,14 @@ test "the blocks make up the input, and each starts afresh" (lines: u8, block_si
   all = blocks(Input.of(text, Int(block_size) + 1)).filter(block => not block.is_empty())
   expect all.flatten() == (text.strip_prefix(byte_order_mark) else text)
   for i in 1..all.size {
-    expect all[i - 1].ends_with("\n") and is_fresh_start(all[i].cut('\n').0)
+    expect all[i - 1].last() is some('\n' | '\r')
+    expect is_fresh_start(plain_contest.with_line_feeds(all[i]).cut('\n').0)
   }
 }
 
 test "a block runs on past long lines, comments and comebacks" {
-  first = "{"1".repeat(3000)}\n# 2\n \n{" ".repeat(3000)}THAT\n"
+  first =
+    "{"1".repeat(3000)}\n# 2\n \n{" ".repeat(3000)}THAT\n".replace("\n", each("\n", "\r", "\r\n"))
   expect blocks(Input.of(concat([first, "3"]), 100)).filter(block => not block.is_empty())
     == [concat([first]), concat(["3"])]
 }

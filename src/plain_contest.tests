@@ -18,7 +18,7 @@ pub type Results { contestants: List<Contestant> = [], refused: List<Refused> = 
 pub fn Results.of(input: [u8]) -> Results {
   var results = Results {}
   var that: Amount? = none
-  for index, line in (input.strip_prefix("\u{feff}") else input).lines() {
+  for index, line in with_line_feeds(input.strip_prefix("\u{feff}") else input).lines() {
     entry = entry_in(line, index + 1) else continue
     worth = evaluate(entry.boast, that) catch refusal {
       results.refused.push(Refused { entry, refusal })
@@ -33,6 +33,9 @@ pub fn Results.of(input: [u8]) -> Results {
   results.contestants.sort_by(one => -one.value.middle().altitude())
   results
 }
+
+// Puts a line feed in place of each line ending.
+pub fn with_line_feeds(input: [u8]) -> List<u8> { input.replace("\r\n", "\n").replace("\r", "\n") }
 
 fn entry_in(line: [u8], line_number: Int) -> Entry? {
   text = printf.replace_control_chars(line.trim().utf8_lossy().replace("\t", " "))

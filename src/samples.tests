@@ -96,10 +96,10 @@ fn any_line() -> List<u8> {
 
 pub fn any_contest(lines: Int) -> List<u8> {
   var contest = concat([sim.one_of(["", "", "\u{feff}"])])
-  ending = sim.one_of(["\n", "\n", "\r\n"])
+  only_ending: Str? = sim.one_of(["\n", "\n", "\r\n", "\r", none, none])
   for _ in 0..lines {
     contest.append(any_line())
-    contest.extend(ending)
+    contest.extend(only_ending else sim.one_of(["\n", "\r\n", "\r"]))
   }
 
   if Sim.below(2) == 0 { contest.append(any_line()) }

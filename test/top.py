@@ -1,5 +1,5 @@
 #!/usr/bin/env python3
-"""Checks that neither --top nor the number of cores changes a ruling, on contests of many blocks.
+"""Checks that --top, the number of cores and line endings change no ruling, on large contests.
 
 They have what a made-up tournament lacks: typing mistakes, long chains of comebacks, lines that are
 longer than the skim's overlap, and winners who only overtake the leaders at the end of a chain.
@@ -13,11 +13,22 @@ TYPOS = list("()+*^.-,0e:# \t") + ["^^", " that ", " million", " squared", "é"]
 COMEBACKS = ["that^^9", "(that^^9)^^9", "9^9^9^THAT", "that squared", "0.1^that", "2^^that"]
 
 
-def run(*args, cores=None):
+def run(*args, cores=None, piped=None):
     env = dict(os.environ, STET_CORES=cores) if cores else None
-    done = subprocess.run([PROGRAM, *args], capture_output=True, env=env, timeout=30)
+    done = subprocess.run([PROGRAM, *args], input=piped, capture_output=True, env=env, timeout=30)
     assert done.returncode in (0, 1), done.stderr
     return done.returncode, done.stdout.decode().splitlines()
+
+
+def with_mixed_endings(lines, rng):
+    pieces = [lines[0]]
+    ending = ""
+    for before, line in zip(lines, lines[1:]):
+        # A line feed straight after a carriage return wouldn't end a line of its own.
+        would_merge = ending == "\r" and before == ""
+        ending = rng.choice(["\r", "\r\n"] if would_merge else ["\r", "\r\n", "\n"])
+        pieces += [ending, line]
+    return "".join(pieces).encode()
 
 
 def contest(seed):
@@ -51,6 +62,15 @@ for seed in range(8):
 
     boasts = [n for n, line in enumerate(lines, 1) if line.strip()[:1] not in ("", "#")]
     assert sorted(int(row.split("\t")[1]) for row in rows) == boasts, f"seed {seed}: a line is lost"
+
+    mixed = with_mixed_endings(lines, random.Random(seed))
+    with open("mixed", "wb") as file:
+        file.write(mixed)
+    for options in (["--tsv"], ["--top", "10"]):
+        expected = run("rank", "contest", *options)
+        for cores in ("1", None):
+            assert run("rank", "mixed", *options, cores=cores) == expected, f"seed {seed}: endings"
+        assert run("rank", *options, piped=mixed) == expected, f"seed {seed}: endings in a pipe"
 
     ranked = [row for row in rows if row.startswith("ranked")]
     refused = [row for row in rows if row.startswith("refused")]

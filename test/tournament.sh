@@ -23,6 +23,9 @@ rank --top 10 boasts | expect_sum 'the top ten' '3860318360 6302'
 cat boasts | rank --top 10 | expect_sum 'the top ten from a pipe' '3860318360 6302'
 (export STET_CORES=1; rank --top 10 < boasts) | expect_sum 'the top ten on one core' '3860318360 6302'
 
+tr '\n' '\r' < boasts > returns
+rank returns | expect_sum 'every verdict, with carriage returns' '2965389375 358509923'
+
 head -n 300000 boasts > fewer
 [ "$(rank fewer | grep -cE '^([0-9]+(-[0-9]+)?\.|Refused,) ')" = 300000 ]
 
