@@ -25,7 +25,7 @@ Part of the first ruling:
 `rank --tsv` prints tab-separated rows instead: `ranked, line, name, best place, worst place, low word, high word`, or `refused, line, name, reason`. The exit code is 1 if a boast was refused, 2 for a wrong option, unreadable input or a file that changed while it was being read, and 3 if output was lost.
 
 ## Boasts
-A contest has one `Name: boast` on each line. The name is optional. Blank lines and those that begin with `#` are skipped, and capitals don't matter in a boast.
+A contest has one `Name: boast` on each line. The name is optional. Blank lines and those that begin with `#` are skipped, and capitals don't matter in a boast. A line ends at a line feed, at a carriage return, or at a carriage return and the line feed straight after it. A contest may mix all three.
 
 | | Write |
 |-|-|

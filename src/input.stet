@@ -2,7 +2,7 @@
 //
 // A block begins at a boast that doesn't say "that", so none depends on the block before it.
 import io
-import ./lines { bytes_in, has_that, might_say_that }
+import ./lines { bytes_in, has_that, line_breaks, might_say_that }
 
 // A long file is read as it's needed. Anything else, such as a pipe, has to be read in first.
 type Source = file(io.File, opened_as: io.Stat) | memory(List<u8>)
@@ -160,7 +160,8 @@ spec fn first_beginning(contents: [u8], from: Int, until: Int) -> Size? {
 
 type Search = found(Size) | nothing | cut_short
 
-// Looks for that line in the bytes from just before `from`.
+// Looks for that line in the bytes from just before `from`. It passes over the middle of a CR LF as
+// it would a blank line.
 fn Input.search(self, window: [u8], from: Size, until: Size) -> Search {
   proved require from >= 1 and window.size >= 1
 
@@ -175,9 +176,9 @@ fn Input.search(self, window: [u8], from: Size, until: Size) -> Search {
   }
 
   end = from - 1 + window.size
-  var start = from + window.find_or_end('\n')
+  var start = from + window.find_in_or_end(line_breaks)
   loop {
-    invariant from <= start and (start > end or window[start - from] == '\n')
+    invariant from <= start and (start > end or window[start - from] is '\n' | '\r')
     invariant every contents: List<u8> {
       if contents.size == @size and appears_at(contents, window, from - 1) {
         every at in from..start { not can_begin_block(contents, at) }
@@ -186,11 +187,11 @@ fn Input.search(self, window: [u8], from: Size, until: Size) -> Search {
 
     if start >= min(until, @size) { return :nothing }
     if start > end { return :cut_short }
-    (line, rest) = window[start - from + 1..].cut('\n')
+    (line, rest) = window[start - from + 1..].cut_in(line_breaks)
     if rest is none and end < @size { return :cut_short }
     prove every contents: List<u8> {
       if contents.size == @size and appears_at(contents, window, from - 1) {
-        contents[start..].cut('\n').0 == line
+        first_line(contents[start..]) == line
       }
     }
 

@@ -7,6 +7,9 @@ import printf
 // This many bytes follow a text's last line, so that it can be read and copied in whole vectors.
 pub const margin = 64
 
+// Either of these ends a line of input, but a CR LF is one ending.
+pub const line_breaks = ascii_set("\r\n")
+
 // `colon` is where the line's last colon is, or before `start` if it has none.
 pub data Line { start: Size, colon: Int, end: Size } where start <= end
 
@@ -135,11 +138,14 @@ inline fn list_bits(mask: u64, offset: Int, edit positions: [Int]) -> Int {
   }
 }
 
+// Each line gets a line feed, whichever ending it had.
 fn made_safe(text: [u8]) -> List<u8> {
   var safe = List<u8>()
   safe.reserve(text.size + margin)
-  for line in text[..text.size - 1].split('\n') {
-    trimmed = line.trim()
+  var start = 0
+  while start < text.size {
+    end = start + text[start..].find_in_or_end(line_breaks)
+    trimmed = text[start..end].trim()
     if trimmed.count(byte => not is_plain(byte)) == 0 {
       safe.extend(trimmed)
     } else {
@@ -147,6 +153,7 @@ fn made_safe(text: [u8]) -> List<u8> {
     }
 
     safe.push('\n')
+    start = end + if text[end..].starts_with("\r\n") { 2 } else { 1 }
   }
 
   safe
