@@ -1,10 +1,7 @@
 # Notes
 
 ## Open questions
-- **Does "a googolplex plus one" beat "a googolplex"?** In truth it does, but the spec wants boasts that rounding could have swapped declared too close to call. The referee goes by the words alone, so it declares that, and says that the one was too small to show.
-- **How is a number below one held?** The spec makes it level 0, with itself as the residue. A fixed-point residue would turn `0.5^100` into zero, so the word holds such a number as the mirror image of its reciprocal. It's still reported as level 0.
-- **Is a slow tower worth a shortcut?** A tall tower on a base that's very near a limit, such as 0.066 or 1.444667, is built for up to 100,000 storeys, which takes 5 to 35 ms each time that it's said. A contest of 300,000 towers on random bases below 2 takes under 2 s, but one with only such bases would take many minutes. The alternatives are to remember them, or to give up sooner.
-- **Is a vague answer good enough for a huge power of a number near one?** The word can't tell `1 + 1e-100` from 1, so `(1 + 1e-100)^googol`, which is about e, is "somewhere between" 1 and 10^1.93e84. The alternative is a word with more detail near one.
+None.
 
 ## Rules that must always hold
 1. The bigger word always stands for the bigger number.
@@ -19,6 +16,7 @@
 10. A contest gets the same output and exit code as it would with a line feed in place of each line ending, on any number of cores.
 
 ## Other rules
+- A googolplex plus one against a googolplex is too close to call, though it's truly bigger. The referee goes by the words alone, and says that the one was too small to show.
 - Boasts that are truly equal, such as `2 + 2` and `4`, are too close to call. Only the number 1 is held exactly, so only it can be in a dead heat.
 - Among boasts that are too close to call, the order of listing isn't a ruling. It goes by the middle of each one's two words, and then by who spoke first.
 - The level and residue after a figure are those of the middle word. A number that's too vague for a figure gets neither, and a reason that spans levels names both ends, as in "between levels 0 and 5".

@@ -42,11 +42,11 @@ A comma between two digits can only separate thousands, in a number's whole part
 Powers and towers bind tightest and group from the right. Then come products, and then sums. Parentheses work as usual.
 
 ## The word
-A number's *level* is how many natural logarithms bring it below one, and its *residue* is what's left then. A signed 64-bit word holds the level in its top 12 bits and the residue in the other 52, so words compare as plain integers. A number below one is stored as the mirror image of its reciprocal. The last level is 2047, so `10^^2045` fits and `10^^2046` is refused.
+A number's *level* is how many natural logarithms bring it below one, and its *residue* is what's left then. A signed 64-bit word holds the level in its top 12 bits and the residue in the other 52, so words compare as plain integers. A number below one is stored as the mirror image of its reciprocal, and is reported as level 0. The last level is 2047, so `10^^2045` fits and `10^^2046` is refused.
 
 The referee works out each boast twice, rounding down and rounding up, so the truth is between two words. One boast beats another only if its low word is above the other's high word. An added one stops showing at around 10^13, a doubling at around 10^(10^12), and a squaring at around 10^10^(10^12).
 
-**Tolerance.** A sum, product or power of two written numbers is within one part in 10^9 of the true answer, if they and the answer are between 1e-300 and 1e300 and a power's exponent is at most 10,000. In a longer boast the errors add up, and a power multiplies its base's error by the exponent. At any size, a figure after "about" is right to its last digit. If fewer than three digits are known, as in `googolplex * 0.1^googol`, the referee says "somewhere between" two figures, which are rounded outward.
+**Tolerance.** A sum, product or power of two written numbers is within one part in 10^9 of the true answer, if they and the answer are between 1e-300 and 1e300 and a power's exponent is at most 10,000. In a longer boast the errors add up, and a power multiplies its base's error by the exponent. At any size, a figure after "about" is right to its last digit. If fewer than three digits are known, as in `googolplex * 0.1^googol`, the referee says "somewhere between" two figures, which are rounded outward. A huge power of a number near one may get two distant figures. The word can't tell `1 + 1e-100` from 1, so `(1 + 1e-100)^googol`, which is about e, is somewhere between 1 and 10^1.93e84.
 
 ## Speed
 These are for the 54 MB file from `invent 1000000`, on a shared machine with four cores and AVX-512. Set `STET_CORES` to use fewer cores.
@@ -55,6 +55,8 @@ These are for the 54 MB file from `invent 1000000`, on a shared machine with fou
 |-|-|-|
 | Every verdict, which is 359 MB of output | 0.41 s, 144 MB | 1.25 s, 123 MB |
 | `--top 10` | 30 ms, 8 MB | 86 ms, 5 MB |
+
+A tall tower on a base that's very near a limit, such as 0.066 or 1.444667, is slow. It's built for up to 100,000 storeys, which takes 5 to 35 ms each time that it's said, so a large contest with only such towers would take many minutes.
 
 - **Hearing.** The input is cut into blocks that don't depend on each other (src/input.stet). Each core reads a block's boasts onto a worksheet, works out their steps in rows of vectors, and packs the contestants into pages. Input from a pipe is read whole first, so it also takes its own size in memory.
 - **Printing.** Each core takes a stretch of the ranking, and works out all of its figures together (src/phrasebook.stet).
