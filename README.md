@@ -68,21 +68,23 @@ The proofs are about the code that `rank` runs, and cover the runs that finish. 
 ### Proved, and where each proof stops
 - **Words.** They compare by level and then by residue, and taking reciprocals reverses their order. That this is also the numbers' order is because the exponential only rises, which is only tested here.
 - **Wins.** A winner is bigger wherever the two numbers are between their words, a win is withheld only if they could be swapped or equal, and wins never go in a circle.
+- **Commas.** A numeral that's read has no comma between two digits but those that separate thousands, and isn't cut short at any other. One that's refused for a comma does have such a comma. Refusing the whole boast, with or without `--top`, and that separators don't change a number's value, are only tested.
 - **Sums.** Each sum in an accepted boast is at least as big as each operand, at both of its words. That holds through the vector code and its queues. Products and powers have no such proof.
 - **Towers.** `a^^n` is the result of its n - 1 powers, or else comes from a lower storey by one of two shortcuts. Either the tower has stopped growing, or it dwarfs its base, and then it rises one level for each storey that's left, give or take a tick. It's never cut down: it's refused as too tall if that rise would pass the last level, or if one of its powers is refused, and never otherwise. Only a tower of over 100,000 storeys, or whose height isn't known exactly, can be refused as unsettled. On a base of e or more, a real power is proved to rise by that same level, so a tower that's written out does too. Reading the height, and that the shortcuts are right on smaller bases, are only tested.
-- **Every boast gets a ruling.** Each line feed in a block ends one line, and the block's boasts are as many as those ranked and refused. Each one that `--top` doesn't skim gets exactly one ruling, and without `--top` nobody is left out. A contestant's value, line, name and boast read back as they were stored, and joining the blocks loses nobody. Finding the name's colon and replacing odd characters are only tested.
+- **Every boast gets a ruling.** Each line feed in a block ends one line, and the block's boasts are as many as those ranked and refused. Each one that `--top` doesn't skim gets exactly one ruling, and without `--top` nobody is left out. A contestant's value, line, name and boast read back as they were stored, and joining the blocks loses nobody. Turning the other line endings into line feeds, finding the name's colon and replacing odd characters are only tested.
 - **One boast doesn't spoil another.** Reading or recording a boast leaves the earlier ones as they were, and a step writes only its own result, after its operands are ready. A boast is refused only for its own mistake or failed step, or for saying `that` straight after a refusal. Which reason is given is only tested.
 - **The order** lists every contestant exactly once, and nobody below a contestant that they beat. It goes by the middle of the two words, and then by who spoke first.
 - **Places and leaders.** A range of places counts exactly the sure wins and losses against the contestants. The leaders are exactly those whom nobody beats, and a lone leader beats everyone else and is listed first.
 - **The report.** The headline names the lone leader, or gives the number of leaders. The report's pieces list each wanted position once, in order. Each paragraph or row has that contestant's name and places, and a paragraph has the verdict that comparing it with the next one gives. This takes the winner's name to be valid text. The figures, the refusals' lines, the "...and 3 more" counts and printing the pieces in turn are only tested.
 - **Lost steps.** A step is called too small to show only if its result can't be told from the number that it started with, and is about as sharp. That number is a power's base, a sum's bigger operand, or a factor that's further from one or vaguer than the other. Where two operands are too close to call, it may be either. Adding to a bigger number, or multiplying it by a smaller one above one, is always called lost if its result is like that. Picking out the steps to try misses none. Going through those, storing them and wording them are only tested.
-- **Blocks.** The blocks make up the input, with nothing lost or repeated but a byte-order mark, so long as the file doesn't change while it's read. A change is noticed only by the file's size and modification time. Each one after the first begins at a line that isn't blank or a comment and doesn't have the letters "that", and a boast without those letters never refers to the one before. Carrying `that` from one boast to the next inside a block is only tested.
+- **Blocks.** The blocks make up the input, with nothing lost or repeated but a byte-order mark, so long as the file doesn't change while it's read. A change is noticed only by the file's size and modification time. Each one after the first begins at a line that isn't blank or a comment and doesn't have the letters "that", and a boast without those letters never refers to the one before. No block begins in the middle of a CR LF. Carrying `that` from one boast to the next inside a block is only tested.
 - **`--top`.** A boast that's worked out and then left out loses to everyone listed, and to the last one's rival. So it changes no place and no headline. A boast is left out without being worked out only if the skim is sure of it and of its chain so far, and puts their limit at or below the level of everyone listed. No comeback that's worked out is parted from the boast before it. Skimming in parts gives the state that reading a byte at a time would, or else is unsure, given a fact about the skim's table that a test checks for every entry. **That a boast which the skim is sure of really is accepted, and is below its limit, is only tested.**
 
 ### Only tested
 - That the truth is between a boast's two words, the tolerance, and the printed figures. test/oracle.py checks these on thousands of random boasts against 70-digit arithmetic. They rely on `exp` and `ln` being off by less than one unit in the last place.
 - That the skim agrees with the grammar and the arithmetic. The tests take every step that its machine can take on the way to a sure boast, and work that boast out. test/top.py compares `--top` with the full list on large contests that have mistakes and long chains, on one core and on all.
 - That the fast code gives a plain referee's answers, bit for bit. The plain referee is in src/plain_*.tests, and the two are compared on generated contests. test/tournament.sh checks the output for 1,000,000 boasts.
+- That a contest gets the same output and exit code whichever line endings it has. test/top.py mixes them in large contests, from a file and from a pipe.
 - That an added one or a doubling is named exactly when it doesn't show, whatever it's applied to.
 - The grammar, the rest of the wording and the speed.
 
