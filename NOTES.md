@@ -6,7 +6,7 @@ None.
 ## Rules that must always hold
 1. The bigger word always stands for the bigger number.
 2. A boast's true value is never outside the two words that the referee keeps for it.
-3. Nobody is declared the winner over a boast that's as big or bigger. If rounding could have swapped two boasts, they're too close to call.
+3. Nobody is declared the winner over a boast that's as big or bigger. If rounding could have swapped two boasts, they're too close to call, unless an appeal settles it.
 4. A number that's small enough to compute directly comes out right, within the tolerance in README.md.
 5. A tower that's too tall for the word is refused. It never wraps around or gets cut down to fit.
 6. Every boast is either ranked or refused with a reason, and one bad boast doesn't spoil the contest.
@@ -14,11 +14,17 @@ None.
 8. The output doesn't depend on the number of cores or on the processor, and `--top` changes nothing about the contestants that it lists.
 9. A number whose commas can't be thousands separators is never ranked, or counted as ranked, with or without `--top`.
 10. A contest gets the same output and exit code as it would with a line feed in place of each line ending, on any number of cores.
+11. Whoever wins on appeal truly has the bigger number, and boasts in a dead heat are truly equal.
+12. An appeal takes no win away: everyone's range of places lies within the range that they had without it.
+13. Without `--appeal`, the grounds for an appeal change no answer.
 
 ## Other rules
-- A googolplex plus one against a googolplex is too close to call, though it's truly bigger. The referee goes by the words alone, and says that the one was too small to show.
-- Boasts that are truly equal, such as `2 + 2` and `4`, are too close to call. Only the number 1 is held exactly, so only it can be in a dead heat.
-- Among boasts that are too close to call, the order of listing isn't a ruling. It goes by the middle of each one's two words, and then by who spoke first.
+- Without `--appeal`, a googolplex plus one against a googolplex is too close to call, though it's truly bigger. The referee goes by the words alone, and says that the one was too small to show.
+- Without `--appeal`, boasts that are truly equal, such as `2 + 2` and `4`, are too close to call. Only the number 1 is held exactly, so only it can be in a dead heat.
+- Among boasts that are too close to call, the order of listing isn't a ruling. Without `--appeal`, it goes by the middle of each one's two words, and then by who spoke first.
+- On appeal, a numeral is whole by its value, so `2.0` and `1.5e1` are counted. `0.5 * 4` isn't, and nor is `1^googol`.
+- Parentheses and `a` aren't steps, so `(that)` equals the boast before it. `that * 1` and `that^^1` have a step, and equal it only by counting or by the words.
+- Copycats are compared with all their white space taken out, so `10^^100` matches `10 ^^ 100`. `googol` doesn't match `a googol`, nor `*` `×`.
 - The level and residue after a figure are those of the middle word. A number that's too vague for a figure gets neither, and a reason that spans levels names both ends, as in "between levels 0 and 5".
 - A step that makes a number much vaguer, as the power does in `(1 + 1e-100)^googol`, isn't called too small to show. That means more than twice as many ticks between its words, with 1,024 to spare.
 - A boast with several mistakes is refused for the first, so `zillion + 0,5` is refused for "zillion". Within one number, a stray comma comes before being zero, as in `0e1,000`.
