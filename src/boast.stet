@@ -4,7 +4,7 @@
 import ./lost { LostStep }
 import ./memo { Memo }
 import ./numeral { Amount }
-import ./tokens { Lexicon, Operator, Token, Tokens, Unreadable, is_sound, whole }
+import ./tokens { Lexicon, Operator, Token, Tokens, Unreadable, is_sound }
 import ./tower
 import ./word
 import ./worksheet { Failure, Operand, Worksheet, is_at_least_its_operands }
@@ -78,7 +78,7 @@ const parenthesis = 4
 
 // Boasts that were made one after another, and are judged together.
 pub type Batch {
-  sheet: Worksheet = Worksheet(),
+  sheet: Worksheet,
   lexicon: Lexicon = Memo(),
   boasts: List<Boast> = [],
   pending: List<Pending> = [],
@@ -99,7 +99,7 @@ spec fn Batch.carries_on_from(self, before: Batch) -> Bool {
   @sheet.extends(before.sheet) and @boasts == before.boasts
 }
 
-pub fn Batch.new() -> Batch { Batch {} }
+pub fn Batch.new(is_appeal: Bool = false) -> Batch { Batch { sheet: Worksheet(is_appeal) } }
 
 // Empties the batch. `that` is the amount of the boast before the next, if that was accepted.
 pub fn Batch.restart(edit self, that: Amount?) {
@@ -283,7 +283,7 @@ inline fn Batch.follow(
       }
       :suffix(suffix) => {
         latest = @finish(latest, nesting + suffix.operator.precedence)
-        latest = @apply(latest, suffix.operator, @sheet.put(whole(suffix.operand)))
+        latest = @apply(latest, suffix.operator, @sheet.put(suffix.operand))
       }
       :close => {
         latest = @finish(latest, nesting)

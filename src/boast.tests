@@ -125,7 +125,11 @@ const pieces: List<Text> = [
 
 // Reads the boasts as one batch, and expects each to come out as it does when it's taken alone.
 fn expect_plain_rulings(boasts: [Text]) {
-  var batch = Batch()
+  for is_appeal in [false, true] { expect_plain_batch(boasts, is_appeal) }
+}
+
+fn expect_plain_batch(boasts: [Text], is_appeal: Bool) {
+  var batch = Batch(is_appeal)
   var that: Amount? = evaluate("googolplex", none).amount
   batch.restart(that)
   for text in boasts {
@@ -144,8 +148,9 @@ fn expect_plain_rulings(boasts: [Text]) {
 
     var lost = List<LostStep>()
     batch.each_lost(number, step => lost.push(step))
-    expect batch.ruling(number) == :accepted(plain.amount) and lost == plain.lost
-    that = plain.amount
+    amount = Amount { ..plain.amount, tally: if is_appeal { plain.amount.tally } else { none } }
+    expect batch.ruling(number) == :accepted(amount) and lost == plain.lost
+    that = amount
   }
 
   expect batch.last_amount() == that
@@ -183,4 +188,32 @@ test "a long boast has all of its lost steps, in order" {
   text = "googol" + List.filled_by(count, i => " + {i + 1}" + " * 2".repeat(i % 3)).join("")
   expect evaluate(text, none).lost.size == count
   expect_plain_rulings([text, "that + 1", text])
+}
+
+fn appealed(boasts: [Str]) -> Batch {
+  var batch = Batch(is_appeal: true)
+  for text in boasts { batch.read(Tokens(text)) }
+  batch.judge()
+  batch
+}
+
+fn last_tally(boasts: [Str]) -> Int? {
+  amount = appealed(boasts).last_amount() else panic("the boast is accepted")
+  amount.tally
+}
+
+test "whole boasts are counted exactly, up to 10^18" {
+  expect last_tally(["three hundred thousand doubled + 2 cubed"]) == 600_008
+  expect last_tally(["3^^3"]) == 7_625_597_484_987
+  expect last_tally(["15^^2 + 1"]) == 437_893_890_380_859_376
+  expect last_tally(["a billion squared"]) == 10.pow(18)
+  expect last_tally(["1^^1e18 + 1^1e18"]) == 2
+  for text in ["1e18 + 1", "1e18 * 1e18", "2^60", "2^^5", "1^googol", "1^(1e18 + 1)", "0.5 * 4"] {
+    expect last_tally([text]) is none
+  }
+}
+
+test "that is counted only if the boast before was" {
+  expect last_tally(["2 + 2", "2^^that"]) == 65_536
+  expect last_tally(["0.5 * 8", "that + 1"]) is none
 }

@@ -1,11 +1,13 @@
 // Reads numbers that are written in digits, such as 7, 1,000,000, 0.25 and 6.02e23. They may have
 // any number of digits.
 import ./bracket { Bracket, around, ten }
+import ./counting { Tally }
 import ./rounding { Rounding, from_float }
 import ./word { TooTall }
 
 // `is_whole` means that the number is known to be whole, which a bracket alone can't show.
-pub data Amount { value: Bracket, is_whole: Bool }
+// `tally` is its exact value, if it has been counted.
+pub data Amount { value: Bracket, is_whole: Bool, tally: Tally? = none }
 
 pub data Zero {}
 pub data StrayComma {}
@@ -139,7 +141,15 @@ fn Decimals.amount(self, exponent: Int) -> Amount fails TooTall {
     @scaled_as_float(0).times(if scale < 0 { shift.reciprocal() } else { shift })
   }
 
-  Amount { value, is_whole: @last_place + exponent >= 0 }
+  is_whole = @last_place + exponent >= 0
+  Amount { value, is_whole, tally: if is_whole { @tally(scale) } else { none } }
+}
+
+// `kept` times 10^`scale`, for a number that's whole. If that lost a digit, it's over 10^18.
+fn Decimals.tally(self, scale: Int) -> Tally? {
+  if @is_cut { return none }
+  shift = try 10.checked_pow(scale.abs())
+  Tally.of(if scale < 0 { @kept / shift } else { try @kept.checked_mul(shift) })
 }
 
 fn Decimals.scaled_as_float(self, scale: Int) -> Bracket {

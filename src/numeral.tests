@@ -24,7 +24,7 @@ test "a numeral's bracket holds its float" (number: Ordinary) {
 
 test "one is exact however it's written" {
   text = each("1", "001", "1.0", "10e-1", "0.001e3", "1." + "0".repeat(40))
-  expect amount_of(text) == Amount { value: bracket.exactly(one), is_whole: true }
+  expect amount_of(text) == Amount { value: bracket.exactly(one), is_whole: true, tally: 1 }
   expect amount_of("1." + "0".repeat(40) + "1").value.high > one
 }
 
@@ -43,6 +43,30 @@ test "whole numbers are recognized" {
   for text in ["7", "7.00", "1.5e1", "1200e-2", "1,000"] { expect amount_of(text).is_whole }
   for text in ["7.01", "1.55e1", "1200e-3"] { expect not amount_of(text).is_whole }
   expect not amount_of("1" + "0".repeat(30) + ".5").is_whole
+}
+
+test "a whole numeral is counted however it's written" (number: Tally, zeros: u8) {
+  padding = "0".repeat(zeros)
+  for text in [
+    number.with_commas(),
+    "{padding}{number}.0{padding}",
+    "{number}{padding}e-{zeros}",
+    "0.{padding}{number.zero_pad(19)}e{Int(zeros) + 19}",
+  ] {
+    expect amount_of(text).tally == number
+  }
+
+  expect amount_of("{number}.{padding}1").tally is none
+}
+
+test "numerals are counted up to 10^18" {
+  for text in ["1e18", "1,000,000,000,000,000,000", "0.1e19", "10000000000000000000e-1"] {
+    expect amount_of(text).tally == 1_000_000_000_000_000_000
+  }
+
+  for text in ["1000000000000000001", "1000000000000000010", "1e19", "1e99999999999999999999"] {
+    expect amount_of(text).tally is none
+  }
 }
 
 test "a numeral ends where it stops making sense" {

@@ -1,8 +1,9 @@
 // A plain way to work out a boast, which carries out each step as soon as it has been read.
 import ./boast { Refusal, Worth }
+import ./counting { Tally }
 import ./lost { LostStep, lost_step }
 import ./numeral { Amount }
-import ./tokens { Operator, Token, Tokens, Unreadable, whole }
+import ./tokens { Operator, Token, Tokens, Unreadable }
 import ./tower
 import ./word
 
@@ -44,7 +45,7 @@ fn read(text: Str, that: Amount?) -> Worth {
       }
       :suffix(suffix) => {
         latest = reader.finish(latest, suffix.operator.precedence)
-        latest = reader.apply(latest, suffix.operator, whole(suffix.operand))
+        latest = reader.apply(latest, suffix.operator, suffix.operand)
       }
       :close => {
         latest = reader.finish(latest, Operator.plus.precedence)
@@ -99,5 +100,23 @@ fn Reader.apply(edit self, left: Amount, operator: Operator, right: Amount) -> A
   }
 
   if lost_step(left.value, operator, right.value, value) is some(step) { @lost.push(step) }
-  Amount { value, is_whole: left.is_whole and right.is_whole }
+  Amount { value, is_whole: left.is_whole and right.is_whole, tally: count(left, operator, right) }
+}
+
+fn count(left: Amount, operator: Operator, right: Amount) -> Tally? {
+  count_by_repeating(try left.tally, operator, try right.tally)
+}
+
+// A tower is repeated powers, and a power is repeated products.
+fn count_by_repeating(left: Tally, operator: Operator, right: Tally) -> Tally? {
+  if operator is :plus { return Tally.of(left + right) }
+  if operator is :times { return Tally.of(i128(left) * right) }
+  if left == 1 { return 1 }
+
+  var total = left
+  for _ in 1..right {
+    total = try count_by_repeating(left, if operator is :tower { :power } else { :times }, total)
+  }
+
+  total
 }

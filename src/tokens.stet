@@ -1,6 +1,7 @@
 // Splits a boast into numbers, operators and the playground's words for them.
 import masks
 import ./bracket { Bracket, around, ten }
+import ./counting { Tally }
 import ./lines { has_that, is_that_at }
 import ./memo { Key, Memo }
 import ./numeral { Amount }
@@ -13,11 +14,11 @@ pub table Operator | precedence: Int {
 }
 
 // A word that follows a number and stands for an operator and its second operand.
-pub table Suffix | operator: Operator | operand: Bracket {
-  doubled        | :times             | around(2.0)
-  tripled        | :times             | around(3.0)
-  squared        | :power             | around(2.0)
-  cubed          | :power             | around(3.0)
+pub table Suffix | operator: Operator | operand: Amount {
+  doubled        | :times             | counted(2)
+  tripled        | :times             | counted(3)
+  squared        | :power             | counted(2)
+  cubed          | :power             | counted(3)
 }
 
 // A scale is a name such as "million", which multiplies a number that it follows.
@@ -38,21 +39,21 @@ pub type Unreadable = infinity | unknown(Text)
 const googol = ten_to_the(around(100.0))
 const googolplex = ten_to_the(googol)
 
-pub table Scale | value: Bracket {
-  hundred       | around(1e2)
-  thousand      | around(1e3)
-  million       | around(1e6)
-  billion       | around(1e9)
-  trillion      | around(1e12)
-  quadrillion   | around(1e15)
-  googol        | googol
-  googolplex    | googolplex
-  googolplexian | ten_to_the(googolplex)
+pub table Scale | amount: Amount {
+  hundred       | counted(100)
+  thousand      | counted(1_000)
+  million       | counted(1_000_000)
+  billion       | counted(1_000_000_000)
+  trillion      | counted(1_000_000_000_000)
+  quadrillion   | counted(1_000_000_000_000_000)
+  googol        | uncounted(googol)
+  googolplex    | uncounted(googolplex)
+  googolplexian | uncounted(ten_to_the(googolplex))
 }
 
 pub type Count = one | two | three | four | five | six | seven | eight | nine | ten
 
-const counts: List<Bracket> = List.filled_by(10, i => around(F64(i + 1)))
+const counts: List<Amount> = List.filled_by(10, i => counted(i + 1))
 
 fn ten_to_the(exponent: Bracket) -> Bracket {
   ten.to_the(exponent) catch _ { panic("every named number fits in a word") }
@@ -236,12 +237,10 @@ fn Tokens.word(edit self) -> Token {
   @at = @text[..@end].skip(@at, letters)
   name = @spelling().lower_ascii()
   if Scale.from_name(name) is some(scale) {
-    return :number(Number { amount: whole(scale.value), is_scale: true })
+    return :number(Number { amount: scale.amount, is_scale: true })
   }
 
-  if Count.from_name(name) is some(count) {
-    return :number(Number { amount: whole(counts[Int(count)]) })
-  }
+  if Count.from_name(name) is some(count) { return :number(Number { amount: counts[Int(count)] }) }
 
   if Suffix.from_name(name) is some(suffix) { return :suffix(suffix) }
   match name {
@@ -267,4 +266,6 @@ fn Tokens.eat(edit self, expected: Str) -> Bool {
   is_next
 }
 
-pub fn whole(value: Bracket) -> Amount { Amount { value, is_whole: true } }
+fn counted(tally: Tally) -> Amount { Amount { value: around(F64(tally)), is_whole: true, tally } }
+
+fn uncounted(value: Bracket) -> Amount { Amount { value, is_whole: true } }

@@ -5,6 +5,7 @@ part proofs/worksheet
 import masks
 import ./bracket { Bracket }
 import ./calculator { Calculator, Slot }
+import ./counting { Tally }
 import ./lost { LostStep, lost_step }
 import ./numeral { Amount }
 import ./tokens { Operator }
@@ -33,6 +34,10 @@ pub type Worksheet {
   towers: Towers = Towers(),
   pub readonly steps: List<Step> = [],
   latest_steps: List<[Int; 4]> = [],  // For each wave and operator.
+
+  // Only for an appeal, each number has a tally beside its two slots, and each tower is a step.
+  is_appeal: Bool,
+  tallies: List<Tally?> = [],
 
   // For each slot, the step that fills it, or `no_step` if it was known from the start.
   pub readonly fillers: ProofOnly<List<Int>> = proof_only([]),
@@ -72,10 +77,10 @@ pub spec fn is_at_least_its_operands(step: Step, words: [Word]) -> Bool {
   }
 }
 
-pub fn Worksheet.new() -> Worksheet {
+pub fn Worksheet.new(is_appeal: Bool) -> Worksheet {
   claim result.steps.is_empty()
 
-  Worksheet {}
+  Worksheet { is_appeal }
 }
 
 pub fn Worksheet.clear(edit self) {
@@ -84,6 +89,7 @@ pub fn Worksheet.clear(edit self) {
   @calculator.clear()
   @steps.clear()
   @latest_steps.clear()
+  @tallies.clear()
   @fillers = proof_only([])
 }
 
@@ -93,6 +99,7 @@ pub fn Worksheet.step_count(self) -> Size { @steps.size }
 pub inline fn Worksheet.put(edit self, amount: Amount) -> Operand {
   claim @has(result) and @extends(old self) and @steps.size == old @steps.size
 
+  if @is_appeal { @tallies.push(amount.tally) }
   @fillers = proof_only(@fillers + [no_step, no_step])
   Operand { slot: @calculator.put(amount.value), wave: 0, is_whole: amount.is_whole }
 }
@@ -110,6 +117,7 @@ pub inline fn Worksheet.add_step(
   wave = max(left.wave, right.wave)
   if wave == @latest_steps.size { @latest_steps.push([no_step; 4]) }
 
+  if @is_appeal { @tallies.push(@count(left, operator, right)) }
   outcome = @calculator.new_slot()
   previous = replace(edit @latest_steps[wave][Int(operator)], @steps.size)
   @fillers = proof_only(@fillers + [@steps.size, @steps.size])
@@ -125,13 +133,21 @@ pub inline fn Worksheet.add_step(
   Operand { slot: outcome, wave: wave + 1, is_whole: left.is_whole & right.is_whole }
 }
 
+fn Worksheet.count(self, left: Operand, operator: Operator, right: Operand) -> Tally? {
+  counting.step(try @tally(left), operator, try @tally(right))
+}
+
+inline fn Worksheet.tally(self, operand: Operand) -> Tally? {
+  if @is_appeal { @tallies[operand.slot / 2] } else { none }
+}
+
 // A tower of numbers that are already known is built at once, since it's usually remembered.
 pub fn Worksheet.add_tower(edit self, base: Operand, storeys: Operand) -> Operand {
   proved require @has(base) and @has(storeys)
 
   claim @extends(old self) and if succeeds { @has(result) }
 
-  if max(base.wave, storeys.wave) > 0 { return @add_step(base, :tower, storeys) }
+  if @is_appeal or max(base.wave, storeys.wave) > 0 { return @add_step(base, :tower, storeys) }
   value = @towers.build(@calculator.bracket(base.slot), @calculator.bracket(storeys.slot))
   @put(Amount { value, is_whole: base.is_whole & storeys.is_whole })
 }
@@ -275,7 +291,11 @@ inline fn start(step: Step, operator: Operator, edit calculator: Calculator, edi
 }
 
 pub fn Worksheet.amount(self, operand: Operand) -> Amount {
-  Amount { value: @calculator.bracket(operand.slot), is_whole: operand.is_whole }
+  Amount {
+    value: @calculator.bracket(operand.slot),
+    is_whole: operand.is_whole,
+    tally: @tally(operand),
+  }
 }
 
 // Passes on the steps from `first` up to `end` that were too small to show.
