@@ -4,6 +4,7 @@
 import ./lost { LostStep }
 import ./memo { Memo }
 import ./numeral { Amount }
+import ./plea { Reply }
 import ./tokens { Lexicon, Operator, Token, Tokens, Unreadable, is_sound }
 import ./tower
 import ./word
@@ -220,13 +221,28 @@ fn refuse_failures(edit boasts: [Boast], failures: [Failure]) {
 
 pub inline fn Batch.ruling(self, boast: Int) -> Ruling {
   if @boasts[boast].refusal is some(refusal) { return :refused(refusal) }
-  :accepted(@sheet.amount(@boasts[boast].answer else panic("a boast is refused or has an answer")))
+  :accepted(@sheet.amount(@answer(boast)))
+}
+
+inline fn Batch.answer(self, boast: Int) -> Operand {
+  @boasts[boast].answer else panic("a boast is refused or has an answer")
 }
 
 // What "that" means in a boast that follows the batch.
 pub fn Batch.last_amount(self) -> Amount? {
   if @boasts.last() is some(last) and last.refusal is not none { return none }
   @sheet.amount(try @that)
+}
+
+// The boast has to have been accepted, in a batch that's for an appeal.
+pub fn Batch.reply(self, number: Int) -> Reply {
+  boast = @boasts[number]
+  if boast.that_step is none { return :fresh }
+  if boast.first_step == boast.end_step { return :echo }
+
+  // What's carried over from the last batch is in the first slot.
+  that = if number == 0 { 0 } else { @answer(number - 1).slot }
+  if @sheet.is_comeback(boast.first_step, boast.end_step, that) { :comeback } else { :other }
 }
 
 pub inline fn Batch.each_lost(self, boast: Int, f: fn(LostStep)) {

@@ -217,3 +217,63 @@ test "that is counted only if the boast before was" {
   expect last_tally(["2 + 2", "2^^that"]) == 65_536
   expect last_tally(["0.5 * 8", "that + 1"]) is none
 }
+
+// It's the same whether or not the boast before is in the same batch.
+fn reply_to(before: Str, text: Str) -> Reply {
+  var batch = appealed([before])
+  batch.restart(batch.last_amount())
+  batch.read(Tokens(text))
+  batch.judge()
+  expect batch.ruling(0) is :accepted(_)
+  expect appealed(["5", "that + 1", before, text]).reply(3) == batch.reply(0)
+  batch.reply(0)
+}
+
+test "an echo is that with no step" {
+  expect reply_to("googol", each("that", "((THAT))", "a that")) == :echo
+  expect reply_to("googol", each("that * 1", "that^1", "that^^1")) == :other
+  expect reply_to("googol", "googol") == :fresh
+}
+
+test "each kind of comeback" {
+  for text in [
+    "that + 1e-999",
+    "0.5 + that",
+    "that * 1.001",
+    "1.001 * that",
+    "that doubled",
+    "that million",
+    "that * that",
+    "that cubed",
+    "that^1.001",
+    "that^^2",
+    "1.71^that",
+    "1.71^^that",
+    "2^((that + 1) * 3)",
+    "that * 0.5 + that",
+    "(that + 1) * 0.5 + (that + 2)",
+  ] {
+    expect reply_to("7", text) == :comeback
+  }
+}
+
+test "what's no comeback" {
+  for text in [
+    "that * 0.5",
+    "that^0.5",
+    "1.7^that",
+    "1.7^^that",
+    "that * 0.5 + 1",
+    "(that + 1) * 0.5",
+    "that * 1 + 1",
+    "that * (1 + 1e-100)",
+    "that * (0.5 * 2)",
+    "((that + 1) + (that + 2))^1",
+  ] {
+    expect reply_to("7", text) == :other
+  }
+
+  expect reply_to(each("0.5", "1"), each("that squared", "that * that", "that^^2")) == :other
+  expect reply_to("0.5", "(that + 0.1) squared") == :other
+  expect reply_to("0.5", "(that + 1) squared") == :comeback
+}

@@ -8,6 +8,7 @@ import ./calculator { Calculator, Slot }
 import ./counting { Tally }
 import ./lost { LostStep, lost_step }
 import ./numeral { Amount }
+import ./plea { Part }
 import ./tokens { Operator }
 import ./towers { Towers }
 import ./word { TooTall, Word }
@@ -296,6 +297,26 @@ pub fn Worksheet.amount(self, operand: Operand) -> Amount {
     is_whole: operand.is_whole,
     tally: @tally(operand),
   }
+}
+
+// Whether the steps of one boast, from `first` up to `end`, make a comeback to the number in
+// `that`.
+pub fn Worksheet.is_comeback(self, first: Size, end: Size, that: Slot) -> Bool {
+  // These are the comebacks that no step has used yet. A step takes the latest outcomes first.
+  var comebacks = List<Slot>()
+  for step in @steps[first..end] {
+    right = @take_part(step.right, that, edit comebacks)
+    left = @take_part(step.left, that, edit comebacks)
+    if plea.is_comeback(left, step.operator, right) { comebacks.push(step.outcome) }
+  }
+
+  not comebacks.is_empty()
+}
+
+fn Worksheet.take_part(self, slot: Slot, that: Slot, edit comebacks: List<Slot>) -> Part {
+  is_comeback = comebacks.last() == slot
+  if is_comeback { _ = comebacks.pop() }
+  Part { value: @calculator.bracket(slot), keeps_up: is_comeback or slot == that }
 }
 
 // Passes on the steps from `first` up to `end` that were too small to show.

@@ -1,0 +1,39 @@
+// What a boast has to say for itself on appeal. README.md has the grounds.
+import ./bracket { Bracket, exactly }
+import ./counting { Tally }
+import ./numeral
+import ./tokens { Operator }
+import ./word { one }
+
+// How a boast stands to the one before it.
+pub type Reply =
+  | fresh     // It doesn't say "that".
+  | echo      // It's only "that", so it's equal.
+  | comeback  // It's bigger.
+  | other     // It says "that", but nothing is argued.
+
+pub data Plea { tally: Tally?, reply: Reply }
+
+// One of a step's operands. It `keeps_up` if it's "that", or is itself a comeback.
+pub data Part { value: Bracket, keeps_up: Bool }
+
+// On a base above this, a power is bigger than its exponent, and a tower than its height.
+const steep_base = written("1.7")
+
+fn written(text: Str) -> Bracket {
+  var at: Size = 0
+  numeral.read(text, edit at).value catch _ { panic("it's an ordinary numeral") }
+}
+
+pub fn is_comeback(left: Part, operator: Operator, right: Part) -> Bool {
+  match operator {
+    :plus => left.keeps_up or right.keeps_up
+    :times => (left.keeps_up and right.is_above_one()) or (right.keeps_up and left.is_above_one())
+    :power | :tower => {
+      (left.keeps_up and left.is_above_one() and right.is_above_one())
+        or (right.keeps_up and left.value.beats(steep_base))
+    }
+  }
+}
+
+fn Part.is_above_one(self) -> Bool { @value.beats(exactly(one)) }
