@@ -4,6 +4,7 @@ import ./bracket { Bracket }
 import ./cutoff { Cutoff }
 import ./lines { Lines, Said, text_of }
 import ./page { Contestant, Page, Record, record_of }
+import ./plea { Plea }
 import ./shortlist { Shortlist }
 import ./tokens { Tokens }
 import ./word { Level }
@@ -20,6 +21,9 @@ pub type Contest {
   counts_before: List<Size> = [],  // For each page, how many contestants are in the earlier ones.
   pub readonly refused: List<Refused> = [],
   pub readonly seated_count: Size = 0,
+
+  // For an appeal, each seated contestant's plea, in the order that they spoke.
+  pub readonly pleas: List<Plea> = [],
 
   // These boasts were accepted, but weren't kept, since they're all below the cutoff level.
   pub readonly outranked_count: Size = 0,
@@ -110,6 +114,7 @@ pub fn Contest.append(edit self, take later: Contest) {
 
   for edit refused in later.refused { refused.line += @line_count }
   @refused.append(take later.refused)
+  @pleas.append(take later.pleas)
   @outranked_count += later.outranked_count
   @cutoff_level = max(@cutoff_level, later.cutoff_level)
   @outranked = proof_only(outranked)
@@ -191,16 +196,17 @@ const boasts_per_batch = 4096
 pub type Listener {
   cutoff: Cutoff,
   shortlist: Shortlist = Shortlist(),
-  batch: Batch = Batch(),
+  is_appeal: Bool,
+  batch: Batch,
   waiting: List<(Int, Said)> = [],
   page: Page = Page(),
 }
 
 // If there's a `top`, it only has to keep those who might be listed in the first `top` places.
-pub fn Listener.new(top: Size? = none) -> Listener {
+pub fn Listener.new(top: Size? = none, is_appeal: Bool = false) -> Listener {
   claim result.keeps_everyone() == (top is none)
 
-  Listener { cutoff: Cutoff(top) }
+  Listener { cutoff: Cutoff(top), is_appeal, batch: Batch(is_appeal) }
 }
 
 pub spec fn Listener.keeps_everyone(self) -> Bool { @cutoff.is_off() }
@@ -325,6 +331,10 @@ inline fn Listener.record(
     }
     :accepted(amount) => {
       @cutoff.count(amount.value)
+      if @is_appeal {
+        contest.pleas.push(Plea { tally: amount.tally, reply: @batch.reply(number) })
+      }
+
       if not @page.has_room(line) { contest.add_page(@page.turn()) }
       @page.add(line, text, said, amount.value)
       spec records = @page.records()

@@ -10,8 +10,8 @@ pub data Ordinary { digits: Digits, exponent: Exponent }
 pub fn Ordinary.float(self) -> F64 { F64.from_decimal(@digits, @exponent) }
 
 // Hears the text as one block.
-pub fn contest_in(text: [u8]) -> Contest {
-  var lines = Lines(), listener = Listener()
+pub fn contest_in(text: [u8], is_appeal: Bool = false) -> Contest {
+  var lines = Lines(), listener = Listener(none, is_appeal)
   lines.load((edit block) => block.extend(text))
   listener.hear(lines)
 }

@@ -251,6 +251,16 @@ pub spec fn worst_place(values: [Bracket], value: Bracket) -> Int {
   values.size - values.count(other => value.beats(other))
 }
 
+pub fn Field.of(values: [Bracket]) -> Field {
+  claim result.values == values
+
+  var lows: List<Int> = values.map(value => Int(value.low.bits))
+  var highs: List<Int> = values.map(value => Int(value.high.bits))
+  numbers.sort_ints(edit lows)
+  numbers.sort_ints(edit highs)
+  Field { lows, highs, values: proof_only(values) }
+}
+
 // The range of places for one of the field's values. It's quickest to find if it's near `guess`.
 pub fn Field.places(self, value: Bracket, guess: Places) -> Places {
   claim result.best == best_place(@values, value) and result.worst == worst_place(@values, value)

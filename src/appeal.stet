@@ -1,0 +1,167 @@
+// Settles close calls by reasoning, and places everyone again. README.md has the grounds.
+import ./bracket { Bracket, exactly }
+import ./contest { Contest, Seat }
+import ./counting { Tally }
+import ./pecking { Group, PeckingOrder }
+import ./plea { Plea }
+import ./ranking { Field, Places }
+import ./word { one }
+
+// A ruling on a contestant against its rival: they're equal, or it wins where their words don't.
+pub type Finding = dead_heat | by_exactly(Tally) | comeback | carried_over
+
+// The finding is against the next contestant. If there's none, their own words give the verdict.
+pub data Standing { seat: Seat, places: Places, finding: Finding? }
+
+// These are numbered in the order that they spoke. An accepted boast that says "that" always refers
+// to the appellant before it.
+data Appellant { seat: Seat, value: Bracket, plea: Plea }
+
+// `homes` has the number of each appellant's group.
+data Grouping { groups: List<Group>, homes: List<Size> }
+
+// Returns everyone, in the order that they're listed. The contest has to have their pleas.
+pub fn hear(contest: Contest) -> List<Standing> {
+  appellants = appellants_in(contest)
+  Grouping { groups, homes } = group_equals(appellants, contest)
+  pecking = PeckingOrder(groups)
+  places = place(homes, pecking)
+  order = listing_order(places)
+  List.filled_by(order.size, position => {
+    number = order[position]
+    finding = if order.get(position + 1) is some(rival) {
+      find(number, rival, appellants, homes, pecking)
+    } else {
+      none
+    }
+
+    Standing { seat: appellants[number].seat, places: places[number], finding }
+  })
+}
+
+fn appellants_in(contest: Contest) -> List<Appellant> {
+  require contest.pleas.size == contest.seated_count
+
+  var appellants = List<Appellant>()
+  appellants.reserve(contest.seated_count)
+  contest.each_value(0, contest.seated_count, (number, seat, value) => {
+    appellants.push(Appellant { seat, value, plea: contest.pleas[number] })
+  })
+
+  appellants
+}
+
+// The words know the number 1 exactly, even in a boast that isn't counted, such as 1^googol.
+fn Appellant.exact_value(self) -> Tally? {
+  if @value == exactly(one) { 1 } else { @plea.tally }
+}
+
+fn group_equals(appellants: [Appellant], contest: Contest) -> Grouping {
+  var grouping = group_exact_values(appellants), originals = Map<List<u8>, Size>()
+  for number, appellant in appellants {
+    // Whatever these could argue is already settled, by counting or by the words.
+    if appellant.exact_value() is not none { continue }
+    value = appellant.value
+    match appellant.plea.reply {
+      :echo => grouping.join(number, value, number - 1)
+      :comeback => grouping.start(number, value, grouping.homes[number - 1])
+      :other => grouping.start(number, value, none)
+      :fresh => {
+        first = originals.get_or_insert(bare_text(contest, appellant.seat), number)
+        if first < number {
+          grouping.join(number, value, first)
+        } else {
+          grouping.start(number, value, none)
+        }
+      }
+    }
+  }
+
+  grouping
+}
+
+// Each exact value gets a group, which is directly above the next smaller one's.
+fn group_exact_values(appellants: [Appellant]) -> Grouping {
+  var exact = List<(Tally, Size)>()
+  for number, appellant in appellants {
+    if appellant.exact_value() is some(tally) { exact.push((tally, number)) }
+  }
+
+  exact.sort_by_int(((tally, _)) => tally)
+  var grouping = Grouping { groups: [], homes: List.filled(appellants.size, 0) }
+  for i, (tally, number) in exact {
+    value = appellants[number].value
+    match exact.get(i - 1) {
+      some((same, equal)) if same == tally => grouping.join(number, value, equal)
+      some((_, smaller)) => grouping.start(number, value, grouping.homes[smaller])
+      none => grouping.start(number, value, none)
+    }
+  }
+
+  grouping
+}
+
+fn Grouping.start(edit self, number: Size, value: Bracket, below: Size?) {
+  @homes[number] = @groups.size
+  @groups.push(Group { value, size: 1, below })
+}
+
+// Equal boasts are within all of each other's brackets.
+fn Grouping.join(edit self, number: Size, value: Bracket, equal: Size) {
+  home = @homes[equal]
+  @homes[number] = home
+  edit group = @groups[home]
+  group.size += 1
+  group.value = Bracket {
+    low: max(group.value.low, value.low),
+    high: min(group.value.high, value.high),
+  }
+}
+
+// The boast without its capitals or its white space. Any tabs have already become spaces.
+fn bare_text(contest: Contest, seat: Seat) -> List<u8> {
+  boast = contest.contestant(seat).said.boast
+  var text = contest.page(seat).bytes[boast.start..boast.end].lower_ascii()
+  text.retain(byte => byte != ' ')
+  text
+}
+
+// Returns each appellant's range of places.
+fn place(homes: [Size], pecking: PeckingOrder) -> List<Places> {
+  values = homes.map(home => pecking.groups[home].value)
+  (field, close_calls) = (Field.of(values), pecking.close_calls())
+  List.filled_by(homes.size, number => {
+    clear = field.places(values[number], Places { best: 1, worst: 1 })
+    close = close_calls[homes[number]]
+    Places { best: clear.best + close.losses, worst: clear.worst - close.wins }
+  })
+}
+
+fn listing_order(places: [Places]) -> List<Size> {
+  var keys = List.filled_by(places.size, number => {
+    (places[number].best, places[number].worst, Size(number))
+  })
+
+  keys.sort()
+  keys.map(key => key.2)
+}
+
+fn find(
+  number: Size,
+  rival: Size,
+  appellants: [Appellant],
+  homes: [Size],
+  pecking: PeckingOrder,
+) -> Finding? {
+  (mine, theirs) = (appellants[number], appellants[rival])
+  if homes[number] == homes[rival] { return :dead_heat }
+  if mine.value.beats(theirs.value) or not pecking.beats(homes[number], homes[rival]) {
+    return none
+  }
+
+  if mine.plea.tally is some(more) and theirs.plea.tally is some(less) {
+    return :by_exactly(more - less)
+  }
+
+  if mine.plea.reply is :comeback and rival == number - 1 { :comeback } else { :carried_over }
+}
