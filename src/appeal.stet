@@ -39,6 +39,16 @@ pub fn hear(contest: Contest) -> List<Standing> {
   })
 }
 
+pub fn leader_count(standings: [Standing]) -> Size {
+  standings.count(standing => standing.places.best == 1)
+}
+
+// Whether there are several leaders, who are all equal. They're listed first.
+pub fn is_shared_win(standings: [Standing]) -> Bool {
+  leaders = leader_count(standings)
+  leaders > 1 and standings[..leaders - 1].all(standing => standing.finding is some(:dead_heat))
+}
+
 fn appellants_in(contest: Contest) -> List<Appellant> {
   require contest.pleas.size == contest.seated_count
 

@@ -1,10 +1,14 @@
 // Hears a whole input, on all cores.
 import cores
-import ./contest { Contest, Listener }
+import ./appeal { Finding, Standing }
+import ./bracket { Bracket }
+import ./contest { Contest, Listener, Seat }
 import ./input { Input }
 import ./lines { Lines }
 import ./page { Record }
-import ./ranking { Ranking, a_lone_leader_comes_first, leaders_among }
+import ./ranking {
+  Places, Ranking, a_lone_leader_comes_first, best_place, leaders_among, worst_place,
+}
 
 // Hands out block numbers, so that a core that's held up just hears fewer blocks.
 type Counter { next: Size = 0 }
@@ -15,16 +19,67 @@ locked port Blocks = Counter { take_number }
 
 const huge_input = 16 << 20
 
-pub type Results { pub readonly contest: Contest, pub readonly ranking: Ranking }
+// The ranking is by the words alone. If there was an appeal, its standings are listed instead.
+pub type Results {
+  pub readonly contest: Contest,
+  pub readonly ranking: Ranking,
+  pub readonly appeal: List<Standing>? = none,
+}
   claim @ranking.is_of(@contest)
 
 // Whoever is listed at this position, counting from 0.
 pub spec fn Results.listed(self, position: Int) -> Record {
-  @contest.record(@ranking.order().get(position) else -1)
+  @contest.record(@listed_seat(position))
+}
+
+pub spec fn Results.listed_seat(self, position: Int) -> Int {
+  if @standing(position) is some(standing) { return standing.seat }
+  @ranking.order().get(position) else -1
+}
+
+pub spec fn Results.best(self, position: Int) -> Int {
+  if @standing(position) is some(standing) { return standing.places.best }
+  best_place(@contest.values(), @listed(position).value)
+}
+
+pub spec fn Results.worst(self, position: Int) -> Int {
+  if @standing(position) is some(standing) { return standing.places.worst }
+  worst_place(@contest.values(), @listed(position).value)
+}
+
+pub spec fn Results.standing(self, position: Int) -> Standing? {
+  if @appeal is some(standings) { standings.get(position) } else { none }
+}
+
+pub spec fn Results.finding_on(self, position: Int) -> Finding? {
+  (try @standing(position)).finding
+}
+
+pub inline fn Results.finding(self, position: Int) -> Finding? {
+  claim result == @finding_on(position)
+
+  if @appeal is some(standings) { standings[position].finding } else { none }
+}
+
+pub inline fn Results.seat(self, position: Int) -> Seat {
+  claim result == @listed_seat(position)
+
+  if @appeal is some(standings) { standings[position].seat } else { @ranking.seat(position) }
+}
+
+// `value` is that of whoever is listed there, and the places are quickest to find near `guess`.
+pub inline fn Results.places(self, position: Int, value: Bracket, guess: Places) -> Places {
+  proved require value == @listed(position).value
+
+  claim result.best == @best(position) and result.worst == @worst(position)
+
+  if @appeal is some(standings) { return standings[position].places }
+  @ranking.field.places(value, guess)
 }
 
 // If there's a `top`, only that many places are sure to be right.
 pub fn judge(input: Input, top: Size?) -> Results {
+  claim if succeeds { result.appeal is none }
   claim if succeeds and top is none { result.contest.outranked_count == 0 }
 
   // Boasts are left out only if they lose to everyone who's listed, and to the last one's rival.
@@ -51,14 +106,23 @@ pub fn judge(input: Input, top: Size?) -> Results {
   Results { contest, ranking }
 }
 
-fn hear(input: Input, top: Size?) -> Contest {
+// Rulings carry over through anyone, so nobody is left out, however few will be listed.
+pub fn judge_on_appeal(input: Input) -> Results {
+  claim if succeeds { result.contest.outranked_count == 0 }
+
+  contest = hear(input, none, is_appeal: true)
+  (ranking, standings) = (Ranking(contest), appeal.hear(contest))
+  Results { contest, ranking, appeal: standings }
+}
+
+fn hear(input: Input, top: Size?, is_appeal: Bool = false) -> Contest {
   claim if succeeds and top is none { result.outranked_count == 0 }
 
   // Everyone's record is read again in the order of the ranking, which is all over memory.
   if top is none and input.size > huge_input { cores.use_huge_pages() }
 
   listeners = List.filled(min(cores.count(), input.block_count()), 0)
-  shares = with Blocks = Counter {} { cores.map(listeners, _ => hear_some(input, top)) }
+  shares = with Blocks = Counter {} { cores.map(listeners, _ => hear_some(input, top, is_appeal)) }
   input.check_unchanged()
 
   var heard = List<(Size, Contest)>()
@@ -95,10 +159,10 @@ fn join(take heard: List<(Size, Contest)>, block_count: Size) -> Contest {
 }
 
 // Hears blocks until there are none left, and returns each with its number.
-fn hear_some(input: Input, top: Size?) -> List<(Size, Contest)> {
+fn hear_some(input: Input, top: Size?, is_appeal: Bool) -> List<(Size, Contest)> {
   claim if succeeds and top is none { are_all_kept(result) }
 
-  var heard = List<(Size, Contest)>(), lines = Lines(), listener = Listener(top)
+  var heard = List<(Size, Contest)>(), lines = Lines(), listener = Listener(top, is_appeal)
   loop {
     invariant if top is none { listener.keeps_everyone() and are_all_kept(heard) }
 
@@ -114,7 +178,7 @@ spec fn are_all_kept(heard: [(Size, Contest)]) -> Bool {
 }
 
 pub proof fn a_lone_leader_is_listed_first(results: Results) {
-  claim if leaders_among(results.contest.values()) == 1 {
+  claim if results.appeal is none and leaders_among(results.contest.values()) == 1 {
     every position in 1..results.contest.seated_count {
       results.listed(0).value.beats(results.listed(position).value)
     }

@@ -20,8 +20,9 @@ type Command =
   | invent(count: Size, Invent)  // make up a tournament of boasts
 
 data Rank {
-  top: Size?,  // list only the first N contestants and the first N refusals
-  tsv: Bool,   // print tab-separated rows, with each boast's two words
+  top: Size?,    // list only the first N contestants and the first N refusals
+  tsv: Bool,     // print tab-separated rows, with each boast's two words
+  appeal: Bool,  // settle close calls by counting, copycats and comebacks
 }
 
 data Invent {
@@ -38,9 +39,7 @@ table Verdicts | exit_code: u8 {
 }
 
 fn rank(file: cli.File?, options: Rank) -> u8 {
-  results = hearing.judge(Input.open(file?.path()), options.top) catch e {
-    return io.report(2, "referee: {e}")
-  }
+  results = judge(Input.open(file?.path()), options) catch e { return io.report(2, "referee: {e}") }
 
   (ranked, refused) = (results.contest.ranked_count(), results.contest.refused.size)
   verdicts = if refused == 0 { Verdicts.all_judged } else { Verdicts.some_refused }
@@ -50,6 +49,10 @@ fn rank(file: cli.File?, options: Rank) -> u8 {
   }
 
   verdicts.exit_code
+}
+
+fn judge(input: Input, options: Rank) -> hearing.Results {
+  if options.appeal { hearing.judge_on_appeal(input) } else { hearing.judge(input, options.top) }
 }
 
 // All cores write pieces, and take turns to print them in order.

@@ -1,4 +1,5 @@
 // Writes out a contest's results, in pieces that different cores can work on.
+import ./appeal { is_shared_win, leader_count }
 import ./contest { Refused }
 import ./hearing { Results }
 import ./ranking { Places, leaders_among }
@@ -83,24 +84,30 @@ fn headline(results: Results) -> Text {
   // A name is always valid text, but that's only tested.
   claim if is_utf8(name_of(results.listed(0))) { result.bytes == headline_for(results) }
 
-  // Whoever is announced as the winner beats everyone else.
-  claim if leaders_among(results.contest.values()) == 1 {
+  // Without an appeal, whoever is announced as the winner beats everyone else.
+  claim if results.appeal is none and leaders_among(results.contest.values()) == 1 {
     every position in 1..results.contest.seated_count {
       results.listed(0).value.beats(results.listed(position).value)
     }
   }
 
   proof hearing.a_lone_leader_is_listed_first(results)
-  (contest, ranking) = (results.contest, results.ranking)
-  match ranking.field.leader_count() {
-    0 => "Nobody made a boast that I can judge."
-    1 => {
-      var name = List<u8>()
-      say_name(contest, ranking.seat(0), contest.contestant(ranking.seat(0)), edit name)
-      "{name.into_text_lossy()} wins!"
-    }
-    leaders => "Too close to call! Any of {leaders.with_commas()} boasts could be the biggest."
+  (contest, by_words) = (results.contest, results.ranking.field.leader_count())
+  if by_words == 0 { return "Nobody made a boast that I can judge." }
+
+  leaders = if results.appeal is some(standings) { leader_count(standings) } else { by_words }
+  if leaders == 1 {
+    var name = List<u8>()
+    say_name(contest, results.seat(0), contest.contestant(results.seat(0)), edit name)
+    winner = name.into_text_lossy()
+    return if by_words == 1 { "{winner} wins!" } else { "{winner} wins on appeal!" }
   }
+
+  if results.appeal is some(standings) and is_shared_win(standings) {
+    return "A dead heat! {leaders.with_commas()} boasts share the win."
+  }
+
+  "Too close to call! Any of {leaders.with_commas()} boasts could be the biggest."
 }
 
 fn rest(count: Int, kind: Str) -> Text {
@@ -133,10 +140,10 @@ fn Report.ranked_rows(self, part: Stretch) -> List<u8> {
     invariant is_listing(out, :rows, @results, part.first, position)
 
     spec earlier = out
-    seat = @results.ranking.seat(position)
+    seat = @results.seat(position)
     contestant = @results.contest.contestant(seat)
     value = contestant.value
-    places = @results.ranking.field.places(value, places)
+    places = @results.places(position, value, places)
     out.extend("ranked\t{contestant.line}\t")
     say_name(@results.contest, seat, contestant, edit out)
     out.extend("\t{places.best}\t{places.worst}\t{value.low.hex()}\t{value.high.hex()}\n")

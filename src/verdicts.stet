@@ -1,10 +1,11 @@
 // Writes a stretch of the ranking, with what the referee has to say about each contestant.
+import ./appeal { Finding }
 import ./contest { Contest, Seat }
 import ./hearing { Results }
 import ./lines { add_span, margin }
 import ./page { Contestant }
 import ./phrasebook { Phrasebook }
-import ./ranking { Places, best_place, worst_place }
+import ./ranking { Places }
 import ./voice { Measurement, Remark, Verdict }
 import ./wording { heading, is_entry, is_listing, listing_grows, name_of, range_of, verdict_start }
 import ./bracket
@@ -23,12 +24,11 @@ data Paragraph {
 }
 
 spec fn Paragraph.is_for(self, results: Results, position: Int) -> Bool {
-  (value, values) = (results.listed(position).value, results.contest.values())
-  results.ranking.order().get(position) == @seat
-    and @contestant.value == value
+  results.listed_seat(position) == @seat
+    and @contestant.value == results.listed(position).value
     and results.contest.is_described_by(@seat, @contestant)
-    and @places.best == best_place(values, value)
-    and @places.worst == worst_place(values, value)
+    and @places.best == results.best(position)
+    and @places.worst == results.worst(position)
 }
 
 // Each but the last has its verdict against the next.
@@ -37,7 +37,11 @@ spec fn are_paragraphs_for(paragraphs: [Paragraph], results: Results, first: Int
     paragraph.is_for(results, first + i)
       and if paragraphs.get(i + 1) is some(rival) {
         paragraph.verdict is some(verdict)
-          and verdict.is_on(paragraph.contestant.value, rival.contestant.value)
+          and verdict.is_on(
+            paragraph.contestant.value,
+            rival.contestant.value,
+            results.finding_on(first + i),
+          )
       } else {
         paragraph.verdict is none
       }
@@ -120,9 +124,10 @@ inline fn say_verdict(
 ) {
   proved require contest.is_described_by(rival.seat, rival.contestant)
 
-  claim every value: bracket.Bracket {
-    if verdict.is_on(value, rival.contestant.value) {
-      words = voice.ruling_words(value, rival.contestant.value, name_of(contest.record(rival.seat)))
+  claim every value: bracket.Bracket, finding: Finding? {
+    if verdict.is_on(value, rival.contestant.value, finding) {
+      name = name_of(contest.record(rival.seat))
+      words = voice.ruling_words(value, rival.contestant.value, finding, name)
       (old out + "\n   ".bytes + words).is_prefix_of(out)
     }
   }
@@ -151,23 +156,29 @@ fn prepare(
     invariant if paragraphs.last() is some(above) { above.places == places }
 
     if position + lookahead < ranking.size() {
-      contest.prefetch_record(ranking.seat(position + lookahead))
+      contest.prefetch_record(results.seat(position + lookahead))
     }
 
-    seat = ranking.seat(position)
+    seat = results.seat(position)
     contestant = contest.contestant(seat)
     value = contestant.value
 
-    // Many contestants have just the same value as the one above them.
+    // Many contestants have just the same value as the one above them. Only an appeal can give
+    // them different places.
     measurement = if paragraphs.last() is some(above) and above.contestant.value == value {
+      if results.appeal is not none { places = results.places(position, value, places) }
       above.measurement
     } else {
-      places = ranking.field.places(value, places)
+      places = results.places(position, value, places)
       Measurement.prepare(value, edit book)
     }
 
     if edit paragraphs.last() is some(above) {
-      above.verdict = Verdict.prepare(above.contestant.value, value, edit book)
+      above.verdict = if results.finding(position - 1) is some(finding) {
+        Verdict.appealed(finding)
+      } else {
+        Verdict.prepare(above.contestant.value, value, edit book)
+      }
     }
 
     if position < end {

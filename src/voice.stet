@@ -1,5 +1,6 @@
 // What the referee says about a number. Each kind of sentence is first prepared, which asks a
 // phrasebook for its figures, and can be said once the phrasebook has worked them out.
+import ./appeal { Finding }
 import ./bracket { Bracket, exactly }
 import ./figure { describe, eight_digits }
 import ./lines { Span, add_span }
@@ -109,12 +110,14 @@ inline fn say_action(operator: Operator, text: [u8], amount: Span, edit out: Lis
 }
 
 // A ruling on a number against its rival.
-pub type Verdict = beats(Win) | dead_heat | too_close(Blur)
+pub type Verdict = beats(Win) | dead_heat | too_close(Blur) | appealed(Finding)
 
 pub data Win { level: Level, rival_level: Level, margin: Size }
 
-pub spec fn Verdict.is_on(self, value: Bracket, rival: Bracket) -> Bool {
+pub spec fn Verdict.is_on(self, value: Bracket, rival: Bracket, finding: Finding?) -> Bool {
   match self {
+    :appealed(found) => finding == found
+    _ if finding is not none => false
     :beats(win) => {
       value.beats(rival)
         and win.level == value.low.level()
@@ -131,13 +134,24 @@ spec fn is_dead_heat(value: Bracket, rival: Bracket) -> Bool {
 }
 
 // What a verdict has to begin with.
-pub spec fn ruling_words(value: Bracket, rival: Bracket, name: [u8]) -> [u8] {
+pub spec fn ruling_words(value: Bracket, rival: Bracket, finding: Finding?, name: [u8]) -> [u8] {
+  if finding is some(found) { return finding_words(found, name) }
   if value.beats(rival) {
     return "Beats ".bytes + name + reason(value.low.level(), rival.high.level())
   }
 
   if is_dead_heat(value, rival) { return "A dead heat with ".bytes + name + ".".bytes }
   "Too close to call against ".bytes + name + ": ".bytes
+}
+
+spec fn finding_words(finding: Finding, name: [u8]) -> [u8] {
+  won = "Beats ".bytes + name + " on appeal".bytes
+  match finding {
+    :dead_heat => "A dead heat with ".bytes + name + ".".bytes
+    :by_exactly(gap) => won + ", by exactly ".bytes + decimal_with_commas(gap) + ".".bytes
+    :comeback => won + ", with a comeback.".bytes
+    :carried_over => won + ".".bytes
+  }
 }
 
 pub spec fn reason(level: Int, rival_level: Int) -> [u8] {
@@ -151,7 +165,7 @@ pub spec fn reason(level: Int, rival_level: Int) -> [u8] {
 pub inline fn Verdict.prepare(value: Bracket, rival: Bracket, edit book: Phrasebook) -> Verdict {
   require not rival.beats(value)
 
-  claim result.is_on(value, rival)
+  claim result.is_on(value, rival, none)
 
   if value.beats(rival) {
     margin = book.ask_margin(value, rival)
@@ -174,9 +188,16 @@ pub inline fn Verdict.say(
       say_rival(edit out)
       win.say(book, edit out)
     }
-    :dead_heat => {
+    :dead_heat | :appealed(:dead_heat) => {
       out.extend("A dead heat with ")
       say_rival(edit out)
+    }
+    :appealed(finding) => {
+      out.extend("Beats ")
+      say_rival(edit out)
+      out.extend(" on appeal")
+      if finding is :by_exactly(gap) { out.extend(", by exactly {gap.with_commas()}") }
+      if finding is :comeback { out.extend(", with a comeback") }
     }
     :too_close(blur) => {
       out.extend("Too close to call against ")

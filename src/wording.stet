@@ -1,8 +1,9 @@
 // What the report has to say, given the contestants' values. It's only for claims, and leaves out
 // the figures.
+import ./appeal { is_shared_win, leader_count }
 import ./hearing { Results }
 import ./page { Record }
-import ./ranking { best_place, leaders_among, worst_place }
+import ./ranking { leaders_among }
 import ./voice { ruling_words }
 
 pub spec fn name_of(record: Record) -> [u8] {
@@ -10,9 +11,15 @@ pub spec fn name_of(record: Record) -> [u8] {
 }
 
 pub spec fn headline_for(results: Results) -> [u8] {
-  leaders = leaders_among(results.contest.values())
+  by_words = leaders_among(results.contest.values())
+  leaders = if results.appeal is some(standings) { leader_count(standings) } else { by_words }
   if results.contest.seated_count == 0 { return "Nobody made a boast that I can judge.".bytes }
-  if leaders == 1 { return name_of(results.listed(0)) + " wins!".bytes }
+  if leaders == 1 and by_words == 1 { return name_of(results.listed(0)) + " wins!".bytes }
+  if leaders == 1 { return name_of(results.listed(0)) + " wins on appeal!".bytes }
+  if results.appeal is some(standings) and is_shared_win(standings) {
+    return "A dead heat! ".bytes + decimal_with_commas(leaders) + " boasts share the win.".bytes
+  }
+
   "Too close to call! Any of ".bytes
     + decimal_with_commas(leaders)
     + " boasts could be the biggest.".bytes
@@ -41,9 +48,9 @@ pub spec fn is_entry(text: [u8], format: Format, results: Results, position: Int
 }
 
 pub spec fn heading(results: Results, position: Int) -> [u8] {
-  (record, values) = (results.listed(position), results.contest.values())
+  record = results.listed(position)
   "\n".bytes
-    + range_of(best_place(values, record.value), worst_place(values, record.value))
+    + range_of(results.best(position), results.worst(position))
     + ". ".bytes
     + name_of(record)
     + ": ".bytes
@@ -56,20 +63,20 @@ pub spec fn range_of(best: Int, worst: Int) -> [u8] {
 }
 
 pub spec fn verdict_start(results: Results, position: Int) -> [u8] {
-  rival = results.listed(position + 1)
-  "\n   ".bytes + ruling_words(results.listed(position).value, rival.value, name_of(rival))
+  (value, rival) = (results.listed(position).value, results.listed(position + 1))
+  "\n   ".bytes + ruling_words(value, rival.value, results.finding_on(position), name_of(rival))
 }
 
 pub spec fn row_start(results: Results, position: Int) -> [u8] {
-  (record, values) = (results.listed(position), results.contest.values())
+  record = results.listed(position)
   "ranked\t".bytes
     + signed_decimal(record.line)
     + "\t".bytes
     + name_of(record)
     + "\t".bytes
-    + signed_decimal(best_place(values, record.value))
+    + signed_decimal(results.best(position))
     + "\t".bytes
-    + signed_decimal(worst_place(values, record.value))
+    + signed_decimal(results.worst(position))
     + "\t".bytes
 }
 
