@@ -1,7 +1,7 @@
 import sim
 import ./plain_contest { with_line_feeds }
 import ./report { Report }
-import ./samples { any_contest }
+import ./samples { any_close_contest, any_contest }
 
 fn printed(report: Report) -> Text {
   report.pieces.flat_map(piece => report.write(piece)).into_text_lossy()
@@ -63,4 +63,21 @@ test "boasts on the levels around the cutoff are listed as they would be" (level
   text = concat([levels.first_items(24).map(level => "10^^{200 + level % 5}\n").join("")])
   top = Sim.below(5)
   expect_plain_results(text, judge(Input.of(text, 8), top), top)
+}
+
+fn expect_plain_appeal(text: [u8], block_size: Size) {
+  (results, plain) =
+    (judge_on_appeal(Input.of(text, block_size)), plain_contest.Results.on_appeal(text))
+  (top, stretch) = (sim.one_of([text.size, text.size, 0, 1, 3]), 1 + Sim.below(5))
+  expect printed(Report(results, top, :prose, stretch)) == plain.announced(top)
+  expect printed(Report(results, top, :rows, stretch)) == plain.tabulated(top)
+}
+
+test "close calls get the plain appeal's results" (lines: u8, block_size: u8) {
+  expect_plain_appeal(any_close_contest(lines % 32), Int(block_size) + 1)
+}
+
+test "cores that share out any contest get the plain appeal's results" (lines: u8, block_size: u8) {
+  text = any_contest(lines % 24)
+  simulate(() => expect_plain_appeal(text, Int(block_size) + 1))
 }

@@ -3,12 +3,16 @@ import ./boast { Refusal, Worth }
 import ./counting { Tally }
 import ./lost { LostStep, lost_step }
 import ./numeral { Amount }
+import ./plea { Reply }
 import ./tokens { Operator, Token, Tokens, Unreadable }
 import ./tower
 import ./word
 
 // `that` is the amount of the boast before this one, if there was one and it was accepted.
-pub fn evaluate(text: Str, that: Amount?) -> Worth fails Refusal {
+pub fn evaluate(text: Str, that: Amount?) -> Worth fails Refusal { plead(text, that).0 }
+
+// This also says how the boast stands to the one before it.
+pub fn plead(text: Str, that: Amount?) -> (Worth, Reply) fails Refusal {
   read(text, that) catch e {
     fail match e {
       Refusal(refusal) => refusal
@@ -22,12 +26,14 @@ pub fn evaluate(text: Str, that: Amount?) -> Worth fails Refusal {
   }
 }
 
+data Part { amount: Amount, reply: Reply = :fresh }
+
 // What's waiting for the number that's being read.
-type Pending = parenthesis | operation(Amount, Operator)
+type Pending = parenthesis | operation(Part, Operator)
 
 type Reader { tokens: Tokens, pending: List<Pending> = [], lost: List<LostStep> = [] }
 
-fn read(text: Str, that: Amount?) -> Worth {
+fn read(text: Str, that: Amount?) -> (Worth, Reply) {
   var reader = Reader { tokens: Tokens(text) }
   var latest = reader.operand(that)
   var takes_scale = true
@@ -35,7 +41,7 @@ fn read(text: Str, that: Amount?) -> Worth {
     token = reader.tokens.next()
     match token {
       :number(scale) if scale.is_scale and takes_scale => {
-        latest = reader.apply(latest, :times, scale.amount)
+        latest = reader.apply(latest, :times, Part { amount: scale.amount })
       }
       :operator(operator) => {
         // Powers and towers group from the right, so one never finishes another.
@@ -45,7 +51,7 @@ fn read(text: Str, that: Amount?) -> Worth {
       }
       :suffix(suffix) => {
         latest = reader.finish(latest, suffix.operator.precedence)
-        latest = reader.apply(latest, suffix.operator, suffix.operand)
+        latest = reader.apply(latest, suffix.operator, Part { amount: suffix.operand })
       }
       :close => {
         latest = reader.finish(latest, Operator.plus.precedence)
@@ -54,7 +60,7 @@ fn read(text: Str, that: Amount?) -> Worth {
       :end => {
         latest = reader.finish(latest, Operator.plus.precedence)
         if not reader.pending.is_empty() { fail Refusal.unclosed }
-        return Worth { amount: latest, lost: take reader.lost }
+        return (Worth { amount: latest.amount, lost: take reader.lost }, latest.reply)
       }
       else => fail Refusal.misplaced(reader.tokens.spelling())
     }
@@ -64,13 +70,13 @@ fn read(text: Str, that: Amount?) -> Worth {
 }
 
 // Reads any opening parentheses, and then a number.
-fn Reader.operand(edit self, that: Amount?) -> Amount {
+fn Reader.operand(edit self, that: Amount?) -> Part {
   loop {
     match @tokens.next() {
       :open => @pending.push(:parenthesis)
       :article => {}
-      :number(number) => return number.amount
-      :that => return that else fail Refusal.nothing_before
+      :number(number) => return Part { amount: number.amount }
+      :that => return Part { amount: that else fail Refusal.nothing_before, reply: :echo }
       :end => fail Refusal.unfinished
       else => fail Refusal.misplaced(@tokens.spelling())
     }
@@ -78,7 +84,7 @@ fn Reader.operand(edit self, that: Amount?) -> Amount {
 }
 
 // Carries out the waiting operations that bind at least this tightly, back to the last "(".
-fn Reader.finish(edit self, latest: Amount, precedence: Int) -> Amount {
+fn Reader.finish(edit self, latest: Part, precedence: Int) -> Part {
   var right = latest
   while @pending.last() is some(:operation(left, operator)) and operator.precedence >= precedence {
     right = @apply(left, operator, right)
@@ -88,7 +94,36 @@ fn Reader.finish(edit self, latest: Amount, precedence: Int) -> Amount {
   right
 }
 
-fn Reader.apply(edit self, left: Amount, operator: Operator, right: Amount) -> Amount {
+fn Reader.apply(edit self, left: Part, operator: Operator, right: Part) -> Part {
+  Part {
+    amount: @work_out(left.amount, operator, right.amount),
+    reply: reply(left, operator, right),
+  }
+}
+
+fn reply(left: Part, operator: Operator, right: Part) -> Reply {
+  if left.reply is :fresh and right.reply is :fresh { return :fresh }
+  by_left = left.reply is :echo | :comeback and match operator {
+    :plus => true
+    :times => right.is_above("1")
+    :power | :tower => left.is_above("1") and right.is_above("1")
+  }
+
+  by_right = right.reply is :echo | :comeback and match operator {
+    :plus => true
+    :times => left.is_above("1")
+    :power | :tower => left.is_above("1.7")
+  }
+
+  if by_left or by_right { :comeback } else { :other }
+}
+
+fn Part.is_above(self, number: Str) -> Bool {
+  var at: Size = 0
+  @amount.value.beats(numeral.read(number, edit at).value)
+}
+
+fn Reader.work_out(edit self, left: Amount, operator: Operator, right: Amount) -> Amount {
   value = match operator {
     :plus => left.value.plus(right.value)
     :times => left.value.times(right.value)

@@ -5,32 +5,54 @@ import ./boast { Refusal }
 import ./bracket { Bracket }
 import ./lost { LostStep }
 import ./numeral { Amount }
-import ./plain_boast { evaluate }
+import ./plain_appeal { Appellant, Outcome }
+import ./plain_boast { plead }
 import ./plain_voice { measurement, remark, verdict }
 
 data Entry { line_number: Int, name: Text, boast: Text }
-data Contestant { entry: Entry, value: Bracket, lost: List<LostStep> }
+data Contestant { number: Size, entry: Entry, value: Bracket, lost: List<LostStep> }
 data Refused { entry: Entry, refusal: Refusal }
 
-// The contestants are in order, from the biggest down.
-pub type Results { contestants: List<Contestant> = [], refused: List<Refused> = [] }
+// The contestants are in order, from the biggest down. The appellants, and the outcomes of any
+// appeal, go by the contestants' numbers.
+pub type Results {
+  contestants: List<Contestant> = [],
+  refused: List<Refused> = [],
+  appellants: List<Appellant> = [],
+  appeal: List<List<Outcome>>? = none,
+}
 
 pub fn Results.of(input: [u8]) -> Results {
   var results = Results {}
   var that: Amount? = none
   for index, line in with_line_feeds(input.strip_prefix("\u{feff}") else input).lines() {
     entry = entry_in(line, index + 1) else continue
-    worth = evaluate(entry.boast, that) catch refusal {
+    (worth, reply) = plead(entry.boast, that) catch refusal {
       results.refused.push(Refused { entry, refusal })
       that = none
       continue
     }
 
     that = worth.amount
-    results.contestants.push(Contestant { entry, value: worth.amount.value, lost: worth.lost })
+    number = results.contestants.size
+    turn = number + results.refused.size
+    results.appellants.push(Appellant { turn, boast: entry.boast, amount: worth.amount, reply })
+    results.contestants.push(Contestant {
+      number,
+      entry,
+      value: worth.amount.value,
+      lost: worth.lost,
+    })
   }
 
   results.contestants.sort_by(one => -one.value.middle().altitude())
+  results
+}
+
+pub fn Results.on_appeal(input: [u8]) -> Results {
+  var results = Results.of(input)
+  results.appeal = plain_appeal.outcomes(results.appellants)
+  results.contestants = results.contestants.sorted_by(one => (results.places(one), one.number))
   results
 }
 
@@ -52,30 +74,53 @@ fn entry_in(line: [u8], line_number: Int) -> Entry? {
 
 pub fn Results.is_any_refused(self) -> Bool { not @refused.is_empty() }
 
-fn Results.places(self, value: Bracket) -> (Int, Int) {
-  losses = @contestants.count(other => other.value.beats(value))
-  wins = @contestants.count(other => value.beats(other.value))
+fn Results.beats(self, one: Contestant, other: Contestant) -> Bool {
+  if @appeal is some(outcomes) { return outcomes[one.number][other.number] is :wins }
+  one.value.beats(other.value)
+}
+
+fn Results.ties_on_appeal(self, one: Contestant, other: Contestant) -> Bool {
+  @appeal is some(outcomes) and outcomes[one.number][other.number] is :ties
+}
+
+fn Results.verdict(self, one: Contestant, rival: Contestant) -> Text {
+  name = rival.entry.name
+  if @ties_on_appeal(one, rival) { return "A dead heat with {name}." }
+  if @beats(one, rival) and not one.value.beats(rival.value) {
+    return plain_appeal.verdict(@appellants[one.number], @appellants[rival.number], name)
+  }
+
+  verdict(one.value, rival.value, name)
+}
+
+fn Results.places(self, one: Contestant) -> (Int, Int) {
+  losses = @contestants.count(other => @beats(other, one))
+  wins = @contestants.count(other => @beats(one, other))
   (1 + losses, @contestants.size - wins)
 }
 
 fn Results.headline(self) -> Text {
-  match @contestants.filter(one => @places(one.value).0 == 1) {
+  match @contestants.filter(one => @places(one).0 == 1) {
     [] => "Nobody made a boast that I can judge."
-    [winner] => "{winner.entry.name} wins!"
+    [winner] => {
+      wins = @contestants.count(other => winner.value.beats(other.value))
+      "{winner.entry.name} wins{if wins == @contestants.size - 1 { "" } else { " on appeal" }}!"
+    }
+    leaders if leaders.all(one => @ties_on_appeal(one, leaders[0])) =>
+      "A dead heat! {leaders.size.with_commas()} boasts share the win."
     leaders => "Too close to call! Any of {leaders.size.with_commas()} boasts could be the biggest."
   }
 }
 
 pub fn Results.announced(self, top: Size) -> Text {
   var out = "{@headline()}\n"
-  for position, Contestant { entry, value, lost } in @contestants.first_items(top) {
-    (best, worst) = @places(value)
+  for position, one in @contestants.first_items(top) {
+    Contestant { entry, value, lost, .. } = one
+    (best, worst) = @places(one)
     out.add(if best == worst { "\n{best}" } else { "\n{best}-{worst}" })
     out.add(". {entry.name}: {entry.boast}\n   That's {measurement(value)}.\n")
     for step in lost { out.add("   {remark(step)}\n") }
-    if @contestants.get(position + 1) is some(rival) {
-      out.add("   {verdict(value, rival.value, rival.entry.name)}\n")
-    }
+    if @contestants.get(position + 1) is some(rival) { out.add("   {@verdict(one, rival)}\n") }
   }
 
   if @contestants.size > top {
@@ -96,8 +141,9 @@ pub fn Results.announced(self, top: Size) -> Text {
 
 pub fn Results.tabulated(self, top: Size) -> Text {
   var out = ""
-  for Contestant { entry, value, .. } in @contestants.first_items(top) {
-    (best, worst) = @places(value)
+  for one in @contestants.first_items(top) {
+    Contestant { entry, value, .. } = one
+    (best, worst) = @places(one)
     words = "{value.low.hex()}\t{value.high.hex()}"
     out.add("ranked\t{entry.line_number}\t{entry.name}\t{best}\t{worst}\t{words}\n")
   }

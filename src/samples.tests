@@ -105,3 +105,53 @@ pub fn any_contest(lines: Int) -> List<u8> {
   if Sim.below(2) == 0 { contest.append(any_line()) }
   contest
 }
+
+// The boasts in each of these are near one another. A bar separates them.
+const crowds: List<Text> = [
+  "googolplex|GOOGOLPLEX|a googolplex|10^googol|10 ^ googol|googolplex + 1|10^1.00000000001e100",
+  "1e18|a billion squared|999999999999999999|999,999,999,999,500,000|1000000000000500000|10^18",
+  "2^10|1,024|1024.000000000018|1023.999999999982|1024.000000000005|2048 * 0.5|4^5",
+  "1|one|1^0.5|1^googol|0.5 * 2|1.0000000000000000001|0.9999999999999999999|0.5|2",
+  "9^^9|9 ^^ 9|9^9^^8|9^^(8 + 1)|(1 + 1e-100)^9^^10|1.7|1.7000000000000003",
+]
+
+const replies: List<Text> = [
+  "that",
+  "(That)",
+  "that plus one",
+  "that + 1e-12",
+  "1e-30 + that",
+  "that + 300,000",
+  "that * 1",
+  "that doubled",
+  "that * 1.00000000000001",
+  "that * 0.99999999999999",
+  "that squared",
+  "that^1",
+  "that^^2",
+  "1.7^that",
+  "2^that",
+  "1^that",
+  "2^^that",
+  "(that + 1) * 0.5",
+  "infinity",
+  "# that",
+]
+
+// A contest that's full of close calls.
+pub fn any_close_contest(lines: Int) -> List<u8> {
+  crowd = "{crowds[Sim.below(crowds.size)]}|{crowds[Sim.below(crowds.size)]}"
+  boasts = crowd.split('|').list()
+  var contest = List<u8>()
+  for _ in 0..lines {
+    if Sim.below(5) < 2 {
+      contest.extend(boasts[Sim.below(boasts.size)])
+    } else {
+      contest.extend(replies[Sim.below(replies.size)])
+    }
+
+    contest.push('\n')
+  }
+
+  contest
+}
