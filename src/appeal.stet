@@ -1,10 +1,12 @@
 // Settles close calls by reasoning, and places everyone again. README.md has the grounds.
+part proofs/appeal
+
 import ./bracket { Bracket, exactly }
 import ./contest { Contest, Seat }
 import ./counting { Tally }
 import ./pecking { Group, PeckingOrder }
 import ./plea { Plea }
-import ./ranking { Field, Places }
+import ./ranking { Field, Places, best_place, worst_place }
 import ./word { one }
 
 // A ruling on a contestant against its rival: they're equal, or it wins where their words don't.
@@ -17,26 +19,53 @@ pub data Standing { seat: Seat, places: Places, finding: Finding? }
 // to the appellant before it.
 data Appellant { seat: Seat, value: Bracket, plea: Plea }
 
-// `homes` has the number of each appellant's group.
-data Grouping { groups: List<Group>, homes: List<Size> }
+// `homes` has the number of each appellant's group, or `no_home` until it has one.
+data Grouping { groups: List<Group>, homes: List<Int> }
+
+const no_home = -1
 
 // Returns everyone, in the order that they're listed. The contest has to have their pleas.
 pub fn hear(contest: Contest) -> List<Standing> {
+  // Everyone is listed exactly once, by best place, then worst place, then who spoke first.
+  claim is_permutation(seats_of(result), contest.seats)
+  claim every j in 0..result.size, i in 0..j { result[i].key() <= result[j].key() }
+
+  // An appeal takes no win away.
+  claim every standing in result {
+    is_as_narrow(standing.places, contest.values(), contest.record(standing.seat).value)
+  }
+
   appellants = appellants_in(contest)
   Grouping { groups, homes } = group_equals(appellants, contest)
   pecking = PeckingOrder(groups)
-  places = place(homes, pecking)
+  places = place(homes, pecking, proof_only(contest.values()))
   order = listing_order(places)
-  List.filled_by(order.size, position => {
-    number = order[position]
+
+  var standings = List<Standing>()
+  standings.reserve(order.size)
+  for position, number in order {
+    invariant standings.size == position and every i, standing in standings {
+      standing.seat == contest.seats[order[i]] and standing.places == places[order[i]]
+    }
+
     finding = if order.get(position + 1) is some(rival) {
       find(number, rival, appellants, homes, pecking)
     } else {
       none
     }
 
-    Standing { seat: appellants[number].seat, places: places[number], finding }
-  })
+    standings.push(Standing { seat: appellants[number].seat, places: places[number], finding })
+  }
+
+  proof reordering_loses_nobody(contest.seats, order, seats_of(standings))
+  standings
+}
+
+spec fn Standing.key(self) -> (Int, Int, Int) { (@places.best, @places.worst, @seat) }
+
+// Whether the places are within the range that the words alone give.
+spec fn is_as_narrow(places: Places, values: [Bracket], value: Bracket) -> Bool {
+  best_place(values, value) <= places.best and places.worst <= worst_place(values, value)
 }
 
 pub fn leader_count(standings: [Standing]) -> Size {
@@ -52,9 +81,14 @@ pub fn is_shared_win(standings: [Standing]) -> Bool {
 fn appellants_in(contest: Contest) -> List<Appellant> {
   require contest.pleas.size == contest.seated_count
 
+  claim result.size == contest.seated_count and are_first_of(result, contest)
+
   var appellants = List<Appellant>()
   appellants.reserve(contest.seated_count)
   contest.each_value(0, contest.seated_count, (number, seat, value) => {
+    invariant are_first_of(appellants, contest)
+
+    prove number == appellants.size
     appellants.push(Appellant { seat, value, plea: contest.pleas[number] })
   })
 
@@ -67,6 +101,8 @@ fn Appellant.exact_value(self) -> Tally? {
 }
 
 fn group_equals(appellants: [Appellant], contest: Contest) -> Grouping {
+  claim is_narrowing(result.groups, result.homes, values_of(appellants))
+
   var grouping = group_exact_values(appellants), originals = Map<List<u8>, Size>()
   for number, appellant in appellants {
     // Whatever these could argue is already settled, by counting or by the words.
@@ -92,13 +128,15 @@ fn group_equals(appellants: [Appellant], contest: Contest) -> Grouping {
 
 // Each exact value gets a group, which is directly above the next smaller one's.
 fn group_exact_values(appellants: [Appellant]) -> Grouping {
+  claim is_narrowing(result.groups, result.homes, values_of(appellants))
+
   var exact = List<(Tally, Size)>()
   for number, appellant in appellants {
     if appellant.exact_value() is some(tally) { exact.push((tally, number)) }
   }
 
   exact.sort_by_int(((tally, _)) => tally)
-  var grouping = Grouping { groups: [], homes: List.filled(appellants.size, 0) }
+  var grouping = Grouping { groups: [], homes: List.filled(appellants.size, no_home) }
   for i, (tally, number) in exact {
     value = appellants[number].value
     match exact.get(i - 1) {
@@ -136,10 +174,23 @@ fn bare_text(contest: Contest, seat: Seat) -> List<u8> {
   text
 }
 
-// Returns each appellant's range of places.
-fn place(homes: [Size], pecking: PeckingOrder) -> List<Places> {
+// Returns each appellant's range of places. `own` has their brackets from before the appeal.
+fn place(homes: [Int], pecking: PeckingOrder, own: ProofOnly<List<Bracket>>) -> List<Places> {
+  proved require is_narrowing(pecking.groups, homes, own)
+  require every home in homes { home != no_home }
+
+  claim result.size == own.size
+  claim every number, places in result { is_as_narrow(places, own, own[number]) }
+
   values = homes.map(home => pecking.groups[home].value)
   (field, close_calls) = (Field.of(values), pecking.close_calls())
+  prove every number in 0..own.size {
+    best_place(own, own[number]) <= best_place(values, values[number])
+      and worst_place(values, values[number]) <= worst_place(own, own[number])
+  } by {
+    narrowing_keeps_wins(own, values, own[number], values[number])
+  }
+
   List.filled_by(homes.size, number => {
     clear = field.places(values[number], Places { best: 1, worst: 1 })
     close = close_calls[homes[number]]
@@ -147,11 +198,19 @@ fn place(homes: [Size], pecking: PeckingOrder) -> List<Places> {
   })
 }
 
-fn listing_order(places: [Places]) -> List<Size> {
+fn listing_order(places: [Places]) -> List<Int> {
+  claim result.size == places.size and is_permutation(result, range_list(0, places.size))
+  claim every number in result { 0 <= number < places.size }
+  claim every j in 0..result.size, i in 0..j {
+    (upper, lower) = (places[result[i]], places[result[j]])
+    (upper.best, upper.worst, result[i]) <= (lower.best, lower.worst, result[j])
+  }
+
   var keys = List.filled_by(places.size, number => {
-    (places[number].best, places[number].worst, Size(number))
+    (places[number].best, places[number].worst, Int(number))
   })
 
+  prove keys.map(key => key.2) == range_list(0, places.size)
   keys.sort()
   keys.map(key => key.2)
 }
@@ -160,7 +219,7 @@ fn find(
   number: Size,
   rival: Size,
   appellants: [Appellant],
-  homes: [Size],
+  homes: [Int],
   pecking: PeckingOrder,
 ) -> Finding? {
   (mine, theirs) = (appellants[number], appellants[rival])

@@ -21,6 +21,8 @@ pub data Part { value: Bracket, keeps_up: Bool }
 const steep_base = written("1.7")
 
 fn written(text: Str) -> Bracket {
+  require text.get(0) is some('0'..='9')
+
   var at: Size = 0
   numeral.read(text, edit at).value catch _ { panic("it's an ordinary numeral") }
 }
