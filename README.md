@@ -4,6 +4,7 @@ Judges playground biggest-number boasts in level-index arithmetic. It ranks them
 
     stet build -o referee
     ./referee rank playground.txt                     # rank a contest, from a file or standard input
+    ./referee rank --appeal playground.txt            # settle its close calls by reasoning
     ./referee explain 'a googolplex plus one'         # look closely at one boast
     ./referee invent 300000 | ./referee rank --top 5  # make up a tournament, and judge it
 
@@ -41,6 +42,21 @@ A comma between two digits can only separate thousands, in a number's whole part
 
 Powers and towers bind tightest and group from the right. Then come products, and then sums. Parentheses work as usual.
 
+## Appeals
+By their words alone, a googolplex and "that plus one" are too close to call. With `rank --appeal`, every win and dead heat by the words stands, and three more grounds apply to accepted boasts.
+
+1. **Counting.** A boast is counted if it's made of whole numbers, and no number or step in it exceeds 10^18. Its `that` qualifies if the boast before was counted. Counted boasts are compared exactly.
+2. **Copycats.** Boasts without `that` are equal, wherever they stand, if their text matches apart from capitals and white space. A boast that's only `that`, with no step, equals the one before.
+3. **Comebacks.** A comeback beats the boast before it. Let C be `that`, or a part that's itself a comeback, and let "above" mean that a part beats that number by the words. Then a comeback is:
+   - a sum with C on either side;
+   - a product of C and something above 1, in either order;
+   - a power or tower on base C, where the base and the exponent or height are both above 1;
+   - a power or tower whose exponent or height is C, on a base above 1.7.
+
+Rulings carry over, through any number of boasts and any mix of grounds and words. Equal boasts share all their rulings, and whoever beats Bob beats everyone whom Bob beats. **Nothing else is argued:** `a googolplex plus one`, written out, stays too close to call against `a googolplex`.
+
+The best place is one more than the number of losses, and the worst is the number ranked, less the wins. Contestants are listed by best place, then worst place, then who spoke first. A lone leader who needed the appeal gets `Bob wins on appeal!`, and leaders who are all equal get `A dead heat! 3 boasts share the win.` A win that the pair's own words don't give is `Beats Ann on appeal`. That goes on `by exactly 1,000` if both are counted, or else `with a comeback` if it's a comeback to Ann's boast. `--tsv` and `--top` follow the same ruling.
+
 ## The word
 A number's *level* is how many natural logarithms bring it below one, and its *residue* is what's left then. A signed 64-bit word holds the level in its top 12 bits and the residue in the other 52, so words compare as plain integers. A number below one is stored as the mirror image of its reciprocal, and is reported as level 0. The last level is 2047, so `10^^2045` fits and `10^^2046` is refused.
 
@@ -73,14 +89,16 @@ The proofs are about the code that `rank` runs, and cover the runs that finish. 
 - **Towers.** `a^^n` is the result of its n - 1 powers, or else comes from a lower storey by one of two shortcuts. Either the tower has stopped growing, or it dwarfs its base, and then it rises one level for each storey that's left, give or take a tick. It's never cut down: it's refused as too tall if that rise would pass the last level, or if one of its powers is refused, and never otherwise. Only a tower of over 100,000 storeys, or whose height isn't known exactly, can be refused as unsettled. On a base of e or more, a real power is proved to rise by that same level, so a tower that's written out does too. Reading the height, and that the shortcuts are right on smaller bases, are only tested.
 - **Every boast gets a ruling.** Each line feed in a block ends one line, and the block's boasts are as many as those ranked and refused. Each one that `--top` doesn't skim gets exactly one ruling, and without `--top` nobody is left out. A contestant's value, line, name and boast read back as they were stored, and joining the blocks loses nobody. Turning the other line endings into line feeds, finding the name's colon and replacing odd characters are only tested.
 - **One boast doesn't spoil another.** Reading or recording a boast leaves the earlier ones as they were, and a step writes only its own result, after its operands are ready. A boast is refused only for its own mistake or failed step, or for saying `that` straight after a refusal. Which reason is given is only tested.
-- **The order** lists every contestant exactly once, and nobody below a contestant that they beat. It goes by the middle of the two words, and then by who spoke first.
-- **Places and leaders.** A range of places counts exactly the sure wins and losses against the contestants. The leaders are exactly those whom nobody beats, and a lone leader beats everyone else and is listed first.
-- **The report.** The headline names the lone leader, or gives the number of leaders. The report's pieces list each wanted position once, in order. Each paragraph or row has that contestant's name and places, and a paragraph has the verdict that comparing it with the next one gives. This takes the winner's name to be valid text. The figures, the refusals' lines, the "...and 3 more" counts and printing the pieces in turn are only tested.
+- **The order,** without `--appeal`, lists every contestant exactly once, and nobody below a contestant that they beat. It goes by the middle of the two words, and then by who spoke first.
+- **Places and leaders.** Without `--appeal`, a range of places counts exactly the sure wins and losses against the contestants. The leaders are exactly those whom nobody beats, and a lone leader beats everyone else and is listed first.
+- **The report.** The headline names the lone leader, or gives the number of leaders. The report's pieces list each wanted position once, in order. Each paragraph or row has that contestant's name and places, and a paragraph has the verdict that comparing it with the next one gives. With `--appeal`, the order and the places are the appeal's, and so is the verdict wherever it made one. This takes the winner's name to be valid text. The figures, the refusals' lines, the "...and 3 more" counts and printing the pieces in turn are only tested.
 - **Lost steps.** A step is called too small to show only if its result can't be told from the number that it started with, and is about as sharp. That number is a power's base, a sum's bigger operand, or a factor that's further from one or vaguer than the other. Where two operands are too close to call, it may be either. Adding to a bigger number, or multiplying it by a smaller one above one, is always called lost if its result is like that. Picking out the steps to try misses none. Going through those, storing them and wording them are only tested.
 - **Blocks.** The blocks make up the input, with nothing lost or repeated but a byte-order mark, so long as the file doesn't change while it's read. A change is noticed only by the file's size and modification time. Each one after the first begins at a line that isn't blank or a comment and doesn't have the letters "that", and a boast without those letters never refers to the one before. No block begins in the middle of a CR LF. Carrying `that` from one boast to the next inside a block is only tested.
 - **`--top`.** A boast that's worked out and then left out loses to everyone listed, and to the last one's rival. So it changes no place and no headline. A boast is left out without being worked out only if the skim is sure of it and of its chain so far, and puts their limit at or below the level of everyone listed. No comeback that's worked out is parted from the boast before it. Skimming in parts gives the state that reading a byte at a time would, or else is unsure, given a fact about the skim's table that a test checks for every entry. **That a boast which the skim is sure of really is accepted, and is below its limit, is only tested.**
+- **Appeals.** Everyone is listed exactly once, by best place, worst place and who spoke first, and their range of places lies within the one that the words give. A step on two counted numbers gives the exact answer, and is given up just when that's over 10^18.
 
 ### Only tested
+- That each boast's grounds are read rightly and are true, that an appeal finds every win and dead heat that follows from them and no other, and so its exact places, its headline and its reasons. Generated contests are compared with a plain appeal that rules on every pair, and test/appeal.py checks the rulings against exact fractions.
 - That the truth is between a boast's two words, the tolerance, and the printed figures. test/oracle.py checks these on thousands of random boasts against 70-digit arithmetic. They rely on `exp` and `ln` being off by less than one unit in the last place.
 - That the skim agrees with the grammar and the arithmetic. The tests take every step that its machine can take on the way to a sure boast, and work that boast out. test/top.py compares `--top` with the full list on large contests that have mistakes and long chains, on one core and on all.
 - That the fast code gives a plain referee's answers, bit for bit. The plain referee is in src/plain_*.tests, and the two are compared on generated contests. test/tournament.sh checks the output for 1,000,000 boasts.
@@ -90,6 +108,7 @@ The proofs are about the code that `rank` runs, and cover the runs that finish. 
 
 ### Checked on every run
 - A low word is never above its high word. That's checked whenever a result is used.
+- The grounds for an appeal never put a boast above, or level with, one that beats it by the words. The referee would stop with no ruling.
 - A file that's read in blocks has the same size and modification time afterward as when it was opened.
 - The cores hand back each block exactly once.
 - With `--top`, everyone listed and the last one's rival are at or above the cutoff. If not, the whole input is heard again with nobody left out, so a badly chosen cutoff can only cost time.
