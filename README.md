@@ -95,10 +95,10 @@ The proofs are about the code that `rank` runs, and cover the runs that finish. 
 - **Lost steps.** A step is called too small to show only if its result can't be told from the number that it started with, and is about as sharp. That number is a power's base, a sum's bigger operand, or a factor that's further from one or vaguer than the other. Where two operands are too close to call, it may be either. Adding to a bigger number, or multiplying it by a smaller one above one, is always called lost if its result is like that. Picking out the steps to try misses none. Going through those, storing them and wording them are only tested.
 - **Blocks.** The blocks make up the input, with nothing lost or repeated but a byte-order mark, so long as the file doesn't change while it's read. A change is noticed only by the file's size and modification time. Each one after the first begins at a line that isn't blank or a comment and doesn't have the letters "that", and a boast without those letters never refers to the one before. No block begins in the middle of a CR LF. Carrying `that` from one boast to the next inside a block is only tested.
 - **`--top`.** A boast that's worked out and then left out loses to everyone listed, and to the last one's rival. So it changes no place and no headline. A boast is left out without being worked out only if the skim is sure of it and of its chain so far, and puts their limit at or below the level of everyone listed. No comeback that's worked out is parted from the boast before it. Skimming in parts gives the state that reading a byte at a time would, or else is unsure, given a fact about the skim's table that a test checks for every entry. **That a boast which the skim is sure of really is accepted, and is below its limit, is only tested.**
-- **Appeals.** Everyone is listed exactly once, by best place, worst place and who spoke first, and their range of places lies within the one that the words give. A step on two counted numbers gives the exact answer, and is given up just when that's over 10^18.
+- **Appeals.** Everyone is listed exactly once, by best place, worst place and who spoke first, and their range of places lies within the one that the words give. If each boast's words and grounds are right, then wherever a verdict gives a win on appeal, the winner truly has the bigger number, and wherever it gives a dead heat, the two are truly equal, however far the ruling was carried over. A step on two counted numbers gives the exact answer, and is given up just when that's over 10^18.
 
 ### Only tested
-- That each boast's grounds are read rightly and are true, that an appeal finds every win and dead heat that follows from them and no other, and so its exact places, its headline and its reasons. Generated contests are compared with a plain appeal that rules on every pair, and test/appeal.py checks the rulings against exact fractions.
+- That each boast's grounds are read rightly and are true, and that an appeal finds just the wins and dead heats that follow from them. So are its exact places, who its headline says leads, and which reason a verdict gives. Generated contests are compared with a plain appeal that rules on every pair, and test/appeal.py checks the rulings against exact fractions.
 - That the truth is between a boast's two words, the tolerance, and the printed figures. test/oracle.py checks these on thousands of random boasts against 70-digit arithmetic. They rely on `exp` and `ln` being off by less than one unit in the last place.
 - That the skim agrees with the grammar and the arithmetic. The tests take every step that its machine can take on the way to a sure boast, and work that boast out. test/top.py compares `--top` with the full list on large contests that have mistakes and long chains, on one core and on all.
 - That the fast code gives a plain referee's answers, bit for bit. The plain referee is in src/plain_*.tests, and the two are compared on generated contests. test/tournament.sh checks the output for 1,000,000 boasts.

@@ -4,7 +4,7 @@ part proofs/appeal
 import ./bracket { Bracket, exactly }
 import ./contest { Contest, Seat }
 import ./counting { Tally }
-import ./pecking { Group, PeckingOrder }
+import ./pecking { Group, PeckingOrder, Truth, could_be }
 import ./plea { Plea }
 import ./ranking { Field, Places, best_place, worst_place }
 import ./word { one }
@@ -19,8 +19,13 @@ pub data Standing { seat: Seat, places: Places, finding: Finding? }
 // to the appellant before it.
 data Appellant { seat: Seat, value: Bracket, plea: Plea }
 
-// `homes` has the number of each appellant's group, or `no_home` until it has one.
-data Grouping { groups: List<Group>, homes: List<Int> }
+// `homes` has the number of each appellant's group, or `no_home` until it has one. `founders` has
+// each group's first member.
+data Grouping {
+  groups: List<Group>,
+  homes: List<Int>,
+  founders: ProofOnly<List<Int>> = proof_only([]),
+}
 
 const no_home = -1
 
@@ -35,9 +40,15 @@ pub fn hear(contest: Contest) -> List<Standing> {
     is_as_narrow(standing.places, contest.values(), contest.record(standing.seat).value)
   }
 
+  // Whoever wins on appeal truly has the bigger number, and boasts in a dead heat are truly equal.
+  claim every truths: List<Truth> {
+    if bears_out(truths, contest) {
+      every i in 1..result.size { is_true_of(result[i - 1], result[i], contest, truths) }
+    }
+  }
+
   appellants = appellants_in(contest)
-  Grouping { groups, homes } = group_equals(appellants, contest)
-  pecking = PeckingOrder(groups)
+  (homes, pecking) = argue(appellants, contest)
   places = place(homes, pecking, proof_only(contest.values()))
   order = listing_order(places)
 
@@ -46,6 +57,14 @@ pub fn hear(contest: Contest) -> List<Standing> {
   for position, number in order {
     invariant standings.size == position and every i, standing in standings {
       standing.seat == contest.seats[order[i]] and standing.places == places[order[i]]
+    }
+
+    invariant every truths: List<Truth> {
+      if bears_out(truths, contest) {
+        every i in 0..min(position, order.size - 1) {
+          is_true(standings[i].finding, order[i], order[i + 1], truths)
+        }
+      }
     }
 
     finding = if order.get(position + 1) is some(rival) {
@@ -59,6 +78,30 @@ pub fn hear(contest: Contest) -> List<Standing> {
 
   proof reordering_loses_nobody(contest.seats, order, seats_of(standings))
   standings
+}
+
+// Whether the contestants could truly have these sizes, if their words and their grounds are right.
+spec fn bears_out(truths: [Truth], contest: Contest) -> Bool {
+  truths.size == contest.seats.size
+    and truths.size == contest.pleas.size
+    and (every i, plea in contest.pleas {
+      contest.record(contest.seats[i]).value.holds(truths[i].word)
+        and (if plea.reply is :echo { i > 0 and truths[i] == truths[i - 1] })
+        and (if plea.reply is :comeback { i > 0 and truths[i].exceeds(truths[i - 1]) })
+    })
+    and (every i in 0..truths.size, j in 0..truths.size {
+      if exact_value_in(contest, i) is some(mine) and exact_value_in(contest, j) is some(theirs) {
+        (if mine == theirs { truths[i] == truths[j] })
+          and (if mine > theirs { truths[i].exceeds(truths[j]) })
+      }
+    })
+    and every i in 0..truths.size, j in 0..truths.size {
+      if contest.pleas[i].reply is :fresh
+          and contest.pleas[j].reply is :fresh
+          and text_in(contest, i) == text_in(contest, j) {
+        truths[i] == truths[j]
+      }
+    }
 }
 
 spec fn Standing.key(self) -> (Int, Int, Int) { (@places.best, @places.worst, @seat) }
@@ -100,11 +143,40 @@ fn Appellant.exact_value(self) -> Tally? {
   if @value == exactly(one) { 1 } else { @plea.tally }
 }
 
-fn group_equals(appellants: [Appellant], contest: Contest) -> Grouping {
-  claim is_narrowing(result.groups, result.homes, values_of(appellants))
+// Returns each appellant's group, and how the groups stand to one another.
+fn argue(appellants: [Appellant], contest: Contest) -> (List<Int>, PeckingOrder) {
+  proved require appellants.size == contest.seats.size and are_first_of(appellants, contest)
 
-  var grouping = group_exact_values(appellants), originals = Map<List<u8>, Size>()
+  claim is_narrowing(result.1.groups, result.0, values_of(appellants))
+  claim every truths: List<Truth> {
+    if bears_out(truths, contest) { is_sound(result.1, result.0, truths) }
+  }
+
+  grouping = group_equals(appellants, contest)
+  spec grouped = grouping
+  pecking = PeckingOrder(take grouping.groups)
+  prove every truths: List<Truth> {
+    if bears_out(truths, contest) { pecking.agrees_with(grouped.sizes(truths)) }
+  }
+
+  (take grouping.homes, pecking)
+}
+
+fn group_equals(appellants: [Appellant], contest: Contest) -> Grouping {
+  proved require appellants.size == contest.seats.size and are_first_of(appellants, contest)
+
+  claim is_narrowing(result.groups, result.homes, values_of(appellants))
+  claim result.is_sound_for(contest)
+
+  var grouping = group_exact_values(appellants, proof_only(contest))
+  var originals = Map<List<u8>, Size>()
   for number, appellant in appellants {
+    invariant is_narrowing(grouping.groups, grouping.homes, values_of(appellants))
+    invariant grouping.is_sound_for(contest)
+    invariant every text, first in originals {
+      first < number and contest.pleas[first].reply is :fresh and text == text_in(contest, first)
+    }
+
     // Whatever these could argue is already settled, by counting or by the words.
     if appellant.exact_value() is not none { continue }
     value = appellant.value
@@ -127,17 +199,25 @@ fn group_equals(appellants: [Appellant], contest: Contest) -> Grouping {
 }
 
 // Each exact value gets a group, which is directly above the next smaller one's.
-fn group_exact_values(appellants: [Appellant]) -> Grouping {
+fn group_exact_values(appellants: [Appellant], contest: ProofOnly<Contest>) -> Grouping {
+  proved require appellants.size == contest.seats.size and are_first_of(appellants, contest)
+
   claim is_narrowing(result.groups, result.homes, values_of(appellants))
+  claim result.is_sound_for(contest)
 
   var exact = List<(Tally, Size)>()
   for number, appellant in appellants {
+    invariant are_exact_values(exact, contest)
+
     if appellant.exact_value() is some(tally) { exact.push((tally, number)) }
   }
 
   exact.sort_by_int(((tally, _)) => tally)
   var grouping = Grouping { groups: [], homes: List.filled(appellants.size, no_home) }
   for i, (tally, number) in exact {
+    invariant is_narrowing(grouping.groups, grouping.homes, values_of(appellants))
+    invariant grouping.is_sound_for(contest) and are_exact_values(exact, contest)
+
     value = appellants[number].value
     match exact.get(i - 1) {
       some((same, equal)) if same == tally => grouping.join(number, value, equal)
@@ -150,12 +230,45 @@ fn group_exact_values(appellants: [Appellant]) -> Grouping {
 }
 
 fn Grouping.start(edit self, number: Size, value: Bracket, below: Size?) {
+  claim every values: List<Bracket> {
+    if is_narrowing(old @groups, old @homes, values) and values.get(number) == value {
+      is_narrowing(@groups, @homes, values)
+    }
+  }
+
+  claim every truths: List<Truth> {
+    if (old self).fits(truths)
+        and truths.get(number) is some(truth)
+        and value.holds(truth.word)
+        and (if below is some(group) {
+          (old self).sizes(truths).get(group) is some(less) and truth.exceeds(less)
+        }) {
+      @fits(truths)
+    }
+  }
+
+  @founders = proof_only(@founders + [Int(number)])
   @homes[number] = @groups.size
   @groups.push(Group { value, size: 1, below })
 }
 
 // Equal boasts are within all of each other's brackets.
 fn Grouping.join(edit self, number: Size, value: Bracket, equal: Size) {
+  claim every values: List<Bracket> {
+    if is_narrowing(old @groups, old @homes, values) and values.get(number) == value {
+      is_narrowing(@groups, @homes, values)
+    }
+  }
+
+  claim every truths: List<Truth> {
+    if (old self).fits(truths)
+        and truths.get(number) is some(truth)
+        and value.holds(truth.word)
+        and truths.get(equal) == truth {
+      @fits(truths)
+    }
+  }
+
   home = @homes[equal]
   @homes[number] = home
   edit group = @groups[home]
@@ -168,8 +281,10 @@ fn Grouping.join(edit self, number: Size, value: Bracket, equal: Size) {
 
 // The boast without its capitals or its white space. Any tabs have already become spaces.
 fn bare_text(contest: Contest, seat: Seat) -> List<u8> {
+  claim result == bare(contest.record(seat).boast)
+
   boast = contest.contestant(seat).said.boast
-  var text = contest.page(seat).bytes[boast.start..boast.end].lower_ascii()
+  var text = contest.page(seat).bytes[boast.start..boast.end].map(byte => byte.lower_ascii())
   text.retain(byte => byte != ' ')
   text
 }
@@ -222,6 +337,12 @@ fn find(
   homes: [Int],
   pecking: PeckingOrder,
 ) -> Finding? {
+  proved require every home in homes { home != no_home }
+
+  claim every truths: List<Truth> {
+    if is_sound(pecking, homes, truths) { is_true(result, number, rival, truths) }
+  }
+
   (mine, theirs) = (appellants[number], appellants[rival])
   if homes[number] == homes[rival] { return :dead_heat }
   if mine.value.beats(theirs.value) or not pecking.beats(homes[number], homes[rival]) {

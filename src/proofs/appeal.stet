@@ -1,8 +1,10 @@
-// Why an appeal lists everyone, and takes no win away.
+// Why an appeal lists everyone, takes no win away, and finds only what's true.
 part of appeal
 
 // Each group's bracket is within those of its members.
 spec fn is_narrowing(groups: [Group], homes: [Int], values: [Bracket]) -> Bool {
+  opaque
+
   homes.size == values.size and every number, home in homes {
     home == no_home or (0 <= home < groups.size and groups[home].value.is_within(values[number]))
   }
@@ -40,5 +42,67 @@ proof fn narrowing_keeps_wins(wide: [Bracket], narrow: [Bracket], was: Bracket, 
 
   if wide.size > 0 {
     narrowing_keeps_wins(wide[..wide.size - 1], narrow[..wide.size - 1], was, now)
+  }
+}
+
+spec fn exact_value_in(contest: Contest, number: Int) -> Tally? {
+  value = contest.record(try contest.seats.get(number)).value
+  if value.low == one and value.high == one { 1 } else { (try contest.pleas.get(number)).tally }
+}
+
+spec fn are_exact_values(exact: [(Tally, Size)], contest: Contest) -> Bool {
+  every (tally, number) in exact { exact_value_in(contest, number) == tally }
+}
+
+spec fn text_in(contest: Contest, number: Int) -> [u8] {
+  bare(contest.record(contest.seats.get(number) else -1).boast)
+}
+
+spec fn bare(boast: [u8]) -> [u8] {
+  opaque
+
+  boast.map(byte => byte.lower_ascii()).filter(byte => byte != ' ')
+}
+
+spec fn is_true(finding: Finding?, number: Int, rival: Int, truths: [Truth]) -> Bool {
+  truths.get(number) is some(mine) and truths.get(rival) is some(theirs) and match finding {
+    none => true
+    some(:dead_heat) => mine == theirs
+    some(_) => mine.exceeds(theirs)
+  }
+}
+
+spec fn is_true_of(standing: Standing, rival: Standing, contest: Contest, truths: [Truth]) -> Bool {
+  every i, mine in contest.seats, j, theirs in contest.seats {
+    if mine == standing.seat and theirs == rival.seat { is_true(standing.finding, i, j, truths) }
+  }
+}
+
+// The groups' true sizes, given the appellants'.
+spec fn Grouping.sizes(self, truths: [Truth]) -> [Truth] {
+  @founders.map(number => truths.get(number) else Truth { word: one, excess: 0 })
+}
+
+spec fn are_at_home(truths: [Truth], homes: [Int], sizes: [Truth]) -> Bool {
+  homes.size == truths.size and every number, home in homes {
+    home == no_home or (0 <= home < sizes.size and sizes[home] == truths[number])
+  }
+}
+
+spec fn Grouping.fits(self, truths: [Truth]) -> Bool {
+  opaque
+
+  could_be(@groups, @sizes(truths)) and are_at_home(truths, @homes, @sizes(truths))
+}
+
+spec fn Grouping.is_sound_for(self, contest: Contest) -> Bool {
+  every truths: List<Truth> {
+    if bears_out(truths, contest) { @fits(truths) }
+  }
+}
+
+spec fn is_sound(pecking: PeckingOrder, homes: [Int], truths: [Truth]) -> Bool {
+  any sizes: List<Truth> {
+    pecking.agrees_with(sizes) and are_at_home(truths, homes, sizes)
   }
 }
