@@ -1,6 +1,7 @@
 // Works out what boasts are worth. README.md has the grammar.
 //
 // Operators wait on a stack until their turn comes, so a boast can nest as deep as it likes.
+import hint
 import ./lost { LostStep }
 import ./memo { Memo }
 import ./numeral { Amount }
@@ -107,7 +108,7 @@ pub fn Batch.restart(edit self, that: Amount?) {
   @sheet.clear()
   @pending.clear()
   @boasts.clear()
-  @that = if that is some(amount) { @sheet.put(amount) } else { none }
+  @that = if that is some(amount) { @sheet.put(amount, @sheet.is_appeal) } else { none }
 }
 
 // Adds a boast. They're numbered from 0.
@@ -126,7 +127,11 @@ pub fn Batch.read(edit self, take tokens: Tokens) {
 
   first_step = @sheet.step_count()
   @that_step = none
-  answer = @parse(edit tokens) catch e {
+  answer = (if @sheet.is_appeal {
+    @parse_for_appeal(tokens)
+  } else {
+    @parse(edit tokens, false)
+  }) catch e {
     @refuse(first_step, match e {
       Refusal(refusal) => refusal
       word.TooTall(_) => Refusal.too_tall
@@ -249,8 +254,14 @@ pub inline fn Batch.each_lost(self, boast: Int, f: fn(LostStep)) {
   @sheet.each_lost(@boasts[boast].first_step, @boasts[boast].end_step, f)
 }
 
+// An appeal has its own copy of the parser, so that counting doesn't slow any other contest.
+fn Batch.parse_for_appeal(edit self, take tokens: Tokens) -> Operand {
+  hint.no_inline()
+  @parse(edit tokens, true)
+}
+
 // Puts a boast's steps on the worksheet. `nesting` is `parenthesis` for each one that's open.
-inline fn Batch.parse(edit self, edit tokens: Tokens) -> Operand {
+inline fn Batch.parse(edit self, edit tokens: Tokens, is_appeal: Bool) -> Operand {
   claim @carries_on_from(old self) and if succeeds { @sheet.has(result) }
   claim @that_step == old @that_step or (old tokens).may_say_that()
 
@@ -259,14 +270,14 @@ inline fn Batch.parse(edit self, edit tokens: Tokens) -> Operand {
     invariant @carries_on_from(old self) and tokens.follows(old tokens)
     invariant @that_step == old @that_step or (old tokens).may_say_that()
 
-    var latest = @operand(edit tokens, edit nesting)
+    var latest = @operand(edit tokens, edit nesting, is_appeal)
 
     // What's inside these parentheses binds tighter than whatever comes next, so it can wait.
     nesting -= parenthesis * tokens.skip_run(')', nesting / parenthesis)
     if tokens.is_at_end() and nesting == 0 { return @finish(latest, 0) }
     operator = tokens.spaced_operator() else {
       latest = @finish(latest, nesting + parenthesis)
-      @follow(edit tokens, edit latest, edit nesting) else return latest
+      @follow(edit tokens, edit latest, edit nesting, is_appeal) else return latest
     }
 
     // Powers and towers group from the right, so one never finishes another.
@@ -282,6 +293,7 @@ inline fn Batch.follow(
   edit tokens: Tokens,
   edit latest: Operand,
   edit nesting: Int,
+  is_appeal: Bool,
 ) -> Operator? {
   proved require @sheet.has(latest)
 
@@ -295,11 +307,11 @@ inline fn Batch.follow(
     match token {
       :operator(operator) => return operator
       :number(scale) if scale.is_scale and takes_scale => {
-        latest = @apply(latest, :times, @sheet.put(scale.amount))
+        latest = @apply(latest, :times, @sheet.put(scale.amount, is_appeal))
       }
       :suffix(suffix) => {
         latest = @finish(latest, nesting + suffix.operator.precedence)
-        latest = @apply(latest, suffix.operator, @sheet.put(suffix.operand))
+        latest = @apply(latest, suffix.operator, @sheet.put(suffix.operand, is_appeal))
       }
       :close => {
         latest = @finish(latest, nesting)
@@ -319,7 +331,12 @@ inline fn Batch.follow(
 }
 
 // Reads any opening parentheses, and then a number.
-inline fn Batch.operand(edit self, edit tokens: Tokens, edit nesting: Int) -> Operand {
+inline fn Batch.operand(
+  edit self,
+  edit tokens: Tokens,
+  edit nesting: Int,
+  is_appeal: Bool,
+) -> Operand {
   claim @carries_on_from(old self) and if succeeds { @sheet.has(result) }
   claim tokens.follows(old tokens)
 
@@ -331,7 +348,7 @@ inline fn Batch.operand(edit self, edit tokens: Tokens, edit nesting: Int) -> Op
     tokens.skip_spaces()
     nesting += parenthesis * tokens.skip_run('(')
     token = tokens.look_up(edit @lexicon)
-    if token is :number(number) { return @sheet.put(number.amount) }
+    if token is :number(number) { return @sheet.put(number.amount, is_appeal) }
     match token {
       :open => nesting += parenthesis
       :article => {}

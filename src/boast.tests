@@ -148,7 +148,11 @@ fn expect_plain_batch(boasts: [Text], is_appeal: Bool) {
 
     var lost = List<LostStep>()
     batch.each_lost(number, step => lost.push(step))
-    amount = Amount { ..plain.amount, tally: if is_appeal { plain.amount.tally } else { none } }
+    amount = Amount {
+      ..plain.amount,
+      tally_or_zero: if is_appeal { plain.amount.tally_or_zero } else { 0 },
+    }
+
     expect batch.ruling(number) == :accepted(amount) and lost == plain.lost
     that = amount
   }
@@ -199,7 +203,7 @@ fn appealed(boasts: [Str]) -> Batch {
 
 fn last_tally(boasts: [Str]) -> Int? {
   amount = appealed(boasts).last_amount() else panic("the boast is accepted")
-  amount.tally
+  amount.tally()
 }
 
 test "whole boasts are counted exactly, up to 10^18" {

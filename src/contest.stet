@@ -332,7 +332,7 @@ inline fn Listener.record(
     :accepted(amount) => {
       @cutoff.count(amount.value)
       if @is_appeal {
-        contest.pleas.push(Plea { tally: amount.tally, reply: @batch.reply(number) })
+        contest.pleas.push(Plea { tally: amount.tally(), reply: @batch.reply(number) })
       }
 
       if not @page.has_room(line) { contest.add_page(@page.turn()) }

@@ -6,8 +6,11 @@ import ./rounding { Rounding, from_float }
 import ./word { TooTall }
 
 // `is_whole` means that the number is known to be whole, which a bracket alone can't show.
-// `tally` is its exact value, if it has been counted.
-pub data Amount { value: Bracket, is_whole: Bool, tally: Tally? = none }
+// An optional tally would make every token bigger, and slower to read.
+pub data Amount { value: Bracket, is_whole: Bool, tally_or_zero: Int = 0 }
+
+// The exact value, if it has been counted.
+pub fn Amount.tally(self) -> Tally? { Tally.of(@tally_or_zero) }
 
 pub data Zero {}
 pub data StrayComma {}
@@ -142,7 +145,7 @@ fn Decimals.amount(self, exponent: Int) -> Amount fails TooTall {
   }
 
   is_whole = @last_place + exponent >= 0
-  Amount { value, is_whole, tally: if is_whole { @tally(scale) } else { none } }
+  Amount { value, is_whole, tally_or_zero: if is_whole { @tally(scale) else 0 } else { 0 } }
 }
 
 // `kept` times 10^`scale`, for a number that's whole. If that lost a digit, it's over 10^18.

@@ -24,7 +24,7 @@ test "a numeral's bracket holds its float" (number: Ordinary) {
 
 test "one is exact however it's written" {
   text = each("1", "001", "1.0", "10e-1", "0.001e3", "1." + "0".repeat(40))
-  expect amount_of(text) == Amount { value: bracket.exactly(one), is_whole: true, tally: 1 }
+  expect amount_of(text) == Amount { value: bracket.exactly(one), is_whole: true, tally_or_zero: 1 }
   expect amount_of("1." + "0".repeat(40) + "1").value.high > one
 }
 
@@ -53,19 +53,19 @@ test "a whole numeral is counted however it's written" (number: Tally, zeros: u8
     "{number}{padding}e-{zeros}",
     "0.{padding}{number.zero_pad(19)}e{Int(zeros) + 19}",
   ] {
-    expect amount_of(text).tally == number
+    expect amount_of(text).tally() == number
   }
 
-  expect amount_of("{number}.{padding}1").tally is none
+  expect amount_of("{number}.{padding}1").tally() is none
 }
 
 test "numerals are counted up to 10^18" {
   for text in ["1e18", "1,000,000,000,000,000,000", "0.1e19", "10000000000000000000e-1"] {
-    expect amount_of(text).tally == 1_000_000_000_000_000_000
+    expect amount_of(text).tally() == 1_000_000_000_000_000_000
   }
 
   for text in ["1000000000000000001", "1000000000000000010", "1e19", "1e99999999999999999999"] {
-    expect amount_of(text).tally is none
+    expect amount_of(text).tally() is none
   }
 }
 

@@ -47,7 +47,7 @@ fn Appellant.is_comeback_to(self, other: Appellant) -> Bool {
 }
 
 fn Appellant.lead_over(self, other: Appellant) -> Int? {
-  (try @amount.tally) - (try other.amount.tally)
+  (try @amount.tally()) - (try other.amount.tally())
 }
 
 // For a win that the pair's own words don't give.

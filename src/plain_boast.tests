@@ -135,11 +135,15 @@ fn Reader.work_out(edit self, left: Amount, operator: Operator, right: Amount) -
   }
 
   if lost_step(left.value, operator, right.value, value) is some(step) { @lost.push(step) }
-  Amount { value, is_whole: left.is_whole and right.is_whole, tally: count(left, operator, right) }
+  Amount {
+    value,
+    is_whole: left.is_whole and right.is_whole,
+    tally_or_zero: count(left, operator, right) else 0,
+  }
 }
 
 fn count(left: Amount, operator: Operator, right: Amount) -> Tally? {
-  count_by_repeating(try left.tally, operator, try right.tally)
+  count_by_repeating(try left.tally(), operator, try right.tally())
 }
 
 // A tower is repeated powers, and a power is repeated products.

@@ -266,6 +266,8 @@ fn Tokens.eat(edit self, expected: Str) -> Bool {
   is_next
 }
 
-fn counted(tally: Tally) -> Amount { Amount { value: around(F64(tally)), is_whole: true, tally } }
+fn counted(tally: Tally) -> Amount {
+  Amount { value: around(F64(tally)), is_whole: true, tally_or_zero: tally }
+}
 
 fn uncounted(value: Bracket) -> Amount { Amount { value, is_whole: true } }

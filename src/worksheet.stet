@@ -37,7 +37,7 @@ pub type Worksheet {
   latest_steps: List<[Int; 4]> = [],  // For each wave and operator.
 
   // Only for an appeal, each number has a tally beside its two slots, and each tower is a step.
-  is_appeal: Bool,
+  pub readonly is_appeal: Bool,
   tallies: List<Tally?> = [],
 
   // For each slot, the step that fills it, or `no_step` if it was known from the start.
@@ -97,10 +97,11 @@ pub fn Worksheet.clear(edit self) {
 // Steps are numbered in the order that they're added.
 pub fn Worksheet.step_count(self) -> Size { @steps.size }
 
-pub inline fn Worksheet.put(edit self, amount: Amount) -> Operand {
+// `is_appeal` has to be the sheet's own. It's passed in so that the parser can make it a constant.
+pub inline fn Worksheet.put(edit self, amount: Amount, is_appeal: Bool) -> Operand {
   claim @has(result) and @extends(old self) and @steps.size == old @steps.size
 
-  if @is_appeal { @tallies.push(amount.tally) }
+  if is_appeal { @put_tally(amount.tally()) }
   @fillers = proof_only(@fillers + [no_step, no_step])
   Operand { slot: @calculator.put(amount.value), wave: 0, is_whole: amount.is_whole }
 }
@@ -118,7 +119,6 @@ pub inline fn Worksheet.add_step(
   wave = max(left.wave, right.wave)
   if wave == @latest_steps.size { @latest_steps.push([no_step; 4]) }
 
-  if @is_appeal { @tallies.push(@count(left, operator, right)) }
   outcome = @calculator.new_slot()
   previous = replace(edit @latest_steps[wave][Int(operator)], @steps.size)
   @fillers = proof_only(@fillers + [@steps.size, @steps.size])
@@ -134,12 +134,19 @@ pub inline fn Worksheet.add_step(
   Operand { slot: outcome, wave: wave + 1, is_whole: left.is_whole & right.is_whole }
 }
 
-fn Worksheet.count(self, left: Operand, operator: Operator, right: Operand) -> Tally? {
-  counting.step(try @tally(left), operator, try @tally(right))
+// This comes just before the number itself is put.
+fn Worksheet.put_tally(edit self, tally: Tally?) {
+  @tallies.grow_to(@calculator.words.size / 2, none)
+  @tallies.push(tally)
 }
 
-inline fn Worksheet.tally(self, operand: Operand) -> Tally? {
-  if @is_appeal { @tallies[operand.slot / 2] } else { none }
+fn Worksheet.count_steps(edit self) {
+  @tallies.grow_to(@calculator.words.size / 2, none)
+  for step in @steps {
+    if @tallies[step.left / 2] is some(left) and @tallies[step.right / 2] is some(right) {
+      @tallies[step.outcome / 2] = counting.step(left, step.operator, right)
+    }
+  }
 }
 
 // A tower of numbers that are already known is built at once, since it's usually remembered.
@@ -150,7 +157,7 @@ pub fn Worksheet.add_tower(edit self, base: Operand, storeys: Operand) -> Operan
 
   if @is_appeal or max(base.wave, storeys.wave) > 0 { return @add_step(base, :tower, storeys) }
   value = @towers.build(@calculator.bracket(base.slot), @calculator.bracket(storeys.slot))
-  @put(Amount { value, is_whole: base.is_whole & storeys.is_whole })
+  @put(Amount { value, is_whole: base.is_whole & storeys.is_whole }, is_appeal: false)
 }
 
 // Returns the steps that failed, in order. Later steps carry on from a one in their place.
@@ -169,6 +176,8 @@ pub fn Worksheet.work_out(edit self) -> List<Failure> {
 
   claim identical(@steps, old @steps) and @fillers == old @fillers
   claim every j in 0..result.size, i in 0..j { result[i].step <= result[j].step }
+
+  if @is_appeal { @count_steps() }
 
   var failures = List<Failure>()
   for wave in 0..@latest_steps.size {
@@ -295,7 +304,7 @@ pub fn Worksheet.amount(self, operand: Operand) -> Amount {
   Amount {
     value: @calculator.bracket(operand.slot),
     is_whole: operand.is_whole,
-    tally: @tally(operand),
+    tally_or_zero: if @is_appeal { @tallies[operand.slot / 2] else 0 } else { 0 },
   }
 }
 
