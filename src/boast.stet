@@ -1,7 +1,6 @@
 // Works out what boasts are worth. README.md has the grammar.
 //
 // Operators wait on a stack until their turn comes, so a boast can nest as deep as it likes.
-import hint
 import ./lost { LostStep }
 import ./memo { Memo }
 import ./numeral { Amount }
@@ -255,10 +254,7 @@ pub inline fn Batch.each_lost(self, boast: Int, f: fn(LostStep)) {
 }
 
 // An appeal has its own copy of the parser, so that counting doesn't slow any other contest.
-fn Batch.parse_for_appeal(edit self, take tokens: Tokens) -> Operand {
-  hint.no_inline()
-  @parse(edit tokens, true)
-}
+fn Batch.parse_for_appeal(edit self, take tokens: Tokens) -> Operand { @parse(edit tokens, true) }
 
 // Puts a boast's steps on the worksheet. `nesting` is `parenthesis` for each one that's open.
 inline fn Batch.parse(edit self, edit tokens: Tokens, is_appeal: Bool) -> Operand {
