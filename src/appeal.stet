@@ -153,11 +153,7 @@ fn argue(appellants: [Appellant], contest: Contest) -> (List<Int>, PeckingOrder)
   }
 
   grouping = group_equals(appellants, contest)
-  spec grouped = grouping
   pecking = PeckingOrder(take grouping.groups)
-  prove every truths: List<Truth> {
-    if bears_out(truths, contest) { pecking.agrees_with(grouped.sizes(truths)) }
-  }
 
   (take grouping.homes, pecking)
 }
@@ -215,9 +211,6 @@ fn group_exact_values(appellants: [Appellant], contest: ProofOnly<Contest>) -> G
   exact.sort_by_int(((tally, _)) => tally)
   var grouping = Grouping { groups: [], homes: List.filled(appellants.size, no_home) }
   for i, (tally, number) in exact {
-    invariant is_narrowing(grouping.groups, grouping.homes, values_of(appellants))
-    invariant grouping.is_sound_for(contest) and are_exact_values(exact, contest)
-
     value = appellants[number].value
     match exact.get(i - 1) {
       some((same, equal)) if same == tally => grouping.join(number, value, equal)

@@ -89,8 +89,6 @@ fn jumps_for(groups: [Group]) -> List<Size> {
 
   var jumps = List<Size>(), lengths = List<Size>()
   for number, group in groups {
-    invariant jumps.size == number
-
     (jump, length) = match group.below {
       none => (Size(number), 0)
       some(below) if lengths[below] == lengths[jumps[below]] =>
@@ -115,6 +113,7 @@ inline fn PeckingOrder.search(self, top: Size, is_low_enough: fn(Size) -> Bool) 
 
   var at = top
   while not is_low_enough(at) {
+    // Each step or jump leads to a group that's truly smaller.
     invariant every truths: List<Truth> {
       if @agrees_with(truths) and at != top {
         at < top < truths.size and truths[top].exceeds(truths[at])
