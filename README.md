@@ -71,12 +71,16 @@ These are for the 54 MB file from `invent 1000000`, on a shared machine with fou
 |-|-|-|
 | Every verdict, which is 359 MB of output | 0.41 s, 144 MB | 1.25 s, 123 MB |
 | `--top 10` | 30 ms, 8 MB | 86 ms, 5 MB |
+| `--appeal`, with every verdict | 2.2 s, 328 MB | 4.1 s, 315 MB |
+
+With `--appeal` on four cores, a million copycats take 0.3 s, and a chain of a million comebacks takes 1 s.
 
 A tall tower on a base that's very near a limit, such as 0.066 or 1.444667, is slow. It's built for up to 100,000 storeys, which takes 5 to 35 ms each time that it's said, so a large contest with only such towers would take many minutes.
 
 - **Hearing.** The input is cut into blocks that don't depend on each other (src/input.stet). Each core reads a block's boasts onto a worksheet, works out their steps in rows of vectors, and packs the contestants into pages. Input from a pipe is read whole first, so it also takes its own size in memory.
 - **Printing.** Each core takes a stretch of the ranking, and works out all of its figures together (src/phrasebook.stet).
 - **`--top`.** A boast that's sure to be accepted, and to be far below the list, is only counted (src/skim.stet). That needs leaders who are some hundreds of levels up, as they are in a made-up tournament. Otherwise every boast is worked out, which takes about six times as long.
+- **`--appeal`.** Every boast is worked out and placed, even with `--top`. Rulings are carried over by narrowing each boast's two words, and not pair by pair (src/pecking.stet).
 
 ## What's proved, and what's tested
 The proofs are about the code that `rank` runs, and cover the runs that finish. Their longer arguments are in src/proofs/.
@@ -98,7 +102,7 @@ The proofs are about the code that `rank` runs, and cover the runs that finish. 
 - **Appeals.** Everyone is listed exactly once, by best place, worst place and who spoke first, and their range of places lies within the one that the words give. If each boast's words and grounds are right, then wherever a verdict gives a win on appeal, the winner truly has the bigger number, and wherever it gives a dead heat, the two are truly equal, however far the ruling was carried over. A step on two counted numbers gives the exact answer, and is given up just when that's over 10^18.
 
 ### Only tested
-- That each boast's grounds are read rightly and are true, and that an appeal finds just the wins and dead heats that follow from them. So are its exact places, who its headline says leads, and which reason a verdict gives. Generated contests are compared with a plain appeal that rules on every pair, and test/appeal.py checks the rulings against exact fractions.
+- That each boast's grounds are read rightly and are true, and that an appeal finds just the wins and dead heats that follow from them. That includes its exact places, who its headline says leads, and which reason a verdict gives. Generated contests are compared with a plain appeal that rules on every pair, and test/appeal.py checks the rulings against exact fractions.
 - That the truth is between a boast's two words, the tolerance, and the printed figures. test/oracle.py checks these on thousands of random boasts against 70-digit arithmetic. They rely on `exp` and `ln` being off by less than one unit in the last place.
 - That the skim agrees with the grammar and the arithmetic. The tests take every step that its machine can take on the way to a sure boast, and work that boast out. test/top.py compares `--top` with the full list on large contests that have mistakes and long chains, on one core and on all.
 - That the fast code gives a plain referee's answers, bit for bit. The plain referee is in src/plain_*.tests, and the two are compared on generated contests. test/tournament.sh checks the output for 1,000,000 boasts.
