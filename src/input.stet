@@ -52,7 +52,7 @@ pub spec fn Input.holds(self, contents: [u8]) -> Bool {
   }
 }
 
-// A line starts here that isn't blank or a comment, and doesn't have "that" in it.
+// A line starts here that isn't blank or a comment, and whose boast doesn't have "that" in it.
 pub spec fn can_begin_block(contents: [u8], at: Int) -> Bool {
   // So no block begins between a carriage return and its line feed.
   claim if result { 0 < at < contents.size and contents[at] != '\n' }
@@ -69,7 +69,11 @@ pub spec fn first_line(text: [u8]) -> [u8] {
 pub spec fn is_fresh_line(line: [u8]) -> Bool {
   opaque
 
-  line.trim().first() is some(first) and first != '#' and not has_that(line)
+  line.trim().first() is some(first) and first != '#' and not has_that(without_name(line))
+}
+
+spec fn without_name(line: [u8]) -> [u8] {
+  if line.find_last(':') is some(colon) { line[colon + 1..] } else { line }
 }
 
 // The first place from here on that can begin a block, or else the end.
@@ -203,7 +207,8 @@ fn Input.search(self, window: [u8], from: Size, until: Size) -> Search {
 fn is_fresh_start(line: [u8]) -> Bool {
   claim result == is_fresh_line(line)
 
-  line.trim().first() is some(first) and first != '#' and not might_say_that(line)
+  boast = line.cut_last(':').1 else line
+  line.trim().first() is some(first) and first != '#' and not might_say_that(boast)
 }
 
 // Replaces what's in the list.

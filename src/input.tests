@@ -32,6 +32,11 @@ test "a block runs on past long lines, comments and comebacks" {
     == [concat([first]), concat(["3"])]
 }
 
+test "a name doesn't keep a line from beginning a block" {
+  line = "{each("Thatcher", "Ditto", "Team: Double It")}: 7\n"
+  expect blocks(Input.of(concat([line, line]), line.size)) == [concat([line]), concat([line])]
+}
+
 test "a file that shrinks isn't taken for a shorter contest" {
   io.save("contest", "1\n2\n3\n4\n")
   input = Input.open("contest", 4)
