@@ -119,7 +119,7 @@ pub fn Batch.read(edit self, take tokens: Tokens) {
     and boast.first_step == old @sheet.steps.size
     and boast.end_step == @sheet.steps.size
 
-  // Without those four letters, it doesn't refer to the boast before it.
+  // Without a cue, it doesn't refer to the boast before it.
   claim if not (old tokens).may_say_that() {
     @boasts.last() is some(boast) and boast.that_step is none
   }

@@ -60,7 +60,8 @@ test "each refusal" {
   expect worth("2 squared million") fails :misplaced("million")
   expect worth(each("", "1 +", "a")) fails :unfinished
   expect worth("(1") fails :unclosed
-  expect worth("that plus one") fails :nothing_before
+  expect worth("5 DITTO") fails :misplaced("DITTO")
+  expect worth(each("that plus one", "ditto")) fails :nothing_before
 }
 
 // Whether the commas in a numeral, which are all between digits, are as README.md allows.
@@ -119,7 +120,7 @@ test "small boasts agree with floats" (first: Tenths, steps: List<Step>) {
 
 const pieces: List<Text> = [
   "(", ")", "+", "*", "^", "^^", "^^", " ", "1", "2", "0.5", "0", "9e", "-", ".", ",", "é",
-  " googol ", " squared ", " that ", " to the ", "10^^2044", "0.1^10^^2043",
+  " googol ", " squared ", " that ", " ditto ", " to the ", "10^^2044", "0.1^10^^2043",
   "1.0000000000000000001",
 ]
 
@@ -234,7 +235,7 @@ fn reply_to(before: Str, text: Str) -> Reply {
 }
 
 test "an echo is that with no step" {
-  expect reply_to("googol", each("that", "((THAT))", "a that")) == :echo
+  expect reply_to("googol", each("that", "((THAT))", "a that", "Ditto")) == :echo
   expect reply_to("googol", each("that * 1", "that^1", "that^^1")) == :other
   expect reply_to("googol", "googol") == :fresh
 }

@@ -1,8 +1,9 @@
 // Cuts a contest's input into blocks that can be heard separately, and in any order.
 //
-// A block begins at a boast that doesn't say "that", so none depends on the block before it.
+// A block begins at a boast that doesn't say "that", or a phrase that stands for it, so none
+// depends on the block before it.
 import io
-import ./lines { bytes_in, has_that, line_breaks, might_say_that }
+import ./lines { bytes_in, has_cue, line_breaks, might_say_that }
 
 // A long file is read as it's needed. Anything else, such as a pipe, has to be read in first.
 type Source = file(io.File, opened_as: io.Stat) | memory(List<u8>)
@@ -52,7 +53,7 @@ pub spec fn Input.holds(self, contents: [u8]) -> Bool {
   }
 }
 
-// A line starts here that isn't blank or a comment, and whose boast doesn't have "that" in it.
+// A line starts here that isn't blank or a comment, and whose boast has no cue in it.
 pub spec fn can_begin_block(contents: [u8], at: Int) -> Bool {
   // So no block begins between a carriage return and its line feed.
   claim if result { 0 < at < contents.size and contents[at] != '\n' }
@@ -69,7 +70,7 @@ pub spec fn first_line(text: [u8]) -> [u8] {
 pub spec fn is_fresh_line(line: [u8]) -> Bool {
   opaque
 
-  line.trim().first() is some(first) and first != '#' and not has_that(without_name(line))
+  line.trim().first() is some(first) and first != '#' and not has_cue(without_name(line))
 }
 
 spec fn without_name(line: [u8]) -> [u8] {

@@ -26,8 +26,11 @@ test "the blocks make up the input, and each starts afresh" (lines: u8, block_si
 }
 
 test "a block runs on past long lines, comments and comebacks" {
-  first =
-    "{"1".repeat(3000)}\n# 2\n \n{" ".repeat(3000)}THAT\n".replace("\n", each("\n", "\r", "\r\n"))
+  reply = each("THAT", "Bob: Ditto")
+  first = "{"1".repeat(3000)}\n# 2\n \n{" ".repeat(3000)}{reply}\n".replace(
+    "\n",
+    each("\n", "\r", "\r\n"),
+  )
   expect blocks(Input.of(concat([first, "3"]), 100)).filter(block => not block.is_empty())
     == [concat([first]), concat(["3"])]
 }

@@ -208,27 +208,35 @@ inline fn Lines.trimmed(self, start: Size, end: Size) -> Span {
   Span { start: from, end: to }
 }
 
-// Whether it has those four letters in a row, in either case.
+// Whether it might say "that", or a phrase that stands for it.
 pub fn might_say_that(text: [u8]) -> Bool {
-  claim result == has_that(text)
+  claim result == has_cue(text)
 
   for at in 0..text.size - 3 {
-    if (text.load_le32(at) | 0x2020_2020) == "that".bytes.load_le32(0) { return true }
+    // Every cue ends in a "t", so most places are ruled out by one byte.
+    if text[at + 3] is 't' | 'T' and is_cue(text[at..at + 4]) { return true }
   }
 
   false
 }
 
-pub spec fn has_that(text: [u8]) -> Bool {
-  any at in 0..text.size { is_that_at(text, at) }
+inline fn is_cue(four: [u8]) -> Bool {
+  lower = four.load_le32(0) | 0x2020_2020
+  lower == "that".bytes.load_le32(0) or lower == "ditt".bytes.load_le32(0)
 }
 
-pub spec fn is_that_at(text: [u8], at: Int) -> Bool {
-  0 <= at <= text.size - 4
-    and text[at] is 't' | 'T'
-    and text[at + 1] is 'h' | 'H'
-    and text[at + 2] is 'a' | 'A'
-    and text[at + 3] is 't' | 'T'
+pub spec fn has_cue(text: [u8]) -> Bool {
+  any at in 0..text.size { is_cue_at(text, at) }
+}
+
+// A boast can't refer to the one before it without a cue: the four bytes of "that", or the first
+// four of "ditto".
+pub spec fn is_cue_at(text: [u8], at: Int) -> Bool {
+  0 <= at <= text.size - 4 and match (text[at], text[at + 1], text[at + 2], text[at + 3]) {
+    ('t' | 'T', 'h' | 'H', 'a' | 'A', 't' | 'T') => true
+    ('d' | 'D', 'i' | 'I', 't' | 'T', 't' | 'T') => true
+    else => false
+  }
 }
 
 pub fn Span.size(self) -> Size { @end - @start }

@@ -387,6 +387,17 @@ test "equal boasts share a loss by the words" with scenarios {
   })
 }
 
+test "ditto is the boast before" with scenarios {
+  input = "Ann: 7\nBob: DITTO\nCal: ditto times ditto\nDee: that plus one\n"
+  stdout = "ranked\t4\tDee\t1\t1\t0034f7a6986721fc\t0034f7a69867220d\n"
+    + "ranked\t3\tCal\t2\t2\t0034e812dda4d15d\t0034e812dda4d167\n"
+    + "ranked\t1\tAnn\t3\t4\t002aa6d44d467eda\t002aa6d44d467edf\n"
+    + "ranked\t2\tBob\t3\t4\t002aa6d44d467eda\t002aa6d44d467edf\n"
+  with_tool(() => {
+    expect run_command("rank --tsv", input: input) == CommandResult { stdout }
+  })
+}
+
 test "files, empty input and wrong options" with scenarios {
   with_tool(() => {
     ranked = run_command("rank boasts")

@@ -43,7 +43,9 @@ fn any_number() -> Text {
     4 => "{1 + Sim.below(9)}e{Sim.below(700) - 350}"
     5 => "{2 + Sim.below(9)}^^{1 + Sim.below(9)}"
     6 => "{sim.one_of(["10", "0.1"])}^{1 + Sim.below(9)}e{sim.one_of([5, 6, 15, 16, 100])}"
-    7 => sim.one_of(["1", "that", "That", "a googolplex", "two million", "googolplexian", "Ten"])
+    7 => sim.one_of([
+      "1", "that", "That", "Ditto", "a googolplex", "two million", "googolplexian", "Ten",
+    ])
     8 => "{2 + Sim.below(9)}^^{sim.one_of([40, 300, 2043, 2044, 2045, 2046])}"
     else => sim.one_of([
       "1,000,000", "1.0000000000000000001", "0.0625^^googol", "1.3^^50", "0.5^^7", "2million",
@@ -89,7 +91,8 @@ fn any_line() -> List<u8> {
     0 => concat([sim.one_of(["", "  ", "# that: 7", " # a note", "Ann:", "\u{c}"])])
     1 => concat([sim.one_of(["", ":", " Team: Zoë :\t", "\u{1b}[2J: ", "\u{feff}"]), any_boast()])
     2 => concat([[u8(Sim.below(256))], "x: ", any_boast(), " "])
-    3..=5 => concat(["Bob: ", sim.one_of(["that plus one", "THAT squared", "ten to the that"])])
+    3..=5 =>
+      concat(["Bob: ", sim.one_of(["that plus one", "THAT squared", "ten to the that", "ditto"])])
     else => concat(["Ann {Sim.below(100)}: ", any_boast()])
   }
 }
@@ -118,6 +121,7 @@ const crowds: List<Text> = [
 const replies: List<Text> = [
   "that",
   "(That)",
+  "ditto",
   "that plus one",
   "that + 1e-12",
   "1e-30 + that",

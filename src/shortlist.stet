@@ -2,7 +2,7 @@
 //
 // A chain is a boast with the comebacks that follow it. It's left out only as a whole, since each
 // of its boasts needs the one before.
-import ./lines { Lines, has_that, might_say_that }
+import ./lines { Lines, has_cue, might_say_that }
 import ./skim { Glance, Skim, extra_levels, level_limit }
 import ./word { Level }
 
@@ -132,7 +132,7 @@ spec fn starts_afresh(lines: Lines, skim: Skim, index: Int) -> Bool {
     :fresh | :tall => true
     :comeback => false
     :unsure =>
-      lines.said(lines.all[index]) is some(said) and not has_that(said.boast.bytes_of(lines.text))
+      lines.said(lines.all[index]) is some(said) and not has_cue(said.boast.bytes_of(lines.text))
   }
 }
 

@@ -17,3 +17,8 @@ test "a chain that's long enough to reach the cutoff is worked out" {
   expect shortlisted(boasts, 150).1 == 0
   expect shortlisted(boasts, 2000).1 == 20
 }
+
+test "a phrase keeps the boast before it on the list" {
+  phrase = each("ditto", "Bob: 2 * DITTO")
+  expect shortlisted(["6", "7", phrase, "that + 1", "8"], 500) == ([1, 2, 3], 2)
+}

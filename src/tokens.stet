@@ -2,7 +2,7 @@
 import masks
 import ./bracket { Bracket, around, ten }
 import ./counting { Tally }
-import ./lines { has_that, is_that_at }
+import ./lines { has_cue, is_cue_at }
 import ./memo { Key, Memo }
 import ./numeral { Amount }
 
@@ -67,22 +67,24 @@ pub type Lexicon = Memo<Token>
 
 const most_remembered = 1 << 14
 
-// The only spelling that it has for "that" is those four letters, in either case.
+// Each spelling that it has for "that" begins with a cue.
 pub spec fn is_sound(lexicon: Lexicon) -> Bool {
   every (key, token) in lexicon.entries {
-    if token is :that { begins_with_that(key) }
+    if token is :that { begins_with_cue(key) }
   }
 }
 
-spec fn begins_with_that(key: Key) -> Bool { u32.wrap(key.first) | 0x2020_2020 == 0x7461_6874 }
+spec fn begins_with_cue(key: Key) -> Bool {
+  (u32.wrap(key.first) | 0x2020_2020) is 0x7461_6874 | 0x7474_6964  // "that" or "ditt"
+}
 
 // The boast ends at `end`. Any text after that is never part of a token, but lets tokens near the
 // end be read several bytes at a time.
 pub type Tokens { text: [u8], start: Size, at: Size, end: Size }
 
-// Whether what's left of the boast has those four letters in a row.
+// Whether what's left of the boast has a cue.
 pub spec fn Tokens.may_say_that(self) -> Bool {
-  any at in @at..@end - 3 { is_that_at(@text, at) }
+  any at in @at..@end - 3 { is_cue_at(@text, at) }
 }
 
 pub spec fn Tokens.follows(self, before: Tokens) -> Bool {
@@ -92,7 +94,7 @@ pub spec fn Tokens.follows(self, before: Tokens) -> Bool {
 pub fn Tokens.new(text: [u8]) -> Tokens { Tokens.within(text, 0, text.size) }
 
 pub fn Tokens.within(text: [u8], start: Size, end: Size) -> Tokens {
-  claim if end <= text.size and result.may_say_that() { has_that(lines.bytes_in(text, start, end)) }
+  claim if end <= text.size and result.may_say_that() { has_cue(lines.bytes_in(text, start, end)) }
 
   Tokens { text, start, at: start, end }
 }
@@ -164,17 +166,17 @@ proof fn key_begins_as_its_text_does(window: [u8], mask: u64) {
   require window.size == 16
 
   claim if u32.wrap(mask) == 0xffff_ffff {
-    begins_with_that(Key { first: window.load_le64(0) & mask, second: 0 }) == is_that_at(window, 0)
+    begins_with_cue(Key { first: window.load_le64(0) & mask, second: 0 }) == is_cue_at(window, 0)
   }
 
   claim if mask < 1 << 24 {
-    not begins_with_that(Key { first: window.load_le64(0) & mask, second: 0 })
+    not begins_with_cue(Key { first: window.load_le64(0) & mask, second: 0 })
   }
 }
 
 fn Tokens.learn(edit self, key: Key, size: Int, edit lexicon: Lexicon) -> Token {
   proved require is_sound(lexicon) and @text.get(@at) is not some(' ' | '\t')
-  proved require if size >= 4 and is_that_at(@text, @at) { begins_with_that(key) }
+  proved require if size >= 4 and is_cue_at(@text, @at) { begins_with_cue(key) }
 
   claim is_sound(lexicon) and @follows(old self)
   claim if succeeds and result is :that { (old self).may_say_that() }
@@ -195,7 +197,7 @@ pub inline fn Tokens.skip_spaces(edit self) {
 pub fn Tokens.next(edit self) -> Token {
   claim @follows(old self)
   claim if succeeds and result is :that {
-    old @at <= @start and @at == @start + 4 and @at <= @end and is_that_at(@text, @start)
+    old @at <= @start and @at >= @start + 4 and @at <= @end and is_cue_at(@text, @start)
   }
 
   claim if @text.get(old @at) is not some(' ' | '\t') { @start == old @at }
@@ -231,7 +233,7 @@ fn Tokens.word(edit self) -> Token {
 
   claim @follows(old self) and @start == old @start
   claim if succeeds and result is :that {
-    @at == @start + 4 and @at <= @end and is_that_at(@text, @start)
+    @at >= @start + 4 and @at <= @end and is_cue_at(@text, @start)
   }
 
   @at = @text[..@end].skip(@at, letters)
@@ -245,7 +247,7 @@ fn Tokens.word(edit self) -> Token {
   if Suffix.from_name(name) is some(suffix) { return :suffix(suffix) }
   match name {
     "a" => :article
-    "that" => :that
+    "that" | "ditto" => :that
     "plus" => :operator(:plus)
     "times" => :operator(:times)
     "infinity" => fail Unreadable.infinity
