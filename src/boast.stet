@@ -326,7 +326,7 @@ inline fn Batch.follow(
   }
 }
 
-// Reads any opening parentheses, and then a number.
+// Reads any opening parentheses, and then a number or a phrase.
 inline fn Batch.operand(
   edit self,
   edit tokens: Tokens,
@@ -348,9 +348,11 @@ inline fn Batch.operand(
     match token {
       :open => nesting += parenthesis
       :article => {}
-      :that => {
+      :that(said) => {
         @that_step = @that_step else @sheet.step_count()
-        return @that else fail Refusal.nothing_before
+        that = @that else fail Refusal.nothing_before
+        suffix = said else return that
+        return @apply(that, suffix.operator, @sheet.put(suffix.operand, is_appeal))
       }
       :end => fail Refusal.unfinished
       else => fail Refusal.misplaced(tokens.spelling())

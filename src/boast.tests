@@ -43,6 +43,69 @@ test "that is the boast before" {
     .is_too_close_to(worth("49"))
 }
 
+test "a phrase binds as if it were in parentheses" {
+  expect last_tally(["5", "double it plus one"]) == 11
+  expect last_tally(["5", "double it squared"]) == 100
+  expect last_tally(["5", "2 ^ double it"]) == 1024
+  expect last_tally(["5", "2 to the square it"]) == 2.pow(25)
+  expect last_tally(["5", "cube it thousand"]) == 125_000
+  expect last_tally(["1", "2^^triple it"]) == 16
+}
+
+const meanings: List<(Text, Text)> = [
+  ("diTTo", "that"),
+  ("double it", "(that doubled)"),
+  ("TRIPLE   IT", "(that tripled)"),
+  ("Square\tit", "(that squared)"),
+  ("cube \t               It", "(that cubed)"),
+]
+
+test "a phrase is judged as what it stands for, wherever it is" (_run: u8) {
+  (phrase, meaning) = meanings[Sim.below(meanings.size)]
+  that: Amount? = some(evaluate(any_boast(), none).amount) catch _ { none }
+  text = sim.one_of(["@", "@ B", "B @", "@ * B", "B ^ @", "@^B", "2^^@", "B + a @ squared + @"])
+    .replace("B", any_boast())
+  expected = evaluate(text.replace("@", meaning), that) catch refusal {
+    _ = evaluate(text.replace("@", phrase), that) catch given {
+      expect given == refusal
+        or (given == :misplaced(phrase) and refusal is :misplaced("(" | "that"))
+      return
+    }
+
+    panic("the phrase was accepted")
+  }
+
+  expect evaluate(text.replace("@", phrase), that) == expected
+}
+
+test "a phrase that's out of place is quoted as it was said" {
+  for (phrase, _) in meanings {
+    expect ruling_on("5 {phrase} + 1") == :refused(:misplaced(phrase))
+    expect ruling_on(phrase) == :refused(:nothing_before)
+  }
+}
+
+test "half a phrase is an unknown word, even after the whole one has been heard" {
+  for (text, unknown) in [
+    ("double that", "double"),
+    ("double itself", "double"),
+    ("double (it)", "double"),
+    ("double", "double"),
+    ("doubleit", "doubleit"),
+    ("it plus one", "it"),
+    ("5 doubled it", "it"),
+    ("double it it", "it"),
+  ] {
+    var batch = Batch()
+    for boast in ["5", "double it", text] {
+      batch.read(Tokens.within(boast + " it".repeat(8), 0, boast.size))
+    }
+
+    batch.judge()
+    expect batch.ruling(1) is :accepted(_) and batch.ruling(2) == :refused(:unknown(unknown))
+  }
+}
+
 test "each refusal" {
   expect worth(each("10^^2046", "2^^googol", "10^".repeat(3000) + "10")) fails :too_tall
   expect worth("1.44466786^^billion") fails :unsettled
@@ -120,8 +183,8 @@ test "small boasts agree with floats" (first: Tenths, steps: List<Step>) {
 
 const pieces: List<Text> = [
   "(", ")", "+", "*", "^", "^^", "^^", " ", "1", "2", "0.5", "0", "9e", "-", ".", ",", "é",
-  " googol ", " squared ", " that ", " ditto ", " to the ", "10^^2044", "0.1^10^^2043",
-  "1.0000000000000000001",
+  " googol ", " squared ", " that ", " ditto ", " cube it", " double", " it ", " to the ",
+  "10^^2044", "0.1^10^^2043", "1.0000000000000000001",
 ]
 
 // Reads the boasts as one batch, and expects each to come out as it does when it's taken alone.
@@ -247,6 +310,8 @@ test "each kind of comeback" {
     "that * 1.001",
     "1.001 * that",
     "that doubled",
+    "double it",
+    "2^square it",
     "that million",
     "that * that",
     "that cubed",
@@ -278,7 +343,8 @@ test "what's no comeback" {
     expect reply_to("7", text) == :other
   }
 
-  expect reply_to(each("0.5", "1"), each("that squared", "that * that", "that^^2")) == :other
+  expect reply_to(each("0.5", "1"), each("that squared", "square it", "that * that", "that^^2"))
+    == :other
   expect reply_to("0.5", "(that + 0.1) squared") == :other
   expect reply_to("0.5", "(that + 1) squared") == :comeback
 }

@@ -26,7 +26,7 @@ test "the blocks make up the input, and each starts afresh" (lines: u8, block_si
 }
 
 test "a block runs on past long lines, comments and comebacks" {
-  reply = each("THAT", "Bob: Ditto")
+  reply = each("THAT", "Bob: Ditto", "double it", "A: B: 2^Cube \tIT")
   first = "{"1".repeat(3000)}\n# 2\n \n{" ".repeat(3000)}{reply}\n".replace(
     "\n",
     each("\n", "\r", "\r\n"),

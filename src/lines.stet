@@ -222,19 +222,22 @@ pub fn might_say_that(text: [u8]) -> Bool {
 
 inline fn is_cue(four: [u8]) -> Bool {
   lower = four.load_le32(0) | 0x2020_2020
-  lower == "that".bytes.load_le32(0) or lower == "ditt".bytes.load_le32(0)
+  lower == "that".bytes.load_le32(0)
+    or lower == "ditt".bytes.load_le32(0)
+    or (four[1] is ' ' | '\t' and four[2..].equals_no_case_ascii("it"))
 }
 
 pub spec fn has_cue(text: [u8]) -> Bool {
   any at in 0..text.size { is_cue_at(text, at) }
 }
 
-// A boast can't refer to the one before it without a cue: the four bytes of "that", or the first
-// four of "ditto".
+// A boast can't refer to the one before it without a cue: the four bytes of "that", the first
+// four of "ditto", or the last four of a phrase such as "double it".
 pub spec fn is_cue_at(text: [u8], at: Int) -> Bool {
   0 <= at <= text.size - 4 and match (text[at], text[at + 1], text[at + 2], text[at + 3]) {
     ('t' | 'T', 'h' | 'H', 'a' | 'A', 't' | 'T') => true
     ('d' | 'D', 'i' | 'I', 't' | 'T', 't' | 'T') => true
+    (_, ' ' | '\t', 'i' | 'I', 't' | 'T') => true
     else => false
   }
 }

@@ -76,7 +76,12 @@ fn Reader.operand(edit self, that: Amount?) -> Part {
       :open => @pending.push(:parenthesis)
       :article => {}
       :number(number) => return Part { amount: number.amount }
-      :that => return Part { amount: that else fail Refusal.nothing_before, reply: :echo }
+      :that(none) => return Part { amount: that else fail Refusal.nothing_before, reply: :echo }
+      :that(some(suffix)) => {
+        (worth, reply) = plead("(that {suffix.name})", that)
+        @lost.extend(worth.lost)
+        return Part { amount: worth.amount, reply }
+      }
       :end => fail Refusal.unfinished
       else => fail Refusal.misplaced(@tokens.spelling())
     }

@@ -34,9 +34,15 @@ pub fn any_numeral_with_commas() -> Text {
   numeral
 }
 
+fn any_phrase() -> Text {
+  verb = sim.one_of(["double", "triple", "Square", "CUBE"])
+  "{verb}{sim.one_of([" ", "  ", "\t"])}{sim.one_of(["it", "IT"])}"
+}
+
 fn any_number() -> Text {
   // These are rare, since most of them are refused.
   if Sim.below(40) == 39 { return any_numeral_with_commas() }
+  if Sim.below(30) == 29 { return any_phrase() }
   match Sim.below(10) {
     0..=2 => "{1 + Sim.below(20)}"
     3 => "{Sim.below(3)}.{1 + Sim.below(999)}"
@@ -61,7 +67,7 @@ const operators: List<Text> = [
 
 const mistakes: List<Text> = [
   "(", ")", " + ", "^^", "^^2.5", " 0 ", " million", " a ", " to ", "infinity", "é", "-", ",", ".",
-  "e", " that ", " squared", "7", "\t", ":", "10^^2045^",
+  "e", " that ", " double ", " it ", " squared", "7", "\t", ":", "10^^2045^",
 ]
 
 fn any_expression(depth: Int) -> Text {
@@ -93,6 +99,7 @@ fn any_line() -> List<u8> {
     2 => concat([[u8(Sim.below(256))], "x: ", any_boast(), " "])
     3..=5 =>
       concat(["Bob: ", sim.one_of(["that plus one", "THAT squared", "ten to the that", "ditto"])])
+    6 => concat([any_phrase()])
     else => concat(["Ann {Sim.below(100)}: ", any_boast()])
   }
 }
@@ -122,6 +129,8 @@ const replies: List<Text> = [
   "that",
   "(That)",
   "ditto",
+  "double it",
+  "Square  it",
   "that plus one",
   "that + 1e-12",
   "1e-30 + that",

@@ -19,6 +19,6 @@ test "a chain that's long enough to reach the cutoff is worked out" {
 }
 
 test "a phrase keeps the boast before it on the list" {
-  phrase = each("ditto", "Bob: 2 * DITTO")
+  phrase = each("ditto", "Bob: 2 * DITTO", "double it", "triple it", "(square  it)", "CUBE\tIT")
   expect shortlisted(["6", "7", phrase, "that + 1", "8"], 500) == ([1, 2, 3], 2)
 }

@@ -13,12 +13,13 @@ pub table Operator | precedence: Int {
   tower            | 3
 }
 
-// A word that follows a number and stands for an operator and its second operand.
-pub table Suffix | operator: Operator | operand: Amount {
-  doubled        | :times             | counted(2)
-  tripled        | :times             | counted(3)
-  squared        | :power             | counted(2)
-  cubed          | :power             | counted(3)
+// A word that follows a number and stands for an operator and its second operand. Its verb
+// makes a phrase: "double it" stands for "(that doubled)".
+pub table Suffix | verb: Str | operator: Operator | operand: Amount {
+  doubled        | "double"  | :times             | counted(2)
+  tripled        | "triple"  | :times             | counted(3)
+  squared        | "square"  | :power             | counted(2)
+  cubed          | "cube"    | :power             | counted(3)
 }
 
 // A scale is a name such as "million", which multiplies a number that it follows.
@@ -29,7 +30,7 @@ pub type Token =
   | operator(Operator)
   | suffix(Suffix)
   | article
-  | that
+  | that(Suffix?)
   | open
   | close
   | end
@@ -70,7 +71,7 @@ const most_remembered = 1 << 14
 // Each spelling that it has for "that" begins with a cue.
 pub spec fn is_sound(lexicon: Lexicon) -> Bool {
   every (key, token) in lexicon.entries {
-    if token is :that { begins_with_cue(key) }
+    if token is :that(_) { begins_with_cue(key) }
   }
 }
 
@@ -144,11 +145,12 @@ pub inline fn Tokens.look_up(edit self, edit lexicon: Lexicon) -> Token {
   proved require is_sound(lexicon)
 
   claim is_sound(lexicon) and @follows(old self)
-  claim if succeeds and result is :that { (old self).may_say_that() }
+  claim if succeeds and result is :that(_) { (old self).may_say_that() }
 
   window = @text.slice(@at, @at + 16) else return @next()
 
-  // No numeral or word goes on past a space or an operator, or depends on what follows one.
+  // No numeral or word goes on past a space or an operator, or depends on what follows one. A token
+  // of several words, such as "double it", is never remembered.
   stops = masks.bitmask_x16(k => (window[k] < ',') | (window[k] == '^'))
   size = min(stops.trailing_zeros(), @end - @at)
   if size == 0 or size == 16 { return @next() }
@@ -179,7 +181,7 @@ fn Tokens.learn(edit self, key: Key, size: Int, edit lexicon: Lexicon) -> Token 
   proved require if size >= 4 and is_cue_at(@text, @at) { begins_with_cue(key) }
 
   claim is_sound(lexicon) and @follows(old self)
-  claim if succeeds and result is :that { (old self).may_say_that() }
+  claim if succeeds and result is :that(_) { (old self).may_say_that() }
 
   token = @next()
   if @at == @start + size {
@@ -196,7 +198,7 @@ pub inline fn Tokens.skip_spaces(edit self) {
 
 pub fn Tokens.next(edit self) -> Token {
   claim @follows(old self)
-  claim if succeeds and result is :that {
+  claim if succeeds and result is :that(_) {
     old @at <= @start and @at >= @start + 4 and @at <= @end and is_cue_at(@text, @start)
   }
 
@@ -232,7 +234,7 @@ fn Tokens.word(edit self) -> Token {
   proved require @start == @at
 
   claim @follows(old self) and @start == old @start
-  claim if succeeds and result is :that {
+  claim if succeeds and result is :that(_) {
     @at >= @start + 4 and @at <= @end and is_cue_at(@text, @start)
   }
 
@@ -247,14 +249,21 @@ fn Tokens.word(edit self) -> Token {
   if Suffix.from_name(name) is some(suffix) { return :suffix(suffix) }
   match name {
     "a" => :article
-    "that" | "ditto" => :that
+    "that" | "ditto" => :that(none)
     "plus" => :operator(:plus)
     "times" => :operator(:times)
     "infinity" => fail Unreadable.infinity
-    else => {
-      if name != "to" or not @eat("the") { fail Unreadable.unknown(@spelling()) }
+    "to" => {
+      if not @eat("the") { fail Unreadable.unknown(@spelling()) }
       if @eat("power") { _ = @eat("of") }
       :operator(:power)
+    }
+    else => {
+      for suffix in Suffix.all {
+        if name == suffix.verb and @eat("it") { return :that(suffix) }
+      }
+
+      fail Unreadable.unknown(@spelling())
     }
   }
 }
