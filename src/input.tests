@@ -40,6 +40,12 @@ test "a name doesn't keep a line from beginning a block" {
   expect blocks(Input.of(concat([line, line]), line.size)) == [concat([line]), concat([line])]
 }
 
+test "nor does a boast that's only like a phrase" {
+  line =
+    "Ann: {each("halve it", "5 items", "double 5", "cubeit", "it plus one", "ditty", "2 cubed")}\n"
+  expect blocks(Input.of(concat([line, line]), line.size)) == [concat([line]), concat([line])]
+}
+
 test "a file that shrinks isn't taken for a shorter contest" {
   io.save("contest", "1\n2\n3\n4\n")
   input = Input.open("contest", 4)

@@ -3,6 +3,7 @@ part proofs/lines
 
 import masks
 import printf
+import ./tokens { Suffix }
 
 // This many bytes follow a text's last line, so that it can be read and copied in whole vectors.
 pub const margin = 64
@@ -212,34 +213,53 @@ inline fn Lines.trimmed(self, start: Size, end: Size) -> Span {
 pub fn might_say_that(text: [u8]) -> Bool {
   claim result == has_cue(text)
 
-  for at in 0..text.size - 3 {
-    // Every cue ends in a "t", so most places are ruled out by one byte.
-    if text[at + 3] is 't' | 'T' and is_cue(text[at..at + 4]) { return true }
+  for at in 1..text.size - 1 {
+    // Every cue has "at" or "it" in it, and those differ by one bit.
+    if (text.load_le16(at) | 0x2028) == "it".bytes.load_le16(0) and is_in_cue(text, at) {
+      return true
+    }
   }
 
   false
 }
 
-inline fn is_cue(four: [u8]) -> Bool {
-  lower = four.load_le32(0) | 0x2020_2020
-  lower == "that".bytes.load_le32(0)
-    or lower == "ditt".bytes.load_le32(0)
-    or (four[1] is ' ' | '\t' and four[2..].equals_no_case_ascii("it"))
+// Whether a cue has its "at" or "it" here.
+fn is_in_cue(text: [u8], at: Size) -> Bool {
+  if says(text, at - 2, "that") or says(text, at - 1, "ditto") { return true }
+
+  var gap = at
+  while gap > 0 and text[gap - 1] is ' ' | '\t' { gap -= 1 }
+  gap < at
+    and says(text, at, "it")
+    and Suffix.all.any(suffix => says(text, gap - suffix.verb.size, suffix.verb))
+}
+
+inline fn says(text: [u8], at: Int, word: Str) -> Bool {
+  text.slice(at, at + word.size) is some(said) and said.equals_no_case_ascii(word)
 }
 
 pub spec fn has_cue(text: [u8]) -> Bool {
-  any at in 0..text.size { is_cue_at(text, at) }
+  any start in 0..text.size, end in 0..text.size + 1 { is_cue(text, start, end) }
 }
 
-// A boast can't refer to the one before it without a cue: the four bytes of "that", the first
-// four of "ditto", or the last four of a phrase such as "double it".
-pub spec fn is_cue_at(text: [u8], at: Int) -> Bool {
-  0 <= at <= text.size - 4 and match (text[at], text[at + 1], text[at + 2], text[at + 3]) {
-    ('t' | 'T', 'h' | 'H', 'a' | 'A', 't' | 'T') => true
-    ('d' | 'D', 'i' | 'I', 't' | 'T', 't' | 'T') => true
-    (_, ' ' | '\t', 'i' | 'I', 't' | 'T') => true
-    else => false
-  }
+// A cue is the letters of "that" or of a phrase, even if they're part of a longer word.
+pub spec fn is_cue(text: [u8], start: Int, end: Int) -> Bool {
+  (end == start + 4 and is_word_at(text, start, "that"))
+    or (end == start + 5 and is_word_at(text, start, "ditto"))
+    or any suffix: Suffix {
+      is_word_at(text, start, suffix.verb)
+        and is_gap(text, start + suffix.verb.size, end - 2)
+        and is_word_at(text, end - 2, "it")
+    }
+}
+
+pub spec fn is_word_at(text: [u8], at: Int, word: Str) -> Bool {
+  0 <= at <= text.size - word.size
+    and every k in 0..word.size { text[at + k].lower_ascii() == word[k] }
+}
+
+pub spec fn is_gap(text: [u8], start: Int, end: Int) -> Bool {
+  0 <= start < end <= text.size and every at in start..end { text[at] is ' ' | '\t' }
 }
 
 pub fn Span.size(self) -> Size { @end - @start }

@@ -2,7 +2,7 @@
 import masks
 import ./bracket { Bracket, around, ten }
 import ./counting { Tally }
-import ./lines { has_cue, is_cue_at }
+import ./lines { has_cue, is_cue }
 import ./memo { Key, Memo }
 import ./numeral { Amount }
 
@@ -75,8 +75,14 @@ pub spec fn is_sound(lexicon: Lexicon) -> Bool {
   }
 }
 
+// These are "that" and "ditto", with the first letter lowest.
 spec fn begins_with_cue(key: Key) -> Bool {
-  (u32.wrap(key.first) | 0x2020_2020) is 0x7461_6874 | 0x7474_6964  // "that" or "ditt"
+  lower = key.first | 0x20_2020_2020
+  (lower & 0xffff_ffff) == 0x7461_6874 or (lower & 0xff_ffff_ffff) == 0x6f_7474_6964
+}
+
+spec fn has_one_word_cue(text: [u8], at: Int, size: Int) -> Bool {
+  (size >= 4 and is_cue(text, at, at + 4)) or (size >= 5 and is_cue(text, at, at + 5))
 }
 
 // The boast ends at `end`. Any text after that is never part of a token, but lets tokens near the
@@ -85,7 +91,7 @@ pub type Tokens { text: [u8], start: Size, at: Size, end: Size }
 
 // Whether what's left of the boast has a cue.
 pub spec fn Tokens.may_say_that(self) -> Bool {
-  any at in @at..@end - 3 { is_cue_at(@text, at) }
+  any start in @at..@end, end in 0..@end + 1 { is_cue(@text, start, end) }
 }
 
 pub spec fn Tokens.follows(self, before: Tokens) -> Bool {
@@ -158,27 +164,23 @@ pub inline fn Tokens.look_up(edit self, edit lexicon: Lexicon) -> Token {
   mask = key_masks[size]
   key = Key { first: window.load_le64(0) & mask.first, second: window.load_le64(8) & mask.second }
 
-  proof key_begins_as_its_text_does(window, mask.first)
+  proof key_begins_as_its_text_does(window, size)
   number = lexicon.find(key) else return @learn(key, size, edit lexicon)
   (@start, @at) = (@at, @at + size)
   lexicon.at(number)
 }
 
-proof fn key_begins_as_its_text_does(window: [u8], mask: u64) {
-  require window.size == 16
+proof fn key_begins_as_its_text_does(window: [u8], size: Int) {
+  require window.size == 16, 0 < size < 16
 
-  claim if u32.wrap(mask) == 0xffff_ffff {
-    begins_with_cue(Key { first: window.load_le64(0) & mask, second: 0 }) == is_cue_at(window, 0)
-  }
-
-  claim if mask < 1 << 24 {
-    not begins_with_cue(Key { first: window.load_le64(0) & mask, second: 0 })
-  }
+  claim begins_with_cue(Key { first: window.load_le64(0) & key_masks[size].first, second: 0 })
+    == has_one_word_cue(window, 0, size)
 }
 
 fn Tokens.learn(edit self, key: Key, size: Int, edit lexicon: Lexicon) -> Token {
   proved require is_sound(lexicon) and @text.get(@at) is not some(' ' | '\t')
-  proved require if size >= 4 and is_cue_at(@text, @at) { begins_with_cue(key) }
+  proved require every at in @at..@at + size { @text.get(at) is not some(' ' | '\t') }
+  proved require if has_one_word_cue(@text, @at, size) { begins_with_cue(key) }
 
   claim is_sound(lexicon) and @follows(old self)
   claim if succeeds and result is :that(_) { (old self).may_say_that() }
@@ -199,7 +201,7 @@ pub inline fn Tokens.skip_spaces(edit self) {
 pub fn Tokens.next(edit self) -> Token {
   claim @follows(old self)
   claim if succeeds and result is :that(_) {
-    old @at <= @start and @at >= @start + 4 and @at <= @end and is_cue_at(@text, @start)
+    old @at <= @start and @at <= @end and is_cue(@text, @start, @at)
   }
 
   claim if @text.get(old @at) is not some(' ' | '\t') { @start == old @at }
@@ -234,9 +236,7 @@ fn Tokens.word(edit self) -> Token {
   proved require @start == @at
 
   claim @follows(old self) and @start == old @start
-  claim if succeeds and result is :that(_) {
-    @at >= @start + 4 and @at <= @end and is_cue_at(@text, @start)
-  }
+  claim if succeeds and result is :that(_) { @at <= @end and is_cue(@text, @start, @at) }
 
   @at = @text[..@end].skip(@at, letters)
   name = @spelling().lower_ascii()
