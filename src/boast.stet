@@ -336,8 +336,9 @@ inline fn Batch.operand(
   claim @carries_on_from(old self) and if succeeds { @sheet.has(result) }
   claim tokens.follows(old tokens)
 
-  // It's a new number, unless the boast says "that" and is marked as saying so.
+  // It's a new number, unless the boast says "that" or a phrase, and is marked as saying so.
   claim if succeeds and result.slot < old @sheet.calculator.words.size { @that_step is not none }
+  claim if @sheet.steps.size > old @sheet.steps.size { @that_step is not none }
   claim @that_step == old @that_step or (old tokens).may_say_that()
 
   loop {

@@ -2,7 +2,7 @@
 import masks
 import ./bracket { Bracket, around, ten }
 import ./counting { Tally }
-import ./lines { has_cue, is_cue }
+import ./lines { has_cue, is_cue, is_ditto_at, is_that_at }
 import ./memo { Key, Memo }
 import ./numeral { Amount }
 
@@ -82,7 +82,7 @@ spec fn begins_with_cue(key: Key) -> Bool {
 }
 
 spec fn has_one_word_cue(text: [u8], at: Int, size: Int) -> Bool {
-  (size >= 4 and is_cue(text, at, at + 4)) or (size >= 5 and is_cue(text, at, at + 5))
+  (size >= 4 and is_that_at(text, at)) or (size >= 5 and is_ditto_at(text, at))
 }
 
 // The boast ends at `end`. Any text after that is never part of a token, but lets tokens near the
@@ -102,6 +102,12 @@ pub fn Tokens.new(text: [u8]) -> Tokens { Tokens.within(text, 0, text.size) }
 
 pub fn Tokens.within(text: [u8], start: Size, end: Size) -> Tokens {
   claim if end <= text.size and result.may_say_that() { has_cue(lines.bytes_in(text, start, end)) }
+
+  prove every from in start..end, to in 0..end + 1 {
+    if end <= text.size and is_cue(text, from, to) { has_cue(lines.bytes_in(text, start, end)) }
+  } by {
+    lines.a_part_keeps_its_cue(text, start, end, from, to)
+  }
 
   Tokens { text, start, at: start, end }
 }
@@ -165,6 +171,9 @@ pub inline fn Tokens.look_up(edit self, edit lexicon: Lexicon) -> Token {
   key = Key { first: window.load_le64(0) & mask.first, second: window.load_le64(8) & mask.second }
 
   proof key_begins_as_its_text_does(window, size)
+  prove if is_that_at(window, 0) { is_cue(@text, @at, @at + 4) }
+  prove if is_ditto_at(window, 0) { is_cue(@text, @at, @at + 5) }
+  prove if has_one_word_cue(window, 0, size) { @may_say_that() }
   number = lexicon.find(key) else return @learn(key, size, edit lexicon)
   (@start, @at) = (@at, @at + size)
   lexicon.at(number)
