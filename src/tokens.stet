@@ -173,7 +173,6 @@ pub inline fn Tokens.look_up(edit self, edit lexicon: Lexicon) -> Token {
   proof key_begins_as_its_text_does(window, size)
   prove if is_that_at(window, 0) { is_cue(@text, @at, @at + 4) }
   prove if is_ditto_at(window, 0) { is_cue(@text, @at, @at + 5) }
-  prove if has_one_word_cue(window, 0, size) { @may_say_that() }
   number = lexicon.find(key) else return @learn(key, size, edit lexicon)
   (@start, @at) = (@at, @at + size)
   lexicon.at(number)

@@ -70,11 +70,5 @@ pub proof fn a_part_keeps_its_cue(text: [u8], from: Int, to: Int, start: Int, en
 
   claim has_cue(bytes_in(text, from, to))
 
-  prove every suffix: Suffix {
-    if is_phrase(text, start, end, suffix.verb) {
-      is_phrase(bytes_in(text, from, to), start - from, end - from, suffix.verb)
-    }
-  }
-
   prove is_cue(bytes_in(text, from, to), start - from, end - from)
 }
