@@ -32,7 +32,7 @@ A contest has one `Name: boast` on each line. The name is optional. Blank lines 
 |-|-|
 | Positive numbers | `7`, `1,000,000`, `0.25` or `6.02e23`, with any number of digits, and `one` to `ten` |
 | Names | `hundred`, `thousand`, `million`, `billion`, `trillion`, `quadrillion`, `googol`, `googolplex` and `googolplexian`, as in `a googol` or `three hundred thousand` |
-| The boast just before | `that` |
+| The boast just before | `that`, or one of the phrases below |
 | Sums | `+` or `plus` |
 | Products | `*`, `×` or `times`, and `doubled` or `tripled` |
 | Powers | `^`, `to the` or `to the power of`, and `squared` or `cubed` |
@@ -41,6 +41,16 @@ A contest has one `Name: boast` on each line. The name is optional. Blank lines 
 A comma between two digits can only separate thousands, in a number's whole part. The first group has one to three digits and doesn't begin with 0, and each later one has exactly three. So `1,500` is fifteen hundred, and `0,500`, `1,5`, `1234,567`, `0.123,456` and `1e1,000` are refused.
 
 Powers and towers bind tightest and group from the right. Then come products, and then sums. Parentheses work as usual.
+
+| Phrase | Stands for |
+|-|-|
+| `ditto` | `that` |
+| `double it` | `(that doubled)` |
+| `triple it` | `(that tripled)` |
+| `square it` | `(that squared)` |
+| `cube it` | `(that cubed)` |
+
+A phrase can go wherever `that` can, with any number of spaces or tabs between its two words, so long as there's one. It's judged as what it stands for, parentheses and all, and on appeal too. So after a boast of 5, `double it plus one` is 11, `double it squared` is 100, and `2 ^ double it` is 1,024.
 
 ## Appeals
 By their words alone, a googolplex and "that plus one" are too close to call. With `rank --appeal`, every win and dead heat by the words stands, and three more grounds apply to accepted boasts.
@@ -79,7 +89,7 @@ A tall tower on a base that's very near a limit, such as 0.066 or 1.444667, is s
 
 - **Hearing.** The input is cut into blocks that don't depend on each other (src/input.stet). Each core reads a block's boasts onto a worksheet, works out their steps in rows of vectors, and packs the contestants into pages. Input from a pipe is read whole first, so it also takes its own size in memory.
 - **Printing.** Each core takes a stretch of the ranking, and works out all of its figures together (src/phrasebook.stet).
-- **`--top`.** A boast that's sure to be accepted, and to be far below the list, is only counted (src/skim.stet). That needs leaders who are some hundreds of levels up, as they are in a made-up tournament. Otherwise every boast is worked out, which takes about six times as long.
+- **`--top`.** A boast that's sure to be accepted, and to be far below the list, is only counted (src/skim.stet). That needs leaders who are some hundreds of levels up, as they are in a made-up tournament. Otherwise every boast is worked out, which takes about six times as long. A boast with a phrase is always worked out, and so is the rest of its chain of comebacks.
 - **`--appeal`.** Every boast is worked out and placed, even with `--top`. Rulings are carried over by narrowing each boast's two words, and not pair by pair (src/pecking.stet).
 
 ## What's proved, and what's tested
@@ -92,12 +102,12 @@ The proofs are about the code that `rank` runs, and cover the runs that finish. 
 - **Sums.** Each sum in an accepted boast is at least as big as each operand, at both of its words. That holds through the vector code and its queues. Products and powers have no such proof.
 - **Towers.** `a^^n` is the result of its n - 1 powers, or else comes from a lower storey by one of two shortcuts. Either the tower has stopped growing, or it dwarfs its base, and then it rises one level for each storey that's left, give or take a tick. It's never cut down: it's refused as too tall if that rise would pass the last level, or if one of its powers is refused, and never otherwise. Only a tower of over 100,000 storeys, or whose height isn't known exactly, can be refused as unsettled. On a base of e or more, a real power is proved to rise by that same level, so a tower that's written out does too. Reading the height, and that the shortcuts are right on smaller bases, are only tested.
 - **Every boast gets a ruling.** Each line feed in a block ends one line, and the block's boasts are as many as those ranked and refused. Each one that `--top` doesn't skim gets exactly one ruling, and without `--top` nobody is left out. A contestant's value, line, name and boast read back as they were stored, and joining the blocks loses nobody. Turning the other line endings into line feeds, finding the name's colon and replacing odd characters are only tested.
-- **One boast doesn't spoil another.** Reading or recording a boast leaves the earlier ones as they were, and a step writes only its own result, after its operands are ready. A boast is refused only for its own mistake or failed step, or for saying `that` straight after a refusal. Which reason is given is only tested.
+- **One boast doesn't spoil another.** Reading or recording a boast leaves the earlier ones as they were, and a step writes only its own result, after its operands are ready. A boast is refused only for its own mistake or failed step, or for saying `that` or a phrase straight after a refusal. Which reason is given is only tested.
 - **The order,** without `--appeal`, lists every contestant exactly once, and nobody below a contestant that they beat. It goes by the middle of the two words, and then by who spoke first.
 - **Places and leaders.** Without `--appeal`, a range of places counts exactly the sure wins and losses against the contestants. The leaders are exactly those whom nobody beats, and a lone leader beats everyone else and is listed first.
 - **The report.** The headline names the lone leader, or gives the number of leaders. The report's pieces list each wanted position once, in order. Each paragraph or row has that contestant's name and places, and a paragraph has the verdict that comparing it with the next one gives. With `--appeal`, the order and the places are the appeal's, and so is the verdict wherever it made one. This takes the winner's name to be valid text. The figures, the refusals' lines, the "...and 3 more" counts and printing the pieces in turn are only tested.
 - **Lost steps.** A step is called too small to show only if its result can't be told from the number that it started with, and is about as sharp. That number is a power's base, a sum's bigger operand, or a factor that's further from one or vaguer than the other. Where two operands are too close to call, it may be either. Adding to a bigger number, or multiplying it by a smaller one above one, is always called lost if its result is like that. Picking out the steps to try misses none. Going through those, storing them and wording them are only tested.
-- **Blocks.** The blocks make up the input, with nothing lost or repeated but a byte-order mark, so long as the file doesn't change while it's read. A change is noticed only by the file's size and modification time. Each one after the first begins at a line that isn't blank or a comment and doesn't have the letters "that", and a boast without those letters never refers to the one before. No block begins in the middle of a CR LF. Carrying `that` from one boast to the next inside a block is only tested.
+- **Blocks.** The blocks make up the input, with nothing lost or repeated but a byte-order mark, so long as the file doesn't change while it's read. A change is noticed only by the file's size and modification time. Each one after the first begins at a line that isn't blank or a comment and doesn't have the letters of "that" or of a phrase after its last colon, and a boast without those letters never refers to the one before. No block begins in the middle of a CR LF. That the boast which is read has no such letters if that part of its line has none, and carrying `that` from one boast to the next inside a block, are only tested.
 - **`--top`.** A boast that's worked out and then left out loses to everyone listed, and to the last one's rival. So it changes no place and no headline. A boast is left out without being worked out only if the skim is sure of it and of its chain so far, and puts their limit at or below the level of everyone listed. No comeback that's worked out is parted from the boast before it. Skimming in parts gives the state that reading a byte at a time would, or else is unsure, given a fact about the skim's table that a test checks for every entry. **That a boast which the skim is sure of really is accepted, and is below its limit, is only tested.**
 - **Appeals.** Everyone is listed exactly once, by best place, worst place and who spoke first, and their range of places lies within the one that the words give. If each boast's words and grounds are right, then wherever a verdict gives a win on appeal, the winner truly has the bigger number, and wherever it gives a dead heat, the two are truly equal, however far the ruling was carried over. A step on two counted numbers gives the exact answer, and is given up just when that's over 10^18.
 
@@ -108,6 +118,7 @@ The proofs are about the code that `rank` runs, and cover the runs that finish. 
 - That the fast code gives a plain referee's answers, bit for bit. The plain referee is in src/plain_*.tests, and the two are compared on generated contests. test/tournament.sh checks the output for 1,000,000 boasts.
 - That a contest gets the same output and exit code whichever line endings it has. test/top.py mixes them in large contests, from a file and from a pipe.
 - That an added one or a doubling is named exactly when it doesn't show, whatever it's applied to.
+- That a phrase is judged as what it stands for. Generated boasts are compared with the same boasts written out, and test/phrases.py does that for large contests, with `--top` and `--appeal`, on one core and on all.
 - The grammar, the rest of the wording and the speed.
 
 ### Checked on every run
