@@ -95,24 +95,30 @@ A tall tower on a base that's very near a limit, such as 0.066 or 1.444667, is s
 ## What's proved, and what's tested
 The proofs are about the code that `rank` runs, and cover the runs that finish. Their longer arguments are in src/proofs/.
 
+They all share one gap. **That a boast is read as it was meant, and that its true value is between its two words, are only tested.** So what's proved of a win, a place or a remark is that it follows from the words.
+
 ### Proved, and where each proof stops
-- **Words.** They compare by level and then by residue, and taking reciprocals reverses their order. That this is also the numbers' order is because the exponential only rises, which is only tested here.
+- **Words.** They compare by level and then by residue, and taking reciprocals reverses their order. That the numbers they stand for are in the same order is only tested.
 - **Wins.** A winner is bigger wherever the two numbers are between their words, a win is withheld only if they could be swapped or equal, and wins never go in a circle.
-- **Commas.** A numeral that's read has no comma between two digits but those that separate thousands, and isn't cut short at any other. One that's refused for a comma does have such a comma. Refusing the whole boast, with or without `--top`, and that separators don't change a number's value, are only tested.
-- **Sums.** Each sum in an accepted boast is at least as big as each operand, at both of its words. That holds through the vector code and its queues. Products and powers have no such proof.
-- **Towers.** `a^^n` is the result of its n - 1 powers, or else comes from a lower storey by one of two shortcuts. Either the tower has stopped growing, or it dwarfs its base, and then it rises one level for each storey that's left, give or take a tick. It's never cut down: it's refused as too tall if that rise would pass the last level, or if one of its powers is refused, and never otherwise. Only a tower of over 100,000 storeys, or whose height isn't known exactly, can be refused as unsettled. On a base of e or more, a real power is proved to rise by that same level, so a tower that's written out does too. Reading the height, and that the shortcuts are right on smaller bases, are only tested.
-- **Every boast gets a ruling.** Each line feed in a block ends one line, and the block's boasts are as many as those ranked and refused. Each one that `--top` doesn't skim gets exactly one ruling, and without `--top` nobody is left out. A contestant's value, line, name and boast read back as they were stored, and joining the blocks loses nobody. Turning the other line endings into line feeds, finding the name's colon and replacing odd characters are only tested.
-- **One boast doesn't spoil another.** Reading or recording a boast leaves the earlier ones as they were, and a step writes only its own result, after its operands are ready. A boast is refused only for its own mistake or failed step, or for saying `that` or a phrase straight after a refusal. Which reason is given is only tested.
+- **Commas.** A numeral is accepted only if each comma between its digits separates thousands, and it's refused for a comma only if one doesn't. Refusing the whole boast, with or without `--top`, is only tested.
+- **Sums.** Each sum in an accepted boast is at least as big as each operand, at both of its words. Products and powers have no such proof.
+- **Towers.** A tower is never cut down to fit. It's built a power at a time, until it's finished, or stops growing, or dwarfs its base. In the last case it rises one level for each storey that's left, as a written-out tower on a base of e or more does.
+  - It's refused as too tall only if one of its powers is, or that rise would pass the last level. It's refused as unsettled only if it has over 100,000 storeys, or its height isn't known exactly.
+  - Only tested: reading the height, that the rise is right on a base below e, and that a tower which settles, or whose base is below one, gets a sharp answer and not just a wide range.
+- **Every boast gets a ruling.** The boasts are as many as those ranked and refused. Each gets exactly one ruling, unless `--top` just counts it. A contestant keeps its own value, line, name and boast. Line endings other than line feeds, finding the name's colon and replacing odd characters are only tested.
+- **A boast doesn't spoil an earlier one.** Reading or recording it leaves the earlier ones as they were. A boast that's read without a mistake is refused only if one of its own steps fails, or it says `that` or a phrase straight after a refusal. That a bad boast leaves nothing behind to change how a later one is read, and which reason is given, are only tested.
 - **The order,** without `--appeal`, lists every contestant exactly once, and nobody below a contestant that they beat. It goes by the middle of the two words, and then by who spoke first.
 - **Places and leaders.** Without `--appeal`, a range of places counts exactly the sure wins and losses against the contestants. The leaders are exactly those whom nobody beats, and a lone leader beats everyone else and is listed first.
-- **The report.** The headline names the lone leader, or gives the number of leaders. The report's pieces list each wanted position once, in order. Each paragraph or row has that contestant's name and places, and a paragraph has the verdict that comparing it with the next one gives. With `--appeal`, the order and the places are the appeal's, and so is the verdict wherever it made one. This takes the winner's name to be valid text. The figures, the refusals' lines, the "...and 3 more" counts and printing the pieces in turn are only tested.
-- **Lost steps.** A step is called too small to show only if its result can't be told from the number that it started with, and is about as sharp. That number is a power's base, a sum's bigger operand, or a factor that's further from one or vaguer than the other. Where two operands are too close to call, it may be either. Adding to a bigger number, or multiplying it by a smaller one above one, is always called lost if its result is like that. Picking out the steps to try misses none. Going through those, storing them and wording them are only tested.
-- **Blocks.** The blocks make up the input, with nothing lost or repeated but a byte-order mark, so long as the file doesn't change while it's read. A change is noticed only by the file's size and modification time. Each one after the first begins at a line that isn't blank or a comment and doesn't have the letters of "that" or of a phrase after its last colon, and a boast without those letters never refers to the one before. No block begins in the middle of a CR LF. That the boast which is read has no such letters if that part of its line has none, and carrying `that` from one boast to the next inside a block, are only tested.
-- **`--top`.** A boast that's worked out and then left out loses to everyone listed, and to the last one's rival. So it changes no place and no headline. A boast is left out without being worked out only if the skim is sure of it and of its chain so far, and puts their limit at or below the level of everyone listed. No comeback that's worked out is parted from the boast before it. Skimming in parts gives the state that reading a byte at a time would, or else is unsure, given a fact about the skim's table that a test checks for every entry. **That a boast which the skim is sure of really is accepted, and is below its limit, is only tested.**
-- **Appeals.** Everyone is listed exactly once, by best place, worst place and who spoke first, and their range of places lies within the one that the words give. If each boast's words and grounds are right, then wherever a verdict gives a win on appeal, the winner truly has the bigger number, and wherever it gives a dead heat, the two are truly equal, however far the ruling was carried over. A step on two counted numbers gives the exact answer, and is given up just when that's over 10^18.
+- **The report.** The headline names the lone leader, if that name is valid text, or gives the number of leaders. Each contestant to be listed gets one entry, in order, with its name and places. A paragraph also has its verdict against the next one. With `--appeal`, all of these follow the appeal's ruling. The figures, the two words in a `--tsv` row, the refusals' lines, the "...and 3 more" counts and the printing itself are only tested.
+- **Too small to show.** A step is called that only if its result can't be told from the number that it started with, and is about as sharp. Adding to a bigger number, or multiplying it by a smaller one above one, always counts as too small if its result is like that. That each such step then gets its remark in the report is only tested.
+- **Long inputs.** Cutting the input into blocks loses or repeats nothing, apart from dropping a byte-order mark at its start, so long as the file doesn't change while it's read. No cut is in the middle of a CR LF, or parts a line that says `that` or a phrase from the boast before it. A boast that says neither never refers to the one before. Picking the boast out of its line, and carrying `that` from one boast to the next, are only tested.
+- **`--top`.** A boast that's worked out and then left out loses to everyone listed, and to the next in line. So it changes no place and no headline.
+  - Other boasts are just counted, after a quick skim. That's done only if the skim finds a boast sound and low enough, and never if the next boast is worked out and needs it for `that`.
+  - **That a skimmed boast really would be accepted, and would lose to everyone listed, is only tested.**
+- **Appeals.** Everyone is listed exactly once, by best place, worst place and who spoke first, and their range of places lies within the one that the words give. If each boast's grounds are right, a verdict's winner on appeal truly has the bigger number, and the two in a dead heat are truly equal. A step on two counted numbers gives the exact answer, and is given up just when that's over 10^18. The exact places, who the headline says has won, and the gap after "by exactly" are only tested.
 
 ### Only tested
-- That each boast's grounds are read rightly and are true, and that an appeal finds just the wins and dead heats that follow from them. That includes its exact places, who its headline says leads, and which reason a verdict gives. Generated contests are compared with a plain appeal that rules on every pair, and test/appeal.py checks the rulings against exact fractions.
+- That each boast's grounds are read rightly and are true, and that an appeal finds just the wins and dead heats that follow from them. That includes which reason a verdict gives. Generated contests are compared with a plain appeal that rules on every pair, and test/appeal.py checks the rulings against exact fractions.
 - That the truth is between a boast's two words, the tolerance, and the printed figures. test/oracle.py checks these on thousands of random boasts against 70-digit arithmetic. They rely on `exp` and `ln` being off by less than one unit in the last place.
 - That the skim agrees with the grammar and the arithmetic. The tests take every step that its machine can take on the way to a sure boast, and work that boast out. test/top.py compares `--top` with the full list on large contests that have mistakes and long chains, on one core and on all.
 - That the fast code gives a plain referee's answers, bit for bit. The plain referee is in src/plain_*.tests, and the two are compared on generated contests. test/tournament.sh checks the output for 1,000,000 boasts.
@@ -124,6 +130,6 @@ The proofs are about the code that `rank` runs, and cover the runs that finish. 
 ### Checked on every run
 - A low word is never above its high word. That's checked whenever a result is used.
 - The grounds for an appeal never put a boast above, or level with, one that beats it by the words. The referee would stop with no ruling.
-- A file that's read in blocks has the same size and modification time afterward as when it was opened.
+- A file that's read in blocks has the same size and modification time afterward as when it was opened. A change that keeps both isn't noticed.
 - The cores hand back each block exactly once.
-- With `--top`, everyone listed and the last one's rival are at or above the cutoff. If not, the whole input is heard again with nobody left out, so a badly chosen cutoff can only cost time.
+- With `--top`, everyone listed and the next in line are at or above the cutoff, the level below which boasts were left out. If not, the whole input is heard again with nobody left out, so a badly chosen cutoff can only cost time.
