@@ -27,3 +27,23 @@ README.md said more than the claims do in three places, which I've reworded. In 
 - **"One boast doesn't spoil another"** isn't proved of a later boast's value. If `Batch.refuse` keeps the waiting operators, then `5` after `100 + zillion` is 105.
 - **`--top`.** No claim ties the cutoff that the skim uses to the one that the list is checked against. `Listener.hear` can give the skim level 2047 for any cutoff above 0.
 - **Towers.** On a base of one or less, any range that covers two neighboring storeys meets the claim. So `0.5^^2` could be "somewhere between 0.499 and 1".
+
+## 2027-01-07, of d100704
+**No bug found.** I looked where the review above didn't, and its seven cases are still open.
+
+### What I tried
+- **Tall towers.** test/oracle.py stops at nine storeys, so I used its 70-digit arithmetic on 10,000 towers of 10 to 4,000. Their bases were tiny, huge, near 1, and on both sides of 0.066 and e^(1/e). Each was between its words, or was rightly refused. None of 870,000 towers on bases that settle or swing was refused.
+- **Grammar.** 120,000 boasts that I built from README.md with known values. They had few parentheses, operators in words, names, `that`, commas, leading zeros and exponents of up to 40 digits. The words and figures were right. No amount in digits after "rounding can hide" was too low, in the 20,000 boasts where I checked that.
+- **`explain`.** 10,000 boasts, with each logarithm against 70-digit arithmetic, and each "If the next child says" against what `rank` then does. An added one or a doubling got its remark just when it didn't show.
+- **Extremes.** 1.2 million boasts that mix the last level, its reciprocal, the edges of levels and of figures, and very vague numbers. None caused a panic, and `--top` agreed with the full list, with and without `--appeal`.
+- **Size.** 20 million boasts took 7 s, and a pipe of 4.5 GB was judged rightly. To try to slow it, I gave it 300,000 vague boasts, near ties, refusals, remarks, and names that aren't ASCII. Each contest took under a second.
+- **Streams and options.** A writer or a reader that pauses for 75 s, a named pipe, nonblocking pipes, a terminal, closed streams, output added to its own input, UTF-16, and wrong or extreme options.
+- **Processors.** The output was the same on 1 to 64 cores, and under valgrind, which has no AVX-512.
+
+### For the owner to decide
+I saw each of these. None names a wrong winner by the written rules.
+
+8. **One vague boast can deny anyone the win.** `10^^10 * 0.1^10^^9` is exactly 1. Against `Ann: a googolplex` and `Bob: 5`, it gets `Too close to call!` and places 1-3, even on appeal. A taller one would do that to any contest. Should a boast that's so vague be refused?
+9. **Comebacks lose their added one early.** README.md says that it stops showing at around 10^13, but errors add up from child to child. After `a trillion`, the fourth `that plus one` is too small to show, and nobody wins. Written out, `1,000,000,000,003 plus one` shows. With `--appeal`, that child wins. After `a billion`, it takes about 6,200 comebacks.
+10. **`squared` after `doubled` takes the whole product.** `2 * 3 doubled squared` and `2 * 3 doubled ^ 2` are 144, with no remark. README.md says that powers bind tightest, so a reader could expect 72, which is `2 * (3 doubled) squared`.
+11. **A verdict can name a different level from the line above it.** With `A: 0.5*2` and `B: 0.9`, A is `about 1: level 1, residue 0.000000`, and then `Beats B, with a bigger residue on level 0`. The win is right, but the reason is puzzling. `2.718281828459045` against `2.7` does the same.
