@@ -543,6 +543,57 @@ test "the words of a phrase are unknown outside it" with scenarios {
   })
 }
 
+test "a note with a colon doesn't replace the boast" with scenarios {
+  input = "Ann: a googol # said at 10:45\nBob: 100\n"
+  stdout = """
+    Bob wins!
+
+    1. Bob: 100
+       That's about 100: level 3, residue 0.423422.
+
+    Refused, on line 1. Ann: a googol # said at 10:45
+       A line can have only one colon, just after the name.
+
+    """
+  with_tool(() => {
+    expect run_command("rank", input: input) == CommandResult { exit_code: 1, stdout }
+  })
+}
+
+test "a second colon comes before any other reason, and a comment may have one" with scenarios {
+  input = "# Recess: 10:45\nAnn: 5\nTeam: Bob: 9\nCal: double it\n: zillion: 0,5\nDee:7\n"
+  stdout = "ranked\t6\tDee\t1\t1\t002aa6d44d467eda\t002aa6d44d467edf\n"
+    + "ranked\t2\tAnn\t2\t2\t00279d3995b9648f\t00279d3995b96494\n"
+    + "refused\t3\tTeam\tA line can have only one colon, just after the name.\n"
+    + "refused\t4\tCal\tThere's no \"that\": it needs an accepted boast just before it.\n"
+    + "refused\t5\tLine 5\tA line can have only one colon, just after the name.\n"
+  with_tool(() => {
+    expect run_command("rank --tsv", input: input) == CommandResult { exit_code: 1, stdout }
+  })
+}
+
+test "--top doesn't count a line with two colons as ranked" with scenarios {
+  input = "Ann: 10^^900\nBob: 10^^800\nCal: 3:1\nDee: 12\nEve:: 4\n"
+  stdout = """
+    Ann wins!
+
+    1. Ann: 10^^900
+       That's about a tower of 898 tens topped by 1e10: level 902, residue 0.143602.
+       Beats Bob, level 902 to level 802.
+
+    ...and 2 more ranked.
+
+    Refused, on line 3. Cal: 3:1
+       A line can have only one colon, just after the name.
+
+    ...and 1 more refused.
+
+    """
+  with_tool(() => {
+    expect run_command("rank --top 1", input: input) == CommandResult { exit_code: 1, stdout }
+  })
+}
+
 test "files, empty input and wrong options" with scenarios {
   with_tool(() => {
     ranked = run_command("rank boasts")
