@@ -11,6 +11,7 @@ import ./word
 import ./worksheet { Failure, Operand, Worksheet, is_at_least_its_operands }
 
 pub type Refusal =
+  | second_colon
   | too_tall
   | unsettled
   | broken_storey
@@ -26,6 +27,7 @@ pub type Refusal =
 Refusal is Shown {
   fn text(self) -> Text {
     match self {
+      :second_colon => "A line can have only one colon, just after the name."
       :too_tall => "That tower is too tall for my word, which stops at level {word.max_level}."
       :unsettled => "After {tower.max_storeys.with_commas()} storeys, that tower has neither "
         + "settled nor taken off."

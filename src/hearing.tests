@@ -65,6 +65,29 @@ test "boasts on the levels around the cutoff are listed as they would be" (level
   expect_plain_results(text, judge(Input.of(text, 8), top), top)
 }
 
+// Each of these would be accepted as the last part of a line, and most are easy to skim.
+const line_parts: List<Text> = ["7", " 45", " a googol", "2^^10 ", " that + 1", "ditto", "1,000"]
+
+test "just the lines with more than one colon are refused for it, skimmed or not" (
+  colons: List<u8>,
+) {
+  counts = colons.first_items(12).map(count => Int(count) % 4)
+  var text = "10^^2040\n".repeat(200)
+  for count in counts {
+    text.add(sim.one_of(["", "", "Ann", " ", "x".repeat(Sim.below(2100))]).repeat(min(count, 1)))
+    text.add(List.filled_by(count + 1, _ => line_parts[Sim.below(line_parts.size)][..]).join(":"))
+    text.add("\n# 10:45:30\n")
+  }
+
+  top: Size? = each(none, 2)
+  results = judge(Input.of(concat([text]), 300), top)
+  refused = results.contest.refused
+  expect refused.filter(one => one.refusal is :second_colon).map(one => one.line)
+    == List.filled_by(counts.size, i => i).filter(i => counts[i] > 1).map(i => 201 + 2 * i)
+  expect results.contest.ranked_count() + refused.size == 200 + counts.size
+  expect_plain_results(text, results, 2)
+}
+
 fn expect_plain_appeal(text: [u8], block_size: Size) {
   (results, plain) =
     (judge_on_appeal(Input.of(text, block_size)), plain_contest.Results.on_appeal(text))

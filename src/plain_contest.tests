@@ -1,13 +1,14 @@
 // A plain referee, which hears one line at a time and counts places one rival at a time. The tests
 // expect the real one to print the same bytes.
 import printf
-import ./boast { Refusal }
+import ./boast { Refusal, Worth }
 import ./bracket { Bracket }
 import ./lost { LostStep }
 import ./numeral { Amount }
 import ./plain_appeal { Appellant, Outcome }
 import ./plain_boast { plead }
 import ./plain_voice { measurement, remark, verdict }
+import ./plea { Reply }
 
 data Entry { line_number: Int, name: Text, boast: Text }
 data Contestant { number: Size, entry: Entry, value: Bracket, lost: List<LostStep> }
@@ -27,7 +28,7 @@ pub fn Results.of(input: [u8]) -> Results {
   var that: Amount? = none
   for index, line in with_line_feeds(input.strip_prefix("\u{feff}") else input).lines() {
     entry = entry_in(line, index + 1) else continue
-    (worth, reply) = plead(entry.boast, that) catch refusal {
+    (worth, reply) = entry.plead(that) catch refusal {
       results.refused.push(Refused { entry, refusal })
       that = none
       continue
@@ -63,13 +64,18 @@ fn entry_in(line: [u8], line_number: Int) -> Entry? {
   text = printf.replace_control_chars(line.trim().utf8_lossy().replace("\t", " "))
   if text.is_empty() or text.starts_with("#") { return none }
 
-  (name, boast) = if text.cut_last(':') is (before, some(after)) {
+  (name, boast) = if text.cut(':') is (before, some(after)) {
     (before.trim(), after.trim())
   } else {
     ("", text[..])
   }
 
   Entry { line_number, name: if name.is_empty() { "Line {line_number}" } else { "{name}" }, boast }
+}
+
+fn Entry.plead(self, that: Amount?) -> (Worth, Reply) fails Refusal {
+  if @boast.has(':') { fail Refusal.second_colon }
+  plead(@boast, that)
 }
 
 pub fn Results.is_any_refused(self) -> Bool { not @refused.is_empty() }

@@ -95,7 +95,10 @@ pub fn any_boast() -> Text {
 fn any_line() -> List<u8> {
   match Sim.below(20) {
     0 => concat([sim.one_of(["", "  ", "# that: 7", " # a note", "Ann:", "\u{c}"])])
-    1 => concat([sim.one_of(["", ":", " Team: Zoë :\t", "\u{1b}[2J: ", "\u{feff}"]), any_boast()])
+    1 => concat([
+      sim.one_of(["", ":", " Zoë :\t", " Team: Zoë :\t", "\u{1b}[2J: ", "\u{feff}"]),
+      any_boast(),
+    ])
     2 => concat([[u8(Sim.below(256))], "x: ", any_boast(), " "])
     3..=5 =>
       concat(["Bob: ", sim.one_of(["that plus one", "THAT squared", "ten to the that", "ditto"])])

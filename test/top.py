@@ -74,6 +74,11 @@ for seed in range(8):
 
     ranked = [row for row in rows if row.startswith("ranked")]
     refused = [row for row in rows if row.startswith("refused")]
+
+    crowded = [n for n in boasts if lines[n - 1].count(":") > 1]
+    told = [int(row.split("\t")[1]) for row in refused if "only one colon" in row]
+    assert crowded and told == crowded, f"seed {seed}: second colons"
+
     for top in (0, 1, 10, 100):
         for cores in ("1", None):
             listed = run("rank", "contest", "--tsv", "--top", str(top), cores=cores)
