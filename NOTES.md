@@ -19,6 +19,7 @@ None.
 13. Without `--appeal`, the grounds for an appeal change no answer.
 14. A phrase, such as `ditto` or `double it`, gets the figures, remarks and verdicts of what it stands for, wherever it is in a contest.
 15. The phrases don't change or slow the answer to a contest that uses none of them.
+16. A line with more than one colon is never ranked, or counted as ranked, with or without `--top`.
 
 ## Other rules
 - Without `--appeal`, a googolplex plus one against a googolplex is too close to call, though it's truly bigger. The referee goes by the words alone, and says that the one was too small to show.
@@ -29,7 +30,7 @@ None.
 - Copycats are compared with all their white space taken out, so `10^^100` matches `10 ^^ 100`. `googol` doesn't match `a googol`, nor `*` `×`.
 - The level and residue after a figure are those of the middle word. A number that's too vague for a figure gets neither, and a reason that spans levels names both ends, as in "between levels 0 and 5".
 - A step that makes a number much vaguer, as the power does in `(1 + 1e-100)^googol`, isn't called too small to show. That means more than twice as many ticks between its words, with 1,024 to spare.
-- A boast with several mistakes is refused for the first, so `zillion + 0,5` is refused for "zillion". Within one number, a stray comma comes before being zero, as in `0e1,000`.
+- Unless its line has a second colon, a boast with several mistakes is refused for the first, so `zillion + 0,5` is refused for "zillion". Within one number, a stray comma comes before being zero, as in `0e1,000`.
 - `that` is refused on the first boast, and straight after a refused one. So is a phrase, in the same words.
 - The white space inside a phrase is spaces and tabs, as it is anywhere else in a boast.
 - A phrase that's out of place is quoted whole, so `5 Double  it` gets `I didn't expect "Double  it" there.` A verb that isn't followed by the word `it` is an unknown word, as in `double that` or `double itself`.
@@ -37,5 +38,5 @@ None.
 - A tower on a base up to e^(1/e), about 1.44467, settles and can be any height. If the base is so near that value that the tower has neither settled nor taken off after 100,000 storeys, a taller one is refused.
 - A tower on a base below about 0.066 swings between two values. If its height is too big to be known as odd or even, or it hasn't settled after 100,000 storeys, it's "somewhere between" them.
 - `squared` and `cubed` apply to the whole power before them, so `2^3 squared` is 64. A name binds to the number before it, so `2^2 hundred` is 2^200.
-- A name ends at the line's last colon, and a boast with no name is called by its line. Control characters are printed as U+FFFD.
+- A boast with no name is called by its line. Control characters are printed as U+FFFD.
 - A file of over 32 KB that's written to while it's being read, even just added to, gets no ruling. A smaller one is read at once, and one that's replaced by a rename is judged as it was.

@@ -28,6 +28,10 @@ Part of the first ruling:
 ## Boasts
 A contest has one `Name: boast` on each line. The name is optional. Blank lines and those that begin with `#` are skipped, and capitals don't matter in a boast. A line ends at a line feed, at a carriage return, or at a carriage return and the line feed straight after it. A contest may mix all three.
 
+A line that isn't a comment can have only one colon. One that has more, such as `Team: Bob: 9` or `Ann: a googol # said at 10:45`, is refused for that, ahead of any other reason. Its name is what's before the first colon. There are two limits to know:
+- A name can't contain a colon or begin with `#`. So `#1 Fan: a googol` is a comment.
+- A line's only colon always ends a name, even in a note. So `a googol # said at 10:45` is a boast of 45.
+
 | | Write |
 |-|-|
 | Positive numbers | `7`, `1,000,000`, `0.25` or `6.02e23`, with any number of digits, and `one` to `ten` |

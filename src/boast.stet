@@ -150,6 +150,12 @@ pub fn Batch.read(edit self, take tokens: Tokens) {
   @boasts.push(Boast { first_step, end_step: @sheet.step_count(), that_step: @that_step, answer })
 }
 
+// Adds a boast that's refused for this reason, whatever it says.
+pub fn Batch.refuse_unread(edit self, take refusal: Refusal) {
+  @that_step = none
+  @refuse(@sheet.step_count(), refusal)
+}
+
 fn Batch.refuse(edit self, first_step: Size, take refusal: Refusal) {
   @pending.clear()
   @that = none

@@ -246,7 +246,12 @@ pub fn Listener.hear(edit self, lines: Lines) -> Contest {
 
     index = @shortlist.indexes[i]
     said = lines.said(lines.all[index]) else continue
-    @batch.read(Tokens.within(lines.text, said.boast.start, said.boast.end))
+    if lines.all[index].has_second_colon {
+      @batch.refuse_unread(:second_colon)
+    } else {
+      @batch.read(Tokens.within(lines.text, said.boast.start, said.boast.end))
+    }
+
     @waiting.push((index + 1, said))
     if @waiting.size == boasts_per_batch { @judge(lines.text, edit contest) }
   }

@@ -23,8 +23,9 @@ fn entries(contest: Contest) -> List<(Int, Text, Text)> {
 
 test "names, comments and blank lines" {
   contest = heard(["# Round one", " Ann :\t7 ", "", "8", "Team: Bob: 9", ": 1", "\u{1b}[2J: 2"])
-  expect entries(contest)
-    == [(2, "Ann", "7"), (4, "", "8"), (5, "Team: Bob", "9"), (6, "", "1"), (7, "\u{fffd}[2J", "2")]
+  expect entries(contest) == [(2, "Ann", "7"), (4, "", "8"), (6, "", "1"), (7, "\u{fffd}[2J", "2")]
+  expect contest.refused
+    == [Refused { line: 5, name: "Team", boast: "Bob: 9", refusal: :second_colon }]
 }
 
 test "a page is turned before its lines or its bytes run out" {

@@ -74,7 +74,7 @@ pub spec fn is_fresh_line(line: [u8]) -> Bool {
 }
 
 spec fn without_name(line: [u8]) -> [u8] {
-  if line.find_last(':') is some(colon) { line[colon + 1..] } else { line }
+  if line.find(':') is some(colon) { line[colon + 1..] } else { line }
 }
 
 // The first place from here on that can begin a block, or else the end.
@@ -208,7 +208,7 @@ fn Input.search(self, window: [u8], from: Size, until: Size) -> Search {
 fn is_fresh_start(line: [u8]) -> Bool {
   claim result == is_fresh_line(line)
 
-  boast = line.cut_last(':').1 else line
+  boast = line.cut(':').1 else line
   line.trim().first() is some(first) and first != '#' and not might_say_that(boast)
 }
 

@@ -36,7 +36,7 @@ test "a block runs on past long lines, comments and comebacks" {
 }
 
 test "a name doesn't keep a line from beginning a block" {
-  line = "{each("Thatcher", "Ditto", "Team: Double It")}: 7\n"
+  line = "{each("Thatcher", "Ditto", "Team Double It")}: 7\n"
   expect blocks(Input.of(concat([line, line]), line.size)) == [concat([line]), concat([line])]
 }
 

@@ -11,8 +11,8 @@ pub const margin = 64
 // Either of these ends a line of input, but a CR LF is one ending.
 pub const line_breaks = ascii_set("\r\n")
 
-// `colon` is where the line's last colon is, or before `start` if it has none.
-pub data Line { start: Size, colon: Int, end: Size } where start <= end
+// `colon` is where the line's first colon is, or before `start` if it has none.
+pub data Line { start: Size, colon: Int, has_second_colon: Bool, end: Size } where start <= end
 
 pub data Span { start: Size, end: Size }
 
@@ -70,7 +70,7 @@ simd fn find_lines(text: [u8], edit marks: List<Int>, edit lines: List<Line>) ->
 
   lines.clear()
   marks.grow_to(marked_stretch + 64, 0)
-  var start: Size = 0, colon = -1, odd_bytes: u64 = 0
+  var start: Size = 0, colon = -1, has_second_colon = false, odd_bytes: u64 = 0
   for from in 0..text.size by marked_stretch {
     invariant start == end_of(lines) and start <= from and from % 64 == 0
     invariant are_lines_of(lines, text, min(from, text.size - text.size % 64))
@@ -97,10 +97,10 @@ simd fn find_lines(text: [u8], edit marks: List<Int>, edit lines: List<Line>) ->
       invariant are_lines_of(lines, text, if i < count { marks[i] } else { end })
 
       if text[mark] == ':' {
-        colon = mark
+        if colon < start { colon = mark } else { has_second_colon = true }
       } else {
-        lines.push(Line { start, colon, end: mark })
-        start = mark + 1
+        lines.push(Line { start, colon, has_second_colon, end: mark })
+        (start, has_second_colon) = (mark + 1, false)
       }
     }
   }

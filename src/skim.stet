@@ -138,8 +138,8 @@ fn State.glance(self) -> Glance {
 }
 
 // The bytes that the machine tells apart. The first stands for all the others, and the second for
-// the two that start it afresh, since a boast comes after the last colon in its line. The last two
-// only fill out a row of the table.
+// the two that start it afresh, since a boast comes after its line's colon. The last two only
+// fill out a row of the table.
 const symbols = "?: ()+*^.-01abcdefghijklmnopqrstuvwxyz??"
 
 type Symbol = u8 where it < symbols.size
@@ -292,17 +292,18 @@ fn read_round(
   }
 }
 
-// The line may still be a comment.
+// The line may still be a comment. The machine has seen only what follows its last colon.
 pub inline fn Skim.glance(self, line: Line) -> Glance {
   claim result == @glance_at(line)
 
-  if line.end == line.start { :unsure } else { glance_after(@states[line.end - 1]) }
+  if line.end == line.start or line.has_second_colon { return :unsure }
+  glance_after(@states[line.end - 1])
 }
 
 pub spec fn Skim.glance_at(self, line: Line) -> Glance {
-  claim if line.start == line.end { result is :unsure }
+  claim if line.start == line.end or line.has_second_colon { result is :unsure }
 
-  if line.end == line.start { return :unsure }
+  if line.end == line.start or line.has_second_colon { return :unsure }
   state = @states.get(line.end - 1) else return :unsure
   machine.glances.get(Int(state) / units_per_row) else :unsure
 }
