@@ -594,6 +594,28 @@ test "--top doesn't count a line with two colons as ranked" with scenarios {
   })
 }
 
+test "a comment doesn't win when files with byte-order marks are joined" with scenarios {
+  input = "\u{feff}# Year: 2027\nAnn: 5\n\u{feff}# Year: 2028\n\u{feff}\n\u{feff}that plus one\r\n\u{feff}\u{feff}Bob: double it\n"
+  stdout = """
+    Bob wins!
+
+    1. Bob: double it
+       That's about 12: level 2, residue 0.910235.
+       Beats Line 5, with a bigger residue on level 2: about 2 times as big.
+
+    2. Line 5: that plus one
+       That's about 6: level 2, residue 0.583198.
+       Beats Ann, with a bigger residue on level 2: about 1.2 times as big.
+
+    3. Ann: 5
+       That's about 5: level 2, residue 0.475884.
+
+    """
+  with_tool(() => {
+    expect run_command("rank", input: input) == CommandResult { stdout }
+  })
+}
+
 test "files, empty input and wrong options" with scenarios {
   with_tool(() => {
     ranked = run_command("rank boasts")
