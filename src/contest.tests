@@ -1,6 +1,6 @@
 import ./figure { describe }
 import ./helpers { contest_in }
-import ./plain_contest { with_line_feeds }
+import ./plain_contest { past_marks, with_line_feeds }
 
 fn heard(lines: [Str]) -> Contest { contest_in(lines.join("\n")) }
 
@@ -49,6 +49,6 @@ test "any bytes are heard" (text: List<u8>) {
   contest = contest_in(text)
   boasts = with_line_feeds(text)
     .lines()
-    .count(line => not line.trim().is_empty() and not line.trim().starts_with("#"))
+    .count(line => past_marks(line).trim().first() is some(first) and first != '#')
   expect contest.ranked_count() + contest.refused.size == boasts
 }

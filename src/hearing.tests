@@ -1,5 +1,5 @@
 import sim
-import ./plain_contest { with_line_feeds }
+import ./plain_contest { past_marks, with_line_feeds }
 import ./report { Report }
 import ./samples { any_close_contest, any_contest }
 
@@ -21,7 +21,19 @@ test "cores that share out the blocks get the plain results" (lines: u8, block_s
   })
 }
 
-const scraps: List<Text> = ["\r", "\n", "\r\n", "\r", "Ann: 2", "7", "that", "#", " ", "é"]
+const scraps: List<Text> = [
+  "\r",
+  "\n",
+  "\r\n",
+  "\r",
+  "Ann: 2",
+  "7",
+  "that",
+  "#",
+  " ",
+  "é",
+  "\u{feff}",
+]
 
 test "any line endings do as line feeds would, wherever a block ends" (picks: List<u8>) {
   text = concat([picks.map(pick => scraps[Int(pick) % scraps.size]).join("")])
@@ -29,6 +41,20 @@ test "any line endings do as line feeds would, wherever a block ends" (picks: Li
   results = judge(Input.of(text, 1 + Sim.below(8)), top)
   expect_plain_results(with_line_feeds(text), results, top else text.size)
   expect results.contest.line_count == with_line_feeds(text).lines().size
+}
+
+test "byte-order marks at the start of any lines change nothing" (lines: u8, block_size: u8) {
+  text = with_line_feeds(each(any_contest(lines % 16), any_close_contest(lines % 16)))
+  var marked = List<u8>()
+  for line in text.split('\n') {
+    for copied in [line, sim.one_of(["", " ", "# Year: 2027"]).bytes] {
+      marked.extend(concat(["\u{feff}".repeat(sim.one_of([0, 1, 1, 2, 200])), copied, "\n"]))
+    }
+  }
+
+  top: Size? = sim.one_of([none, 2])
+  unmarked = marked.lines().flat_map(line => concat([past_marks(line), "\n"]))
+  expect_plain_results(unmarked, judge(Input.of(marked, Int(block_size) + 1), top), top else 99)
 }
 
 test "those who can't make the top are only counted" {

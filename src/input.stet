@@ -3,7 +3,7 @@
 // A block begins at a boast that doesn't say "that", or a phrase that stands for it, so none
 // depends on the block before it.
 import io
-import ./lines { bytes_in, has_cue, line_breaks, might_say_that }
+import ./lines { bytes_in, has_cue, line_breaks, might_say_that, unmarked }
 
 // A long file is read as it's needed. Anything else, such as a pipe, has to be read in first.
 type Source = file(io.File, opened_as: io.Stat) | memory(List<u8>)
@@ -70,7 +70,7 @@ pub spec fn first_line(text: [u8]) -> [u8] {
 pub spec fn is_fresh_line(line: [u8]) -> Bool {
   opaque
 
-  line.trim().first() is some(first) and first != '#' and not has_cue(without_name(line))
+  unmarked(line).trim().first() is some(first) and first != '#' and not has_cue(without_name(line))
 }
 
 spec fn without_name(line: [u8]) -> [u8] {

@@ -27,10 +27,12 @@ test "the blocks make up the input, and each starts afresh" (lines: u8, block_si
 
 test "a block runs on past long lines, comments and comebacks" {
   reply = each("THAT", "Bob: Ditto", "double it", "A: B: 2^Cube \tIT")
-  first = "{"1".repeat(3000)}\n# 2\n \n{" ".repeat(3000)}{reply}\n".replace(
-    "\n",
-    each("\n", "\r", "\r\n"),
-  )
+  mark = "\u{feff}".repeat(each(0, 1, 1000))
+  first =
+    "{"1".repeat(3000)}\n# 2\n \n{mark}# 2\n{mark}\n{mark}{" ".repeat(3000)}{reply}\n".replace(
+      "\n",
+      each("\n", "\r", "\r\n"),
+    )
   expect blocks(Input.of(concat([first, "3"]), 100)).filter(block => not block.is_empty())
     == [concat([first]), concat(["3"])]
 }

@@ -139,6 +139,15 @@ inline fn list_bits(mask: u64, offset: Int, edit positions: [Int]) -> Int {
   }
 }
 
+const byte_order_mark = "\u{feff}"
+
+// What follows the byte-order marks at the very start of a line.
+pub spec fn unmarked(line: [u8]) -> [u8] {
+  decreases line.size
+
+  if line.strip_prefix(byte_order_mark) is some(rest) { unmarked(rest) } else { line }
+}
+
 // Each line gets a line feed, whichever ending it had.
 fn made_safe(text: [u8]) -> List<u8> {
   var safe = List<u8>()

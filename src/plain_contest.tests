@@ -26,8 +26,8 @@ pub type Results {
 pub fn Results.of(input: [u8]) -> Results {
   var results = Results {}
   var that: Amount? = none
-  for index, line in with_line_feeds(input.strip_prefix("\u{feff}") else input).lines() {
-    entry = entry_in(line, index + 1) else continue
+  for index, line in with_line_feeds(input).lines() {
+    entry = entry_in(past_marks(line), index + 1) else continue
     (worth, reply) = entry.plead(that) catch refusal {
       results.refused.push(Refused { entry, refusal })
       that = none
@@ -59,6 +59,11 @@ pub fn Results.on_appeal(input: [u8]) -> Results {
 
 // Puts a line feed in place of each line ending.
 pub fn with_line_feeds(input: [u8]) -> List<u8> { input.replace("\r\n", "\n").replace("\r", "\n") }
+
+// What follows the byte-order marks at the start of a line.
+pub fn past_marks(line: [u8]) -> [u8] {
+  if line.starts_with([0xef, 0xbb, 0xbf]) { past_marks(line[3..]) } else { line }
+}
 
 fn entry_in(line: [u8], line_number: Int) -> Entry? {
   text = printf.replace_control_chars(line.trim().utf8_lossy().replace("\t", " "))

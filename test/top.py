@@ -1,5 +1,5 @@
 #!/usr/bin/env python3
-"""Checks that --top, the number of cores and line endings change no ruling, on large contests.
+"""Checks that --top, cores, line endings and byte-order marks change no ruling, on large contests.
 
 They have what a made-up tournament lacks: typing mistakes, long chains of comebacks, lines that are
 longer than the skim's overlap, and winners who only overtake the leaders at the end of a chain.
@@ -29,6 +29,10 @@ def with_mixed_endings(lines, rng):
         ending = rng.choice(["\r", "\r\n"] if would_merge else ["\r", "\r\n", "\n"])
         pieces += [ending, line]
     return "".join(pieces).encode()
+
+
+def with_marks(lines, rng):
+    return ["\ufeff" * rng.choice([0, 0, 1, 1, 2, 20]) + line for line in lines]
 
 
 def contest(seed):
@@ -66,10 +70,13 @@ for seed in range(8):
     mixed = with_mixed_endings(lines, random.Random(seed))
     with open("mixed", "wb") as file:
         file.write(mixed)
+    with open("marked", "w", encoding="utf-8") as file:
+        file.write("\n".join(with_marks(lines, random.Random(seed))))
     for options in (["--tsv"], ["--top", "10"]):
         expected = run("rank", "contest", *options)
         for cores in ("1", None):
             assert run("rank", "mixed", *options, cores=cores) == expected, f"seed {seed}: endings"
+            assert run("rank", "marked", *options, cores=cores) == expected, f"seed {seed}: marks"
         assert run("rank", *options, piped=mixed) == expected, f"seed {seed}: endings in a pipe"
 
     ranked = [row for row in rows if row.startswith("ranked")]
