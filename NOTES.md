@@ -20,6 +20,7 @@ None.
 14. A phrase, such as `ditto` or `double it`, gets the figures, remarks and verdicts of what it stands for, wherever it is in a contest.
 15. The phrases don't change or slow the answer to a contest that uses none of them.
 16. A line with more than one colon is never ranked, or counted as ranked, with or without `--top`.
+17. Byte-order marks at the start of a line never change a boast's value or what `that` refers to, in a contest of any size.
 
 ## Other rules
 - Without `--appeal`, a googolplex plus one against a googolplex is too close to call, though it's truly bigger. The referee goes by the words alone, and says that the one was too small to show.
@@ -39,4 +40,5 @@ None.
 - A tower on a base below about 0.066 swings between two values. If its height is too big to be known as odd or even, or it hasn't settled after 100,000 storeys, it's "somewhere between" them.
 - `squared` and `cubed` apply to the whole power before them, so `2^3 squared` is 64. A name binds to the number before it, so `2^2 hundred` is 2^200.
 - A boast with no name is called by its line. Control characters are printed as U+FFFD.
+- A byte-order mark that isn't at the very start of a line, even one that only follows a space, is an ordinary character. It's kept in a name, and is an unknown word in a boast or in what `explain` is given.
 - A file of over 32 KB that's written to while it's being read, even just added to, gets no ruling. A smaller one is read at once, and one that's replaced by a rename is judged as it was.

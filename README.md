@@ -26,7 +26,7 @@ Part of the first ruling:
 `rank --tsv` prints tab-separated rows instead: `ranked, line, name, best place, worst place, low word, high word`, or `refused, line, name, reason`. The exit code is 1 if a boast was refused, 2 for a wrong option, unreadable input or a file that changed while it was being read, and 3 if output was lost.
 
 ## Boasts
-A contest has one `Name: boast` on each line. The name is optional. Blank lines and those that begin with `#` are skipped, and capitals don't matter in a boast. A line ends at a line feed, at a carriage return, or at a carriage return and the line feed straight after it. A contest may mix all three.
+A contest has one `Name: boast` on each line. The name is optional. Blank lines and those that begin with `#` are skipped, and capitals don't matter in a boast. A line ends at a line feed, at a carriage return, or at a carriage return and the line feed straight after it. A contest may mix all three. Any byte-order marks at the very start of a line are skipped, so files that begin with one can be joined.
 
 A line that isn't a comment can have only one colon. One that has more, such as `Team: Bob: 9` or `Ann: a googol # said at 10:45`, is refused for that, ahead of any other reason. Its name is what's before the first colon. There are two limits to know:
 - A name can't contain a colon or begin with `#`. So `#1 Fan: a googol` is a comment.
@@ -115,7 +115,7 @@ They all share one gap. **That a boast is read as it was meant, and that its tru
 - **Places and leaders.** Without `--appeal`, a range of places counts exactly the sure wins and losses against the contestants. The leaders are exactly those whom nobody beats, and a lone leader beats everyone else and is listed first.
 - **The report.** The headline names the lone leader, if that name is valid text, or gives the number of leaders. Each contestant to be listed gets one entry, in order, with its name and places. A paragraph also has its verdict against the next one. With `--appeal`, all of these follow the appeal's ruling. The figures, the two words in a `--tsv` row, the refusals' lines, the "...and 3 more" counts and the printing itself are only tested.
 - **Too small to show.** A step is called that only if its result can't be told from the number that it started with, and is about as sharp. Adding to a bigger number, or multiplying it by a smaller one above one, always counts as too small if its result is like that. That each such step then gets its remark in the report is only tested.
-- **Long inputs.** Cutting the input into blocks loses or repeats nothing, apart from dropping a byte-order mark at its start, so long as the file doesn't change while it's read. No cut is in the middle of a CR LF, or parts a line that says `that` or a phrase from the boast before it. A boast that says neither never refers to the one before. Picking the boast out of its line, and carrying `that` from one boast to the next, are only tested.
+- **Long inputs.** Cutting the input into blocks loses or repeats nothing, so long as the file doesn't change while it's read. No cut is in the middle of a CR LF, or parts a line that says `that` or a phrase from the boast before it, even across comments and blank lines that have byte-order marks. A boast that says neither never refers to the one before. Picking the boast out of its line, and carrying `that` from one boast to the next, are only tested.
 - **`--top`.** A boast that's worked out and then left out loses to everyone listed, and to the next in line. So it changes no place and no headline.
   - Other boasts are just counted, after a quick skim. That's done only if the skim finds a boast sound and low enough, and never if the next boast is worked out and needs it for `that`.
   - **That a skimmed boast really would be accepted, and would lose to everyone listed, is only tested.**
@@ -126,7 +126,7 @@ They all share one gap. **That a boast is read as it was meant, and that its tru
 - That the truth is between a boast's two words, the tolerance, and the printed figures. test/oracle.py checks these on thousands of random boasts against 70-digit arithmetic. They rely on `exp` and `ln` being off by less than one unit in the last place.
 - That the skim agrees with the grammar and the arithmetic. The tests take every step that its machine can take on the way to a sure boast, and work that boast out. test/top.py compares `--top` with the full list on large contests that have mistakes and long chains, on one core and on all.
 - That the fast code gives a plain referee's answers, bit for bit. The plain referee is in src/plain_*.tests, and the two are compared on generated contests. test/tournament.sh checks the output for 1,000,000 boasts.
-- That a contest gets the same output and exit code whichever line endings it has. test/top.py mixes them in large contests, from a file and from a pipe.
+- That a contest gets the same output and exit code whichever line endings it has, and whichever of its lines begin with byte-order marks. test/top.py mixes both into large contests, and pipes in the endings too.
 - That an added one or a doubling is named exactly when it doesn't show, whatever it's applied to.
 - That a phrase is judged as what it stands for. Generated boasts are compared with the same boasts written out, and test/phrases.py does that for large contests, with `--top` and `--appeal`, on one core and on all.
 - The grammar, the rest of the wording and the speed.

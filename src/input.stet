@@ -3,7 +3,7 @@
 // A block begins at a boast that doesn't say "that", or a phrase that stands for it, so none
 // depends on the block before it.
 import io
-import ./lines { bytes_in, has_cue, line_breaks, might_say_that, unmarked }
+import ./lines { bytes_in, has_cue, line_breaks, might_say_that, skip_marks, unmarked }
 
 // A long file is read as it's needed. Anything else, such as a pipe, has to be read in first.
 type Source = file(io.File, opened_as: io.Stat) | memory(List<u8>)
@@ -118,24 +118,18 @@ pub proof fn blocks_make_up_the_input(contents: [u8], block_size: Int, count: In
   if count > 0 { blocks_make_up_the_input(contents, block_size, count - 1) }
 }
 
-const byte_order_mark = "\u{feff}"
-
 // Adds a block's lines to an empty list. A block has none if no boast can begin it.
 pub fn Input.read_block(self, number: Size, edit text: List<u8>) {
   claim never uses files except [files.read]
   claim every contents: List<u8> {
     if succeeds and @holds(contents) and (old text).is_empty() {
-      whole = block(contents, @block_size, number)
-      text == if number == 0 { whole.strip_prefix(byte_order_mark) else whole } else { whole }
+      text == block(contents, @block_size, number)
     }
   }
 
   (from, until) = (number * @block_size, (number + 1) * @block_size)
   start = if number == 0 { 0 } else { @first_fresh_start(from, until) else return }
   @read(start, @first_fresh_start(until, @size) else @size, edit text)
-  if number == 0 and text.starts_with(byte_order_mark) {
-    text.remove_range(0, byte_order_mark.size)
-  }
 }
 
 // Finds the first line that starts from `from` up to `until` and could begin a block.
@@ -209,7 +203,7 @@ fn is_fresh_start(line: [u8]) -> Bool {
   claim result == is_fresh_line(line)
 
   boast = line.cut(':').1 else line
-  line.trim().first() is some(first) and first != '#' and not might_say_that(boast)
+  skip_marks(line).trim().first() is some(first) and first != '#' and not might_say_that(boast)
 }
 
 // Replaces what's in the list.

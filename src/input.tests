@@ -18,7 +18,7 @@ fn blocks(input: Input) -> List<List<u8>> {
 test "the blocks make up the input, and each starts afresh" (lines: u8, block_size: u8) {
   text = any_contest(lines % 32)
   all = blocks(Input.of(text, Int(block_size) + 1)).filter(block => not block.is_empty())
-  expect all.flatten() == (text.strip_prefix(byte_order_mark) else text)
+  expect all.flatten() == text
   for i in 1..all.size {
     expect all[i - 1].last() is some('\n' | '\r')
     expect is_fresh_start(plain_contest.with_line_feeds(all[i]).cut('\n').0)

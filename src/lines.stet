@@ -148,14 +148,27 @@ pub spec fn unmarked(line: [u8]) -> [u8] {
   if line.strip_prefix(byte_order_mark) is some(rest) { unmarked(rest) } else { line }
 }
 
-// Each line gets a line feed, whichever ending it had.
+pub inline fn skip_marks(line: [u8]) -> [u8] {
+  claim result == unmarked(line)
+
+  var rest = line
+  while rest.strip_prefix(byte_order_mark) is some(after) {
+    invariant unmarked(rest) == unmarked(line)
+
+    rest = after
+  }
+
+  rest
+}
+
+// Each line loses the marks at its start, and gets a line feed, whichever ending it had.
 fn made_safe(text: [u8]) -> List<u8> {
   var safe = List<u8>()
   safe.reserve(text.size + margin)
   var start = 0
   while start < text.size {
     end = start + text[start..].find_in_or_end(line_breaks)
-    trimmed = text[start..end].trim()
+    trimmed = skip_marks(text[start..end]).trim()
     if trimmed.count(byte => not is_plain(byte)) == 0 {
       safe.extend(trimmed)
     } else {
