@@ -616,6 +616,64 @@ test "a comment doesn't win when files with byte-order marks are joined" with sc
   })
 }
 
+test "an exponent may have a plus sign" with scenarios {
+  input =
+    "Ann: 1e+21\nBob: 6.02E+23\nCal: 2e+3+1\nDee: 1e+\nEve: 1e +21\nFay: 1e+-3\nGus: 1e+1,000\n"
+  stdout = """
+    Bob wins!
+
+    1. Bob: 6.02E+23
+       That's about 6.02e23: level 4, residue 0.327149.
+       Beats Ann, with a bigger residue on level 4: about 602 times as big.
+
+    2. Ann: 1e+21
+       That's about 1e21: level 4, residue 0.304142.
+       Beats Cal, level 4 to level 3: about 4.997501249e17 times as big.
+
+    3. Cal: 2e+3+1
+       That's about 2,001: level 3, residue 0.707214.
+
+    Refused, on line 4. Dee: 1e+
+       I don't know what "e" means.
+
+    Refused, on line 5. Eve: 1e +21
+       I don't know what "e" means.
+
+    Refused, on line 6. Fay: 1e+-3
+       I don't know what "e" means.
+
+    Refused, on line 7. Gus: 1e+1,000
+       Commas only separate thousands, as in 1,000. A half is 0.5.
+
+    """
+  with_tool(() => {
+    expect run_command("rank", input: input) == CommandResult { exit_code: 1, stdout }
+  })
+}
+
+test "an exponent with a plus sign is counted on appeal" with scenarios {
+  input = "Ann: 1e+15\nBob: 1,000,000,000,000,000\nCal: 1e+15+1\n"
+  stdout = """
+    Cal wins on appeal!
+
+    1. Cal: 1e+15+1
+       That's about 1e15: level 4, residue 0.234846.
+       Adding 1 is too small to show: on level 4, rounding can hide an added 455.
+       Beats Ann on appeal, by exactly 1.
+
+    2-3. Ann: 1e+15
+       That's about 1e15: level 4, residue 0.234846.
+       A dead heat with Bob.
+
+    2-3. Bob: 1,000,000,000,000,000
+       That's about 1e15: level 4, residue 0.234846.
+
+    """
+  with_tool(() => {
+    expect run_command("rank --appeal", input: input) == CommandResult { stdout }
+  })
+}
+
 test "files, empty input and wrong options" with scenarios {
   with_tool(() => {
     ranked = run_command("rank boasts")
