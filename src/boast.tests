@@ -152,6 +152,36 @@ test "commas either separate thousands and change nothing, or get the boast refu
   }
 }
 
+// The boasts are read in one batch, for an appeal, so their numerals are remembered and counted.
+fn rulings_on(boasts: [Text]) -> List<Ruling> {
+  var batch = Batch(is_appeal: true)
+  for text in boasts {
+    batch.read(Tokens.within(text + "+1".repeat(8), 0, text.size))
+  }
+
+  batch.judge()
+  List.filled_by(boasts.size, number => batch.ruling(number))
+}
+
+test "a plus sign in an exponent changes no ruling, wherever the numeral is" (count: u8) {
+  var signed = List<Text>(), unsigned = List<Text>()
+  for _ in 0..count % 16 {
+    start = sim.one_of(["1", "2", "6.02", "1,000", "0.5", "0", "007"]) + sim.one_of(["e", "E"])
+    exponent = sim.one_of(["0", "1", "03", "15", "308", "1,000", "9".repeat(30)])
+    text = sim.one_of(["N", "N+1", "1+N", "(N) million", "N^N", "2^^N", "that * N", "N + B"])
+      .replace("B", any_boast())
+    signed.push(text.replace("N", "{start}+{exponent}"))
+    unsigned.push(text.replace("N", "{start}{exponent}"))
+  }
+
+  expect rulings_on(signed) == rulings_on(unsigned)
+}
+
+test "a plus sign is an exponent's only between the e and its digits" {
+  text = each("1e+", "1e +21", "1e+ 21", "1 e+21", "1e+-3", "1e-+3", "1e++3", "1e+(3)", "1e3e+3")
+  expect rulings_on(["1e+21", text]).last() == :refused(:unknown("e"))
+}
+
 test "a comma that isn't between two digits is no part of a number" {
   expect worth(
     each("1,", ",5", "1, 000", "1 ,000", "1,,000", "1,000,", "0.5,e1", "1e3,")

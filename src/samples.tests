@@ -27,7 +27,7 @@ fn any_groups(count: Int) -> Text {
 // It may have commas between any of its digits, even in its fraction or its exponent.
 pub fn any_numeral_with_commas() -> Text {
   var numeral = any_groups(1 + Sim.below(3))
-  for mark in [".", sim.one_of(["e", "E", "e-"])] {
+  for mark in [".", sim.one_of(["e", "E", "e-", "e+"])] {
     if Sim.below(3) == 0 { numeral.add("{mark}{any_groups(1 + Sim.below(2))}") }
   }
 
@@ -46,7 +46,10 @@ fn any_number() -> Text {
   match Sim.below(10) {
     0..=2 => "{1 + Sim.below(20)}"
     3 => "{Sim.below(3)}.{1 + Sim.below(999)}"
-    4 => "{1 + Sim.below(9)}e{Sim.below(700) - 350}"
+    4 => {
+      exponent = Sim.below(700) - 350
+      "{1 + Sim.below(9)}e{if exponent < 0 { "" } else { sim.one_of(["", "+"]) }}{exponent}"
+    }
     5 => "{2 + Sim.below(9)}^^{1 + Sim.below(9)}"
     6 => "{sim.one_of(["10", "0.1"])}^{1 + Sim.below(9)}e{sim.one_of([5, 6, 15, 16, 100])}"
     7 => sim.one_of([

@@ -112,6 +112,7 @@ def any_numeral(rng):
         f"{rng.randint(1, 10**25)}e{rng.randint(-330, 330)}",
         f"{1 + rng.choice([-1, 1]) * Decimal(rng.randint(1, 99)).scaleb(-rng.randint(3, 20)):f}",
         f"{rng.uniform(1, 9):.3f}e{rng.randint(10, 19)}",
+        f"{rng.uniform(1, 9) * 10.0 ** rng.randint(-300, 300):{rng.choice('eE')}}",
     ]))
 
 
