@@ -20,7 +20,7 @@ None.
 14. A phrase, such as `ditto` or `double it`, gets the figures, remarks and verdicts of what it stands for, wherever it is in a contest.
 15. The phrases don't change or slow the answer to a contest that uses none of them.
 16. A line with more than one colon is never ranked, or counted as ranked, with or without `--top`.
-17. Byte-order marks at the start of a line never change a boast's value or what `that` refers to, in a contest of any size.
+17. Byte-order marks at the start of a line, and a plus sign in an exponent, never change a boast's value or what `that` refers to, in a contest of any size.
 
 ## Other rules
 - Without `--appeal`, a googolplex plus one against a googolplex is too close to call, though it's truly bigger. The referee goes by the words alone, and says that the one was too small to show.
@@ -28,7 +28,7 @@ None.
 - Among boasts that are too close to call, the order of listing isn't a ruling. Without `--appeal`, it goes by the middle of each one's two words, and then by who spoke first.
 - On appeal, a numeral is whole by its value, so `2.0` and `1.5e1` are counted. `0.5 * 4` isn't, and nor is `1^googol`.
 - Parentheses and `a` aren't steps, so `(that)` equals the boast before it. `that * 1` and `that^^1` have a step, and equal it only by counting or by the words.
-- Copycats are compared with all their white space taken out, so `10^^100` matches `10 ^^ 100`. `googol` doesn't match `a googol`, nor `*` `×`.
+- Copycats are compared with all their white space taken out, so `10^^100` matches `10 ^^ 100`. `googol` doesn't match `a googol`, nor `*` `×`, nor `1e+21` `1e21`.
 - The level and residue after a figure are those of the middle word. A number that's too vague for a figure gets neither, and a reason that spans levels names both ends, as in "between levels 0 and 5".
 - A step that makes a number much vaguer, as the power does in `(1 + 1e-100)^googol`, isn't called too small to show. That means more than twice as many ticks between its words, with 1,024 to spare.
 - Unless its line has a second colon, a boast with several mistakes is refused for the first, so `zillion + 0,5` is refused for "zillion". Within one number, a stray comma comes before being zero, as in `0e1,000`.

@@ -34,7 +34,7 @@ A line that isn't a comment can have only one colon. One that has more, such as 
 
 | | Write |
 |-|-|
-| Positive numbers | `7`, `1,000,000`, `0.25` or `6.02e23`, with any number of digits, and `one` to `ten` |
+| Positive numbers | `7`, `1,000,000`, `0.25`, `6.02e23`, `1e+21` or `1e-21`, with any number of digits, and `one` to `ten` |
 | Names | `hundred`, `thousand`, `million`, `billion`, `trillion`, `quadrillion`, `googol`, `googolplex` and `googolplexian`, as in `a googol` or `three hundred thousand` |
 | The boast just before | `that`, or one of the phrases below |
 | Sums | `+` or `plus` |
@@ -43,6 +43,8 @@ A line that isn't a comment can have only one colon. One that has more, such as 
 | Towers | `3^^4`, which is `3^3^3^3`. The height can be any boast that's made of whole numbers |
 
 A comma between two digits can only separate thousands, in a number's whole part. The first group has one to three digits and doesn't begin with 0, and each later one has exactly three. So `1,500` is fifteen hundred, and `0,500`, `1,5`, `1234,567`, `0.123,456` and `1e1,000` are refused.
+
+An exponent can have one sign, straight after its `e` or `E` and straight before its digits. A plus sign there changes nothing, so `2e+3+1` is 2,001. `1e+`, `1e +21` and `1e+-3` are refused.
 
 Powers and towers bind tightest and group from the right. Then come products, and then sums. Parentheses work as usual.
 
@@ -127,6 +129,7 @@ They all share one gap. **That a boast is read as it was meant, and that its tru
 - That the skim agrees with the grammar and the arithmetic. The tests take every step that its machine can take on the way to a sure boast, and work that boast out. test/top.py compares `--top` with the full list on large contests that have mistakes and long chains, on one core and on all.
 - That the fast code gives a plain referee's answers, bit for bit. The plain referee is in src/plain_*.tests, and the two are compared on generated contests. test/tournament.sh checks the output for 1,000,000 boasts.
 - That a contest gets the same output and exit code whichever line endings it has, and whichever of its lines begin with byte-order marks. test/top.py mixes both into large contests, and pipes in the endings too.
+- That a plus sign in an exponent changes no boast's value. Generated boasts are compared with and without it.
 - That an added one or a doubling is named exactly when it doesn't show, whatever it's applied to.
 - That a phrase is judged as what it stands for. Generated boasts are compared with the same boasts written out, and test/phrases.py does that for large contests, with `--top` and `--appeal`, on one core and on all.
 - The grammar, the rest of the wording and the speed.

@@ -1,5 +1,5 @@
-// Reads numbers that are written in digits, such as 7, 1,000,000, 0.25 and 6.02e23. They may have
-// any number of digits.
+// Reads numbers that are written in digits, such as 7, 1,000,000, 0.25, 6.02e23 and 1e+21. They may
+// have any number of digits.
 import ./bracket { Bracket, around, ten }
 import ./counting { Tally }
 import ./rounding { Rounding, from_float }
@@ -82,7 +82,7 @@ pub fn read(text: [u8], edit at: Size) -> Amount fails StrayComma | Zero | TooTa
 
   var exponent = Decimals {}
   is_negative = text.get(at + 1) == '-'
-  exponent_at = at + 1 + Int(is_negative)
+  exponent_at = at + 1 + Int(text.get(at + 1) is some('+' | '-'))
   if text.get(at) is some('e' | 'E') and is_digit_at(text, exponent_at) {
     at = exponent_at
     exponent.add_whole(digit_run(text, edit at))

@@ -50,7 +50,7 @@ type Place =
   | zero_fraction
   | fraction
   | e
-  | e_minus
+  | e_sign
   | exponent
   | operand_word(Text)
   | operator_word(Text)
@@ -108,8 +108,8 @@ fn State.after(self, byte: u8) -> State? {
     :whole if byte == '.' => @at(:point)
     :whole | :fraction if byte == 'e' => @at(:e)
     :whole | :fraction | :exponent => @at(:after_operand).after(byte)
-    :e if byte == '-' => @at(:e_minus)
-    :e | :e_minus => if is_digit { @at(:exponent) } else { none }
+    :e if byte is '+' | '-' => @at(:e_sign)
+    :e | :e_sign => if is_digit { @at(:exponent) } else { none }
     :operand_word(word) => {
       if longer(word, byte, numbers + ["that"]) is some(more) { return @at(:operand_word(more)) }
       if byte.is_letter() or not (word == "that" or numbers.has(word)) { return none }

@@ -14,8 +14,9 @@ fn glance_at(text: Str) -> Glance {
 }
 
 test "the commonest boasts are sure" {
-  expect glance_at(each("Ann 1: ((2e73 * 86) + ((10^^5) * 0.08)) ^ Googolplex", "7", "two cubed"))
-    == :fresh
+  expect glance_at(
+    each("Ann 1: ((2e73 * 86) + ((10^^5) * 0.08)) ^ Googolplex", "1e+21", "7", "two cubed")
+  ) == :fresh
   expect glance_at(each("that plus one", "ten to the THAT", "a: that times a million")) == :comeback
   expect glance_at(each("2^^10", "(3^^99999 + 1) * 2^^3")) == :tall
 }
@@ -29,6 +30,8 @@ test "it's unsure of whatever might be refused, or is hard to bound" {
     "1)",
     "1.",
     "1e",
+    "1e+",
+    "1e+-3",
     "that^^10",
     "googol^^90 + that",
     "2^^09",

@@ -161,8 +161,8 @@ pub inline fn Tokens.look_up(edit self, edit lexicon: Lexicon) -> Token {
 
   window = @text.slice(@at, @at + 16) else return @next()
 
-  // No numeral or word goes on past a space or an operator, or depends on what follows one. A token
-  // of several words, such as "double it", is never remembered.
+  // A token that goes on past a space or an operator, such as "double it" or 1e+21, is never
+  // remembered. No other numeral or word depends on what follows one.
   stops = masks.bitmask_x16(k => (window[k] < ',') | (window[k] == '^'))
   size = min(stops.trailing_zeros(), @end - @at)
   if size == 0 or size == 16 { return @next() }
