@@ -674,6 +674,49 @@ test "an exponent with a plus sign is counted on appeal" with scenarios {
   })
 }
 
+test "a win's reason goes by the levels that are shown" with scenarios {
+  input = "Ann: 3\nBob: 2.718281828459044\nCal: 0.5*2\nDee: 0.9\n"
+  stdout = """
+    Ann wins!
+
+    1. Ann: 3
+       That's about 3: level 2, residue 0.094047.
+       Beats Bob, level 2 to level 1: about 1.103638324 times as big.
+
+    2. Bob: 2.718281828459044
+       That's about 2.718281828: level 1, residue 0.999999.
+       Beats Cal, with a bigger residue on level 1.
+
+    3. Cal: 0.5*2
+       That's about 1: level 1, residue 0.000000.
+       Beats Dee, level 1 to level 0.
+
+    4. Dee: 0.9
+       That's about 0.9: level 0, so it's its own residue.
+
+    """
+  with_tool(() => {
+    expect run_command("rank", input: input) == CommandResult { stdout }
+  })
+}
+
+test "a win's reason goes by the level of a rival who isn't listed" with scenarios {
+  input = "Ann: 2.718281828459045\nBob: 2.7\nCal: 2\n"
+  stdout = """
+    Ann wins!
+
+    1. Ann: 2.718281828459045
+       That's about 2.718281828: level 2, residue 0.000000.
+       Beats Bob, level 2 to level 1: about 1.006771048 times as big.
+
+    ...and 2 more ranked.
+
+    """
+  with_tool(() => {
+    expect run_command("rank --top 1", input: input) == CommandResult { stdout }
+  })
+}
+
 test "files, empty input and wrong options" with scenarios {
   with_tool(() => {
     ranked = run_command("rank boasts")
