@@ -20,12 +20,18 @@ pub fn measurement(value: Bracket) -> Text {
   "{figure}: level {middle.level()}, residue 0.{millionths.zero_pad(6)}"
 }
 
+// Reads the level off what's said of the number.
+fn level_shown(value: Bracket) -> Int? {
+  (try measurement(value).cut_text(": level ").1).cut(',').0.to_int()
+}
+
 // Rules on a number against its rival, which doesn't beat it.
 pub fn verdict(value: Bracket, rival: Bracket, rival_name: Str) -> Text {
   require not rival.beats(value)
 
   if value.beats(rival) {
-    (level, rival_level) = (value.low.level(), rival.high.level())
+    level = level_shown(value) else value.low.level()
+    rival_level = level_shown(rival) else rival.high.level()
     reason = if level > rival_level {
       "level {level} to level {rival_level}"
     } else {

@@ -2,7 +2,7 @@
 // phrasebook for its figures, and can be said once the phrasebook has worked them out.
 import ./appeal { Finding }
 import ./bracket { Bracket, exactly }
-import ./figure { describe, eight_digits }
+import ./figure { describe, eight_digits, precisely }
 import ./lines { Span, add_span }
 import ./lost { LostStep }
 import ./phrasebook { Phrasebook }
@@ -119,13 +119,24 @@ pub spec fn Verdict.is_on(self, value: Bracket, rival: Bracket, finding: Finding
     :appealed(found) => finding == found
     _ if finding is not none => false
     :beats(win) => {
-      value.beats(rival)
-        and win.level == value.low.level()
-        and win.rival_level == rival.high.level()
+      value.beats(rival) and (win.level, win.rival_level) == levels_in_win(value, rival)
     }
     :dead_heat => is_dead_heat(value, rival)
     :too_close(_) => value.is_too_close_to(rival) and not is_dead_heat(value, rival)
   }
+}
+
+// A win goes by the levels that are shown. If one isn't, it takes the one that's nearest the other.
+spec fn levels_in_win(value: Bracket, rival: Bracket) -> (Level, Level) {
+  // So a win that isn't by level is between two numbers on the same one.
+  claim if value.beats(rival) { result.0 >= result.1 }
+
+  (shown_level(value) else value.low.level(), shown_level(rival) else rival.high.level())
+}
+
+// A number is shown on the level of its middle word, unless it's too vague for a figure.
+spec fn shown_level(value: Bracket) -> Level? {
+  if precisely(value) is none { none } else { value.middle().level() }
 }
 
 // Both are known exactly, and are the same.
@@ -137,7 +148,8 @@ spec fn is_dead_heat(value: Bracket, rival: Bracket) -> Bool {
 pub spec fn ruling_words(value: Bracket, rival: Bracket, finding: Finding?, name: [u8]) -> [u8] {
   if finding is some(found) { return finding_words(found, name) }
   if value.beats(rival) {
-    return "Beats ".bytes + name + reason(value.low.level(), rival.high.level())
+    (level, rival_level) = levels_in_win(value, rival)
+    return "Beats ".bytes + name + reason(level, rival_level)
   }
 
   if is_dead_heat(value, rival) { return "A dead heat with ".bytes + name + ".".bytes }

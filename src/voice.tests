@@ -1,3 +1,4 @@
+import sim
 import ./boast
 import ./figure
 import ./plain_voice
@@ -97,6 +98,37 @@ test "a remark gives one figure or one level only if the whole bracket has it" (
 
   levels = why.cut(',').0.words().filter_map(part => part.to_int())
   expect levels.first() == outcome.low.level() and levels.last() == outcome.high.level()
+}
+
+// It's near the start of a level, and may reach across it by a few ticks or by too many for a
+// figure.
+fn any_bracket_near(level: Int) -> Bracket {
+  reach = sim.one_of([3, 3, 1 << 30, 1 << 50])
+  low = (level - 1) * word.ticks_per_level + Sim.below(4 * reach) - 3 * reach
+  Bracket { low: word.Word.at(low), high: word.Word.at(low + Sim.below(3 * reach)) }
+}
+
+const digits = ascii_set("0123456789")
+
+fn levels_in(sentence: Str) -> List<Int> {
+  sentence.split_text("level ").list()[1..].filter_map(rest => rest.span(digits).to_int())
+}
+
+test "a win's reason has the level that's shown for each boast, if there is one" (_run: u8) {
+  level = sim.one_of([1, 2, 3, 4, 5, 6, 900, word.max_level])
+  for _ in 0..20 {
+    (winner, loser) = (any_bracket_near(level), any_bracket_near(level - Sim.below(2)))
+    if not winner.beats(loser) { continue }
+    given = levels_in(verdict(winner, loser, "Bob"))
+    expect given.first() == (levels_in(measurement(winner)).first() else winner.low.level())
+    expect given.last() == (levels_in(measurement(loser)).first() else loser.high.level())
+  }
+}
+
+test "a boast that's too vague to show a level wins from its lowest, and loses from its highest" {
+  expect ruling("(1 + 1e-100)^googol", "0.5") == "Beats Bob, level 1 to level 0."
+  expect ruling("googolplex", "(1 + 1e-100)^googol")
+    == "Beats Bob, with a bigger residue on level 5."
 }
 
 test "every sentence is the plain voice's" (_run: u8) {
