@@ -21,6 +21,7 @@ None.
 15. The phrases don't change or slow the answer to a contest that uses none of them.
 16. A line with more than one colon is never ranked, or counted as ranked, with or without `--top`.
 17. Byte-order marks at the start of a line, and a plus sign in an exponent, never change a boast's value or what `that` refers to, in a contest of any size.
+18. A win's reason never contradicts a level that's shown for either boast.
 
 ## Other rules
 - Without `--appeal`, a googolplex plus one against a googolplex is too close to call, though it's truly bigger. The referee goes by the words alone, and says that the one was too small to show.
@@ -29,7 +30,7 @@ None.
 - On appeal, a numeral is whole by its value, so `2.0` and `1.5e1` are counted. `0.5 * 4` isn't, and nor is `1^googol`.
 - Parentheses and `a` aren't steps, so `(that)` equals the boast before it. `that * 1` and `that^^1` have a step, and equal it only by counting or by the words.
 - Copycats are compared with all their white space taken out, so `10^^100` matches `10 ^^ 100`. `googol` doesn't match `a googol`, nor `*` `×`, nor `1e+21` `1e21`.
-- The level and residue after a figure are those of the middle word. A number that's too vague for a figure gets neither, and a reason that spans levels names both ends, as in "between levels 0 and 5".
+- The level and residue after a figure are those of the middle word. A number that's too vague for a figure gets neither. A win's reason then gives it its low word's level if it's the winner, and its high word's if it's the loser. Any other reason that spans levels names both ends, as in "between levels 0 and 5".
 - A step that makes a number much vaguer, as the power does in `(1 + 1e-100)^googol`, isn't called too small to show. That means more than twice as many ticks between its words, with 1,024 to spare.
 - Unless its line has a second colon, a boast with several mistakes is refused for the first, so `zillion + 0,5` is refused for "zillion". Within one number, a stray comma comes before being zero, as in `0e1,000`.
 - `that` is refused on the first boast, and straight after a refused one. So is a phrase, in the same words.

@@ -21,7 +21,7 @@ Part of the first ruling:
        Adding 1 is too small to show: on level 5, rounding can hide a factor of 10^1.16e89.
        Beats Fay, level 5 to level 3.
 
-`3-5` means that Bob could truly be anywhere from third to fifth. Each verdict is against the next contestant in the list.
+`3-5` means that Bob could truly be anywhere from third to fifth. Each verdict is against the next contestant in the list. A win's reason goes by the level that's shown under each of the two, or would be if both were listed.
 
 `rank --tsv` prints tab-separated rows instead: `ranked, line, name, best place, worst place, low word, high word`, or `refused, line, name, reason`. The exit code is 1 if a boast was refused, 2 for a wrong option, unreadable input or a file that changed while it was being read, and 3 if output was lost.
 

@@ -7,7 +7,7 @@ import ./lines { Span, add_span }
 import ./lost { LostStep }
 import ./phrasebook { Phrasebook }
 import ./tokens { Operator }
-import ./word { Level, one }
+import ./word { Level, Word, one }
 
 // A number, with its level and residue.
 pub data Measurement { value: Bracket, figure: Size }
@@ -180,12 +180,19 @@ pub inline fn Verdict.prepare(value: Bracket, rival: Bracket, edit book: Phraseb
   claim result.is_on(value, rival, none)
 
   if value.beats(rival) {
-    margin = book.ask_margin(value, rival)
-    return :beats(Win { level: value.low.level(), rival_level: rival.high.level(), margin })
+    (level, rival_level) = (level_in_win(value, value.low), level_in_win(rival, rival.high))
+    return :beats(Win { level, rival_level, margin: book.ask_margin(value, rival) })
   }
 
   both = value.joined(rival)
   if both.low == both.high { :dead_heat } else { :too_close(Blur.prepare(both, edit book)) }
+}
+
+// `end` is the word that's nearest the other number's.
+inline fn level_in_win(value: Bracket, end: Word) -> Level {
+  // A figure is slow to work out by itself, but it only matters at the edge of a level.
+  level = value.middle().level()
+  if level == end.level() or precisely(value) is not none { level } else { end.level() }
 }
 
 pub inline fn Verdict.say(
