@@ -42,4 +42,4 @@ None.
 - `squared` and `cubed` apply to the whole power before them, so `2^3 squared` is 64. A name binds to the number before it, so `2^2 hundred` is 2^200.
 - A boast with no name is called by its line. Control characters are printed as U+FFFD.
 - A byte-order mark that isn't at the very start of a line, even one that only follows a space, is an ordinary character. It's kept in a name, and is an unknown word in a boast or in what `explain` is given.
-- A file of over 32 KB that's written to while it's being read, even just added to, gets no ruling. A smaller one is read at once, and one that's replaced by a rename is judged as it was.
+- A file of over 32 KB gets no ruling if its size or its modification time changes while it's being read, even if it's just added to. A change that keeps both isn't noticed, so the ruling may then be on a mix of the two versions. A smaller file is read at once, and one that's replaced by a rename is judged as it was.
