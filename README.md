@@ -111,11 +111,12 @@ They all share one gap. **That a boast is read as it was meant, and that its tru
 - **Towers.** A tower is never cut down to fit. It's built a power at a time, until it's finished, or stops growing, or dwarfs its base. In the last case it rises one level for each storey that's left, as a written-out tower on a base of e or more does.
   - It's refused as too tall only if one of its powers is, or that rise would pass the last level. It's refused as unsettled only if it has over 100,000 storeys, or its height isn't known exactly.
   - Only tested: reading the height, that the rise is right on a base below e, and that a tower which settles, or whose base is below one, gets a sharp answer and not just a wide range.
-- **Every boast gets a ruling.** The boasts are as many as those ranked and refused. Each gets exactly one ruling, unless `--top` just counts it. A contestant keeps its own value, line, name and boast. Line endings other than line feeds, finding the name's colon and replacing odd characters are only tested.
+- **Every boast gets a ruling.** The boasts are as many as those ranked and refused. Each gets exactly one ruling, unless `--top` just counts it. A contestant keeps its own value, line, name and boast. Line endings other than line feeds, skipping byte-order marks, cutting a line at its colon and replacing odd characters are only tested.
+- **Colons.** Each line's first colon is found, and so is whether it has another. A boast whose line has another is refused, so it's never ranked or just counted, with or without `--top`. That it gets the right reason, and that no other line does, are only tested.
 - **A boast doesn't spoil an earlier one.** Reading or recording it leaves the earlier ones as they were. A boast that's read without a mistake is refused only if one of its own steps fails, or it says `that` or a phrase straight after a refusal. That a bad boast leaves nothing behind to change how a later one is read, and which reason is given, are only tested.
 - **The order,** without `--appeal`, lists every contestant exactly once, and nobody below a contestant that they beat. It goes by the middle of the two words, and then by who spoke first.
 - **Places and leaders.** Without `--appeal`, a range of places counts exactly the sure wins and losses against the contestants. The leaders are exactly those whom nobody beats, and a lone leader beats everyone else and is listed first.
-- **The report.** The headline names the lone leader, if that name is valid text, or gives the number of leaders. Each contestant to be listed gets one entry, in order, with its name and places. A paragraph also has its verdict against the next one. With `--appeal`, all of these follow the appeal's ruling. The figures, the two words in a `--tsv` row, the refusals' lines, the "...and 3 more" counts and the printing itself are only tested.
+- **The report.** The headline names the lone leader, if that name is valid text, or gives the number of leaders. Each contestant to be listed gets one entry, in order, with its name and places. A paragraph also has its verdict against the next one, and a win's reason has the level of each one's middle word, unless it's too vague for a figure. With `--appeal`, all of these follow the appeal's ruling. The figures and the levels shown after them, the two words in a `--tsv` row, the refusals' lines, the "...and 3 more" counts and the printing itself are only tested.
 - **Too small to show.** A step is called that only if its result can't be told from the number that it started with, and is about as sharp. Adding to a bigger number, or multiplying it by a smaller one above one, always counts as too small if its result is like that. That each such step then gets its remark in the report is only tested.
 - **Long inputs.** Cutting the input into blocks loses or repeats nothing, so long as the file doesn't change while it's read. No cut is in the middle of a CR LF, or parts a line that says `that` or a phrase from the boast before it, even across comments and blank lines that have byte-order marks. A boast that says neither never refers to the one before. Picking the boast out of its line, and carrying `that` from one boast to the next, are only tested.
 - **`--top`.** A boast that's worked out and then left out loses to everyone listed, and to the next in line. So it changes no place and no headline.
@@ -130,6 +131,7 @@ They all share one gap. **That a boast is read as it was meant, and that its tru
 - That the fast code gives a plain referee's answers, bit for bit. The plain referee is in src/plain_*.tests, and the two are compared on generated contests. test/tournament.sh checks the output for 1,000,000 boasts.
 - That a contest gets the same output and exit code whichever line endings it has, and whichever of its lines begin with byte-order marks. test/top.py mixes both into large contests, and pipes in the endings too.
 - That a plus sign in an exponent changes no boast's value. Generated boasts are compared with and without it.
+- That a win's reason agrees with the level that's printed under each boast. Generated verdicts are compared with those sentences.
 - That an added one or a doubling is named exactly when it doesn't show, whatever it's applied to.
 - That a phrase is judged as what it stands for. Generated boasts are compared with the same boasts written out, and test/phrases.py does that for large contests, with `--top` and `--appeal`, on one core and on all.
 - The grammar, the rest of the wording and the speed.

@@ -102,6 +102,18 @@ spec fn Batch.carries_on_from(self, before: Batch) -> Bool {
   @sheet.extends(before.sheet) and @boasts == before.boasts
 }
 
+pub spec fn Batch.size(self) -> Int { @boasts.size }
+
+pub spec fn Batch.is_refused(self, number: Int) -> Bool {
+  0 <= number < @boasts.size and @boasts[number].refusal is not none
+}
+
+spec fn Batch.keeps_refusals(self, before: Batch) -> Bool {
+  every number in 0..before.size() {
+    if before.is_refused(number) { @is_refused(number) }
+  }
+}
+
 pub fn Batch.new(is_appeal: Bool = false) -> Batch { Batch { sheet: Worksheet(is_appeal) } }
 
 // Empties the batch. `that` is the amount of the boast before the next, if that was accepted.
@@ -152,6 +164,8 @@ pub fn Batch.read(edit self, take tokens: Tokens) {
 
 // Adds a boast that's refused for this reason, whatever it says.
 pub fn Batch.refuse_unread(edit self, take refusal: Refusal) {
+  claim @size() == (old self).size() + 1 and @keeps_refusals(old self) and @is_refused(@size() - 1)
+
   @that_step = none
   @refuse(@sheet.step_count(), refusal)
 }
@@ -172,6 +186,8 @@ pub fn Batch.judge(edit self) {
       is_at_least_its_operands(@sheet.steps[at], @sheet.calculator.words)
     }
   }
+
+  claim @keeps_refusals(old self)
 
   refuse_failures(edit @boasts, @sheet.work_out())
 }

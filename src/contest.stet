@@ -222,6 +222,11 @@ pub fn Listener.hear(edit self, lines: Lines) -> Contest {
       == Int(lines.is_boast(index) and @shortlist.indexes.has(index))
   }
 
+  // A boast whose line has a second colon is refused, so it's neither ranked nor just counted.
+  claim every index, line in lines.all {
+    if lines.is_boast(index) and line.has_second_colon { refuses(result.refused, index + 1) }
+  }
+
   // With no `top`, nobody is skimmed or outranked.
   claim if (old self).keeps_everyone() {
     @keeps_everyone()
@@ -242,6 +247,13 @@ pub fn Listener.hear(edit self, lines: Lines) -> Contest {
     invariant every index: Int {
       @rulings_so_far(contest, index + 1) + times_waiting(@waiting, index + 1)
         == Int(lines.is_boast(index) and indexes[..i].has(index))
+    }
+
+    invariant @batch.size() == @waiting.size
+    invariant every index in indexes[..i] {
+      if lines.is_boast(index) and lines.all[index].has_second_colon {
+        refuses(contest.refused, index + 1) or @will_refuse(index + 1)
+      }
     }
 
     index = @shortlist.indexes[i]
@@ -273,7 +285,12 @@ fn Listener.judge(edit self, text: [u8], edit contest: Contest) {
       == (old self).rulings_so_far(old contest, line + 1) + times_waiting(old @waiting, line + 1)
   }
 
+  claim every line: Int {
+    if (old self).will_refuse(line) { refuses(contest.refused, line) }
+  }
+
   claim @carries_on_from(contest, old self, old contest) and @waiting.is_empty()
+  claim @batch.size() == 0
 
   @batch.judge()
   for number in 0..@waiting.size {
@@ -283,6 +300,12 @@ fn Listener.judge(edit self, text: [u8], edit contest: Contest) {
       @rulings_so_far(contest, line + 1)
         == (old self).rulings_so_far(old contest, line + 1)
           + times_waiting(@waiting[..number], line + 1)
+    }
+
+    invariant every k, (line, _) in @waiting {
+      if (old @batch).is_refused(k) {
+        if k < number { refuses(contest.refused, line) } else { @batch.is_refused(k) }
+      }
     }
 
     (line, said) = @waiting[number]
@@ -371,6 +394,15 @@ spec fn rulings_on(line: Int, seated: [Record], outranked: [Record], refused: [R
   seated.count(one => one.line == line)
     + outranked.count(one => one.line == line)
     + refused.count(one => one.line == line)
+}
+
+spec fn refuses(refused: [Refused], line: Int) -> Bool {
+  any one in refused { one.line == line }
+}
+
+// Whether this line's boast is waiting, and was refused as it was read.
+spec fn Listener.will_refuse(self, line: Int) -> Bool {
+  any number in 0..@waiting.size { @waiting[number].0 == line and @batch.is_refused(number) }
 }
 
 spec fn times_waiting(waiting: [(Int, Said)], line: Int) -> Int {

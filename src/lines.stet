@@ -32,6 +32,7 @@ pub spec fn are_lines_of(lines: [Line], text: [u8], reach: Int) -> Bool {
     line.start == end_of(lines[..i])
       and is_at(text, line.end, '\n')
       and has_no_feed(text, line.start, line.end)
+      and are_colons_of(line.colon, line.has_second_colon, text, line.start, line.end)
   }) and has_no_feed(text, end_of(lines), reach)
 }
 
@@ -43,11 +44,25 @@ spec fn has_no_feed(text: [u8], start: Int, end: Int) -> Bool {
   every at in start..end { not is_at(text, at, '\n') }
 }
 
+// Whether they're right for the bytes from `start` up to `end`.
+spec fn are_colons_of(first: Int, has_second: Bool, text: [u8], start: Int, end: Int) -> Bool {
+  if first < start { return not has_second and has_no_colon(text, start, end) }
+  first < end
+    and is_at(text, first, ':')
+    and has_no_colon(text, start, first)
+    and has_second != has_no_colon(text, first + 1, end)
+}
+
+spec fn has_no_colon(text: [u8], start: Int, end: Int) -> Bool {
+  every at in start..end { not is_at(text, at, ':') }
+}
+
 pub fn Lines.new() -> Lines { Lines {} }
 
 // Replaces the lines with those of the block that `fill` puts in an empty list.
 pub fn Lines.load<E>(edit self, fill: fn(edit List<u8>) fails E) {
-  // Each line feed ends one line, and each line starts where the last one ended.
+  // Each line feed ends one line, and each line starts where the last one ended. Each line
+  // knows its first colon, and whether it has another.
   claim if succeeds { are_lines_of(@all, @text, @text.size - margin) }
 
   @text.clear()
@@ -71,12 +86,14 @@ simd fn find_lines(text: [u8], edit marks: List<Int>, edit lines: List<Line>) ->
   lines.clear()
   marks.grow_to(marked_stretch + 64, 0)
   var start: Size = 0, colon = -1, has_second_colon = false, odd_bytes: u64 = 0
+  spec reach = text.size - text.size % 64
   for from in 0..text.size by marked_stretch {
     invariant start == end_of(lines) and start <= from and from % 64 == 0
-    invariant are_lines_of(lines, text, min(from, text.size - text.size % 64))
+    invariant are_lines_of(lines, text, min(from, reach))
+    invariant are_colons_of(colon, has_second_colon, text, start, min(from, reach))
 
     var count = 0
-    spec end = min(from + marked_stretch, text.size - text.size % 64)
+    spec end = min(from + marked_stretch, reach)
     for at in from..min(from + marked_stretch, text.size - 63) by 64 {
       invariant at % 64 == 0
         and 0 <= count <= marks.size
@@ -95,6 +112,7 @@ simd fn find_lines(text: [u8], edit marks: List<Int>, edit lines: List<Line>) ->
     for i, mark in marks[..count] {
       invariant start == end_of(lines) and start <= (if i == 0 { from } else { marks[i - 1] + 1 })
       invariant are_lines_of(lines, text, if i < count { marks[i] } else { end })
+      invariant are_colons_of(colon, has_second_colon, text, start, marks[..count].get(i) else end)
 
       if text[mark] == ':' {
         if colon < start { colon = mark } else { has_second_colon = true }

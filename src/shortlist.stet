@@ -26,6 +26,8 @@ pub fn Shortlist.make(edit self, lines: Lines, cutoff: Level) -> Size {
     if is_left_out(lines, @indexes, last) { ends_a_low_chain(lines, @skim, last, cutoff) }
   }
 
+  claim has_every_second_colon(lines, @indexes, lines.all.size)
+
   // A listed boast that might say "that" always has the boast before it listed too.
   claim are_chains_whole(lines, @skim, @indexes)
 
@@ -48,6 +50,7 @@ pub fn Shortlist.make(edit self, lines: Lines, cutoff: Level) -> Size {
       if is_left_out(lines, @indexes, last) { ends_a_low_chain(lines, skim, last, cutoff) }
     }
 
+    invariant has_every_second_colon(lines, @indexes, first)
     invariant identical(@skim, skim) and are_chains_whole(lines, skim, @indexes)
     invariant first == 0 or starts_afresh(lines, skim, first)
     invariant if is_all_sure {
@@ -116,6 +119,13 @@ pub spec fn is_rising_below(indexes: [Int], end: Int) -> Bool {
 
 spec fn is_left_out(lines: Lines, indexes: [Int], index: Int) -> Bool {
   lines.is_boast(index) and not indexes.has(index)
+}
+
+// No boast before `end` is left out if its line has a second colon.
+spec fn has_every_second_colon(lines: Lines, indexes: [Int], end: Int) -> Bool {
+  every index, line in lines.all {
+    if index < end and line.has_second_colon { not is_left_out(lines, indexes, index) }
+  }
 }
 
 spec fn glance_on(lines: Lines, skim: Skim, index: Int) -> Glance {
