@@ -130,11 +130,7 @@ fn hear(input: Input, top: Size?, is_appeal: Bool = false) -> Contest {
     every share in shares { are_all_kept(share) }
   }
 
-  for share in take shares {
-    invariant if top is none { are_all_kept(heard) }
-
-    heard.append(share)
-  }
+  for share in take shares { heard.append(share) }
 
   heard.sort_by_int(((number, _)) => number)
   join(heard, input.block_count())

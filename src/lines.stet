@@ -170,11 +170,7 @@ pub inline fn skip_marks(line: [u8]) -> [u8] {
   claim result == unmarked(line)
 
   var rest = line
-  while rest.strip_prefix(byte_order_mark) is some(after) {
-    invariant unmarked(rest) == unmarked(line)
-
-    rest = after
-  }
+  while rest.strip_prefix(byte_order_mark) is some(after) { rest = after }
 
   rest
 }

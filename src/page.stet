@@ -154,12 +154,10 @@ inline fn put_record(edit out: List<u8>, value: Bracket, line: u16, text: [u8], 
   put_number(edit out, u64(said.name.size()))
   spec with_name_size = out
   put_number(edit out, u64(said.boast.size()))
-  spec with_sizes = out
   add_span(edit out, text, said.name)
   add_span(edit out, text, said.boast, margin)
   proof bracket_stays(with_value, out, old out.size)
   proof number_stays(with_name_size, out, with_line.size)
-  proof number_stays(with_sizes, out, with_name_size.size)
 }
 
 // Two words can be too far apart for an Int, so the distances between them wrap.

@@ -137,6 +137,7 @@ fn Report.ranked_rows(self, part: Stretch) -> List<u8> {
 
   var out = List<u8>(), places = Places { best: part.first + 1, worst: part.first + 1 }
   for position in part.first..part.end {
+    // Each turn adds one row to the listing.
     invariant is_listing(out, :rows, @results, part.first, position)
 
     spec earlier = out
@@ -147,7 +148,6 @@ fn Report.ranked_rows(self, part: Stretch) -> List<u8> {
     out.extend("ranked\t{contestant.line}\t")
     say_name(@results.contest, seat, contestant, edit out)
     out.extend("\t{places.best}\t{places.worst}\t{value.low.hex()}\t{value.high.hex()}\n")
-    prove (earlier + row_start(@results, position)).is_prefix_of(out)
     proof listing_grows(earlier, out, :rows, @results, part.first, position)
   }
 

@@ -59,14 +59,13 @@ pub fn verdicts(results: Results, first: Size, end: Size) -> List<u8> {
   var out = List<u8>(), remarks_said: Size = 0
   out.reserve(256 * (end - first) + 128 * remarks.size)
   for i in 0..end - first {
+    // Each turn adds one paragraph to the listing.
     invariant is_listing(out, :prose, results, first, first + i)
 
     if paragraphs.get(i + 4) is some(later) { results.contest.prefetch_record(later.seat) }
     paragraph = paragraphs[i]
     spec earlier = out
     paragraph.say_heading(results.contest, edit out)
-    spec headed = out
-    prove headed == earlier + heading(results, first + i)
     paragraph.say_value(remarks[remarks_said..paragraph.remarks_end], book, edit out)
     remarks_said = paragraph.remarks_end
     spec described = out

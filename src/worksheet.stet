@@ -258,6 +258,7 @@ inline fn Wave.start_all(
 
   var number = @latest[Int(operator)]
   while number != no_step {
+    // The list has only this wave's steps that have this operator.
     invariant number == no_step
       or (0 <= number < @steps.size and is_in(@steps[number], @number, operator))
 
