@@ -3,20 +3,27 @@ import server/scenarios { CommandResult, run_command, start_command, write_file 
 import ./plain_contest { Results }
 import ./samples { any_contest }
 
+with scenarios
+
 fn with_tool(scene: fn()) {
   scenarios.run(main, autostart: false, files: [("boasts", "Ann: 2\r\nBob: 3\r\n")], scene)
 }
 
-test "explain gives its reason for a refusal" with scenarios {
-  with_tool(() => {
-    expect run_command("explain 10^^9999") == CommandResult {
-      exit_code: 1,
-      stdout: "Refused. That tower is too tall for my word, which stops at level 2047.\n",
-    }
-  })
+// Runs one command, on a machine of its own.
+pub fn referee(arguments: Str, input: [u8] = []) -> CommandResult {
+  var result: CommandResult? = none
+  with_tool(() => result = run_command(arguments, input: input))
+  result else panic("the scene has run")
 }
 
-test "a contest, in full" with scenarios {
+test "explain gives its reason for a refusal" {
+  expect referee("explain 10^^9999") == CommandResult {
+    exit_code: 1,
+    stdout: "Refused. That tower is too tall for my word, which stops at level 2047.\n",
+  }
+}
+
+test "a contest, in full" {
   input = "Ann: a googolplex\nBob: that plus one\nCal: infinity\nDee: 9^9^9^9\nEve: 0.5"
   stdout = """
     Dee wins!
@@ -41,12 +48,10 @@ test "a contest, in full" with scenarios {
        Infinity isn't a number. Nice try.
 
     """
-  with_tool(() => {
-    expect run_command("rank", input: input) == CommandResult { exit_code: 1, stdout }
-  })
+  expect referee("rank", input) == CommandResult { exit_code: 1, stdout }
 }
 
-test "--top shortens the lists but not the ruling" with scenarios {
+test "--top shortens the lists but not the ruling" {
   stdout = """
     Too close to call! Any of 2 boasts could be the biggest.
 
@@ -55,23 +60,18 @@ test "--top shortens the lists but not the ruling" with scenarios {
     ...and 1 more refused.
 
     """
-  with_tool(() => {
-    expect run_command("rank --top 0", input: "2+2\n4\n3\n0")
-      == CommandResult { exit_code: 1, stdout }
-  })
+  expect referee("rank --top 0", "2+2\n4\n3\n0") == CommandResult { exit_code: 1, stdout }
 }
 
-test "--tsv prints a row for each boast" with scenarios {
+test "--tsv prints a row for each boast" {
   stdout = "ranked\t3\tCal\t1\t1\t003a8acf9ac05e53\t003a8acf9ac05e58\n"
     + "ranked\t1\tAnn\t2\t2\t0010000000000000\t0010000000000000\n"
     + "refused\t2\tBob\tZero is nothing to boast about. Positive numbers only.\n"
-  with_tool(() => {
-    expect run_command("rank --tsv", input: "Ann: 1\nBob: 0\nCal: 1000\n")
-      == CommandResult { exit_code: 1, stdout }
-  })
+  expect referee("rank --tsv", "Ann: 1\nBob: 0\nCal: 1000\n")
+    == CommandResult { exit_code: 1, stdout }
 }
 
-test "a decimal comma doesn't win" with scenarios {
+test "a decimal comma doesn't win" {
   input = "Ann: 0,500\nBob: 7\n"
   stdout = """
     Bob wins!
@@ -83,21 +83,17 @@ test "a decimal comma doesn't win" with scenarios {
        Commas only separate thousands, as in 1,000. A half is 0.5.
 
     """
-  with_tool(() => {
-    expect run_command("rank", input: input) == CommandResult { exit_code: 1, stdout }
-  })
+  expect referee("rank", input) == CommandResult { exit_code: 1, stdout }
 }
 
-test "a half with a decimal comma isn't called zero" with scenarios {
-  with_tool(() => {
-    expect run_command("explain 0,5") == CommandResult {
-      exit_code: 1,
-      stdout: "Refused. Commas only separate thousands, as in 1,000. A half is 0.5.\n",
-    }
-  })
+test "a half with a decimal comma isn't called zero" {
+  expect referee("explain 0,5") == CommandResult {
+    exit_code: 1,
+    stdout: "Refused. Commas only separate thousands, as in 1,000. A half is 0.5.\n",
+  }
 }
 
-test "commas separate thousands, or are in a name" with scenarios {
+test "commas separate thousands, or are in a name" {
   input = "Ann: 2 * (1234,567)\nBob: that plus one\nCal: 1,000.5\nRoom 0,1: 007\n"
     + "Eve: 1,000,00\nFay: 1e1,000\nGus: 1,500\n"
   stdout = """
@@ -127,12 +123,10 @@ test "commas separate thousands, or are in a name" with scenarios {
        Commas only separate thousands, as in 1,000. A half is 0.5.
 
     """
-  with_tool(() => {
-    expect run_command("rank", input: input) == CommandResult { exit_code: 1, stdout }
-  })
+  expect referee("rank", input) == CommandResult { exit_code: 1, stdout }
 }
 
-test "--top doesn't count a number with a stray comma as ranked" with scenarios {
+test "--top doesn't count a number with a stray comma as ranked" {
   input = "Ann: 10^^900\nBob: 10^^800\nCal: 012,345\nDee: 12,345\n"
   stdout = """
     Ann wins!
@@ -147,12 +141,10 @@ test "--top doesn't count a number with a stray comma as ranked" with scenarios 
        Commas only separate thousands, as in 1,000. A half is 0.5.
 
     """
-  with_tool(() => {
-    expect run_command("rank --top 1", input: input) == CommandResult { exit_code: 1, stdout }
-  })
+  expect referee("rank --top 1", input) == CommandResult { exit_code: 1, stdout }
 }
 
-test "a carriage return ends a line" with scenarios {
+test "a carriage return ends a line" {
   input = "Ann: a googolplex\rBob: 7\r"
   stdout = """
     Ann wins!
@@ -165,12 +157,10 @@ test "a carriage return ends a line" with scenarios {
        That's about 7: level 2, residue 0.665729.
 
     """
-  with_tool(() => {
-    expect run_command("rank", input: input) == CommandResult { stdout }
-  })
+  expect referee("rank", input) == CommandResult { stdout }
 }
 
-test "a contest may mix its line endings" with scenarios {
+test "a contest may mix its line endings" {
   input = "# Recess\rAnn: 5\r\n\rthat plus one\n\rCal: infinity\r\r\n4"
   stdout = """
     Line 4 wins!
@@ -190,12 +180,10 @@ test "a contest may mix its line endings" with scenarios {
        Infinity isn't a number. Nice try.
 
     """
-  with_tool(() => {
-    expect run_command("rank", input: input) == CommandResult { exit_code: 1, stdout }
-  })
+  expect referee("rank", input) == CommandResult { exit_code: 1, stdout }
 }
 
-test "a comeback wins on appeal" with scenarios {
+test "a comeback wins on appeal" {
   input = "Ann: a googolplex\nBob: that plus one\nCal: that doubled\nDee: a googol\n"
   stdout = """
     Cal wins on appeal!
@@ -218,12 +206,10 @@ test "a comeback wins on appeal" with scenarios {
        That's about 1e100: level 4, residue 0.526875.
 
     """
-  with_tool(() => {
-    expect run_command("rank --appeal", input: input) == CommandResult { stdout }
-  })
+  expect referee("rank --appeal", input) == CommandResult { stdout }
 }
 
-test "equal leaders share the win on appeal" with scenarios {
+test "equal leaders share the win on appeal" {
   input = "Ann: 2 + 2\nBob: four\nCal: that\nDee: 3\n"
   stdout = """
     A dead heat! 3 boasts share the win.
@@ -244,12 +230,10 @@ test "equal leaders share the win on appeal" with scenarios {
        That's about 3: level 2, residue 0.094047.
 
     """
-  with_tool(() => {
-    expect run_command("rank --appeal", input: input) == CommandResult { stdout }
-  })
+  expect referee("rank --appeal", input) == CommandResult { stdout }
 }
 
-test "an appeal counts up to 10^18" with scenarios {
+test "an appeal counts up to 10^18" {
   input = "Ann: 999,999,999,999,999,000\nBob: a billion squared\nCal: that plus one\nDee: 1e18\n"
   stdout = """
     Cal wins on appeal!
@@ -271,12 +255,10 @@ test "an appeal counts up to 10^18" with scenarios {
        That's about 1e18: level 4, residue 0.273765.
 
     """
-  with_tool(() => {
-    expect run_command("rank --appeal", input: input) == CommandResult { stdout }
-  })
+  expect referee("rank --appeal", input) == CommandResult { stdout }
 }
 
-test "copycats are equal across refusals" with scenarios {
+test "copycats are equal across refusals" {
   input =
     "Ann: a googolplex\nBob: 1 + that\nCal: infinity\nDee: that plus one\nEve: A  GOOGOLPLEX\n"
   stdout = """
@@ -301,12 +283,10 @@ test "copycats are equal across refusals" with scenarios {
        There's no "that": it needs an accepted boast just before it.
 
     """
-  with_tool(() => {
-    expect run_command("rank --appeal", input: input) == CommandResult { exit_code: 1, stdout }
-  })
+  expect referee("rank --appeal", input) == CommandResult { exit_code: 1, stdout }
 }
 
-test "an appeal leaves other close calls as they were" with scenarios {
+test "an appeal leaves other close calls as they were" {
   input = "Ann: a googolplex\nBob: that plus one\nCal: that times 0.5\nDee: a googolplex plus one\n"
   stdout = """
     Too close to call! Any of 3 boasts could be the biggest.
@@ -330,24 +310,20 @@ test "an appeal leaves other close calls as they were" with scenarios {
        That's about 10^1e100: level 5, residue 0.527267.
 
     """
-  with_tool(() => {
-    expect run_command("rank --appeal", input: input) == CommandResult { stdout }
-  })
+  expect referee("rank --appeal", input) == CommandResult { stdout }
 }
 
-test "--tsv gives an appeal's order and places" with scenarios {
+test "--tsv gives an appeal's order and places" {
   input = "Ann: 9^^9\nBob: that squared\nCal: (that + 1) million\nDee: that^1\nEve: 7\n"
   stdout = "ranked\t3\tCal\t1\t2\t00b19e275ee14196\t00b19e275ee141b9\n"
     + "ranked\t4\tDee\t1\t4\t00b19e275ee14196\t00b19e275ee141b9\n"
     + "ranked\t2\tBob\t2\t3\t00b19e275ee14196\t00b19e275ee141b7\n"
     + "ranked\t1\tAnn\t3\t4\t00b19e275ee14196\t00b19e275ee141b6\n"
     + "ranked\t5\tEve\t5\t5\t002aa6d44d467eda\t002aa6d44d467edf\n"
-  with_tool(() => {
-    expect run_command("rank --appeal --tsv", input: input) == CommandResult { stdout }
-  })
+  expect referee("rank --appeal --tsv", input) == CommandResult { stdout }
 }
 
-test "--top lists the start of an appeal's ruling" with scenarios {
+test "--top lists the start of an appeal's ruling" {
   input = "Ann: 10^^100\nBob: that plus one\nCal: that plus one\nDee: 10 ^^ 100\n"
   stdout = """
     Cal wins on appeal!
@@ -360,12 +336,10 @@ test "--top lists the start of an appeal's ruling" with scenarios {
     ...and 3 more ranked.
 
     """
-  with_tool(() => {
-    expect run_command("rank --appeal --top 1", input: input) == CommandResult { stdout }
-  })
+  expect referee("rank --appeal --top 1", input) == CommandResult { stdout }
 }
 
-test "equal boasts share a loss by the words" with scenarios {
+test "equal boasts share a loss by the words" {
   input = "Ann: 2^10\nBob: 1,024\nCal: 1,024.000000000018\n"
   stdout = """
     Cal wins on appeal!
@@ -382,23 +356,19 @@ test "equal boasts share a loss by the words" with scenarios {
        That's about 1,024: level 3, residue 0.660661.
 
     """
-  with_tool(() => {
-    expect run_command("rank --appeal", input: input) == CommandResult { stdout }
-  })
+  expect referee("rank --appeal", input) == CommandResult { stdout }
 }
 
-test "ditto is the boast before" with scenarios {
+test "ditto is the boast before" {
   input = "Ann: 7\nBob: DITTO\nCal: ditto times ditto\nDee: that plus one\n"
   stdout = "ranked\t4\tDee\t1\t1\t0034f7a6986721fc\t0034f7a69867220d\n"
     + "ranked\t3\tCal\t2\t2\t0034e812dda4d15d\t0034e812dda4d167\n"
     + "ranked\t1\tAnn\t3\t4\t002aa6d44d467eda\t002aa6d44d467edf\n"
     + "ranked\t2\tBob\t3\t4\t002aa6d44d467eda\t002aa6d44d467edf\n"
-  with_tool(() => {
-    expect run_command("rank --tsv", input: input) == CommandResult { stdout }
-  })
+  expect referee("rank --tsv", input) == CommandResult { stdout }
 }
 
-test "each verb makes a phrase" with scenarios {
+test "each verb makes a phrase" {
   input = "Ann: 5\nBob: double it\nCal: triple it\nDee: square it\nEve: cube it\n"
   stdout = """
     Eve wins!
@@ -423,12 +393,10 @@ test "each verb makes a phrase" with scenarios {
        That's about 5: level 2, residue 0.475884.
 
     """
-  with_tool(() => {
-    expect run_command("rank", input: input) == CommandResult { stdout }
-  })
+  expect referee("rank", input) == CommandResult { stdout }
 }
 
-test "a phrase is one operand" with scenarios {
+test "a phrase is one operand" {
   input =
     "Ann: 5\nBob: double it plus one\nCal: 3\nDee: double it squared\nEve: 4\nFay: 2 ^ double it\n"
   stdout = """
@@ -458,12 +426,10 @@ test "a phrase is one operand" with scenarios {
        That's about 3: level 2, residue 0.094047.
 
     """
-  with_tool(() => {
-    expect run_command("rank", input: input) == CommandResult { stdout }
-  })
+  expect referee("rank", input) == CommandResult { stdout }
 }
 
-test "a phrase is printed as it was said, with its remark" with scenarios {
+test "a phrase is printed as it was said, with its remark" {
   input = "Ann: a googolplex\nBob: Double   IT\n"
   stdout = """
     Too close to call! Any of 2 boasts could be the biggest.
@@ -477,12 +443,10 @@ test "a phrase is printed as it was said, with its remark" with scenarios {
        Doubling is too small to show: on level 5, rounding can hide a factor of 10^1.16e89.
 
     """
-  with_tool(() => {
-    expect run_command("rank", input: input) == CommandResult { stdout }
-  })
+  expect referee("rank", input) == CommandResult { stdout }
 }
 
-test "on appeal, ditto is an echo and double it is a comeback" with scenarios {
+test "on appeal, ditto is an echo and double it is a comeback" {
   input = "Ann: a googolplex\nBob: ditto\nCal: double it\n"
   stdout = """
     Cal wins on appeal!
@@ -500,12 +464,10 @@ test "on appeal, ditto is an echo and double it is a comeback" with scenarios {
        That's about 10^1e100: level 5, residue 0.527267.
 
     """
-  with_tool(() => {
-    expect run_command("rank --appeal", input: input) == CommandResult { stdout }
-  })
+  expect referee("rank --appeal", input) == CommandResult { stdout }
 }
 
-test "a phrase is refused where that would be" with scenarios {
+test "a phrase is refused where that would be" {
   input = "Ann: ditto\nBob: 5\nCal: 5 ditto\nDee: square it\n"
   stdout = """
     Bob wins!
@@ -523,12 +485,10 @@ test "a phrase is refused where that would be" with scenarios {
        There's no "that": it needs an accepted boast just before it.
 
     """
-  with_tool(() => {
-    expect run_command("rank", input: input) == CommandResult { exit_code: 1, stdout }
-  })
+  expect referee("rank", input) == CommandResult { exit_code: 1, stdout }
 }
 
-test "the words of a phrase are unknown outside it" with scenarios {
+test "the words of a phrase are unknown outside it" {
   input = "Ann: 2\nBob: double that\nCal: 3\nDee: it plus one\nEve: 4\nFay: double 5\nGus: 5\nHal: cubeit\n"
   stdout = "ranked\t7\tGus\t1\t1\t00279d3995b9648f\t00279d3995b96494\n"
     + "ranked\t5\tEve\t2\t2\t002539e4d885c20e\t002539e4d885c212\n"
@@ -538,12 +498,10 @@ test "the words of a phrase are unknown outside it" with scenarios {
     + "refused\t4\tDee\tI don't know what \"it\" means.\n"
     + "refused\t6\tFay\tI don't know what \"double\" means.\n"
     + "refused\t8\tHal\tI don't know what \"cubeit\" means.\n"
-  with_tool(() => {
-    expect run_command("rank --tsv", input: input) == CommandResult { exit_code: 1, stdout }
-  })
+  expect referee("rank --tsv", input) == CommandResult { exit_code: 1, stdout }
 }
 
-test "a note with a colon doesn't replace the boast" with scenarios {
+test "a note with a colon doesn't replace the boast" {
   input = "Ann: a googol # said at 10:45\nBob: 100\n"
   stdout = """
     Bob wins!
@@ -555,24 +513,20 @@ test "a note with a colon doesn't replace the boast" with scenarios {
        A line can have only one colon, just after the name.
 
     """
-  with_tool(() => {
-    expect run_command("rank", input: input) == CommandResult { exit_code: 1, stdout }
-  })
+  expect referee("rank", input) == CommandResult { exit_code: 1, stdout }
 }
 
-test "a second colon comes before any other reason, and a comment may have one" with scenarios {
+test "a second colon comes before any other reason, and a comment may have one" {
   input = "# Recess: 10:45\nAnn: 5\nTeam: Bob: 9\nCal: double it\n: zillion: 0,5\nDee:7\n"
   stdout = "ranked\t6\tDee\t1\t1\t002aa6d44d467eda\t002aa6d44d467edf\n"
     + "ranked\t2\tAnn\t2\t2\t00279d3995b9648f\t00279d3995b96494\n"
     + "refused\t3\tTeam\tA line can have only one colon, just after the name.\n"
     + "refused\t4\tCal\tThere's no \"that\": it needs an accepted boast just before it.\n"
     + "refused\t5\tLine 5\tA line can have only one colon, just after the name.\n"
-  with_tool(() => {
-    expect run_command("rank --tsv", input: input) == CommandResult { exit_code: 1, stdout }
-  })
+  expect referee("rank --tsv", input) == CommandResult { exit_code: 1, stdout }
 }
 
-test "--top doesn't count a line with two colons as ranked" with scenarios {
+test "--top doesn't count a line with two colons as ranked" {
   input = "Ann: 10^^900\nBob: 10^^800\nCal: 3:1\nDee: 12\nEve:: 4\n"
   stdout = """
     Ann wins!
@@ -589,12 +543,10 @@ test "--top doesn't count a line with two colons as ranked" with scenarios {
     ...and 1 more refused.
 
     """
-  with_tool(() => {
-    expect run_command("rank --top 1", input: input) == CommandResult { exit_code: 1, stdout }
-  })
+  expect referee("rank --top 1", input) == CommandResult { exit_code: 1, stdout }
 }
 
-test "a comment doesn't win when files with byte-order marks are joined" with scenarios {
+test "a comment doesn't win when files with byte-order marks are joined" {
   input = "\u{feff}# Year: 2027\nAnn: 5\n\u{feff}# Year: 2028\n\u{feff}\n\u{feff}that plus one\r\n\u{feff}\u{feff}Bob: double it\n"
   stdout = """
     Bob wins!
@@ -611,12 +563,10 @@ test "a comment doesn't win when files with byte-order marks are joined" with sc
        That's about 5: level 2, residue 0.475884.
 
     """
-  with_tool(() => {
-    expect run_command("rank", input: input) == CommandResult { stdout }
-  })
+  expect referee("rank", input) == CommandResult { stdout }
 }
 
-test "an exponent may have a plus sign" with scenarios {
+test "an exponent may have a plus sign" {
   input =
     "Ann: 1e+21\nBob: 6.02E+23\nCal: 2e+3+1\nDee: 1e+\nEve: 1e +21\nFay: 1e+-3\nGus: 1e+1,000\n"
   stdout = """
@@ -646,12 +596,10 @@ test "an exponent may have a plus sign" with scenarios {
        Commas only separate thousands, as in 1,000. A half is 0.5.
 
     """
-  with_tool(() => {
-    expect run_command("rank", input: input) == CommandResult { exit_code: 1, stdout }
-  })
+  expect referee("rank", input) == CommandResult { exit_code: 1, stdout }
 }
 
-test "an exponent with a plus sign is counted on appeal" with scenarios {
+test "an exponent with a plus sign is counted on appeal" {
   input = "Ann: 1e+15\nBob: 1,000,000,000,000,000\nCal: 1e+15+1\n"
   stdout = """
     Cal wins on appeal!
@@ -669,12 +617,10 @@ test "an exponent with a plus sign is counted on appeal" with scenarios {
        That's about 1e15: level 4, residue 0.234846.
 
     """
-  with_tool(() => {
-    expect run_command("rank --appeal", input: input) == CommandResult { stdout }
-  })
+  expect referee("rank --appeal", input) == CommandResult { stdout }
 }
 
-test "a win's reason goes by the levels that are shown" with scenarios {
+test "a win's reason goes by the levels that are shown" {
   input = "Ann: 3\nBob: 2.718281828459044\nCal: 0.5*2\nDee: 0.9\n"
   stdout = """
     Ann wins!
@@ -695,12 +641,10 @@ test "a win's reason goes by the levels that are shown" with scenarios {
        That's about 0.9: level 0, so it's its own residue.
 
     """
-  with_tool(() => {
-    expect run_command("rank", input: input) == CommandResult { stdout }
-  })
+  expect referee("rank", input) == CommandResult { stdout }
 }
 
-test "a win's reason goes by the level of a rival who isn't listed" with scenarios {
+test "a win's reason goes by the level of a rival who isn't listed" {
   input = "Ann: 2.718281828459045\nBob: 2.7\nCal: 2\n"
   stdout = """
     Ann wins!
@@ -712,12 +656,10 @@ test "a win's reason goes by the level of a rival who isn't listed" with scenari
     ...and 2 more ranked.
 
     """
-  with_tool(() => {
-    expect run_command("rank --top 1", input: input) == CommandResult { stdout }
-  })
+  expect referee("rank --top 1", input) == CommandResult { stdout }
 }
 
-test "files, empty input and wrong options" with scenarios {
+test "files, empty input and wrong options" {
   with_tool(() => {
     ranked = run_command("rank boasts")
     expect ranked.exit_code == 0 and ranked.stdout.starts_with("Bob wins!\n")
@@ -729,7 +671,7 @@ test "files, empty input and wrong options" with scenarios {
   })
 }
 
-test "a reader that goes away ends the tool with 141" with scenarios {
+test "a reader that goes away ends the tool with 141" {
   with_tool(() => {
     process = start_command("rank boasts")
     process.close_output()
@@ -737,27 +679,28 @@ test "a reader that goes away ends the tool with 141" with scenarios {
   })
 }
 
-fn expect_plain_results(input: [u8]) {
+fn expect_plain_output(input: [u8]) {
   plain = Results.of(input)
   exit_code = Int(plain.is_any_refused())
-  write_file("contest", input)
-  for (options, stdout) in [
-    ("", plain.announced(input.size)),
-    ("--top 2", plain.announced(2)),
-    ("--tsv", plain.tabulated(input.size)),
-    ("--tsv --top 2", plain.tabulated(2)),
-  ] {
-    expect run_command("rank contest {options}") == CommandResult { exit_code, stdout }
-  }
+  with_tool(() => {
+    write_file("contest", input)
+    for (options, stdout) in [
+      ("", plain.announced(input.size)),
+      ("--top 2", plain.announced(2)),
+      ("--tsv", plain.tabulated(input.size)),
+      ("--tsv --top 2", plain.tabulated(2)),
+    ] {
+      expect run_command("rank contest {options}") == CommandResult { exit_code, stdout }
+    }
+  })
 }
 
-test "any contest gets the plain referee's results" (lines: u8) with scenarios {
-  input = any_contest(lines % 32)
-  with_tool(() => expect_plain_results(input))
+test "any contest gets the plain referee's results" (lines: u8) {
+  expect_plain_output(any_contest(lines % 32))
 }
 
-test "a made-up tournament gets the plain referee's results" with scenarios {
+test "a made-up tournament gets the plain referee's results" {
   var input = List<u8>()
   invention.invent(600, 1, line => input.extend(line))
-  with_tool(() => expect_plain_results(input))
+  expect_plain_output(input)
 }
