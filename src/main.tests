@@ -25,7 +25,45 @@ test "files, empty input and wrong options" {
       == CommandResult { stdout: "Nobody made a boast that I can judge.\n" }
     expect run_command("rank x")
       == CommandResult { exit_code: 2, stderr: "referee: \"x\": no such file or folder\n" }
+    expect run_command("rank missing.txt") == CommandResult {
+      exit_code: 2,
+      stderr: "referee: \"missing.txt\": no such file or folder\n",
+    }
+
     expect run_command("rank --top -1").exit_code == 2
+  })
+}
+
+test "a file's refusals each have their reason" {
+  input = "Ann: 10^^2045\nBob: 10^^2046\nCal: 2^^2.5\nDee: 1.44466786^^billion\nEve: (1 + 2\nFay: 3 *\nGus: 0\n"
+  stdout = """
+    Ann wins!
+
+    1. Ann: 10^^2045
+       That's about a tower of 2043 tens topped by 1e10: level 2047, residue 0.143602.
+
+    Refused, on line 2. Bob: 10^^2046
+       That tower is too tall for my word, which stops at level 2047.
+
+    Refused, on line 3. Cal: 2^^2.5
+       A tower's height has to be made of whole numbers.
+
+    Refused, on line 4. Dee: 1.44466786^^billion
+       After 100,000 storeys, that tower has neither settled nor taken off.
+
+    Refused, on line 5. Eve: (1 + 2
+       A "(" is never closed.
+
+    Refused, on line 6. Fay: 3 *
+       Go on, I'm still waiting for a number.
+
+    Refused, on line 7. Gus: 0
+       Zero is nothing to boast about. Positive numbers only.
+
+    """
+  with_tool(() => {
+    write_file("recess.txt", input)
+    expect run_command("rank recess.txt") == CommandResult { exit_code: 1, stdout }
   })
 }
 

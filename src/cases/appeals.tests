@@ -221,3 +221,8 @@ test "--top lists the start of an appeal's ruling" {
     """
   expect referee("rank --appeal --top 1", input) == CommandResult { stdout }
 }
+
+test "an appeal may have nobody to hear" {
+  expect referee("rank --appeal", "# Nobody came.\n\n")
+    == CommandResult { stdout: "Nobody made a boast that I can judge.\n" }
+}

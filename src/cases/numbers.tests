@@ -110,9 +110,55 @@ test "an exponent may have a plus sign" {
   expect referee("rank", input) == CommandResult { exit_code: 1, stdout }
 }
 
-test "explain gives its reason for a refusal" {
-  expect referee("explain 10^^9999") == CommandResult {
-    exit_code: 1,
-    stdout: "Refused. That tower is too tall for my word, which stops at level 2047.\n",
-  }
+test "a power after doubled takes the whole product" {
+  input =
+    "Ann: 2 * 3 doubled squared\nBob: that doubled ^ 0.5\nCal: 2^3 squared\nDee: 2^2 hundred\n"
+  stdout = """
+    Dee wins!
+
+    1. Dee: 2^2 hundred
+       That's about 1.606938044e60: level 4, residue 0.467315.
+       Beats Ann, level 4 to level 3: about 1.115929197e58 times as big.
+
+    2. Ann: 2 * 3 doubled squared
+       That's about 144: level 3, residue 0.472115.
+       Beats Cal, with a bigger residue on level 3: about 2.25 times as big.
+
+    3. Cal: 2^3 squared
+       That's about 64: level 3, residue 0.354344.
+       Beats Bob, with a bigger residue on level 3: about 3.771236166 times as big.
+
+    4. Bob: that doubled ^ 0.5
+       That's about 16.97056275: level 3, residue 0.039989.
+
+    """
+  expect referee("rank", input) == CommandResult { stdout }
+}
+
+test "towers that settle or swing, and numbers below one" {
+  input = "Ann: 1\nBob: 1^googol\nCal: 0.1^googol\nDee: 1.25^^googol\nEve: 0.0625^^googol\n"
+  stdout = """
+    Dee wins!
+
+    1. Dee: 1.25^^googol
+       That's about 1.352203514: level 1, residue 0.301735.
+       Beats Ann, with a bigger residue on level 1.
+
+    2-3. Ann: 1
+       That's exactly 1: level 1, residue 0.000000.
+       A dead heat with Bob.
+
+    2-3. Bob: 1^googol
+       That's exactly 1: level 1, residue 0.000000.
+       Beats Eve, level 1 to level 0.
+
+    4. Eve: 0.0625^^googol
+       That's somewhere between 0.249 and 0.501.
+       Beats Cal, with a bigger residue on level 0.
+
+    5. Cal: 0.1^googol
+       That's about 1/10^1e100: level 0, so it's its own residue.
+
+    """
+  expect referee("rank", input) == CommandResult { stdout }
 }

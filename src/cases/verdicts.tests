@@ -90,3 +90,32 @@ test "--tsv prints a row for each boast" {
   expect referee("rank --tsv", "Ann: 1\nBob: 0\nCal: 1000\n")
     == CommandResult { exit_code: 1, stdout }
 }
+
+test "errors add up along a chain, until an added one doesn't show" {
+  input = "Ann: a trillion\nBob: that plus one\nCal: that plus one\nDee: that plus one\nEve: that plus one\n"
+  stdout = """
+    Too close to call! Any of 2 boasts could be the biggest.
+
+    1-2. Eve: that plus one
+       That's about 1e12: level 4, residue 0.182025.
+       Adding 1 is too small to show: on level 4, rounding can hide an added 1.23.
+       Too close to call against Dee: on level 4, rounding can hide an added 2.12.
+
+    1-2. Dee: that plus one
+       That's about 1e12: level 4, residue 0.182025.
+       Beats Cal, with a bigger residue on level 4, by a whisker.
+
+    3. Cal: that plus one
+       That's about 1e12: level 4, residue 0.182025.
+       Beats Bob, with a bigger residue on level 4, by a whisker.
+
+    4. Bob: that plus one
+       That's about 1e12: level 4, residue 0.182025.
+       Beats Ann, with a bigger residue on level 4, by a whisker.
+
+    5. Ann: a trillion
+       That's about 1e12: level 4, residue 0.182025.
+
+    """
+  expect referee("rank", input) == CommandResult { stdout }
+}
