@@ -1,5 +1,6 @@
 import sim
 import ./bracket { Bracket }
+import ./helpers { judged }
 import ./plain_boast
 import ./rounding { to_float }
 import ./samples { any_boast, any_numeral_with_commas }
@@ -96,12 +97,7 @@ test "half a phrase is an unknown word, even after the whole one has been heard"
     ("5 doubled it", "it"),
     ("double it it", "it"),
   ] {
-    var batch = Batch()
-    for boast in ["5", "double it", text] {
-      batch.read(Tokens.within(boast + " it".repeat(8), 0, boast.size))
-    }
-
-    batch.judge()
+    batch = judged(Batch(), ["5", "double it", text], [" it"])
     expect batch.ruling(1) is :accepted(_) and batch.ruling(2) == :refused(:unknown(unknown))
   }
 }
@@ -154,12 +150,7 @@ test "commas either separate thousands and change nothing, or get the boast refu
 
 // The boasts are read in one batch, for an appeal, so their numerals are remembered and counted.
 fn rulings_on(boasts: [Text]) -> List<Ruling> {
-  var batch = Batch(is_appeal: true)
-  for text in boasts {
-    batch.read(Tokens.within(text + "+1".repeat(8), 0, text.size))
-  }
-
-  batch.judge()
+  batch = judged(Batch(is_appeal: true), boasts, ["+1"])
   List.filled_by(boasts.size, number => batch.ruling(number))
 }
 
@@ -223,16 +214,10 @@ fn expect_plain_rulings(boasts: [Text]) {
 }
 
 fn expect_plain_batch(boasts: [Text], is_appeal: Bool) {
-  var batch = Batch(is_appeal)
+  var empty = Batch(is_appeal)
   var that: Amount? = evaluate("googolplex", none).amount
-  batch.restart(that)
-  for text in boasts {
-    // What follows a boast makes no difference to it.
-    after = sim.one_of(["", ")", "(", " ", "7", "^", "plex"]).repeat(16)
-    batch.read(Tokens.within("{text}{after}", 0, text.size))
-  }
-
-  batch.judge()
+  empty.restart(that)
+  batch = judged(empty, boasts, ["", ")", "(", " ", "7", "^", "plex"])
   for number, text in boasts {
     plain = plain_boast.evaluate(text, that) catch refusal {
       expect batch.ruling(number) == :refused(refusal)
@@ -288,15 +273,8 @@ test "a long boast has all of its lost steps, in order" {
   expect_plain_rulings([text, "that + 1", text])
 }
 
-fn appealed(boasts: [Str]) -> Batch {
-  var batch = Batch(is_appeal: true)
-  for text in boasts { batch.read(Tokens(text)) }
-  batch.judge()
-  batch
-}
-
-fn last_tally(boasts: [Str]) -> Int? {
-  amount = appealed(boasts).last_amount() else panic("the boast is accepted")
+fn last_tally(boasts: [Text]) -> Int? {
+  amount = judged(Batch(is_appeal: true), boasts).last_amount() else panic("the boast is accepted")
   amount.tally()
 }
 
@@ -318,12 +296,11 @@ test "that is counted only if the boast before was" {
 
 // It's the same whether or not the boast before is in the same batch.
 fn reply_to(before: Str, text: Str) -> Reply {
-  var batch = appealed([before])
+  var batch = judged(Batch(is_appeal: true), [before])
   batch.restart(batch.last_amount())
-  batch.read(Tokens(text))
-  batch.judge()
+  batch = judged(batch, [text])
   expect batch.ruling(0) is :accepted(_)
-  expect appealed(["5", "that + 1", before, text]).reply(3) == batch.reply(0)
+  expect judged(Batch(is_appeal: true), ["5", "that + 1", before, text]).reply(3) == batch.reply(0)
   batch.reply(0)
 }
 

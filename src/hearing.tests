@@ -1,16 +1,17 @@
 import sim
+import ./helpers { printed }
 import ./plain_contest { past_marks, with_line_feeds }
 import ./report { Report }
 import ./samples { any_close_contest, any_contest }
 
-fn printed(report: Report) -> Text {
-  report.pieces.flat_map(piece => report.write(piece)).into_text_lossy()
+fn expect_same_report(results: Results, plain: plain_contest.Results, top: Size) {
+  stretch = 1 + Sim.below(5)
+  expect printed(Report(results, top, :prose, stretch)) == plain.announced(top)
+  expect printed(Report(results, top, :rows, stretch)) == plain.tabulated(top)
 }
 
 fn expect_plain_results(text: [u8], results: Results, top: Size) {
-  (plain, stretch) = (plain_contest.Results.of(text), 1 + Sim.below(5))
-  expect printed(Report(results, top, :prose, stretch)) == plain.announced(top)
-  expect printed(Report(results, top, :rows, stretch)) == plain.tabulated(top)
+  expect_same_report(results, plain_contest.Results.of(text), top)
 }
 
 test "cores that share out the blocks get the plain results" (lines: u8, block_size: u8) {
@@ -115,11 +116,9 @@ test "just the lines with more than one colon are refused for it, skimmed or not
 }
 
 fn expect_plain_appeal(text: [u8], block_size: Size) {
-  (results, plain) =
-    (judge_on_appeal(Input.of(text, block_size)), plain_contest.Results.on_appeal(text))
-  (top, stretch) = (sim.one_of([text.size, text.size, 0, 1, 3]), 1 + Sim.below(5))
-  expect printed(Report(results, top, :prose, stretch)) == plain.announced(top)
-  expect printed(Report(results, top, :rows, stretch)) == plain.tabulated(top)
+  results = judge_on_appeal(Input.of(text, block_size))
+  top = sim.one_of([text.size, text.size, 0, 1, 3])
+  expect_same_report(results, plain_contest.Results.on_appeal(text), top)
 }
 
 test "close calls get the plain appeal's results" (lines: u8, block_size: u8) {

@@ -1,5 +1,12 @@
+// Helpers that several modules' tests share.
+import sim
+import ./boast { Batch }
+import ./bracket { Bracket }
 import ./contest { Contest, Listener }
 import ./lines { Lines }
+import ./report { Report }
+import ./tokens { Tokens }
+import ./word { Word }
 
 type Digits = Int where 1 <= it <= 999_999
 type Exponent = Int where -140 <= it <= 140
@@ -9,9 +16,34 @@ pub data Ordinary { digits: Digits, exponent: Exponent }
 
 pub fn Ordinary.float(self) -> F64 { F64.from_decimal(@digits, @exponent) }
 
+pub fn between(low: Int, high: Int) -> Bracket {
+  Bracket { low: Word.at(low), high: Word.at(high) }
+}
+
+// Adds the boasts to the batch, and judges them together. Each is read from a text that goes on
+// with one of the `followers`, which should make no difference. If that isn't empty, its tokens are
+// looked up and remembered, as they are in a contest.
+pub fn judged(take batch: Batch, boasts: [Text], followers: [Str] = [""]) -> Batch {
+  for text in boasts {
+    batch.read(Tokens.within(text + sim.one_of(followers).repeat(16), 0, text.size))
+  }
+
+  batch.judge()
+  batch
+}
+
+pub fn lines_in(text: [u8]) -> Lines {
+  var lines = Lines()
+  lines.load((edit block) => block.extend(text))
+  lines
+}
+
 // Hears the text as one block.
 pub fn contest_in(text: [u8], is_appeal: Bool = false) -> Contest {
-  var lines = Lines(), listener = Listener(none, is_appeal)
-  lines.load((edit block) => block.extend(text))
-  listener.hear(lines)
+  var listener = Listener(none, is_appeal)
+  listener.hear(lines_in(text))
+}
+
+pub fn printed(report: Report) -> Text {
+  report.pieces.flat_map(piece => report.write(piece)).into_text_lossy()
 }

@@ -1,6 +1,7 @@
 import system { FakeDisk }
 import tasks
 import ./hearing
+import ./helpers { printed }
 import ./plain_contest
 import ./report { Report }
 import ./samples { any_contest }
@@ -86,7 +87,5 @@ test "a ruling is on the file as it was opened, or there's none" (lines: u8, blo
   }
 
   count = top else text.size
-  rows = Report(results, count, :rows)
-  expect rows.pieces.flat_map(piece => rows.write(piece)).into_text_lossy()
-    == plain_contest.Results.of(text).tabulated(count)
+  expect printed(Report(results, count, :rows)) == plain_contest.Results.of(text).tabulated(count)
 }

@@ -1,8 +1,6 @@
 import ./bracket { around }
+import ./helpers { between }
 import ./samples { any_bracket }
-import ./word { Word }
-
-fn between(low: Int, high: Int) -> Bracket { Bracket { low: Word.at(low), high: Word.at(high) } }
 
 test "an outcome that only reaches the smaller operand isn't a lost step" {
   (big, small, operator) = (between(50, 60), between(10, 20), each(Operator.plus, :times))

@@ -1,11 +1,12 @@
 import sim
+import ./helpers { between }
 import ./samples { any_bracket }
 import ./word { max_altitude }
 
 fn any_width() -> Bracket {
-  widest = Bracket { low: Word.at(-max_altitude), high: Word.at(max_altitude) }
+  widest = between(-max_altitude, max_altitude)
   low = sim.one_of([-129, -128, 0, 127, 128])
-  narrow = Bracket { low: Word.at(low), high: Word.at(low + 253 + Sim.below(4)) }
+  narrow = between(low, low + 253 + Sim.below(4))
   sim.one_of([any_bracket(), widest, narrow, narrow])
 }
 

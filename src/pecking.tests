@@ -1,4 +1,5 @@
 import sim
+import ./helpers { between }
 
 // Each group is truly at its own number. Most paths are long, and some branch.
 fn any_groups(count: Int) -> List<Group> {
@@ -6,7 +7,7 @@ fn any_groups(count: Int) -> List<Group> {
   List.filled_by(count, number => {
     (low, high) = (number - Sim.below(blur), number + Sim.below(blur))
     Group {
-      value: Bracket { low: Word.at(low), high: Word.at(high) },
+      value: between(low, high),
       size: 1 + Sim.below(3),
       below: Size.of(number - sim.one_of([1, 1, 1, 1, 1, 2, 5, 30])),
     }

@@ -1,10 +1,8 @@
 import sim
+import ./helpers { between }
 import ./lines { Said, Span, margin }
 import ./page { Page }
 import ./samples { any_bracket }
-import ./word { Word }
-
-fn between(low: Int, high: Int) -> Bracket { Bracket { low: Word.at(low), high: Word.at(high) } }
 
 // Each contestant's line is its position in the list.
 fn contest_of(values: [Bracket]) -> Contest {

@@ -1,7 +1,8 @@
+import ./helpers { lines_in }
+
 fn shortlisted(boasts: [Str], cutoff: Level) -> (List<Int>, Size) {
-  var lines = Lines(), shortlist = Shortlist()
-  lines.load((edit text) => text.extend(boasts.join("\n")))
-  left_out = shortlist.make(lines, cutoff)
+  var shortlist = Shortlist()
+  left_out = shortlist.make(lines_in(boasts.join("\n")), cutoff)
   (shortlist.indexes, left_out)
 }
 

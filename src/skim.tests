@@ -1,17 +1,20 @@
 import sim
 import ./boast
 import ./bracket { Bracket }
-import ./lines { Lines }
+import ./helpers { lines_in }
+import ./lines
 import ./numeral { Amount }
 import ./samples { any_boast, any_bracket }
 import ./word { max_level, ticks_per_level }
 
-fn glance_at(text: Str) -> Glance {
-  var lines = Lines(), skim = Skim()
-  lines.load((edit block) => block.extend(text + "\n"))
+fn glances_in(text: Str) -> List<Glance> {
+  lines = lines_in(text)
+  var skim = Skim()
   skim.read(lines.text)
-  skim.glance(lines.all[0])
+  lines.all.map(line => skim.glance(line))
 }
+
+fn glance_at(text: Str) -> Glance { glances_in(text + "\n")[0] }
 
 test "the commonest boasts are sure" {
   expect glance_at(
@@ -69,12 +72,13 @@ test "a sure boast is accepted, and is below its limit" (_run: u8) {
   }
 }
 
+// One byte for each symbol that a boast can have. Nine is the digit that grows fastest.
+const sample_bytes = "()+*^.-09 abcdefghijklmnopqrstuvwxyz"
+
 test "so is every sure boast that a walk through the machine finds" (_run: u8) {
   var text = "", state = start
   for _ in 0..60 {
-    choices = "()+*^.-09 abcdefghijklmnopqrstuvwxyz".bytes.filter(
-      byte => step(state, symbol_for(byte)) != 0
-    )
+    choices = sample_bytes.bytes.filter(byte => step(state, symbol_for(byte)) != 0)
 
     // Once a tall boast has said "that", every byte makes the machine unsure.
     if choices.is_empty() { return }
@@ -86,9 +90,6 @@ test "so is every sure boast that a walk through the machine finds" (_run: u8) {
     }
   }
 }
-
-// One byte for each symbol that a boast can have. Nine is the digit that grows fastest.
-const sample_bytes = "()+*^.-09 abcdefghijklmnopqrstuvwxyz"
 
 // For each state, a shortest text that leads there, and one that leads on to a sure boast.
 fn ways_through() -> (Map<Row, Text>, Map<Row, Text>) {
@@ -187,10 +188,7 @@ test "the boasts that grow fastest are still below their limits" {
 }
 
 test "a line is read whole wherever a part or a round begins" {
-  var lines = Lines(), skim = Skim()
-  lines.load((edit block) => block.extend("(1 + that) * 7^^3\n".repeat(4000)))
-  skim.read(lines.text)
-  expect lines.all.all(line => skim.glance(line) is :comeback)
+  expect glances_in("(1 + that) * 7^^3\n".repeat(4000)).all(glance => glance is :comeback)
 }
 
 test "the whole table is as the proof of `Skim.read` supposes" {

@@ -1,6 +1,7 @@
 import sim
 import ./boast
 import ./figure
+import ./helpers { between }
 import ./plain_voice
 import ./samples { any_bracket }
 import ./word
@@ -105,7 +106,7 @@ test "a remark gives one figure or one level only if the whole bracket has it" (
 fn any_bracket_near(level: Int) -> Bracket {
   reach = sim.one_of([3, 3, 1 << 30, 1 << 50])
   low = (level - 1) * word.ticks_per_level + Sim.below(4 * reach) - 3 * reach
-  Bracket { low: word.Word.at(low), high: word.Word.at(low + Sim.below(3 * reach)) }
+  between(low, low + Sim.below(3 * reach))
 }
 
 const digits = ascii_set("0123456789")
