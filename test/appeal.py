@@ -6,25 +6,17 @@ The first part knows nothing of the grounds. It only asks whether each ruling is
 usage: appeal.py [SEED [COUNT]], with the referee's path in PROGRAM
 """
 import bisect
-import os
 import random
 import re
-import subprocess
 import sys
 from collections import Counter
 from fractions import Fraction
 
+from program import run
+
 CENTERS = [Fraction(text) for text in "1e-30 0.5 1 1 1.7 2 3 1024 1e9 1e15 1e18 1e18 1e100".split()]
 OPERANDS = ("1 1 2 3 0.5 1.7 1.8 1e-12 1e-30 300000 1.00000000000001 0.99999999999999 "
             "1.000000000000000000001 0.999999999999999999999").split()
-
-
-def run(*args, text=None, cores=None):
-    env = dict(os.environ, STET_CORES=cores) if cores else None
-    command = [os.environ["PROGRAM"], *args]
-    done = subprocess.run(command, input=text, capture_output=True, text=True, env=env, timeout=60)
-    assert done.returncode in (0, 1), done.stderr
-    return done.returncode, done.stdout
 
 
 def power(base, exponent):
@@ -83,7 +75,7 @@ def places_in(rows):
 def appealed_places(text):
     """Each line's places on appeal, which have to be within those that it had without one."""
     (code, rows), (new_code, new_rows) = (
-        run("rank", "--tsv", *options, text=text) for options in ([], ["--appeal"]))
+        run("rank", "--tsv", *options, piped=text) for options in ([], ["--appeal"]))
     before, after = places_in(rows), places_in(new_rows)
     assert code == new_code and before.keys() == after.keys()
     for line, (best, worst) in after.items():
@@ -100,7 +92,7 @@ def check_truth(boasts, seen):
         assert best <= 1 + len(rising) - bisect.bisect_right(rising, truth[line]), (line, text)
         assert worst >= len(rising) - bisect.bisect_left(rising, truth[line]), (line, text)
 
-    headline, *paragraphs = run("rank", "--appeal", text=text)[1].split("\n\n")
+    headline, *paragraphs = run("rank", "--appeal", piped=text)[1].split("\n\n")
     listed = [truth[line] for line in places]
     if not headline.startswith("Too close"):
         shared = re.match(r"A dead heat! (\d+)", headline)
@@ -117,9 +109,9 @@ def check_truth(boasts, seen):
 
 
 def check_a_million(text, headline, places_of):
-    rows = run("rank", "--appeal", "--tsv", text=text)[1]
+    rows = run("rank", "--appeal", "--tsv", piped=text)[1]
     assert places_in(rows) == {line: places_of(line) for line in range(1, 10**6 + 1)}, headline
-    assert run("rank", "--appeal", "--top", "1", text=text)[1].startswith(headline)
+    assert run("rank", "--appeal", "--top", "1", piped=text)[1].startswith(headline)
 
 
 def main(seed=1, count=150):
@@ -135,7 +127,7 @@ def main(seed=1, count=150):
 
     made_up = run("invent", "1000000")[1]
     first = list(appealed_places(made_up).items())[:100]
-    top = run("rank", "--appeal", "--tsv", "--top", "100", text=made_up, cores="1")[1]
+    top = run("rank", "--appeal", "--tsv", "--top", "100", piped=made_up, cores="1")[1]
     assert list(places_in(top).items()) == first
 
 

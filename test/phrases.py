@@ -4,9 +4,9 @@
 They're long enough to be cut into blocks, and to be skimmed by --top. Neither may part a phrase
 from the boast before it.
 """
-import os
 import random
-import subprocess
+
+from program import run
 
 MEANINGS = {
     "ditto": "that",
@@ -16,13 +16,6 @@ MEANINGS = {
     "cube it": "(that cubed)",
 }
 REPLIES = ["{}", "Bob: {}", "Bob:{} plus one", "Cal: 2^{}", "Dee: ({} squared)^^9"]
-
-
-def run(*args, cores=None):
-    env = dict(os.environ, STET_CORES=cores) if cores else None
-    done = subprocess.run([os.environ["PROGRAM"], *args], capture_output=True, env=env, timeout=60)
-    assert done.returncode in (0, 1), done.stderr
-    return done.returncode, done.stdout
 
 
 def any_reply(rng):
@@ -40,7 +33,7 @@ def check(name, pairs):
 
     for options in ([], ["--top", "10"], ["--appeal"]):
         expected = run("rank", "meant", "--tsv", *options)
-        assert expected[1].startswith(b"ranked"), name
+        assert expected[1].startswith("ranked"), name
         for cores in ("1", None):
             assert run("rank", "said", "--tsv", *options, cores=cores) == expected, (name, options)
 
@@ -50,7 +43,7 @@ def check(name, pairs):
 
 def main():
     rng, pairs = random.Random(1), []
-    for line in run("invent", "100000")[1].decode().splitlines():
+    for line in run("invent", "100000")[1].splitlines():
         pairs.append((line, line))
         while rng.random() < 0.4:
             pairs.append(any_reply(rng))

@@ -4,20 +4,17 @@
 They have what a made-up tournament lacks: typing mistakes, long chains of comebacks, lines that are
 longer than the skim's overlap, and winners who only overtake the leaders at the end of a chain.
 """
-import os
 import random
-import subprocess
 
-PROGRAM = os.environ["PROGRAM"]
+from program import run
+
 TYPOS = list("()+*^.-,0e:# \t") + ["^^", " that ", " million", " squared", "é"]
 COMEBACKS = ["that^^9", "(that^^9)^^9", "9^9^9^THAT", "that squared", "0.1^that", "2^^that"]
 
 
-def run(*args, cores=None, piped=None):
-    env = dict(os.environ, STET_CORES=cores) if cores else None
-    done = subprocess.run([PROGRAM, *args], input=piped, capture_output=True, env=env, timeout=30)
-    assert done.returncode in (0, 1), done.stderr
-    return done.returncode, done.stdout.decode().splitlines()
+def rank(*args, **how):
+    code, printed = run("rank", *args, timeout=30, **how)
+    return code, printed.splitlines()
 
 
 def with_mixed_endings(lines, rng):
@@ -28,7 +25,7 @@ def with_mixed_endings(lines, rng):
         would_merge = ending == "\r" and before == ""
         ending = rng.choice(["\r", "\r\n"] if would_merge else ["\r", "\r\n", "\n"])
         pieces += [ending, line]
-    return "".join(pieces).encode()
+    return "".join(pieces)
 
 
 def with_marks(lines, rng):
@@ -39,7 +36,7 @@ def contest(seed):
     rng = random.Random(seed)
     height = rng.randrange(150, 1500)
     lines = []
-    for line in run("invent", "30000", "--seed", str(seed))[1]:
+    for line in run("invent", "30000", "--seed", str(seed))[1].splitlines():
         if "^^" in line and rng.random() < 0.9:
             line = f"Tall: {rng.randint(2, 10)}^^{height - rng.randrange(40)}"
         elif "^^" in line:
@@ -61,23 +58,23 @@ for seed in range(8):
     with open("contest", "w", encoding="utf-8") as file:
         file.write("\n".join(lines))
 
-    code, rows = run("rank", "contest", "--tsv", cores="1")
-    assert run("rank", "contest", "--tsv") == (code, rows), f"seed {seed}: the cores disagree"
+    code, rows = rank("contest", "--tsv", cores="1")
+    assert rank("contest", "--tsv") == (code, rows), f"seed {seed}: the cores disagree"
 
     boasts = [n for n, line in enumerate(lines, 1) if line.strip()[:1] not in ("", "#")]
     assert sorted(int(row.split("\t")[1]) for row in rows) == boasts, f"seed {seed}: a line is lost"
 
     mixed = with_mixed_endings(lines, random.Random(seed))
     with open("mixed", "wb") as file:
-        file.write(mixed)
+        file.write(mixed.encode())
     with open("marked", "w", encoding="utf-8") as file:
         file.write("\n".join(with_marks(lines, random.Random(seed))))
     for options in (["--tsv"], ["--top", "10"]):
-        expected = run("rank", "contest", *options)
+        expected = rank("contest", *options)
         for cores in ("1", None):
-            assert run("rank", "mixed", *options, cores=cores) == expected, f"seed {seed}: endings"
-            assert run("rank", "marked", *options, cores=cores) == expected, f"seed {seed}: marks"
-        assert run("rank", *options, piped=mixed) == expected, f"seed {seed}: endings in a pipe"
+            assert rank("mixed", *options, cores=cores) == expected, f"seed {seed}: endings"
+            assert rank("marked", *options, cores=cores) == expected, f"seed {seed}: marks"
+        assert rank(*options, piped=mixed) == expected, f"seed {seed}: endings in a pipe"
 
     ranked = [row for row in rows if row.startswith("ranked")]
     refused = [row for row in rows if row.startswith("refused")]
@@ -88,10 +85,10 @@ for seed in range(8):
 
     for top in (0, 1, 10, 100):
         for cores in ("1", None):
-            listed = run("rank", "contest", "--tsv", "--top", str(top), cores=cores)
+            listed = rank("contest", "--tsv", "--top", str(top), cores=cores)
             assert listed == (code, ranked[:top] + refused[:top]), f"seed {seed}, --top {top}"
 
-        prose = run("rank", "contest", "--top", str(top))[1]
+        prose = rank("contest", "--top", str(top))[1]
         for kind, some in (("ranked", ranked), ("refused", refused)):
             rest = f"...and {len(some) - top:,} more {kind}."
             assert (rest in prose) == (len(some) > top), f"seed {seed}, --top {top}: {rest}"
