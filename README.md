@@ -95,7 +95,7 @@ A tall tower on a base that's very near a limit, such as 0.066 or 1.444667, is s
 
 - **Hearing.** The input is cut into blocks that don't depend on each other (src/input.stet). Each core reads a block's boasts onto a worksheet, works out their steps in rows of vectors, and packs the contestants into pages. Input from a pipe is read whole first, so it also takes its own size in memory.
 - **Printing.** Each core takes a stretch of the ranking, and works out all of its figures together (src/phrasebook.stet).
-- **`--top`.** A boast that's sure to be accepted, and to be far below the list, is only counted (src/skim.stet). That needs leaders who are some hundreds of levels up, as they are in a made-up tournament. Otherwise every boast is worked out, which takes about six times as long. A boast with a phrase is always worked out, and so is the rest of its chain of comebacks.
+- **`--top`.** A boast that's sure to be accepted, and to be far below the list, is only counted (src/skim.stet). That needs leaders who are some hundreds of levels up, as they are in a made-up tournament. Otherwise every boast is worked out, which takes about six times as long. A boast with a phrase is always worked out, and so is the rest of its chain of follow-ups.
 - **`--appeal`.** Every boast is worked out and placed, even with `--top`. Rulings are carried over by narrowing each boast's two words, and not pair by pair (src/pecking.stet).
 
 ## What's proved, and what's tested

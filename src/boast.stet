@@ -197,7 +197,7 @@ spec fn steps_before(boasts: [Boast], number: Int) -> Int {
 }
 
 // A boast is refused only for a mistake or a failed step of its own, or for saying "that" straight
-// after a refusal. So a bad boast spoils no earlier one, and no later one but its comebacks.
+// after a refusal. So a bad boast spoils no earlier one, and no later one but its follow-ups.
 spec fn is_ruled_on(read: [Boast], ruled: [Boast], failures: [Failure], number: Int) -> Bool {
   0 <= number < min(read.size, ruled.size) and {
     (was, now) = (read[number], ruled[number])
@@ -360,7 +360,7 @@ inline fn Batch.operand(
   claim @carries_on_from(old self) and if succeeds { @sheet.has(result) }
   claim tokens.follows(old tokens)
 
-  // It's a new number, unless the boast says "that" or a phrase, and is marked as saying so.
+  // It's a new number, unless the boast says "that" or a phrase, and that has been noted.
   claim if succeeds and result.slot < old @sheet.calculator.words.size { @that_step is not none }
   claim if @sheet.steps.size > old @sheet.steps.size { @that_step is not none }
   claim @that_step == old @that_step or (old tokens).may_say_that()

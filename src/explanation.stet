@@ -24,9 +24,9 @@ pub fn explain(worth: Worth) -> Text {
 
   two = around(2.0)
   out.add("\nIf the next child says...\n")
-  out.add("  \"that plus one\": {comeback(value, () => value.plus(exactly(one)))}.\n")
-  out.add("  \"that doubled\":  {comeback(value, () => value.times(two))}.\n")
-  out.add("  \"that squared\":  {comeback(value, () => value.to_the(two))}.\n")
+  out.add("  \"that plus one\": {follow_up(value, () => value.plus(exactly(one)))}.\n")
+  out.add("  \"that doubled\":  {follow_up(value, () => value.times(two))}.\n")
+  out.add("  \"that squared\":  {follow_up(value, () => value.to_the(two))}.\n")
   out
 }
 
@@ -47,7 +47,7 @@ fn ladder(value: Bracket) -> Text {
   out
 }
 
-fn comeback(value: Bracket, reply: fn() -> Bracket fails word.TooTall) -> Text {
+fn follow_up(value: Bracket, reply: fn() -> Bracket fails word.TooTall) -> Text {
   answer = reply() catch _ { return "it's too tall for my word" }
   if answer.beats(value) { return "they win" }
   if value.beats(answer) { return "they lose" }

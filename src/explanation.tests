@@ -18,17 +18,17 @@ test "a thousand, in full" {
     """
 }
 
-fn comebacks(text: Str) -> List<Text> {
+fn follow_ups(text: Str) -> List<Text> {
   explained(text).lines().last_items(3).map(line => "{line[19..].cut('(').0.trim()}")
 }
 
-test "the comebacks stop working one after another" {
+test "the follow-ups stop working one after another" {
   (win, close) = ("they win.", "too close to call")
-  expect comebacks("googol") == [close, win, win]
-  expect comebacks("googolplex") == [close, close, win]
-  expect comebacks("10^^2045") == [close, close, close]
-  expect comebacks("1") == [win, win, "it's still exactly 1."]
-  expect comebacks("0.5") == [win, win, "they lose."]
+  expect follow_ups("googol") == [close, win, win]
+  expect follow_ups("googolplex") == [close, close, win]
+  expect follow_ups("10^^2045") == [close, close, close]
+  expect follow_ups("1") == [win, win, "it's still exactly 1."]
+  expect follow_ups("0.5") == [win, win, "they lose."]
 }
 
 test "a tall tower's logarithms are counted but not all listed" {

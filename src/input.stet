@@ -1,9 +1,11 @@
 // Cuts a contest's input into blocks that can be heard separately, and in any order.
 //
-// A block begins at a boast that doesn't say "that", or a phrase that stands for it, so none
-// depends on the block before it.
+// A block never begins at a follow-up, which is a boast that says "that" or a phrase that stands
+// for it. So none depends on the block before it.
 import io
-import ./lines { bytes_in, has_cue, line_breaks, might_say_that, skip_marks, unmarked }
+import ./lines {
+  bytes_in, has_cue, line_breaks, might_say_that, skip_byte_order_marks, without_byte_order_marks,
+}
 
 // A long file is read as it's needed. Anything else, such as a pipe, has to be read in first.
 type Source = file(io.File, opened_as: io.Stat) | memory(List<u8>)
@@ -70,7 +72,9 @@ pub spec fn first_line(text: [u8]) -> [u8] {
 pub spec fn is_fresh_line(line: [u8]) -> Bool {
   opaque
 
-  unmarked(line).trim().first() is some(first) and first != '#' and not has_cue(without_name(line))
+  without_byte_order_marks(line).trim().first() is some(first)
+    and first != '#'
+    and not has_cue(without_name(line))
 }
 
 spec fn without_name(line: [u8]) -> [u8] {
@@ -101,7 +105,7 @@ pub spec fn block(contents: [u8], block_size: Int, number: Int) -> [u8] {
   )
 }
 
-// No byte is lost or repeated, and no comeback is cut off from the boast before it.
+// No byte is lost or repeated, and no follow-up is cut off from the boast before it.
 pub proof fn blocks_make_up_the_input(contents: [u8], block_size: Int, count: Int) {
   require block_size > 0, count >= 0
 
@@ -203,7 +207,9 @@ fn is_fresh_start(line: [u8]) -> Bool {
   claim result == is_fresh_line(line)
 
   boast = line.cut(':').1 else line
-  skip_marks(line).trim().first() is some(first) and first != '#' and not might_say_that(boast)
+  skip_byte_order_marks(line).trim().first() is some(first)
+    and first != '#'
+    and not might_say_that(boast)
 }
 
 // Replaces what's in the list.

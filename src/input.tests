@@ -26,11 +26,11 @@ test "the blocks make up the input, and each starts afresh" (lines: u8, block_si
   }
 }
 
-test "a block runs on past long lines, comments and comebacks" {
+test "a block runs on past long lines, comments and follow-ups" {
   reply = each("THAT", "Bob: Ditto", "double it", "A: B: 2^Cube \tIT")
-  mark = "\u{feff}".repeat(each(0, 1, 1000))
+  marks = "\u{feff}".repeat(each(0, 1, 1000))
   first =
-    "{"1".repeat(3000)}\n# 2\n \n{mark}# 2\n{mark}\n{mark}{" ".repeat(3000)}{reply}\n".replace(
+    "{"1".repeat(3000)}\n# 2\n \n{marks}# 2\n{marks}\n{marks}{" ".repeat(3000)}{reply}\n".replace(
       "\n",
       each("\n", "\r", "\r\n"),
     )

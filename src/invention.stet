@@ -9,7 +9,7 @@ const big_names: List<Text> = [
   "thousand", "million", "billion", "trillion", "googol", "googolplex", "googolplexian",
 ]
 
-const comebacks: List<Text> = [
+const follow_ups: List<Text> = [
   "that plus one",
   "that doubled",
   "that squared",
@@ -22,8 +22,8 @@ pub fn invent<E>(count: Size, seed: u64, add: fn([u8]) fails E) {
   var rng = random.new(seed)
   for number in 1..count + 1 {
     name = pick(edit rng, children)
-    is_comeback = number > 1 and rng.chance(0.2)
-    boast = if is_comeback { pick(edit rng, comebacks) } else { expression(edit rng, 3) }
+    is_follow_up = number > 1 and rng.chance(0.2)
+    boast = if is_follow_up { pick(edit rng, follow_ups) } else { expression(edit rng, 3) }
     add("{name} {number}: {boast}\n")
   }
 }

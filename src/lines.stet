@@ -6,7 +6,7 @@ import printf
 import ./tokens { Suffix }
 
 // This many bytes follow a text's last line, so that it can be read and copied in whole vectors.
-pub const margin = 64
+pub const padding = 64
 
 // Either of these ends a line of input, but a CR LF is one ending.
 pub const line_breaks = ascii_set("\r\n")
@@ -23,7 +23,7 @@ pub data Said { name: Span, boast: Span }
 pub type Lines {
   pub readonly text: List<u8> = [],
   pub readonly all: List<Line> = [],
-  marks: List<Int> = [],
+  delimiters: List<Int> = [],  // Scratch space, for the positions of colons and line feeds.
 }
 
 // They're the first lines of the text, and include all that end before `reach`.
@@ -63,62 +63,69 @@ pub fn Lines.new() -> Lines { Lines {} }
 pub fn Lines.load<E>(edit self, fill: fn(edit List<u8>) fails E) {
   // Each line feed ends one line, and each line starts where the last one ended. Each line
   // knows its first colon, and whether it has another.
-  claim if succeeds { are_lines_of(@all, @text, @text.size - margin) }
+  claim if succeeds { are_lines_of(@all, @text, @text.size - padding) }
 
   @text.clear()
   fill(edit @text)
   if @text.last() is some(last) and last != '\n' { @text.push('\n') }
   size = @text.size
-  @text.grow_by(margin, ' ')
-  if not find_lines(@text, edit @marks, edit @all) {
+  @text.grow_by(padding, ' ')
+  if not find_lines(@text, edit @delimiters, edit @all) {
     @text = made_safe(@text[..size])
-    @text.grow_by(margin, ' ')
-    _ = find_lines(@text, edit @marks, edit @all)
+    @text.grow_by(padding, ' ')
+    _ = find_lines(@text, edit @delimiters, edit @all)
   }
 }
 
 inline fn is_plain(byte: u8) -> Bool { (' ' <= byte) & (byte <= '~') }
 
 // Returns whether the text has nothing but line feeds and printable ASCII.
-simd fn find_lines(text: [u8], edit marks: List<Int>, edit lines: List<Line>) -> Bool {
+simd fn find_lines(text: [u8], edit delimiters: List<Int>, edit lines: List<Line>) -> Bool {
   claim are_lines_of(lines, text, text.size - 64)
 
   lines.clear()
-  marks.grow_to(marked_stretch + 64, 0)
+  delimiters.grow_to(stretch_size + 64, 0)
   var start: Size = 0, colon = -1, has_second_colon = false, odd_bytes: u64 = 0
   spec reach = text.size - text.size % 64
-  for from in 0..text.size by marked_stretch {
+  for from in 0..text.size by stretch_size {
     invariant start == end_of(lines) and start <= from and from % 64 == 0
     invariant are_lines_of(lines, text, min(from, reach))
     invariant are_colons_of(colon, has_second_colon, text, start, min(from, reach))
 
     var count = 0
-    spec end = min(from + marked_stretch, reach)
-    for at in from..min(from + marked_stretch, text.size - 63) by 64 {
+    spec end = min(from + stretch_size, reach)
+    for at in from..min(from + stretch_size, text.size - 63) by 64 {
       invariant at % 64 == 0
-        and 0 <= count <= marks.size
-        and are_marks_of(marks[..count], text, from, at)
+        and 0 <= count <= delimiters.size
+        and are_delimiters_of(delimiters[..count], text, from, at)
 
-      spec earlier = marks[..count]
+      spec earlier = delimiters[..count]
       window = text[at..at + 64]
       feeds = masks.bitmask_x64(k => window[k] == '\n')
       odd_bytes |= ~(feeds | masks.bitmask_x64(k => is_plain(window[k])))
-      marked = feeds | masks.bitmask_x64(k => window[k] == ':')
-      count += list_bits(marked, at, edit marks[count..])
-      proof more_marks(earlier, marks[earlier.size..count], marked, text, from, at)
+      found = feeds | masks.bitmask_x64(k => window[k] == ':')
+      count += list_bits(found, at, edit delimiters[count..])
+      proof more_delimiters(earlier, delimiters[earlier.size..count], found, text, from, at)
     }
 
-    prove are_marks_of(marks[..count], text, from, end)
-    for i, mark in marks[..count] {
-      invariant start == end_of(lines) and start <= (if i == 0 { from } else { marks[i - 1] + 1 })
-      invariant are_lines_of(lines, text, if i < count { marks[i] } else { end })
-      invariant are_colons_of(colon, has_second_colon, text, start, marks[..count].get(i) else end)
+    prove are_delimiters_of(delimiters[..count], text, from, end)
+    for i, delimiter in delimiters[..count] {
+      invariant start == end_of(lines)
+        and start <= (if i == 0 { from } else { delimiters[i - 1] + 1 })
+      invariant are_lines_of(lines, text, if i < count { delimiters[i] } else { end })
+      invariant are_colons_of(
+        colon,
+        has_second_colon,
+        text,
+        start,
+        delimiters[..count].get(i) else end,
+      )
 
-      if text[mark] == ':' {
-        if colon < start { colon = mark } else { has_second_colon = true }
+      if text[delimiter] == ':' {
+        if colon < start { colon = delimiter } else { has_second_colon = true }
       } else {
-        lines.push(Line { start, colon, has_second_colon, end: mark })
-        (start, has_second_colon) = (mark + 1, false)
+        lines.push(Line { start, colon, has_second_colon, end: delimiter })
+        (start, has_second_colon) = (delimiter + 1, false)
       }
     }
   }
@@ -127,7 +134,7 @@ simd fn find_lines(text: [u8], edit marks: List<Int>, edit lines: List<Line>) ->
 }
 
 // The colons and line feeds in this many bytes are listed together.
-const marked_stretch = 2048
+const stretch_size = 2048
 
 // Lists the positions of a mask's bits, and returns how many there are. Writing a few too many
 // saves a branch that's hard to predict.
@@ -160,14 +167,18 @@ inline fn list_bits(mask: u64, offset: Int, edit positions: [Int]) -> Int {
 const byte_order_mark = "\u{feff}"
 
 // What follows the byte-order marks at the very start of a line.
-pub spec fn unmarked(line: [u8]) -> [u8] {
+pub spec fn without_byte_order_marks(line: [u8]) -> [u8] {
   decreases line.size
 
-  if line.strip_prefix(byte_order_mark) is some(rest) { unmarked(rest) } else { line }
+  if line.strip_prefix(byte_order_mark) is some(rest) {
+    without_byte_order_marks(rest)
+  } else {
+    line
+  }
 }
 
-pub inline fn skip_marks(line: [u8]) -> [u8] {
-  claim result == unmarked(line)
+pub inline fn skip_byte_order_marks(line: [u8]) -> [u8] {
+  claim result == without_byte_order_marks(line)
 
   var rest = line
   while rest.strip_prefix(byte_order_mark) is some(after) { rest = after }
@@ -175,14 +186,14 @@ pub inline fn skip_marks(line: [u8]) -> [u8] {
   rest
 }
 
-// Each line loses the marks at its start, and gets a line feed, whichever ending it had.
+// Each line loses the byte-order marks at its start, and gets a line feed, whichever ending it had.
 fn made_safe(text: [u8]) -> List<u8> {
   var safe = List<u8>()
-  safe.reserve(text.size + margin)
+  safe.reserve(text.size + padding)
   var start = 0
   while start < text.size {
     end = start + text[start..].find_in_or_end(line_breaks)
-    trimmed = skip_marks(text[start..end]).trim()
+    trimmed = skip_byte_order_marks(text[start..end]).trim()
     if trimmed.count(byte => not is_plain(byte)) == 0 {
       safe.extend(trimmed)
     } else {
@@ -353,8 +364,8 @@ pub spec fn bytes_in(bytes: [u8], start: Int, end: Int) -> [u8] {
 
 pub fn text_of(text: [u8], span: Span) -> Text { text[span.start..span.end].utf8_lossy() }
 
-// Adds part of a text that has a margin. Copying too much and dropping the rest saves finding out
-// how to copy just enough. `stride` is how much to copy at a time, up to the margin.
+// Adds part of a text that has padding. Copying too much and dropping the rest saves finding out
+// how to copy just enough. `stride` is how much to copy at a time, up to the padding.
 pub inline fn add_span(edit out: List<u8>, text: [u8], span: Span, stride: Size = 32) {
   claim out == old out + span.bytes_of(text) and span.bytes_of(text).size == span.end - span.start
 

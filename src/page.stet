@@ -7,7 +7,7 @@
 part proofs/page
 
 import ./bracket { Bracket }
-import ./lines { Said, Span, add_span, bytes_in, margin }
+import ./lines { Said, Span, add_span, bytes_in, padding }
 import ./lost { LostStep }
 import ./tokens { Operator }
 import ./word { Word, max_altitude, one, ticks_per_level }
@@ -85,11 +85,11 @@ pub inline fn Page.add_lost(edit self, step: LostStep, value: Bracket) {
   proof records_stay(kept, @bytes)
 }
 
-// Returns a copy that has a margin and no spare room, and empties this page to be written again.
+// Returns a copy that has padding and no spare room, and empties this page to be written again.
 pub fn Page.turn(edit self) -> Page {
   claim result.records() == (old self).records() and @starts.is_empty()
 
-  @bytes.grow_by(margin, 0)
+  @bytes.grow_by(padding, 0)
   proof records_stay(old @bytes, @bytes)
   full = Page { first_line: @first_line, starts: copy @starts[..], bytes: copy @bytes[..] }
   @clear()
@@ -155,7 +155,7 @@ inline fn put_record(edit out: List<u8>, value: Bracket, line: u16, text: [u8], 
   spec with_name_size = out
   put_number(edit out, u64(said.boast.size()))
   add_span(edit out, text, said.name)
-  add_span(edit out, text, said.boast, margin)
+  add_span(edit out, text, said.boast, padding)
   proof bracket_stays(with_value, out, old out.size)
   proof number_stays(with_name_size, out, with_line.size)
 }

@@ -12,7 +12,7 @@ fn any_width() -> Bracket {
 
 test "a record reads back as it was written" (name: List<u8>, boast_size: u16, steps: u8) {
   boast = List.filled_by(boast_size % 600, i => u8.wrap(i))
-  text = concat([name, boast, " ".repeat(margin)])
+  text = concat([name, boast, " ".repeat(padding)])
   said = Said {
     name: Span { start: 0, end: name.size },
     boast: Span { start: name.size, end: name.size + boast.size },

@@ -83,7 +83,7 @@ pub fn Phrasebook.work_out(edit self) {
   @work_out_margins()
   @figures = figure.write_all(@values, :precisely, edit @text)
   @work_out_hidden_changes()
-  @text.grow_by(lines.margin, ' ')
+  @text.grow_by(lines.padding, ' ')
 }
 
 fn Phrasebook.work_out_margins(edit self) {
@@ -106,7 +106,7 @@ fn Phrasebook.work_out_hidden_changes(edit self) {
   (kinds, amounts) = @measure_blurs()
   var figures = List<u8>(), next = 0
   spans = figure.write_all(amounts, :roughly, edit figures)
-  figures.grow_by(lines.margin, ' ')
+  figures.grow_by(lines.padding, ' ')
 
   @text.extend(Hidden.squaring.wording)
   squaring = Span { start: @text.size - Hidden.squaring.wording.size, end: @text.size }

@@ -1,6 +1,6 @@
 import sim
 import ./helpers { between }
-import ./lines { Said, Span, margin }
+import ./lines { Said, Span, padding }
 import ./page { Page }
 import ./samples { any_bracket }
 
@@ -10,7 +10,7 @@ fn contest_of(values: [Bracket]) -> Contest {
   nothing = Span { start: 0, end: 0 }
   for line, value in values {
     if line % 1000 == 3 { contest.add_page(page.turn()) }
-    page.add(line, [u8(0); margin], Said { name: nothing, boast: nothing }, value)
+    page.add(line, [u8(0); padding], Said { name: nothing, boast: nothing }, value)
   }
 
   contest.add_page(page.turn())

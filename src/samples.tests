@@ -27,8 +27,8 @@ fn any_groups(count: Int) -> Text {
 // It may have commas between any of its digits, even in its fraction or its exponent.
 pub fn any_numeral_with_commas() -> Text {
   var numeral = any_groups(1 + Sim.below(3))
-  for mark in [".", sim.one_of(["e", "E", "e-", "e+"])] {
-    if Sim.below(3) == 0 { numeral.add("{mark}{any_groups(1 + Sim.below(2))}") }
+  for separator in [".", sim.one_of(["e", "E", "e-", "e+"])] {
+    if Sim.below(3) == 0 { numeral.add("{separator}{any_groups(1 + Sim.below(2))}") }
   }
 
   numeral

@@ -1,7 +1,8 @@
 // Picks out the lines that have to be worked out, when those below a cutoff level aren't wanted.
 //
-// A chain is a boast with the comebacks that follow it. It's left out only as a whole, since each
-// of its boasts needs the one before.
+// A follow-up is a boast that says "that", or a phrase that stands for it, and a chain is a boast
+// with its follow-ups. A chain is left out only as a whole, since each of its boasts needs the one
+// before.
 import ./lines { Lines, has_cue, might_say_that }
 import ./skim { Glance, Skim, extra_levels, level_limit }
 import ./word { Level }
@@ -57,7 +58,7 @@ pub fn Shortlist.make(edit self, lines: Lines, cutoff: Level) -> Size {
       first < index
         and glance_on(lines, skim, first) is :fresh | :tall
         and every later in first + 1..index {
-          if lines.is_boast(later) { glance_on(lines, skim, later) is :comeback }
+          if lines.is_boast(later) { glance_on(lines, skim, later) is :follow_up }
         }
     }
 
@@ -73,7 +74,7 @@ pub fn Shortlist.make(edit self, lines: Lines, cutoff: Level) -> Size {
       said = lines.said(line) else continue
       not might_say_that(lines.text[said.boast.start..said.boast.end])
     } else {
-      glance is not :comeback
+      glance is not :follow_up
     }
 
     prove lines.is_boast(index)
@@ -140,7 +141,7 @@ spec fn glance_on(lines: Lines, skim: Skim, index: Int) -> Glance {
 spec fn starts_afresh(lines: Lines, skim: Skim, index: Int) -> Bool {
   lines.is_boast(index) and match glance_on(lines, skim, index) {
     :fresh | :tall => true
-    :comeback => false
+    :follow_up => false
     :unsure =>
       lines.said(lines.all[index]) is some(said) and not has_cue(said.boast.bytes_of(lines.text))
   }
@@ -158,14 +159,14 @@ spec fn ends_a_low_chain(lines: Lines, skim: Skim, last: Int, cutoff: Level) -> 
   any first in 0..last + 1 { is_low_chain(lines, skim, first, last, cutoff) }
 }
 
-// A sure boast and then sure comebacks, with too few bytes among them to reach the cutoff.
+// A sure boast and then sure follow-ups, with too few bytes among them to reach the cutoff.
 spec fn is_low_chain(lines: Lines, skim: Skim, first: Int, last: Int, cutoff: Level) -> Bool {
   if not (0 <= first <= last < lines.all.size) { return false }
   bytes = Size.of(lines.all[last].end - lines.all[first].start) else return false
   glance_on(lines, skim, first) is :fresh | :tall
     and level_limit(bytes) + tall_levels(lines, skim, first) <= cutoff
     and every index in first + 1..last + 1 {
-      if lines.is_boast(index) { glance_on(lines, skim, index) is :comeback }
+      if lines.is_boast(index) { glance_on(lines, skim, index) is :follow_up }
     }
 }
 

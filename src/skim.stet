@@ -8,9 +8,9 @@ import ./lines { Line }
 import ./tokens { Count, Scale, Suffix }
 import ./word { max_level }
 
-// A comeback says "that", so it's accepted only if the boast before it was. A tall boast is a fresh
-// one with a tower whose height has more than one digit.
-pub type Glance = fresh | tall | comeback | unsure
+// A follow-up says "that", so it's accepted only if the boast before it was. A tall boast is a
+// fresh one with a tower whose height has more than one digit.
+pub type Glance = fresh | tall | follow_up | unsure
 
 // A run of sure boasts that takes this many bytes is below this level, as are all their steps and
 // those steps' reciprocals, once the `extra_levels` of a tall one are added. No written number is
@@ -65,8 +65,8 @@ const operators: List<Text> = ["plus", "times", "to the"]
 
 fn State.at(self, take place: Place) -> State { State { ..self, place } }
 
-// A boast that's both tall and a comeback is too rare to have states of its own.
-fn State.marked(self, kind: Glance) -> State? {
+// A boast that's both tall and a follow-up is too rare to have states of its own.
+fn State.as_kind(self, kind: Glance) -> State? {
   if @kind is :fresh or @kind == kind { State { ..self, kind } } else { none }
 }
 
@@ -86,7 +86,7 @@ fn State.after(self, byte: u8) -> State? {
     :article => if byte == ' ' { @at(:operand) } else { none }
     :caret => if byte == '^' { @at(:before_height) } else { @at(:operand).after(byte) }
     :before_height => if byte is '1'..='9' { @at(:height) } else { none }
-    :height => if is_digit { @marked(:tall) } else { @at(:after_height).after(byte) }
+    :height => if is_digit { @as_kind(:tall) } else { @at(:after_height).after(byte) }
     :after_height => match byte {
       ' ' => self
       ')' | '+' | '*' => @at(:after_operand).after(byte)
@@ -113,7 +113,7 @@ fn State.after(self, byte: u8) -> State? {
     :operand_word(word) => {
       if longer(word, byte, numbers + ["that"]) is some(more) { return @at(:operand_word(more)) }
       if byte.is_letter() or not (word == "that" or numbers.has(word)) { return none }
-      (if word == "that" { try @marked(:comeback) } else { self }).at(:after_operand).after(byte)
+      (if word == "that" { try @as_kind(:follow_up) } else { self }).at(:after_operand).after(byte)
     }
     :operator_word(word) => {
       if longer(word, byte, operators + suffixes) is some(more) { return @at(:operator_word(more)) }
@@ -241,7 +241,7 @@ pub fn Skim.read(edit self, text: [u8]) {
   }
 }
 
-// It may leave out the last few bytes, which are in the text's margin.
+// It may leave out the last few bytes, which are in the text's padding.
 simd fn translate(text: [u8], edit translated: [Symbol]) {
   require translated.size == text.size
 

@@ -20,7 +20,8 @@ test "the commonest boasts are sure" {
   expect glance_at(
     each("Ann 1: ((2e73 * 86) + ((10^^5) * 0.08)) ^ Googolplex", "1e+21", "7", "two cubed")
   ) == :fresh
-  expect glance_at(each("that plus one", "ten to the THAT", "a: that times a million")) == :comeback
+  expect glance_at(each("that plus one", "ten to the THAT", "a: that times a million"))
+    == :follow_up
   expect glance_at(each("2^^10", "(3^^99999 + 1) * 2^^3")) == :tall
 }
 
@@ -53,12 +54,12 @@ fn expect_sound(text: Str, that: Amount?, bytes_before: Size) -> Amount? {
 fn expect_glance_sound(glance: Glance, text: Str, that: Amount?, bytes_before: Size) -> Amount? {
   limit = level_limit(bytes_before + text.size) + extra_levels(text)
   if glance is :unsure or limit > max_level or text.has(':') { return none }
-  if glance is :comeback and that is none {
+  if glance is :follow_up and that is none {
     expect boast.evaluate(text, none) fails :nothing_before
     return none
   }
 
-  amount = boast.evaluate(text, if glance is :comeback { that } else { none }).amount
+  amount = boast.evaluate(text, if glance is :follow_up { that } else { none }).amount
   expect max(amount.value.high.level(), amount.value.low.reciprocal().level()) < limit
   amount
 }
@@ -136,7 +137,7 @@ test "every step that the machine can take is part of a boast that's accepted" {
       text = "{way_in}{Char(byte)}{way_out}"
       var last = start
       for each_byte in text.bytes { last = step(last, symbol_for(each_byte)) }
-      expect (glance_after(last) is :comeback) == lines.might_say_that(text)
+      expect (glance_after(last) is :follow_up) == lines.might_say_that(text)
       tried += Int(expect_glance_sound(glance_after(last), text, seven, 1) is not none)
     }
   }
@@ -188,7 +189,7 @@ test "the boasts that grow fastest are still below their limits" {
 }
 
 test "a line is read whole wherever a part or a round begins" {
-  expect glances_in("(1 + that) * 7^^3\n".repeat(4000)).all(glance => glance is :comeback)
+  expect glances_in("(1 + that) * 7^^3\n".repeat(4000)).all(glance => glance is :follow_up)
 }
 
 test "the whole table is as the proof of `Skim.read` supposes" {

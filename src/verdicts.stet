@@ -2,7 +2,7 @@
 import ./appeal { Finding }
 import ./contest { Contest, Seat }
 import ./hearing { Results }
-import ./lines { add_span, margin }
+import ./lines { add_span, padding }
 import ./page { Contestant }
 import ./phrasebook { Phrasebook }
 import ./ranking { Places }
@@ -99,7 +99,7 @@ inline fn Paragraph.say_heading(self, contest: Contest, edit out: List<u8>) {
   out.extend(". ")
   say_name(contest, @seat, @contestant, edit out)
   out.extend(": ")
-  add_span(edit out, contest.page(@seat).bytes, @contestant.said.boast, margin)
+  add_span(edit out, contest.page(@seat).bytes, @contestant.said.boast, padding)
   out.extend("\n   That's ")
 }
 

@@ -83,7 +83,7 @@ pub inline fn Remark.say(self, book: Phrasebook, edit out: List<u8>) {
     say_action(@operator, book.text, figure, edit out)
   } else {
     range = describe(book.value(@operand))
-    padded = range.pad_end(range.size + lines.margin)
+    padded = range.pad_end(range.size + lines.padding)
     say_action(@operator, padded, Span { start: 0, end: range.size }, edit out)
   }
 

@@ -1,15 +1,15 @@
 #!/usr/bin/env python3
 """Checks that --top, cores, line endings and byte-order marks change no ruling, on large contests.
 
-They have what a made-up tournament lacks: typing mistakes, long chains of comebacks, lines that are
-longer than the skim's overlap, and winners who only overtake the leaders at the end of a chain.
+They have what a made-up tournament lacks: typing mistakes, long chains of follow-ups, lines that
+are longer than the skim's overlap, and winners who only overtake the leaders at the end of a chain.
 """
 import random
 
 from program import run
 
 TYPOS = list("()+*^.-,0e:# \t") + ["^^", " that ", " million", " squared", "é"]
-COMEBACKS = ["that^^9", "(that^^9)^^9", "9^9^9^THAT", "that squared", "0.1^that", "2^^that"]
+FOLLOW_UPS = ["that^^9", "(that^^9)^^9", "9^9^9^THAT", "that squared", "0.1^that", "2^^that"]
 
 
 def rank(*args, **how):
@@ -49,7 +49,7 @@ def contest(seed):
         lines.append(line)
         if rng.random() < 0.001:
             for _ in range(rng.randrange(height // 3)):
-                lines.append(rng.choice(COMEBACKS[: 3 + seed % 4] + ["", "# that: 7"]))
+                lines.append(rng.choice(FOLLOW_UPS[: 3 + seed % 4] + ["", "# that: 7"]))
     return lines
 
 

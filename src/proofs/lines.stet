@@ -1,18 +1,20 @@
 // Why the masks find every line feed, and why no cue is missed.
 part of lines
 
-spec fn is_mark(text: [u8], at: Int) -> Bool { is_at(text, at, '\n') or is_at(text, at, ':') }
+spec fn is_delimiter(text: [u8], at: Int) -> Bool { is_at(text, at, '\n') or is_at(text, at, ':') }
 
 spec fn is_rising(numbers: [Int]) -> Bool {
   every j in 0..numbers.size, i in 0..j { numbers[i] < numbers[j] }
 }
 
 // They're all the colons and line feeds from `from` up to `end`, in order.
-spec fn are_marks_of(marks: [Int], text: [u8], from: Int, end: Int) -> Bool {
-  is_rising(marks)
-    and (every mark in marks { from <= mark < end and is_mark(text, mark) })
+spec fn are_delimiters_of(delimiters: [Int], text: [u8], from: Int, end: Int) -> Bool {
+  is_rising(delimiters)
+    and (every delimiter in delimiters {
+      from <= delimiter < end and is_delimiter(text, delimiter)
+    })
     and every at in from..end {
-      if is_mark(text, at) { marks.has(at) }
+      if is_delimiter(text, at) { delimiters.has(at) }
     }
 }
 
@@ -43,11 +45,11 @@ proof fn one_more_bit(positions: [Int], mask: u64, offset: Int, left: u64) {
   }
 }
 
-proof fn more_marks(earlier: [Int], later: [Int], mask: u64, text: [u8], from: Int, at: Int) {
-  require from <= at, are_marks_of(earlier, text, from, at), are_bits_of(later, mask, at, 0)
-  require every k in 0..64 { has_bit(mask, k) == is_mark(text, at + k) }
+proof fn more_delimiters(earlier: [Int], later: [Int], mask: u64, text: [u8], from: Int, at: Int) {
+  require from <= at, are_delimiters_of(earlier, text, from, at), are_bits_of(later, mask, at, 0)
+  require every k in 0..64 { has_bit(mask, k) == is_delimiter(text, at + k) }
 
-  claim are_marks_of(earlier + later, text, from, at + 64)
+  claim are_delimiters_of(earlier + later, text, from, at + 64)
 }
 
 // Where a cue has its "at" or "it". Only "ditto" has five bytes.
