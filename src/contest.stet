@@ -2,10 +2,11 @@
 import ./boast { Batch, Refusal }
 import ./bracket { Bracket }
 import ./cutoff { Cutoff }
-import ./lines { Lines, Said, text_of }
+import ./lines { Lines, Said }
 import ./page { Contestant, Page, Record, record_of }
 import ./plea { Plea }
 import ./shortlist { Shortlist }
+import ./span { text_of }
 import ./tokens { Tokens }
 import ./word { Level }
 

@@ -2,9 +2,9 @@
 // only as many digits as the two ends of its bracket agree on.
 import ./bracket { Bracket, around, exactly, ten }
 import ./calculator { Calculator, Slot }
-import ./lines { Span, text_of }
 import ./rounding { Rounding, is_sky_high }
 import ./rows { Ways, lanes }
+import ./span { Span, text_of }
 import ./word { Word, one, ticks_per_level }
 
 const most_digits = 10

@@ -4,8 +4,9 @@
 // for it. So none depends on the block before it.
 import io
 import ./lines {
-  bytes_in, has_cue, line_breaks, might_say_that, skip_byte_order_marks, without_byte_order_marks,
+  has_cue, line_breaks, might_say_that, skip_byte_order_marks, without_byte_order_marks,
 }
+import ./span { bytes_in }
 
 // A long file is read as it's needed. Anything else, such as a pipe, has to be read in first.
 type Source = file(io.File, opened_as: io.Stat) | memory(List<u8>)

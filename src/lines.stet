@@ -3,18 +3,14 @@ part proofs/lines
 
 import masks
 import printf
+import ./span { Span, bytes_in, padding }
 import ./tokens { Suffix }
-
-// This many bytes follow a text's last line, so that it can be read and copied in whole vectors.
-pub const padding = 64
 
 // Either of these ends a line of input, but a CR LF is one ending.
 pub const line_breaks = ascii_set("\r\n")
 
 // `colon` is where the line's first colon is, or before `start` if it has none.
 pub data Line { start: Size, colon: Int, has_second_colon: Bool, end: Size } where start <= end
-
-pub data Span { start: Size, end: Size }
 
 // The name is empty if there's none.
 pub data Said { name: Span, boast: Span }
@@ -352,32 +348,4 @@ spec fn is_word_at(text: [u8], at: Int, word: Str) -> Bool {
 
 spec fn is_gap(text: [u8], start: Int, end: Int) -> Bool {
   0 <= start < end <= text.size and every at in start..end { text[at] is ' ' | '\t' }
-}
-
-pub fn Span.size(self) -> Size { @end - @start }
-
-pub spec fn Span.bytes_of(self, text: [u8]) -> [u8] { bytes_in(text, @start, @end) }
-
-pub spec fn bytes_in(bytes: [u8], start: Int, end: Int) -> [u8] {
-  if 0 <= start <= end <= bytes.size { bytes[start..end] } else { [] }
-}
-
-pub fn text_of(text: [u8], span: Span) -> Text { text[span.start..span.end].utf8_lossy() }
-
-// Adds part of a text that has padding. Copying too much and dropping the rest saves finding out
-// how to copy just enough. `stride` is how much to copy at a time, up to the padding.
-pub inline fn add_span(edit out: List<u8>, text: [u8], span: Span, stride: Size = 32) {
-  claim out == old out + span.bytes_of(text) and span.bytes_of(text).size == span.end - span.start
-
-  end = out.size + span.size()
-  var at = span.start
-  loop {
-    invariant span.start <= at and out == old out + bytes_in(text, span.start, at)
-
-    out.extend(text[at..at + stride])
-    at += stride
-    if at >= span.end { break }
-  }
-
-  out.truncate(end)
 }

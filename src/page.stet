@@ -7,8 +7,9 @@
 part proofs/page
 
 import ./bracket { Bracket }
-import ./lines { Said, Span, add_span, bytes_in, padding }
+import ./lines { Said }
 import ./lost { LostStep }
+import ./span { Span, add_span, bytes_in, padding }
 import ./tokens { Operator }
 import ./word { Word, max_altitude, one, ticks_per_level }
 

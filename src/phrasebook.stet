@@ -3,10 +3,10 @@
 import ./bracket { Bracket, around, exactly }
 import ./calculator { Calculator }
 import ./figure
-import ./lines { Span }
 import ./memo { Key, Memo }
 import ./rounding { sky }
 import ./rows { Ways, lanes }
+import ./span { Span, add_span, padding }
 import ./word { Word, one, ticks_per_level }
 
 const two = around(2.0)
@@ -83,7 +83,7 @@ pub fn Phrasebook.work_out(edit self) {
   @work_out_margins()
   @figures = figure.write_all(@values, :precisely, edit @text)
   @work_out_hidden_changes()
-  @text.grow_by(lines.padding, ' ')
+  @text.grow_by(padding, ' ')
 }
 
 fn Phrasebook.work_out_margins(edit self) {
@@ -106,7 +106,7 @@ fn Phrasebook.work_out_hidden_changes(edit self) {
   (kinds, amounts) = @measure_blurs()
   var figures = List<u8>(), next = 0
   spans = figure.write_all(amounts, :roughly, edit figures)
-  figures.grow_by(lines.padding, ' ')
+  figures.grow_by(padding, ' ')
 
   @text.extend(Hidden.squaring.wording)
   squaring = Span { start: @text.size - Hidden.squaring.wording.size, end: @text.size }
@@ -119,7 +119,7 @@ fn Phrasebook.work_out_hidden_changes(edit self) {
       :factor => @text.extend(Hidden.factor.wording)
     }
 
-    lines.add_span(edit @text, figures, spans[next])
+    add_span(edit @text, figures, spans[next])
     next += 1
     @hidden_changes[1 + i] = Span { start, end: @text.size }
   }

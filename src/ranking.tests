@@ -1,8 +1,9 @@
 import sim
 import ./helpers { between }
-import ./lines { Said, Span, padding }
+import ./lines { Said }
 import ./page { Page }
 import ./samples { any_bracket }
+import ./span { Span, padding }
 
 // Each contestant's line is its position in the list.
 fn contest_of(values: [Bracket]) -> Contest {

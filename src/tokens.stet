@@ -5,6 +5,7 @@ import ./counting { Tally }
 import ./lines { has_cue, is_cue, is_ditto_at, is_that_at }
 import ./memo { Key, Memo }
 import ./numeral { Amount }
+import ./span { bytes_in }
 
 pub table Operator | precedence: Int {
   plus             | 1
@@ -101,10 +102,10 @@ pub spec fn Tokens.follows(self, before: Tokens) -> Bool {
 pub fn Tokens.new(text: [u8]) -> Tokens { Tokens.within(text, 0, text.size) }
 
 pub fn Tokens.within(text: [u8], start: Size, end: Size) -> Tokens {
-  claim if end <= text.size and result.may_say_that() { has_cue(lines.bytes_in(text, start, end)) }
+  claim if end <= text.size and result.may_say_that() { has_cue(bytes_in(text, start, end)) }
 
   prove every from in start..end, to in 0..end + 1 {
-    if end <= text.size and is_cue(text, from, to) { has_cue(lines.bytes_in(text, start, end)) }
+    if end <= text.size and is_cue(text, from, to) { has_cue(bytes_in(text, start, end)) }
   } by {
     lines.a_part_keeps_its_cue(text, start, end, from, to)
   }

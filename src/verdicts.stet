@@ -2,10 +2,10 @@
 import ./appeal { Finding }
 import ./contest { Contest, Seat }
 import ./hearing { Results }
-import ./lines { add_span, padding }
 import ./page { Contestant }
 import ./phrasebook { Phrasebook }
 import ./ranking { Places }
+import ./span { add_span, padding }
 import ./voice { Measurement, Remark, Verdict }
 import ./wording { heading, is_entry, is_listing, listing_grows, name_of, range_of, verdict_start }
 import ./bracket

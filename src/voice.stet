@@ -3,9 +3,9 @@
 import ./appeal { Finding }
 import ./bracket { Bracket, exactly }
 import ./figure { describe, eight_digits, precisely }
-import ./lines { Span, add_span }
 import ./lost { LostStep }
 import ./phrasebook { Phrasebook }
+import ./span { Span, add_span, padding }
 import ./tokens { Operator }
 import ./word { Level, Word, one }
 
@@ -83,7 +83,7 @@ pub inline fn Remark.say(self, book: Phrasebook, edit out: List<u8>) {
     say_action(@operator, book.text, figure, edit out)
   } else {
     range = describe(book.value(@operand))
-    padded = range.pad_end(range.size + lines.padding)
+    padded = range.pad_end(range.size + padding)
     say_action(@operator, padded, Span { start: 0, end: range.size }, edit out)
   }
 
