@@ -9,8 +9,9 @@ import ./tokens { Suffix }
 // Either of these ends a line of input, but a CR LF is one ending.
 pub const line_breaks = ascii_set("\r\n")
 
-// `colon` is where the line's first colon is, or before `start` if it has none.
-pub data Line { start: Size, colon: Int, has_second_colon: Bool, end: Size } where start <= end
+// The boast starts just after the line's first colon, or at the line's own start if it has none.
+pub data Line { start: Size, boast_start: Size, has_second_colon: Bool, end: Size }
+  where start <= end
 
 // The name is empty if there's none.
 pub data Said { name: Span, boast: Span }
@@ -28,7 +29,7 @@ pub spec fn are_lines_of(lines: [Line], text: [u8], reach: Int) -> Bool {
     line.start == end_of(lines[..i])
       and is_at(text, line.end, '\n')
       and has_no_feed(text, line.start, line.end)
-      and are_colons_of(line.colon, line.has_second_colon, text, line.start, line.end)
+      and are_colons_of(line.boast_start, line.has_second_colon, text, line.start, line.end)
   }) and has_no_feed(text, end_of(lines), reach)
 }
 
@@ -41,12 +42,18 @@ spec fn has_no_feed(text: [u8], start: Int, end: Int) -> Bool {
 }
 
 // Whether they're right for the bytes from `start` up to `end`.
-spec fn are_colons_of(first: Int, has_second: Bool, text: [u8], start: Int, end: Int) -> Bool {
-  if first < start { return not has_second and has_no_colon(text, start, end) }
-  first < end
-    and is_at(text, first, ':')
-    and has_no_colon(text, start, first)
-    and has_second != has_no_colon(text, first + 1, end)
+spec fn are_colons_of(
+  boast_start: Int,
+  has_second: Bool,
+  text: [u8],
+  start: Int,
+  end: Int,
+) -> Bool {
+  if boast_start == start { return not has_second and has_no_colon(text, start, end) }
+  start < boast_start <= end
+    and is_at(text, boast_start - 1, ':')
+    and has_no_colon(text, start, boast_start - 1)
+    and has_second != has_no_colon(text, boast_start, end)
 }
 
 spec fn has_no_colon(text: [u8], start: Int, end: Int) -> Bool {
@@ -81,12 +88,12 @@ simd fn find_lines(text: [u8], edit delimiters: List<Int>, edit lines: List<Line
 
   lines.clear()
   delimiters.grow_to(stretch_size + 64, 0)
-  var start: Size = 0, colon = -1, has_second_colon = false, odd_bytes: u64 = 0
+  var start: Size = 0, boast_start: Size = 0, has_second_colon = false, odd_bytes: u64 = 0
   spec reach = text.size - text.size % 64
   for from in 0..text.size by stretch_size {
     invariant start == end_of(lines) and start <= from and from % 64 == 0
     invariant are_lines_of(lines, text, min(from, reach))
-    invariant are_colons_of(colon, has_second_colon, text, start, min(from, reach))
+    invariant are_colons_of(boast_start, has_second_colon, text, start, min(from, reach))
 
     var count = 0
     spec end = min(from + stretch_size, reach)
@@ -110,7 +117,7 @@ simd fn find_lines(text: [u8], edit delimiters: List<Int>, edit lines: List<Line
         and start <= (if i == 0 { from } else { delimiters[i - 1] + 1 })
       invariant are_lines_of(lines, text, if i < count { delimiters[i] } else { end })
       invariant are_colons_of(
-        colon,
+        boast_start,
         has_second_colon,
         text,
         start,
@@ -118,10 +125,10 @@ simd fn find_lines(text: [u8], edit delimiters: List<Int>, edit lines: List<Line
       )
 
       if text[delimiter] == ':' {
-        if colon < start { colon = delimiter } else { has_second_colon = true }
+        if boast_start == start { boast_start = delimiter + 1 } else { has_second_colon = true }
       } else {
-        lines.push(Line { start, colon, has_second_colon, end: delimiter })
-        (start, has_second_colon) = (delimiter + 1, false)
+        lines.push(Line { start, boast_start, has_second_colon, end: delimiter })
+        (start, boast_start, has_second_colon) = (delimiter + 1, delimiter + 1, false)
       }
     }
   }
@@ -232,11 +239,12 @@ pub inline fn Lines.said(self, line: Line) -> Said? {
 
   whole = @trimmed(line.start, line.end)
   if whole.start == whole.end or @text[whole.start] == '#' { return none }
-  if line.colon < line.start {
+  if line.boast_start == line.start {
     return Said { name: Span { start: 0, end: 0 }, boast: whole }
   }
 
-  Said { name: @trimmed(whole.start, line.colon), boast: @trimmed(line.colon + 1, whole.end) }
+  colon = line.boast_start - 1
+  Said { name: @trimmed(whole.start, colon), boast: @trimmed(line.boast_start, whole.end) }
 }
 
 inline fn Lines.trimmed(self, start: Size, end: Size) -> Span {

@@ -82,9 +82,7 @@ pub fn Shortlist.make(edit self, lines: Lines, cutoff: Level) -> Size {
       prove range_list(0, index) == range_list(0, first) + range_list(first, index)
       left_out += @end_chain(first, index, boasts, is_all_sure)
       (first, boasts, is_all_sure, room) = (index, 0, true, cutoff)
-      if glance is :tall {
-        room -= extra_levels(lines.text[max(line.start, line.colon)..line.end])
-      }
+      if glance is :tall { room -= extra_levels(lines.text[line.boast_start..line.end]) }
     }
 
     is_low = level_limit(line.end - lines.all[first].start) <= room
@@ -173,5 +171,5 @@ spec fn is_low_chain(lines: Lines, skim: Skim, first: Int, last: Int, cutoff: Le
 spec fn tall_levels(lines: Lines, skim: Skim, index: Int) -> Int {
   if glance_on(lines, skim, index) is not :tall { return 0 }
   line = lines.all[index]
-  extra_levels(lines.text.slice(max(line.start, line.colon), line.end) else [])
+  extra_levels(lines.text.slice(line.boast_start, line.end) else [])
 }
