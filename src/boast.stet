@@ -4,8 +4,9 @@
 import ./lost { LostStep }
 import ./memo { Memo }
 import ./numeral { Amount }
+import ./operators { Operator }
 import ./plea { Reply }
-import ./tokens { Lexicon, Operator, Token, Tokens, Unreadable, is_sound }
+import ./tokens { Lexicon, Token, Tokens, Unreadable, is_sound }
 import ./tower
 import ./word
 import ./worksheet { Failure, Operand, Worksheet, is_at_least_its_operands }

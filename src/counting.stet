@@ -1,5 +1,5 @@
 // Exact arithmetic, for the boasts that are small enough to be counted on appeal.
-import ./tokens { Operator }
+import ./operators { Operator }
 
 pub type Tally = Int where 1 <= it <= 1_000_000_000_000_000_000
 

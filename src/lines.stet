@@ -3,8 +3,8 @@ part proofs/lines
 
 import masks
 import printf
+import ./operators { Suffix }
 import ./span { Span, bytes_in, padding }
-import ./tokens { Suffix }
 
 // Either of these ends a line of input, but a CR LF is one ending.
 pub const line_breaks = ascii_set("\r\n")

@@ -1,6 +1,6 @@
 // Spots the steps of a boast that are too small to show.
 import ./bracket { Bracket, exactly }
-import ./tokens { Operator }
+import ./operators { Operator }
 import ./word { one }
 
 // Applying `operator` with `operand` gave `outcome`, which can't be told from what it started with.

@@ -12,6 +12,12 @@ pub data Amount { value: Bracket, is_whole: Bool, tally_or_zero: Int = 0 }
 // The exact value, if it has been counted.
 pub fn Amount.tally(self) -> Tally? { Tally.of(@tally_or_zero) }
 
+pub fn counted(tally: Tally) -> Amount {
+  Amount { value: around(F64(tally)), is_whole: true, tally_or_zero: tally }
+}
+
+pub fn uncounted(value: Bracket) -> Amount { Amount { value, is_whole: true } }
+
 pub data Zero {}
 pub data StrayComma {}
 

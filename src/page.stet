@@ -9,8 +9,8 @@ part proofs/page
 import ./bracket { Bracket }
 import ./lines { Said }
 import ./lost { LostStep }
+import ./operators { Operator }
 import ./span { Span, add_span, bytes_in, padding }
-import ./tokens { Operator }
 import ./word { Word, max_altitude, one, ticks_per_level }
 
 const no_more_steps: u8 = 255

@@ -3,8 +3,9 @@ import ./boast { Refusal, Worth }
 import ./counting { Tally }
 import ./lost { LostStep, lost_step }
 import ./numeral { Amount }
+import ./operators { Operator }
 import ./plea { Reply }
-import ./tokens { Operator, Token, Tokens, Unreadable }
+import ./tokens { Token, Tokens, Unreadable }
 import ./tower
 import ./word
 

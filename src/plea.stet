@@ -2,7 +2,7 @@
 import ./bracket { Bracket, exactly }
 import ./counting { Tally }
 import ./numeral
-import ./tokens { Operator }
+import ./operators { Operator }
 import ./word { one }
 
 // How a boast stands to the one before it.

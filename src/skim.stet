@@ -5,7 +5,8 @@
 part proofs/skim
 
 import ./lines { Line }
-import ./tokens { Count, Scale, Suffix }
+import ./operators { Suffix }
+import ./tokens { Count, Scale }
 import ./word { max_level }
 
 // A follow-up says "that", so it's accepted only if the boast before it was. A tall boast is a
@@ -61,7 +62,7 @@ const numbers: List<Text> =
   Scale.all.map(scale => "{scale.name}") + Count.all.map(count => "{count.name}")
 
 const suffixes: List<Text> = Suffix.all.map(suffix => "{suffix.name}")
-const operators: List<Text> = ["plus", "times", "to the"]
+const operator_words: List<Text> = ["plus", "times", "to the"]
 
 fn State.at(self, take place: Place) -> State { State { ..self, place } }
 
@@ -116,10 +117,13 @@ fn State.after(self, byte: u8) -> State? {
       (if word == "that" { try @as_kind(:follow_up) } else { self }).at(:after_operand).after(byte)
     }
     :operator_word(word) => {
-      if longer(word, byte, operators + suffixes) is some(more) { return @at(:operator_word(more)) }
+      if longer(word, byte, operator_words + suffixes) is some(more) {
+        return @at(:operator_word(more))
+      }
+
       if byte.is_letter() { return none }
       if suffixes.has(word) { return @at(:after_operand).after(byte) }
-      if operators.has(word) { @at(:operand).after(byte) } else { none }
+      if operator_words.has(word) { @at(:operand).after(byte) } else { none }
     }
   }
 }

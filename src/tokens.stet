@@ -1,27 +1,11 @@
 // Splits a boast into numbers, operators and the playground's words for them.
 import masks
 import ./bracket { Bracket, around, ten }
-import ./counting { Tally }
 import ./lines { has_cue, is_cue, is_ditto_at, is_that_at }
 import ./memo { Key, Memo }
-import ./numeral { Amount }
+import ./numeral { Amount, counted, uncounted }
+import ./operators { Operator, Suffix }
 import ./span { bytes_in }
-
-pub table Operator | precedence: Int {
-  plus             | 1
-  times            | 2
-  power            | 3
-  tower            | 3
-}
-
-// A word that follows a number and stands for an operator and its second operand. Its verb
-// makes a phrase: "double it" stands for "(that doubled)".
-pub table Suffix | verb: Str | operator: Operator | operand: Amount {
-  doubled        | "double"  | :times             | counted(2)
-  tripled        | "triple"  | :times             | counted(3)
-  squared        | "square"  | :power             | counted(2)
-  cubed          | "cube"    | :power             | counted(3)
-}
 
 // A scale is a name such as "million", which multiplies a number that it follows.
 pub data Number { amount: Amount, is_scale: Bool = false }
@@ -285,9 +269,3 @@ fn Tokens.eat(edit self, expected: Str) -> Bool {
   if is_next { @at = to }
   is_next
 }
-
-fn counted(tally: Tally) -> Amount {
-  Amount { value: around(F64(tally)), is_whole: true, tally_or_zero: tally }
-}
-
-fn uncounted(value: Bracket) -> Amount { Amount { value, is_whole: true } }

@@ -4,9 +4,9 @@ import ./appeal { Finding }
 import ./bracket { Bracket, exactly }
 import ./figure { describe, eight_digits, precisely }
 import ./lost { LostStep }
+import ./operators { Operator }
 import ./phrasebook { Phrasebook }
 import ./span { Span, add_span, padding }
-import ./tokens { Operator }
 import ./word { Level, Word, one }
 
 // A number, with its level and residue.

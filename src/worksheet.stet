@@ -8,8 +8,8 @@ import ./calculator { Calculator, Slot }
 import ./counting { Tally }
 import ./lost { LostStep, lost_step }
 import ./numeral { Amount }
+import ./operators { Operator }
 import ./plea { Part }
-import ./tokens { Operator }
 import ./towers { Towers }
 import ./word { TooTall, Word }
 
