@@ -135,7 +135,7 @@ pub fn Batch.read(edit self, take tokens: Tokens) {
     and boast.end_step == @sheet.steps.size
 
   // Without a cue, it doesn't refer to the boast before it.
-  claim if not (old tokens).may_say_that() {
+  claim if not (old tokens).has_cue_left() {
     @boasts.last() is some(boast) and boast.that_step is none
   }
 
@@ -284,12 +284,12 @@ fn Batch.parse_for_appeal(edit self, take tokens: Tokens) -> Operand { @parse(ed
 // Puts a boast's steps on the worksheet. `nesting` is `parenthesis` for each one that's open.
 inline fn Batch.parse(edit self, edit tokens: Tokens, is_appeal: Bool) -> Operand {
   claim @carries_on_from(old self) and if succeeds { @sheet.has(result) }
-  claim @that_step == old @that_step or (old tokens).may_say_that()
+  claim @that_step == old @that_step or (old tokens).has_cue_left()
 
   var nesting = 0
   loop {
     invariant @carries_on_from(old self) and tokens.follows(old tokens)
-    invariant @that_step == old @that_step or (old tokens).may_say_that()
+    invariant @that_step == old @that_step or (old tokens).has_cue_left()
 
     var latest = @operand(edit tokens, edit nesting, is_appeal)
 
@@ -364,7 +364,7 @@ inline fn Batch.operand(
   // It's a new number, unless the boast says "that" or a phrase, and that has been noted.
   claim if succeeds and result.slot < old @sheet.calculator.words.size { @that_step is not none }
   claim if @sheet.steps.size > old @sheet.steps.size { @that_step is not none }
-  claim @that_step == old @that_step or (old tokens).may_say_that()
+  claim @that_step == old @that_step or (old tokens).has_cue_left()
 
   loop {
     tokens.skip_spaces()

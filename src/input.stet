@@ -3,9 +3,8 @@
 // A block never begins at a follow-up, which is a boast that says "that" or a phrase that stands
 // for it. So none depends on the block before it.
 import io
-import ./lines {
-  has_cue, line_breaks, might_say_that, skip_byte_order_marks, without_byte_order_marks,
-}
+import ./cues { has_cue, scan_for_cue }
+import ./lines { line_breaks, skip_byte_order_marks, without_byte_order_marks }
 import ./span { bytes_in }
 
 // A long file is read as it's needed. Anything else, such as a pipe, has to be read in first.
@@ -210,7 +209,7 @@ fn is_fresh_start(line: [u8]) -> Bool {
   boast = line.cut(':').1 else line
   skip_byte_order_marks(line).trim().first() is some(first)
     and first != '#'
-    and not might_say_that(boast)
+    and not scan_for_cue(boast)
 }
 
 // Replaces what's in the list.

@@ -3,8 +3,7 @@ part proofs/lines
 
 import masks
 import printf
-import ./operators { Suffix }
-import ./span { Span, bytes_in, padding }
+import ./span { Span, padding }
 
 // Either of these ends a line of input, but a CR LF is one ending.
 pub const line_breaks = ascii_set("\r\n")
@@ -258,102 +257,4 @@ inline fn Lines.trimmed(self, start: Size, end: Size) -> Span {
   while from < to and @text[from] == ' ' { from += 1 }
   while from < to and @text[to - 1] == ' ' { to -= 1 }
   Span { start: from, end: to }
-}
-
-// Whether it might say "that", or a phrase that stands for it.
-pub fn might_say_that(text: [u8]) -> Bool {
-  claim result == has_cue(text)
-
-  prove every start in 0..text.size, end in 0..text.size + 1 {
-    if is_cue(text, start, end) { is_anchor(text, anchor_of(start, end)) }
-  } by {
-    a_cue_has_an_anchor(text, start, end)
-  }
-
-  for at in 1..text.size - 1 {
-    invariant every start in 0..text.size, end in 0..text.size + 1 {
-      if is_cue(text, start, end) { anchor_of(start, end) >= at }
-    }
-
-    // Every cue has "at" or "it" in it, and those differ by one bit.
-    if (text.load_le16(at) | 0x2028) == "it".bytes.load_le16(0) and is_in_cue(text, at) {
-      return true
-    }
-  }
-
-  false
-}
-
-// Whether a cue has its "at" or "it" here.
-fn is_in_cue(text: [u8], at: Size) -> Bool {
-  claim if result { has_cue(text) }
-  claim every start in 0..text.size, end in 0..text.size + 1 {
-    if is_cue(text, start, end) and anchor_of(start, end) == at { result }
-  }
-
-  prove if is_word_at(text, at - 2, "that") { is_cue(text, at - 2, at + 2) }
-  prove if is_word_at(text, at - 1, "ditto") { is_cue(text, at - 1, at + 4) }
-  if says(text, at - 2, "that") or says(text, at - 1, "ditto") { return true }
-
-  var gap = at
-  while gap > 0 and text[gap - 1] is ' ' | '\t' { gap -= 1 }
-  prove every suffix: Suffix {
-    start = gap - suffix.verb.size
-    if gap < at and is_word_at(text, at, "it") and is_word_at(text, start, suffix.verb) {
-      is_phrase(text, start, at + 2, suffix.verb) and is_cue(text, start, at + 2) and has_cue(text)
-    }
-  }
-
-  gap < at
-    and says(text, at, "it")
-    and Suffix.all.any(suffix => says(text, gap - suffix.verb.size, suffix.verb))
-}
-
-inline fn says(text: [u8], at: Int, word: Str) -> Bool {
-  claim result == is_word_at(text, at, word)
-
-  text.slice(at, at + word.size) is some(said) and said.equals_no_case_ascii(word)
-}
-
-pub spec fn has_cue(text: [u8]) -> Bool {
-  any start in 0..text.size, end in 0..text.size + 1 { is_cue(text, start, end) }
-}
-
-// A cue is the letters of "that" or of a phrase, even if they're part of a longer word.
-pub spec fn is_cue(text: [u8], start: Int, end: Int) -> Bool {
-  (end == start + 4 and is_that_at(text, start))
-    or (end == start + 5 and is_ditto_at(text, start))
-    or any suffix: Suffix { is_phrase(text, start, end, suffix.verb) }
-}
-
-pub spec fn is_that_at(text: [u8], at: Int) -> Bool {
-  0 <= at <= text.size - 4
-    and text[at] is 't' | 'T'
-    and text[at + 1] is 'h' | 'H'
-    and text[at + 2] is 'a' | 'A'
-    and text[at + 3] is 't' | 'T'
-}
-
-pub spec fn is_ditto_at(text: [u8], at: Int) -> Bool {
-  0 <= at <= text.size - 5
-    and text[at] is 'd' | 'D'
-    and text[at + 1] is 'i' | 'I'
-    and text[at + 2] is 't' | 'T'
-    and text[at + 3] is 't' | 'T'
-    and text[at + 4] is 'o' | 'O'
-}
-
-spec fn is_phrase(text: [u8], start: Int, end: Int, verb: Str) -> Bool {
-  is_word_at(text, start, verb)
-    and is_gap(text, start + verb.size, end - 2)
-    and is_word_at(text, end - 2, "it")
-}
-
-spec fn is_word_at(text: [u8], at: Int, word: Str) -> Bool {
-  0 <= at <= text.size - word.size
-    and every k in 0..word.size { text[at + k].lower_ascii() == word[k].lower_ascii() }
-}
-
-spec fn is_gap(text: [u8], start: Int, end: Int) -> Bool {
-  0 <= start < end <= text.size and every at in start..end { text[at] is ' ' | '\t' }
 }

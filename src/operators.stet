@@ -8,11 +8,10 @@ pub table Operator | precedence: Int {
   tower            | 3
 }
 
-// A word that follows a number and stands for an operator and its second operand. Its verb
-// makes a phrase: "double it" stands for "(that doubled)".
-pub table Suffix | verb: Str | operator: Operator | operand: Amount {
-  doubled        | "double"  | :times             | counted(2)
-  tripled        | "triple"  | :times             | counted(3)
-  squared        | "square"  | :power             | counted(2)
-  cubed          | "cube"    | :power             | counted(3)
+// A word that follows a number and stands for an operator and its second operand.
+pub table Suffix | operator: Operator | operand: Amount {
+  doubled        | :times             | counted(2)
+  tripled        | :times             | counted(3)
+  squared        | :power             | counted(2)
+  cubed          | :power             | counted(3)
 }

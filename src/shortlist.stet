@@ -3,7 +3,8 @@
 // A follow-up is a boast that says "that", or a phrase that stands for it, and a chain is a boast
 // with its follow-ups. A chain is left out only as a whole, since each of its boasts needs the one
 // before.
-import ./lines { Lines, has_cue, might_say_that }
+import ./cues { has_cue, scan_for_cue }
+import ./lines { Lines }
 import ./skim { Glance, Skim, extra_levels, level_limit }
 import ./word { Level }
 
@@ -72,7 +73,7 @@ pub fn Shortlist.make(edit self, lines: Lines, cutoff: Level) -> Size {
     glance = if lines.text[line.start] > '#' { @skim.glance(line) } else { :unsure }
     is_fresh = if glance is :unsure {
       said = lines.said(line) else continue
-      not might_say_that(lines.text[said.boast.start..said.boast.end])
+      not scan_for_cue(lines.text[said.boast.start..said.boast.end])
     } else {
       glance is not :follow_up
     }

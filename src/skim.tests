@@ -1,8 +1,8 @@
 import sim
 import ./boast
 import ./bracket { Bracket }
+import ./cues { scan_for_cue }
 import ./helpers { lines_in }
-import ./lines
 import ./numeral { Amount }
 import ./samples { any_boast, any_bracket }
 import ./word { max_level, ticks_per_level }
@@ -137,7 +137,7 @@ test "every step that the machine can take is part of a boast that's accepted" {
       text = "{way_in}{Char(byte)}{way_out}"
       var last = start
       for each_byte in text.bytes { last = step(last, symbol_for(each_byte)) }
-      expect (glance_after(last) is :follow_up) == lines.might_say_that(text)
+      expect (glance_after(last) is :follow_up) == scan_for_cue(text)
       tried += Int(expect_glance_sound(glance_after(last), text, seven, 1) is not none)
     }
   }

@@ -1,7 +1,7 @@
 // Splits a boast into numbers, operators and the playground's words for them.
 import masks
 import ./bracket { Bracket, around, ten }
-import ./lines { has_cue, is_cue, is_ditto_at, is_that_at }
+import ./cues { Cue, has_cue, is_cue }
 import ./memo { Key, Memo }
 import ./numeral { Amount, counted, uncounted }
 import ./operators { Operator, Suffix }
@@ -60,22 +60,19 @@ pub spec fn is_sound(lexicon: Lexicon) -> Bool {
   }
 }
 
-// These are "that" and "ditto", with the first letter lowest.
 spec fn begins_with_cue(key: Key) -> Bool {
-  lower = key.first | 0x20_2020_2020
-  (lower & 0xffff_ffff) == 0x7461_6874 or (lower & 0xff_ffff_ffff) == 0x6f_7474_6964
+  any end in 0..17 { is_cue(bytes_of(key), 0, end) }
 }
 
-spec fn has_one_word_cue(text: [u8], at: Int, size: Int) -> Bool {
-  (size >= 4 and is_that_at(text, at)) or (size >= 5 and is_ditto_at(text, at))
-}
+// A spelling, with zeros after it.
+spec fn bytes_of(key: Key) -> [u8] { key.first.le_bytes() + key.second.le_bytes() }
 
 // The boast ends at `end`. Any text after that is never part of a token, but lets tokens near the
 // end be read several bytes at a time.
 pub type Tokens { text: [u8], start: Size, at: Size, end: Size }
 
 // Whether what's left of the boast has a cue.
-pub spec fn Tokens.may_say_that(self) -> Bool {
+pub spec fn Tokens.has_cue_left(self) -> Bool {
   any start in @at..@end, end in 0..@end + 1 { is_cue(@text, start, end) }
 }
 
@@ -86,12 +83,12 @@ pub spec fn Tokens.follows(self, before: Tokens) -> Bool {
 pub fn Tokens.new(text: [u8]) -> Tokens { Tokens.within(text, 0, text.size) }
 
 pub fn Tokens.within(text: [u8], start: Size, end: Size) -> Tokens {
-  claim if end <= text.size and result.may_say_that() { has_cue(bytes_in(text, start, end)) }
+  claim if end <= text.size and result.has_cue_left() { has_cue(bytes_in(text, start, end)) }
 
   prove every from in start..end, to in 0..end + 1 {
     if end <= text.size and is_cue(text, from, to) { has_cue(bytes_in(text, start, end)) }
   } by {
-    lines.a_part_keeps_its_cue(text, start, end, from, to)
+    cues.a_part_keeps_its_cue(text, start, end, from, to)
   }
 
   Tokens { text, start, at: start, end }
@@ -142,7 +139,7 @@ pub inline fn Tokens.look_up(edit self, edit lexicon: Lexicon) -> Token {
   proved require is_sound(lexicon)
 
   claim is_sound(lexicon) and @follows(old self)
-  claim if succeeds and result is :that(_) { (old self).may_say_that() }
+  claim if succeeds and result is :that(_) { (old self).has_cue_left() }
 
   window = @text.slice(@at, @at + 16) else return @next()
 
@@ -155,28 +152,50 @@ pub inline fn Tokens.look_up(edit self, edit lexicon: Lexicon) -> Token {
   mask = key_masks[size]
   key = Key { first: window.load_le64(0) & mask.first, second: window.load_le64(8) & mask.second }
 
-  proof key_begins_as_its_text_does(window, size)
-  prove if is_that_at(window, 0) { is_cue(@text, @at, @at + 4) }
-  prove if is_ditto_at(window, 0) { is_cue(@text, @at, @at + 5) }
+  proof a_key_has_its_spelling(window, size, key)
+  proof a_key_begins_as_its_text_does(@text, @at, size, key)
   number = lexicon.find(key) else return @learn(key, size, edit lexicon)
   (@start, @at) = (@at, @at + size)
   lexicon.at(number)
 }
 
-proof fn key_begins_as_its_text_does(window: [u8], size: Int) {
-  require window.size == 16, 0 < size < 16
+spec fn is_key_for(key: Key, text: [u8], at: Int, size: Int) -> Bool {
+  0 <= at <= text.size - 16 and 0 < size < 16 and every k in 0..16 {
+    bytes_of(key)[k] == if k < size { text[at + k] } else { 0 }
+  }
+}
 
-  claim begins_with_cue(Key { first: window.load_le64(0) & key_masks[size].first, second: 0 })
-    == has_one_word_cue(window, 0, size)
+proof fn a_key_has_its_spelling(window: [u8], size: Int, key: Key) {
+  require window.size == 16, 0 < size < 16
+  require key.first == (window.load_le64(0) & key_masks[size].first)
+  require key.second == (window.load_le64(8) & key_masks[size].second)
+
+  claim is_key_for(key, window, 0, size)
+}
+
+proof fn a_key_begins_as_its_text_does(text: [u8], at: Int, size: Int, key: Key) {
+  require is_key_for(key, text, at, size)
+
+  claim if is_cue(text, at, at + size) { begins_with_cue(key) }
+  claim if begins_with_cue(key) {
+    any end in at..at + size + 1 { is_cue(text, at, end) }
+  }
+
+  if is_cue(text, at, at + size) { cues.a_copy_is_a_cue(text, at, at + size, bytes_of(key), 0) }
+  prove every end in 0..17 {
+    if is_cue(bytes_of(key), 0, end) { end <= size and is_cue(text, at, at + end) }
+  } by {
+    cues.a_cue_ends_with_a_letter(bytes_of(key), 0, end)
+    cues.a_copy_is_a_cue(bytes_of(key), 0, end, text, at)
+  }
 }
 
 fn Tokens.learn(edit self, key: Key, size: Int, edit lexicon: Lexicon) -> Token {
   proved require is_sound(lexicon) and @text.get(@at) is not some(' ' | '\t')
-  proved require every at in @at..@at + size { @text.get(at) is not some(' ' | '\t') }
-  proved require if has_one_word_cue(@text, @at, size) { begins_with_cue(key) }
+  proved require if is_cue(@text, @at, @at + size) { begins_with_cue(key) }
 
   claim is_sound(lexicon) and @follows(old self)
-  claim if succeeds and result is :that(_) { (old self).may_say_that() }
+  claim if succeeds and result is :that(_) { (old self).has_cue_left() }
 
   token = @next()
   if @at == @start + size {
@@ -242,7 +261,6 @@ fn Tokens.word(edit self) -> Token {
   if Suffix.from_name(name) is some(suffix) { return :suffix(suffix) }
   match name {
     "a" => :article
-    "that" | "ditto" => :that(none)
     "plus" => :operator(:plus)
     "times" => :operator(:times)
     "infinity" => fail Unreadable.infinity
@@ -252,8 +270,12 @@ fn Tokens.word(edit self) -> Token {
       :operator(:power)
     }
     else => {
-      for suffix in Suffix.all {
-        if name == suffix.verb and @eat("it") { return :that(suffix) }
+      for cue in Cue.all {
+        if name != cue.word { continue }
+        prove cues.is_word_at(@text, @start, cue.word)
+        if cue.form is :before_it and not @eat("it") { continue }
+        prove cue.is_at(@text, @start, @at)
+        return :that(cue.suffix)
       }
 
       fail Unreadable.unknown(@spelling())

@@ -1,4 +1,4 @@
-// Why the masks find every line feed, and why no cue is missed.
+// Why the masks find every line feed and colon.
 part of lines
 
 spec fn is_delimiter(text: [u8], at: Int) -> Bool { is_at(text, at, '\n') or is_at(text, at, ':') }
@@ -50,27 +50,4 @@ proof fn more_delimiters(earlier: [Int], later: [Int], mask: u64, text: [u8], fr
   require every k in 0..64 { has_bit(mask, k) == is_delimiter(text, at + k) }
 
   claim are_delimiters_of(earlier + later, text, from, at + 64)
-}
-
-// Where a cue has its "at" or "it". Only "ditto" has five bytes.
-spec fn anchor_of(start: Int, end: Int) -> Int {
-  if end == start + 5 { start + 1 } else { end - 2 }
-}
-
-spec fn is_anchor(text: [u8], at: Int) -> Bool {
-  1 <= at < text.size - 1 and text[at] is 'a' | 'A' | 'i' | 'I' and text[at + 1] is 't' | 'T'
-}
-
-proof fn a_cue_has_an_anchor(text: [u8], start: Int, end: Int) {
-  require is_cue(text, start, end)
-
-  claim is_anchor(text, anchor_of(start, end))
-}
-
-pub proof fn a_part_keeps_its_cue(text: [u8], from: Int, to: Int, start: Int, end: Int) {
-  require 0 <= from <= start, end <= to <= text.size, is_cue(text, start, end)
-
-  claim has_cue(bytes_in(text, from, to))
-
-  prove is_cue(bytes_in(text, from, to), start - from, end - from)
 }
