@@ -1,13 +1,9 @@
-// Hears a contest's boasts, a block of lines at a time.
-import ./boast { Batch, Refusal }
+// Keeps the results of a contest, or of a block of its lines: who was accepted, and who was
+// refused.
+import ./boast { Refusal }
 import ./bracket { Bracket }
-import ./cutoff { Cutoff }
-import ./lines { Lines, Said }
-import ./page { Contestant, Page, Record, record_of }
+import ./page { Contestant, Page, Record }
 import ./plea { Plea }
-import ./shortlist { Shortlist }
-import ./span { text_of }
-import ./tokens { Tokens }
 import ./word { Level }
 
 // The name is empty if the line has none.
@@ -72,6 +68,11 @@ pub spec fn Contest.values(self) -> [Bracket] { @seats.map(seat => @record(seat)
 
 pub fn Contest.new() -> Contest { Contest {} }
 
+// Starts the contest of a block's lines. `skimmed` of its boasts are outranked already.
+pub fn Contest.for_block(line_count: Size, cutoff_level: Level, skimmed: Size) -> Contest {
+  Contest { line_count, cutoff_level, outranked_count: skimmed }
+}
+
 pub fn Contest.ranked_count(self) -> Int { @seated_count + @outranked_count }
 
 pub fn Contest.add_page(edit self, take page: Page) {
@@ -85,6 +86,18 @@ pub fn Contest.add_page(edit self, take page: Page) {
   @seated_count += page.starts.size
   @pages.push(page)
 }
+
+// Counts a boast that was worked out, and is below the cutoff.
+pub inline fn Contest.add_outranked(edit self, record: ProofOnly<Record>) {
+  proved require record.value.high.level() < @cutoff_level
+
+  @outranked_count += 1
+  @outranked = proof_only(@outranked + [record])
+}
+
+pub fn Contest.add_refused(edit self, take refused: Refused) { @refused.push(refused) }
+
+pub fn Contest.add_plea(edit self, plea: Plea) { @pleas.push(plea) }
 
 // Adds the contest that was heard in the lines after this one's.
 pub fn Contest.append(edit self, take later: Contest) {
@@ -189,242 +202,4 @@ pub inline fn Contest.each_value(self, skipped: Size, count: Size, f: fn(Int, Se
 
     number += 1
   }
-}
-
-const boasts_per_batch = 4096
-
-// Keeps what it has learned, and its scratch space, from one block to the next.
-pub type Listener {
-  cutoff: Cutoff,
-  shortlist: Shortlist = Shortlist(),
-  is_appeal: Bool,
-  batch: Batch,
-  waiting: List<(Int, Said)> = [],
-  page: Page = Page(),
-}
-
-// If there's a `top`, it only has to keep those who might be listed in the first `top` places.
-pub fn Listener.new(top: Size? = none, is_appeal: Bool = false) -> Listener {
-  claim result.keeps_everyone() == (top is none)
-
-  Listener { cutoff: Cutoff(top), is_appeal, batch: Batch(is_appeal) }
-}
-
-pub spec fn Listener.keeps_everyone(self) -> Bool { @cutoff.is_off() }
-
-// Hears the lines as a contest of their own.
-pub fn Listener.hear(edit self, lines: Lines) -> Contest {
-  // Every boast is either ranked or refused.
-  claim result.ranked_count() + result.refused.size == lines.boast_count()
-
-  // One that isn't skimmed gets exactly one ruling, and no other line gets any.
-  claim every index: Int {
-    rulings_on(index + 1, result.records(), result.outranked, result.refused)
-      == Int(lines.is_boast(index) and @shortlist.indexes.has(index))
-  }
-
-  // A boast whose line has a second colon is refused, so it's neither ranked nor just counted.
-  claim every index, line in lines.all {
-    if lines.is_boast(index) and line.has_second_colon { refuses(result.refused, index + 1) }
-  }
-
-  // With no `top`, nobody is skimmed or outranked.
-  claim if (old self).keeps_everyone() {
-    @keeps_everyone()
-      and result.outranked_count == 0
-      and @shortlist.indexes == range_list(0, lines.all.size)
-  }
-
-  claim result.line_count == lines.all.size
-
-  var contest = Contest { line_count: lines.all.size, cutoff_level: @cutoff.level }
-  @batch.restart(none)
-  @waiting.clear()
-  @page.clear()
-  contest.outranked_count = @shortlist.make(lines, @cutoff.level)
-  spec (skimmed, indexes) = (contest.outranked_count, @shortlist.indexes)
-  for i in 0..@shortlist.indexes.size {
-    invariant @ruled_count(contest) + @waiting.size == skimmed + lines.boasts_among(indexes[..i])
-    invariant every index: Int {
-      @rulings_so_far(contest, index + 1) + times_waiting(@waiting, index + 1)
-        == Int(lines.is_boast(index) and indexes[..i].has(index))
-    }
-
-    invariant @batch.size() == @waiting.size
-    invariant every index in indexes[..i] {
-      if lines.is_boast(index) and lines.all[index].has_second_colon {
-        refuses(contest.refused, index + 1) or @will_refuse(index + 1)
-      }
-    }
-
-    index = @shortlist.indexes[i]
-    said = lines.said(lines.all[index]) else continue
-    if lines.all[index].has_second_colon {
-      @batch.refuse_unread(:second_colon)
-    } else {
-      @batch.read(Tokens.within(lines.text, said.boast.start, said.boast.end))
-    }
-
-    @waiting.push((index + 1, said))
-    if @waiting.size == boasts_per_batch { @judge(lines.text, edit contest) }
-  }
-
-  @judge(lines.text, edit contest)
-  contest.add_page(@page.turn())
-  @cutoff.raise()
-  contest
-}
-
-// Rules on the boasts that are waiting.
-fn Listener.judge(edit self, text: [u8], edit contest: Contest) {
-  proved require contest.cutoff_level == @cutoff.level
-
-  // Each gets one ruling, and the earlier rulings are left as they were.
-  claim @ruled_count(contest) == (old self).ruled_count(old contest) + old @waiting.size
-  claim every line: Int {
-    @rulings_so_far(contest, line + 1)
-      == (old self).rulings_so_far(old contest, line + 1) + times_waiting(old @waiting, line + 1)
-  }
-
-  claim every line: Int {
-    if (old self).will_refuse(line) { refuses(contest.refused, line) }
-  }
-
-  claim @carries_on_from(contest, old self, old contest) and @waiting.is_empty()
-  claim @batch.size() == 0
-
-  @batch.judge()
-  for number in 0..@waiting.size {
-    invariant @waiting == old @waiting and @carries_on_from(contest, old self, old contest)
-    invariant @ruled_count(contest) == (old self).ruled_count(old contest) + number
-    invariant every line: Int {
-      @rulings_so_far(contest, line + 1)
-        == (old self).rulings_so_far(old contest, line + 1)
-          + times_waiting(@waiting[..number], line + 1)
-    }
-
-    invariant every k, (line, _) in @waiting {
-      if (old @batch).is_refused(k) {
-        if k < number { refuses(contest.refused, line) } else { @batch.is_refused(k) }
-      }
-    }
-
-    (line, said) = @waiting[number]
-    prove @waiting[..number + 1] == @waiting[..number] + [(line, said)]
-    @record(number, line, text, said, edit contest)
-  }
-
-  @waiting.clear()
-  @batch.restart(@batch.last_amount())
-}
-
-// Records the batch's ruling on one of its boasts.
-inline fn Listener.record(
-  edit self,
-  number: Int,
-  line: Int,
-  text: [u8],
-  said: Said,
-  edit contest: Contest,
-) {
-  proved require contest.cutoff_level == @cutoff.level
-
-  // It goes on the end of just one list, with its own value or its own reason.
-  claim match (old @batch).ruling(number) {
-    :accepted(amount) => {
-      heard = [record_of(amount.value, line, text, said)]
-      is_low = amount.value.high.level() < contest.cutoff_level
-      @seated(contest) == (old self).seated(old contest) + if is_low { [] } else { heard }
-        and contest.outranked == old contest.outranked + if is_low { heard } else { [] }
-        and contest.outranked_count == old contest.outranked_count + Int(is_low)
-        and contest.refused == old contest.refused
-    }
-    :refused(refusal) => {
-      contest.refused.last() is some(last)
-        and last.line == line
-        and last.refusal == refusal
-        and contest.refused == old contest.refused + [last]
-        and @seated(contest) == (old self).seated(old contest)
-        and contest.outranked == old contest.outranked
-        and contest.outranked_count == old contest.outranked_count
-    }
-  }
-
-  claim @carries_on_from(contest, old self, old contest) and @waiting == old @waiting
-
-  match @batch.ruling(number) {
-    :accepted(amount) if @cutoff.excludes(amount.value) => {
-      contest.outranked_count += 1
-      contest.outranked =
-        proof_only(contest.outranked + [record_of(amount.value, line, text, said)])
-    }
-    :accepted(amount) => {
-      @cutoff.count(amount.value)
-      if @is_appeal {
-        contest.pleas.push(Plea { tally: amount.tally(), reply: @batch.reply(number) })
-      }
-
-      if not @page.has_room(line) { contest.add_page(@page.turn()) }
-      @page.add(line, text, said, amount.value)
-      spec records = @page.records()
-      @batch.each_lost(number, step => {
-        invariant @page.records() == records
-
-        @page.add_lost(step, amount.value)
-      })
-    }
-    :refused(refusal) => {
-      (name, boast) = (text_of(text, said.name), text_of(text, said.boast))
-      contest.refused.push(Refused { line, name, boast, refusal })
-    }
-  }
-}
-
-// Includes those on the page that's still being written.
-spec fn Listener.seated(self, contest: Contest) -> [Record] { contest.records() + @page.records() }
-
-spec fn Listener.ruled_count(self, contest: Contest) -> Int {
-  @seated(contest).size + contest.outranked_count + contest.refused.size
-}
-
-spec fn Listener.rulings_so_far(self, contest: Contest, line: Int) -> Int {
-  rulings_on(line, @seated(contest), contest.outranked, contest.refused)
-}
-
-spec fn rulings_on(line: Int, seated: [Record], outranked: [Record], refused: [Refused]) -> Int {
-  seated.count(one => one.line == line)
-    + outranked.count(one => one.line == line)
-    + refused.count(one => one.line == line)
-}
-
-spec fn refuses(refused: [Refused], line: Int) -> Bool {
-  any one in refused { one.line == line }
-}
-
-// Whether this line's boast is waiting, and was refused as it was read.
-spec fn Listener.will_refuse(self, line: Int) -> Bool {
-  any number in 0..@waiting.size { @waiting[number].0 == line and @batch.is_refused(number) }
-}
-
-spec fn times_waiting(waiting: [(Int, Said)], line: Int) -> Int {
-  waiting.count(one => one.0 == line)
-}
-
-// Whether nothing has changed since then, except that rulings have been added.
-spec fn Listener.carries_on_from(
-  self,
-  contest: Contest,
-  before: Listener,
-  earlier: Contest,
-) -> Bool {
-  before.seated(earlier).is_prefix_of(@seated(contest))
-    and earlier.refused.is_prefix_of(contest.refused)
-    and earlier.outranked.is_prefix_of(contest.outranked)
-    and contest.line_count == earlier.line_count
-    and contest.cutoff_level == earlier.cutoff_level
-    and @cutoff.level == before.cutoff.level
-    and @shortlist.indexes == before.shortlist.indexes
-    and if before.keeps_everyone() {
-      @keeps_everyone() and contest.outranked_count == earlier.outranked_count
-    }
 }

@@ -2,9 +2,10 @@
 import cores
 import ./appeal { Finding, Standing }
 import ./bracket { Bracket }
-import ./contest { Contest, Listener, Seat }
+import ./contest { Contest, Seat }
 import ./input { Input }
 import ./lines { Lines }
+import ./listener { Listener }
 import ./page { Record }
 import ./ranking {
   Places, Ranking, a_lone_leader_comes_first, best_place, leaders_among, worst_place,

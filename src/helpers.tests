@@ -2,8 +2,9 @@
 import sim
 import ./boast { Batch }
 import ./bracket { Bracket }
-import ./contest { Contest, Listener }
+import ./contest { Contest }
 import ./lines { Lines }
+import ./listener { Listener }
 import ./report { Report }
 import ./tokens { Tokens }
 import ./word { Word }

@@ -1,3 +1,4 @@
+import ./contest { Contest, Refused, Seat }
 import ./figure { describe }
 import ./helpers { contest_in }
 import ./plain_contest { past_marks, with_line_feeds }
