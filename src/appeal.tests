@@ -1,8 +1,9 @@
 import ./helpers { contest_in }
+import ./listener { Listener }
 
 // Each contestant's line, best place, worst place and finding.
 fn heard(boasts: [Str]) -> List<(Int, Int, Int, Finding?)> {
-  contest = contest_in(boasts.join("\n"), is_appeal: true)
+  contest = contest_in(boasts.join("\n"), Listener.for_appeal())
   hear(contest).map(entry => {
     (contest.contestant(entry.seat).line, entry.places.best, entry.places.worst, entry.finding)
   })

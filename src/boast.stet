@@ -1,11 +1,12 @@
 // Works out what boasts are worth. README.md has the grammar.
 //
 // Operators wait on a stack until their turn comes, so a boast can nest as deep as it likes.
+import ./advocate { Advocate, Note }
 import ./lost { LostStep }
 import ./memo { Memo }
 import ./numeral { Amount }
 import ./operators { Operator }
-import ./plea { Reply }
+import ./plea { Plea }
 import ./tokens { Lexicon, Token, Tokens, Unreadable, is_sound }
 import ./tower
 import ./word
@@ -82,12 +83,13 @@ const parenthesis = 4
 
 // Boasts that were made one after another, and are judged together.
 pub type Batch {
-  sheet: Worksheet,
+  sheet: Worksheet = Worksheet(),
   lexicon: Lexicon = Memo(),
   boasts: List<Boast> = [],
   pending: List<Pending> = [],
   that: Operand? = none,
   that_step: Size? = none,
+  advocate: Advocate?,  // Only an appeal has one.
 }
   claim every waiting in @pending { @sheet.has(waiting.left) }
   claim if @that is some(operand) { @sheet.has(operand) }
@@ -115,14 +117,14 @@ spec fn Batch.keeps_refusals(self, before: Batch) -> Bool {
   }
 }
 
-pub fn Batch.new(is_appeal: Bool = false) -> Batch { Batch { sheet: Worksheet(is_appeal) } }
+pub fn Batch.new(take advocate: Advocate? = none) -> Batch { Batch { advocate } }
 
 // Empties the batch. `that` is the amount of the boast before the next, if that was accepted.
 pub fn Batch.restart(edit self, that: Amount?) {
   @sheet.clear()
   @pending.clear()
   @boasts.clear()
-  @that = if that is some(amount) { @sheet.put(amount, @sheet.is_appeal) } else { none }
+  @that = if that is some(amount) { @sheet.put(amount) } else { none }
 }
 
 // Adds a boast. They're numbered from 0.
@@ -141,11 +143,7 @@ pub fn Batch.read(edit self, take tokens: Tokens) {
 
   first_step = @sheet.step_count()
   @that_step = none
-  answer = (if @sheet.is_appeal {
-    @parse_for_appeal(tokens)
-  } else {
-    @parse(edit tokens, false)
-  }) catch e {
+  answer = @parse(edit tokens) catch e {
     @refuse(first_step, match e {
       Refusal(refusal) => refusal
       word.TooTall(_) => Refusal.too_tall
@@ -159,6 +157,7 @@ pub fn Batch.read(edit self, take tokens: Tokens) {
     return
   }
 
+  @note(:end(@boasts.size))
   @that = answer
   @boasts.push(Boast { first_step, end_step: @sheet.step_count(), that_step: @that_step, answer })
 }
@@ -263,26 +262,18 @@ pub fn Batch.last_amount(self) -> Amount? {
   @sheet.amount(try @that)
 }
 
-// The boast has to have been accepted, in a batch that's for an appeal.
-pub fn Batch.reply(self, number: Int) -> Reply {
-  boast = @boasts[number]
-  if boast.that_step is none { return :fresh }
-  if boast.first_step == boast.end_step { return :echo }
-
-  // What's carried over from the last batch is in the first slot.
-  that = if number == 0 { 0 } else { @answer(number - 1).slot }
-  if @sheet.is_comeback(boast.first_step, boast.end_step, that) { :comeback } else { :other }
+// The accepted boasts' pleas, or nothing if there's no advocate. Call it before the batch restarts.
+pub fn Batch.take_pleas(edit self) -> List<Plea> {
+  edit advocate = @advocate else return []
+  advocate.plead(@sheet.calculator, number => @boasts[number].refusal is none)
 }
 
 pub inline fn Batch.each_lost(self, boast: Int, f: fn(LostStep)) {
   @sheet.each_lost(@boasts[boast].first_step, @boasts[boast].end_step, f)
 }
 
-// An appeal has its own copy of the parser, so that counting doesn't slow any other contest.
-fn Batch.parse_for_appeal(edit self, take tokens: Tokens) -> Operand { @parse(edit tokens, true) }
-
 // Puts a boast's steps on the worksheet. `nesting` is `parenthesis` for each one that's open.
-inline fn Batch.parse(edit self, edit tokens: Tokens, is_appeal: Bool) -> Operand {
+inline fn Batch.parse(edit self, edit tokens: Tokens) -> Operand {
   claim @carries_on_from(old self) and if succeeds { @sheet.has(result) }
   claim @that_step == old @that_step or (old tokens).has_cue_left()
 
@@ -291,14 +282,14 @@ inline fn Batch.parse(edit self, edit tokens: Tokens, is_appeal: Bool) -> Operan
     invariant @carries_on_from(old self) and tokens.follows(old tokens)
     invariant @that_step == old @that_step or (old tokens).has_cue_left()
 
-    var latest = @operand(edit tokens, edit nesting, is_appeal)
+    var latest = @operand(edit tokens, edit nesting)
 
     // What's inside these parentheses binds tighter than whatever comes next, so it can wait.
     nesting -= parenthesis * tokens.skip_run(')', nesting / parenthesis)
     if tokens.is_at_end() and nesting == 0 { return @finish(latest, 0) }
     operator = tokens.spaced_operator() else {
       latest = @finish(latest, nesting + parenthesis)
-      @follow(edit tokens, edit latest, edit nesting, is_appeal) else return latest
+      @follow(edit tokens, edit latest, edit nesting) else return latest
     }
 
     // Powers and towers group from the right, so one never finishes another.
@@ -314,7 +305,6 @@ inline fn Batch.follow(
   edit tokens: Tokens,
   edit latest: Operand,
   edit nesting: Int,
-  is_appeal: Bool,
 ) -> Operator? {
   proved require @sheet.has(latest)
 
@@ -328,11 +318,11 @@ inline fn Batch.follow(
     match token {
       :operator(operator) => return operator
       :number(scale) if scale.is_scale and takes_scale => {
-        latest = @apply(latest, :times, @sheet.put(scale.amount, is_appeal))
+        latest = @apply(latest, :times, @put(scale.amount))
       }
       :suffix(suffix) => {
         latest = @finish(latest, nesting + suffix.operator.precedence)
-        latest = @apply(latest, suffix.operator, @sheet.put(suffix.operand, is_appeal))
+        latest = @apply(latest, suffix.operator, @put(suffix.operand))
       }
       :close => {
         latest = @finish(latest, nesting)
@@ -352,12 +342,7 @@ inline fn Batch.follow(
 }
 
 // Reads any opening parentheses, and then a number or a phrase.
-inline fn Batch.operand(
-  edit self,
-  edit tokens: Tokens,
-  edit nesting: Int,
-  is_appeal: Bool,
-) -> Operand {
+inline fn Batch.operand(edit self, edit tokens: Tokens, edit nesting: Int) -> Operand {
   claim @carries_on_from(old self) and if succeeds { @sheet.has(result) }
   claim tokens.follows(old tokens)
 
@@ -370,15 +355,16 @@ inline fn Batch.operand(
     tokens.skip_spaces()
     nesting += parenthesis * tokens.skip_run('(')
     token = tokens.look_up(edit @lexicon)
-    if token is :number(number) { return @sheet.put(number.amount, is_appeal) }
+    if token is :number(number) { return @put(number.amount) }
     match token {
       :open => nesting += parenthesis
       :article => {}
       :that(said) => {
         @that_step = @that_step else @sheet.step_count()
         that = @that else fail Refusal.nothing_before
+        @note(:that)
         suffix = said else return that
-        return @apply(that, suffix.operator, @sheet.put(suffix.operand, is_appeal))
+        return @apply(that, suffix.operator, @put(suffix.operand))
       }
       :end => fail Refusal.unfinished
       else => fail Refusal.misplaced(tokens.spelling())
@@ -401,13 +387,23 @@ inline fn Batch.finish(edit self, latest: Operand, tightness: Int) -> Operand {
   right
 }
 
+inline fn Batch.put(edit self, amount: Amount) -> Operand {
+  @note(:number(amount.tally()))
+  @sheet.put(amount)
+}
+
 inline fn Batch.apply(edit self, left: Operand, operator: Operator, right: Operand) -> Operand {
   proved require @sheet.has(left) and @sheet.has(right)
 
   claim @carries_on_from(old self) and if succeeds { @sheet.has(result) }
   claim @pending == old @pending
 
+  @note(:step(left.slot, operator, right.slot))
   if operator is not :tower { return @sheet.add_step(left, operator, right) }
   if not right.is_whole { fail Refusal.broken_storey }
   @sheet.add_tower(left, right)
+}
+
+inline fn Batch.note(edit self, note: Note) {
+  if edit @advocate is some(advocate) { advocate.note(note) }
 }

@@ -1,6 +1,6 @@
 import sim
 import ./bracket { Bracket }
-import ./helpers { judged }
+import ./helpers { judged, last_tally }
 import ./plain_boast
 import ./rounding { to_float }
 import ./samples { any_boast, any_numeral_with_commas }
@@ -149,9 +149,9 @@ test "commas either separate thousands and change nothing, or get the boast refu
 }
 
 // The boasts are read in one batch, for an appeal, so their numerals are remembered and counted.
-fn rulings_on(boasts: [Text]) -> List<Ruling> {
-  batch = judged(Batch(is_appeal: true), boasts, ["+1"])
-  List.filled_by(boasts.size, number => batch.ruling(number))
+fn rulings_on(boasts: [Text]) -> (List<Ruling>, List<Plea>) {
+  var batch = judged(Batch(Advocate()), boasts, ["+1"])
+  (List.filled_by(boasts.size, number => batch.ruling(number)), batch.take_pleas())
 }
 
 test "a plus sign in an exponent changes no ruling, wherever the numeral is" (count: u8) {
@@ -170,7 +170,7 @@ test "a plus sign in an exponent changes no ruling, wherever the numeral is" (co
 
 test "a plus sign is an exponent's only between the e and its digits" {
   text = each("1e+", "1e +21", "1e+ 21", "1 e+21", "1e+-3", "1e-+3", "1e++3", "1e+(3)", "1e3e+3")
-  expect rulings_on(["1e+21", text]).last() == :refused(:unknown("e"))
+  expect rulings_on(["1e+21", text]).0.last() == :refused(:unknown("e"))
 }
 
 test "a comma that isn't between two digits is no part of a number" {
@@ -210,16 +210,15 @@ const pieces: List<Text> = [
 
 // Reads the boasts as one batch, and expects each to come out as it does when it's taken alone.
 fn expect_plain_rulings(boasts: [Text]) {
-  for is_appeal in [false, true] { expect_plain_batch(boasts, is_appeal) }
+  for advocate in [none, some(Advocate())] { expect_plain_batch(Batch(advocate), boasts) }
 }
 
-fn expect_plain_batch(boasts: [Text], is_appeal: Bool) {
-  var empty = Batch(is_appeal)
-  var that: Amount? = evaluate("googolplex", none).amount
+fn expect_plain_batch(take empty: Batch, boasts: [Text]) {
+  var that: Amount? = evaluate("googolplex", none).amount, pleas = List<Plea>()
   empty.restart(that)
-  batch = judged(empty, boasts, ["", ")", "(", " ", "7", "^", "plex"])
+  var batch = judged(empty, boasts, ["", ")", "(", " ", "7", "^", "plex"])
   for number, text in boasts {
-    plain = plain_boast.evaluate(text, that) catch refusal {
+    (plain, reply) = plain_boast.plead(text, that) catch refusal {
       expect batch.ruling(number) == :refused(refusal)
       that = none
       continue
@@ -227,17 +226,16 @@ fn expect_plain_batch(boasts: [Text], is_appeal: Bool) {
 
     var lost = List<LostStep>()
     batch.each_lost(number, step => lost.push(step))
-    amount = Amount {
-      ..plain.amount,
-      tally_or_zero: if is_appeal { plain.amount.tally_or_zero } else { 0 },
-    }
-
-    expect batch.ruling(number) == :accepted(amount) and lost == plain.lost
-    that = amount
+    expect batch.ruling(number) == :accepted(without_tally(plain.amount)) and lost == plain.lost
+    if batch.advocate is not none { pleas.push(Plea { tally: plain.amount.tally(), reply }) }
+    that = plain.amount
   }
 
-  expect batch.last_amount() == that
+  expect batch.take_pleas() == pleas
+  expect batch.last_amount() == that.map(amount => without_tally(amount))
 }
+
+fn without_tally(amount: Amount) -> Amount { Amount { ..amount, tally_or_zero: 0 } }
 
 test "any jumble is either worked out or refused" (picks: List<u8>) {
   expect_plain_rulings([picks.map(pick => pieces[Int(pick) % pieces.size]).join("")])
@@ -271,87 +269,4 @@ test "a long boast has all of its lost steps, in order" {
   text = "googol" + List.filled_by(count, i => " + {i + 1}" + " * 2".repeat(i % 3)).join("")
   expect evaluate(text, none).lost.size == count
   expect_plain_rulings([text, "that + 1", text])
-}
-
-fn last_tally(boasts: [Text]) -> Int? {
-  amount = judged(Batch(is_appeal: true), boasts).last_amount() else panic("the boast is accepted")
-  amount.tally()
-}
-
-test "whole boasts are counted exactly, up to 10^18" {
-  expect last_tally(["three hundred thousand doubled + 2 cubed"]) == 600_008
-  expect last_tally(["3^^3"]) == 7_625_597_484_987
-  expect last_tally(["15^^2 + 1"]) == 437_893_890_380_859_376
-  expect last_tally(["a billion squared"]) == 10.pow(18)
-  expect last_tally(["1^^1e18 + 1^1e18"]) == 2
-  for text in ["1e18 + 1", "1e18 * 1e18", "2^60", "2^^5", "1^googol", "1^(1e18 + 1)", "0.5 * 4"] {
-    expect last_tally([text]) is none
-  }
-}
-
-test "that is counted only if the boast before was" {
-  expect last_tally(["2 + 2", "2^^that"]) == 65_536
-  expect last_tally(["0.5 * 8", "that + 1"]) is none
-}
-
-// It's the same whether or not the boast before is in the same batch.
-fn reply_to(before: Str, text: Str) -> Reply {
-  var batch = judged(Batch(is_appeal: true), [before])
-  batch.restart(batch.last_amount())
-  batch = judged(batch, [text])
-  expect batch.ruling(0) is :accepted(_)
-  expect judged(Batch(is_appeal: true), ["5", "that + 1", before, text]).reply(3) == batch.reply(0)
-  batch.reply(0)
-}
-
-test "an echo is that with no step" {
-  expect reply_to("googol", each("that", "((THAT))", "a that", "Ditto")) == :echo
-  expect reply_to("googol", each("that * 1", "that^1", "that^^1")) == :other
-  expect reply_to("googol", "googol") == :fresh
-}
-
-test "each kind of comeback" {
-  for text in [
-    "that + 1e-999",
-    "0.5 + that",
-    "that * 1.001",
-    "1.001 * that",
-    "that doubled",
-    "double it",
-    "2^square it",
-    "that million",
-    "that * that",
-    "that cubed",
-    "that^1.001",
-    "that^^2",
-    "1.71^that",
-    "1.71^^that",
-    "2^((that + 1) * 3)",
-    "that * 0.5 + that",
-    "(that + 1) * 0.5 + (that + 2)",
-  ] {
-    expect reply_to("7", text) == :comeback
-  }
-}
-
-test "what's no comeback" {
-  for text in [
-    "that * 0.5",
-    "that^0.5",
-    "1.7^that",
-    "1.7^^that",
-    "that * 0.5 + 1",
-    "(that + 1) * 0.5",
-    "that * 1 + 1",
-    "that * (1 + 1e-100)",
-    "that * (0.5 * 2)",
-    "((that + 1) + (that + 2))^1",
-  ] {
-    expect reply_to("7", text) == :other
-  }
-
-  expect reply_to(each("0.5", "1"), each("that squared", "square it", "that * that", "that^^2"))
-    == :other
-  expect reply_to("0.5", "(that + 0.1) squared") == :other
-  expect reply_to("0.5", "(that + 1) squared") == :comeback
 }

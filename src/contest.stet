@@ -97,7 +97,7 @@ pub inline fn Contest.add_outranked(edit self, record: ProofOnly<Record>) {
 
 pub fn Contest.add_refused(edit self, take refused: Refused) { @refused.push(refused) }
 
-pub fn Contest.add_plea(edit self, plea: Plea) { @pleas.push(plea) }
+pub fn Contest.add_pleas(edit self, take pleas: List<Plea>) { @pleas.append(pleas) }
 
 // Adds the contest that was heard in the lines after this one's.
 pub fn Contest.append(edit self, take later: Contest) {

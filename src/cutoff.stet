@@ -7,7 +7,7 @@ import ./word { Level, max_level }
 pub type Cutoff { pub readonly level: Level = 0, top: Size, counts: List<Size> }
 
 // With no `top`, it stays at level 0 and excludes nobody.
-pub spec fn Cutoff.is_off(self) -> Bool { @level == 0 and @counts.is_empty() }
+pub fn Cutoff.is_off(self) -> Bool { @level == 0 and @counts.is_empty() }
 
 pub fn Cutoff.new(top: Size?) -> Cutoff {
   claim result.is_off() == (top is none)

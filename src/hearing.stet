@@ -92,7 +92,7 @@ pub fn judge(input: Input, top: Size?) -> Results {
     }
   }
 
-  contest = hear(input, top)
+  contest = hear(input, Listener(top))
   ranking = Ranking(contest)
 
   // A bracket that reaches below the cutoff may be too close to call against some who weren't kept.
@@ -111,23 +111,24 @@ pub fn judge(input: Input, top: Size?) -> Results {
 pub fn judge_on_appeal(input: Input) -> Results {
   claim if succeeds { result.contest.outranked_count == 0 }
 
-  contest = hear(input, none, is_appeal: true)
+  contest = hear(input, Listener.for_appeal())
   (ranking, standings) = (Ranking(contest), appeal.hear(contest))
   Results { contest, ranking, appeal: standings }
 }
 
-fn hear(input: Input, top: Size?, is_appeal: Bool = false) -> Contest {
-  claim if succeeds and top is none { result.outranked_count == 0 }
+// Each core has its own copy of the listener.
+fn hear(input: Input, listener: Listener) -> Contest {
+  claim if succeeds and listener.keeps_everyone() { result.outranked_count == 0 }
 
   // Everyone's record is read again in the order of the ranking, which is all over memory.
-  if top is none and input.size > huge_input { cores.use_huge_pages() }
+  if listener.keeps_everyone() and input.size > huge_input { cores.use_huge_pages() }
 
-  listeners = List.filled(min(cores.count(), input.block_count()), 0)
-  shares = with Blocks = Counter {} { cores.map(listeners, _ => hear_some(input, top, is_appeal)) }
+  workers = List.filled(min(cores.count(), input.block_count()), 0)
+  shares = with Blocks = Counter {} { cores.map(workers, _ => hear_some(input, listener)) }
   input.check_unchanged()
 
   var heard = List<(Size, Contest)>()
-  prove if top is none {
+  prove if listener.keeps_everyone() {
     every share in shares { are_all_kept(share) }
   }
 
@@ -156,12 +157,14 @@ fn join(take heard: List<(Size, Contest)>, block_count: Size) -> Contest {
 }
 
 // Hears blocks until there are none left, and returns each with its number.
-fn hear_some(input: Input, top: Size?, is_appeal: Bool) -> List<(Size, Contest)> {
-  claim if succeeds and top is none { are_all_kept(result) }
+fn hear_some(input: Input, take listener: Listener) -> List<(Size, Contest)> {
+  claim if succeeds and (old listener).keeps_everyone() { are_all_kept(result) }
 
-  var heard = List<(Size, Contest)>(), lines = Lines(), listener = Listener(top, is_appeal)
+  var heard = List<(Size, Contest)>(), lines = Lines()
   loop {
-    invariant if top is none { listener.keeps_everyone() and are_all_kept(heard) }
+    invariant if (old listener).keeps_everyone() {
+      listener.keeps_everyone() and are_all_kept(heard)
+    }
 
     number = Blocks.take_number()
     if number >= input.block_count() { return heard }

@@ -68,7 +68,7 @@ test "those who can't make the top are only counted" {
 test "a wide bracket at the top is placed against everyone" {
   wide = "10^(10^^2000 * 0.1^10^^1999)"
   text = concat(["10^^90\n".repeat(30), "7\n".repeat(100), wide])
-  expect hear(Input.of(text, 16), 2).outranked_count > 0
+  expect hear(Input.of(text, 16), Listener(2)).outranked_count > 0
 
   results = judge(Input.of(text, 16), 2)
   expect results.contest.outranked_count == 0

@@ -1,5 +1,6 @@
 // Helpers that several modules' tests share.
 import sim
+import ./advocate { Advocate }
 import ./boast { Batch }
 import ./bracket { Bracket }
 import ./contest { Contest }
@@ -33,6 +34,13 @@ pub fn judged(take batch: Batch, boasts: [Text], followers: [Str] = [""]) -> Bat
   batch
 }
 
+// What an appeal counts the last boast as.
+pub fn last_tally(boasts: [Text]) -> Int? {
+  var batch = judged(Batch(Advocate()), boasts)
+  expect batch.ruling(boasts.size - 1) is :accepted(_)
+  (batch.take_pleas().last() else panic("an accepted boast has a plea")).tally
+}
+
 pub fn lines_in(text: [u8]) -> Lines {
   var lines = Lines()
   lines.load((edit block) => block.extend(text))
@@ -40,8 +48,7 @@ pub fn lines_in(text: [u8]) -> Lines {
 }
 
 // Hears the text as one block.
-pub fn contest_in(text: [u8], is_appeal: Bool = false) -> Contest {
-  var listener = Listener(none, is_appeal)
+pub fn contest_in(text: [u8], take listener: Listener = Listener(none)) -> Contest {
   listener.hear(lines_in(text))
 }
 

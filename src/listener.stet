@@ -1,12 +1,12 @@
 // Hears a block of lines as a contest of its own. The terms in its claims are in proofs/listener.
 part proofs/listener
 
+import ./advocate { Advocate }
 import ./boast { Batch, Ruling }
 import ./contest { Contest, Refused }
 import ./cutoff { Cutoff }
 import ./lines { Lines, Said }
 import ./page { Page, Record, record_of }
-import ./plea { Plea }
 import ./shortlist { Shortlist }
 import ./span { text_of }
 import ./tokens { Tokens }
@@ -17,20 +17,26 @@ const boasts_per_batch = 4096
 pub type Listener {
   cutoff: Cutoff,
   shortlist: Shortlist = Shortlist(),
-  is_appeal: Bool,
   batch: Batch,
   waiting: List<(Int, Said)> = [],  // The batch's boasts, each with its line number.
   page: Page = Page(),
 }
 
 // If there's a `top`, it only has to keep those who might be listed in the first `top` places.
-pub fn Listener.new(top: Size? = none, is_appeal: Bool = false) -> Listener {
+pub fn Listener.new(top: Size?) -> Listener {
   claim result.keeps_everyone() == (top is none)
 
-  Listener { cutoff: Cutoff(top), is_appeal, batch: Batch(is_appeal) }
+  Listener { cutoff: Cutoff(top), batch: Batch() }
 }
 
-pub spec fn Listener.keeps_everyone(self) -> Bool { @cutoff.is_off() }
+// This one also gives the contest everyone's plea.
+pub fn Listener.for_appeal() -> Listener {
+  claim result.keeps_everyone()
+
+  Listener { cutoff: Cutoff(none), batch: Batch(Advocate()) }
+}
+
+pub fn Listener.keeps_everyone(self) -> Bool { @cutoff.is_off() }
 
 pub fn Listener.hear(edit self, lines: Lines) -> Contest {
   claim accounts_for(result, lines)
@@ -82,6 +88,7 @@ fn Listener.judge(edit self, text: [u8], edit contest: Contest) {
   claim @waiting.is_empty() and @batch.size() == 0
 
   @batch.judge()
+  contest.add_pleas(@batch.take_pleas())
   for number in 0..@waiting.size {
     invariant @waiting == old @waiting
     invariant @has_ruled_on(@waiting[..number], contest, old self, old contest)
@@ -115,10 +122,6 @@ inline fn Listener.record(
       contest.add_outranked(proof_only(record_of(amount.value, line, text, said)))
     :accepted(amount) => {
       @cutoff.count(amount.value)
-      if @is_appeal {
-        contest.add_plea(Plea { tally: amount.tally(), reply: @batch.reply(number) })
-      }
-
       if not @page.has_room(line) { contest.add_page(@page.turn()) }
       @page.add(line, text, said, amount.value)
       spec records = @page.records()

@@ -9,7 +9,7 @@ import ./word { TooTall }
 // An optional tally would make every token bigger, and slower to read.
 pub data Amount { value: Bracket, is_whole: Bool, tally_or_zero: Int = 0 }
 
-// The exact value, if it has been counted.
+// The exact value of a number as it's written, if an appeal can count it.
 pub fn Amount.tally(self) -> Tally? { Tally.of(@tally_or_zero) }
 
 pub fn counted(tally: Tally) -> Amount {

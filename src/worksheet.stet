@@ -5,11 +5,9 @@ part proofs/worksheet
 import masks
 import ./bracket { Bracket }
 import ./calculator { Calculator, Slot }
-import ./counting { Tally }
 import ./lost { LostStep, lost_step }
 import ./numeral { Amount }
 import ./operators { Operator }
-import ./plea { Part }
 import ./towers { Towers }
 import ./word { TooTall, Word }
 
@@ -35,10 +33,6 @@ pub type Worksheet {
   towers: Towers = Towers(),
   pub readonly steps: List<Step> = [],
   latest_steps: List<[Int; 4]> = [],  // For each wave and operator.
-
-  // Only for an appeal, each number has a tally beside its two slots, and each tower is a step.
-  pub readonly is_appeal: Bool,
-  tallies: List<Tally?> = [],
 
   // For each slot, the step that fills it, or `no_step` if it was known from the start.
   pub readonly fillers: ProofOnly<List<Int>> = proof_only([]),
@@ -78,10 +72,10 @@ pub spec fn is_at_least_its_operands(step: Step, words: [Word]) -> Bool {
   }
 }
 
-pub fn Worksheet.new(is_appeal: Bool) -> Worksheet {
+pub fn Worksheet.new() -> Worksheet {
   claim result.steps.is_empty()
 
-  Worksheet { is_appeal }
+  Worksheet {}
 }
 
 pub fn Worksheet.clear(edit self) {
@@ -90,18 +84,15 @@ pub fn Worksheet.clear(edit self) {
   @calculator.clear()
   @steps.clear()
   @latest_steps.clear()
-  @tallies.clear()
   @fillers = proof_only([])
 }
 
 // Steps are numbered in the order that they're added.
 pub fn Worksheet.step_count(self) -> Size { @steps.size }
 
-// `is_appeal` has to be the sheet's own. It's passed in so that the parser can make it a constant.
-pub inline fn Worksheet.put(edit self, amount: Amount, is_appeal: Bool) -> Operand {
+pub inline fn Worksheet.put(edit self, amount: Amount) -> Operand {
   claim @has(result) and @extends(old self) and @steps.size == old @steps.size
 
-  if is_appeal { @put_tally(amount.tally()) }
   @fillers = proof_only(@fillers + [no_step, no_step])
   Operand { slot: @calculator.put(amount.value), wave: 0, is_whole: amount.is_whole }
 }
@@ -134,30 +125,15 @@ pub inline fn Worksheet.add_step(
   Operand { slot: outcome, wave: wave + 1, is_whole: left.is_whole & right.is_whole }
 }
 
-// This comes just before the number itself is put.
-fn Worksheet.put_tally(edit self, tally: Tally?) {
-  @tallies.grow_to(@calculator.words.size / 2, none)
-  @tallies.push(tally)
-}
-
-fn Worksheet.count_steps(edit self) {
-  @tallies.grow_to(@calculator.words.size / 2, none)
-  for step in @steps {
-    if @tallies[step.left / 2] is some(left) and @tallies[step.right / 2] is some(right) {
-      @tallies[step.outcome / 2] = counting.step(left, step.operator, right)
-    }
-  }
-}
-
 // A tower of numbers that are already known is built at once, since it's usually remembered.
 pub fn Worksheet.add_tower(edit self, base: Operand, storeys: Operand) -> Operand {
   proved require @has(base) and @has(storeys)
 
   claim @extends(old self) and if succeeds { @has(result) }
 
-  if @is_appeal or max(base.wave, storeys.wave) > 0 { return @add_step(base, :tower, storeys) }
+  if max(base.wave, storeys.wave) > 0 { return @add_step(base, :tower, storeys) }
   value = @towers.build(@calculator.bracket(base.slot), @calculator.bracket(storeys.slot))
-  @put(Amount { value, is_whole: base.is_whole & storeys.is_whole }, is_appeal: false)
+  @put(Amount { value, is_whole: base.is_whole & storeys.is_whole })
 }
 
 // Returns the steps that failed, in order. Later steps carry on from a one in their place.
@@ -176,8 +152,6 @@ pub fn Worksheet.work_out(edit self) -> List<Failure> {
 
   claim identical(@steps, old @steps) and @fillers == old @fillers
   claim every j in 0..result.size, i in 0..j { result[i].step <= result[j].step }
-
-  if @is_appeal { @count_steps() }
 
   var failures = List<Failure>()
   for wave in 0..@latest_steps.size {
@@ -302,31 +276,7 @@ inline fn start(step: Step, operator: Operator, edit calculator: Calculator, edi
 }
 
 pub fn Worksheet.amount(self, operand: Operand) -> Amount {
-  Amount {
-    value: @calculator.bracket(operand.slot),
-    is_whole: operand.is_whole,
-    tally_or_zero: if @is_appeal { @tallies[operand.slot / 2] else 0 } else { 0 },
-  }
-}
-
-// Whether the steps of one boast, from `first` up to `end`, make a comeback to the number in
-// `that`.
-pub fn Worksheet.is_comeback(self, first: Size, end: Size, that: Slot) -> Bool {
-  // These are the comebacks that no step has used yet. A step takes the latest outcomes first.
-  var comebacks = List<Slot>()
-  for step in @steps[first..end] {
-    right = @take_part(step.right, that, edit comebacks)
-    left = @take_part(step.left, that, edit comebacks)
-    if plea.is_comeback(left, step.operator, right) { comebacks.push(step.outcome) }
-  }
-
-  not comebacks.is_empty()
-}
-
-fn Worksheet.take_part(self, slot: Slot, that: Slot, edit comebacks: List<Slot>) -> Part {
-  is_comeback = comebacks.last() == slot
-  if is_comeback { _ = comebacks.pop() }
-  Part { value: @calculator.bracket(slot), keeps_up: is_comeback or slot == that }
+  Amount { value: @calculator.bracket(operand.slot), is_whole: operand.is_whole }
 }
 
 // Passes on the steps from `first` up to `end` that were too small to show.
