@@ -7,13 +7,8 @@ import ./counting { Tally }
 import ./pecking { Group, PeckingOrder, Truth, could_be }
 import ./plea { Plea }
 import ./ranking { Field, Places, best_place, worst_place }
+import ./standing { Finding, Standing }
 import ./word { one }
-
-// A ruling on a contestant against its rival: they're equal, or it wins where their words don't.
-pub type Finding = dead_heat | by_exactly(Tally) | comeback | carried_over
-
-// The finding is against the next contestant. If there's none, their own words give the verdict.
-pub data Standing { seat: Seat, places: Places, finding: Finding? }
 
 // These are numbered in the order that they spoke. An accepted boast that says "that" always refers
 // to the appellant before it.
@@ -104,21 +99,9 @@ spec fn bears_out(truths: [Truth], contest: Contest) -> Bool {
     }
 }
 
-spec fn Standing.key(self) -> (Int, Int, Int) { (@places.best, @places.worst, @seat) }
-
 // Whether the places are within the range that the words alone give.
 spec fn is_as_narrow(places: Places, values: [Bracket], value: Bracket) -> Bool {
   best_place(values, value) <= places.best and places.worst <= worst_place(values, value)
-}
-
-pub fn leader_count(standings: [Standing]) -> Size {
-  standings.count(standing => standing.places.best == 1)
-}
-
-// Whether there are several leaders, who are all equal. They're listed first.
-pub fn is_shared_win(standings: [Standing]) -> Bool {
-  leaders = leader_count(standings)
-  leaders > 1 and standings[..leaders - 1].all(standing => standing.finding is some(:dead_heat))
 }
 
 fn appellants_in(contest: Contest) -> List<Appellant> {
@@ -343,8 +326,10 @@ fn find(
   }
 
   if mine.plea.tally is some(more) and theirs.plea.tally is some(less) {
-    return :by_exactly(more - less)
+    return :wins(:by_exactly(more - less))
   }
 
-  if mine.plea.reply is :comeback and rival == number - 1 { :comeback } else { :carried_over }
+  :wins(
+    if mine.plea.reply is :comeback and rival == number - 1 { :comeback } else { :carried_over }
+  )
 }

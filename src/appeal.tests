@@ -12,7 +12,7 @@ fn heard(boasts: [Str]) -> List<(Int, Int, Int, Finding?)> {
 test "a comeback beats every copy of the boast before it, but not another comeback" {
   expect heard(["a googol", "that + 1", "A\tGOOGOL", "# A pause", "(that)", "that + 2"]) == [
     (2, 1, 2, none),
-    (6, 1, 2, :carried_over),
+    (6, 1, 2, :wins(:carried_over)),
     (1, 3, 5, :dead_heat),
     (3, 3, 5, :dead_heat),
     (5, 3, 5, none),
@@ -27,12 +27,12 @@ test "nothing is argued for a sum that's written out, or for two replies with th
 
 test "a win carries over from a comeback to counting" {
   expect heard(["999999999999999999", "1e18", "that + 1"])
-    == [(3, 1, 1, :comeback), (2, 2, 2, :by_exactly(1)), (1, 3, 3, none)]
+    == [(3, 1, 1, :wins(:comeback)), (2, 2, 2, :wins(:by_exactly(1))), (1, 3, 3, none)]
 }
 
 test "a dead heat by the words shares its losses" {
   expect heard(["1", "1^0.5", "that + 1e-100"])
-    == [(3, 1, 1, :carried_over), (1, 2, 3, :dead_heat), (2, 2, 3, none)]
+    == [(3, 1, 1, :wins(:carried_over)), (1, 2, 3, :dead_heat), (2, 2, 3, none)]
 }
 
 test "there may be nobody to hear" { expect heard(["infinity", "that"]).is_empty() }

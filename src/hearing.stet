@@ -1,15 +1,12 @@
 // Hears a whole input, on all cores.
 import cores
-import ./appeal { Finding, Standing }
-import ./bracket { Bracket }
-import ./contest { Contest, Seat }
+import ./appeal
+import ./contest { Contest }
 import ./input { Input }
 import ./lines { Lines }
 import ./listener { Listener }
-import ./page { Record }
-import ./ranking {
-  Places, Ranking, a_lone_leader_comes_first, best_place, leaders_among, worst_place,
-}
+import ./ranking { Ranking }
+import ./results { Results }
 
 // Hands out block numbers, so that a core that's held up just hears fewer blocks.
 type Counter { next: Size = 0 }
@@ -19,64 +16,6 @@ fn Counter.take_number(edit self) -> Size { replace(edit @next, @next + 1) }
 locked port Blocks = Counter { take_number }
 
 const huge_input = 16 << 20
-
-// The ranking is by the words alone. If there was an appeal, its standings are listed instead.
-pub type Results {
-  pub readonly contest: Contest,
-  pub readonly ranking: Ranking,
-  pub readonly appeal: List<Standing>? = none,
-}
-  claim @ranking.is_of(@contest)
-
-// Whoever is listed at this position, counting from 0.
-pub spec fn Results.listed(self, position: Int) -> Record {
-  @contest.record(@listed_seat(position))
-}
-
-pub spec fn Results.listed_seat(self, position: Int) -> Int {
-  if @standing(position) is some(standing) { return standing.seat }
-  @ranking.order().get(position) else -1
-}
-
-pub spec fn Results.best(self, position: Int) -> Int {
-  if @standing(position) is some(standing) { return standing.places.best }
-  best_place(@contest.values(), @listed(position).value)
-}
-
-pub spec fn Results.worst(self, position: Int) -> Int {
-  if @standing(position) is some(standing) { return standing.places.worst }
-  worst_place(@contest.values(), @listed(position).value)
-}
-
-pub spec fn Results.standing(self, position: Int) -> Standing? {
-  if @appeal is some(standings) { standings.get(position) } else { none }
-}
-
-pub spec fn Results.finding_on(self, position: Int) -> Finding? {
-  (try @standing(position)).finding
-}
-
-pub inline fn Results.finding(self, position: Int) -> Finding? {
-  claim result == @finding_on(position)
-
-  if @appeal is some(standings) { standings[position].finding } else { none }
-}
-
-pub inline fn Results.seat(self, position: Int) -> Seat {
-  claim result == @listed_seat(position)
-
-  if @appeal is some(standings) { standings[position].seat } else { @ranking.seat(position) }
-}
-
-// `value` is that of whoever is listed there, and the places are quickest to find near `guess`.
-pub inline fn Results.places(self, position: Int, value: Bracket, guess: Places) -> Places {
-  proved require value == @listed(position).value
-
-  claim result.best == @best(position) and result.worst == @worst(position)
-
-  if @appeal is some(standings) { return standings[position].places }
-  @ranking.field.places(value, guess)
-}
 
 // If there's a `top`, only that many places are sure to be right.
 pub fn judge(input: Input, top: Size?) -> Results {
@@ -104,7 +43,7 @@ pub fn judge(input: Input, top: Size?) -> Results {
     }
   }
 
-  Results { contest, ranking }
+  Results(contest, ranking)
 }
 
 // Rulings carry over through anyone, so nobody is left out, however few will be listed.
@@ -113,7 +52,7 @@ pub fn judge_on_appeal(input: Input) -> Results {
 
   contest = hear(input, Listener.for_appeal())
   (ranking, standings) = (Ranking(contest), appeal.hear(contest))
-  Results { contest, ranking, appeal: standings }
+  Results(contest, ranking, standings)
 }
 
 // Each core has its own copy of the listener.
@@ -175,16 +114,4 @@ fn hear_some(input: Input, take listener: Listener) -> List<(Size, Contest)> {
 
 spec fn are_all_kept(heard: [(Size, Contest)]) -> Bool {
   every block in heard { block.1.outranked_count == 0 }
-}
-
-pub proof fn a_lone_leader_is_listed_first(results: Results) {
-  claim if results.appeal is none and leaders_among(results.contest.values()) == 1 {
-    every position in 1..results.contest.seated_count {
-      results.listed(0).value.beats(results.listed(position).value)
-    }
-  }
-
-  if leaders_among(results.contest.values()) == 1 {
-    a_lone_leader_comes_first(results.contest, results.ranking.order())
-  }
 }

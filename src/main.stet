@@ -10,6 +10,7 @@ import ./hearing
 import ./input { Input }
 import ./invention
 import ./report { Report }
+import ./results { Results }
 
 // Judges biggest-number boasts.
 data Options { command: Command }
@@ -51,7 +52,7 @@ fn rank(file: cli.File?, options: Rank) -> u8 {
   verdicts.exit_code
 }
 
-fn judge(input: Input, options: Rank) -> hearing.Results {
+fn judge(input: Input, options: Rank) -> Results {
   if options.appeal { hearing.judge_on_appeal(input) } else { hearing.judge(input, options.top) }
 }
 

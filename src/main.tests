@@ -1,7 +1,7 @@
 // These tests run the real main on a simulated machine. So do those in cases/, which have worked
 // examples of each subject.
 import server/scenarios { CommandResult, run_command, start_command, write_file }
-import ./plain_contest { Results }
+import ./plain_contest
 import ./samples { any_contest }
 
 with scenarios
@@ -76,7 +76,7 @@ test "a reader that goes away ends the tool with 141" {
 }
 
 fn expect_plain_output(input: [u8]) {
-  plain = Results.of(input)
+  plain = plain_contest.Results.of(input)
   exit_code = Int(plain.is_any_refused())
   with_tool(() => {
     write_file("contest", input)

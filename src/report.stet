@@ -1,8 +1,7 @@
 // Writes out a contest's results, in pieces that different cores can work on.
-import ./appeal { is_shared_win, leader_count }
-import ./contest { Refused }
-import ./hearing { Results }
-import ./ranking { Places, leaders_among }
+import ./contest { Contest, Refused, Seat }
+import ./ranking { leaders_among }
+import ./results { Results, a_lone_leader_is_listed_first }
 import ./verdicts { say_name, verdicts }
 import ./wording { Format, headline_for, is_listing, listing_grows, name_of, row_start }
 
@@ -91,23 +90,23 @@ fn headline(results: Results) -> Text {
     }
   }
 
-  proof hearing.a_lone_leader_is_listed_first(results)
-  (contest, by_words) = (results.contest, results.ranking.field.leader_count())
-  if by_words == 0 { return "Nobody made a boast that I can judge." }
-
-  leaders = if results.appeal is some(standings) { leader_count(standings) } else { by_words }
-  if leaders == 1 {
-    var name = List<u8>()
-    say_name(contest, results.seat(0), contest.contestant(results.seat(0)), edit name)
-    winner = name.into_text_lossy()
-    return if by_words == 1 { "{winner} wins!" } else { "{winner} wins on appeal!" }
+  proof a_lone_leader_is_listed_first(results)
+  match results.outcome() {
+    :nobody => "Nobody made a boast that I can judge."
+    :win(seat) => "{name_at(results.contest, seat)} wins!"
+    :win_on_appeal(seat) => "{name_at(results.contest, seat)} wins on appeal!"
+    :shared_win(leaders) => "A dead heat! {leaders.with_commas()} boasts share the win."
+    :too_close(leaders) =>
+      "Too close to call! Any of {leaders.with_commas()} boasts could be the biggest."
   }
+}
 
-  if results.appeal is some(standings) and is_shared_win(standings) {
-    return "A dead heat! {leaders.with_commas()} boasts share the win."
-  }
+fn name_at(contest: Contest, seat: Seat) -> Text {
+  claim if is_utf8(name_of(contest.record(seat))) { result.bytes == name_of(contest.record(seat)) }
 
-  "Too close to call! Any of {leaders.with_commas()} boasts could be the biggest."
+  var name = List<u8>()
+  say_name(contest, seat, contest.contestant(seat), edit name)
+  name.into_text_lossy()
 }
 
 fn rest(count: Int, kind: Str) -> Text {
@@ -135,21 +134,18 @@ pub fn Report.write(self, piece: Piece) -> List<u8> {
 fn Report.ranked_rows(self, part: Stretch) -> List<u8> {
   claim is_listing(result, :rows, @results, part.first, part.end)
 
-  var out = List<u8>(), places = Places { best: part.first + 1, worst: part.first + 1 }
-  for position in part.first..part.end {
+  var out = List<u8>()
+  @results.each_listed(part.first, part.end, (position, standing, contestant) => {
     // Each turn adds one row to the listing.
     invariant is_listing(out, :rows, @results, part.first, position)
 
     spec earlier = out
-    seat = @results.seat(position)
-    contestant = @results.contest.contestant(seat)
-    value = contestant.value
-    places = @results.places(position, value, places)
+    (places, value) = (standing.places, contestant.value)
     out.extend("ranked\t{contestant.line}\t")
-    say_name(@results.contest, seat, contestant, edit out)
+    say_name(@results.contest, standing.seat, contestant, edit out)
     out.extend("\t{places.best}\t{places.worst}\t{value.low.hex()}\t{value.high.hex()}\n")
     proof listing_grows(earlier, out, :rows, @results, part.first, position)
-  }
+  })
 
   out
 }

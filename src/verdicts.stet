@@ -1,17 +1,14 @@
 // Writes a stretch of the ranking, with what the referee has to say about each contestant.
-import ./appeal { Finding }
 import ./contest { Contest, Seat }
-import ./hearing { Results }
 import ./page { Contestant }
 import ./phrasebook { Phrasebook }
 import ./ranking { Places }
+import ./results { Results }
 import ./span { add_span, padding }
+import ./standing { Finding }
 import ./voice { Measurement, Remark, Verdict }
 import ./wording { heading, is_entry, is_listing, listing_grows, name_of, range_of, verdict_start }
 import ./bracket
-
-// How far ahead to ask for a contestant's record, so that it's in the cache by the time it's read.
-const lookahead = 12
 
 // What's to be said of a contestant. Its remarks end at `remarks_end` in the stretch's list.
 data Paragraph {
@@ -24,11 +21,11 @@ data Paragraph {
 }
 
 spec fn Paragraph.is_for(self, results: Results, position: Int) -> Bool {
-  results.listed_seat(position) == @seat
+  results.at(position).seat == @seat
     and @contestant.value == results.listed(position).value
     and results.contest.is_described_by(@seat, @contestant)
-    and @places.best == results.best(position)
-    and @places.worst == results.worst(position)
+    and @places.best == results.at(position).best
+    and @places.worst == results.at(position).worst
 }
 
 // Each but the last has its verdict against the next.
@@ -40,7 +37,7 @@ spec fn are_paragraphs_for(paragraphs: [Paragraph], results: Results, first: Int
           and verdict.is_on(
             paragraph.contestant.value,
             rival.contestant.value,
-            results.finding_on(first + i),
+            results.at(first + i).finding,
           )
       } else {
         paragraph.verdict is none
@@ -146,38 +143,26 @@ fn prepare(
   claim result.size == max(min(end + 1, results.contest.seated_count) - first, 0)
   claim are_paragraphs_for(result, results, first)
 
-  (contest, ranking) = (results.contest, results.ranking)
-  var paragraphs = List<Paragraph>()
+  contest = results.contest
+  var paragraphs = List<Paragraph>(), finding_above: Finding? = none
   paragraphs.reserve(end - first + 1)
-  var places = Places { best: first + 1, worst: first + 1 }
-  for position in first..min(end + 1, ranking.size()) {
+  with_rival = min(end + 1, results.ranking.size())
+  results.each_listed(first, with_rival, (position, standing, contestant) => {
     invariant paragraphs.size == position - first and are_paragraphs_for(paragraphs, results, first)
-    invariant if paragraphs.last() is some(above) { above.places == places }
+    invariant paragraphs.is_empty() or finding_above == results.at(position - 1).finding
 
-    if position + lookahead < ranking.size() {
-      contest.prefetch_record(results.seat(position + lookahead))
-    }
-
-    seat = results.seat(position)
-    contestant = contest.contestant(seat)
+    (seat, places) = (standing.seat, standing.places)
     value = contestant.value
 
-    // Many contestants have just the same value as the one above them. Only an appeal can give
-    // them different places.
+    // Many contestants have just the same value as the one above them.
     measurement = if paragraphs.last() is some(above) and above.contestant.value == value {
-      if results.appeal is not none { places = results.places(position, value, places) }
       above.measurement
     } else {
-      places = results.places(position, value, places)
       Measurement.prepare(value, edit book)
     }
 
     if edit paragraphs.last() is some(above) {
-      above.verdict = if results.finding(position - 1) is some(finding) {
-        Verdict.appealed(finding)
-      } else {
-        Verdict.prepare(above.contestant.value, value, edit book)
-      }
+      above.verdict = Verdict.prepare(above.contestant.value, value, finding_above, edit book)
     }
 
     if position < end {
@@ -186,7 +171,8 @@ fn prepare(
     }
 
     paragraphs.push(Paragraph { seat, contestant, places, measurement, remarks_end: remarks.size })
-  }
+    finding_above = standing.finding
+  })
 
   paragraphs
 }

@@ -1,12 +1,12 @@
 // What the referee says about a number. Each kind of sentence is first prepared, which asks a
 // phrasebook for its figures, and can be said once the phrasebook has worked them out.
-import ./appeal { Finding }
 import ./bracket { Bracket, exactly }
 import ./figure { describe, eight_digits, precisely }
 import ./lost { LostStep }
 import ./operators { Operator }
 import ./phrasebook { Phrasebook }
 import ./span { Span, add_span, padding }
+import ./standing { Finding, Grounds }
 import ./word { Level, Word, one }
 
 // A number, with its level and residue.
@@ -110,13 +110,14 @@ inline fn say_action(operator: Operator, text: [u8], amount: Span, edit out: Lis
 }
 
 // A ruling on a number against its rival.
-pub type Verdict = beats(Win) | dead_heat | too_close(Blur) | appealed(Finding)
+pub type Verdict = beats(Win) | beats_on_appeal(Grounds) | dead_heat | too_close(Blur)
 
 pub data Win { level: Level, rival_level: Level, margin: Size }
 
 pub spec fn Verdict.is_on(self, value: Bracket, rival: Bracket, finding: Finding?) -> Bool {
   match self {
-    :appealed(found) => finding == found
+    :beats_on_appeal(grounds) => finding == :wins(grounds)
+    :dead_heat if finding is some(:dead_heat) => true
     _ if finding is not none => false
     :beats(win) => {
       value.beats(rival) and (win.level, win.rival_level) == levels_in_win(value, rival)
@@ -160,9 +161,9 @@ spec fn finding_words(finding: Finding, name: [u8]) -> [u8] {
   won = "Beats ".bytes + name + " on appeal".bytes
   match finding {
     :dead_heat => "A dead heat with ".bytes + name + ".".bytes
-    :by_exactly(gap) => won + ", by exactly ".bytes + decimal_with_commas(gap) + ".".bytes
-    :comeback => won + ", with a comeback.".bytes
-    :carried_over => won + ".".bytes
+    :wins(:by_exactly(gap)) => won + ", by exactly ".bytes + decimal_with_commas(gap) + ".".bytes
+    :wins(:comeback) => won + ", with a comeback.".bytes
+    :wins(:carried_over) => won + ".".bytes
   }
 }
 
@@ -174,7 +175,22 @@ pub spec fn reason(level: Int, rival_level: Int) -> [u8] {
   ", level ".bytes + signed_decimal(level) + " to level ".bytes + signed_decimal(rival_level)
 }
 
-pub inline fn Verdict.prepare(value: Bracket, rival: Bracket, edit book: Phrasebook) -> Verdict {
+pub inline fn Verdict.prepare(
+  value: Bracket,
+  rival: Bracket,
+  finding: Finding?,
+  edit book: Phrasebook,
+) -> Verdict {
+  claim result.is_on(value, rival, finding)
+
+  match finding {
+    none => Verdict.by_words(value, rival, edit book)
+    some(:dead_heat) => :dead_heat
+    some(:wins(grounds)) => :beats_on_appeal(grounds)
+  }
+}
+
+inline fn Verdict.by_words(value: Bracket, rival: Bracket, edit book: Phrasebook) -> Verdict {
   require not rival.beats(value)
 
   claim result.is_on(value, rival, none)
@@ -207,16 +223,16 @@ pub inline fn Verdict.say(
       say_rival(edit out)
       win.say(book, edit out)
     }
-    :dead_heat | :appealed(:dead_heat) => {
+    :dead_heat => {
       out.extend("A dead heat with ")
       say_rival(edit out)
     }
-    :appealed(finding) => {
+    :beats_on_appeal(grounds) => {
       out.extend("Beats ")
       say_rival(edit out)
       out.extend(" on appeal")
-      if finding is :by_exactly(gap) { out.extend(", by exactly {gap.with_commas()}") }
-      if finding is :comeback { out.extend(", with a comeback") }
+      if grounds is :by_exactly(gap) { out.extend(", by exactly {gap.with_commas()}") }
+      if grounds is :comeback { out.extend(", with a comeback") }
     }
     :too_close(blur) => {
       out.extend("Too close to call against ")

@@ -60,7 +60,7 @@ test "the reason grows with the height" {
 
 fn verdict(value: Bracket, rival: Bracket, rival_name: Str) -> Text {
   alone(
-    (edit book) => Verdict.prepare(value, rival, edit book),
+    (edit book) => Verdict.prepare(value, rival, none, edit book),
     (sentence, book, edit out) => sentence.say(book, edit out, (edit to) => to.extend(rival_name)),
   )
 }

@@ -1,9 +1,9 @@
 // What the report has to say, given the contestants' values. It's only for claims, and leaves out
 // the figures.
-import ./appeal { is_shared_win, leader_count }
-import ./hearing { Results }
 import ./page { Record }
 import ./ranking { leaders_among }
+import ./results { Results }
+import ./standing { is_shared_win, leader_count }
 import ./voice { ruling_words }
 
 pub spec fn name_of(record: Record) -> [u8] {
@@ -50,7 +50,7 @@ pub spec fn is_entry(text: [u8], format: Format, results: Results, position: Int
 pub spec fn heading(results: Results, position: Int) -> [u8] {
   record = results.listed(position)
   "\n".bytes
-    + range_of(results.best(position), results.worst(position))
+    + range_of(results.at(position).best, results.at(position).worst)
     + ". ".bytes
     + name_of(record)
     + ": ".bytes
@@ -64,7 +64,7 @@ pub spec fn range_of(best: Int, worst: Int) -> [u8] {
 
 pub spec fn verdict_start(results: Results, position: Int) -> [u8] {
   (value, rival) = (results.listed(position).value, results.listed(position + 1))
-  "\n   ".bytes + ruling_words(value, rival.value, results.finding_on(position), name_of(rival))
+  "\n   ".bytes + ruling_words(value, rival.value, results.at(position).finding, name_of(rival))
 }
 
 pub spec fn row_start(results: Results, position: Int) -> [u8] {
@@ -74,9 +74,9 @@ pub spec fn row_start(results: Results, position: Int) -> [u8] {
     + "\t".bytes
     + name_of(record)
     + "\t".bytes
-    + signed_decimal(results.best(position))
+    + signed_decimal(results.at(position).best)
     + "\t".bytes
-    + signed_decimal(results.worst(position))
+    + signed_decimal(results.at(position).worst)
     + "\t".bytes
 }
 

@@ -68,7 +68,7 @@ spec fn is_true(finding: Finding?, number: Int, rival: Int, truths: [Truth]) -> 
   truths.get(number) is some(mine) and truths.get(rival) is some(theirs) and match finding {
     none => true
     some(:dead_heat) => mine == theirs
-    some(_) => mine.exceeds(theirs)
+    some(:wins(_)) => mine.exceeds(theirs)
   }
 }
 
