@@ -8,8 +8,13 @@ import ./operators { Operator }
 import ./plea { Part, Plea }
 
 // A step is noted after its two operands. A boast that's read without a mistake ends with its
-// number in the batch.
-pub type Note = number(Tally?) | that | step(left: Slot, Operator, right: Slot) | end(boast: Size)
+// number in the batch. A note has only what the parser already holds, so that making one costs
+// nothing when there's no advocate.
+pub type Note =
+  | number(tally_or_zero: Int)
+  | that
+  | step(left: Slot, Operator, right: Slot)
+  | end(boast: Size)
 
 // `last_tally` is that of the last boast that was accepted, which may be in an earlier batch.
 pub type Advocate { notes: List<Note> = [], last_tally: Tally? = none }
@@ -29,7 +34,8 @@ pub fn Advocate.plead(
   var operands = List<Plea>(), pleas = List<Plea>()
   for note in @notes {
     match note {
-      :number(tally) => operands.push(Plea { tally, reply: :fresh })
+      :number(tally_or_zero) =>
+        operands.push(Plea { tally: Tally.of(tally_or_zero), reply: :fresh })
       :that => operands.push(Plea { tally: @last_tally, reply: :echo })
       :step(left_slot, operator, right_slot) => {
         right = Part { plea: pop(edit operands), value: calculator.bracket(right_slot) }

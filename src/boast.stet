@@ -388,7 +388,7 @@ inline fn Batch.finish(edit self, latest: Operand, tightness: Int) -> Operand {
 }
 
 inline fn Batch.put(edit self, amount: Amount) -> Operand {
-  @note(:number(amount.tally()))
+  @note(:number(amount.tally_or_zero))
   @sheet.put(amount)
 }
 
