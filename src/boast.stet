@@ -346,7 +346,7 @@ inline fn Batch.operand(edit self, edit tokens: Tokens, edit nesting: Int) -> Op
   claim @carries_on_from(old self) and if succeeds { @sheet.has(result) }
   claim tokens.follows(old tokens)
 
-  // It's a new number, unless the boast says "that" or a phrase, and that has been noted.
+  // It's a new number, unless the boast says "that" or a phrase, and `that_step` records it.
   claim if succeeds and result.slot < old @sheet.calculator.words.size { @that_step is not none }
   claim if @sheet.steps.size > old @sheet.steps.size { @that_step is not none }
   claim @that_step == old @that_step or (old tokens).has_cue_left()

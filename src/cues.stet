@@ -48,6 +48,15 @@ spec fn is_gap(text: [u8], start: Int, end: Int) -> Bool {
   0 <= start < end <= text.size and every at in start..end { text[at] is ' ' | '\t' }
 }
 
+// The claims share the table with the code, so this says what it has to hold whatever is added.
+pub proof fn that_and_ditto_are_cues(text: [u8], at: Int) {
+  claim if is_word_at(text, at, "that") { is_cue(text, at, at + 4) }
+  claim if is_word_at(text, at, "ditto") { is_cue(text, at, at + 5) }
+
+  prove if is_word_at(text, at, "that") { Cue.that.is_at(text, at, at + 4) }
+  prove if is_word_at(text, at, "ditto") { Cue.ditto.is_at(text, at, at + 5) }
+}
+
 // Whether the text has a cue anywhere. This is much quicker than reading it as a boast.
 pub fn scan_for_cue(text: [u8]) -> Bool {
   claim result == has_cue(text)
