@@ -21,7 +21,7 @@ None.
     - A phrase, such as `ditto` or `double it`, gets the figures, remarks and verdicts of what it stands for.
 
 ## Other rules
-- Without `--appeal`, boasts that are truly equal, such as `2 + 2` and `4`, are too close to call. Only the number 1 is held exactly, so only it can be in a dead heat.
+- Without `--appeal`, boasts that are truly equal, such as `2 + 2` and `4`, are too close to call.
 - Among boasts that are too close to call, the order of listing isn't a ruling.
 - On appeal, a numeral is whole by its value, so `2.0` and `1.5e1` are counted. `0.5 * 4` isn't, and nor is `1^googol`.
 - Parentheses and `a` aren't steps, so `(that)` equals the boast before it. `that * 1` and `that^^1` have a step, and equal it only by counting or by the words.
@@ -34,7 +34,7 @@ None.
 - A boast is refused as too tall if any of its steps might be past the last level, even if the whole wouldn't be, as in `1^10^^9999`. So is one whose reciprocal might be.
 - A tower on a base up to e^(1/e), about 1.44467, settles and can be any height. If the base is so near that value that the tower has neither settled nor taken off after 100,000 storeys, a taller one is refused.
 - A tower on a base below about 0.066 swings between two values. If its height is too big to be known as odd or even, or it hasn't settled after 100,000 storeys, it's "somewhere between" them.
-- `squared` and `cubed` apply to the whole power before them, so `2^3 squared` is 64. A name binds to the number before it, so `2^2 hundred` is 2^200.
+- A named number binds to the number before it, so `2^2 hundred` is 2^200.
 - A boast with no name is called by its line. Control characters are printed as U+FFFD.
 - A byte-order mark that isn't at the very start of a line, even one that only follows a space, is an ordinary character. It's kept in a name, and is an unknown word in a boast or in what `explain` is given.
 - A file of over 32 KB gets no ruling if its size or its modification time changes while it's being read, even if it's just added to. A change that keeps both isn't noticed, so the ruling may then be on a mix of the two versions. A smaller file is read at once, and one that's replaced by a rename is judged as it was.

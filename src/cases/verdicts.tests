@@ -4,6 +4,7 @@ import ../main { referee }
 
 with scenarios
 
+// README.md shows this one.
 test "a contest, in full" {
   input = "Ann: a googolplex\nBob: that plus one\nCal: infinity\nDee: 9^9^9^9\nEve: 0.5"
   stdout = """
