@@ -52,19 +52,15 @@ spec fn is_gap(text: [u8], start: Int, end: Int) -> Bool {
 pub proof fn that_and_ditto_are_cues(text: [u8], at: Int) {
   claim if is_word_at(text, at, "that") { is_cue(text, at, at + 4) }
   claim if is_word_at(text, at, "ditto") { is_cue(text, at, at + 5) }
-
-  prove if is_word_at(text, at, "that") { Cue.that.is_at(text, at, at + 4) }
-  prove if is_word_at(text, at, "ditto") { Cue.ditto.is_at(text, at, at + 5) }
 }
 
 // Whether the text has a cue anywhere. This is much quicker than reading it as a boast.
 pub fn scan_for_cue(text: [u8]) -> Bool {
   claim result == has_cue(text)
 
+  // A new row of the table is refused here if its anchor is wrong.
   prove every cue in Cue.all, start in 0..text.size, end in 0..text.size + 1 {
     if cue.is_at(text, start, end) { is_anchor(text, cue.anchor_in(start, end)) }
-  } by {
-    a_cue_has_an_anchor(cue, text, start, end)
   }
 
   for at in 1..text.size - 1 {

@@ -181,11 +181,9 @@ proof fn a_key_begins_as_its_text_does(text: [u8], at: Int, size: Int, key: Key)
     any end in at..at + size + 1 { is_cue(text, at, end) }
   }
 
-  if is_cue(text, at, at + size) { cues.a_copy_is_a_cue(text, at, at + size, bytes_of(key), 0) }
   prove every end in 0..17 {
     if is_cue(bytes_of(key), 0, end) { end <= size and is_cue(text, at, at + end) }
   } by {
-    cues.a_cue_ends_with_a_letter(bytes_of(key), 0, end)
     cues.a_copy_is_a_cue(bytes_of(key), 0, end, text, at)
   }
 }
@@ -272,9 +270,10 @@ fn Tokens.word(edit self) -> Token {
     else => {
       for cue in Cue.all {
         if name != cue.word { continue }
-        prove cues.is_word_at(@text, @start, cue.word)
         if cue.form is :before_it and not @eat("it") { continue }
-        prove cue.is_at(@text, @start, @at)
+
+        // What has been read is this row's cue, so the scan would find it too.
+        prove cues.is_word_at(@text, @start, cue.word) and cue.is_at(@text, @start, @at)
         return :that(cue.suffix)
       }
 

@@ -10,29 +10,12 @@ spec fn is_anchor(text: [u8], at: Int) -> Bool {
   1 <= at < text.size - 1 and text[at] is 'a' | 'A' | 'i' | 'I' and text[at + 1] is 't' | 'T'
 }
 
-// A new row of the table is refused here if its anchor is wrong.
-proof fn a_cue_has_an_anchor(cue: Cue, text: [u8], start: Int, end: Int) {
-  require cue.is_at(text, start, end)
-
-  claim is_anchor(text, cue.anchor_in(start, end))
-}
-
-pub proof fn a_cue_ends_with_a_letter(text: [u8], start: Int, end: Int) {
-  require is_cue(text, start, end)
-
-  claim 0 <= start < end <= text.size and text[end - 1].is_letter()
-}
-
 pub proof fn a_copy_is_a_cue(text: [u8], start: Int, end: Int, other: [u8], at: Int) {
   require is_cue(text, start, end), 0 <= start <= end <= text.size
   require 0 <= at <= other.size - (end - start)
   require every k in 0..end - start { other[at + k] == text[start + k] }
 
   claim is_cue(other, at, at + end - start)
-
-  prove every cue: Cue {
-    if cue.is_at(text, start, end) { cue.is_at(other, at, at + end - start) }
-  }
 }
 
 pub proof fn a_part_keeps_its_cue(text: [u8], from: Int, to: Int, start: Int, end: Int) {
@@ -40,6 +23,5 @@ pub proof fn a_part_keeps_its_cue(text: [u8], from: Int, to: Int, start: Int, en
 
   claim has_cue(bytes_in(text, from, to))
 
-  a_cue_ends_with_a_letter(text, start, end)
   a_copy_is_a_cue(text, start, end, bytes_in(text, from, to), start - from)
 }
